@@ -1,5 +1,6 @@
 // Reads the stitches of one row, such as `k edge, *yo, k2tog*, [k1, p1] 2 times`.
 import scan { Scanner }
+import unicode
 import ./row { Amount, Count, Piece, Row, Span, Tally, max_count }
 
 // Something that's wrong on one line of a pattern.
@@ -30,7 +31,6 @@ table Standard | uses: Count | makes: Count | loops: Count | is_counted: Bool = 
 }
 
 const digits = ascii_set("0123456789")
-const word_bytes = ascii_set_where(c => c is 'a'..='z' | 'A'..='Z' | '0'..='9' | '_' or c >= 0x80)
 
 pub fn Glossary.standard() -> Glossary {
   var stitches = Map<Text, Tally>()
@@ -58,10 +58,16 @@ pub fn expected(what: Str, line: Scanner) -> Mistake {
   Mistake { message: "expected {what}, but found {found}" }
 }
 
-pub fn read_word(edit line: Scanner) -> Text { line.eat_word(word_bytes) }
+pub fn read_word(edit line: Scanner) -> Text {
+  _ = line.skip_to_token()
+  line.eat_chars_while(c => unicode.is_letter(c) or c.is_digit() or c == '_')
+}
 
 pub fn eat_keyword(edit line: Scanner, keyword: Str) -> Bool {
-  line.eat_keyword(keyword, word_bytes)
+  var ahead = line
+  if read_word(edit ahead) != keyword { return false }
+  line = ahead
+  true
 }
 
 pub fn expect_keyword(edit line: Scanner, keyword: Str) {

@@ -1,0 +1,50 @@
+// A whole pattern: its rows, and the counts and section lengths that the designer left open.
+import ./row { Amount, Count, Row }
+
+// Both ends are included.
+pub data Range { low: Count, high: Count } where low <= high
+
+pub data Section { name: Text, lengths: Range }
+
+// `line` is where the row stands in the pattern's file.
+pub type Step = row(line: Int, Row) | repeat(List<Step>, Amount)
+
+pub data Pattern { cast_on: Range, sections: List<Section>, steps: List<Step> }
+
+pub fn Range.size(self) -> Int { @high - @low + 1 }
+
+// Returns how many rows are knitted, or none if that's more than `max_count`.
+pub fn row_count(steps: [Step], lengths: [Count]) -> Count? {
+  var total: Count = 0
+  for step in steps {
+    rows = match step {
+      :row(_, _) => 1
+      :repeat(body, amount) => (try row_count(body, lengths)) * amount.given(lengths)
+    }
+
+    total = try Count.of(total + rows)
+  }
+
+  total
+}
+
+// Returns how many ways there are to choose the section lengths, or none if an Int can't hold that.
+pub fn choice_count(sections: [Section]) -> Int? {
+  var product = 1
+  for section in sections { product = try product.checked_mul(section.lengths.size()) }
+  product
+}
+
+// Choices are numbered from 0, with the last section changing fastest.
+pub fn Pattern.lengths_of(self, choice: Int) -> List<Count> {
+  require choice >= 0
+
+  var lengths = List<Count>(), rest = choice
+  for section in reverse @sections {
+    lengths.push(section.lengths.low + rest % section.lengths.size())
+    rest /= section.lengths.size()
+  }
+
+  lengths.reverse()
+  lengths
+}

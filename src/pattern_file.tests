@@ -1,0 +1,88 @@
+import tasks
+
+const sample = """
+  # Every kind of statement.
+  cast on 11..41
+  section edge 2..3
+  section kõrgus 4..6  # Names needn't be ASCII.
+  stitch star uses 3 makes 9
+
+  border k edge
+  repeat kõrgus times
+    row *star*, center [k1], *[k2tog] 2 times, yo*
+    repeat 2 times
+      row *p1*
+    end
+  end
+  border none
+  row *bo*
+  """
+
+fn fault_in(text: Str) -> Text {
+  _ = parse(text) catch e { return "{e.line else 0}: {e.message}" }
+  "none"
+}
+
+test "a pattern is read" {
+  parsed = parse(sample)
+  expect parsed.cast_on == Range { low: 11, high: 41 }
+  expect parsed.sections.map(section => section.name) == ["edge", "kõrgus"]
+  expect row_count(parsed.steps, [2, 5]) == 16
+  expect parsed.steps.last()
+    == :row(15, :across(Span { repeat: [:stitch(Tally { uses: 1, loops: 1 })] }))
+  expect parse("\u{feff}" + sample.replace("\n", "\r\n")) == parsed
+}
+
+test "a border is added to the rows that follow it" {
+  expect parse("cast on 9\nborder sl, k2\nrow *p*").steps
+    == parse("cast on 9\n\nrow sl, k2, *p*, k2, sl").steps
+}
+
+test "every choice of lengths has a number" {
+  parsed = parse(sample)
+  expect choice_count(parsed.sections) == 6
+  expect List.filled_by(6, choice => parsed.lengths_of(choice))
+    == [[2, 4], [2, 5], [2, 6], [3, 4], [3, 5], [3, 6]]
+}
+
+test "a mistake is reported with its line" {
+  expect fault_in("cast on 5\nrow k2 k3") == "2: expected the end of the line, but found 'k3'"
+  expect fault_in("cast on 9..5") == "1: the range 9..5 runs backward"
+  expect fault_in("cast on 5\ncast on 6") == "2: the pattern has already cast on"
+  expect fault_in("section k2 1..3") == "1: the name 'k2' is taken"
+  expect fault_in("section 1..3") == "1: expected a name, but found '1..3'"
+  expect fault_in("stitch air uses 0 makes 0") == "1: a stitch has to use or make something"
+  expect fault_in("section gap 0..2\nrow *yo, k gap*")
+    == "2: a *…* repeat has to use a stitch, even with the shortest sections"
+  expect fault_in("end") == "1: this 'end' has no 'repeat'"
+  expect fault_in("cast on 5\nrepeat 2 times\nrow k5") == "2: this 'repeat' has no 'end'"
+  expect fault_in("row k5") == "0: it needs a line such as 'cast on 41..401'"
+  expect fault_in("cast on 5") == "0: it has no rows"
+}
+
+test "a pattern that's too large is refused" {
+  expect fault_in("cast on 1000001")
+    == "1: expected a number from 0 to 1,000,000, but found '1000001'"
+  expect fault_in("section a 1..1000\nrow [k a] a times, k1")
+    == "2: the row can have more than 1,000,000 stitches"
+  expect fault_in("cast on 1\nrow k\nrepeat 1000000 times\nrow k\nend")
+    == "0: it can have more than 1,000,000 rows"
+  expect fault_in(
+    "cast on 1\nrow k\n" + ["a", "b", "c", "d"].map(name => "section {name} 0..1000000\n").join("")
+  ) == "0: its sections have too many choices to count"
+  expect fault_in("row " + "[".repeat(101)) == "1: the brackets are nested too deeply"
+  expect fault_in("repeat 1 times\n".repeat(101)) == "101: the repeats are nested too deeply"
+}
+
+test "a damaged pattern is read or refused, without a panic or a hang" (
+  position: u16,
+  new_byte: u8?,
+) {
+  var bytes = copy sample.bytes
+  index = Int(position) % bytes.size
+  if new_byte is some(byte) { bytes[index] = byte } else { bytes.truncate(index) }
+  _ = tasks.isolated(
+    limits: tasks.Limits { cpu: :total(1s) },
+    () => fault_in(bytes.utf8_lossy()).size,
+  )
+}
