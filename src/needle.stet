@@ -1,0 +1,160 @@
+// Works one row on one needle, and says why if it can't be done.
+import ./plan { Run, Shape, Shaping, Stretch }
+import ./row { Count, Tally, max_count }
+
+// `center` is in half stitches from where the next row starts.
+pub data Needle { stitches: Count, center: Int } where 0 <= center <= 2 * stitches
+
+// `repeats` is how often each open repeat was worked, in the order written. `made` is the needle
+// before the work is turned, so its center is measured from where this row started.
+pub data Worked { used: Int, made: Needle, repeats: (Count, Count), loops: Int }
+
+pub type Part = whole_row | before_center | after_center
+
+pub type Reason =
+  | empty_needle
+  | misfit(part: Part, available: Int, fixed: Int, repeat: Int?)
+  | off_center(half_stitches: Int)
+  | no_room_for_motif
+  | too_many_stitches
+
+// The cast-on is taken to be symmetrical.
+pub fn Needle.cast_on(stitches: Count) -> Needle { Needle { stitches, center: stitches } }
+
+pub fn Needle.turned(self) -> Needle {
+  Needle { stitches: @stitches, center: 2 * @stitches - @center }
+}
+
+spec fn uses(stretch: Stretch, repeats: Int) -> Int {
+  stretch.fixed.uses + if stretch.repeat is some(once) { once.uses * repeats } else { 0 }
+}
+
+spec fn makes(stretch: Stretch, repeats: Int) -> Int {
+  stretch.fixed.makes + if stretch.repeat is some(once) { once.makes * repeats } else { 0 }
+}
+
+// Returns how many repeats use up exactly the available stitches.
+fn fit(stretch: Stretch, available: Int) -> Count? {
+  require -max_count <= available <= max_count
+  claim if result is some(repeats) { uses(stretch, repeats) == available }
+  claim if result is none {
+    every repeats: Count { uses(stretch, repeats) != available }
+  }
+
+  spare = available - stretch.fixed.uses
+  once = stretch.repeat else return if spare == 0 { 0 } else { none }
+  if spare < 0 or spare % once.uses != 0 { return none }
+  spare / once.uses
+}
+
+data Total { uses: Int, makes: Int, loops: Int }
+
+fn total(stretch: Stretch, repeats: Count) -> Total {
+  once: Tally = stretch.repeat else Tally {}
+  Total {
+    uses: stretch.fixed.uses + once.uses * repeats,
+    makes: stretch.fixed.makes + once.makes * repeats,
+    loops: stretch.fixed.loops + once.loops * repeats,
+  }
+}
+
+pub fn Needle.work(self, shape: Shape) -> Worked {
+  // No stitch is left on the needle, and none is worked that isn't there.
+  claim if succeeds { result.used == @stitches }
+
+  // The counts are those of the row's own stitches, with its repeats worked as often as it says.
+  claim if succeeds and shape is :across(stretch, _) {
+    result.used == uses(stretch, result.repeats.0)
+      and result.made.stitches == makes(stretch, result.repeats.0)
+  }
+
+  claim if succeeds and shape is :centered(first, motif, second) {
+    result.used == uses(first, result.repeats.0) + motif.uses + uses(second, result.repeats.1)
+      and result.made.stitches
+        == makes(first, result.repeats.0) + motif.makes + makes(second, result.repeats.1)
+  }
+
+  // The middle of a motif is on the old center, and becomes the new one.
+  claim if succeeds and shape is :centered(first, motif, _) {
+    2 * uses(first, result.repeats.0) + motif.uses == @center
+      and 2 * makes(first, result.repeats.0) + motif.makes == result.made.center
+  }
+
+  if @stitches == 0 { fail Reason.empty_needle }
+  match shape {
+    :across(stretch, shaping) => @work_across(stretch, shaping)
+    :centered(first, motif, second) => @work_centered(first, motif, second)
+  }
+}
+
+fn Needle.work_across(self, stretch: Stretch, shaping: Shaping) -> Worked {
+  repeats = fit(stretch, @stitches) else fail misfit(:whole_row, stretch, @stitches)
+  all = total(stretch, repeats)
+  stitches = Count.of(all.makes) else fail Reason.too_many_stitches
+
+  // When all of one side has been decreased away, the center stays at that edge.
+  moved = center_move(shaping, @center, stretch.repeat?.uses else 0, repeats)
+  made = Needle { stitches, center: (@center + moved).clamp(0, 2 * stitches) }
+  Worked { used: all.uses, made, repeats: (repeats, 0), loops: all.loops }
+}
+
+// Returns how many half stitches the row gains before its center.
+fn center_move(shaping: Shaping, center: Int, repeat_uses: Count, repeats: Count) -> Int {
+  shaping.head.sum(run => gain_before(run, center))
+    + shaping.repeat.sum(run => gain_before(Run { ..run, times: repeats }, center))
+    + shaping.tail.sum(run => gain_before(run, center - 2 * repeat_uses * repeats))
+}
+
+// The gain is in half stitches. A stitch that's exactly on the center gives half to each side.
+fn gain_before(run: Run, center: Int) -> Int {
+  distance = center - run.first
+  before = distance.ceil_div(run.spacing).clamp(0, run.times)
+  before_or_on = (distance.floor_div(run.spacing) + 1).clamp(0, run.times)
+  run.gain * (before + before_or_on)
+}
+
+fn Needle.work_centered(self, first: Stretch, motif: Tally, second: Stretch) -> Worked {
+  (before, after) = @beside(motif) else fail @why_not_centered(first, motif, second)
+  first_repeats = fit(first, before) else fail @why_not_centered(first, motif, second)
+  second_repeats = fit(second, after) else fail @why_not_centered(first, motif, second)
+
+  (near, far) = (total(first, first_repeats), total(second, second_repeats))
+  stitches = Count.of(near.makes + motif.makes + far.makes) else fail Reason.too_many_stitches
+  Worked {
+    used: near.uses + motif.uses + far.uses,
+    made: Needle { stitches, center: 2 * near.makes + motif.makes },
+    repeats: (first_repeats, second_repeats),
+    loops: near.loops + motif.loops + far.loops,
+  }
+}
+
+// Returns the stitches on each side of a centered motif, or none if its edges would split a stitch.
+fn Needle.beside(self, motif: Tally) -> (Int, Int)? {
+  if (@center - motif.uses) % 2 != 0 { return none }
+  before = (@center - motif.uses) / 2
+  (before, @stitches - motif.uses - before)
+}
+
+fn misfit(part: Part, stretch: Stretch, available: Int) -> Reason {
+  :misfit(part, available, stretch.fixed.uses, stretch.repeat?.uses)
+}
+
+// Describes the trouble as a knitter would meet it.
+fn Needle.why_not_centered(self, first: Stretch, motif: Tally, second: Stretch) -> Reason {
+  // With at most one open repeat, the count alone decides where the motif lands.
+  if first.repeat is none or second.repeat is none {
+    fixed = first.fixed.uses + motif.uses + second.fixed.uses
+    repeat = first.repeat else second.repeat
+    whole = Stretch { fixed: Tally { uses: fixed }, repeat }
+    repeats = fit(whole, @stitches) else return misfit(:whole_row, whole, @stitches)
+    return :off_center((2 * total(first, repeats).uses + motif.uses - @center).abs())
+  }
+
+  (before, after) = @beside(motif) else return :off_center(1)
+  if before < 0 or after < 0 { return :no_room_for_motif }
+  if fit(first, before) is none {
+    misfit(:before_center, first, before)
+  } else {
+    misfit(:after_center, second, after)
+  }
+}
