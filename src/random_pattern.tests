@@ -1,0 +1,76 @@
+// Writes patterns for tests. Their repeats are short, so that some counts get through many rows.
+import random { Rng }
+
+const stitches: List<Text> = [
+  "k1", "k1", "p1", "k2", "k a", "k b", "sl", "yo", "yo2", "kfb", "k2tog", "cdd", "bo1", "nupp",
+]
+
+const repeats: List<Text> = [
+  "k1",
+  "k1",
+  "p1",
+  "k1",
+  "yo, k2tog",
+  "yo, cdd, yo",
+  "k b, yo",
+  "yo, k b, p1",
+  "k1, k2tog",
+  "kfb",
+  "yo, k2, yo",
+  "[k2tog] b times, [yo, k1] a times",
+  "five",
+]
+
+pub fn text(seed: u32) -> Text {
+  var rng = random.new(seed)
+  start = "cast on 0..40\nsection a 0..2\nsection b 1..2\nstitch five uses 5 makes 1\n"
+  border = if rng.below(3) == 0 { "border {pieces(edit rng, 1)}\n" } else { "" }
+  start + border + steps(edit rng, 0) + "row *k1*\n"
+}
+
+fn pick(edit rng: Rng, choices: [Text]) -> Text { choices[rng.below(choices.size)] }
+
+fn times(edit rng: Rng) -> Text { pick(edit rng, ["a", "b", "2", "3"]) + " times" }
+
+fn steps(edit rng: Rng, depth: Int) -> Text {
+  var lines = ""
+  for _ in 0..=rng.below(3 - depth) {
+    if depth < 2 and rng.below(4) == 0 {
+      lines += "repeat {times(edit rng)}\n{steps(edit rng, depth + 1)}end\n"
+    } else {
+      lines += "row {row(edit rng)}\n"
+    }
+  }
+
+  lines
+}
+
+fn row(edit rng: Rng) -> Text {
+  if rng.below(3) > 0 { return span(edit rng).join(", ") }
+
+  first = span(edit rng)
+  second = if rng.below(2) == 0 { first.reversed() } else { span(edit rng) }
+  motif = pick(edit rng, ["", "k1", "k1", "yo, k1, yo", "cdd", "k b", "k2tog"])
+  (first + ["center [{motif}]"] + second).join(", ")
+}
+
+fn span(edit rng: Rng) -> List<Text> {
+  var parts = List<Text>()
+  if rng.below(2) == 0 { parts.push(pieces(edit rng, 0)) }
+  if rng.below(10) > 0 { parts.push("*{pick(edit rng, repeats)}*") }
+  if parts.is_empty() or rng.below(3) == 0 { parts.push(pieces(edit rng, 0)) }
+  parts
+}
+
+fn pieces(edit rng: Rng, depth: Int) -> Text {
+  var parts = List<Text>()
+  for _ in 0..=rng.below(2) {
+    if depth < 2 and rng.below(4) == 0 {
+      parts.push("[{pieces(edit rng, depth + 1)}] {times(edit rng)}")
+    } else {
+      parts.push(pick(edit rng, stitches))
+    }
+  }
+
+  parts.join(", ")
+}
