@@ -121,3 +121,10 @@ fn add_repeated_runs(
     }
   }
 }
+
+pub fn row_count(stages: [Stage]) -> Int {
+  stages.sum(stage => match stage {
+    :row(_, _) => 1
+    :repeat(body, times) => times * row_count(body)
+  })
+}

@@ -1,0 +1,95 @@
+import ./by_hand
+import ./knitting
+import ./pattern { Pattern }
+import ./pattern_file
+import ./random_pattern
+
+fn expect_same_as_by_hand(pattern: Pattern, lengths: [Count], counts: Range) {
+  swept = sweep(plan.plan(pattern, lengths), counts)
+  var failing_rows = List<u32>(), survivors = List<Survivor>()
+  for cast_on in counts.low..=counts.high {
+    shawl = by_hand.knit(pattern, lengths, cast_on)
+    failing_rows.push(u32(shawl.failing_row else 0))
+    if shawl.failing_row is not none { continue }
+
+    widest = max(cast_on, shawl.counts.max() else 0)
+    survivors.push(Survivor { cast_on, widest, is_symmetrical: shawl.is_symmetrical })
+    expect swept.rows == shawl.counts.size
+  }
+
+  expect swept.failing_rows == failing_rows
+  expect swept.survivors == survivors
+}
+
+// Knitting by hand is too slow for very wide rows, so those are compared with the integer code.
+fn expect_same_as_knitting(text: Str, counts: Range) {
+  pattern = pattern_file.parse(text)
+  stages = plan.plan(pattern, pattern.sections.map(section => section.lengths.high))
+  var failing_rows = List<u32>(), survivors = List<Survivor>()
+  for cast_on in counts.low..=counts.high {
+    knitted = knitting.knit(stages, cast_on) catch failure {
+      failing_rows.push(u32(failure.row))
+      continue
+    }
+
+    failing_rows.push(0)
+    survivors.push(Survivor {
+      cast_on,
+      widest: knitted.widest(),
+      is_symmetrical: knitted.is_symmetrical(),
+    })
+  }
+
+  expect sweep(stages, counts) == Sweep { failing_rows, survivors, rows: plan.row_count(stages) }
+}
+
+test "lanes drop out at their first failing row" {
+  pattern = pattern_file.parse("cast on 1\nrow k1, *k2*, k1\nrow *k3*\nrow *kfb*")
+  expect sweep(plan.plan(pattern, []), Range { low: 4, high: 12 }) == Sweep {
+    failing_rows: [2, 1, 0, 1, 2, 1, 2, 1, 0],
+    survivors: [
+      Survivor { cast_on: 6, widest: 12, is_symmetrical: true },
+      Survivor { cast_on: 12, widest: 24, is_symmetrical: true },
+    ],
+    rows: 3,
+  }
+}
+
+test "the lanes agree with the plain version" (seed: u32) {
+  text = random_pattern.text(seed)
+  trace(text)
+  pattern = pattern_file.parse(text)
+  expect_same_as_by_hand(pattern, pattern.lengths_of(seed % 6), Range {
+    low: 0,
+    high: 20 + seed % 23,
+  })
+}
+
+test "the lanes count exactly on the widest needles" (seed: u32, high: Count) {
+  text = random_pattern.text(seed)
+  trace(text)
+  for top in [1_000_000, 500_010, max(high, 40)] {
+    expect_same_as_knitting(text, Range { low: top - 40, high: top })
+  }
+}
+
+test "the lanes count exactly with the widest repeats" {
+  written = each(
+    "*k999983*",
+    "k499990, *k499999, yo*, k1",
+    "*k1, yo999999*",
+    "*k2tog, k333331*",
+    "[k3, yo] 125000 times, *k1, k2tog*",
+    "*k249995*, center [cdd], *k1*",
+    "*bo7*, center [k999900], *bo1*",
+  )
+
+  text = "cast on 1\nrow {written}\nrow *k1*, center [k1], *k1*"
+  expect_same_as_knitting(text, Range { low: 999_970, high: 1_000_000 })
+  expect_same_as_knitting(text, Range { low: 0, high: 3 })
+}
+
+test "a range is swept in several batches" {
+  text = "cast on 1\nrow k1, *k3*\nrow kfb, *k2*, kfb\nrow *k1*, center [k2], *k5*"
+  expect_same_as_knitting(text, Range { low: 7, high: 7 + 2 * batch_size })
+}
