@@ -11,6 +11,23 @@ pub type Step = row(line: Int, Row) | repeat(List<Step>, Amount)
 
 pub data Pattern { cast_on: Range, sections: List<Section>, steps: List<Step> }
 
+pub Range is Shown {
+  fn text(self) -> Text {
+    if @low == @high { "{@low}" } else { "{@low}..{@high}" }
+  }
+}
+
+pub Range is FromText {
+  misfit = "has to be a number or a range such as 90..110, from 0 to 1000000"
+
+  fn read(text: Str) -> Range? {
+    (first, rest) = text.cut_text("..")
+    low = try Count.of(try first.parse_digits(10))
+    high = try Count.of(try (rest else first).parse_digits(10))
+    if low <= high { Range { low, high } } else { none }
+  }
+}
+
 pub fn Range.size(self) -> Int { @high - @low + 1 }
 
 // Returns how many rows are knitted, or none if that's more than `max_count`.
@@ -33,6 +50,10 @@ pub fn choice_count(sections: [Section]) -> Int? {
   var product = 1
   for section in sections { product = try product.checked_mul(section.lengths.size()) }
   product
+}
+
+pub fn Pattern.choices(self) -> Int {
+  choice_count(@sections) else panic("the choices are counted as a pattern is read")
 }
 
 // Choices are numbered from 0, with the last section changing fastest.
