@@ -1,5 +1,6 @@
 // A whole pattern: its rows, and the counts and section lengths that the designer left open.
 import ./row { Amount, Count, Row }
+import ./swatch { Swatch }
 
 // Both ends are included.
 pub data Range { low: Count, high: Count } where low <= high
@@ -9,7 +10,7 @@ pub data Section { name: Text, lengths: Range }
 // `line` is where the row stands in the pattern's file.
 pub type Step = row(line: Int, Row) | repeat(List<Step>, Amount)
 
-pub data Pattern { cast_on: Range, sections: List<Section>, steps: List<Step> }
+pub data Pattern { swatch: Swatch?, cast_on: Range, sections: List<Section>, steps: List<Step> }
 
 pub Range is Shown {
   fn text(self) -> Text {

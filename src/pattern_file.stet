@@ -4,20 +4,25 @@
 // of its open repeats uses a stitch. Totals only grow with the lengths, so it's enough to try the
 // longest and the shortest.
 import scan { Scanner }
-import ./notation { Glossary, Mistake, eat_keyword, expect_keyword, expected, read_count }
+import ./notation {
+  Glossary, Mistake, eat_keyword, expect_keyword, expect_sign, expected, read_count,
+}
 import ./pattern { Pattern, Range, Section, Step, choice_count, row_count }
 import ./row { Amount, Count, Piece, Row, Span, Tally, max_count, tally }
+import ./swatch { Extent, Swatch }
 
 // `line` is none if the fault is in something that the pattern lacks or adds up to.
 pub data BadPattern { line: Int?, message: Text }
 
 const max_nesting = 100
+const decimal_bytes = ascii_set("0123456789.")
 
 // A block of rows whose `end` hasn't come yet, and the steps that came before it.
 data OpenBlock { line: Int, amount: Amount, earlier: List<Step> }
 
 type Reader {
   glossary: Glossary = Glossary.standard(),
+  swatch: Swatch? = none,
   cast_on: Range? = none,
   sections: List<Section> = [],
   border: List<Piece> = [],
@@ -48,6 +53,7 @@ pub fn parse(text: Str) -> Pattern {
 fn Reader.read_statement(edit self, edit line: Scanner, number: Int) {
   start = line
   match notation.read_word(edit line) {
+    "swatch" => @read_swatch(edit line)
     "cast" => @read_cast_on(edit line)
     "section" => @read_section(edit line)
     "stitch" => @read_stitch(edit line)
@@ -55,14 +61,45 @@ fn Reader.read_statement(edit self, edit line: Scanner, number: Int) {
     "row" => @read_row(edit line, number)
     "repeat" => @open_block(notation.read_times(edit line, @glossary), number)
     "end" => @close_block()
-    else => fail expected("cast on, section, stitch, border, row, repeat or end", start)
+    else => fail expected("swatch, cast on, section, stitch, border, row, repeat or end", start)
   }
 
   if line.skip_to_token() is not none { fail expected("the end of the line", line) }
 }
 
+// Reads `20 stitches x 28 rows = 10 x 10 cm, 5.6 m`.
+fn Reader.read_swatch(edit self, edit line: Scanner) {
+  if @swatch is not none { fail Mistake { message: "the pattern already has a swatch" } }
+
+  stitches = read_count(edit line)
+  expect_keyword(edit line, "stitches")
+  expect_sign(edit line, "x")
+  rows = read_count(edit line)
+  expect_keyword(edit line, "rows")
+  if stitches == 0 or rows == 0 { fail Mistake { message: "a swatch needs stitches and rows" } }
+
+  expect_sign(edit line, "=")
+  width = read_extent(edit line)
+  expect_sign(edit line, "x")
+  length = read_extent(edit line)
+  expect_keyword(edit line, "cm")
+
+  expect_sign(edit line, ",")
+  start = line
+  yarn = swatch.read_yarn(line.eat_word(decimal_bytes))
+    else fail expected("meters from 0.01 to 1000000, with at most two decimals", start)
+  expect_keyword(edit line, "m")
+  @swatch = Swatch { stitches, rows, width, length, yarn }
+}
+
+fn read_extent(edit line: Scanner) -> Extent {
+  start = line
+  swatch.read_extent(line.eat_word(decimal_bytes))
+    else fail expected("centimeters from 0.1 to 1000000, with at most one decimal", start)
+}
+
 // Reads `5..9`, or `5` alone.
-pub fn read_range(edit line: Scanner) -> Range {
+fn read_range(edit line: Scanner) -> Range {
   low = read_count(edit line)
   high = if line.eat_token("..") { read_count(edit line) } else { low }
   if low > high {
@@ -178,5 +215,5 @@ fn Reader.finish(take self) -> Pattern {
     fail whole_pattern("its sections have too many choices to count")
   }
 
-  Pattern { cast_on, sections: @sections, steps: @steps }
+  Pattern { swatch: @swatch, cast_on, sections: @sections, steps: @steps }
 }

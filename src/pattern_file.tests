@@ -16,6 +16,7 @@ const sample = """
   end
   border none
   row *bo*
+  swatch 20 stitches x 28 rows = 10x10.5 cm, 5.6 m
   """
 
 fn fault_in(text: Str) -> Text {
@@ -25,6 +26,7 @@ fn fault_in(text: Str) -> Text {
 
 test "a pattern is read" {
   parsed = parse(sample)
+  expect parsed.swatch == Swatch { stitches: 20, rows: 28, width: 10.0, length: 10.5, yarn: 5.6 }
   expect parsed.cast_on == Range { low: 11, high: 41 }
   expect parsed.sections.map(section => section.name) == ["edge", "kõrgus"]
   expect row_count(parsed.steps, [2, 5]) == 16
@@ -58,6 +60,14 @@ test "a mistake is reported with its line" {
   expect fault_in("cast on 5\nrepeat 2 times\nrow k5") == "2: this 'repeat' has no 'end'"
   expect fault_in("row k5") == "0: it needs a line such as 'cast on 41..401'"
   expect fault_in("cast on 5") == "0: it has no rows"
+}
+
+test "a swatch that measures nothing is refused" {
+  expect fault_in("swatch 0 stitches x 1 rows") == "1: a swatch needs stitches and rows"
+  expect fault_in("swatch 1 stitches x 1 rows = 0 x 1 cm")
+    == "1: expected centimeters from 0.1 to 1000000, with at most one decimal, but found '0 x 1 cm'"
+  expect fault_in("swatch 1 stitches x 1 rows = 1 x 1 cm, 0.001 m")
+    == "1: expected meters from 0.01 to 1000000, with at most two decimals, but found '0.001 m'"
 }
 
 test "a pattern that's too large is refused" {

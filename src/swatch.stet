@@ -1,0 +1,50 @@
+// Turns stitches, rows and loops into centimeters and meters, by the designer's swatch.
+import ./row { Count }
+
+pub type Centimeters = Decimal(1)
+pub type Meters = Decimal(2)
+
+// The upper limits are far past any shawl, and keep the products below from overflowing.
+pub type Extent = Centimeters where 0 < it <= 1_000_000
+pub type Yarn = Meters where 0 < it <= 1_000_000
+
+// `yarn` is what the whole swatch took.
+pub data Swatch { stitches: Count, rows: Count, width: Extent, length: Extent, yarn: Yarn }
+  where stitches > 0 and rows > 0
+
+pub fn read_extent(text: Str) -> Extent? { Extent.of(try Centimeters.read(text)) }
+
+pub fn read_yarn(text: Str) -> Yarn? { Yarn.of(try Meters.read(text)) }
+
+pub fn Swatch.width_of(self, stitches: Count) -> Centimeters { scale(@width, stitches, @stitches) }
+
+pub fn Swatch.length_of(self, rows: Count) -> Centimeters { scale(@length, rows, @rows) }
+
+// Rounds to the nearest millimeter.
+fn scale(extent: Extent, count: Count, swatch_count: Count) -> Centimeters {
+  require swatch_count > 0
+
+  Centimeters.units((2 * extent.units * count + swatch_count) / (2 * swatch_count))
+}
+
+// Returns whole meters. Each stitch of the swatch is taken to be one loop.
+pub fn Swatch.yarn_for(self, loops: Int) -> i128 {
+  require loops >= 0
+
+  // There's enough yarn, and less than a meter to spare. The swatch's yarn is in centimeters here.
+  claim 100 * result * @stitches * @rows >= loops * @yarn.units
+  claim 100 * (result - 1) * @stitches * @rows < loops * @yarn.units
+
+  divisor = i128(100 * @stitches * @rows)
+  (i128(loops) * @yarn.units + divisor - 1) / divisor
+}
+
+test "a swatch gives sizes and yarn" {
+  swatch = Swatch { stitches: 21, rows: 28, width: 10.0, length: 10.5, yarn: 5.88 }
+  expect swatch.width_of(21) == 10.0
+  expect swatch.width_of(100) == 47.6
+  expect swatch.width_of(101) == 48.1
+  expect swatch.length_of(2) == 0.8
+  expect swatch.yarn_for(10_000) == 100
+  expect swatch.yarn_for(10_001) == 101
+}
