@@ -6,14 +6,23 @@ import ./counts
 import ./pattern { Pattern, Range }
 import ./pattern_file
 import ./report
+import ./sizes { Request, Search }
 
 // Finds the starting stitch counts for which every row of a lace pattern comes out even.
 data Options {
   pattern: cli.File,
-  counts: List<Range>,  // say whether these counts work, or where they first fail
+  sizes: List<Request>,      // list the workable sizes near this one, in centimeters
+  nearest: sizes.Limit = 3,  // how many to list for each size
+  symmetrical: Bool,         // list only symmetrical sizes
+  counts: List<Range>,       // say whether these counts work, or where they first fail
 }
 
-Options is cli.Cli { pattern as "PATTERN", counts as "-c --count N[..M]" }
+Options is cli.Cli {
+  pattern as "PATTERN",
+  sizes as "-s --size WIDTH[xLENGTH]",
+  nearest as "-n --nearest N",
+  counts as "-c --count N[..M]"
+}
 
 // The command line or the pattern can't be used.
 data Refusal { message: Text }
@@ -26,9 +35,29 @@ fn load_pattern(options: Options) -> Pattern {
   }
 }
 
-fn print_counts(pattern: Pattern, range: Range, print: fn([u8]) fails io.Error) {
-  for index, verdict in counts.judge(pattern, range) {
-    print(report.count_line(pattern, range.low + index, verdict))
+// Returns a table for each requested size, or none if no size is workable.
+fn size_tables(pattern: Pattern, options: Options) -> List<Text>? {
+  if options.sizes.is_empty() { return [] }
+
+  gauge = pattern.swatch else fail Refusal { message: "--size needs a pattern with a swatch" }
+  search = Search {
+    requests: options.sizes,
+    limit: options.nearest,
+    only_symmetrical: options.symmetrical,
+  }
+
+  offers = sizes.nearest(pattern, gauge, search)
+  if offers.all(list => list.is_empty()) { return none }
+  List.filled_by(offers.size, i => report.size_table(pattern, gauge, options.sizes[i], offers[i]))
+}
+
+fn print_counts(pattern: Pattern, options: Options, print: fn([u8]) fails io.Error) {
+  asks_nothing = options.counts.is_empty() and options.sizes.is_empty()
+  ranges = if asks_nothing { [pattern.cast_on] } else { options.counts }
+  for range in ranges {
+    for index, verdict in counts.judge(pattern, range) {
+      print(report.count_line(pattern, range.low + index, verdict))
+    }
   }
 }
 
@@ -36,15 +65,29 @@ fn complain(exit_code: u8, message: Str) -> u8 {
   io.report(exit_code, "stitches: {system.unquoted_line(message)}")
 }
 
+fn run(options: Options) -> u8 {
+  pattern = load_pattern(options)
+  tables = size_tables(pattern, options)
+  io.with_stdout(print => {
+    if tables is some(found) and not found.is_empty() {
+      print(found.join("\n"))
+      if not options.counts.is_empty() { print("\n") }
+    }
+
+    print_counts(pattern, options, print)
+  })
+
+  if tables is not none { return 0 }
+  kind = if options.symmetrical { "symmetrical size" } else { "size" }
+  complain(1, "no {kind} works. To see how each count fares, add --count {pattern.cast_on}")
+}
+
 fn main() -> u8 {
   options = cli.read<Options>("stitches") catch e { return cli.report(e) }
-  pattern = load_pattern(options) catch refusal { return complain(2, refusal.message) }
-  ranges = if options.counts.is_empty() { [pattern.cast_on] } else { options.counts }
-  io.with_stdout(print => {
-    for range in ranges { print_counts(pattern, range, print) }
-  }) catch e {
-    return complain(3, "the output is incomplete: {e.text()}")
+  run(options) catch e {
+    match e {
+      Refusal(refusal) => complain(2, refusal.message)
+      io.Error(error) => complain(3, "the output is incomplete: {error.text()}")
+    }
   }
-
-  0
 }

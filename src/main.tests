@@ -9,6 +9,18 @@ const spine = """
   row *p3*
   """
 
+const scarf = """
+  swatch 20 stitches x 25 rows = 10 x 10 cm, 5 m
+  cast on 10..200
+  section left 2..3
+  section body 100..110
+  row co left, *k1*, co2
+  repeat body times
+    row k2, *yo, k2tog, nupp*, k2
+    row *p1*
+  end
+  """
+
 // Runs a test's commands on a machine where the file `shawl` has this pattern.
 fn with_pattern(text: Str, scene: fn()) {
   scenarios.run(main, autostart: false, files: [("shawl", text)], scene)
@@ -72,6 +84,56 @@ test "each result has its own words" with scenarios {
   )
 
   with_pattern("cast on 6\n{rows}", () => expect_output("shawl", result))
+}
+
+test "the nearest sizes are listed with their yarn" with scenarios {
+  with_pattern(
+    scarf,
+    () => expect_output(
+      "shawl --size 20x84.4 -s 30.5 -n 2 -c 37",
+      """
+        Near 20x84.4 cm
+          Width   Length  Cast on  left  body  Rows   Yarn
+        20.0 cm  84.4 cm       36     2   105   211  161 m  symmetrical
+        20.0 cm  84.4 cm       35     3   105   211  161 m
+
+        Near 30.5 cm
+          Width   Length  Cast on  left  body  Rows   Yarn
+        30.5 cm  80.4 cm       57     2   100   201  238 m  symmetrical
+        30.5 cm  81.2 cm       57     2   101   203  240 m  symmetrical
+
+        37 with left=2 body=100: fails at row 2 (line 7), it has 41 stitches, and repeats of 3 leave 1 over
+        """,
+    ),
+  )
+}
+
+test "sizes that aren't symmetrical can be left out" with scenarios {
+  with_pattern(
+    scarf,
+    () => expect_output(
+      "shawl -s 20x84.4 -n 2 --symmetrical",
+      """
+        Near 20x84.4 cm
+          Width   Length  Cast on  left  body  Rows   Yarn
+        20.0 cm  84.4 cm       36     2   105   211  161 m  symmetrical
+        20.0 cm  83.6 cm       36     2   104   209  159 m  symmetrical
+        """,
+    ),
+  )
+}
+
+test "it's an error if no size works" with scenarios {
+  with_pattern(scarf + "\nrow k1", () => {
+    expect run_command("shawl -s 20") == CommandResult {
+      exit_code: 1,
+      stderr: "stitches: no size works. To see how each count fares, add --count 10..200\n",
+    }
+  })
+}
+
+test "sizes can't be found without a swatch" with scenarios {
+  with_pattern(spine, () => expect_refusal("shawl -s 20", "--size needs a pattern with a swatch"))
 }
 
 test "a bad pattern or option is refused" with scenarios {

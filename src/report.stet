@@ -1,22 +1,65 @@
 // Words the answers for the designer. Whatever the lanes found is knitted again here by the proved
 // code, and a disagreement stops the program before it's printed.
+import unicode
 import ./counts { Verdict }
-import ./knitting { Failure }
+import ./knitting { Failure, Knitting }
 import ./needle { Part, Reason }
 import ./pattern { Pattern }
 import ./plan
 import ./row { Count, max_count }
+import ./sizes { Offer, Request }
+import ./swatch { Swatch }
+import ./sweep { Survivor }
+
+const disagreement = "the lanes agree with plain knitting"
+
+// Returns a table of the sizes that are offered for one request.
+pub fn size_table(pattern: Pattern, gauge: Swatch, request: Request, offers: [Offer]) -> Text {
+  var header: List<Text> = ["Width", "Length", "Cast on"]
+  header += pattern.sections.map(section => section.name)
+  header += ["Rows", "Yarn"]
+
+  var lines: List<List<Text>> = [header]
+  for offer in offers {
+    lengths = pattern.lengths_of(offer.choice)
+    lines.push(size_cells(confirm(pattern, lengths, offer.lane), lengths, gauge))
+  }
+
+  "Near {request} cm\n" + unicode.format_table(lines, List.filled(header.size, unicode.Align.right))
+}
+
+fn confirm(pattern: Pattern, lengths: [Count], lane: Survivor) -> Knitting {
+  knitted = knitting.knit(plan.plan(pattern, lengths), lane.cast_on) catch _ { panic(disagreement) }
+  if knitted.widest() != lane.widest or knitted.is_symmetrical() != lane.is_symmetrical {
+    panic(disagreement)
+  }
+
+  knitted
+}
+
+fn size_cells(knitted: Knitting, lengths: [Count], gauge: Swatch) -> List<Text> {
+  var cells: List<Text> = [
+    "{gauge.width_of(knitted.widest())} cm",
+    "{gauge.length_of(knitted.rows.size)} cm",
+    "{knitted.cast_on}",
+  ]
+
+  cells += lengths.map(length => "{length}")
+  cells += ["{knitted.rows.size}", "{gauge.yarn_for(knitted.loops())} m"]
+  if knitted.is_symmetrical() { cells.push("symmetrical") }
+  cells
+}
 
 // Returns a line that says whether a count works, or where it first fails.
 pub fn count_line(pattern: Pattern, cast_on: Count, verdict: Verdict) -> Text {
   lengths = pattern.lengths_of(verdict.choice)
   chosen = if lengths.is_empty() { "" } else { " with {lengths_text(pattern, lengths)}" }
   knitted = knitting.knit(plan.plan(pattern, lengths), cast_on) catch failure {
-    if verdict.failing_row() != failure.row { panic("the lanes agree with plain knitting") }
+    if verdict.failing_row() != failure.row { panic(disagreement) }
     return "{cast_on}{chosen}: {failure_text(failure)}\n"
   }
 
-  if verdict.failing_row() is not none { panic("the lanes agree with plain knitting") }
+  if verdict.failing_row() is not none { panic(disagreement) }
   symmetry = if knitted.is_symmetrical() { ", symmetrical" } else { "" }
   others = if verdict.working > 1 { " (one of {verdict.working} choices that work)" } else { "" }
   "{cast_on}{chosen}: works{symmetry}{others}\n"

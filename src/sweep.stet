@@ -11,7 +11,7 @@ pub data Survivor { cast_on: Count, widest: Count, is_symmetrical: Bool }
 
 // `failing_rows` has an item for each count, which is 0 if no row fails. The survivors are in
 // order.
-pub data Sweep { failing_rows: List<u32>, survivors: List<Survivor>, rows: Int }
+pub data Sweep { failing_rows: List<u32>, survivors: List<Survivor>, rows: Count }
 
 // After a row or two, the lanes that are left of this many fit in the fastest cache.
 const batch_size = 4096
