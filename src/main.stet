@@ -11,17 +11,19 @@ import ./sizes { Request, Search }
 // Finds the starting stitch counts for which every row of a lace pattern comes out even.
 data Options {
   pattern: cli.File,
-  sizes: List<Request>,      // list the workable sizes near this one, in centimeters
-  nearest: sizes.Limit = 3,  // how many to list for each size
-  symmetrical: Bool,         // list only symmetrical sizes
-  counts: List<Range>,       // say whether these counts work, or where they first fail
+  sizes: List<Request>,          // list the workable sizes near this one, in centimeters
+  nearest: sizes.Limit = 3,      // how many to list for each size
+  symmetrical: Bool,             // list only symmetrical sizes
+  counts: List<Range>,           // say whether these counts work, or where they first fail
+  lengths: List<(Text, Range)>,  // try only these lengths of a section
 }
 
 Options is cli.Cli {
   pattern as "PATTERN",
   sizes as "-s --size WIDTH[xLENGTH]",
   nearest as "-n --nearest N",
-  counts as "-c --count N[..M]"
+  counts as "-c --count N[..M]",
+  lengths as "-w --with SECTION=N[..M]"
 }
 
 // The command line or the pattern can't be used.
@@ -33,6 +35,17 @@ fn load_pattern(options: Options) -> Pattern {
     place = if e.line is some(line) { ":{line}" } else { "" }
     fail Refusal { message: "{options.pattern.text()}{place}: {e.message}" }
   }
+}
+
+// A section can't be widened, since the pattern was only checked for the lengths that it gives.
+fn narrow_section(edit pattern: Pattern, name: Str, wanted: Range) {
+  edit section = pattern.sections.first_where(each => each.name == name)
+    else fail Refusal { message: "the pattern has no section named '{name}'" }
+  if wanted.low < section.lengths.low or wanted.high > section.lengths.high {
+    fail Refusal { message: "{name} has to be within {section.lengths}" }
+  }
+
+  section.lengths = wanted
 }
 
 // Returns a table for each requested size, or none if no size is workable.
@@ -66,7 +79,9 @@ fn complain(exit_code: u8, message: Str) -> u8 {
 }
 
 fn run(options: Options) -> u8 {
-  pattern = load_pattern(options)
+  var pattern = load_pattern(options)
+  for (name, wanted) in options.lengths { narrow_section(edit pattern, name, wanted) }
+
   tables = size_tables(pattern, options)
   io.with_stdout(print => {
     if tables is some(found) and not found.is_empty() {

@@ -62,6 +62,18 @@ test "any other count can be asked about" with scenarios {
   )
 }
 
+test "a section can be held to some of its lengths" with scenarios {
+  with_pattern(spine, () => {
+    expect_output(
+      "shawl -c 15 --with edge=2",
+      "15 with edge=2: fails at row 1 (line 4), it has 7 stitches before the motif, and repeats of 2 leave 1 over",
+    )
+    expect_refusal("shawl --with edge=2..3", "edge has to be within 1..2")
+    expect_refusal("shawl --with edge=0", "edge has to be within 1..2")
+    expect_refusal("shawl --with hem=2", "the pattern has no section named 'hem'")
+  })
+}
+
 test "each result has its own words" with scenarios {
   (rows, result) = each(
     ("row kfb, *k1*", "6: works"),

@@ -2,7 +2,7 @@
 import parallel
 import ./pattern { Pattern }
 import ./plan
-import ./row { Count }
+import ./row { max_count }
 import ./swatch { Centimeters, Extent, Swatch }
 import ./sweep { Survivor }
 
@@ -31,7 +31,7 @@ pub Request is FromText {
 // `distance` is how far the width is from the request, plus how far the length is.
 pub data Offer { distance: Centimeters, choice: Int, lane: Survivor }
 
-pub type Limit = Count where it > 0
+pub type Limit = Int where 1 <= it <= max_count
 
 pub data Search { requests: List<Request>, limit: Limit, only_symmetrical: Bool }
 
