@@ -35,6 +35,21 @@ pub inline fn Block.starting_at(first: F32) -> Block {
 // Returns a bit for each lane that got through the last row.
 pub inline fn Block.passed(self) -> u16 { masks.bitmask_x16(k => @stitches[k] != failed) }
 
+// Returns whether every lane has the same stitches and center in both.
+pub simd fn same_needles(blocks: [Block], others: [Block]) -> Bool {
+  require blocks.size == others.size
+
+  for index, block in blocks {
+    other = others[index]
+    changed = masks.bitmask_x16(
+      k => (block.stitches[k] != other.stitches[k]) | (block.center[k] != other.center[k])
+    )
+    if changed != 0 { return false }
+  }
+
+  true
+}
+
 // Works the row in every lane and turns the work. Returns whether any lane failed.
 pub fn work_row(edit blocks: [Block], shape: Shape) -> Bool {
   match shape {

@@ -60,10 +60,22 @@ fn Walk.work_stages(edit self, stages: [Stage]) {
   }
 }
 
+// A pass that leaves every needle as it was would do so forever, as in the body of a rectangle, so
+// the passes after it are only counted. Looking takes a copy, so it's done less and less often.
 fn Walk.work_repeat(edit self, body: [Stage], times: Count) {
-  for _ in 0..times {
+  for pass in 1..=times {
     if @live == 0 { return }
+    if pass == 1 or not pass.is_power_of_two() {
+      @work_stages(body)
+      continue
+    }
+
+    (blocks_before, live_before, row_before) = (copy @blocks, @live, @row)
     @work_stages(body)
+    if @live == live_before and lanes.same_needles(@blocks, blocks_before) {
+      @row += (times - pass) * (@row - row_before)
+      return
+    }
   }
 }
 

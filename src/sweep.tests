@@ -93,3 +93,16 @@ test "a range is swept in several batches" {
   text = "cast on 1\nrow k1, *k3*\nrow kfb, *k2*, kfb\nrow *k1*, center [k2], *k5*"
   expect_same_as_knitting(text, Range { low: 7, high: 7 + 2 * batch_size })
 }
+
+test "rows are still counted when a repeat has settled" {
+  rows = each(
+    "row *k2*\nrow *p1*",
+    "row kfb, *k1*\nrow *k1*, k2tog",
+    // These keep their counts, but move the center for many passes before it reaches an edge.
+    "row yo, *k1*, k2tog\nrow *p1*",
+    "row yo, *k1*, k2tog",
+  )
+
+  text = "cast on 1\nrepeat 3 times\nrepeat 11 times\n{rows}\nend\nend\nrow *k1*, center [], *k3*"
+  expect_same_as_by_hand(pattern_file.parse(text), [], Range { low: 0, high: 24 })
+}
