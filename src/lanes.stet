@@ -5,7 +5,6 @@
 // every whole number up to 2^24 exactly, and a needle of at most `max_count` stitches keeps all
 // the numbers here well below that. The exception is a row that makes too many stitches, and a
 // rounded count is then still too many.
-import arrays
 import masks
 import ./plan { Run, Shape, Shaping, Stretch }
 import ./row { Count, Tally, max_count }
@@ -23,12 +22,10 @@ const failed: F32 = -1.0
 // A stretch with no open repeat is given this one, which is too wide ever to be worked.
 const no_repeat: F32 = 4_194_304.0
 
-const lane_numbers: Vector = arrays.filled_by(k => F32(k))
-
 // Returns lanes that start with `first`, `first + 1` and so on.
 pub inline fn Block.starting_at(first: F32) -> Block {
   var counts = [F32(0); width]
-  for k in 0..width { counts[k] = first + lane_numbers[k] }
+  for k in 0..width { counts[k] = first + F32(k) }
   Block { cast_on: counts, stitches: counts, center: counts, widest: counts, lean: [0.0; width] }
 }
 
