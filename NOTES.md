@@ -20,3 +20,24 @@ SPEC.md is a short brief, so these were decided here. The guild may want them ot
    find by knitting them one stitch at a time.
 5. No workable size that's nearer to my request is passed over.
 6. The yarn that I'm told to buy is never less than my swatch says the stitches take.
+
+## Other rules
+- A size's distance from a request is the difference in width plus the difference in length, each to
+  the nearest millimeter. The nearest sizes are listed however far off they are. Ties go to the
+  symmetrical size, then the smaller cast-on, then the shorter sections in the order declared.
+- One lopsided row is enough for a size to lose the symmetrical mark, even if a later row evens it
+  out. It's still offered, as long as its motifs are on center.
+- `--count` shows a count's best choice of lengths: a symmetrical one, or else one that works, or else
+  the one that gets furthest. Of equals, it shows the first. The count needn't be in the `cast on`
+  range.
+- Rows are numbered from 1 as they're knitted, with every repeat counted. The cast-on isn't a row.
+  It does count toward the width, and a row of binding off counts toward the length.
+- A row fails if the needle is empty, or if it would make more than 1,000,000 stitches. A pattern is
+  refused if its written stitches, loops or rows can pass that number, or if it nests more than about
+  100 deep.
+- If all of one side is decreased away, the center stays at that edge.
+- Yarn is counted in loops. A stitch that's made or cast on is one, a slipped stitch is none and a
+  bound-off stitch is one. A stitch of the designer's own has a loop for each stitch that it makes,
+  unless `loops` says otherwise. Each stitch of the swatch is taken as one loop, so a swatch with
+  nupps gives a generous figure. Nothing is added for tails or sewing.
+- A section has to be declared before it's used, and `--with` can only narrow its range.
