@@ -24,7 +24,8 @@ pub fn judge(pattern: Pattern, counts: Range) -> List<Verdict> {
     parts,
     List.filled(counts.size(), Verdict {}),
     (edit verdicts, choice) => {
-      swept = sweep.sweep(plan.plan(pattern, pattern.lengths_of(choice)), counts)
+      lengths = pattern.lengths_of(choice)
+      swept = sweep.sweep(plan.legs(pattern, lengths), lengths, counts)
       add_sweep(edit verdicts, swept, choice, counts.low)
     },
     (edit verdicts, take later) => {

@@ -26,7 +26,7 @@ fn Knitting.work_stages(edit self, stages: [Stage]) fails Failure {
   for stage in stages {
     match stage {
       :row(line, shape) => @work_row(line, shape)
-      :repeat(body, times) => for _ in 0..times { @work_stages(body) }
+      :repeat(pass, times) => for _ in 0..times { @work_stages(pass.stages) }
     }
   }
 }

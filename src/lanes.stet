@@ -1,4 +1,4 @@
-// Works one row on many needles at once, one in each SIMD lane. It's the vector form of
+// Works rows on many needles at once, one in each SIMD lane. It's the vector form of
 // src/needle.stet.
 //
 // The lanes count in F32s, because vectors can divide those and can't divide integers. An F32 holds
@@ -6,60 +6,170 @@
 // the numbers here well below that. The exception is a row that makes too many stitches, and a
 // rounded count is then still too many.
 import masks
-import ./plan { Run, Shape, Shaping, Stretch }
+import ./plan { Pass, Run, Shaping, Stretch }
 import ./row { Count, Tally, max_count }
+import ./trend { Trend }
 
 pub const width = 16
 
 pub type Vector = [F32; width]
 
-// `center` is as in a Needle. `lean` is the furthest that it has been from the needle's middle.
-pub data Block { cast_on: Vector, stitches: Vector, center: Vector, widest: Vector, lean: Vector }
+// `origin` is a number by which the caller knows a lane. `center` is as in a Needle, and `lean` is
+// the furthest that it has been from the needle's middle. `rows` is how many the lane got through.
+pub data Block {
+  origin: [i32; width] = [0; width],
+  stitches: Vector = [failed; width],
+  center: Vector = [0.0; width],
+  widest: Vector = [0.0; width],
+  lean: Vector = [0.0; width],
+  rows: Vector = [0.0; width],
+}
 
-// A lane's `stitches` are set to this when its row fails.
+// A lane's `stitches` are set to this when a row fails, and are this if it isn't in use.
 const failed: F32 = -1.0
 
 // A stretch with no open repeat is given this one, which is too wide ever to be worked.
 const no_repeat: F32 = 4_194_304.0
 
-// Returns lanes that start with `first`, `first + 1` and so on.
-pub inline fn Block.starting_at(first: F32) -> Block {
-  var counts = [F32(0); width]
-  for k in 0..width { counts[k] = first + F32(k) }
-  Block { cast_on: counts, stitches: counts, center: counts, widest: counts, lean: [0.0; width] }
-}
+// Returns a bit for each lane that hasn't failed.
+pub inline fn Block.live(self) -> u16 { masks.bitmask_x16(k => @stitches[k] != failed) }
 
-// Returns a bit for each lane that got through the last row.
-pub inline fn Block.passed(self) -> u16 { masks.bitmask_x16(k => @stitches[k] != failed) }
-
-// Returns whether every lane has the same stitches and center in both.
-pub simd fn same_needles(blocks: [Block], others: [Block]) -> Bool {
-  require blocks.size == others.size
-
-  for index, block in blocks {
-    other = others[index]
-    changed = masks.bitmask_x16(
-      k => (block.stitches[k] != other.stitches[k]) | (block.center[k] != other.center[k])
-    )
-    if changed != 0 { return false }
+// Takes the other lanes out of use.
+pub inline fn Block.keep_first(edit self, lanes: Size) {
+  var stitches = @stitches
+  for k in 0..width {
+    stitches[k] = if F32(k) < F32(lanes) { stitches[k] } else { failed }
   }
 
-  true
+  @stitches = stitches
 }
 
-// Works the row in every lane and turns the work. Returns whether any lane failed.
-pub fn work_row(edit blocks: [Block], shape: Shape) -> Bool {
-  match shape {
-    :across(stretch, shaping) => work_across(edit blocks, Fitter.of(stretch), shaping)
-    :centered(first, motif, second) =>
-      work_centered(edit blocks, Fitter.of(first), motif, Fitter.of(second))
+// Works each lane through the pass as many times as `times` has for that lane.
+pub simd fn Block.work_repeat(edit self, pass: Pass, times: Vector) {
+  var left = times
+  while @has_passes(left) {
+    before = copy self
+    @work_pass(pass)
+    @restore_finished(before, left)
+    for k in 0..width { left[k] = larger(left[k] - 1.0, 0.0) }
+    if not @has_passes(left) { return }
+
+    @skip_passes(before, pass, edit left)
+  }
+}
+
+inline fn Block.has_passes(self, left: Vector) -> Bool {
+  masks.bitmask_x16(k => (@stitches[k] != failed) & (left[k] > 0.0)) != 0
+}
+
+// Takes a pass back from the lanes that had none left.
+inline fn Block.restore_finished(edit self, before: Block, left: Vector) {
+  @stitches = where_positive(left, @stitches, before.stitches)
+  @center = where_positive(left, @center, before.center)
+  @widest = where_positive(left, @widest, before.widest)
+  @lean = where_positive(left, @lean, before.lean)
+  @rows = where_positive(left, @rows, before.rows)
+}
+
+inline fn where_positive(test: Vector, chosen: Vector, otherwise: Vector) -> Vector {
+  var blend = [F32(0); width]
+  for k in 0..width {
+    blend[k] = if test[k] > 0.0 { chosen[k] } else { otherwise[k] }
+  }
+
+  blend
+}
+
+// Skips the passes that would do just what the last one did to the needles `before` it. A needle
+// that it left alone has settled, as in the body of a rectangle. One that it changed by whole
+// repeats goes on changing by as much, for as long as it's roomy.
+inline fn Block.skip_passes(edit self, before: Block, pass: Pass, edit left: Vector) {
+  steady = Steady.of(pass)
+  var (stitches, center, rows) = (@stitches, @center, @rows)
+  for k in 0..width {
+    (gain, shift) = (stitches[k] - before.stitches[k], center[k] - before.center[k])
+
+    // The last pass of a needle that grows is worked, since it has the widest row.
+    wanted = if gain > 0.0 { left[k] - 1.0 } else { left[k] }
+    sure = smaller(steady.passes(before.stitches[k], before.center[k], gain, shift), wanted)
+    alike = if (gain == 0.0) & (shift == 0.0) { left[k] } else { larger(sure, 0.0) }
+    skipped = if stitches[k] == failed { 0.0 } else { alike }
+    stitches[k] += skipped * gain
+    center[k] += skipped * shift
+    rows[k] += skipped * F32(pass.rows)
+    left[k] -= skipped
+  }
+
+  (@stitches, @center, @rows) = (stitches, center, rows)
+}
+
+// The Trend of a pass, in the lanes' own numbers. A pass of an odd number of rows `swaps_sides`.
+data Steady {
+  least_side: F32,
+  most_stitches: F32,
+  period: F32,
+  side_period: F32,
+  swaps_sides: Bool,
+}
+
+inline fn Steady.of(pass: Pass) -> Steady {
+  // No needle is roomy for a pass that has no trend, or that multiplies its stitches.
+  known = if pass.trend is some(found) and found.keeps_scale() {
+    found
+  } else {
+    Trend { room: F64(no_repeat) }
+  }
+
+  Steady {
+    least_side: F32(known.least_side()),
+    most_stitches: F32(known.most_stitches()),
+    period: F32(known.period),
+    side_period: F32(known.side_period),
+    swaps_sides: pass.rows % 2 == 1,
+  }
+}
+
+// A pass added `gain` stitches to this needle, and `shift` half stitches before its center. Returns
+// how many more are sure to do the same, or a number below 1 if none is.
+inline fn Steady.passes(self, stitches: F32, center: F32, gain: F32, shift: F32) -> F32 {
+  far_shift = 2.0 * gain - shift
+  (near, far) = (center - @least_side, 2.0 * stitches - center - @least_side)
+  is_steady = (near >= 0.0)
+    & (far >= 0.0)
+    & divides(@period, gain)
+    & divides(@side_period, shift)
+    & divides(@side_period, far_shift)
+    & ((not @swaps_sides) | (shift == gain))
+  roomy = smaller(steps_within(near, -shift), steps_within(far, -far_shift))
+  below_limit = steps_within(@most_stitches - stitches, gain)
+  if is_steady & (stitches <= @most_stitches) { smaller(roomy, below_limit) } else { 0.0 }
+}
+
+inline fn divides(period: F32, number: F32) -> Bool { (number / period).floor() * period == number }
+
+inline fn steps_within(spare: F32, step: F32) -> F32 {
+  if step > 0.0 { (spare / step).floor() } else { F32(max_count) }
+}
+
+// Works the rows in every lane, and turns the work after each.
+pub simd fn Block.work_pass(edit self, pass: Pass) {
+  for stage in pass.stages {
+    match stage {
+      :row(_, :across(stretch, shaping)) =>
+        @work_across(Fitter.of(stretch), shaping, pass.needs_center)
+      :row(_, :centered(first, motif, second)) =>
+        @work_centered(Fitter.of(first), motif, Fitter.of(second))
+      :repeat(inner, times) => @work_repeat(inner, [F32(times); width])
+    }
+
+    if @live() == 0 { return }
   }
 }
 
 // A Stretch, in the lanes' own numbers.
 data Fitter { fixed_uses: F32, fixed_makes: F32, repeat_uses: F32, repeat_makes: F32, inverse: F32 }
 
-fn Fitter.of(stretch: Stretch) -> Fitter {
+inline fn Fitter.of(stretch: Stretch) -> Fitter {
   repeat_uses = if stretch.repeat is some(once) { F32(once.uses) } else { no_repeat }
   Fitter {
     fixed_uses: F32(stretch.fixed.uses),
@@ -87,9 +197,11 @@ inline fn larger(a: F32, b: F32) -> F32 {
   if a > b { a } else { b }
 }
 
-inline fn within(x: F32, high: F32) -> F32 {
-  larger(if x < high { x } else { high }, 0.0)
+inline fn smaller(a: F32, b: F32) -> F32 {
+  if a < b { a } else { b }
 }
+
+inline fn within(x: F32, high: F32) -> F32 { larger(smaller(x, high), 0.0) }
 
 // This needs a true division. Multiplying by an inverse could land just beside a whole number.
 inline fn gain_before(run: Run, times: F32, center: F32) -> F32 {
@@ -97,75 +209,66 @@ inline fn gain_before(run: Run, times: F32, center: F32) -> F32 {
   F32(run.gain) * (within(passed.ceil(), times) + within(passed.floor() + 1.0, times))
 }
 
-simd fn work_across(edit blocks: [Block], fitter: Fitter, shaping: Shaping) -> Bool {
-  var lowest = [F32(0); width]
-  for edit block in blocks {
-    (stitches, center) = (block.stitches, block.center)
-    var repeats = [F32(0); width], made = [F32(0); width], moved = copy center
-    for k in 0..width {
-      repeats[k] = fitter.repeats(stitches[k])
-      made[k] = if fitter.fits(stitches[k], repeats[k]) { fitter.makes(repeats[k]) } else { failed }
-    }
-
-    for run in shaping.head {
-      for k in 0..width { moved[k] += gain_before(run, F32(run.times), center[k]) }
-    }
-
-    for run in shaping.repeat {
-      for k in 0..width { moved[k] += gain_before(run, repeats[k], center[k]) }
-    }
-
-    for run in shaping.tail {
-      for k in 0..width {
-        moved[k] += gain_before(
-          run,
-          F32(run.times),
-          center[k] - 2.0 * fitter.repeat_uses * repeats[k],
-        )
-      }
-    }
-
-    for k in 0..width { moved[k] = within(moved[k], 2.0 * made[k]) }
-    block.finish_row(made, moved, edit lowest)
-  }
-
-  has_failed(lowest)
-}
-
-simd fn work_centered(edit blocks: [Block], first: Fitter, motif: Tally, second: Fitter) -> Bool {
-  (motif_uses, motif_makes) = (F32(motif.uses), F32(motif.makes))
-  var lowest = [F32(0); width]
-  for edit block in blocks {
-    (stitches, center) = (block.stitches, block.center)
-    var made = [F32(0); width], moved = [F32(0); width]
-    for k in 0..width {
-      // If the motif's edge would split a stitch, this ends in a half, and nothing fits it.
-      before = 0.5 * (center[k] - motif_uses)
-      after = stitches[k] - motif_uses - before
-      (near, far) = (first.repeats(before), second.repeats(after))
-      total = first.makes(near) + motif_makes + second.makes(far)
-      made[k] = if first.fits(before, near) & second.fits(after, far) { total } else { failed }
-      moved[k] = 2.0 * first.makes(near) + motif_makes
-    }
-
-    block.finish_row(made, moved, edit lowest)
-  }
-
-  has_failed(lowest)
-}
-
-// Stores what a row made, and keeps the lowest count that each lane position has seen.
-inline fn Block.finish_row(edit self, made: Vector, center: Vector, edit lowest: Vector) {
-  var (stitches, widest, lean, turned) = (@stitches, @widest, @lean, center)
+inline fn Block.work_across(edit self, fitter: Fitter, shaping: Shaping, needs_center: Bool) {
+  (stitches, center) = (@stitches, @center)
+  var repeats = [F32(0); width], made = [F32(0); width], moved = copy center
   for k in 0..width {
-    stitches[k] = if (stitches[k] > 0.0) & (made[k] <= F32(max_count)) { made[k] } else { failed }
+    repeats[k] = fitter.repeats(stitches[k])
+    made[k] = if fitter.fits(stitches[k], repeats[k]) { fitter.makes(repeats[k]) } else { failed }
+  }
+
+  for run in shaping.head {
+    for k in 0..width { moved[k] += gain_before(run, F32(run.times), center[k]) }
+  }
+
+  for run in shaping.repeat {
+    for k in 0..width { moved[k] += gain_before(run, repeats[k], center[k]) }
+  }
+
+  for run in shaping.tail {
+    for k in 0..width {
+      moved[k] += gain_before(
+        run,
+        F32(run.times),
+        center[k] - 2.0 * fitter.repeat_uses * repeats[k],
+      )
+    }
+  }
+
+  for k in 0..width { moved[k] = within(moved[k], 2.0 * made[k]) }
+  @finish_row(made, moved)
+
+  // Forgetting the center lets a lopsided lane settle.
+  if not needs_center { @center = made }
+}
+
+inline fn Block.work_centered(edit self, first: Fitter, motif: Tally, second: Fitter) {
+  (motif_uses, motif_makes) = (F32(motif.uses), F32(motif.makes))
+  (stitches, center) = (@stitches, @center)
+  var made = [F32(0); width], moved = [F32(0); width]
+  for k in 0..width {
+    // If the motif's edge would split a stitch, this ends in a half, and nothing fits it.
+    before = 0.5 * (center[k] - motif_uses)
+    after = stitches[k] - motif_uses - before
+    (near, far) = (first.repeats(before), second.repeats(after))
+    total = first.makes(near) + motif_makes + second.makes(far)
+    made[k] = if first.fits(before, near) & second.fits(after, far) { total } else { failed }
+    moved[k] = 2.0 * first.makes(near) + motif_makes
+  }
+
+  @finish_row(made, moved)
+}
+
+inline fn Block.finish_row(edit self, made: Vector, center: Vector) {
+  var (stitches, widest, lean, turned, rows) = (@stitches, @widest, @lean, center, @rows)
+  for k in 0..width {
+    passed = (stitches[k] > 0.0) & (made[k] != failed) & (made[k] <= F32(max_count))
+    stitches[k] = if passed { made[k] } else { failed }
+    rows[k] = if passed { rows[k] + 1.0 } else { rows[k] }
     turned[k] = 2.0 * made[k] - center[k]
     widest[k] = larger(widest[k], made[k])
     lean[k] = larger(lean[k], (center[k] - made[k]).abs())
-    lowest[k] = if stitches[k] < lowest[k] { stitches[k] } else { lowest[k] }
   }
 
-  (@stitches, @center, @widest, @lean) = (stitches, turned, widest, lean)
+  (@stitches, @center, @widest, @lean, @rows) = (stitches, turned, widest, lean, rows)
 }
-
-inline fn has_failed(lowest: Vector) -> Bool { masks.bitmask_x16(k => lowest[k] == failed) != 0 }

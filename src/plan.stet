@@ -3,7 +3,8 @@
 // Positions along a row are in half stitches from where the row starts, so that the middle of a
 // stitch and the gap between two stitches are both whole numbers.
 import ./pattern { Pattern, Step }
-import ./row { Count, Piece, Row, Span, Tally }
+import ./row { Amount, Count, Piece, Row, Span, Tally }
+import ./trend { Trend }
 
 // A span's fixed stitches, and one time through its open repeat.
 pub data Stretch { fixed: Tally, repeat: Repeat? }
@@ -16,30 +17,81 @@ pub data Run { first: Int, spacing: Int, times: Count, gain: Int } where spacing
 
 // The increases and decreases that move the center, in a row that has no motif. Those in `repeat`
 // come once in each open repeat, however many there are, so their `times` is unused. Those in
-// `tail` are placed as if there were no repeats.
-pub data Shaping { head: List<Run>, repeat: List<Run>, tail: List<Run> }
+// `tail` are placed as if there were no repeats. `lead` is all that comes before the open repeat.
+pub data Shaping { lead: Tally, head: List<Run>, repeat: List<Run>, tail: List<Run> }
 
 pub type Shape = across(Stretch, Shaping) | centered(first: Stretch, motif: Tally, second: Stretch)
 
 // A repeat that would knit no rows is left out.
-pub type Stage = row(line: Int, Shape) | repeat(List<Stage>, times: Count)
+pub type Stage = row(line: Int, Shape) | repeat(Pass, times: Count)
 
-pub fn plan(pattern: Pattern, lengths: [Count]) -> List<Stage> { stages_of(pattern.steps, lengths) }
+// One time through a block of rows. It `needs_center` if a motif may come during or after it. If
+// none does, all that matters about the center is whether it has ever left the middle.
+pub data Pass { stages: List<Stage>, rows: Count, needs_center: Bool, trend: Trend? }
 
-fn stages_of(steps: [Step], lengths: [Count]) -> List<Stage> {
-  var stages = List<Stage>()
+// An outermost repeat, or the rows between two of those. How often it's worked is still open.
+pub data Leg { pass: Pass, times: Amount }
+
+pub fn plan(pattern: Pattern, lengths: [Count]) -> List<Stage> {
+  pass_of(pattern.steps, lengths, true).stages
+}
+
+// The legs also suit any other lengths of the sections that only count outermost repeats.
+pub fn legs(pattern: Pattern, lengths: [Count]) -> List<Leg> {
+  steps = pattern.steps
+  last_motif = steps.find_last_where(has_motif) else -1
+  var legs = List<Leg>(), start: Size = 0
+  while start < steps.size {
+    needs_center = start <= last_motif
+    if steps[start] is :repeat(body, times) {
+      pass = pass_of(body, lengths, needs_center)
+      if pass.rows > 0 { legs.push(Leg { pass, times }) }
+      start += 1
+    } else {
+      end = start
+        + (steps[start..].find_where(step => step is :repeat(_, _)) else steps.size - start)
+      legs.push(Leg { pass: pass_of(steps[start..end], lengths, needs_center), times: :exactly(1) })
+      start = end
+    }
+  }
+
+  legs
+}
+
+fn has_motif(step: Step) -> Bool {
+  match step {
+    :row(_, written) => written is :centered(_, _, _)
+    :repeat(body, _) => body.any(has_motif)
+  }
+}
+
+fn pass_of(steps: [Step], lengths: [Count], needs_center: Bool) -> Pass {
+  var pass = Pass { stages: [], rows: 0, needs_center, trend: Trend {} }
+  pass.stages.reserve_exact(steps.size)
   for step in steps {
     match step {
-      :row(line, written) => stages.push(:row(line, shape_of(written, lengths)))
+      :row(line, written) => {
+        shape = shape_of(written, lengths)
+        pass.add_rows(1, trend.of_row(shape, needs_center))
+        pass.stages.push(:row(line, shape))
+      }
       :repeat(body, amount) => {
         times = amount.given(lengths)
-        inner = stages_of(body, lengths)
-        if times > 0 and not inner.is_empty() { stages.push(:repeat(inner, times)) }
+        inner = pass_of(body, lengths, needs_center)
+        if times == 0 or inner.rows == 0 { continue }
+
+        pass.add_rows(times * inner.rows, inner.trend?.repeated(times, times))
+        pass.stages.push(:repeat(inner, times))
       }
     }
   }
 
-  stages
+  pass
+}
+
+fn Pass.add_rows(edit self, rows: Count, added: Trend?) {
+  @rows += rows
+  @trend = if added is some(later) { @trend?.then(later) } else { none }
 }
 
 fn shape_of(written: Row, lengths: [Count]) -> Shape {
@@ -62,7 +114,7 @@ fn stretch_of(span: Span, lengths: [Count]) -> Stretch {
 }
 
 fn shaping_of(span: Span, lengths: [Count]) -> Shaping {
-  var shaping = Shaping { head: [], repeat: [], tail: [] }
+  var shaping = Shaping { lead: tally(span.head, lengths), head: [], repeat: [], tail: [] }
   head_end = add_runs(edit shaping.head, span.head, 0, lengths)
   if span.repeat is some(repeat) {
     add_repeated_runs(edit shaping.repeat, repeat, tally(repeat, lengths), 1, head_end, lengths)
@@ -120,11 +172,4 @@ fn add_repeated_runs(
       runs.push(Run { ..run, first: run.first + i * run.spacing, spacing: 2 * once.uses, times })
     }
   }
-}
-
-pub fn row_count(stages: [Stage]) -> Int {
-  stages.sum(stage => match stage {
-    :row(_, _) => 1
-    :repeat(body, times) => times * row_count(body)
-  })
 }

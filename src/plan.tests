@@ -26,6 +26,7 @@ test "a row becomes its fixed stitches and its repeat" {
 
 test "shaping is found where it stands" {
   expect shaping_in("k gap, yo3, *k1, k2tog*, [kfb, k1] 5 times") == Shaping {
+    lead: Tally { uses: 2, makes: 5, loops: 5 },
     head: [Run { first: 4, spacing: 1, times: 1, gain: 3 }],
     repeat: [Run { first: 8, spacing: 6, times: 1, gain: -1 }],
     tail: [Run { first: 5, spacing: 4, times: 5, gain: 1 }],
@@ -34,11 +35,18 @@ test "shaping is found where it stands" {
 
 test "a repeat that keeps its count isn't shaping" {
   expect shaping_in("[yo, ssk] 3 times, *k2tog, k gap, yo*")
-    == Shaping { head: [], repeat: [], tail: [] }
+    == Shaping { lead: Tally { uses: 6, makes: 6, loops: 6 }, head: [], repeat: [], tail: [] }
 }
 
 test "a block that knits nothing is left out" {
   rows = "repeat 1000000 times\nrepeat gap times\nend\nend\nrepeat gap times\nrow k\nend"
   expect plan_of(rows, 0) == []
-  expect plan_of(rows, 7) is [:repeat([:row(8, _)], 7)]
+  expect plan_of(rows, 7) is [:repeat(Pass { stages: [:row(8, _)], .. }, 7)]
+}
+
+test "each outermost repeat is a leg, and so are the rows between them" {
+  rows = "row k\nrow k\nrepeat gap times\nrow center []\nend\nrepeat 3 times\nend\nrow k"
+  found = legs(pattern_file.parse("cast on 1\nsection gap 0..9\n{rows}"), [0])
+  expect found.map(leg => (Int(leg.pass.rows), leg.times, leg.pass.needs_center))
+    == [(2, :exactly(1), true), (1, :section(0), true), (1, :exactly(1), false)]
 }

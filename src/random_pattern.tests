@@ -74,3 +74,49 @@ fn pieces(edit rng: Rng, depth: Int) -> Text {
 
   parts.join(", ")
 }
+
+// Pairs of rows that many counts get through many times, as in a real shawl.
+const shawl_rows: List<Text> = [
+  "row *k1*\nrow *p1*",
+  "row *k1*",
+  "row yo, *k1*, yo\nrow *p1*",
+  "row yo, *k1*, yo\nrow *p1*",
+  "row ssk, *k1*, k2tog\nrow *p1*",
+  "row k2, ssk, *k1*, k2tog, k2\nrow *p2*",
+  "row kfb, *k1*\nrow *p1*",
+  "row *k1*, k2tog\nrow *p1*",
+  "row yo, *k1*",
+  "row k4, yo, *k1*, k2tog\nrow *p1*",
+  "row k1, *yo, k2tog*\nrow *p1*",
+  "row *k2tog, yo, k gap*, k1\nrow *p1*",
+  "row yo, *k gap*, yo, center [k1], yo, *k gap*, yo\nrow *p1*",
+  "row *k2*, center [k gap], *k2*\nrow *p1*",
+  "row *k1*, center [cdd], *k1*\nrow *p1*",
+  "row k1, *k1, yo, k1*\nrow k1, *k1, k2tog*",
+  "row yo2, *k2, yo*\nrow *k2tog, k1*, k2",
+  "row *k2, k2tog*, center [k1], *ssk, k2*",
+  "row *kfb*, center [], *k1*",
+  "row *k1, k2tog*",
+  "repeat up times\nrow yo, *k1*, yo\nend",
+  "repeat 3 times\nrow k2tog, *k1*\nend\nrow *p1*",
+]
+
+// Writes a shawl with long repeats. Its sections may count one repeat, several or none.
+pub fn shawl(seed: u32) -> Text {
+  var rng = random.new(seed)
+  (up, down) = (rng.below(3), rng.below(3))
+  var lines = "cast on 0..90\nsection up {up}..{up + 3}\nsection gap 1..2\n"
+  lines += "section down {down}..{down + 4}\n"
+  if rng.below(3) == 0 {
+    lines += "border {pick(edit rng, ["k2", "sl, k gap", "k1, yo, ssk"])}\n"
+  }
+
+  for _ in 0..2 + rng.below(3) {
+    var rows = pick(edit rng, shawl_rows) + "\n"
+    if rng.below(4) == 0 { rows += pick(edit rng, shawl_rows) + "\n" }
+    amount = pick(edit rng, ["up", "up", "down", "down", "6", ""])
+    lines += if amount == "" { rows } else { "repeat {amount} times\n{rows}end\n" }
+  }
+
+  lines + "border none\nrow {pick(edit rng, ["*bo1*", "*k3*", "*k1*, center [k1], *k1*", "k5"])}\n"
+}

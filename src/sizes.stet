@@ -62,7 +62,8 @@ fn add_choice(
   gauge: Swatch,
   search: Search,
 ) {
-  swept = sweep.sweep(plan.plan(pattern, pattern.lengths_of(choice)), pattern.cast_on)
+  lengths = pattern.lengths_of(choice)
+  swept = sweep.sweep(plan.legs(pattern, lengths), lengths, pattern.cast_on)
   length = gauge.length_of(swept.rows)
   for lane in swept.survivors {
     if search.only_symmetrical and not lane.is_symmetrical { continue }

@@ -1,11 +1,100 @@
-// Walks a range of starting counts through a plan together, one row at a time. The lanes of a sweep
-// share their section lengths, so they all work the same row, and none waits for another. Lanes
-// that fail are dropped and the rest are packed together, so that the vectors stay full.
+// Walks many needles through a pattern together, one leg at a time. Between legs, the lanes that
+// failed are dropped and the rest are packed together, so that the vectors stay full.
 import masks
 import ./lanes { Block, width }
 import ./pattern { Range }
-import ./plan { Stage }
+import ./plan { Leg, Pass }
 import ./row { Count }
+
+// The first `size` lanes are in use.
+pub type Lanes { blocks: List<Block> = [], pub readonly size: Size = 0 }
+
+// A lane that hasn't failed.
+pub data Lane { origin: Size, stitches: Count, widest: Count, is_symmetrical: Bool }
+
+pub fn Lanes.new() -> Lanes { Lanes {} }
+
+// Adds a lane for each count, before any row is worked. Their origins go up from `origin`.
+pub simd fn Lanes.cast_on(edit self, counts: Range, origin: i32) {
+  (start, end) = (@size, @size + counts.size())
+  @blocks.grow_to(end.ceil_div(width), Block {})
+  for index in start / width..@blocks.size {
+    edit block = @blocks[index]
+    offset = index * width - start
+    var (origins, stitches) = (block.origin, block.stitches)
+    for k in 0..width {
+      number = i32(offset) + i32(k)
+      is_new = (number >= 0) & (number < i32(counts.size()))
+      origins[k] = if is_new { origin + number } else { origins[k] }
+      stitches[k] = if is_new { F32(i32(counts.low) + number) } else { stitches[k] }
+    }
+
+    block = Block { origin: origins, stitches, center: stitches, widest: stitches }
+  }
+
+  @size = end
+}
+
+pub simd fn Lanes.work(edit self, pass: Pass, times: Count) {
+  for edit block in @blocks {
+    if times == 1 { block.work_pass(pass) } else { block.work_repeat(pass, [F32(times); width]) }
+  }
+}
+
+// Calls `report` with the origin and the failing row of each lane that's dropped.
+pub simd fn Lanes.drop_failed(edit self, report: fn(Size, Int)) {
+  var kept: Size = 0
+  for index in 0..@blocks.size {
+    in_use = (u64(1) << min(width, @size - index * width)) - 1
+    var live = u64(@blocks[index].live())
+    if live == in_use and kept == index * width {
+      kept = min(kept + width, @size)
+      continue
+    }
+
+    var dropped = in_use & ~live
+    while dropped != 0 {
+      k = masks.first_set_bit(dropped)
+      report(@blocks[index].origin[k], whole(@blocks[index].rows[k]) + 1)
+      dropped = masks.clear_first_set_bit(dropped)
+    }
+
+    while live != 0 {
+      copy_lane(edit @blocks, index * width + masks.first_set_bit(live), kept)
+      kept += 1
+      live = masks.clear_first_set_bit(live)
+    }
+  }
+
+  @size = kept
+  @blocks.truncate(kept.ceil_div(width))
+  if kept % width > 0 { @blocks[kept / width].keep_first(kept % width) }
+}
+
+inline fn copy_lane(edit blocks: [Block], from: Size, to: Size) {
+  (source, i, target, k) = (from / width, from % width, to / width, to % width)
+  blocks[target].origin[k] = blocks[source].origin[i]
+  blocks[target].stitches[k] = blocks[source].stitches[i]
+  blocks[target].center[k] = blocks[source].center[i]
+  blocks[target].widest[k] = blocks[source].widest[i]
+  blocks[target].lean[k] = blocks[source].lean[i]
+  blocks[target].rows[k] = blocks[source].rows[i]
+}
+
+// The lanes that failed have to have been dropped.
+pub inline fn Lanes.lane(self, index: Size) -> Lane {
+  (block, k) = (@blocks[index / width], index % width)
+  Lane {
+    origin: block.origin[k],
+    stitches: whole(block.stitches[k]),
+    widest: whole(block.widest[k]),
+    is_symmetrical: block.lean[k] == 0.0,
+  }
+}
+
+inline fn whole(count: F32) -> Count {
+  count.to_int(0, row.max_count) else panic("a live lane holds a count")
+}
 
 pub data Survivor { cast_on: Count, widest: Count, is_symmetrical: Bool }
 
@@ -13,123 +102,26 @@ pub data Survivor { cast_on: Count, widest: Count, is_symmetrical: Bool }
 // order.
 pub data Sweep { failing_rows: List<u32>, survivors: List<Survivor>, rows: Count }
 
-// After a row or two, the lanes that are left of this many fit in the fastest cache.
+// The lanes for this many counts fit in the cache.
 const batch_size = 4096
 
-// The first `live` lanes are in use. The rest of the last block repeats one of them, so that it
-// can't fail alone. `failing_rows` is indexed from the count `lowest`.
-type Walk {
-  blocks: List<Block> = [],
-  live: Size = 0,
-  row: Int = 0,
-  lowest: Count,
-  failing_rows: List<u32>,
-}
-
-pub fn sweep(stages: [Stage], counts: Range) -> Sweep {
-  // Most counts fail on the first row, so that's the answer until another is written.
-  var walk = Walk { lowest: counts.low, failing_rows: List.filled(counts.size(), u32(1)) }
-  var survivors = List<Survivor>()
-  for first in counts.low..=counts.high by batch_size {
-    walk.start(first, min(batch_size, counts.high - first + 1))
-    walk.work_stages(stages)
-    walk.collect(edit survivors)
-  }
-
-  Sweep { failing_rows: walk.failing_rows, survivors, rows: plan.row_count(stages) }
-}
-
-simd fn Walk.start(edit self, first: Count, size: Size) {
-  @blocks.clear()
-  @blocks.reserve(size.ceil_div(width))
-  for lane in 0..size by width { @blocks.push(Block.starting_at(F32(first + lane))) }
-  @row = 0
-  @keep_first(size)
-}
-
-fn Walk.work_stages(edit self, stages: [Stage]) {
-  for stage in stages {
-    if @live == 0 { return }
-    match stage {
-      :row(_, shape) => {
-        @row += 1
-        if lanes.work_row(edit @blocks, shape) { @drop_failed() }
-      }
-      :repeat(body, times) => @work_repeat(body, times)
-    }
-  }
-}
-
-// A pass that leaves every needle as it was would do so forever, as in the body of a rectangle, so
-// the passes after it are only counted. Looking takes a copy, so it's done less and less often.
-fn Walk.work_repeat(edit self, body: [Stage], times: Count) {
-  for pass in 1..=times {
-    if @live == 0 { return }
-    if pass == 1 or not pass.is_power_of_two() {
-      @work_stages(body)
-      continue
+pub fn sweep(legs: [Leg], lengths: [Count], counts: Range) -> Sweep {
+  var failing_rows = List.filled(counts.size(), u32(0)), survivors = List<Survivor>()
+  for low in counts.low..=counts.high by batch_size {
+    var walked = Lanes()
+    walked.cast_on(Range { low, high: min(low + batch_size - 1, counts.high) }, i32(low))
+    for leg in legs {
+      walked.work(leg.pass, leg.times.given(lengths))
+      walked.drop_failed((cast_on, failing_row) => {
+        failing_rows[cast_on - counts.low] = u32(failing_row)
+      })
     }
 
-    (blocks_before, live_before, row_before) = (copy @blocks, @live, @row)
-    @work_stages(body)
-    if @live == live_before and lanes.same_needles(@blocks, blocks_before) {
-      @row += (times - pass) * (@row - row_before)
-      return
-    }
-  }
-}
-
-simd fn Walk.drop_failed(edit self) {
-  var kept: Size = 0
-  for index in 0..@blocks.size {
-    in_use = (u64(1) << min(width, @live - index * width)) - 1
-    var passed = u64(@blocks[index].passed()) & in_use
-    var dropped = if @row > 1 { in_use & ~passed } else { 0 }
-    while dropped != 0 {
-      cast_on = whole(@blocks[index].cast_on[masks.first_set_bit(dropped)])
-      @failing_rows[cast_on - @lowest] = u32(@row)
-      dropped = masks.clear_first_set_bit(dropped)
-    }
-
-    while passed != 0 {
-      copy_lane(edit @blocks, index * width + masks.first_set_bit(passed), kept)
-      kept += 1
-      passed = masks.clear_first_set_bit(passed)
+    for index in 0..walked.size {
+      Lane { origin, widest, is_symmetrical, .. } = walked.lane(index)
+      survivors.push(Survivor { cast_on: origin, widest, is_symmetrical })
     }
   }
 
-  @keep_first(kept)
-}
-
-fn Walk.keep_first(edit self, live: Size) {
-  @live = live
-  @blocks.truncate(live.ceil_div(width))
-  for spare in live..@blocks.size * width { copy_lane(edit @blocks, live - 1, spare) }
-}
-
-inline fn copy_lane(edit blocks: [Block], from: Size, to: Size) {
-  (source, i, target, k) = (from / width, from % width, to / width, to % width)
-  blocks[target].cast_on[k] = blocks[source].cast_on[i]
-  blocks[target].stitches[k] = blocks[source].stitches[i]
-  blocks[target].center[k] = blocks[source].center[i]
-  blocks[target].widest[k] = blocks[source].widest[i]
-  blocks[target].lean[k] = blocks[source].lean[i]
-}
-
-fn Walk.collect(edit self, edit survivors: List<Survivor>) {
-  for lane in 0..@live {
-    block = @blocks[lane / width]
-    k = lane % width
-    cast_on = whole(block.cast_on[k])
-    @failing_rows[cast_on - @lowest] = 0
-    survivors.push(Survivor {
-      cast_on,
-      widest: whole(block.widest[k]),
-      is_symmetrical: block.lean[k] == 0.0,
-    })
-  }
-}
-
-inline fn whole(count: F32) -> Count {
-  count.to_int(0, row.max_count) else panic("a live lane holds a count")
+  Sweep { failing_rows, survivors, rows: legs.sum(leg => leg.pass.rows * leg.times.given(lengths)) }
 }

@@ -1,11 +1,11 @@
 import ./by_hand
 import ./knitting
-import ./pattern { Pattern }
+import ./pattern { Pattern, row_count }
 import ./pattern_file
 import ./random_pattern
 
 fn expect_same_as_by_hand(pattern: Pattern, lengths: [Count], counts: Range) {
-  swept = sweep(plan.plan(pattern, lengths), counts)
+  swept = sweep(plan.legs(pattern, lengths), lengths, counts)
   var failing_rows = List<u32>(), survivors = List<Survivor>()
   for cast_on in counts.low..=counts.high {
     shawl = by_hand.knit(pattern, lengths, cast_on)
@@ -24,7 +24,8 @@ fn expect_same_as_by_hand(pattern: Pattern, lengths: [Count], counts: Range) {
 // Knitting by hand is too slow for very wide rows, so those are compared with the integer code.
 fn expect_same_as_knitting(text: Str, counts: Range) {
   pattern = pattern_file.parse(text)
-  stages = plan.plan(pattern, pattern.sections.map(section => section.lengths.high))
+  lengths: List<Count> = pattern.sections.map(section => section.lengths.high)
+  stages = plan.plan(pattern, lengths)
   var failing_rows = List<u32>(), survivors = List<Survivor>()
   for cast_on in counts.low..=counts.high {
     knitted = knitting.knit(stages, cast_on) catch failure {
@@ -40,12 +41,14 @@ fn expect_same_as_knitting(text: Str, counts: Range) {
     })
   }
 
-  expect sweep(stages, counts) == Sweep { failing_rows, survivors, rows: plan.row_count(stages) }
+  rows = row_count(pattern.steps, lengths) else panic("the rows are counted as a pattern is read")
+  expect sweep(plan.legs(pattern, lengths), lengths, counts)
+    == Sweep { failing_rows, survivors, rows }
 }
 
 test "lanes drop out at their first failing row" {
   pattern = pattern_file.parse("cast on 1\nrow k1, *k2*, k1\nrow *k3*\nrow *kfb*")
-  expect sweep(plan.plan(pattern, []), Range { low: 4, high: 12 }) == Sweep {
+  expect sweep(plan.legs(pattern, []), [], Range { low: 4, high: 12 }) == Sweep {
     failing_rows: [2, 1, 0, 1, 2, 1, 2, 1, 0],
     survivors: [
       Survivor { cast_on: 6, widest: 12, is_symmetrical: true },
@@ -105,4 +108,25 @@ test "rows are still counted when a repeat has settled" {
 
   text = "cast on 1\nrepeat 3 times\nrepeat 11 times\n{rows}\nend\nend\nrow *k1*, center [], *k3*"
   expect_same_as_by_hand(pattern_file.parse(text), [], Range { low: 0, high: 24 })
+}
+
+test "the lanes agree with the plain version after skipping passes" (seed: u32) {
+  text = random_pattern.shawl(seed)
+  trace(text)
+  pattern = pattern_file.parse(text)
+  expect_same_as_by_hand(pattern, pattern.lengths_of(seed % 40), Range { low: 14, high: 32 })
+  expect_same_as_knitting(text, Range { low: 0, high: 120 })
+  expect_same_as_knitting(text, Range { low: 999_940, high: 1_000_000 })
+}
+
+test "passes are skipped up to the one that fails" {
+  rows = each(
+    "row k3, ssk, *k1*, k2tog, k3\nrow *p1*",
+    "row k2tog, *k1*\nrow *p1*",
+    "row co9000, *k3*, co9000",
+    "row yo, *k1*\nrow *k1*, center [], *k1*",
+  )
+
+  text = "cast on 1\nrepeat 70 times\n{rows}\nend\nrow *k1*, center [], *k1*"
+  expect_same_as_knitting(text, Range { low: 0, high: 180 })
 }
