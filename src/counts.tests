@@ -1,5 +1,7 @@
 import ./by_hand
+import ./knitting
 import ./pattern_file
+import ./plan
 import ./random_pattern
 
 test "each count gets the choice that does best by hand" (seed: u32) {
@@ -16,4 +18,57 @@ test "each count gets the choice that does best by hand" (seed: u32) {
     expect verdict.failing_row() == shawls[verdict.choice].failing_row
     expect verdict.working == shawls.count(shawl => shawl.failing_row is none)
   }
+}
+
+// Knits each count with each choice in turn. Knitting by hand would take too long.
+fn plain_judge(pattern: Pattern, counts: Range) -> List<Verdict> {
+  var verdicts = List.filled(counts.size(), Verdict {})
+  for choice in 0..pattern.choices() {
+    stages = plan.plan(pattern, pattern.lengths_of(choice))
+    for index, edit verdict in verdicts {
+      score = score_of(stages, counts.low + index)
+      if score >= works { verdict.working += 1 }
+      if score > verdict.score { (verdict.choice, verdict.score) = (choice, score) }
+    }
+  }
+
+  verdicts
+}
+
+fn score_of(stages: [plan.Stage], cast_on: Int) -> Int {
+  knitted = knitting.knit(stages, cast_on) catch failure { return failure.row }
+  if knitted.is_symmetrical() { outcomes.symmetrical } else { works }
+}
+
+fn expect_same_as_plain(text: Str, counts: Range) {
+  pattern = pattern_file.parse(text)
+  expect judge(pattern, counts) == plain_judge(pattern, counts)
+}
+
+test "choices that share their knitting fare as they would alone" (seed: u32) {
+  text = random_pattern.shawl(seed)
+  trace(text)
+  expect_same_as_plain(text, Range { low: 0, high: 90 })
+}
+
+test "an idle repeat still counts toward the row that fails" {
+  last = each("row *k1*", "row ssk, *k1*")
+  expect_same_as_plain(
+    """
+      cast on 1
+      section hem 0..3
+      section body 1..4
+      repeat hem times
+        row *k1*
+      end
+      repeat body times
+        row yo, *k1*
+      end
+      repeat hem times
+        {last}
+      end
+      row *k7*
+      """,
+    Range { low: 1, high: 15 },
+  )
 }

@@ -29,6 +29,8 @@ pub Range is FromText {
   }
 }
 
+pub fn Range.single(count: Count) -> Range { Range { low: count, high: count } }
+
 pub fn Range.size(self) -> Int { @high - @low + 1 }
 
 // Returns how many rows are knitted, or none if that's more than `max_count`.

@@ -41,6 +41,22 @@ pub simd fn Lanes.work(edit self, pass: Pass, times: Count) {
   }
 }
 
+// Returns whether the pass would leave every lane as it is, and so would any number of them.
+pub simd fn Lanes.are_settled(self, pass: Pass) -> Bool {
+  for block in @blocks {
+    var after = copy block
+    after.work_pass(pass)
+    changed = masks.bitmask_x16(
+      k => (after.stitches[k] != block.stitches[k])
+        | (after.center[k] != block.center[k])
+        | ((after.lean[k] > 0.0) & (block.lean[k] == 0.0))
+    )
+    if changed & block.live() != 0 { return false }
+  }
+
+  true
+}
+
 // Calls `report` with the origin and the failing row of each lane that's dropped.
 pub simd fn Lanes.drop_failed(edit self, report: fn(Size, Int)) {
   var kept: Size = 0
