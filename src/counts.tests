@@ -72,3 +72,12 @@ test "an idle repeat still counts toward the row that fails" {
     Range { low: 1, high: 15 },
   )
 }
+
+test "lanes that meet are joined" {
+  first = each("row yo, *k1*, yo", "row ssk, *k1*, k2tog\nrow *p1*", "row kfb, *k1*", "row *k2*")
+  second = each("row k2, ssk, *k1*\nrow *k1*, k2tog", "row k3, yo, *k1*, k2tog\nrow *p1*")
+  last = each("row *k5*", "row *k2*, center [k1], *k3*")
+  sections = "cast on 1\nsection a 0..8\nsection b 2..7"
+  text = "{sections}\nrepeat b times\n{first}\nend\nrepeat a times\n{second}\nend\n{last}"
+  expect_same_as_plain(text, Range { low: 0, high: 45 })
+}

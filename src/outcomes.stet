@@ -1,5 +1,6 @@
 // Finds how each count fares over a whole family of choices. The lanes knit the rows that the
 // choices have in common once, and only part ways at a repeat whose length is open.
+import ./chains { Chains }
 import ./families { Dial, max_spread }
 import ./pattern { Range }
 import ./plan { Leg }
@@ -22,6 +23,22 @@ pub inline fn Outcome.add(edit self, other: Outcome) {
 pub inline fn Outcome.score(self) -> Int { @rank.ceil_div(max_spread) }
 
 pub inline fn Outcome.choice(self) -> Int { @score() * max_spread - @rank }
+
+// What one more pass of a repeat adds to the number of a choice, and to the rows after it.
+pub data Turn { weight: Int, rows: Count }
+
+// Returns the outcome if it comes that many passes later.
+pub inline fn Turn.after(self, outcome: Outcome, turns: Int) -> Outcome {
+  has_failed = outcome.rank <= (works - 1) * max_spread
+  step = if has_failed { @rows * max_spread - @weight } else { -@weight }
+  Outcome { ..outcome, rank: outcome.rank + turns * step }
+}
+
+// Returns the total for a needle that has this outcome after each of `lengths` numbers of passes.
+pub fn Turn.over_all(self, outcome: Outcome, lengths: Int) -> Outcome {
+  rank = max(outcome.rank, @after(outcome, lengths - 1).rank)
+  Outcome { rank, working: outcome.working * lengths }
+}
 
 // Returns an outcome for each count, in order.
 pub fn of_counts(legs: [Leg], dials: [Dial], counts: Range) -> List<Outcome> {
@@ -87,15 +104,45 @@ fn follow(legs: [Leg], take branch: Branch, take lanes: Lanes, edit outcomes: [O
 
     :section(section) = leg.times else continue
     if times.size() == 1 { continue }
-    if not lanes.are_settled(leg.pass) {
-      follow_each_length(legs[index..], section, branch, lanes, edit outcomes)
-      return
+    if lanes.are_settled(leg.pass) {
+      branch.sections[section].idle_rows += leg.pass.rows
+      continue
     }
 
-    branch.sections[section].idle_rows += leg.pass.rows
+    // Lanes that meet can only be joined if nothing else depends on how many passes they took.
+    is_only_use = branch.sections[section].idle_rows == 0
+      and legs[index + 1..].all(later => later.times != leg.times)
+    if is_only_use and Chains.of(lanes, leg.pass, times.size()) is some(joined) {
+      _ = take lanes
+      follow_joined(legs[index..], section, branch, joined, edit outcomes)
+    } else {
+      follow_each_length(legs[index..], section, branch, lanes, edit outcomes)
+    }
+
+    return
   }
 
   branch.finish(lanes, edit outcomes)
+}
+
+// Knits the later legs once from each needle that the first can end with.
+fn follow_joined(
+  legs: [Leg],
+  section: Size,
+  take branch: Branch,
+  joined: Chains,
+  edit outcomes: [Outcome],
+) {
+  Dial { lengths, weight } = copy branch.sections[section].dial
+  branch.sections[section].dial.lengths = Range.single(lengths.low)
+  failing_rank = branch.failing_rank()
+
+  lanes = joined.lanes()
+  var after = List.filled(lanes.size, Outcome {})
+  follow(legs[1..], branch, lanes, edit after)
+
+  turn = Turn { weight, rows: legs[0].pass.rows }
+  joined.add_outcomes(after, lengths.size(), turn, failing_rank, edit outcomes)
 }
 
 // The lanes have worked the first leg as few times as its section allows.

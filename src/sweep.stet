@@ -10,9 +10,31 @@ import ./row { Count }
 pub type Lanes { blocks: List<Block> = [], pub readonly size: Size = 0 }
 
 // A lane that hasn't failed.
-pub data Lane { origin: Size, stitches: Count, widest: Count, is_symmetrical: Bool }
+pub data Lane {
+  origin: Size,
+  stitches: Count,
+  center: Int,
+  widest: Count,
+  is_symmetrical: Bool,
+  rows: Count,
+}
 
 pub fn Lanes.new() -> Lanes { Lanes {} }
+
+pub fn Lanes.reserve(edit self, more: Size) { @blocks.reserve(more.ceil_div(width)) }
+
+pub inline fn Lanes.push(edit self, lane: Lane) {
+  k = @size % width
+  if k == 0 { @blocks.push(Block {}) }
+  edit block = @blocks[@size / width]
+  block.origin[k] = i32(lane.origin)
+  block.stitches[k] = F32(lane.stitches)
+  block.center[k] = F32(lane.center)
+  block.widest[k] = F32(lane.widest)
+  block.lean[k] = if lane.is_symmetrical { 0.0 } else { 1.0 }
+  block.rows[k] = F32(lane.rows)
+  @size += 1
+}
 
 // Adds a lane for each count, before any row is worked. Their origins go up from `origin`.
 pub simd fn Lanes.cast_on(edit self, counts: Range, origin: i32) {
@@ -103,9 +125,28 @@ pub inline fn Lanes.lane(self, index: Size) -> Lane {
   Lane {
     origin: block.origin[k],
     stitches: whole(block.stitches[k]),
+    center: block.center[k].to_int(0, 2 * row.max_count) else panic("a center is on its needle"),
     widest: whole(block.widest[k]),
     is_symmetrical: block.lean[k] == 0.0,
+    rows: whole(block.rows[k]),
   }
+}
+
+// Returns the fewest and the most stitches in any lane. Those that failed have to have been
+// dropped.
+pub simd fn Lanes.stitch_range(self) -> (Count, Count) {
+  var lows = [F32(row.max_count); width], highs = [F32(0); width]
+  for block in @blocks {
+    for k in 0..width {
+      stitches = block.stitches[k]
+      lows[k] = if (stitches >= 0.0) & (stitches < lows[k]) { stitches } else { lows[k] }
+      highs[k] = if stitches > highs[k] { stitches } else { highs[k] }
+    }
+  }
+
+  var (low, high) = (lows[0], highs[0])
+  for k in 1..width { (low, high) = (min(low, lows[k]), max(high, highs[k])) }
+  (whole(low), whole(high))
 }
 
 inline fn whole(count: F32) -> Count {

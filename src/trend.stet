@@ -150,6 +150,11 @@ pub fn Trend.then(self, later: Trend) -> Trend? {
 // Returns whether the rows add the same number of stitches to every needle.
 pub fn Trend.keeps_scale(self) -> Bool { @ratio.makes == @ratio.uses }
 
+// Returns that number, if there is one.
+pub fn Trend.steady_gain(self) -> Int? {
+  if @keeps_scale() { @gain.round_half_even().to_int(-max_count, max_count) } else { none }
+}
+
 // Returns a trend whose room and sides hold for any number of passes from `fewest` to `most`. Its
 // gain and peak are for `most`.
 pub fn Trend.repeated(self, fewest: Count, most: Count) -> Trend? {
