@@ -1,54 +1,86 @@
 // Finds how each starting count fares, over every choice of section lengths.
 import parallel
 import ./families { Families, Family }
-import ./outcomes { works }
+import ./outcomes { Outcome }
 import ./pattern { Pattern, Range }
+import ./row { max_count }
+import ./trend
+import ./verdicts { Cycle, Verdict, Verdicts }
 
-// A count's best choice is a symmetrical one, or else one that works, or else the one that gets
-// furthest. Of equals, it's the first. `working` is how many choices work.
-pub data Verdict { choice: Int = 0, score: Int = 0, working: Int = 0 }
-
-// Each part of the search has its own list of verdicts, so more parts take more memory.
+// Each part of the search has its own verdicts, so more parts take more memory.
 const parts = 8
 
 // More counts than this aren't walked together, to keep their lanes in the cache.
 const batch_size = 16_384
 
-// Returns a verdict for each count, in order.
-pub fn judge(pattern: Pattern, counts: Range) -> List<Verdict> {
+pub fn judge(pattern: Pattern, counts: Range) -> Verdicts {
   all = Families.of(pattern)
   parallel.fold(
     all.size,
     parts,
-    List.filled(counts.size(), Verdict {}),
-    (edit verdicts, number) => add_family(edit verdicts, all.get(pattern, number), counts),
-    (edit verdicts, take later) => {
-      for index, verdict in later { verdicts[index].add(verdict) }
-    },
+    Verdicts(counts.low),
+    (edit found, number) => add_family(edit found, all.get(pattern, number), counts),
+    (edit found, take later) => found.add_all(later),
   )
 }
 
-fn add_family(edit verdicts: [Verdict], family: Family, counts: Range) {
+// Counts that are roomy and whole repeats apart fare alike, so one lane stands for them all.
+fn add_family(edit found: Verdicts, family: Family, counts: Range) {
+  (cycling, period) =
+    cycling_counts(family, counts) else return add_singles(edit found, family, counts)
+
+  // The first period is walked along with the counts below it, if they all fit in a batch.
+  low = max(counts.low, cycling.low + period - batch_size)
+  if low > counts.low {
+    add_singles(edit found, family, Range { low: counts.low, high: low - 1 })
+  }
+
+  walked =
+    outcomes.of_counts(family.legs, family.dials, Range { low, high: cycling.low + period - 1 })
+  if low < cycling.low {
+    found.add_singles(Range { low, high: cycling.low - 1 }, at => verdict_of(family, walked[at]))
+  }
+
+  var verdicts = List<Verdict>()
+  verdicts.reserve_exact(period)
+  first_multiple = cycling.low.round_up(period) - low
+  for outcome in walked[first_multiple..] { verdicts.push(verdict_of(family, outcome)) }
+  for outcome in walked[cycling.low - low..first_multiple] {
+    verdicts.push(verdict_of(family, outcome))
+  }
+
+  found.add_cycle(Cycle { counts: cycling, verdicts })
+
+  if cycling.high < counts.high {
+    add_singles(edit found, family, Range { low: cycling.high + 1, high: counts.high })
+  }
+}
+
+// Returns the counts whose verdicts come round more than once, and their period.
+fn cycling_counts(family: Family, counts: Range) -> (Range, Size)? {
+  whole = try family.trend()
+  period = trend.both(whole.period, whole.side_period)
+  low = max(counts.low, try whole.least_side().to_int(0, max_count))
+
+  // Rounding lets families whose rows are nearly as wide share a cycle.
+  most = try min(whole.most_stitches(), F64(max_count)).to_int(0, max_count)
+  high = if most >= counts.high { counts.high } else { most - most % 4096 }
+  if period > batch_size or low + period > high { return none }
+  (Range { low, high }, period)
+}
+
+fn add_singles(edit found: Verdicts, family: Family, counts: Range) {
   for low in counts.low..=counts.high by batch_size {
     batch = Range { low, high: min(low + batch_size - 1, counts.high) }
-    for index, outcome in outcomes.of_counts(family.legs, family.dials, batch) {
-      verdicts[low - counts.low + index].add(Verdict {
-        choice: family.first_choice + outcome.choice(),
-        score: outcome.score(),
-        working: outcome.working,
-      })
-    }
+    walked = outcomes.of_counts(family.legs, family.dials, batch)
+    found.add_singles(batch, at => verdict_of(family, walked[at]))
   }
 }
 
-inline fn Verdict.add(edit self, other: Verdict) {
-  @working += other.working
-  if other.score > @score or (other.score == @score and other.choice < @choice) {
-    (@choice, @score) = (other.choice, other.score)
+inline fn verdict_of(family: Family, outcome: Outcome) -> Verdict {
+  Verdict {
+    choice: family.first_choice + outcome.choice(),
+    score: outcome.score(),
+    working: outcome.working,
   }
-}
-
-// Returns the row on which even the best choice fails, or none if a choice works.
-pub fn Verdict.failing_row(self) -> Int? {
-  if @score < works { @score } else { none }
 }

@@ -1,14 +1,17 @@
 import ./by_hand
 import ./knitting
+import ./outcomes { works }
 import ./pattern_file
 import ./plan
 import ./random_pattern
+import ./row { Count }
 
 test "each count gets the choice that does best by hand" (seed: u32) {
   text = random_pattern.text(seed)
   trace(text)
   pattern = pattern_file.parse(text)
-  for index, verdict in judge(pattern, Range { low: 9, high: 16 }) {
+  counts = Range { low: 9, high: 16 }
+  for index, verdict in judge(pattern, counts).list(counts) {
     shawls =
       List.filled_by(6, choice => by_hand.knit(pattern, pattern.lengths_of(choice), 9 + index))
     best = shawls.find_where(shawl => shawl.failing_row is none and shawl.is_symmetrical)
@@ -42,13 +45,34 @@ fn score_of(stages: [plan.Stage], cast_on: Int) -> Int {
 
 fn expect_same_as_plain(text: Str, counts: Range) {
   pattern = pattern_file.parse(text)
-  expect judge(pattern, counts) == plain_judge(pattern, counts)
+  expect judge(pattern, counts).list(counts) == plain_judge(pattern, counts)
 }
 
 test "choices that share their knitting fare as they would alone" (seed: u32) {
   text = random_pattern.shawl(seed)
   trace(text)
   expect_same_as_plain(text, Range { low: 0, high: 90 })
+}
+
+test "counts that are whole repeats apart fare as they would alone" (
+  seed: u32,
+  is_shawl: Bool,
+  low: Count,
+) {
+  text = if is_shawl { random_pattern.shawl(seed) } else { random_pattern.text(seed) }
+  trace(text)
+  pattern = pattern_file.parse(text)
+  for start in [0, 100, min(low, 999_980), 499_990, 999_980] {
+    judged = Range { low: max(start - 5000, 0), high: min(start + 200, 1_000_000) }
+    counts = Range { low: start, high: start + 20 }
+    expect judge(pattern, judged).list(counts) == plain_judge(pattern, counts)
+  }
+}
+
+test "long periods are spread out to make room for others" {
+  pattern = pattern_file.parse("cast on 1\nsection a 1000..1020\nrow k3, *k a*")
+  counts = Range { low: 5000, high: 5120 }
+  expect judge(pattern, Range { low: 0, high: 6000 }).list(counts) == plain_judge(pattern, counts)
 }
 
 test "an idle repeat still counts toward the row that fails" {

@@ -4,6 +4,7 @@
 import ./pattern { Pattern, Range, Step }
 import ./plan { Leg }
 import ./row { Amount, Count, Piece, Span }
+import ./trend { Trend }
 
 // The lengths that a section may have. Each one more adds `weight` to the number of the choice.
 pub data Dial { lengths: Range, weight: Int }
@@ -90,4 +91,23 @@ pub fn Families.get(self, pattern: Pattern, number: Int) -> Family {
 
   shortest: List<Count> = dials.map(dial => dial.lengths.low)
   Family { legs: plan.legs(pattern, shortest), dials, first_choice }
+}
+
+// Returns how often a leg may be worked.
+pub inline fn times_of(leg: Leg, dials: [Dial]) -> Range {
+  match leg.times {
+    :exactly(count) => Range.single(count)
+    :section(index) => dials[index].lengths
+  }
+}
+
+// Returns a trend that holds for every choice, though its gain and peak are only upper bounds.
+pub fn Family.trend(self) -> Trend? {
+  var whole = Trend {}
+  for leg in @legs {
+    times = times_of(leg, @dials)
+    whole = try whole.then(try (try leg.pass.trend).repeated(times.low, times.high))
+  }
+
+  whole
 }

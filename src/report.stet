@@ -1,7 +1,6 @@
 // Words the answers for the designer. Whatever the lanes found is knitted again here by the proved
 // code, and a disagreement stops the program before it's printed.
 import unicode
-import ./counts { Verdict }
 import ./knitting { Failure, Knitting }
 import ./needle { Part, Reason }
 import ./pattern { Pattern }
@@ -10,6 +9,7 @@ import ./row { Count, max_count }
 import ./sizes { Offer, Request }
 import ./swatch { Swatch }
 import ./sweep { Survivor }
+import ./verdicts { Verdict }
 
 const disagreement = "the lanes agree with plain knitting"
 

@@ -155,10 +155,11 @@ pub fn Trend.steady_gain(self) -> Int? {
   if @keeps_scale() { @gain.round_half_even().to_int(-max_count, max_count) } else { none }
 }
 
-// Returns a trend whose room and sides hold for any number of passes from `fewest` to `most`. Its
-// gain and peak are for `most`.
+// Returns a trend for any number of passes from `fewest` to `most`. If those differ, its gain and
+// peak are only upper bounds.
 pub fn Trend.repeated(self, fewest: Count, most: Count) -> Trend? {
   if most == 0 { return Trend {} }
+  if fewest == 1 and most == 1 { return self }
   if not @keeps_scale() {
     return if fewest == most { @compounded(most) } else { none }
   }
@@ -168,7 +169,7 @@ pub fn Trend.repeated(self, fewest: Count, most: Count) -> Trend? {
   climb = @peak.slope * max(gain, 0.0) * F64(most - 1)
   Trend {
     ..self,
-    gain: gain * F64(most),
+    gain: max(gain * F64(fewest), gain * F64(most)),
     peak: Peak { ..@peak, least: @peak.least + climb, most: @peak.most + climb },
     room: @room + max(-side_gain, 0.0) * F64(most - 1),
     side_gain: min(side_gain * F64(fewest), side_gain * F64(most)),
