@@ -93,6 +93,20 @@ pub fn Families.get(self, pattern: Pattern, number: Int) -> Family {
   Family { legs: plan.legs(pattern, shortest), dials, first_choice }
 }
 
+// Sets `lengths` to those of the choice, and returns the first choice in its family.
+pub fn Families.locate(self, choice: Int, edit lengths: List<Count>) -> Int {
+  lengths.clear()
+  var rest = choice, first_choice = 0
+  for index, dial in @dials {
+    turns = rest / dial.weight
+    rest -= turns * dial.weight
+    lengths.push(dial.lengths.low + turns)
+    if not @is_open[index] { first_choice += turns * dial.weight }
+  }
+
+  first_choice
+}
+
 // Returns how often a leg may be worked.
 pub inline fn times_of(leg: Leg, dials: [Dial]) -> Range {
   match leg.times {

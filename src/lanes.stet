@@ -46,6 +46,9 @@ pub inline fn Block.keep_first(edit self, lanes: Size) {
 
 // Works each lane through the pass as many times as `times` has for that lane.
 pub simd fn Block.work_repeat(edit self, pass: Pass, times: Vector) {
+  // Forgetting the center mustn't be taken for a shift that each pass makes.
+  if not pass.needs_center { @center = @stitches }
+
   var left = times
   while @has_passes(left) {
     before = copy self

@@ -68,9 +68,7 @@ fn print_counts(pattern: Pattern, options: Options, print: fn([u8]) fails io.Err
   asks_nothing = options.counts.is_empty() and options.sizes.is_empty()
   ranges = if asks_nothing { [pattern.cast_on] } else { options.counts }
   for range in ranges {
-    for index, verdict in counts.judge(pattern, range).list(range) {
-      print(report.count_line(pattern, range.low + index, verdict))
-    }
+    report.print_counts(pattern, range, counts.judge(pattern, range), print)
   }
 }
 

@@ -1,15 +1,17 @@
-// Words the answers for the designer. Whatever the lanes found is knitted again here by the proved
+// Words the answers for the designer. Whatever the lanes found is knitted again here by the integer
 // code, and a disagreement stops the program before it's printed.
 import unicode
-import ./knitting { Failure, Knitting }
+import ./families { Families }
+import ./knitting { Knitting }
 import ./needle { Part, Reason }
-import ./pattern { Pattern }
-import ./plan
+import ./pattern { Pattern, Range }
+import ./plan { Leg }
 import ./row { Count, max_count }
 import ./sizes { Offer, Request }
 import ./swatch { Swatch }
 import ./sweep { Survivor }
-import ./verdicts { Verdict }
+import ./trial
+import ./verdicts { Verdict, Verdicts }
 
 const disagreement = "the lanes agree with plain knitting"
 
@@ -50,27 +52,55 @@ fn size_cells(knitted: Knitting, lengths: [Count], gauge: Swatch) -> List<Text> 
   cells
 }
 
-// Returns a line that says whether a count works, or where it first fails.
-pub fn count_line(pattern: Pattern, cast_on: Count, verdict: Verdict) -> Text {
-  lengths = pattern.lengths_of(verdict.choice)
-  chosen = if lengths.is_empty() { "" } else { " with {lengths_text(pattern, lengths)}" }
-  knitted = knitting.knit(plan.plan(pattern, lengths), cast_on) catch failure {
+// Each page is written on a core of its own, and then they're all printed.
+const pages_at_once = 4
+const page_size = 512
+
+// This bounds the memory for the plans that a page keeps.
+const max_plans = 256
+
+// `plans` has the legs for some families, by their first choice.
+type Page { text: Text = "", lengths: List<Count> = [], plans: Map<Int, List<Leg>> = Map() }
+
+// Prints a line for each count, which says whether it works or where it first fails.
+pub fn print_counts<E>(pattern: Pattern, counts: Range, found: Verdicts, print: fn([u8]) fails E) {
+  all = Families.of(pattern)
+  var pages = List.filled(min(pages_at_once, counts.size().ceil_div(page_size)), Page {})
+  for first in counts.low..=counts.high by pages_at_once * page_size {
+    pages.parallel_each((index, edit page) => {
+      page.text.clear()
+      low = first + index * page_size
+      if low > counts.high { return }
+
+      for at, verdict in found.list(Range { low, high: min(low + page_size - 1, counts.high) }) {
+        page.add_line(pattern, all, low + at, verdict)
+      }
+    })
+
+    for page in pages { print(page.text) }
+  }
+}
+
+fn Page.add_line(edit self, pattern: Pattern, all: Families, cast_on: Count, verdict: Verdict) {
+  family = all.locate(verdict.choice, edit @lengths)
+  @text.add_int(cast_on)
+  for index, section in pattern.sections {
+    if index == 0 { @text.add(" with") }
+    @text.add(" {section.name}={@lengths[index]}")
+  }
+
+  if @plans.size == max_plans { @plans.clear() }
+  legs = @plans.get_or_insert_by(family, () => plan.legs(pattern, @lengths))
+  is_symmetrical = trial.knit(legs, @lengths, cast_on) catch failure {
     if verdict.failing_row() != failure.row { panic(disagreement) }
-    return "{cast_on}{chosen}: {failure_text(failure)}\n"
+    @text.add(": fails at row {failure.row} (line {failure.line}), {reason_text(failure.reason)}\n")
+    return
   }
 
   if verdict.failing_row() is not none { panic(disagreement) }
-  symmetry = if knitted.is_symmetrical() { ", symmetrical" } else { "" }
-  others = if verdict.working > 1 { " (one of {verdict.working} choices that work)" } else { "" }
-  "{cast_on}{chosen}: works{symmetry}{others}\n"
-}
-
-fn lengths_text(pattern: Pattern, lengths: [Count]) -> Text {
-  List.filled_by(lengths.size, i => "{pattern.sections[i].name}={lengths[i]}").join(" ")
-}
-
-fn failure_text(failure: Failure) -> Text {
-  "fails at row {failure.row} (line {failure.line}), {reason_text(failure.reason)}"
+  @text.add(if is_symmetrical { ": works, symmetrical" } else { ": works" })
+  if verdict.working > 1 { @text.add(" (one of {verdict.working} choices that work)") }
+  @text.push('\n')
 }
 
 fn reason_text(reason: Reason) -> Text {
