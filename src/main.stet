@@ -6,13 +6,14 @@ import ./counts
 import ./pattern { Pattern, Range }
 import ./pattern_file
 import ./report
+import ./shortlist
 import ./sizes { Request, Search }
 
 // Finds the starting stitch counts for which every row of a lace pattern comes out even.
 data Options {
   pattern: cli.File,
   sizes: List<Request>,          // list the workable sizes near this one, in centimeters
-  nearest: sizes.Limit = 3,      // how many to list for each size
+  nearest: shortlist.Limit = 3,  // how many to list for each size
   symmetrical: Bool,             // list only symmetrical sizes
   counts: List<Range>,           // say whether these counts work, or where they first fail
   lengths: List<(Text, Range)>,  // try only these lengths of a section

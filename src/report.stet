@@ -7,9 +7,9 @@ import ./needle { Part, Reason }
 import ./pattern { Pattern, Range }
 import ./plan { Leg }
 import ./row { Count, max_count }
-import ./sizes { Offer, Request }
+import ./shortlist { Offer, Survivor }
+import ./sizes { Request }
 import ./swatch { Swatch }
-import ./sweep { Survivor }
 import ./trial
 import ./verdicts { Verdict, Verdicts }
 

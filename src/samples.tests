@@ -1,10 +1,10 @@
 // The patterns in patterns/ are compared with the plain version.
 import ./by_hand
+import ./one_choice
 import ./pattern { Range }
 import ./pattern_file
 import ./plan
 import ./row
-import ./sweep
 
 const haapsalu: [u8] = embed "../patterns/haapsalu.lace"
 const crescent: [u8] = embed "../patterns/crescent.lace"
@@ -12,7 +12,7 @@ const crescent: [u8] = embed "../patterns/crescent.lace"
 // Returns the counts that work.
 fn compare(file: [u8], lengths: [row.Count], counts: Range) -> List<Int> {
   parsed = pattern_file.parse(file.utf8_lossy())
-  swept = sweep.sweep(plan.legs(parsed, lengths), lengths, counts)
+  swept = one_choice.sweep(plan.legs(parsed, lengths), lengths, counts)
   for index, failing_row in swept.failing_rows {
     expect (by_hand.knit(parsed, lengths, counts.low + index).failing_row else 0) == failing_row
   }

@@ -1,10 +1,10 @@
 // Finds the workable sizes that are nearest to the ones that were asked for.
 import parallel
+import ./families { Families }
 import ./pattern { Pattern }
-import ./plan
-import ./row { max_count }
-import ./swatch { Centimeters, Extent, Swatch }
-import ./sweep { Survivor }
+import ./scout { Brief, Scout }
+import ./shortlist { Limit, Offer }
+import ./swatch { Extent, Swatch }
 
 // With no length, any length will do.
 pub data Request { width: Extent, length: Extent? }
@@ -28,75 +28,22 @@ pub Request is FromText {
   }
 }
 
-// `distance` is how far the width is from the request, plus how far the length is.
-pub data Offer { distance: Centimeters, choice: Int, lane: Survivor }
-
-pub type Limit = Int where 1 <= it <= max_count
-
 pub data Search { requests: List<Request>, limit: Limit, only_symmetrical: Bool }
 
-// Many more parts than cores keep them all busy, though some choices take much longer than others.
-const parts = 64
+// Each part of the search fills shortlists of its own before it can rule anything out.
+const parts = 8
 
 // Returns the offers for each request, nearest first.
 pub fn nearest(pattern: Pattern, gauge: Swatch, search: Search) -> List<List<Offer>> {
-  shortlists = parallel.fold(
-    pattern.choices(),
+  all = Families.of(pattern)
+  brief = Brief { search, gauge, cast_on: pattern.cast_on }
+  found = parallel.fold(
+    all.size,
     parts,
-    List.filled(search.requests.size, Shortlist { limit: search.limit }),
-    (edit lists, choice) => add_choice(edit lists, pattern, choice, gauge, search),
-    (edit lists, take later) => {
-      for index, list in later {
-        for offer in list.offers { lists[index].add(offer) }
-      }
-    },
+    Scout(search),
+    (edit scout, number) => scout.add_family(all.get(pattern, number), brief),
+    (edit scout, take later) => scout.add_all(later),
   )
 
-  shortlists.map(list => list.best())
-}
-
-fn add_choice(
-  edit lists: [Shortlist],
-  pattern: Pattern,
-  choice: Int,
-  gauge: Swatch,
-  search: Search,
-) {
-  lengths = pattern.lengths_of(choice)
-  swept = sweep.sweep(plan.legs(pattern, lengths), lengths, pattern.cast_on)
-  length = gauge.length_of(swept.rows)
-  for lane in swept.survivors {
-    if search.only_symmetrical and not lane.is_symmetrical { continue }
-
-    width = gauge.width_of(lane.widest)
-    for index, request in search.requests {
-      distance = (width - request.width).abs() + (length - (request.length else length)).abs()
-      lists[index].add(Offer { distance, choice, lane })
-    }
-  }
-}
-
-// Of sizes that are equally near, symmetrical ones come first. No two offers have the same rank.
-fn Offer.rank(self) -> (Int, Bool, Int, Int) {
-  (@distance.units, not @lane.is_symmetrical, @lane.cast_on, @choice)
-}
-
-// Holds the best `limit` offers so far, among at most as many others. Once it has been trimmed,
-// nothing that's further than `furthest` can be among the best.
-type Shortlist { limit: Limit, offers: List<Offer> = [], furthest: Centimeters? = none }
-
-inline fn Shortlist.add(edit self, offer: Offer) {
-  if @furthest is some(distance) and offer.distance > distance { return }
-
-  @offers.push(offer)
-  if @offers.size == 2 * @limit {
-    @offers = @best()
-    @furthest = @offers[@limit - 1].distance
-  }
-}
-
-fn Shortlist.best(self) -> List<Offer> {
-  var best = @offers.sorted_by(offer => offer.rank())
-  best.truncate(@limit)
-  best
+  found.lists.map(list => list.nearest_first())
 }

@@ -1,6 +1,10 @@
 import ./by_hand
+import ./knitting
 import ./pattern_file
+import ./plan
 import ./random_pattern
+import ./shortlist { Survivor }
+import ./swatch { Centimeters }
 
 // A stitch is 5 mm wide and a row is 4 mm long, so that nothing is rounded.
 const gauge = Swatch { stitches: 20, rows: 25, width: 10.0, length: 10.0, yarn: 5.0 }
@@ -40,4 +44,53 @@ test "no nearer size is passed over" (seed: u32, millimeters: u8, only_symmetric
   found = nearest(pattern, gauge, Search { requests, limit, only_symmetrical })
   expect found[0].map(offer => offer.rank()) == by_width.sorted().first_items(limit)
   expect found[1].map(offer => offer.rank()) == by_both.sorted().first_items(limit)
+}
+
+// Knits each count with each choice in turn, and sorts all that work.
+fn plain_nearest(pattern: Pattern, sample: Swatch, search: Search) -> List<List<Offer>> {
+  var lists = List.filled(search.requests.size, List<Offer>())
+  for choice in 0..pattern.choices() {
+    stages = plan.plan(pattern, pattern.lengths_of(choice))
+    for cast_on in pattern.cast_on.low..=pattern.cast_on.high {
+      knitted = knitting.knit(stages, cast_on) catch _ { continue }
+      lane = Survivor {
+        cast_on,
+        widest: knitted.widest(),
+        is_symmetrical: knitted.is_symmetrical(),
+      }
+
+      if search.only_symmetrical and not lane.is_symmetrical { continue }
+
+      (width, length) = (sample.width_of(lane.widest), sample.length_of(knitted.rows.size))
+      for index, request in search.requests {
+        distance = (width - request.width).abs() + (length - (request.length else length)).abs()
+        lists[index].push(Offer { distance, choice, lane })
+      }
+    }
+  }
+
+  lists.map(list => copy list.sorted_by(offer => offer.rank()).first_items(search.limit))
+}
+
+test "the choices that are ruled out aren't among the nearest" (
+  seed: u32,
+  width: u8,
+  length: u8,
+  only_symmetrical: Bool,
+) {
+  text = random_pattern.shawl(seed).replace("gap 1..2", "gap 1..{[2, 2, 2, 12][seed % 4]}")
+  trace(text)
+  pattern = pattern_file.parse(text)
+
+  // Several stitches may round to the same width, or one may be many millimeters.
+  sample = Swatch { ..gauge, stitches: [19, 300, 3][seed % 3], rows: [26, 250, 7][seed / 3 % 3] }
+  (across, along) = (Centimeters.units(1 + 3 * Int(width)), Centimeters.units(1 + Int(length)))
+  requests: List<Request> = [
+    Request { width: across, length: none },
+    Request { width: across, length: along },
+    Request { width: 900.0, length: 0.1 },
+  ]
+
+  search = Search { requests, limit: [1, 3, 10, 400][seed / 9 % 4], only_symmetrical }
+  expect nearest(pattern, sample, search) == plain_nearest(pattern, sample, search)
 }

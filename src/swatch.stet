@@ -1,5 +1,6 @@
 // Turns stitches, rows and loops into centimeters and meters, by the designer's swatch.
-import ./row { Count }
+import ./reach { Window }
+import ./row { Count, max_count }
 
 pub type Centimeters = Decimal(1)
 pub type Meters = Decimal(2)
@@ -27,6 +28,26 @@ fn scale(extent: Extent, count: Count, swatch_count: Count) -> Centimeters {
   Centimeters.units((2 * extent.units * count + swatch_count) / (2 * swatch_count))
 }
 
+// Returns the counts of stitches whose width is within this many millimeters.
+pub fn Swatch.stitches_near(self, width: Extent, millimeters: Int) -> Window {
+  counts_near(@width, @stitches, width, millimeters)
+}
+
+pub fn Swatch.rows_near(self, length: Extent, millimeters: Int) -> Window {
+  counts_near(@length, @rows, length, millimeters)
+}
+
+// This undoes `scale`.
+fn counts_near(extent: Extent, swatch_count: Count, wanted: Extent, millimeters: Int) -> Window {
+  require swatch_count > 0
+
+  (shortest, longest) = (max(wanted.units - millimeters, 0), wanted.units + millimeters)
+  low = (swatch_count * (2 * shortest - 1)).ceil_div(2 * extent.units)
+  past_longest = swatch_count.checked_mul(2 * longest + 1)
+    else return Window { low, high: max_count }
+  Window { low, high: min((past_longest - 1).floor_div(2 * extent.units), max_count) }
+}
+
 // Returns whole meters. Each stitch of the swatch is taken to be one loop.
 pub fn Swatch.yarn_for(self, loops: Int) -> i128 {
   require loops >= 0
@@ -47,4 +68,26 @@ test "a swatch gives sizes and yarn" {
   expect swatch.length_of(2) == 0.8
   expect swatch.yarn_for(10_000) == 100
   expect swatch.yarn_for(10_001) == 101
+}
+
+test "the counts near a width are those that are rounded to near it" (
+  stitches: u8,
+  width: u8,
+  wanted: u8,
+  slack: u8,
+) {
+  swatch = Swatch {
+    stitches: 1 + Int(stitches),
+    rows: 1,
+    width: Centimeters.units(1 + Int(width)),
+    length: 1.0,
+    yarn: 1.0,
+  }
+
+  (target, millimeters) = (Centimeters.units(1 + Int(wanted)), Int(slack % 9) - 1)
+  near = swatch.stitches_near(target, millimeters)
+  for count in 0..600 {
+    is_near = (swatch.width_of(count) - target).abs().units <= millimeters
+    expect is_near == (near.low <= count <= near.high)
+  }
 }

@@ -3,7 +3,7 @@
 import masks
 import ./lanes { Block, width }
 import ./pattern { Range }
-import ./plan { Leg, Pass }
+import ./plan { Pass }
 import ./row { Count }
 
 // The first `size` lanes are in use.
@@ -20,6 +20,11 @@ pub data Lane {
 }
 
 pub fn Lanes.new() -> Lanes { Lanes {} }
+
+pub fn Lanes.clear(edit self) {
+  @blocks.clear()
+  @size = 0
+}
 
 pub fn Lanes.reserve(edit self, more: Size) { @blocks.reserve(more.ceil_div(width)) }
 
@@ -60,6 +65,15 @@ pub simd fn Lanes.cast_on(edit self, counts: Range, origin: i32) {
 pub simd fn Lanes.work(edit self, pass: Pass, times: Count) {
   for edit block in @blocks {
     if times == 1 { block.work_pass(pass) } else { block.work_repeat(pass, [F32(times); width]) }
+  }
+}
+
+// Works each lane as many times as `times_for` returns for its origin.
+pub simd fn Lanes.work_each(edit self, pass: Pass, times_for: fn(Size) -> Count) {
+  for index, edit block in @blocks {
+    var times = [F32(0); width]
+    for k in 0..min(width, @size - index * width) { times[k] = F32(times_for(block.origin[k])) }
+    block.work_repeat(pass, times)
   }
 }
 
@@ -151,34 +165,4 @@ pub simd fn Lanes.stitch_range(self) -> (Count, Count) {
 
 inline fn whole(count: F32) -> Count {
   count.to_int(0, row.max_count) else panic("a live lane holds a count")
-}
-
-pub data Survivor { cast_on: Count, widest: Count, is_symmetrical: Bool }
-
-// `failing_rows` has an item for each count, which is 0 if no row fails. The survivors are in
-// order.
-pub data Sweep { failing_rows: List<u32>, survivors: List<Survivor>, rows: Count }
-
-// The lanes for this many counts fit in the cache.
-const batch_size = 4096
-
-pub fn sweep(legs: [Leg], lengths: [Count], counts: Range) -> Sweep {
-  var failing_rows = List.filled(counts.size(), u32(0)), survivors = List<Survivor>()
-  for low in counts.low..=counts.high by batch_size {
-    var walked = Lanes()
-    walked.cast_on(Range { low, high: min(low + batch_size - 1, counts.high) }, i32(low))
-    for leg in legs {
-      walked.work(leg.pass, leg.times.given(lengths))
-      walked.drop_failed((cast_on, failing_row) => {
-        failing_rows[cast_on - counts.low] = u32(failing_row)
-      })
-    }
-
-    for index in 0..walked.size {
-      Lane { origin, widest, is_symmetrical, .. } = walked.lane(index)
-      survivors.push(Survivor { cast_on: origin, widest, is_symmetrical })
-    }
-  }
-
-  Sweep { failing_rows, survivors, rows: legs.sum(leg => leg.pass.rows * leg.times.given(lengths)) }
 }

@@ -1,8 +1,10 @@
 import ./by_hand
 import ./knitting
+import ./one_choice { Sweep, batch_size, sweep }
 import ./pattern { Pattern, row_count }
 import ./pattern_file
 import ./random_pattern
+import ./shortlist { Survivor }
 
 fn expect_same_as_by_hand(pattern: Pattern, lengths: [Count], counts: Range) {
   swept = sweep(plan.legs(pattern, lengths), lengths, counts)

@@ -33,7 +33,7 @@ const endless = 1 << 22
 
 // Rows have no trend if their ratio has a larger term, which keeps the F64s' errors below 0.001.
 const max_term = 1024
-const rounding = 0.01
+pub const rounding = 0.01
 
 // Returns none if the two sides of a motif grow at different rates.
 pub fn of_row(shape: Shape, needs_center: Bool) -> Trend? {

@@ -1,0 +1,76 @@
+// Works out which counts could give a shawl of some width, before any of them is knitted.
+import ./families { Dial, times_of }
+import ./pattern { Range }
+import ./plan { Leg }
+import ./trend { Peak, rounding }
+
+// Whole numbers from `low` to `high`, of which there may be none.
+pub data Window { low: Int, high: Int }
+
+pub inline fn Window.is_empty(self) -> Bool { @low > @high }
+
+// Returns those of the counts whose widest row may be within `widths`, with any of the dials'
+// lengths. It's exact for one choice, unless the rows of a leg grow at several rates.
+pub fn counts_for(legs: [Leg], dials: [Dial], widths: Window, counts: Range) -> Window {
+  (narrowest, widest) = (F64(widths.low) - rounding, F64(widths.high) + rounding)
+
+  // Some row has to be wide enough, and none too wide. The cast-on counts as one.
+  var (low, high) = (narrowest, widest)
+
+  // A leg starts with `slope * count` stitches, and from `least` to `most` more.
+  var slope = 1.0, least = 0.0, most = 0.0
+  for leg in legs {
+    times = times_of(leg, dials)
+    if times.high == 0 { continue }
+
+    growth = growth_of(leg, times) else {
+      low = 0.0
+      break
+    }
+
+    peak = growth.peak
+    (lower, upper) = (peak.slope * least + peak.least, peak.slope * most + peak.most)
+    if slope > 0.0 {
+      per_stitch = 1.0 / (peak.slope * slope)
+      low = min(low, (narrowest - upper) * per_stitch)
+      if times.low > 0 { high = min(high, (widest - lower) * per_stitch) }
+    } else {
+      if upper >= narrowest { low = 0.0 }
+      if lower > widest and times.low > 0 { high = -1.0 }
+    }
+
+    slope *= growth.slope
+    (least, most) = (growth.slope * least + growth.least, growth.slope * most + growth.most)
+  }
+
+  Window {
+    low: low.ceil().to_int_clamped(counts.low, counts.high + 1),
+    high: high.floor().to_int_clamped(counts.low - 1, counts.high),
+  }
+}
+
+// A leg turns `stitches` into `slope * stitches`, and from `least` to `most` more. The peak's
+// `least` only holds if the leg is worked at all.
+data Growth { slope: F64, least: F64, most: F64, peak: Peak }
+
+inline fn growth_of(leg: Leg, times: Range) -> Growth? {
+  once = try leg.pass.trend
+  if not once.keeps_scale() {
+    all = if times == Range.single(1) { once } else { try once.repeated(times.low, times.high) }
+    return Growth { slope: all.slope, least: all.gain, most: all.gain, peak: all.peak }
+  }
+
+  gain = once.gain.round_half_even()
+  (fewest, most) = (F64(times.low), F64(times.high))
+  climb = once.peak.slope * max(gain, 0.0)
+  Growth {
+    slope: 1.0,
+    least: min(gain * fewest, gain * most),
+    most: max(gain * fewest, gain * most),
+    peak: Peak {
+      slope: once.peak.slope,
+      least: once.peak.least + climb * (fewest - 1.0),
+      most: once.peak.most + climb * (most - 1.0),
+    },
+  }
+}

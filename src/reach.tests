@@ -1,0 +1,37 @@
+import ./families { Families }
+import ./knitting
+import ./pattern_file
+import ./random_pattern
+
+test "a shawl that grows has to start narrower" {
+  pattern = pattern_file.parse(
+    "cast on 1\nsection rise 5..20\nrepeat rise times\nrow yo, *k1*, yo\nend\nrow *k2, yo*"
+  )
+  family = Families.of(pattern).get(pattern, 0)
+  expect counts_for(
+    family.legs,
+    family.dials,
+    Window { low: 150, high: 153 },
+    Range { low: 0, high: 999 },
+  ) == Window { low: 60, high: 92 }
+}
+
+test "no count that gives a width is left out" (seed: u32, is_shawl: Bool) {
+  text = if is_shawl { random_pattern.shawl(seed) } else { random_pattern.text(seed) }
+  trace(text)
+  pattern = pattern_file.parse(text)
+  choice = seed % pattern.choices()
+  lengths = pattern.lengths_of(choice)
+  (stages, legs) = (plan.plan(pattern, lengths), plan.legs(pattern, lengths))
+
+  chosen: List<Dial> = lengths.map(length => Dial { lengths: Range.single(length), weight: 1 })
+  any: List<Dial> = pattern.sections.map(section => Dial { lengths: section.lengths, weight: 1 })
+  for cast_on in 0..=90 {
+    widest = (knitting.knit(stages, cast_on) catch _ { continue }).widest()
+    for dials in [chosen, any] {
+      found =
+        counts_for(legs, dials, Window { low: widest, high: widest }, Range { low: 0, high: 90 })
+      expect found.low <= cast_on <= found.high
+    }
+  }
+}

@@ -1,0 +1,42 @@
+// Keeps the sizes that are nearest to one request.
+import ./row { Count, max_count }
+import ./swatch { Centimeters }
+
+pub data Survivor { cast_on: Count, widest: Count, is_symmetrical: Bool }
+
+// `distance` is how far the width is from the request, plus how far the length is.
+pub data Offer { distance: Centimeters, choice: Int, lane: Survivor }
+
+// Of sizes that are equally near, symmetrical ones come first. No two offers have the same rank.
+pub inline fn Offer.rank(self) -> (Int, Bool, Int, Int) {
+  (@distance.units, not @lane.is_symmetrical, @lane.cast_on, @choice)
+}
+
+fn is_worse(one: Offer, other: Offer) -> Bool { one.rank() > other.rank() }
+
+pub type Limit = Int where 1 <= it <= max_count
+
+pub type Shortlist { limit: Limit, offers: Heap<Offer> = Heap() }
+
+pub fn Shortlist.new(limit: Limit) -> Shortlist { Shortlist { limit } }
+
+// Returns the offer that a new one has to beat, or none if there's still room.
+pub inline fn Shortlist.to_beat(self) -> read Offer? {
+  if @offers.size == @limit { @offers.peek() } else { none }
+}
+
+pub inline fn Shortlist.add(edit self, offer: Offer) {
+  if @offers.size < @limit {
+    @offers.push(offer, is_worse)
+  } else if @offers.peek() is some(worst) and is_worse(worst, offer) {
+    @offers.replace_first(offer, is_worse)
+  }
+}
+
+pub fn Shortlist.add_all(edit self, other: Shortlist) {
+  for offer in other.offers.unordered() { @add(offer) }
+}
+
+pub fn Shortlist.nearest_first(self) -> List<Offer> {
+  @offers.unordered().sorted_by(offer => offer.rank())
+}
