@@ -2,7 +2,7 @@
 import ./families { Dial, times_of }
 import ./pattern { Range }
 import ./plan { Leg }
-import ./trend { Peak, rounding }
+import ./trend { Fit, Peak, rounding }
 
 // Whole numbers from `low` to `high`, of which there may be none.
 pub data Window { low: Int, high: Int }
@@ -10,12 +10,13 @@ pub data Window { low: Int, high: Int }
 pub inline fn Window.is_empty(self) -> Bool { @low > @high }
 
 // Returns those of the counts whose widest row may be within `widths`, with any of the dials'
-// lengths. It's exact for one choice, unless the rows of a leg grow at several rates.
+// lengths. It leaves out those that are sure to have too few stitches for a row, or too many.
 pub fn counts_for(legs: [Leg], dials: [Dial], widths: Window, counts: Range) -> Window {
   (narrowest, widest) = (F64(widths.low) - rounding, F64(widths.high) + rounding)
 
   // Some row has to be wide enough, and none too wide. The cast-on counts as one.
   var (low, high) = (narrowest, widest)
+  var fewest_to_fit = 0.0
 
   // A leg starts with `slope * count` stitches, and from `least` to `most` more.
   var slope = 1.0, least = 0.0, most = 0.0
@@ -31,9 +32,10 @@ pub fn counts_for(legs: [Leg], dials: [Dial], widths: Window, counts: Range) -> 
     peak = growth.peak
     (lower, upper) = (peak.slope * least + peak.least, peak.slope * most + peak.most)
     if slope > 0.0 {
-      per_stitch = 1.0 / (peak.slope * slope)
-      low = min(low, (narrowest - upper) * per_stitch)
-      if times.low > 0 { high = min(high, (widest - lower) * per_stitch) }
+      low = min(low, over(narrowest - upper, peak.slope * slope))
+      if times.low > 0 { high = min(high, over(widest - lower, peak.slope * slope)) }
+      fewest_to_fit = max(fewest_to_fit, over(growth.fit.fewest - rounding - most, slope))
+      high = min(high, over(growth.fit.most + rounding - least, slope))
     } else {
       if upper >= narrowest { low = 0.0 }
       if lower > widest and times.low > 0 { high = -1.0 }
@@ -44,20 +46,31 @@ pub fn counts_for(legs: [Leg], dials: [Dial], widths: Window, counts: Range) -> 
   }
 
   Window {
-    low: low.ceil().to_int_clamped(counts.low, counts.high + 1),
+    low: max(low, fewest_to_fit).ceil().to_int_clamped(counts.low, counts.high + 1),
     high: high.floor().to_int_clamped(counts.low - 1, counts.high),
   }
 }
 
+// Most slopes are 1, and then there's no division to wait for.
+inline fn over(number: F64, slope: F64) -> F64 {
+  if slope == 1.0 { number } else { number / slope }
+}
+
 // A leg turns `stitches` into `slope * stitches`, and from `least` to `most` more. The peak's
 // `least` only holds if the leg is worked at all.
-data Growth { slope: F64, least: F64, most: F64, peak: Peak }
+data Growth { slope: F64, least: F64, most: F64, peak: Peak, fit: Fit }
 
 inline fn growth_of(leg: Leg, times: Range) -> Growth? {
   once = try leg.pass.trend
   if not once.keeps_scale() {
     all = if times == Range.single(1) { once } else { try once.repeated(times.low, times.high) }
-    return Growth { slope: all.slope, least: all.gain, most: all.gain, peak: all.peak }
+    return Growth {
+      slope: all.slope,
+      least: all.gain,
+      most: all.gain,
+      peak: all.peak,
+      fit: all.fit,
+    }
   }
 
   gain = once.gain.round_half_even()
@@ -72,5 +85,6 @@ inline fn growth_of(leg: Leg, times: Range) -> Growth? {
       least: once.peak.least + climb * (fewest - 1.0),
       most: once.peak.most + climb * (most - 1.0),
     },
+    fit: once.fit.repeated(gain, times.low),
   }
 }

@@ -16,6 +16,16 @@ test "a shawl that grows has to start narrower" {
   ) == Window { low: 60, high: 92 }
 }
 
+test "a shawl that ends in a point has only one count" {
+  pattern = pattern_file.parse("cast on 1\nrepeat 20 times\nrow ssk, *k1*, k2tog\nend\nrow cdd")
+  expect counts_for(
+    plan.legs(pattern, []),
+    [],
+    Window { low: 0, high: 999 },
+    Range { low: 0, high: 999 },
+  ) == Window { low: 43, high: 43 }
+}
+
 test "no count that gives a width is left out" (seed: u32, is_shawl: Bool) {
   text = if is_shawl { random_pattern.shawl(seed) } else { random_pattern.text(seed) }
   trace(text)

@@ -12,6 +12,9 @@ pub data Ratio { makes: Int = 1, uses: Int = 1 }
 // From `stitches`, the widest row has `slope * stitches` and from `least` to `most` more.
 pub data Peak { slope: F64 = 1.0, least: F64 = 0.0, most: F64 = 0.0 }
 
+// A needle can only get through if its stitches are within these.
+pub data Fit { fewest: F64 = 0.0, most: F64 = F64.infinity() }
+
 // A needle that gets through has `slope * stitches + gain` stitches, where `slope` is the ratio. If
 // it's roomy, each side has at least `slope * half stitches + side_gain`. Whole repeats are a
 // multiple of `period` stitches in all, and of `side_period` half stitches on each side.
@@ -20,6 +23,7 @@ pub data Trend {
   slope: F64 = 1.0,
   gain: F64 = 0.0,
   peak: Peak = Peak {},
+  fit: Fit = Fit {},
   room: F64 = 0.0,
   side_gain: F64 = 0.0,
   period: Period = 1,
@@ -56,16 +60,27 @@ fn reduced(makes: Int, uses: Int) -> Ratio? {
   if max(ratio.makes, ratio.uses) <= max_term { ratio } else { none }
 }
 
-fn one_row(ratio: Ratio, uses: Int, makes: Int) -> Trend {
+// `uses` and `makes` are for the row's fixed stitches.
+fn one_row(ratio: Ratio, uses: Int, makes: Int, has_repeat: Bool) -> Trend {
   slope = F64(ratio.makes) / F64(ratio.uses)
   gain = F64(makes) - slope * F64(uses)
-  Trend { ratio, slope, gain, peak: Peak {}.or_else(Peak { slope, least: gain, most: gain }) }
+  Trend {
+    ratio,
+    slope,
+    gain,
+    peak: Peak {}.or_else(Peak { slope, least: gain, most: gain }),
+    fit: Fit {
+      fewest: F64(max(uses, 1)),
+      most: if has_repeat { F64.infinity() } else { F64(uses) },
+    },
+  }
 }
 
 fn across(stretch: Stretch, lead: Tally, needs_center: Bool) -> Trend? {
   fixed = stretch.fixed
   once: Tally = stretch.repeat else Tally { uses: 1 }
-  var trend = one_row(try ratio_of(stretch.repeat), fixed.uses, fixed.makes)
+  var trend =
+    one_row(try ratio_of(stretch.repeat), fixed.uses, fixed.makes, stretch.repeat is not none)
   trend.room = F64(2 * max(lead.uses, fixed.uses - lead.uses) + 1)
   is_shaped = once.uses != once.makes
   if is_shaped { trend.side_period = 2 * once.uses } else { trend.period = once.uses }
@@ -85,12 +100,13 @@ fn across(stretch: Stretch, lead: Tally, needs_center: Bool) -> Trend? {
 }
 
 fn centered(first: Stretch, motif: Tally, second: Stretch) -> Trend? {
-  ratio = try ratio_of(first.repeat else second.repeat)
+  repeat = first.repeat else second.repeat
+  ratio = try ratio_of(repeat)
   if second.repeat is not none and ratio_of(second.repeat) != ratio { return none }
 
   (near, far) = (first.fixed, second.fixed)
-  var trend =
-    one_row(ratio, near.uses + motif.uses + far.uses, near.makes + motif.makes + far.makes)
+  (uses, makes) = (near.uses + motif.uses + far.uses, near.makes + motif.makes + far.makes)
+  var trend = one_row(ratio, uses, makes, repeat is not none)
   near_gain = F64(2 * near.makes + motif.makes) - trend.slope * F64(2 * near.uses + motif.uses)
   trend.side_gain = min(near_gain, 2.0 * trend.gain - near_gain)
   trend.room = F64(2 * max(near.uses, far.uses) + motif.uses + 1)
@@ -136,7 +152,10 @@ pub fn Trend.then(self, later: Trend) -> Trend? {
   // Once only the fixed stitches are left, needles that differed by whole repeats are the same.
   if @ratio.makes == 0 { return trend }
 
-  trend.room = max(@room, (later.room - @side_gain) / @slope)
+  per_stitch = 1.0 / @slope
+  trend.fit.fewest = max(@fit.fewest, (later.fit.fewest - @gain) * per_stitch)
+  trend.fit.most = min(@fit.most, (later.fit.most - @gain) * per_stitch)
+  trend.room = max(@room, (later.room - @side_gain) * per_stitch)
   trend.period = both(@period, @ratio.period_before(later.period))
   trend.side_period = both(@side_period, @ratio.period_before(later.side_period))
   if not later.keeps_scale() {
@@ -156,7 +175,7 @@ pub fn Trend.steady_gain(self) -> Int? {
 }
 
 // Returns a trend for any number of passes from `fewest` to `most`. If those differ, its gain and
-// peak are only upper bounds.
+// peak are only upper bounds, and its fit is unknown.
 pub fn Trend.repeated(self, fewest: Count, most: Count) -> Trend? {
   if most == 0 { return Trend {} }
   if fewest == 1 and most == 1 { return self }
@@ -171,9 +190,16 @@ pub fn Trend.repeated(self, fewest: Count, most: Count) -> Trend? {
     ..self,
     gain: max(gain * F64(fewest), gain * F64(most)),
     peak: Peak { ..@peak, least: @peak.least + climb, most: @peak.most + climb },
+    fit: if fewest == most { @fit.repeated(gain, most) } else { Fit {} },
     room: @room + max(-side_gain, 0.0) * F64(most - 1),
     side_gain: min(side_gain * F64(fewest), side_gain * F64(most)),
   }
+}
+
+// Returns the fit for at least this many passes, which each add `gain` stitches.
+pub inline fn Fit.repeated(self, gain: F64, times: Count) -> Fit {
+  if times == 0 { return Fit {} }
+  Fit { fewest: @fewest + max(-gain, 0.0) * F64(times - 1), most: @most }
 }
 
 // Any ratio but 0 passes `max_term` within ten passes, and more than that are rarely written.
