@@ -4,18 +4,21 @@
 import ./families { max_spread }
 import ./outcomes { Outcome, Turn }
 import ./plan { Pass }
-import ./row { Count, max_count }
+import ./reach { Window }
+import ./row { Count }
 import ./sweep { Lane, Lanes }
 
 // A position in `Chains.needles`, or `nowhere`.
 type Link = i32
 const nowhere: Link = -1
 
-// `failing_row` is 0 if a pass gets through. `sibling` has as many stitches as this one.
+// It `is_wide_enough` once a row has come within the `widths` that are wanted. `failing_row` is 0
+// if a pass gets through. `sibling` has as many stitches as this one.
 data Needle {
   stitches: i32,
   center: i32,
   is_symmetrical: Bool,
+  is_wide_enough: Bool,
   failing_row: i32 = 0,
   next: Link = nowhere,
   sibling: Link = nowhere,
@@ -29,6 +32,7 @@ pub type Chains {
   fewest: Count,
   gain: Int,
   rows: Count,
+  widths: Window,
   starts: Size = 0,
   entries: List<(i32, Link)> = [],
 }
@@ -38,11 +42,11 @@ const max_span = 1 << 17
 
 // Returns the needles that the lanes come to in fewer than `lengths` passes, among others. It's
 // none if too few of them would meet.
-pub fn Chains.of(lanes: Lanes, pass: Pass, lengths: Int) -> Chains? {
+pub fn Chains.of(lanes: Lanes, pass: Pass, lengths: Int, widths: Window) -> Chains? {
   gain = try (try pass.trend).steady_gain()
   (low, high) = lanes.stitch_range()
   fewest = max(low + min(gain, 0) * (lengths - 1), 0)
-  span = min(high + max(gain, 0) * (lengths - 1), max_count) - fewest + 1
+  span = min(high + max(gain, 0) * (lengths - 1), widths.high) - fewest + 1
   if span > min(max_span, lengths * (lanes.size + 32)) { return none }
 
   var chains = Chains {
@@ -50,13 +54,14 @@ pub fn Chains.of(lanes: Lanes, pass: Pass, lengths: Int) -> Chains? {
     fewest,
     gain,
     rows: lanes.lane(0).rows,
+    widths,
   }
 
   chains.entries.reserve(lanes.size)
   chains.needles.reserve(lanes.size + 64)
   for index in 0..lanes.size {
     lane = lanes.lane(index)
-    needle = needle_of(lane)
+    needle = chains.needle_of(lane)
     chains.entries.push((i32(lane.origin), chains.find(needle) else chains.add(needle)))
   }
 
@@ -64,7 +69,7 @@ pub fn Chains.of(lanes: Lanes, pass: Pass, lengths: Int) -> Chains? {
   var linked: Size = 0
   while linked < chains.needles.size {
     // Needles whose centers keep moving apart hardly ever meet.
-    if chains.needles.size > 3 * span { return none }
+    if chains.needles.size > 4 * span { return none }
 
     first = replace(edit linked, chains.needles.size)
     chains.link_from(first, pass)
@@ -73,11 +78,12 @@ pub fn Chains.of(lanes: Lanes, pass: Pass, lengths: Int) -> Chains? {
   chains
 }
 
-inline fn needle_of(lane: Lane) -> Needle {
+inline fn Chains.needle_of(self, lane: Lane) -> Needle {
   Needle {
     stitches: i32(lane.stitches),
     center: i32(lane.center),
     is_symmetrical: lane.is_symmetrical,
+    is_wide_enough: lane.widest >= @widths.low,
   }
 }
 
@@ -89,7 +95,9 @@ inline fn Chains.find(self, wanted: Needle) -> Link? {
   var link = @by_stitches[wanted.stitches - @fewest]
   while link != nowhere {
     needle = @needles[link]
-    if needle.center == wanted.center and needle.is_symmetrical == wanted.is_symmetrical {
+    if needle.center == wanted.center
+        and needle.is_symmetrical == wanted.is_symmetrical
+        and needle.is_wide_enough == wanted.is_wide_enough {
       return link
     }
 
@@ -110,12 +118,13 @@ inline fn Chains.add(edit self, needle: Needle) -> Link {
 fn Chains.link_from(edit self, first: Size, pass: Pass) {
   var lanes = @lanes(first)
   lanes.work(pass, 1)
+  lanes.fail_if_wider(@widths.high)
   lanes.drop_failed((origin, failing_row) => { @needles[origin].failing_row = i32(failing_row) })
   for index in 0..lanes.size {
     lane = lanes.lane(index)
     if not @reaches(lane.stitches) { continue }
 
-    made = needle_of(lane)
+    made = @needle_of(lane)
     if @find(made) is some(known) {
       @needles[lane.origin].next = known
       continue
@@ -145,8 +154,9 @@ pub fn Chains.lanes(self, first: Size = 0) -> Lanes {
   var lanes = Lanes()
   lanes.reserve(@needles.size - first)
   for origin in first..@needles.size {
-    Needle { stitches, center, is_symmetrical, .. } = @needles[origin]
-    lanes.push(Lane { origin, stitches, center, widest: stitches, is_symmetrical, rows: @rows })
+    Needle { stitches, center, is_symmetrical, is_wide_enough, .. } = @needles[origin]
+    widest = if is_wide_enough { @widths.low } else { 0 }
+    lanes.push(Lane { origin, stitches, center, widest, is_symmetrical, rows: @rows })
   }
 
   lanes

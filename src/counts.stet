@@ -1,7 +1,7 @@
 // Finds how each starting count fares, over every choice of section lengths.
 import parallel
 import ./families { Families, Family }
-import ./outcomes { Outcome }
+import ./outcomes { Follower, Outcome, batch_size }
 import ./pattern { Pattern, Range }
 import ./row { max_count }
 import ./trend
@@ -9,9 +9,6 @@ import ./verdicts { Cycle, Verdict, Verdicts }
 
 // Each part of the search has its own verdicts, so more parts take more memory.
 const parts = 8
-
-// More counts than this aren't walked together, to keep their lanes in the cache.
-const batch_size = 16_384
 
 pub fn judge(pattern: Pattern, counts: Range) -> Verdicts {
   all = Families.of(pattern)
@@ -22,6 +19,13 @@ pub fn judge(pattern: Pattern, counts: Range) -> Verdicts {
     (edit found, number) => add_family(edit found, all.get(pattern, number), counts),
     (edit found, take later) => found.add_all(later),
   )
+}
+
+// Returns whether any count has at least this score with any choice in the family.
+pub fn can_score(family: Family, counts: Range, score: Int) -> Bool {
+  var found = Verdicts(counts.low)
+  add_family(edit found, family, counts)
+  found.any(verdict => verdict.score >= score)
 }
 
 // Counts that are roomy and whole repeats apart fare alike, so one lane stands for them all.
@@ -35,8 +39,9 @@ fn add_family(edit found: Verdicts, family: Family, counts: Range) {
     add_singles(edit found, family, Range { low: counts.low, high: low - 1 })
   }
 
+  var follower = Follower {}
   walked =
-    outcomes.of_counts(family.legs, family.dials, Range { low, high: cycling.low + period - 1 })
+    follower.of_counts(family.legs, family.dials, Range { low, high: cycling.low + period - 1 })
   if low < cycling.low {
     found.add_singles(Range { low, high: cycling.low - 1 }, at => verdict_of(family, walked[at]))
   }
@@ -72,7 +77,8 @@ fn cycling_counts(family: Family, counts: Range) -> (Range, Size)? {
 fn add_singles(edit found: Verdicts, family: Family, counts: Range) {
   for low in counts.low..=counts.high by batch_size {
     batch = Range { low, high: min(low + batch_size - 1, counts.high) }
-    walked = outcomes.of_counts(family.legs, family.dials, batch)
+    var follower = Follower {}
+    walked = follower.of_counts(family.legs, family.dials, batch)
     found.add_singles(batch, at => verdict_of(family, walked[at]))
   }
 }

@@ -44,6 +44,15 @@ pub inline fn Block.keep_first(edit self, lanes: Size) {
   @stitches = stitches
 }
 
+pub inline fn Block.fail_if_wider(edit self, most_stitches: F32) {
+  var stitches = @stitches
+  for k in 0..width {
+    stitches[k] = if @widest[k] > most_stitches { failed } else { stitches[k] }
+  }
+
+  @stitches = stitches
+}
+
 // Works each lane through the pass as many times as `times` has for that lane.
 pub simd fn Block.work_repeat(edit self, pass: Pass, times: Vector) {
   // Forgetting the center mustn't be taken for a shift that each pass makes.

@@ -2,8 +2,10 @@
 // choices have in common once, and only part ways at a repeat whose length is open.
 import ./chains { Chains }
 import ./families { Dial, max_spread }
+import ./lanes { width }
 import ./pattern { Range }
-import ./plan { Leg }
+import ./plan { Leg, Pass }
+import ./reach { Window }
 import ./row { Count, max_count }
 import ./sweep { Lanes }
 
@@ -40,11 +42,18 @@ pub fn Turn.over_all(self, outcome: Outcome, lengths: Int) -> Outcome {
   Outcome { rank, working: outcome.working * lengths }
 }
 
+// A choice only counts as working if its widest row is within `widths`. `effort` is about how many
+// lanes have been taken through a leg.
+pub data Follower { widths: Window = Window { low: 0, high: max_count }, effort: Int = 0 }
+
+// More counts than this shouldn't be followed together, to keep their lanes in the cache.
+pub const batch_size = 16_384
+
 // Returns an outcome for each count, in order.
-pub fn of_counts(legs: [Leg], dials: [Dial], counts: Range) -> List<Outcome> {
+pub fn Follower.of_counts(edit self, legs: [Leg], dials: [Dial], counts: Range) -> List<Outcome> {
   var lanes = Lanes(), outcomes = List.filled(counts.size(), Outcome {})
   lanes.cast_on(counts, 0)
-  follow(legs, Branch { sections: dials.map(dial => Section { dial }) }, lanes, edit outcomes)
+  @follow(legs, Branch { sections: dials.map(dial => Section { dial }) }, lanes, edit outcomes)
   outcomes
 }
 
@@ -73,14 +82,24 @@ fn Branch.failing_rank(self) -> Int {
   })
 }
 
-fn Branch.drop_failed(self, edit lanes: Lanes, edit outcomes: [Outcome]) {
-  base = @failing_rank()
+fn Follower.work(
+  edit self,
+  pass: Pass,
+  times: Count,
+  branch: Branch,
+  edit lanes: Lanes,
+  edit outcomes: [Outcome],
+) {
+  @effort += lanes.size + width
+  lanes.work(pass, times)
+  lanes.fail_if_wider(@widths.high)
+  base = branch.failing_rank()
   lanes.drop_failed((origin, failing_row) => {
     outcomes[origin].rank = max(outcomes[origin].rank, base + failing_row * max_spread)
   })
 }
 
-fn Branch.finish(self, lanes: Lanes, edit outcomes: [Outcome]) {
+fn Branch.finish(self, lanes: Lanes, least_widest: Int, edit outcomes: [Outcome]) {
   var working = 1, choice = 0
   for section in @sections {
     working *= section.dial.lengths.size()
@@ -90,21 +109,32 @@ fn Branch.finish(self, lanes: Lanes, edit outcomes: [Outcome]) {
   for index in 0..lanes.size {
     lane = lanes.lane(index)
     score = if lane.is_symmetrical { symmetrical } else { works }
-    outcomes[lane.origin].add(Outcome { rank: score * max_spread - choice, working })
+    outcomes[lane.origin].add(
+      if lane.widest >= least_widest {
+        Outcome { rank: score * max_spread - choice, working }
+      } else {
+        Outcome { rank: 0 }
+      }
+    )
   }
 }
 
 // Adds what becomes of each lane in these legs to the outcome for its origin.
-fn follow(legs: [Leg], take branch: Branch, take lanes: Lanes, edit outcomes: [Outcome]) {
+fn Follower.follow(
+  edit self,
+  legs: [Leg],
+  take branch: Branch,
+  take lanes: Lanes,
+  edit outcomes: [Outcome],
+) {
   for index, leg in legs {
     times = branch.times_of(leg)
-    lanes.work(leg.pass, times.low)
-    branch.drop_failed(edit lanes, edit outcomes)
+    @work(leg.pass, times.low, branch, edit lanes, edit outcomes)
     if lanes.size == 0 { return }
 
     :section(section) = leg.times else continue
     if times.size() == 1 { continue }
-    if lanes.are_settled(leg.pass) {
+    if lanes.are_settled(leg.pass, @widths) {
       branch.sections[section].idle_rows += leg.pass.rows
       continue
     }
@@ -112,21 +142,22 @@ fn follow(legs: [Leg], take branch: Branch, take lanes: Lanes, edit outcomes: [O
     // Lanes that meet can only be joined if nothing else depends on how many passes they took.
     is_only_use = branch.sections[section].idle_rows == 0
       and legs[index + 1..].all(later => later.times != leg.times)
-    if is_only_use and Chains.of(lanes, leg.pass, times.size()) is some(joined) {
+    if is_only_use and Chains.of(lanes, leg.pass, times.size(), @widths) is some(joined) {
       _ = take lanes
-      follow_joined(legs[index..], section, branch, joined, edit outcomes)
+      @follow_joined(legs[index..], section, branch, joined, edit outcomes)
     } else {
-      follow_each_length(legs[index..], section, branch, lanes, edit outcomes)
+      @follow_each_length(legs[index..], section, branch, lanes, edit outcomes)
     }
 
     return
   }
 
-  branch.finish(lanes, edit outcomes)
+  branch.finish(lanes, @widths.low, edit outcomes)
 }
 
 // Knits the later legs once from each needle that the first can end with.
-fn follow_joined(
+fn Follower.follow_joined(
+  edit self,
   legs: [Leg],
   section: Size,
   take branch: Branch,
@@ -139,14 +170,16 @@ fn follow_joined(
 
   lanes = joined.lanes()
   var after = List.filled(lanes.size, Outcome {})
-  follow(legs[1..], branch, lanes, edit after)
+  @effort += 2 * lanes.size
+  @follow(legs[1..], branch, lanes, edit after)
 
   turn = Turn { weight, rows: legs[0].pass.rows }
   joined.add_outcomes(after, lengths.size(), turn, failing_rank, edit outcomes)
 }
 
 // The lanes have worked the first leg as few times as its section allows.
-fn follow_each_length(
+fn Follower.follow_each_length(
+  edit self,
   legs: [Leg],
   section: Size,
   take branch: Branch,
@@ -158,13 +191,12 @@ fn follow_each_length(
     if length > lengths.low {
       branch.sections[section].turns += 1
       branch.sections[section].dial.lengths = Range { low: length, high: lengths.high }
-      lanes.work(legs[0].pass, 1)
-      branch.drop_failed(edit lanes, edit outcomes)
+      @work(legs[0].pass, 1, branch, edit lanes, edit outcomes)
       if lanes.size == 0 { return }
     }
 
     var chosen = copy branch
     chosen.sections[section].dial.lengths = Range.single(length)
-    follow(legs[1..], chosen, copy lanes, edit outcomes)
+    @follow(legs[1..], chosen, copy lanes, edit outcomes)
   }
 }

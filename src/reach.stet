@@ -7,7 +7,21 @@ import ./trend { Fit, Peak, rounding }
 // Whole numbers from `low` to `high`, of which there may be none.
 pub data Window { low: Int, high: Int }
 
+pub inline fn Window.empty() -> Window { Window { low: 0, high: -1 } }
+
 pub inline fn Window.is_empty(self) -> Bool { @low > @high }
+
+pub inline fn Window.size(self) -> Int { max(@high - @low + 1, 0) }
+
+// Returns the smallest window that holds both.
+pub inline fn Window.spanning(self, other: Window) -> Window {
+  if other.is_empty() { return self }
+  if @is_empty() {
+    other
+  } else {
+    Window { low: min(@low, other.low), high: max(@high, other.high) }
+  }
+}
 
 // Returns those of the counts whose widest row may be within `widths`, with any of the dials'
 // lengths. It leaves out those that are sure to have too few stitches for a row, or too many.

@@ -1,7 +1,10 @@
 // Searches a family of choices for the sizes that could make a shortlist. It halves the ranges of
 // the open sections, and gives up on a half as soon as its length or its width is too far off. Each
 // count and choice that's left gets a lane of its own. Distances here are in millimeters.
+import ./counts
 import ./families { Dial, Family }
+import ./lanes
+import ./outcomes
 import ./pattern { Range }
 import ./plan { Leg }
 import ./reach { Window }
@@ -10,6 +13,7 @@ import ./shortlist { Offer, Shortlist, Survivor }
 import ./sizes { Search }
 import ./swatch { Centimeters, Swatch }
 import ./sweep { Lane, Lanes }
+import ./target { Target }
 
 // What stays the same for every family.
 pub data Brief { search: Search, gauge: Swatch, cast_on: Range }
@@ -21,18 +25,29 @@ data Goal { request: Size, distances: Window }
 data Candidates { goal: Goal, choice: Int, length_gap: Int }
 
 // The choices that the dials allow at the moment: the first, and the rows that they may have.
-data Scope { first_choice: Int, rows: Window }
+// `expected_effort` is what a scope like this one has just taken to search, or 0.
+data Scope { first_choice: Int, rows: Window, expected_effort: Int = 0 }
+
+// What a section that's one longer does to the shawl.
+data PerTurn { rows: Int = 0, widens: Bool = false }
 
 // `lanes` holds the candidates that are waiting to be knitted, and `times` has how often each set
 // of them works each leg. A lane's origin is its set's position times `sets_apart`, plus its count.
+//
+// `effort` is what the search would have taken so far with no probes, in lanes. `last_efforts` has
+// what that came to for each request's last family, and `probe_effort` is the last probe's for a
+// count.
 pub type Scout {
   pub readonly lists: List<Shortlist>,
   dials: List<Dial> = [],
-  rows_per_turn: List<Int> = [],
+  per_turn: List<PerTurn> = [],
   lanes: Lanes = Lanes(),
   waiting: List<Candidates> = [],
   times: List<Count> = [],
   lanes_tried: Int = 0,
+  effort: Int = 0,
+  last_efforts: List<Int>,
+  probe_effort: Int = 4,
 }
 
 const sets_apart = 1 << 20
@@ -43,8 +58,19 @@ const batch_size = 256
 // The first search for a request goes this far.
 const first_step = 16
 
+// Looking at a scope takes about as much effort as knitting this many lanes.
+const scope_effort = 6
+
+// A scope is probed if searching it is expected to take this many times as much effort. So probes
+// that rule nothing out add little to a search.
+const probe_margin = 4
+
 pub fn Scout.new(search: Search) -> Scout {
-  Scout { lists: List.filled(search.requests.size, Shortlist(search.limit)) }
+  requests = search.requests.size
+  Scout {
+    lists: List.filled(requests, Shortlist(search.limit)),
+    last_efforts: List.filled(requests, 0),
+  }
 }
 
 pub fn Scout.add_all(edit self, other: Scout) {
@@ -52,23 +78,31 @@ pub fn Scout.add_all(edit self, other: Scout) {
 }
 
 pub fn Scout.add_family(edit self, family: Family, brief: Brief) {
+  // With room on a shortlist, the search would otherwise go on until it had tried everything.
+  if @lists.any(list => list.to_beat() is none) {
+    score = if brief.search.only_symmetrical { outcomes.symmetrical } else { outcomes.works }
+    if not counts.can_score(family, brief.cast_on, score) { return }
+  }
+
   @dials.clear()
   @dials.extend(family.dials)
-  @rows_per_turn.clear()
-  @rows_per_turn.grow_to(@dials.size, 0)
+  @per_turn.clear()
+  @per_turn.grow_to(@dials.size, PerTurn {})
   var rows = Window { low: 0, high: 0 }
   for leg in family.legs {
     times = families.times_of(leg, @dials)
     rows.low += times.low * leg.pass.rows
     rows.high += times.high * leg.pass.rows
-    if leg.times is :section(index) { @rows_per_turn[index] += leg.pass.rows }
+    :section(index) = leg.times else continue
+    @per_turn[index].rows += leg.pass.rows
+    if leg.pass.trend is some(trend) and trend.gain > 0.0 { @per_turn[index].widens = true }
   }
 
   scope = Scope { first_choice: family.first_choice, rows }
   for request in 0..@lists.size {
     if @lists[request].to_beat() is some(worst) {
       goal = Goal { request, distances: Window { low: 0, high: worst.distance.units } }
-      @search(family.legs, brief, goal, scope, brief.cast_on)
+      @search_family(family.legs, brief, goal, scope)
     } else {
       @search_outward(family.legs, brief, request, scope)
     }
@@ -86,7 +120,7 @@ fn Scout.search_outward(edit self, legs: [Leg], brief: Brief, request: Size, sco
   var distances = Window { low: 0, high: first_step }, step = first_step
   while distances.low <= furthest {
     tried_before = @lanes_tried
-    @search(legs, brief, Goal { request, distances }, scope, brief.cast_on)
+    @search_family(legs, brief, Goal { request, distances }, scope)
     @knit_waiting(legs, brief)
     if @lists[request].to_beat() is some(worst) and worst.distance.units <= distances.high {
       return
@@ -100,7 +134,19 @@ fn Scout.search_outward(edit self, legs: [Leg], brief: Brief, request: Size, sco
   }
 }
 
-fn Scout.search(edit self, legs: [Leg], brief: Brief, goal: Goal, scope: Scope, counts: Range) {
+inline fn Scout.search_family(edit self, legs: [Leg], brief: Brief, goal: Goal, scope: Scope) {
+  @effort = 0
+  @search(
+    legs,
+    brief,
+    goal,
+    Scope { ..scope, expected_effort: @last_efforts[goal.request] },
+    brief.cast_on,
+  )
+  @last_efforts[goal.request] = @effort
+}
+
+fn Scout.search(edit self, legs: [Leg], brief: Brief, goal: Goal, scope: Scope, cast_on: Range) {
   wanted = brief.search.requests[goal.request]
   budget =
     min(goal.distances.high, @lists[goal.request].to_beat()?.distance.units else Int.max_value())
@@ -108,11 +154,11 @@ fn Scout.search(edit self, legs: [Leg], brief: Brief, goal: Goal, scope: Scope, 
 
   var length_gap = 0
   if wanted.length is some(length) {
-    if section is some(index) and @rows_per_turn[index] > 0 {
+    if section is some(index) and @per_turn[index].rows > 0 {
       lengths = @lengths_for(index, scope.rows, brief.gauge.rows_near(length, budget))
       if lengths.is_empty() { return }
       if lengths.high - lengths.low + 1 < @dials[index].lengths.size() {
-        @search_within(legs, brief, goal, scope, counts, index, lengths)
+        @search_within(legs, brief, goal, scope, cast_on, index, lengths)
         return
       }
     }
@@ -123,7 +169,10 @@ fn Scout.search(edit self, legs: [Leg], brief: Brief, goal: Goal, scope: Scope, 
     if length_gap > budget { return }
   }
 
-  found = @counts_to_try(legs, brief, goal, scope, counts, length_gap)
+  @effort += scope_effort
+  target = @target(brief, goal, length_gap)
+  var found = target.estimate(legs, @dials, scope.first_choice, cast_on)
+  if not found.is_empty() and section is not none { found = @probe(legs, target, scope, found) }
   if found.is_empty() { return }
 
   left = Range { low: found.low, high: found.high }
@@ -132,10 +181,15 @@ fn Scout.search(edit self, legs: [Leg], brief: Brief, goal: Goal, scope: Scope, 
     return
   }
 
+  // Ties go to the smallest count, so finding that first leaves fewer to be tried.
   Range { low, high } = copy @dials[index].lengths
   middle = (low + high) / 2
-  @search_within(legs, brief, goal, scope, left, index, Window { low, high: middle })
-  @search_within(legs, brief, goal, scope, left, index, Window { low: middle + 1, high })
+  (shorter, longer) = (Window { low, high: middle }, Window { low: middle + 1, high })
+  (first, second) = if @per_turn[index].widens { (longer, shorter) } else { (shorter, longer) }
+  effort_before = @effort
+  @search_within(legs, brief, goal, Scope { ..scope, expected_effort: 0 }, left, index, first)
+  expected_effort = @effort - effort_before
+  @search_within(legs, brief, goal, Scope { ..scope, expected_effort }, left, index, second)
 }
 
 // Searches with a section held to some of its lengths.
@@ -145,21 +199,22 @@ inline fn Scout.search_within(
   brief: Brief,
   goal: Goal,
   scope: Scope,
-  counts: Range,
+  cast_on: Range,
   section: Size,
   lengths: Window,
 ) {
   before = replace(edit @dials[section].lengths, Range { low: lengths.low, high: lengths.high })
   (raised, lowered) = (lengths.low - before.low, before.high - lengths.high)
   part = Scope {
+    ..scope,
     first_choice: scope.first_choice + raised * @dials[section].weight,
     rows: Window {
-      low: scope.rows.low + raised * @rows_per_turn[section],
-      high: scope.rows.high - lowered * @rows_per_turn[section],
+      low: scope.rows.low + raised * @per_turn[section].rows,
+      high: scope.rows.high - lowered * @per_turn[section].rows,
     },
   }
 
-  @search(legs, brief, goal, part, counts)
+  @search(legs, brief, goal, part, cast_on)
   @dials[section].lengths = before
 }
 
@@ -168,8 +223,8 @@ inline fn Scout.widest_open_section(self) -> Size? {
   var widest: Size? = none, most_rows = -1
   for index, dial in @dials {
     turns = dial.lengths.size() - 1
-    if turns > 0 and turns * @rows_per_turn[index] > most_rows {
-      (widest, most_rows) = (index, turns * @rows_per_turn[index])
+    if turns > 0 and turns * @per_turn[index].rows > most_rows {
+      (widest, most_rows) = (index, turns * @per_turn[index].rows)
     }
   }
 
@@ -179,54 +234,51 @@ inline fn Scout.widest_open_section(self) -> Size? {
 // Returns the lengths of a section that can bring the shawl's `rows` within those that are
 // `wanted`.
 inline fn Scout.lengths_for(self, section: Size, rows: Window, wanted: Window) -> Window {
-  (lengths, per_turn) = (@dials[section].lengths, @rows_per_turn[section])
+  (lengths, per_turn) = (@dials[section].lengths, @per_turn[section].rows)
   Window {
     low: max(lengths.low, lengths.high - (rows.high - wanted.low).floor_div(per_turn)),
     high: min(lengths.high, lengths.low + (wanted.high - rows.low).floor_div(per_turn)),
   }
 }
 
-// Returns those of the counts that could make the shortlist.
-inline fn Scout.counts_to_try(
-  self,
-  legs: [Leg],
-  brief: Brief,
-  goal: Goal,
-  scope: Scope,
-  counts: Range,
-  length_gap: Int,
-) -> Window {
-  var budget = goal.distances.high, last_to_tie = max_count
-  if @lists[goal.request].to_beat() is some(worst) and worst.distance.units <= budget {
-    budget = worst.distance.units
-    if worst.lane.is_symmetrical {
-      last_to_tie = worst.lane.cast_on - Int(scope.first_choice > worst.choice)
-    }
-  }
-
+// The choices in scope are at least `length_gap` from the request, which leaves less for the width.
+inline fn Scout.target(self, brief: Brief, goal: Goal, length_gap: Int) -> Target {
   width = brief.search.requests[goal.request].width
-  var as_near = Window { low: counts.low, high: counts.high }
-  if counts.low <= last_to_tie {
-    as_near =
-      reach.counts_for(legs, @dials, brief.gauge.stitches_near(width, budget - length_gap), counts)
-    if as_near.is_empty() or as_near.high <= last_to_tie { return as_near }
+  var budget = goal.distances.high, rival: Offer? = none, nearer = Window.empty()
+  if @lists[goal.request].to_beat() is some(worst) and worst.distance.units <= budget {
+    (budget, rival) = (worst.distance.units, worst)
+    nearer = brief.gauge.stitches_near(width, budget - length_gap - 1)
   }
 
-  // The counts above `last_to_tie` would lose a tie, so they have to be nearer.
-  ties = Window { low: as_near.low, high: last_to_tie }
-  widths = brief.gauge.stitches_near(width, budget - length_gap - 1)
-  if widths.is_empty() { return ties }
-
-  nearer = reach.counts_for(legs, @dials, widths, counts)
-  if nearer.is_empty() { return ties }
-  if ties.is_empty() { nearer } else { Window { low: ties.low, high: max(ties.high, nearer.high) } }
+  as_near = brief.gauge.stitches_near(width, budget - length_gap)
+  Target { as_near, nearer, rival, only_symmetrical: brief.search.only_symmetrical }
 }
 
-fn Scout.queue(edit self, legs: [Leg], brief: Brief, candidates: Candidates, counts: Range) {
-  for low in counts.low..=counts.high by batch_size {
-    batch = Range { low, high: min(low + batch_size - 1, counts.high) }
+// Returns the counts that a probe leaves, if one is worth trying.
+inline fn Scout.probe(
+  edit self,
+  legs: [Leg],
+  target: Target,
+  scope: Scope,
+  found: Window,
+) -> Window {
+  size = found.size() + 2 * lanes.width
+  if scope.expected_effort < probe_margin * @probe_effort * size { return found }
+
+  tried = Range { low: found.low, high: found.high }
+  (left, effort) = target.probe(legs, @dials, scope.first_choice, tried)
+  @probe_effort = effort.ceil_div(size)
+  @lanes_tried += effort
+  if left.is_empty() { @effort += scope.expected_effort }
+  left
+}
+
+fn Scout.queue(edit self, legs: [Leg], brief: Brief, candidates: Candidates, cast_on: Range) {
+  for low in cast_on.low..=cast_on.high by batch_size {
+    batch = Range { low, high: min(low + batch_size - 1, cast_on.high) }
     @lanes.cast_on(batch, i32(@waiting.size * sets_apart + low))
     @waiting.push(candidates)
+    @effort += batch.size()
     for leg in legs { @times.push(families.times_of(leg, @dials).low) }
     if @lanes.size >= batch_size { @knit_waiting(legs, brief) }
   }

@@ -12,6 +12,10 @@ pub inline fn Offer.rank(self) -> (Int, Bool, Int, Int) {
   (@distance.units, not @lane.is_symmetrical, @lane.cast_on, @choice)
 }
 
+pub inline fn Offer.rank_in_a_tie(self) -> (Bool, Int, Int) {
+  (not @lane.is_symmetrical, @lane.cast_on, @choice)
+}
+
 fn is_worse(one: Offer, other: Offer) -> Bool { one.rank() > other.rank() }
 
 pub type Limit = Int where 1 <= it <= max_count

@@ -42,7 +42,7 @@ fn counts_near(extent: Extent, swatch_count: Count, wanted: Extent, millimeters:
   require swatch_count > 0
 
   (shortest, longest) = (max(wanted.units - millimeters, 0), wanted.units + millimeters)
-  low = (swatch_count * (2 * shortest - 1)).ceil_div(2 * extent.units)
+  low = max((swatch_count * (2 * shortest - 1)).ceil_div(2 * extent.units), 0)
   past_longest = swatch_count.checked_mul(2 * longest + 1)
     else return Window { low, high: max_count }
   Window { low, high: min((past_longest - 1).floor_div(2 * extent.units), max_count) }
@@ -68,6 +68,11 @@ test "a swatch gives sizes and yarn" {
   expect swatch.length_of(2) == 0.8
   expect swatch.yarn_for(10_000) == 100
   expect swatch.yarn_for(10_001) == 101
+}
+
+test "no count near a width is negative" {
+  fine = Swatch { stitches: 300, rows: 250, width: 10.0, length: 10.0, yarn: 5.0 }
+  expect fine.stitches_near(0.1, 5) == Window { low: 0, high: 19 }
 }
 
 test "the counts near a width are those that are rounded to near it" (

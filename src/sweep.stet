@@ -4,6 +4,7 @@ import masks
 import ./lanes { Block, width }
 import ./pattern { Range }
 import ./plan { Pass }
+import ./reach { Window }
 import ./row { Count }
 
 // The first `size` lanes are in use.
@@ -77,8 +78,15 @@ pub simd fn Lanes.work_each(edit self, pass: Pass, times_for: fn(Size) -> Count)
   }
 }
 
-// Returns whether the pass would leave every lane as it is, and so would any number of them.
-pub simd fn Lanes.are_settled(self, pass: Pass) -> Bool {
+pub simd fn Lanes.fail_if_wider(edit self, most_stitches: Int) {
+  if most_stitches >= row.max_count { return }
+  for edit block in @blocks { block.fail_if_wider(F32(most_stitches)) }
+}
+
+// Returns whether the pass would leave every lane as it is, and so would any number of them. A
+// lane's widest row may grow, unless that takes it into `widths` or past them.
+pub simd fn Lanes.are_settled(self, pass: Pass, widths: Window) -> Bool {
+  (narrowest, widest) = (F32(widths.low), F32(widths.high))
   for block in @blocks {
     var after = copy block
     after.work_pass(pass)
@@ -86,6 +94,8 @@ pub simd fn Lanes.are_settled(self, pass: Pass) -> Bool {
       k => (after.stitches[k] != block.stitches[k])
         | (after.center[k] != block.center[k])
         | ((after.lean[k] > 0.0) & (block.lean[k] == 0.0))
+        | ((after.widest[k] >= narrowest) & (block.widest[k] < narrowest))
+        | (after.widest[k] > widest)
     )
     if changed & block.live() != 0 { return false }
   }

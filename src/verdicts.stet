@@ -97,6 +97,11 @@ pub fn Verdicts.add_all(edit self, take other: Verdicts) {
   for _, cycle in other.cycles { @add_cycle(cycle) }
 }
 
+// Returns whether any verdict that has been added passes the test.
+pub fn Verdicts.any(self, passes: fn(Verdict) -> Bool) -> Bool {
+  @singles.any(passes) or @cycles.any((_, cycle) => cycle.verdicts.any(passes))
+}
+
 // Returns a verdict for each count, in order.
 pub fn Verdicts.list(self, counts: Range) -> List<Verdict> {
   var verdicts =

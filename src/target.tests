@@ -1,0 +1,48 @@
+import ./families { Families, Family }
+import ./knitting
+import ./pattern_file
+import ./random_pattern
+import ./shortlist { Survivor }
+
+test "a probe leaves just the counts that could beat the rival" (
+  seed: u32,
+  width: u8,
+  rival_count: u8,
+  is_symmetrical: Bool,
+) {
+  text = random_pattern.shawl(seed).replace("gap 1..2", "gap 2")
+  trace(text)
+  pattern = pattern_file.parse(text)
+  (low, high) = (width % 100, width % 100 + 2 + seed % 5)
+  lane = Survivor { cast_on: rival_count % 90, widest: 0, is_symmetrical }
+  rival = Offer { distance: 0.0, choice: seed % 20, lane }
+  target = Target {
+    as_near: Window { low, high },
+    nearer: Window { low: low + 1, high: high - 1 },
+    rival,
+    only_symmetrical: false,
+  }
+
+  all = Families.of(pattern)
+  var left = Window.empty(), estimated = Window.empty()
+  for number in 0..all.size {
+    Family { legs, dials, first_choice } = all.get(pattern, number)
+    left = left.spanning(target.probe(legs, dials, first_choice, pattern.cast_on).0)
+    estimated = estimated.spanning(target.estimate(legs, dials, first_choice, pattern.cast_on))
+  }
+
+  var winners = Window.empty()
+  for choice in 0..pattern.choices() {
+    stages = plan.plan(pattern, pattern.lengths_of(choice))
+    for cast_on in 0..=90 {
+      knitted = knitting.knit(stages, cast_on) catch _ { continue }
+      wins_tie = (not knitted.is_symmetrical(), cast_on, choice) <= rival.rank_in_a_tie()
+      if low < knitted.widest() < high or (wins_tie and low <= knitted.widest() <= high) {
+        winners = winners.spanning(Window { low: cast_on, high: cast_on })
+      }
+    }
+  }
+
+  expect left == winners
+  expect estimated.spanning(winners) == estimated
+}
