@@ -2,6 +2,7 @@
 import cli
 import io
 import system
+import ./condense
 import ./counts
 import ./pattern { Pattern, Range }
 import ./pattern_file
@@ -80,6 +81,7 @@ fn complain(exit_code: u8, message: Str) -> u8 {
 fn run(options: Options) -> u8 {
   var pattern = load_pattern(options)
   for (name, wanted) in options.lengths { narrow_section(edit pattern, name, wanted) }
+  pattern.steps = condense.steps(pattern.steps)
 
   tables = size_tables(pattern, options)
   io.with_stdout(print => {

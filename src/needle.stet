@@ -34,7 +34,7 @@ spec fn makes(stretch: Stretch, repeats: Int) -> Int {
 }
 
 // Returns how many repeats use up exactly the available stitches.
-fn fit(stretch: Stretch, available: Int) -> Count? {
+inline fn fit(stretch: Stretch, available: Int) -> Count? {
   require -max_count <= available <= max_count
   claim if result is some(repeats) { uses(stretch, repeats) == available }
   claim if result is none {
@@ -43,13 +43,14 @@ fn fit(stretch: Stretch, available: Int) -> Count? {
 
   spare = available - stretch.fixed.uses
   once = stretch.repeat else return if spare == 0 { 0 } else { none }
-  if spare < 0 or spare % once.uses != 0 { return none }
-  spare / once.uses
+  if spare < 0 { return none }
+  if once.uses == 1 { return spare }
+  if spare % once.uses == 0 { spare / once.uses } else { none }
 }
 
 data Total { uses: Int, makes: Int, loops: Int }
 
-fn total(stretch: Stretch, repeats: Count) -> Total {
+inline fn total(stretch: Stretch, repeats: Count) -> Total {
   once: Tally = stretch.repeat else Tally {}
   Total {
     uses: stretch.fixed.uses + once.uses * repeats,
@@ -58,7 +59,7 @@ fn total(stretch: Stretch, repeats: Count) -> Total {
   }
 }
 
-pub fn Needle.work(self, shape: Shape) -> Worked {
+pub inline fn Needle.work(self, shape: Shape) -> Worked {
   // No stitch is left on the needle, and none is worked that isn't there.
   claim if succeeds { result.used == @stitches }
 
@@ -87,7 +88,7 @@ pub fn Needle.work(self, shape: Shape) -> Worked {
   }
 }
 
-fn Needle.work_across(self, stretch: Stretch, shaping: Shaping) -> Worked {
+inline fn Needle.work_across(self, stretch: Stretch, shaping: Shaping) -> Worked {
   repeats = fit(stretch, @stitches) else fail misfit(:whole_row, stretch, @stitches)
   all = total(stretch, repeats)
   stitches = Count.of(all.makes) else fail Reason.too_many_stitches
@@ -99,21 +100,31 @@ fn Needle.work_across(self, stretch: Stretch, shaping: Shaping) -> Worked {
 }
 
 // Returns how many half stitches the row gains before its center.
-fn center_move(shaping: Shaping, center: Int, repeat_uses: Count, repeats: Count) -> Int {
+inline fn center_move(shaping: Shaping, center: Int, repeat_uses: Count, repeats: Count) -> Int {
+  in_repeats = shaping.repeat.sum(run => gain_before(Run { ..run, times: repeats }, center))
+
+  // The center is nearly always inside the open repeats, with all of the head before it.
+  lead = shaping.lead
+  if 0 < center - 2 * lead.uses < 2 * repeat_uses * repeats {
+    return 2 * (lead.makes - lead.uses) + in_repeats
+  }
+
   shaping.head.sum(run => gain_before(run, center))
-    + shaping.repeat.sum(run => gain_before(Run { ..run, times: repeats }, center))
+    + in_repeats
     + shaping.tail.sum(run => gain_before(run, center - 2 * repeat_uses * repeats))
 }
 
 // The gain is in half stitches. A stitch that's exactly on the center gives half to each side.
 fn gain_before(run: Run, center: Int) -> Int {
   distance = center - run.first
-  before = distance.ceil_div(run.spacing).clamp(0, run.times)
-  before_or_on = (distance.floor_div(run.spacing) + 1).clamp(0, run.times)
+  if distance < 0 { return 0 }
+
+  before_or_on = min(distance / run.spacing + 1, run.times)
+  before = min(distance / run.spacing + Int(distance % run.spacing > 0), run.times)
   run.gain * (before + before_or_on)
 }
 
-fn Needle.work_centered(self, first: Stretch, motif: Tally, second: Stretch) -> Worked {
+inline fn Needle.work_centered(self, first: Stretch, motif: Tally, second: Stretch) -> Worked {
   (before, after) = @beside(motif) else fail @why_not_centered(first, motif, second)
   first_repeats = fit(first, before) else fail @why_not_centered(first, motif, second)
   second_repeats = fit(second, after) else fail @why_not_centered(first, motif, second)
@@ -129,7 +140,7 @@ fn Needle.work_centered(self, first: Stretch, motif: Tally, second: Stretch) -> 
 }
 
 // Returns the stitches on each side of a centered motif, or none if its edges would split a stitch.
-fn Needle.beside(self, motif: Tally) -> (Int, Int)? {
+inline fn Needle.beside(self, motif: Tally) -> (Int, Int)? {
   if (@center - motif.uses) % 2 != 0 { return none }
   before = (@center - motif.uses) / 2
   (before, @stitches - motif.uses - before)

@@ -41,6 +41,7 @@ pub fn legs(pattern: Pattern, lengths: [Count]) -> List<Leg> {
   steps = pattern.steps
   last_motif = steps.find_last_where(has_motif) else -1
   var legs = List<Leg>(), start: Size = 0
+  legs.reserve_exact(min(steps.size, 8))
   while start < steps.size {
     needs_center = start <= last_motif
     if steps[start] is :repeat(body, times) {
@@ -89,64 +90,94 @@ fn pass_of(steps: [Step], lengths: [Count], needs_center: Bool) -> Pass {
   pass
 }
 
-fn Pass.add_rows(edit self, rows: Count, added: Trend?) {
+inline fn Pass.add_rows(edit self, rows: Count, added: Trend?) {
+  @trend = if @rows > 0 and added is some(later) { @trend?.then(later) } else { added }
   @rows += rows
-  @trend = if added is some(later) { @trend?.then(later) } else { none }
 }
 
-fn shape_of(written: Row, lengths: [Count]) -> Shape {
+inline fn shape_of(written: Row, lengths: [Count]) -> Shape {
   match written {
-    :across(span) => :across(stretch_of(span, lengths), shaping_of(span, lengths))
+    :across(span) => across(span, lengths)
     :centered(first, motif, second) =>
       :centered(stretch_of(first, lengths), tally(motif, lengths), stretch_of(second, lengths))
   }
 }
 
-fn tally(pieces: [Piece], lengths: [Count]) -> Tally {
+inline fn plus(total: Tally, other: Tally, times: Count = 1) -> Tally {
+  total.plus(other, times) else panic("a row's size is checked as it's read")
+}
+
+// Most lists are a stitch or two, such as `k2, k edge`, and those are added up without a call.
+inline fn tally(pieces: [Piece], lengths: [Count]) -> Tally {
+  var total = Tally {}
+  for piece in pieces {
+    total = match piece {
+      :stitch(stitch) => plus(total, stitch)
+      :group(inner, amount) => plus(total, tally_of_group(inner, lengths), amount.given(lengths))
+    }
+  }
+
+  total
+}
+
+inline fn tally_of_group(pieces: [Piece], lengths: [Count]) -> Tally {
+  if pieces is [:stitch(stitch)] { return stitch }
   row.tally(pieces, lengths) else panic("a row's size is checked as it's read")
 }
 
-fn stretch_of(span: Span, lengths: [Count]) -> Stretch {
-  fixed = tally(span.head, lengths).plus(tally(span.tail, lengths))
-    else panic("a row's size is checked as it's read")
+inline fn stretch_of(span: Span, lengths: [Count]) -> Stretch {
+  fixed = plus(tally(span.head, lengths), tally(span.tail, lengths))
   repeat = span.repeat else return Stretch { fixed, repeat: none }
   Stretch { fixed, repeat: tally(repeat, lengths) }
 }
 
-fn shaping_of(span: Span, lengths: [Count]) -> Shaping {
-  var shaping = Shaping { lead: tally(span.head, lengths), head: [], repeat: [], tail: [] }
-  head_end = add_runs(edit shaping.head, span.head, 0, lengths)
-  if span.repeat is some(repeat) {
-    add_repeated_runs(edit shaping.repeat, repeat, tally(repeat, lengths), 1, head_end, lengths)
+inline fn across(span: Span, lengths: [Count]) -> Shape {
+  var head = List<Run>(), runs = List<Run>(), tail = List<Run>(), repeat: Repeat? = none
+  lead = add_runs(edit head, span.head, 0, lengths)
+  if span.repeat is some(pieces) {
+    once = tally(pieces, lengths)
+    if once.makes != once.uses {
+      add_repeated_runs(edit runs, pieces, once, 1, 2 * lead.uses, lengths)
+    }
+
+    repeat = once
   }
 
-  _ = add_runs(edit shaping.tail, span.tail, head_end, lengths)
-  shaping
+  fixed = plus(lead, add_runs(edit tail, span.tail, 2 * lead.uses, lengths))
+  :across(Stretch { fixed, repeat }, Shaping { lead, head, repeat: runs, tail })
 }
 
-// Adds the shaping in pieces that begin at `start`, and returns the position where they end.
-fn add_runs(edit runs: List<Run>, pieces: [Piece], start: Int, lengths: [Count]) -> Int {
-  var position = start
+// Adds the shaping in pieces that begin at `start`, and returns their tally.
+fn add_runs(edit runs: List<Run>, pieces: [Piece], start: Int, lengths: [Count]) -> Tally {
+  var total = Tally {}
   for piece in pieces {
+    position = start + 2 * total.uses
     match piece {
       :stitch(stitch) => {
         gain = stitch.makes - stitch.uses
         if gain != 0 {
+          if runs.is_empty() { runs.reserve_exact(pieces.size) }
           runs.push(Run { first: position + stitch.uses, spacing: 1, times: 1, gain })
         }
 
-        position += 2 * stitch.uses
+        total = plus(total, stitch)
       }
       :group(inner, amount) => {
-        once = tally(inner, lengths)
+        once = tally_of_group(inner, lengths)
         times = amount.given(lengths)
-        add_repeated_runs(edit runs, inner, once, times, position, lengths)
-        position += 2 * once.uses * times
+
+        // A repeat that keeps its stitch count is lace and not shaping, so it leaves the center
+        // alone.
+        if once.makes != once.uses {
+          add_repeated_runs(edit runs, inner, once, times, position, lengths)
+        }
+
+        total = plus(total, once, times)
       }
     }
   }
 
-  position
+  total
 }
 
 fn add_repeated_runs(
@@ -157,8 +188,7 @@ fn add_repeated_runs(
   start: Int,
   lengths: [Count],
 ) {
-  // A repeat that keeps its stitch count is lace and not shaping, so it leaves the center alone.
-  if once.makes == once.uses or times == 0 { return }
+  if times == 0 { return }
 
   if once.uses == 0 {
     runs.push(Run { first: start, spacing: 1, times: 1, gain: once.makes * times })
