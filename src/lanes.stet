@@ -66,12 +66,33 @@ pub simd fn Block.work_repeat(edit self, pass: Pass, times: Vector) {
     for k in 0..width { left[k] = larger(left[k] - 1.0, 0.0) }
     if not @has_passes(left) { return }
 
+    if @has_settled(before) {
+      @count_rows(pass, left)
+      return
+    }
+
     @skip_passes(before, pass, edit left)
   }
 }
 
 inline fn Block.has_passes(self, left: Vector) -> Bool {
   masks.bitmask_x16(k => (@stitches[k] != failed) & (left[k] > 0.0)) != 0
+}
+
+inline fn Block.has_settled(self, before: Block) -> Bool {
+  masks.bitmask_x16(
+    k => (@stitches[k] != failed)
+      & ((@stitches[k] != before.stitches[k]) | (@center[k] != before.center[k]))
+  ) == 0
+}
+
+inline fn Block.count_rows(edit self, pass: Pass, times: Vector) {
+  var rows = @rows
+  for k in 0..width {
+    rows[k] += if @stitches[k] == failed { 0.0 } else { times[k] * F32(pass.rows) }
+  }
+
+  @rows = rows
 }
 
 // Takes a pass back from the lanes that had none left.
@@ -167,8 +188,16 @@ inline fn steps_within(spare: F32, step: F32) -> F32 {
 pub simd fn Block.work_pass(edit self, pass: Pass) {
   for stage in pass.stages {
     match stage {
-      :row(_, :across(stretch, shaping)) =>
-        @work_across(Fitter.of(stretch), shaping, pass.needs_center)
+      :row(_, :across(stretch, shaping)) => {
+        if shaping.is_empty() and stretch.repeat?.uses == 1 {
+          @work_plain(F32(max(stretch.fixed.uses, 1)))
+        } else {
+          @work_across(Fitter.of(stretch), shaping)
+        }
+
+        // Forgetting the center lets a lopsided lane settle.
+        if not pass.needs_center { @center = @stitches }
+      }
       :row(_, :centered(first, motif, second)) =>
         @work_centered(Fitter.of(first), motif, Fitter.of(second))
       :repeat(inner, times) => @work_repeat(inner, [F32(times); width])
@@ -221,60 +250,77 @@ inline fn gain_before(run: Run, times: F32, center: F32) -> F32 {
   F32(run.gain) * (within(passed.ceil(), times) + within(passed.floor() + 1.0, times))
 }
 
-inline fn Block.work_across(edit self, fitter: Fitter, shaping: Shaping, needs_center: Bool) {
-  (stitches, center) = (@stitches, @center)
-  var repeats = [F32(0); width], made = [F32(0); width], moved = copy center
+// A row such as `k3, *p1*, k3` only needs enough stitches, and half of a shawl's rows are like
+// that.
+inline fn Block.work_plain(edit self, fewest: F32) {
+  var (stitches, center, rows) = (@stitches, @center, @rows)
   for k in 0..width {
-    repeats[k] = fitter.repeats(stitches[k])
-    made[k] = if fitter.fits(stitches[k], repeats[k]) { fitter.makes(repeats[k]) } else { failed }
+    passed = stitches[k] >= fewest
+    center[k] = 2.0 * stitches[k] - center[k]
+    stitches[k] = if passed { stitches[k] } else { failed }
+    rows[k] = if passed { rows[k] + 1.0 } else { rows[k] }
   }
 
-  for run in shaping.head {
-    for k in 0..width { moved[k] += gain_before(run, F32(run.times), center[k]) }
+  (@stitches, @center, @rows) = (stitches, center, rows)
+}
+
+inline fn Block.work_across(edit self, fitter: Fitter, shaping: Shaping) {
+  (stitches, center) = (@stitches, @center)
+  var repeats = [F32(0); width], made = [F32(0); width], moved = copy center
+  var fits = [false; width], in_tail = [F32(0); width]
+  for k in 0..width {
+    repeats[k] = fitter.repeats(stitches[k])
+    fits[k] = fitter.fits(stitches[k], repeats[k])
+    made[k] = fitter.makes(repeats[k])
+    in_tail[k] = center[k] - 2.0 * fitter.repeat_uses * repeats[k]
   }
 
   for run in shaping.repeat {
     for k in 0..width { moved[k] += gain_before(run, repeats[k], center[k]) }
   }
 
-  for run in shaping.tail {
+  // The center is nearly always inside the open repeats, with all of the head before it.
+  head_end = F32(2 * shaping.lead.uses)
+  outside = masks.bitmask_x16(k => fits[k] & ((center[k] <= head_end) | (in_tail[k] >= head_end)))
+  if outside == 0 {
     for k in 0..width {
-      moved[k] += gain_before(
-        run,
-        F32(run.times),
-        center[k] - 2.0 * fitter.repeat_uses * repeats[k],
-      )
+      moved[k] += F32(2 * (shaping.lead.makes - shaping.lead.uses))
+    }
+  } else {
+    for run in shaping.head {
+      for k in 0..width { moved[k] += gain_before(run, F32(run.times), center[k]) }
+    }
+
+    for run in shaping.tail {
+      for k in 0..width { moved[k] += gain_before(run, F32(run.times), in_tail[k]) }
     }
   }
 
   for k in 0..width { moved[k] = within(moved[k], 2.0 * made[k]) }
-  @finish_row(made, moved)
-
-  // Forgetting the center lets a lopsided lane settle.
-  if not needs_center { @center = made }
+  @finish_row(fits, made, moved)
 }
 
 inline fn Block.work_centered(edit self, first: Fitter, motif: Tally, second: Fitter) {
   (motif_uses, motif_makes) = (F32(motif.uses), F32(motif.makes))
   (stitches, center) = (@stitches, @center)
-  var made = [F32(0); width], moved = [F32(0); width]
+  var fits = [false; width], made = [F32(0); width], moved = [F32(0); width]
   for k in 0..width {
     // If the motif's edge would split a stitch, this ends in a half, and nothing fits it.
     before = 0.5 * (center[k] - motif_uses)
     after = stitches[k] - motif_uses - before
     (near, far) = (first.repeats(before), second.repeats(after))
-    total = first.makes(near) + motif_makes + second.makes(far)
-    made[k] = if first.fits(before, near) & second.fits(after, far) { total } else { failed }
+    fits[k] = first.fits(before, near) & second.fits(after, far)
+    made[k] = first.makes(near) + motif_makes + second.makes(far)
     moved[k] = 2.0 * first.makes(near) + motif_makes
   }
 
-  @finish_row(made, moved)
+  @finish_row(fits, made, moved)
 }
 
-inline fn Block.finish_row(edit self, made: Vector, center: Vector) {
+inline fn Block.finish_row(edit self, fits: [Bool; width], made: Vector, center: Vector) {
   var (stitches, widest, lean, turned, rows) = (@stitches, @widest, @lean, center, @rows)
   for k in 0..width {
-    passed = (stitches[k] > 0.0) & (made[k] != failed) & (made[k] <= F32(max_count))
+    passed = (stitches[k] > 0.0) & (made[k] <= F32(max_count)) & fits[k]
     stitches[k] = if passed { made[k] } else { failed }
     rows[k] = if passed { rows[k] + 1.0 } else { rows[k] }
     turned[k] = 2.0 * made[k] - center[k]

@@ -20,6 +20,8 @@ pub data Run { first: Int, spacing: Int, times: Count, gain: Int } where spacing
 // `tail` are placed as if there were no repeats. `lead` is all that comes before the open repeat.
 pub data Shaping { lead: Tally, head: List<Run>, repeat: List<Run>, tail: List<Run> }
 
+pub inline fn Shaping.is_empty(self) -> Bool { @head.size + @repeat.size + @tail.size == 0 }
+
 pub type Shape = across(Stretch, Shaping) | centered(first: Stretch, motif: Tally, second: Stretch)
 
 // A repeat that would knit no rows is left out.

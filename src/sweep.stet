@@ -1,6 +1,7 @@
 // Walks many needles through a pattern together, one leg at a time. Between legs, the lanes that
 // failed are dropped and the rest are packed together, so that the vectors stay full.
 import masks
+import cpu/simd512
 import ./lanes { Block, width }
 import ./pattern { Range }
 import ./plan { Pass }
@@ -64,6 +65,7 @@ pub simd fn Lanes.cast_on(edit self, counts: Range, origin: i32) {
 }
 
 pub simd fn Lanes.work(edit self, pass: Pass, times: Count) {
+  simd512.enable()
   for edit block in @blocks {
     if times == 1 { block.work_pass(pass) } else { block.work_repeat(pass, [F32(times); width]) }
   }
