@@ -46,10 +46,13 @@ pub fn counts_for(legs: [Leg], dials: [Dial], widths: Window, counts: Range) -> 
     peak = growth.peak
     (lower, upper) = (peak.slope * least + peak.least, peak.slope * most + peak.most)
     if slope > 0.0 {
-      low = min(low, over(narrowest - upper, peak.slope * slope))
-      if times.low > 0 { high = min(high, over(widest - lower, peak.slope * slope)) }
-      fewest_to_fit = max(fewest_to_fit, over(growth.fit.fewest - rounding - most, slope))
-      high = min(high, over(growth.fit.most + rounding - least, slope))
+      low = smaller(low, over(narrowest - upper, peak.slope * slope))
+      if times.low > 0 {
+        high = smaller(high, over(widest - lower, peak.slope * slope))
+      }
+
+      fewest_to_fit = larger(fewest_to_fit, over(growth.fit.fewest - rounding - most, slope))
+      high = smaller(high, over(growth.fit.most + rounding - least, slope))
     } else {
       if upper >= narrowest { low = 0.0 }
       if lower > widest and times.low > 0 { high = -1.0 }
@@ -60,7 +63,7 @@ pub fn counts_for(legs: [Leg], dials: [Dial], widths: Window, counts: Range) -> 
   }
 
   Window {
-    low: max(low, fewest_to_fit).ceil().to_int_clamped(counts.low, counts.high + 1),
+    low: larger(low, fewest_to_fit).ceil().to_int_clamped(counts.low, counts.high + 1),
     high: high.floor().to_int_clamped(counts.low - 1, counts.high),
   }
 }
@@ -89,11 +92,11 @@ inline fn growth_of(leg: Leg, times: Range) -> Growth? {
 
   gain = once.gain.round_half_even()
   (fewest, most) = (F64(times.low), F64(times.high))
-  climb = once.peak.slope * max(gain, 0.0)
+  climb = once.peak.slope * larger(gain, 0.0)
   Growth {
     slope: 1.0,
-    least: min(gain * fewest, gain * most),
-    most: max(gain * fewest, gain * most),
+    least: smaller(gain * fewest, gain * most),
+    most: larger(gain * fewest, gain * most),
     peak: Peak {
       slope: once.peak.slope,
       least: once.peak.least + climb * (fewest - 1.0),
@@ -101,4 +104,13 @@ inline fn growth_of(leg: Leg, times: Range) -> Growth? {
     },
     fit: once.fit.repeated(gain, times.low),
   }
+}
+
+// These are one instruction each, since they needn't handle a NaN.
+inline fn larger(a: F64, b: F64) -> F64 {
+  if a > b { a } else { b }
+}
+
+inline fn smaller(a: F64, b: F64) -> F64 {
+  if a < b { a } else { b }
 }

@@ -30,20 +30,37 @@ pub Request is FromText {
 
 pub data Search { requests: List<Request>, limit: Limit, only_symmetrical: Bool }
 
-// Each part of the search fills shortlists of its own before it can rule anything out.
-const parts = 8
+// A search rules out more the more it has seen, so it's best split by request. But that plans each
+// family once for each request, so past this many families it's split by family.
+const few_families = 256
+
+// The search is split into about this many jobs, if it has fewer requests.
+const least_jobs = 4
 
 // Returns the offers for each request, nearest first.
 pub fn nearest(pattern: Pattern, gauge: Swatch, search: Search) -> List<List<Offer>> {
   all = Families.of(pattern)
-  brief = Brief { search, gauge, cast_on: pattern.cast_on }
-  found = parallel.fold(
-    all.size,
-    parts,
-    Scout(search),
-    (edit scout, number) => scout.add_family(all.get(pattern, number), brief),
-    (edit scout, take later) => scout.add_all(later),
-  )
+  group_size = if all.size <= few_families { 1 } else { max(search.requests.size, 1) }
+  groups = search.requests.chunks(group_size).list()
+  parts = min(least_jobs.ceil_div(max(groups.size, 1)), all.size)
+  found = parallel.map(groups, requests => {
+    brief = Brief { search: Search { ..search, requests }, gauge, cast_on: pattern.cast_on }
+    parallel.fold(
+      all.size,
+      parts,
+      Scout(brief.search),
+      (edit scout, turn) => scout.add_family(all.get(pattern, scattered(turn, all.size)), brief),
+      (edit scout, take later) => scout.add_all(later),
+    )
+  })
 
-  found.lists.map(list => list.nearest_first())
+  found.flat_map(scout => scout.lists.map(list => list.nearest_first()))
+}
+
+// Sizes often get a little nearer with each family. Taking the families out of order finds a near
+// one sooner. The multiplier is a prime, so this is a shuffle of any number below it.
+fn scattered(turn: Int, count: Int) -> Int {
+  require 0 <= turn < count
+
+  if count < 2_654_435_761 { turn * 2_654_435_761 % count } else { turn }
 }
