@@ -16,30 +16,33 @@ pub fn judge(pattern: Pattern, counts: Range) -> Verdicts {
     all.size,
     parts,
     Verdicts(counts.low),
-    (edit found, number) => add_family(edit found, all.get(pattern, number), counts),
+    (edit found, number) => {
+      var follower = Follower {}
+      add_family(edit found, edit follower, all.get(pattern, number), counts)
+    },
     (edit found, take later) => found.add_all(later),
   )
 }
 
-// Returns whether any count has at least this score with any choice in the family.
-pub fn can_score(family: Family, counts: Range, score: Int) -> Bool {
-  var found = Verdicts(counts.low)
-  add_family(edit found, family, counts)
-  found.any(verdict => verdict.score >= score)
+// Returns a range with every count that has at least this score with some choice in the family, and
+// the effort that it took to find.
+pub fn that_score(family: Family, counts: Range, score: Int) -> (Range?, Int) {
+  var found = Verdicts(counts.low), follower = Follower {}
+  add_family(edit found, edit follower, family, counts)
+  (found.span_where(verdict => verdict.score >= score), follower.effort)
 }
 
 // Counts that are roomy and whole repeats apart fare alike, so one lane stands for them all.
-fn add_family(edit found: Verdicts, family: Family, counts: Range) {
-  (cycling, period) =
-    cycling_counts(family, counts) else return add_singles(edit found, family, counts)
+fn add_family(edit found: Verdicts, edit follower: Follower, family: Family, counts: Range) {
+  (cycling, period) = cycling_counts(family, counts)
+    else return add_singles(edit found, edit follower, family, counts)
 
   // The first period is walked along with the counts below it, if they all fit in a batch.
   low = max(counts.low, cycling.low + period - batch_size)
   if low > counts.low {
-    add_singles(edit found, family, Range { low: counts.low, high: low - 1 })
+    add_singles(edit found, edit follower, family, Range { low: counts.low, high: low - 1 })
   }
 
-  var follower = Follower {}
   walked =
     follower.of_counts(family.legs, family.dials, Range { low, high: cycling.low + period - 1 })
   if low < cycling.low {
@@ -57,7 +60,10 @@ fn add_family(edit found: Verdicts, family: Family, counts: Range) {
   found.add_cycle(Cycle { counts: cycling, verdicts })
 
   if cycling.high < counts.high {
-    add_singles(edit found, family, Range { low: cycling.high + 1, high: counts.high })
+    add_singles(edit found, edit follower, family, Range {
+      low: cycling.high + 1,
+      high: counts.high,
+    })
   }
 }
 
@@ -74,10 +80,9 @@ fn cycling_counts(family: Family, counts: Range) -> (Range, Size)? {
   (Range { low, high }, period)
 }
 
-fn add_singles(edit found: Verdicts, family: Family, counts: Range) {
+fn add_singles(edit found: Verdicts, edit follower: Follower, family: Family, counts: Range) {
   for low in counts.low..=counts.high by batch_size {
     batch = Range { low, high: min(low + batch_size - 1, counts.high) }
-    var follower = Follower {}
     walked = follower.of_counts(family.legs, family.dials, batch)
     found.add_singles(batch, at => verdict_of(family, walked[at]))
   }

@@ -24,9 +24,10 @@ data Goal { request: Size, distances: Window }
 // Some counts with one choice of lengths, which is `length_gap` from the length that's wanted.
 data Candidates { goal: Goal, choice: Int, length_gap: Int }
 
-// The choices that the dials allow at the moment: the first, and the rows that they may have.
-// `expected_effort` is what a scope like this one has just taken to search, or 0.
-data Scope { first_choice: Int, rows: Window, expected_effort: Int = 0 }
+// The choices that the dials allow at the moment, by the first of them and the rows that they may
+// have, and the counts that are left for them. `expected_effort` is what a scope like this one has
+// just taken to search, or 0.
+data Scope { first_choice: Int, rows: Window, cast_on: Range, expected_effort: Int = 0 }
 
 // What a section that's one longer does to the shawl.
 data PerTurn { rows: Int = 0, widens: Bool = false }
@@ -34,9 +35,10 @@ data PerTurn { rows: Int = 0, widens: Bool = false }
 // `lanes` holds the candidates that are waiting to be knitted, and `times` has how often each set
 // of them works each leg. A lane's origin is its set's position times `sets_apart`, plus its count.
 //
-// `effort` is what the search would have taken so far with no probes, in lanes. `last_efforts` has
-// what that came to for each request's last family, and `probe_effort` is the last probe's for a
-// count.
+// Effort is counted in lanes, and `lanes_tried` is how many the last family's search has knitted.
+// `effort` is what the search would have taken so far with no probes,
+// and `last_efforts` is what that came to for each request's last family. `sift_effort` is what the
+// last few siftings took, and `probe_effort` is the same for probes, but for each count.
 pub type Scout {
   pub readonly lists: List<Shortlist>,
   dials: List<Dial> = [],
@@ -48,6 +50,7 @@ pub type Scout {
   effort: Int = 0,
   last_efforts: List<Int>,
   probe_effort: Int = 4,
+  sift_effort: Int = 0,
 }
 
 const sets_apart = 1 << 20
@@ -78,11 +81,8 @@ pub fn Scout.add_all(edit self, other: Scout) {
 }
 
 pub fn Scout.add_family(edit self, family: Family, brief: Brief) {
-  // With room on a shortlist, the search would otherwise go on until it had tried everything.
-  if @lists.any(list => list.to_beat() is none) {
-    score = if brief.search.only_symmetrical { outcomes.symmetrical } else { outcomes.works }
-    if not counts.can_score(family, brief.cast_on, score) { return }
-  }
+  cast_on = @sift(family, brief) else return
+  @lanes_tried = 0
 
   @dials.clear()
   @dials.extend(family.dials)
@@ -98,7 +98,7 @@ pub fn Scout.add_family(edit self, family: Family, brief: Brief) {
     if leg.pass.trend is some(trend) and trend.gain > 0.0 { @per_turn[index].widens = true }
   }
 
-  scope = Scope { first_choice: family.first_choice, rows }
+  scope = Scope { first_choice: family.first_choice, rows, cast_on }
   for request in 0..@lists.size {
     if @lists[request].to_beat() is some(worst) {
       goal = Goal { request, distances: Window { low: 0, high: worst.distance.units } }
@@ -111,13 +111,34 @@ pub fn Scout.add_family(edit self, family: Family, brief: Brief) {
   @knit_waiting(family.legs, brief)
 }
 
+// Returns the counts that may work in the family, or none if none does. Finding out takes about as
+// long as the report on every count, so it's only done if the search is likely to take longer.
+fn Scout.sift(edit self, family: Family, brief: Brief) -> Range? {
+  // One costly try mustn't put an end to trying.
+  @probe_effort -= @probe_effort / 8
+  @sift_effort -= @sift_effort / 64
+
+  has_room = @lists.any(list => list.to_beat() is none)
+  is_slow = @lanes_tried >= @sift_effort
+  if not has_room and not is_slow { return brief.cast_on }
+
+  score = if brief.search.only_symmetrical { outcomes.symmetrical } else { outcomes.works }
+  (found, effort) = counts.that_score(family, brief.cast_on, score)
+  @sift_effort = (3 * @sift_effort + effort) / 4
+  found
+}
+
 // Until a shortlist is full, nothing is too far off for it. So it's filled from the request
 // outward: quickly once there are candidates, and before that in steps that don't overshoot much.
 fn Scout.search_outward(edit self, legs: [Leg], brief: Brief, request: Size, scope: Scope) {
   wanted = brief.search.requests[request]
   furthest = max(wanted.width, brief.gauge.width_of(max_count)).units
     + max(wanted.length else 0.0, brief.gauge.length_of(max_count)).units
+  var all_lanes = scope.cast_on.size()
+  for dial in @dials { all_lanes *= dial.lengths.size() }
+
   var distances = Window { low: 0, high: first_step }, step = first_step
+  tried_at_first = @lanes_tried
   while distances.low <= furthest {
     tried_before = @lanes_tried
     @search_family(legs, brief, Goal { request, distances }, scope)
@@ -126,7 +147,9 @@ fn Scout.search_outward(edit self, legs: [Leg], brief: Brief, request: Size, sco
       return
     }
 
+    // Each step knits the last one's lanes again, so once they add up, the next is the last.
     if @lanes_tried > tried_before { step *= 2 }
+    if @lanes_tried - tried_at_first > all_lanes / 16 { step = furthest }
     distances = Window {
       low: distances.high + 1,
       high: distances.high + max(step, distances.high / 8),
@@ -136,17 +159,11 @@ fn Scout.search_outward(edit self, legs: [Leg], brief: Brief, request: Size, sco
 
 inline fn Scout.search_family(edit self, legs: [Leg], brief: Brief, goal: Goal, scope: Scope) {
   @effort = 0
-  @search(
-    legs,
-    brief,
-    goal,
-    Scope { ..scope, expected_effort: @last_efforts[goal.request] },
-    brief.cast_on,
-  )
+  @search(legs, brief, goal, Scope { ..scope, expected_effort: @last_efforts[goal.request] })
   @last_efforts[goal.request] = @effort
 }
 
-fn Scout.search(edit self, legs: [Leg], brief: Brief, goal: Goal, scope: Scope, cast_on: Range) {
+fn Scout.search(edit self, legs: [Leg], brief: Brief, goal: Goal, scope: Scope) {
   wanted = brief.search.requests[goal.request]
   budget =
     min(goal.distances.high, @lists[goal.request].to_beat()?.distance.units else Int.max_value())
@@ -158,7 +175,7 @@ fn Scout.search(edit self, legs: [Leg], brief: Brief, goal: Goal, scope: Scope, 
       lengths = @lengths_for(index, scope.rows, brief.gauge.rows_near(length, budget))
       if lengths.is_empty() { return }
       if lengths.high - lengths.low + 1 < @dials[index].lengths.size() {
-        @search_within(legs, brief, goal, scope, cast_on, index, lengths)
+        @search_within(legs, brief, goal, scope, index, lengths)
         return
       }
     }
@@ -171,13 +188,13 @@ fn Scout.search(edit self, legs: [Leg], brief: Brief, goal: Goal, scope: Scope, 
 
   @effort += scope_effort
   target = @target(brief, goal, length_gap)
-  var found = target.estimate(legs, @dials, scope.first_choice, cast_on)
+  var found = target.estimate(legs, @dials, scope.first_choice, scope.cast_on)
   if not found.is_empty() and section is not none { found = @probe(legs, target, scope, found) }
   if found.is_empty() { return }
 
-  left = Range { low: found.low, high: found.high }
+  cast_on = Range { low: found.low, high: found.high }
   index = section else {
-    @queue(legs, brief, Candidates { goal, choice: scope.first_choice, length_gap }, left)
+    @queue(legs, brief, Candidates { goal, choice: scope.first_choice, length_gap }, cast_on)
     return
   }
 
@@ -187,9 +204,9 @@ fn Scout.search(edit self, legs: [Leg], brief: Brief, goal: Goal, scope: Scope, 
   (shorter, longer) = (Window { low, high: middle }, Window { low: middle + 1, high })
   (first, second) = if @per_turn[index].widens { (longer, shorter) } else { (shorter, longer) }
   effort_before = @effort
-  @search_within(legs, brief, goal, Scope { ..scope, expected_effort: 0 }, left, index, first)
+  @search_within(legs, brief, goal, Scope { ..scope, cast_on, expected_effort: 0 }, index, first)
   expected_effort = @effort - effort_before
-  @search_within(legs, brief, goal, Scope { ..scope, expected_effort }, left, index, second)
+  @search_within(legs, brief, goal, Scope { ..scope, cast_on, expected_effort }, index, second)
 }
 
 // Searches with a section held to some of its lengths.
@@ -199,7 +216,6 @@ inline fn Scout.search_within(
   brief: Brief,
   goal: Goal,
   scope: Scope,
-  cast_on: Range,
   section: Size,
   lengths: Window,
 ) {
@@ -214,7 +230,7 @@ inline fn Scout.search_within(
     },
   }
 
-  @search(legs, brief, goal, part, cast_on)
+  @search(legs, brief, goal, part)
   @dials[section].lengths = before
 }
 
@@ -267,7 +283,7 @@ inline fn Scout.probe(
 
   tried = Range { low: found.low, high: found.high }
   (left, effort) = target.probe(legs, @dials, scope.first_choice, tried)
-  @probe_effort = effort.ceil_div(size)
+  @probe_effort = (3 * @probe_effort + effort / size).ceil_div(4)
   @lanes_tried += effort
   if left.is_empty() { @effort += scope.expected_effort }
   left

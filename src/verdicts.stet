@@ -1,6 +1,7 @@
 // Adds up how each count fares with the choices that have been tried.
 import ./outcomes { works }
 import ./pattern { Range }
+import ./reach { Window }
 import ./row { Count }
 
 // A count's best choice is a symmetrical one, or else one that works, or else the one that gets
@@ -97,9 +98,19 @@ pub fn Verdicts.add_all(edit self, take other: Verdicts) {
   for _, cycle in other.cycles { @add_cycle(cycle) }
 }
 
-// Returns whether any verdict that has been added passes the test.
-pub fn Verdicts.any(self, passes: fn(Verdict) -> Bool) -> Bool {
-  @singles.any(passes) or @cycles.any((_, cycle) => cycle.verdicts.any(passes))
+// Returns a range with every count that has been given a verdict that passes, or none if none has.
+pub fn Verdicts.span_where(self, passes: fn(Verdict) -> Bool) -> Range? {
+  var span = Window.empty()
+  if @singles.find_where(passes) is some(first) and @singles.find_last_where(passes) is some(last) {
+    span = Window { low: @lowest + first, high: @lowest + last }
+  }
+
+  for _, cycle in @cycles {
+    if not cycle.verdicts.any(passes) { continue }
+    span = span.spanning(Window { low: cycle.counts.low, high: cycle.counts.high })
+  }
+
+  if span.is_empty() { none } else { Range { low: span.low, high: span.high } }
 }
 
 // Returns a verdict for each count, in order.
