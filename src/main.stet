@@ -1,6 +1,7 @@
 // The command: it reads the options and the pattern, and prints what was asked for.
 import cli
 import io
+import parallel
 import system
 import ./condense
 import ./counts
@@ -63,7 +64,10 @@ fn size_tables(pattern: Pattern, options: Options) -> List<Text>? {
 
   offers = sizes.nearest(pattern, gauge, search)
   if offers.all(list => list.is_empty()) { return none }
-  List.filled_by(offers.size, i => report.size_table(pattern, gauge, options.sizes[i], offers[i]))
+  parallel.filled_by(
+    offers.size,
+    i => report.size_table(pattern, gauge, options.sizes[i], offers[i]),
+  )
 }
 
 fn print_counts(pattern: Pattern, options: Options, print: fn([u8]) fails io.Error) {

@@ -54,7 +54,7 @@ fn size_cells(knitted: Knitting, lengths: [Count], gauge: Swatch) -> List<Text> 
 
 // Each page is written on a core of its own, and then they're all printed.
 const pages_at_once = 4
-const page_size = 512
+const page_size = 256
 
 // This bounds the memory for the plans that a page keeps.
 const max_plans = 256
