@@ -1,6 +1,7 @@
 // Searches a family of choices for the sizes that could make a shortlist. It halves the ranges of
 // the open sections, and gives up on a half as soon as its length or its width is too far off. Each
 // count and choice that's left gets a lane of its own. Distances here are in millimeters.
+import ./candidates { Candidates, Goal, Group }
 import ./counts
 import ./families { Dial, Family }
 import ./lanes
@@ -8,21 +9,10 @@ import ./outcomes
 import ./pattern { Range }
 import ./plan { Leg }
 import ./reach { Window }
-import ./row { Count, max_count }
-import ./shortlist { Offer, Shortlist, Survivor }
-import ./sizes { Search }
-import ./swatch { Centimeters, Swatch }
-import ./sweep { Lane, Lanes }
+import ./row { max_count }
+import ./shortlist { Offer, Shortlist }
+import ./sizes { Brief, Search }
 import ./target { Target }
-
-// What stays the same for every family.
-pub data Brief { search: Search, gauge: Swatch, cast_on: Range }
-
-// One request, and the distances from it that are being looked at.
-data Goal { request: Size, distances: Window }
-
-// Some counts with one choice of lengths, which is `length_gap` from the length that's wanted.
-data Candidates { goal: Goal, choice: Int, length_gap: Int }
 
 // The choices that the dials allow at the moment, by the first of them and the rows that they may
 // have, and the counts that are left for them. `expected_effort` is what a scope like this one has
@@ -32,31 +22,18 @@ data Scope { first_choice: Int, rows: Window, cast_on: Range, expected_effort: I
 // What a section that's one longer does to the shawl.
 data PerTurn { rows: Int = 0, widens: Bool = false }
 
-// `lanes` holds the candidates that are waiting to be knitted, and `times` has how often each set
-// of them works each leg. A lane's origin is its set's position times `sets_apart`, plus its count.
-//
-// Effort is counted in lanes, and `lanes_tried` is how many the last family's search has knitted.
-// `effort` is what the search would have taken so far with no probes,
-// and `last_efforts` is what that came to for each request's last family. `sift_effort` is what the
-// last few siftings took, and `probe_effort` is the same for probes, but for each count.
+// Effort is counted in lanes. It only decides which way is tried, and never what's found.
 pub type Scout {
   pub readonly lists: List<Shortlist>,
   dials: List<Dial> = [],
   per_turn: List<PerTurn> = [],
-  lanes: Lanes = Lanes(),
-  waiting: List<Candidates> = [],
-  times: List<Count> = [],
-  lanes_tried: Int = 0,
-  effort: Int = 0,
-  last_efforts: List<Int>,
-  probe_effort: Int = 4,
-  sift_effort: Int = 0,
+  candidates: Candidates = Candidates(),
+  lanes_tried: Int = 0,     // in the last family that was searched
+  effort: Int = 0,          // what this request's search would have taken so far with no probes
+  last_efforts: List<Int>,  // what that came to in the last family, for each request
+  probe_effort: Int = 4,    // what the last few probes took for each count
+  sift_effort: Int = 0,     // what the last few siftings took
 }
-
-const sets_apart = 1 << 20
-
-// Knitting the candidates this often keeps the vectors full, and the shortlists up to date.
-const batch_size = 256
 
 // The first search for a request goes this far.
 const first_step = 16
@@ -108,7 +85,7 @@ pub fn Scout.add_family(edit self, family: Family, brief: Brief) {
     }
   }
 
-  @knit_waiting(family.legs, brief)
+  @candidates.knit(family.legs, brief, edit @lists)
 }
 
 // Returns the counts that may work in the family, or none if none does. Finding out takes about as
@@ -142,7 +119,7 @@ fn Scout.search_outward(edit self, legs: [Leg], brief: Brief, request: Size, sco
   while distances.low <= furthest {
     tried_before = @lanes_tried
     @search_family(legs, brief, Goal { request, distances }, scope)
-    @knit_waiting(legs, brief)
+    @candidates.knit(legs, brief, edit @lists)
     if @lists[request].to_beat() is some(worst) and worst.distance.units <= distances.high {
       return
     }
@@ -194,7 +171,10 @@ fn Scout.search(edit self, legs: [Leg], brief: Brief, goal: Goal, scope: Scope) 
 
   cast_on = Range { low: found.low, high: found.high }
   index = section else {
-    @queue(legs, brief, Candidates { goal, choice: scope.first_choice, length_gap }, cast_on)
+    group = Group { goal, choice: scope.first_choice, length_gap }
+    @candidates.add(group, cast_on, legs, @dials, brief, edit @lists)
+    @effort += cast_on.size()
+    @lanes_tried += cast_on.size()
     return
   }
 
@@ -287,46 +267,4 @@ inline fn Scout.probe(
   @lanes_tried += effort
   if left.is_empty() { @effort += scope.expected_effort }
   left
-}
-
-fn Scout.queue(edit self, legs: [Leg], brief: Brief, candidates: Candidates, cast_on: Range) {
-  for low in cast_on.low..=cast_on.high by batch_size {
-    batch = Range { low, high: min(low + batch_size - 1, cast_on.high) }
-    @lanes.cast_on(batch, i32(@waiting.size * sets_apart + low))
-    @waiting.push(candidates)
-    @effort += batch.size()
-    for leg in legs { @times.push(families.times_of(leg, @dials).low) }
-    if @lanes.size >= batch_size { @knit_waiting(legs, brief) }
-  }
-}
-
-fn Scout.knit_waiting(edit self, legs: [Leg], brief: Brief) {
-  @lanes_tried += @lanes.size
-  for index, leg in legs {
-    if @lanes.size == 0 { break }
-    match leg.times {
-      :exactly(times) => @lanes.work(leg.pass, times)
-      :section(_) =>
-        @lanes.work_each(leg.pass, origin => @times[origin / sets_apart * legs.size + index])
-    }
-
-    @lanes.drop_failed((_, _) => {})
-  }
-
-  for index in 0..@lanes.size {
-    Lane { origin, widest, is_symmetrical, .. } = @lanes.lane(index)
-    if brief.search.only_symmetrical and not is_symmetrical { continue }
-
-    Candidates { goal, choice, length_gap } = @waiting[origin / sets_apart]
-    width_gap = (brief.gauge.width_of(widest) - brief.search.requests[goal.request].width).abs()
-    distance = width_gap.units + length_gap
-    if goal.distances.low <= distance <= goal.distances.high {
-      lane = Survivor { cast_on: origin % sets_apart, widest, is_symmetrical }
-      @lists[goal.request].add(Offer { distance: Centimeters.units(distance), choice, lane })
-    }
-  }
-
-  @lanes.clear()
-  @waiting.clear()
-  @times.clear()
 }

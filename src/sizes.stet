@@ -1,8 +1,8 @@
 // Finds the workable sizes that are nearest to the ones that were asked for.
 import parallel
 import ./families { Families }
-import ./pattern { Pattern }
-import ./scout { Brief, Scout }
+import ./pattern { Pattern, Range }
+import ./scout { Scout }
 import ./shortlist { Limit, Offer }
 import ./swatch { Extent, Swatch }
 
@@ -29,6 +29,9 @@ pub Request is FromText {
 }
 
 pub data Search { requests: List<Request>, limit: Limit, only_symmetrical: Bool }
+
+// What stays the same for every family.
+pub data Brief { search: Search, gauge: Swatch, cast_on: Range }
 
 // A search rules out more the more it has seen, so it's best split by request. But that plans each
 // family once for each request, so past this many families it's split by family.
