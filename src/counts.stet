@@ -49,22 +49,25 @@ fn add_family(edit found: Verdicts, edit follower: Follower, family: Family, cou
     found.add_singles(Range { low, high: cycling.low - 1 }, at => verdict_of(family, walked[at]))
   }
 
+  found.add_cycle(cycle_of(family, cycling, walked[cycling.low - low..]))
+  if cycling.high == counts.high { return }
+
+  // These are near the limit on a row. As a cycle that comes round only once, they don't make the
+  // singles reach all the way up to them.
+  for first in cycling.high + 1..=counts.high by batch_size {
+    top = Range { low: first, high: min(first + batch_size - 1, counts.high) }
+    found.add_cycle(cycle_of(family, top, follower.of_counts(family.legs, family.dials, top)))
+  }
+}
+
+// `walked` is for one period of the counts, from the lowest.
+fn cycle_of(family: Family, counts: Range, walked: [Outcome]) -> Cycle {
   var verdicts = List<Verdict>()
-  verdicts.reserve_exact(period)
-  first_multiple = cycling.low.round_up(period) - low
+  verdicts.reserve_exact(walked.size)
+  first_multiple = counts.low.round_up(walked.size) - counts.low
   for outcome in walked[first_multiple..] { verdicts.push(verdict_of(family, outcome)) }
-  for outcome in walked[cycling.low - low..first_multiple] {
-    verdicts.push(verdict_of(family, outcome))
-  }
-
-  found.add_cycle(Cycle { counts: cycling, verdicts })
-
-  if cycling.high < counts.high {
-    add_singles(edit found, edit follower, family, Range {
-      low: cycling.high + 1,
-      high: counts.high,
-    })
-  }
+  for outcome in walked[..first_multiple] { verdicts.push(verdict_of(family, outcome)) }
+  Cycle { counts, verdicts }
 }
 
 // Returns the counts whose verdicts come round more than once, and their period.
@@ -75,7 +78,7 @@ fn cycling_counts(family: Family, counts: Range) -> (Range, Size)? {
 
   // Rounding lets families whose rows are nearly as wide share a cycle.
   most = try min(whole.most_stitches(), F64(max_count)).to_int(0, max_count)
-  high = if most >= counts.high { counts.high } else { most - most % 4096 }
+  high = if most >= counts.high { counts.high } else { most - most % 1024 }
   if period > batch_size or low + period > high { return none }
   (Range { low, high }, period)
 }

@@ -70,7 +70,7 @@ test "counts that are whole repeats apart fare as they would alone" (
 }
 
 test "long periods are spread out to make room for others" {
-  pattern = pattern_file.parse("cast on 1\nsection a 1000..1020\nrow k3, *k a*")
+  pattern = pattern_file.parse("cast on 1\nsection a 1000..1200\nrow k3, *k a*\nrow *k3*")
   counts = Range { low: 5000, high: 5120 }
   expect judge(pattern, Range { low: 0, high: 6000 }).list(counts) == plain_judge(pattern, counts)
 }

@@ -2,17 +2,19 @@
 import ./outcomes { works }
 import ./pattern { Range }
 import ./reach { Window }
-import ./row { Count }
+import ./row { Count, max_count }
 
 // A count's best choice is a symmetrical one, or else one that works, or else the one that gets
 // furthest. Of equals, it's the first. `working` is how many choices work.
 pub data Verdict { choice: Int = 0, score: Int = 0, working: Int = 0 }
 
+inline fn Verdict.has_better_choice(self, other: Verdict) -> Bool {
+  @score > other.score or (@score == other.score and @choice < other.choice)
+}
+
 inline fn Verdict.add(edit self, other: Verdict) {
   @working += other.working
-  if other.score > @score or (other.score == @score and other.choice < @choice) {
-    (@choice, @score) = (other.choice, other.score)
-  }
+  if other.has_better_choice(self) { (@choice, @score) = (other.choice, other.score) }
 }
 
 // Returns the row on which even the best choice fails, or none if a choice works.
@@ -51,7 +53,7 @@ pub type Verdicts {
 }
 
 // Past this, cycles are spread over the counts to save memory.
-const max_held_in_cycles = 16_384
+const max_held_in_cycles = 8192
 
 pub fn Verdicts.new(lowest: Count) -> Verdicts { Verdicts { lowest } }
 
@@ -86,8 +88,34 @@ pub fn Verdicts.add_cycle(edit self, take cycle: Cycle) {
   }
 }
 
+// Most of a cycle is counts that fail early, and have already done better with another choice. So a
+// verdict is only spread if it works, or improves on the worst that any of the counts has.
 fn Verdicts.spread_cycles(edit self) {
-  for _, cycle in replace(edit @cycles, Map()) { @spread(cycle, cycle.counts) }
+  var first = max_count, last = 0
+  for _, cycle in @cycles {
+    (first, last) = (min(first, cycle.counts.low), max(last, cycle.counts.high))
+  }
+
+  @singles.grow_to(last - @lowest + 1, Verdict {})
+  var worst = copy @singles[first - @lowest]
+  for verdict in @singles[first - @lowest..last - @lowest + 1] {
+    if worst.has_better_choice(verdict) { worst = verdict }
+  }
+
+  for _, cycle in @cycles {
+    period = cycle.verdicts.size
+    for remainder, verdict in cycle.verdicts {
+      if verdict.working == 0 and not verdict.has_better_choice(worst) { continue }
+
+      var count = cycle.counts.low + (remainder - cycle.counts.low).floor_mod(period)
+      while count <= cycle.counts.high {
+        @singles[count - @lowest].add(verdict)
+        count += period
+      }
+    }
+  }
+
+  @cycles.clear()
   @held_in_cycles = 0
 }
 
