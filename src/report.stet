@@ -4,6 +4,7 @@ import unicode
 import ./families { Families }
 import ./knitting { Knitting }
 import ./needle { Part, Reason }
+import ./outcomes { symmetrical, works }
 import ./pattern { Pattern, Range }
 import ./plan { Leg }
 import ./row { Count, max_count }
@@ -97,7 +98,7 @@ fn Page.add_line(edit self, pattern: Pattern, all: Families, cast_on: Count, ver
     return
   }
 
-  if verdict.failing_row() is not none { panic(disagreement) }
+  if verdict.score != if is_symmetrical { symmetrical } else { works } { panic(disagreement) }
   @text.add(if is_symmetrical { ": works, symmetrical" } else { ": works" })
   if verdict.working > 1 { @text.add(" (one of {verdict.working} choices that work)") }
   @text.push('\n')

@@ -1,6 +1,6 @@
 // A row as the designer wrote it, with its section lengths still open.
 
-// The lanes in src/sweep.stet rely on this limit to count exactly in 32 bits.
+// The lanes in src/lanes.stet rely on this limit to count exactly in 32 bits.
 pub const max_count = 1_000_000
 
 pub type Count = Int where 0 <= it <= max_count
