@@ -13,7 +13,7 @@ type Link = i32
 const nowhere: Link = -1
 
 // It `is_wide_enough` once a row has come within the `widths` that are wanted. `failing_row` is 0
-// if a pass gets through. `sibling` has as many stitches as this one.
+// if a pass gets through. `sibling` is the first of the `siblings` that have as many stitches.
 data Needle {
   stitches: i32,
   center: i32,
@@ -22,10 +22,12 @@ data Needle {
   failing_row: i32 = 0,
   next: Link = nowhere,
   sibling: Link = nowhere,
+  siblings: u8 = 0,
 }
 
 // `by_stitches` is indexed from `fewest`. The repeat starts with the first `starts` needles, and
-// `entries` has the origin and the needle of each lane that came in.
+// `entries` has the origin and the needle of each lane that came in. Needles whose centers are
+// all different hardly ever meet, and soon make it `is_crowded`, which ends the attempt.
 pub type Chains {
   needles: List<Needle> = [],
   by_stitches: List<Link>,
@@ -33,12 +35,17 @@ pub type Chains {
   gain: Int,
   rows: Count,
   widths: Window,
+  most_needles: Int,
+  is_crowded: Bool = false,
   starts: Size = 0,
   entries: List<(i32, Link)> = [],
 }
 
 // This bounds the memory that's used. Wider chains are followed one length at a time.
 const max_span = 1 << 17
+
+// This bounds the time that it takes to find a needle.
+const max_siblings = 8
 
 // Returns the needles that the lanes come to in fewer than `lengths` passes, among others. It's
 // none if too few of them would meet.
@@ -47,7 +54,8 @@ pub fn Chains.of(lanes: Lanes, pass: Pass, lengths: Int, widths: Window) -> Chai
   (low, high) = lanes.stitch_range()
   fewest = max(low + min(gain, 0) * (lengths - 1), 0)
   span = min(high + max(gain, 0) * (lengths - 1), widths.high) - fewest + 1
-  if span > min(max_span, lengths * (lanes.size + 32)) { return none }
+  unjoined = lengths * (lanes.size + 32)
+  if span > min(max_span, unjoined) { return none }
 
   var chains = Chains {
     by_stitches: List.filled(span, nowhere),
@@ -55,6 +63,7 @@ pub fn Chains.of(lanes: Lanes, pass: Pass, lengths: Int, widths: Window) -> Chai
     gain,
     rows: lanes.lane(0).rows,
     widths,
+    most_needles: min(4 * span, unjoined),
   }
 
   chains.entries.reserve(lanes.size)
@@ -63,16 +72,15 @@ pub fn Chains.of(lanes: Lanes, pass: Pass, lengths: Int, widths: Window) -> Chai
     lane = lanes.lane(index)
     needle = chains.needle_of(lane)
     chains.entries.push((i32(lane.origin), chains.find(needle) else chains.add(needle)))
+    if chains.is_crowded { return none }
   }
 
   chains.starts = chains.needles.size
   var linked: Size = 0
   while linked < chains.needles.size {
-    // Needles whose centers keep moving apart hardly ever meet.
-    if chains.needles.size > 4 * span { return none }
-
     first = replace(edit linked, chains.needles.size)
     chains.link_from(first, pass)
+    if chains.is_crowded { return none }
   }
 
   chains
@@ -110,7 +118,9 @@ inline fn Chains.find(self, wanted: Needle) -> Link? {
 inline fn Chains.add(edit self, needle: Needle) -> Link {
   link = Link(@needles.size)
   sibling = replace(edit @by_stitches[needle.stitches - @fewest], link)
-  @needles.push(Needle { ..needle, sibling })
+  siblings = if sibling == nowhere { 0 } else { @needles[sibling].siblings + 1 }
+  @needles.push(Needle { ..needle, sibling, siblings })
+  if siblings >= max_siblings or link >= @most_needles { @is_crowded = true }
   link
 }
 
@@ -132,6 +142,7 @@ fn Chains.link_from(edit self, first: Size, pass: Pass) {
 
     @needles[lane.origin].next = @add(made)
     if Int(made.center) - @needles[lane.origin].center == @gain { @add_likely(made) }
+    if @is_crowded { return }
   }
 }
 
@@ -139,7 +150,8 @@ fn Chains.link_from(edit self, first: Size, pass: Pass) {
 // round fill its vectors, and a needle that's guessed wrong is merely never linked to.
 fn Chains.add_likely(edit self, start: Needle) {
   var needle = start
-  while @reaches(needle.stitches + @gain)
+  while not @is_crowded
+      and @reaches(needle.stitches + @gain)
       and needle.center + @gain >= 0
       and needle.center <= 2 * needle.stitches + @gain {
     needle.stitches += i32(@gain)

@@ -73,6 +73,8 @@ test "long periods are spread out to make room for others" {
   pattern = pattern_file.parse("cast on 1\nsection a 1000..1200\nrow k3, *k a*\nrow *k3*")
   counts = Range { low: 5000, high: 5120 }
   expect judge(pattern, Range { low: 0, high: 6000 }).list(counts) == plain_judge(pattern, counts)
+  expect judge(pattern, Range { low: 3003, high: 9000 }).list(counts)
+    == plain_judge(pattern, counts)
 }
 
 test "an idle repeat still counts toward the row that fails" {
@@ -104,4 +106,24 @@ test "lanes that meet are joined" {
   sections = "cast on 1\nsection a 0..8\nsection b 2..7"
   text = "{sections}\nrepeat b times\n{first}\nend\nrepeat a times\n{second}\nend\n{last}"
   expect_same_as_plain(text, Range { low: 0, high: 45 })
+}
+
+test "lanes whose centers are all different are followed apart" {
+  first = each("row *kfb*, center [], *k1*", "row k4, yo, *k1*, k2tog\nrow *p1*")
+  second = each("row yo, *k1*, yo\nrow *p1*", "row yo, *k1*, k2tog\nrow *p1*")
+  sections = "cast on 1\nsection a 0..2\nsection b 0..11"
+  repeats = "repeat a times\n{first}\nend\nrepeat b times\n{second}\nend"
+  expect_same_as_plain("{sections}\n{repeats}\nrow *k4*, center [], *k4*", Range {
+    low: 5,
+    high: 60,
+  })
+}
+
+test "the counts below a cycle may take several batches" {
+  pattern = pattern_file.parse("cast on 1\nsection a 1..2\nrow k9000, *k a, k2*")
+  verdicts = judge(pattern, Range { low: 0, high: 19_000 })
+  for start in [1600, 8990, 17_990] {
+    counts = Range { low: start, high: start + 40 }
+    expect verdicts.list(counts) == plain_judge(pattern, counts)
+  }
 }

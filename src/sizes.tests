@@ -94,3 +94,15 @@ test "the choices that are ruled out aren't among the nearest" (
   search = Search { requests, limit: [1, 3, 10, 400][seed / 9 % 4], only_symmetrical }
   expect nearest(pattern, sample, search) == plain_nearest(pattern, sample, search)
 }
+
+test "many families are searched in parts" {
+  sections = "cast on 5..40\nsection a 1..20\nsection b 1..15\nsection c 1..3"
+  last = each("row k12\nrow co9, *k1*", "repeat 11 times\nrow k3, *bo1*, yo\nend")
+  pattern = pattern_file.parse("{sections}\nrepeat c times\nrow k a, yo, *k b*\nend\n{last}")
+  requests: List<Request> = [
+    Request { width: 9.0, length: none },
+    Request { width: 14.2, length: 1.5 },
+  ]
+  search = Search { requests, limit: 4, only_symmetrical: false }
+  expect nearest(pattern, gauge, search) == plain_nearest(pattern, gauge, search)
+}

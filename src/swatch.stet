@@ -73,6 +73,7 @@ test "a swatch gives sizes and yarn" {
 test "no count near a width is negative" {
   fine = Swatch { stitches: 300, rows: 250, width: 10.0, length: 10.0, yarn: 5.0 }
   expect fine.stitches_near(0.1, 5) == Window { low: 0, high: 19 }
+  expect fine.stitches_near(0.1, 1 << 60) == Window { low: 0, high: max_count }
 }
 
 test "the counts near a width are those that are rounded to near it" (
