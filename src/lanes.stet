@@ -58,20 +58,25 @@ pub simd fn Block.work_repeat(edit self, pass: Pass, times: Vector) {
   // Forgetting the center mustn't be taken for a shift that each pass makes.
   if not pass.needs_center { @center = @stitches }
 
+  // An odd number of rows swaps the sides, so it takes two passes to see how the center moves.
+  stride: Count = if pass.needs_center and pass.rows % 2 == 1 { 2 } else { 1 }
   var left = times
   while @has_passes(left) {
     before = copy self
-    @work_pass(pass)
-    @restore_finished(before, left)
-    for k in 0..width { left[k] = larger(left[k] - 1.0, 0.0) }
-    if not @has_passes(left) { return }
+    for _ in 0..stride {
+      unworked = copy self
+      @work_pass(pass)
+      @restore_finished(unworked, left)
+      for k in 0..width { left[k] = larger(left[k] - 1.0, 0.0) }
+      if not @has_passes(left) { return }
+    }
 
-    if @has_settled(before) {
+    if stride == 1 and @has_settled(before) {
       @count_rows(pass, left)
       return
     }
 
-    @skip_passes(before, pass, edit left)
+    @skip_strides(before, pass, stride, edit left)
   }
 }
 
@@ -113,41 +118,42 @@ inline fn where_positive(test: Vector, chosen: Vector, otherwise: Vector) -> Vec
   blend
 }
 
-// Skips the passes that would do just what the last one did to the needles `before` it. A needle
-// that it left alone has settled, as in the body of a rectangle. One that it changed by whole
-// repeats goes on changing by as much, for as long as it's roomy.
-inline fn Block.skip_passes(edit self, before: Block, pass: Pass, edit left: Vector) {
-  steady = Steady.of(pass)
+// Skips the strides of passes that would do just what the last one did to the needles `before` it.
+// A needle that it left alone has settled, as in the body of a rectangle. One that it changed by
+// whole repeats goes on changing by as much, for as long as it's roomy.
+inline fn Block.skip_strides(
+  edit self,
+  before: Block,
+  pass: Pass,
+  stride: Count,
+  edit left: Vector,
+) {
+  steady = if stride == 1 { Steady.of(pass.trend) } else { Steady.of(pass.trend?.repeated(2, 2)) }
+  (passes, per_pass) = (F32(stride), 1.0 / F32(stride))
   var (stitches, center, rows) = (@stitches, @center, @rows)
   for k in 0..width {
     (gain, shift) = (stitches[k] - before.stitches[k], center[k] - before.center[k])
 
     // The last pass of a needle that grows is worked, since it has the widest row.
-    wanted = if gain > 0.0 { left[k] - 1.0 } else { left[k] }
-    sure = smaller(steady.passes(before.stitches[k], before.center[k], gain, shift), wanted)
-    alike = if (gain == 0.0) & (shift == 0.0) { left[k] } else { larger(sure, 0.0) }
+    wanted = ((if gain > 0.0 { left[k] - 1.0 } else { left[k] }) * per_pass).floor()
+    sure = steady.strides(before.stitches[k], before.center[k], gain, shift)
+    alike = if (gain == 0.0) & (shift == 0.0) { wanted } else { larger(smaller(sure, wanted), 0.0) }
     skipped = if stitches[k] == failed { 0.0 } else { alike }
     stitches[k] += skipped * gain
     center[k] += skipped * shift
-    rows[k] += skipped * F32(pass.rows)
-    left[k] -= skipped
+    rows[k] += skipped * passes * F32(pass.rows)
+    left[k] -= skipped * passes
   }
 
   (@stitches, @center, @rows) = (stitches, center, rows)
 }
 
-// The Trend of a pass, in the lanes' own numbers. A pass of an odd number of rows `swaps_sides`.
-data Steady {
-  least_side: F32,
-  most_stitches: F32,
-  period: F32,
-  side_period: F32,
-  swaps_sides: Bool,
-}
+// The Trend of a stride, in the lanes' own numbers.
+data Steady { least_side: F32, most_stitches: F32, period: F32, side_period: F32 }
 
-inline fn Steady.of(pass: Pass) -> Steady {
-  // No needle is roomy for a pass that has no trend, or that multiplies its stitches.
-  known = if pass.trend is some(found) and found.keeps_scale() {
+inline fn Steady.of(trend: Trend?) -> Steady {
+  // No needle is roomy for rows that have no trend, or that multiply its stitches.
+  known = if trend is some(found) and found.keeps_scale() {
     found
   } else {
     Trend { room: F64(no_repeat) }
@@ -158,13 +164,12 @@ inline fn Steady.of(pass: Pass) -> Steady {
     most_stitches: F32(known.most_stitches()),
     period: F32(known.period),
     side_period: F32(known.side_period),
-    swaps_sides: pass.rows % 2 == 1,
   }
 }
 
-// A pass added `gain` stitches to this needle, and `shift` half stitches before its center. Returns
-// how many more are sure to do the same, or a number below 1 if none is.
-inline fn Steady.passes(self, stitches: F32, center: F32, gain: F32, shift: F32) -> F32 {
+// A stride added `gain` stitches to this needle, and `shift` half stitches before its center.
+// Returns how many more are sure to do the same, or a number below 1 if none is.
+inline fn Steady.strides(self, stitches: F32, center: F32, gain: F32, shift: F32) -> F32 {
   far_shift = 2.0 * gain - shift
   (near, far) = (center - @least_side, 2.0 * stitches - center - @least_side)
   is_steady = (near >= 0.0)
@@ -172,7 +177,6 @@ inline fn Steady.passes(self, stitches: F32, center: F32, gain: F32, shift: F32)
     & divides(@period, gain)
     & divides(@side_period, shift)
     & divides(@side_period, far_shift)
-    & ((not @swaps_sides) | (shift == gain))
   roomy = smaller(steps_within(near, -shift), steps_within(far, -far_shift))
   below_limit = steps_within(@most_stitches - stitches, gain)
   if is_steady & (stitches <= @most_stitches) { smaller(roomy, below_limit) } else { 0.0 }

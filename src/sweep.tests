@@ -125,6 +125,8 @@ test "passes are skipped up to the one that fails" {
   rows = each(
     "row k3, ssk, *k1*, k2tog, k3\nrow *p1*",
     "row k2tog, *k1*\nrow *p1*",
+    "row yo3, *k1*",
+    "row k2tog, *k1*",
     "row co9000, *k3*, co9000",
     "row yo, *k1*\nrow *k1*, center [], *k1*",
   )
