@@ -11,6 +11,10 @@ SPEC.md is a short brief, so these were decided here. The guild may want them ot
   length of the live edge, and not the wingspan.
 - **How large can a shawl be?** SPEC.md gives no limit, but a lane's numbers have to end somewhere.
   A row holds at most 1,000,000 stitches, and a shawl has at most 1,000,000 rows.
+- **Does every count and choice need a lane of its own?** SPEC.md has each lane follow one through
+  every row. All the knitting in a search is still done in lanes, but one lane stands for all the
+  counts and choices that are bound to fare alike, and it skips passes that are alike. A size that
+  can't be among the nearest isn't knitted at all. The answers are the same.
 
 ## Rules that must always hold
 1. In every size that I'm offered, each row uses exactly the stitches that the row before it made.

@@ -59,7 +59,7 @@ patterns/ has a rectangle and a crescent.
 
 ## What's proved, and what's tested
 
-Before a size or a count is printed, it's knitted again by integer code. A disagreement with the
+Before a size is printed, it's knitted again, row by row, by integer code. A disagreement with the
 lanes stops the program, so that is checked on every run. Of that code, it's proved that:
 
 - Each row uses exactly the stitches that the row before it made.
@@ -68,17 +68,39 @@ lanes stops the program, so that is checked on every run. Of that code, it's pro
   row.
 - Yarn is the swatch's rate times the loops knitted, rounded up to the next meter.
 
-These are only tested: reading a pattern, adding up a row's written stitches and loops, carrying the
-center from row to row, measuring and choosing the nearest sizes, and printing. So is the rule that
-the lanes accept the same counts, with the same first failing rows, as the plain version. That is
-src/by_hand.tests, which knits one stitch at a time, and the two are compared on generated patterns.
+A count's line is checked on every run too, and each row that's knitted for it goes through the same
+proved code. But that check skips the passes of a repeat that are alike, by the same rule as the
+lanes. The skipping, and the word "symmetrical" on such a line, are only tested.
+
+These are only tested too: reading a pattern, adding up a row's written stitches and loops, carrying
+the center from row to row, measuring and choosing the nearest sizes, finding a count's best choice
+and how many work, and printing. So is the rule that the lanes, with all the shortcuts below, accept
+the same counts with the same first failing rows as the plain version. That is src/by_hand.tests,
+which knits one stitch at a time, and the two are compared on generated patterns. On longer shawls,
+the searches are compared with knitting every row of every count and choice.
 
 ## Speed
 
-The times are for the samples, widened to 10,000 counts, on one core of an AMD EPYC with AVX-512.
-The command spreads the choices over all cores.
+Each shawl in bench/ tries 10,000 counts. `bench/time.sh tmp/stitches` times them. These are median
+times on four cores of an AMD EPYC with AVX-512, and each run takes 2.8 to 3.5 MB.
 
-| Sample | Choices of lengths | In lanes | One count at a time |
+| Shawl | Choices of lengths | 10 nearest to six sizes | Report on every count |
 |-|-:|-:|-:|
-| haapsalu, with `edge 1..12` and `gap 1..20` | 7,440 | 0.2 s | 19 s |
-| crescent, with `edge 1..12` | 4,884 | 0.4 s | 16 s |
+| rectangle | 444,500 | 5 ms | 5 ms |
+| crescent | 466,100 | 3 ms | 1.5 ms |
+| triangle | 388,800 | 3 ms | 2 ms |
+
+The lanes get there by not knitting anything twice:
+
+- A lane skips the passes of a repeat that would each do what the last one did (src/trend.stet).
+- Choices that differ only in how often they work the outermost repeats share their lanes up to the
+  repeat where they part ways (src/outcomes.stet).
+- Lanes that come to the same needle there are joined (src/chains.stet).
+- In the report, one lane stands for all the wide counts that are whole repeats apart
+  (src/counts.stet).
+- For sizes, a count and a choice only get a lane if they could make the list (src/scout.stet).
+
+Some patterns gain less. The time grows with the choices of the sections that are written in rows or
+count an inner repeat, and 96,000 of those take 0.14 s. Lanes aren't joined if their section counts
+two repeats that change the stitches, or if a repeat shapes one side and a motif comes later. Such
+shawls, with 100,000 to 240,000 choices, took up to 0.1 s.
