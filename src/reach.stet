@@ -2,7 +2,7 @@
 import ./families { Dial, times_of }
 import ./pattern { Range }
 import ./plan { Leg }
-import ./trend { Fit, Peak, rounding }
+import ./trend { Fit, Peak, max_term, rounding }
 
 // Whole numbers from `low` to `high`, of which there may be none.
 pub data Window { low: Int, high: Int }
@@ -60,6 +60,12 @@ pub fn counts_for(legs: [Leg], dials: [Dial], widths: Window, counts: Range) -> 
 
     slope *= growth.slope
     (least, most) = (growth.slope * least + growth.least, growth.slope * most + growth.most)
+
+    // Past a trend's own limit, the errors could outgrow `rounding`.
+    if slope > F64(max_term) or 0.0 < slope < 1.0 / F64(max_term) {
+      low = 0.0
+      break
+    }
   }
 
   Window {

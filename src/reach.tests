@@ -26,6 +26,18 @@ test "a shawl that ends in a point has only one count" {
   ) == Window { low: 43, high: 43 }
 }
 
+test "a count isn't lost among very steep rows" {
+  steep = "repeat 1 times\nrow k{each(5, 77, 999)}, *k3, yo997*\nend\n".repeat(each(8, 200))
+  pattern = pattern_file.parse("cast on 1\n{steep}")
+  stages = plan.plan(pattern, [])
+  for cast_on in [5, 77, 999] {
+    widest = (knitting.knit(stages, cast_on) catch _ { continue }).widest()
+    widths = Window { low: widest, high: widest }
+    found = counts_for(plan.legs(pattern, []), [], widths, Range { low: 0, high: 2000 })
+    expect found.low <= cast_on <= found.high
+  }
+}
+
 test "no count that gives a width is left out" (seed: u32, is_shawl: Bool) {
   text = if is_shawl { random_pattern.shawl(seed) } else { random_pattern.text(seed) }
   trace(text)

@@ -36,7 +36,7 @@ pub type Period = Int where 1 <= it <= endless
 const endless = 1 << 22
 
 // Rows have no trend if their ratio has a larger term, which keeps the F64s' errors below 0.001.
-const max_term = 1024
+pub const max_term = 1024
 pub const rounding = 0.01
 
 // Returns none if the two sides of a motif grow at different rates.
