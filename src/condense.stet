@@ -1,9 +1,15 @@
 // Rewrites a pattern's rows with as few pieces as give the same plan, since a search plans them
 // thousands of times. Stitches are added together wherever their positions don't matter.
-import ./pattern { Step }
+import ./pattern { Pattern, Step }
 import ./row { Piece, Span, Tally }
 
-pub fn steps(written: [Step]) -> List<Step> {
+// What's printed is checked against the rows as they were written, so don't give this to the
+// report.
+pub fn for_search(written: Pattern) -> Pattern {
+  Pattern { ..written, steps: steps(written.steps) }
+}
+
+fn steps(written: [Step]) -> List<Step> {
   written.map(step => match step {
     :row(line, :across(span)) => Step.row(line, :across(across(span)))
     :row(line, :centered(first, motif, second)) =>

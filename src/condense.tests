@@ -1,4 +1,3 @@
-import ./pattern { Pattern }
 import ./pattern_file
 import ./plan
 import ./random_pattern
@@ -21,7 +20,7 @@ test "a condensed pattern has the same plan" (seed: u32) {
   text = random_pattern.text(seed)
   trace(text)
   written = pattern_file.parse(text)
-  condensed = Pattern { ..written, steps: steps(written.steps) }
+  condensed = for_search(written)
   for choice in 0..6 {
     lengths = written.lengths_of(choice)
     expect plan.plan(condensed, lengths) == plan.plan(written, lengths)

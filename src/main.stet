@@ -62,7 +62,7 @@ fn size_tables(pattern: Pattern, options: Options) -> List<Text>? {
     only_symmetrical: options.symmetrical,
   }
 
-  offers = sizes.nearest(pattern, gauge, search)
+  offers = sizes.nearest(condense.for_search(pattern), gauge, search)
   if offers.all(list => list.is_empty()) { return none }
   parallel.filled_by(
     offers.size,
@@ -73,8 +73,9 @@ fn size_tables(pattern: Pattern, options: Options) -> List<Text>? {
 fn print_counts(pattern: Pattern, options: Options, print: fn([u8]) fails io.Error) {
   asks_nothing = options.counts.is_empty() and options.sizes.is_empty()
   ranges = if asks_nothing { [pattern.cast_on] } else { options.counts }
+  condensed = condense.for_search(pattern)
   for range in ranges {
-    report.print_counts(pattern, range, counts.judge(pattern, range), print)
+    report.print_counts(pattern, range, counts.judge(condensed, range), print)
   }
 }
 
@@ -85,7 +86,6 @@ fn complain(exit_code: u8, message: Str) -> u8 {
 fn run(options: Options) -> u8 {
   var pattern = load_pattern(options)
   for (name, wanted) in options.lengths { narrow_section(edit pattern, name, wanted) }
-  pattern.steps = condense.steps(pattern.steps)
 
   tables = size_tables(pattern, options)
   io.with_stdout(print => {
