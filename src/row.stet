@@ -1,4 +1,5 @@
 // A row as the designer wrote it, with its section lengths still open.
+import ./model { adds_up, write_out }
 
 // The lanes in src/lanes.stet rely on this limit to count exactly in 32 bits.
 pub const max_count = 1_000_000
@@ -38,8 +39,17 @@ pub fn Tally.plus(self, other: Tally, times: Count = 1) -> Tally? {
 
 // Returns none if a total would pass `max_count`.
 pub fn tally(pieces: [Piece], lengths: [Count]) -> Tally? {
+  claim if result is some(total) { adds_up(total, write_out(pieces, lengths)) }
+
   var total = Tally {}
-  for piece in pieces {
+  for at, piece in pieces {
+    invariant adds_up(total, write_out(pieces[..at], lengths))
+
+    proof model.one_more_piece(pieces, at, lengths)
+    proof if piece is :group(inner, amount) {
+      model.group_totals(inner, model.number(amount, lengths), lengths)
+    }
+
     total = try match piece {
       :stitch(stitch) => total.plus(stitch)
       :group(inner, amount) => total.plus(try tally(inner, lengths), amount.given(lengths))
