@@ -45,7 +45,7 @@ fn totals(pieces: [Piece]) -> List<Piece> {
   for piece in pieces {
     summed = if piece is :group(inner, amount) { Piece.group(totals(inner), amount) } else { piece }
     if as_one_stitch(summed) is some(stitch) {
-      fixed = sum(fixed, stitch)
+      fixed = fixed.add(stitch)
     } else {
       groups.push(summed)
     }
@@ -71,7 +71,7 @@ fn in_place(pieces: [Piece]) -> List<Piece> {
     }
 
     if joined.last() is some(:stitch(earlier)) and earlier.uses == earlier.makes {
-      plain = sum(earlier, plain)
+      plain = earlier.add(plain)
       joined.pop()
     }
 
@@ -88,8 +88,4 @@ fn as_one_stitch(piece: Piece) -> Tally? {
     :group([:stitch(stitch)], :exactly(times)) => Tally {}.plus(stitch, times)
     :group(_, _) => none
   }
-}
-
-fn sum(one: Tally, other: Tally) -> Tally {
-  one.plus(other) else panic("a row's size is checked as it's read")
 }

@@ -6,8 +6,9 @@
 // the numbers here well below that. The exception is a row that makes too many stitches, and a
 // rounded count is then still too many.
 import masks
-import ./plan { Pass, Run, Shaping, Stretch }
+import ./plan { Pass, Shaping, Stretch }
 import ./row { Count, Tally, max_count }
+import ./shaping { Run }
 import ./trend { Trend }
 
 pub const width = 16

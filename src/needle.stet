@@ -1,6 +1,7 @@
 // Works one row on one needle, and says why if it can't be done.
-import ./plan { Run, Shape, Shaping, Stretch }
+import ./plan { Shape, Shaping, Stretch }
 import ./row { Count, Tally, max_count }
+import ./shaping { Run }
 
 // `center` is in half stitches from where the next row starts.
 pub data Needle { stitches: Count, center: Int } where 0 <= center <= 2 * stitches

@@ -1,19 +1,13 @@
 // A pattern with its section lengths chosen, and each row boiled down to a few numbers.
-//
-// Positions along a row are in half stitches from where the row starts, so that the middle of a
-// stitch and the gap between two stitches are both whole numbers.
 import ./pattern { Pattern, Step }
-import ./row { Amount, Count, Piece, Row, Span, Tally }
+import ./row { Amount, Count, Row, Span, Tally, total_of }
+import ./shaping { Run, add_repeated_runs, add_runs }
 import ./trend { Trend }
 
 // A span's fixed stitches, and one time through its open repeat.
 pub data Stretch { fixed: Tally, repeat: Repeat? }
 
 pub type Repeat = Tally where it.uses > 0
-
-// Evenly spaced increases or decreases. `first` is the position of the middle of the first one, and
-// `gain` is what each adds to the stitch count.
-pub data Run { first: Int, spacing: Int, times: Count, gain: Int } where spacing > 0
 
 // The increases and decreases that move the center, in a row that has no motif. Those in `repeat`
 // come once in each open repeat, however many there are, so their `times` is unused. Those in
@@ -101,43 +95,21 @@ inline fn shape_of(written: Row, lengths: [Count]) -> Shape {
   match written {
     :across(span) => across(span, lengths)
     :centered(first, motif, second) =>
-      :centered(stretch_of(first, lengths), tally(motif, lengths), stretch_of(second, lengths))
+      :centered(stretch_of(first, lengths), total_of(motif, lengths), stretch_of(second, lengths))
   }
-}
-
-inline fn plus(total: Tally, other: Tally, times: Count = 1) -> Tally {
-  total.plus(other, times) else panic("a row's size is checked as it's read")
-}
-
-// Most lists are a stitch or two, such as `k2, k edge`, and those are added up without a call.
-inline fn tally(pieces: [Piece], lengths: [Count]) -> Tally {
-  var total = Tally {}
-  for piece in pieces {
-    total = match piece {
-      :stitch(stitch) => plus(total, stitch)
-      :group(inner, amount) => plus(total, tally_of_group(inner, lengths), amount.given(lengths))
-    }
-  }
-
-  total
-}
-
-inline fn tally_of_group(pieces: [Piece], lengths: [Count]) -> Tally {
-  if pieces is [:stitch(stitch)] { return stitch }
-  row.tally(pieces, lengths) else panic("a row's size is checked as it's read")
 }
 
 inline fn stretch_of(span: Span, lengths: [Count]) -> Stretch {
-  fixed = plus(tally(span.head, lengths), tally(span.tail, lengths))
+  fixed = total_of(span.head, lengths).add(total_of(span.tail, lengths))
   repeat = span.repeat else return Stretch { fixed, repeat: none }
-  Stretch { fixed, repeat: tally(repeat, lengths) }
+  Stretch { fixed, repeat: total_of(repeat, lengths) }
 }
 
 inline fn across(span: Span, lengths: [Count]) -> Shape {
   var head = List<Run>(), runs = List<Run>(), tail = List<Run>(), repeat: Repeat? = none
   lead = add_runs(edit head, span.head, 0, lengths)
   if span.repeat is some(pieces) {
-    once = tally(pieces, lengths)
+    once = total_of(pieces, lengths)
     if once.makes != once.uses {
       add_repeated_runs(edit runs, pieces, once, 1, 2 * lead.uses, lengths)
     }
@@ -145,63 +117,6 @@ inline fn across(span: Span, lengths: [Count]) -> Shape {
     repeat = once
   }
 
-  fixed = plus(lead, add_runs(edit tail, span.tail, 2 * lead.uses, lengths))
+  fixed = lead.add(add_runs(edit tail, span.tail, 2 * lead.uses, lengths))
   :across(Stretch { fixed, repeat }, Shaping { lead, head, repeat: runs, tail })
-}
-
-// Adds the shaping in pieces that begin at `start`, and returns their tally.
-fn add_runs(edit runs: List<Run>, pieces: [Piece], start: Int, lengths: [Count]) -> Tally {
-  var total = Tally {}
-  for piece in pieces {
-    position = start + 2 * total.uses
-    match piece {
-      :stitch(stitch) => {
-        gain = stitch.makes - stitch.uses
-        if gain != 0 {
-          if runs.is_empty() { runs.reserve_exact(pieces.size) }
-          runs.push(Run { first: position + stitch.uses, spacing: 1, times: 1, gain })
-        }
-
-        total = plus(total, stitch)
-      }
-      :group(inner, amount) => {
-        once = tally_of_group(inner, lengths)
-        times = amount.given(lengths)
-
-        // A repeat that keeps its stitch count is lace and not shaping, so it leaves the center
-        // alone.
-        if once.makes != once.uses {
-          add_repeated_runs(edit runs, inner, once, times, position, lengths)
-        }
-
-        total = plus(total, once, times)
-      }
-    }
-  }
-
-  total
-}
-
-fn add_repeated_runs(
-  edit runs: List<Run>,
-  pieces: [Piece],
-  once: Tally,
-  times: Count,
-  start: Int,
-  lengths: [Count],
-) {
-  if times == 0 { return }
-
-  if once.uses == 0 {
-    runs.push(Run { first: start, spacing: 1, times: 1, gain: once.makes * times })
-    return
-  }
-
-  var inner = List<Run>()
-  _ = add_runs(edit inner, pieces, start, lengths)
-  for run in inner {
-    for i in 0..run.times {
-      runs.push(Run { ..run, first: run.first + i * run.spacing, spacing: 2 * once.uses, times })
-    }
-  }
 }

@@ -59,6 +59,40 @@ pub fn tally(pieces: [Piece], lengths: [Count]) -> Tally? {
   total
 }
 
+// This and the next two are for rows that have been read, and so are within `max_count`.
+pub inline fn Tally.add(self, other: Tally, times: Count = 1) -> Tally {
+  @plus(other, times) else panic("a row's size is checked as it's read")
+}
+
+// Most lists are a stitch or two, such as `k2, k edge`, and those are added up without a call.
+pub inline fn total_of(pieces: [Piece], lengths: [Count]) -> Tally {
+  claim adds_up(result, write_out(pieces, lengths))
+
+  var total = Tally {}
+  for at, piece in pieces {
+    invariant adds_up(total, write_out(pieces[..at], lengths))
+
+    proof model.one_more_piece(pieces, at, lengths)
+    proof if piece is :group(inner, amount) {
+      model.group_totals(inner, model.number(amount, lengths), lengths)
+    }
+
+    total = match piece {
+      :stitch(stitch) => total.add(stitch)
+      :group(inner, amount) => total.add(total_of_group(inner, lengths), amount.given(lengths))
+    }
+  }
+
+  total
+}
+
+pub inline fn total_of_group(pieces: [Piece], lengths: [Count]) -> Tally {
+  claim adds_up(result, write_out(pieces, lengths))
+
+  if pieces is [:stitch(stitch)] { return stitch }
+  tally(pieces, lengths) else panic("a row's size is checked as it's read")
+}
+
 // Adds a border to both ends of the row. The far end has it in mirror image.
 pub fn Row.add_border(edit self, border: [Piece]) {
   match edit self {

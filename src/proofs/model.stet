@@ -31,3 +31,90 @@ pub proof fn group_totals(inner: [Piece], times: Int, lengths: [Count]) {
   repeat_totals(once)
   repeated_totals(as_repeat(once), times)
 }
+
+// The lace among these stitches neither gains nor loses.
+pub spec fn is_balanced(stitches: [Stitch]) -> Bool {
+  stitches.sum(stitch => gain(stitch)) == makes(stitches) - uses(stitches)
+}
+
+pub proof fn repeat_is_balanced(stitches: [Stitch], times: Int) {
+  require is_balanced(stitches)
+  claim is_balanced(as_repeat(stitches))
+  claim is_balanced(repeated(stitches, times))
+  claim is_balanced(repeated(as_repeat(stitches), times))
+
+  repeat_totals(stitches)
+  if times > 0 { repeat_is_balanced(stitches, times - 1) }
+}
+
+pub proof fn is_written_balanced(pieces: [Piece], lengths: [Count]) {
+  claim is_balanced(write_out(pieces, lengths))
+
+  prove every piece in pieces { is_balanced(write_piece(piece, lengths)) } by {
+    if piece is :group(inner, amount) {
+      is_written_balanced(inner, lengths)
+      repeat_is_balanced(write_out(inner, lengths), number(amount, lengths))
+    }
+  }
+
+  prove every at in 0..=pieces.size { is_balanced(write_out(pieces[..at], lengths)) } by {
+    if at > 0 { one_more_piece(pieces, at - 1, lengths) }
+  }
+}
+
+pub proof fn gains_join(first: [Stitch], second: [Stitch], center: Int) {
+  claim gained_before(first + second, center)
+    == gained_before(first, center) + gained_before(second, center - 2 * uses(first))
+
+  if second.size > 0 { gains_join(first, second[..second.size - 1], center) }
+}
+
+pub proof fn gain_limits(stitches: [Stitch], center: Int) {
+  claim if center < 0 { gained_before(stitches, center) == 0 }
+  claim if center == 0 { 0 <= gained_before(stitches, center) <= makes(stitches) }
+  claim if center > 2 * uses(stitches) {
+    gained_before(stitches, center) == 2 * stitches.sum(stitch => gain(stitch))
+  }
+
+  claim -2 * uses(stitches) <= gained_before(stitches, center) <= 2 * makes(stitches)
+
+  if stitches.size > 0 { gain_limits(stitches[..stitches.size - 1], center) }
+}
+
+pub proof fn lace_gains_nothing(stitches: [Stitch], times: Int, center: Int) {
+  require uses(stitches) == makes(stitches)
+  claim gained_before(as_repeat(stitches), center) == 0
+  claim gained_before(repeated(as_repeat(stitches), times), center) == 0
+
+  only_lace(as_repeat(stitches), center)
+  if times > 0 {
+    lace_gains_nothing(stitches, times - 1, center)
+    spec earlier = repeated(as_repeat(stitches), times - 1)
+    gains_join(earlier, as_repeat(stitches), center)
+    only_lace(as_repeat(stitches), center - 2 * uses(earlier))
+  }
+}
+
+proof fn only_lace(stitches: [Stitch], center: Int) {
+  require every stitch in stitches { stitch.is_lace }
+  claim gained_before(stitches, center) == 0
+}
+
+// Stitches that use nothing are all made in one place.
+pub proof fn gain_in_one_place(stitches: [Stitch], center: Int) {
+  require uses(stitches) == 0
+  claim gained_before(stitches, center)
+    == stitches.sum(stitch => gain(stitch)) * halves_before(0, center)
+
+  if stitches.size > 0 { gain_in_one_place(stitches[..stitches.size - 1], center) }
+}
+
+pub proof fn one_more_repeat(stitches: [Stitch], times: Int, center: Int) {
+  require times >= 0
+  claim gained_before(repeated(stitches, times + 1), center)
+    == gained_before(repeated(stitches, times), center)
+      + gained_before(stitches, center - 2 * uses(stitches) * times)
+
+  repeated_totals(stitches, times)
+  gains_join(repeated(stitches, times), stitches, center)
+}
