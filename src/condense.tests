@@ -16,6 +16,22 @@ test "lace is added up, and shaping stays where it is" {
   ]
 }
 
+// Stages have no `==`, because of what they keep for the proofs.
+fn expect_same(stages: [plan.Stage], others: [plan.Stage]) {
+  expect stages.size == others.size
+  for index, stage in stages {
+    match (stage, others[index]) {
+      (:row(one), :row(other)) => expect (one.line, one.shape) == (other.line, other.shape)
+      (:repeat(one, times), :repeat(other, other_times)) => {
+        expect (times, one.rows, one.needs_center) == (other_times, other.rows, other.needs_center)
+        expect one.trend == other.trend
+        expect_same(one.stages, other.stages)
+      }
+      else => panic("one is a row, and the other a repeat")
+    }
+  }
+}
+
 test "a condensed pattern has the same plan" (seed: u32) {
   text = random_pattern.text(seed)
   trace(text)
@@ -23,6 +39,6 @@ test "a condensed pattern has the same plan" (seed: u32) {
   condensed = for_search(written)
   for choice in 0..6 {
     lengths = written.lengths_of(choice)
-    expect plan.plan(condensed, lengths) == plan.plan(written, lengths)
+    expect_same(plan.plan(condensed, lengths), plan.plan(written, lengths))
   }
 }

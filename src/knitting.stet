@@ -25,7 +25,7 @@ fn Knitting.work_stages(edit self, stages: [Stage]) fails Failure {
 
   for stage in stages {
     match stage {
-      :row(line, shape) => @work_row(line, shape)
+      :row(planned) => @work_row(planned.line, planned.shape)
       :repeat(pass, times) => for _ in 0..times { @work_stages(pass.stages) }
     }
   }

@@ -6,7 +6,7 @@
 // the numbers here well below that. The exception is a row that makes too many stitches, and a
 // rounded count is then still too many.
 import masks
-import ./plan { Pass, Shaping, Stretch }
+import ./plan { Pass, PlannedRow, Shaping, Stretch }
 import ./row { Count, Tally, max_count }
 import ./shaping { Run }
 import ./trend { Trend }
@@ -193,7 +193,7 @@ inline fn steps_within(spare: F32, step: F32) -> F32 {
 pub simd fn Block.work_pass(edit self, pass: Pass) {
   for stage in pass.stages {
     match stage {
-      :row(_, :across(stretch, shaping)) => {
+      :row(PlannedRow { shape: :across(stretch, shaping), .. }) => {
         if shaping.is_empty() and stretch.repeat?.uses == 1 {
           @work_plain(F32(max(stretch.fixed.uses, 1)))
         } else {
@@ -203,7 +203,7 @@ pub simd fn Block.work_pass(edit self, pass: Pass) {
         // Forgetting the center lets a lopsided lane settle.
         if not pass.needs_center { @center = @stitches }
       }
-      :row(_, :centered(first, motif, second)) =>
+      :row(PlannedRow { shape: :centered(first, motif, second), .. }) =>
         @work_centered(Fitter.of(first), motif, Fitter.of(second))
       :repeat(inner, times) => @work_repeat(inner, [F32(times); width])
     }

@@ -2,8 +2,8 @@ import ./pattern_file
 
 fn work(written: Str, needle: Needle) -> Worked {
   pattern = pattern_file.parse("cast on 1\nrow {written}")
-  [:row(_, shape)] = plan.plan(pattern, []) else panic("it's one row")
-  needle.work(shape)
+  [:row(planned)] = plan.plan(pattern, []) else panic("it's one row")
+  needle.work(planned.shape)
 }
 
 fn after(written: Str, stitches: Count) -> (Int, Int) {

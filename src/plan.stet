@@ -1,7 +1,10 @@
 // A pattern with its section lengths chosen, and each row boiled down to a few numbers.
+part proofs/plan
+
+import ./model { Layout, Part, adds_up, all_rows, repeated }
 import ./pattern { Pattern, Step }
 import ./row { Amount, Count, Row, Span, Tally, total_of }
-import ./shaping { Run, add_repeated_runs, add_runs }
+import ./shaping { Run, add_repeated_runs, add_runs, adds, adds_lace }
 import ./trend { Trend }
 
 // A span's fixed stitches, and one time through its open repeat.
@@ -18,17 +21,77 @@ pub inline fn Shaping.is_empty(self) -> Bool { @head.size + @repeat.size + @tail
 
 pub type Shape = across(Stretch, Shaping) | centered(first: Stretch, motif: Tally, second: Stretch)
 
+// The proofs keep the row's written stitches beside its numbers.
+pub type PlannedRow {
+  pub readonly line: Int,
+  pub readonly shape: Shape,
+  pub readonly written: ProofOnly<model.Row>,
+}
+  claim @line == @written.line and stands_for(@shape, @written.layout)
+
+pub spec fn stands_for(shape: Shape, layout: Layout) -> Bool {
+  match shape {
+    :across(stretch, shaping) =>
+      layout is :across(part) and is_stretch(stretch, part) and is_shaping(shaping, part)
+    :centered(first, motif, second) => layout is :centered(before, middle, after)
+      and is_stretch(first, before)
+      and adds_up(motif, middle)
+      and is_stretch(second, after)
+  }
+}
+
+pub spec fn is_stretch(stretch: Stretch, part: Part) -> Bool {
+  adds_up(stretch.fixed, part.head + part.tail)
+    and if stretch.repeat is some(once) {
+      adds_up(once, part.repeat)
+    } else {
+      part.repeat.is_empty()
+    }
+}
+
+pub spec fn is_shaping(shaping: Shaping, part: Part) -> Bool {
+  start = 2 * shaping.lead.uses
+  adds_up(shaping.lead, part.head)
+    and adds([], shaping.head, part.head, 0)
+    and adds([], shaping.repeat, part.repeat, start)
+    and adds([], shaping.tail, part.tail, start)
+    and (every run in shaping.repeat {
+      run.spacing == 2 * model.uses(part.repeat) and run.times == 1
+    })
+    and model.is_balanced(part.head)
+    and model.is_balanced(part.repeat)
+}
+
 // A repeat that would knit no rows is left out.
-pub type Stage = row(line: Int, Shape) | repeat(Pass, times: Count)
+pub type Stage = row(PlannedRow) | repeat(Pass, times: Count)
+
+// Returns the written rows that the stages knit.
+pub spec fn rows_in(stages: [Stage]) -> [model.Row] { stages.flat_map(stage => rows_of(stage)) }
+
+pub spec fn rows_of(stage: Stage) -> [model.Row] {
+  match stage {
+    :row(planned) => [planned.written]
+    :repeat(pass, times) => repeated(pass.written, times)
+  }
+}
 
 // One time through a block of rows. It `needs_center` if a motif may come during or after it. If
 // none does, all that matters about the center is whether it has ever left the middle.
-pub data Pass { stages: List<Stage>, rows: Count, needs_center: Bool, trend: Trend? }
+pub type Pass {
+  pub readonly stages: List<Stage>,
+  pub readonly rows: Count,
+  pub readonly needs_center: Bool,
+  pub readonly trend: Trend?,
+  pub readonly written: ProofOnly<List<model.Row>>,
+}
+  claim @written == rows_in(@stages) and @rows == @written.size
 
 // An outermost repeat, or the rows between two of those. How often it's worked is still open.
 pub data Leg { pass: Pass, times: Amount }
 
 pub fn plan(pattern: Pattern, lengths: [Count]) -> List<Stage> {
+  claim rows_in(result) == all_rows(pattern.steps, lengths)
+
   pass_of(pattern.steps, lengths, true).stages
 }
 
@@ -63,35 +126,55 @@ fn has_motif(step: Step) -> Bool {
 }
 
 fn pass_of(steps: [Step], lengths: [Count], needs_center: Bool) -> Pass {
-  var pass = Pass { stages: [], rows: 0, needs_center, trend: Trend {} }
-  pass.stages.reserve_exact(steps.size)
-  for step in steps {
+  claim result.written == all_rows(steps, lengths)
+
+  var stages = List<Stage>(), rows: Count = 0, whole: Trend? = Trend {}
+  stages.reserve_exact(steps.size)
+  for at, step in steps {
+    invariant rows_in(stages) == all_rows(steps[..at], lengths) and rows == rows_in(stages).size
+
+    proof model.one_more_step(steps, at, lengths)
+
     match step {
       :row(line, written) => {
-        shape = shape_of(written, lengths)
-        pass.add_rows(1, trend.of_row(shape, needs_center))
-        pass.stages.push(:row(line, shape))
+        planned = plan_row(line, written, lengths)
+        whole = joined(whole, rows, trend.of_row(planned.shape, needs_center))
+        rows += 1
+        stages.push(:row(planned))
       }
       :repeat(body, amount) => {
         times = amount.given(lengths)
         inner = pass_of(body, lengths, needs_center)
+        proof model.repeated_size(inner.written, times)
         if times == 0 or inner.rows == 0 { continue }
 
-        pass.add_rows(times * inner.rows, inner.trend?.repeated(times, times))
-        pass.stages.push(:repeat(inner, times))
+        whole = joined(whole, rows, inner.trend?.repeated(times, times))
+        rows += times * inner.rows
+        stages.push(:repeat(inner, times))
       }
     }
   }
 
-  pass
+  Pass { stages, rows, needs_center, trend: whole, written: proof_only(all_rows(steps, lengths)) }
 }
 
-inline fn Pass.add_rows(edit self, rows: Count, added: Trend?) {
-  @trend = if @rows > 0 and added is some(later) { @trend?.then(later) } else { added }
-  @rows += rows
+inline fn joined(earlier: Trend?, earlier_rows: Count, added: Trend?) -> Trend? {
+  if earlier_rows > 0 and added is some(later) { earlier?.then(later) } else { added }
+}
+
+inline fn plan_row(line: Int, written: Row, lengths: [Count]) -> PlannedRow {
+  claim result.written == model.Row { line, layout: model.layout_of(written, lengths) }
+
+  PlannedRow {
+    line,
+    shape: shape_of(written, lengths),
+    written: proof_only(model.Row { line, layout: model.layout_of(written, lengths) }),
+  }
 }
 
 inline fn shape_of(written: Row, lengths: [Count]) -> Shape {
+  claim stands_for(result, model.layout_of(written, lengths))
+
   match written {
     :across(span) => across(span, lengths)
     :centered(first, motif, second) =>
@@ -100,12 +183,20 @@ inline fn shape_of(written: Row, lengths: [Count]) -> Shape {
 }
 
 inline fn stretch_of(span: Span, lengths: [Count]) -> Stretch {
+  claim is_stretch(result, model.part_of(span, lengths))
+
+  proof span_facts(span, lengths)
+
   fixed = total_of(span.head, lengths).add(total_of(span.tail, lengths))
   repeat = span.repeat else return Stretch { fixed, repeat: none }
   Stretch { fixed, repeat: total_of(repeat, lengths) }
 }
 
 inline fn across(span: Span, lengths: [Count]) -> Shape {
+  claim stands_for(result, :across(model.part_of(span, lengths)))
+
+  proof span_facts(span, lengths)
+
   var head = List<Run>(), runs = List<Run>(), tail = List<Run>(), repeat: Repeat? = none
   lead = add_runs(edit head, span.head, 0, lengths)
   if span.repeat is some(pieces) {

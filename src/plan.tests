@@ -5,13 +5,13 @@ fn plan_of(rows: Str, gap: Count = 2) -> List<Stage> {
 }
 
 fn shaping_in(written: Str) -> Shaping {
-  [:row(_, :across(_, shaping))] =
+  [:row(PlannedRow { shape: :across(_, shaping), .. })] =
     plan_of("row {written}") else panic("it's one row with no center")
   shaping
 }
 
 test "a row becomes its fixed stitches and its repeat" {
-  [:row(3, :centered(first, motif, second))] = plan_of(
+  [:row(PlannedRow { line: 3, shape: :centered(first, motif, second), .. })] = plan_of(
     "row k gap, *ssk, k gap*, yo, center [cdd], k1",
     4,
   ) else panic("it's one row with a center")
@@ -40,8 +40,8 @@ test "a repeat that keeps its count isn't shaping" {
 
 test "a block that knits nothing is left out" {
   rows = "repeat 1000000 times\nrepeat gap times\nend\nend\nrepeat gap times\nrow k\nend"
-  expect plan_of(rows, 0) == []
-  expect plan_of(rows, 7) is [:repeat(Pass { stages: [:row(8, _)], .. }, 7)]
+  expect plan_of(rows, 0).is_empty()
+  expect plan_of(rows, 7) is [:repeat(Pass { stages: [:row(PlannedRow { line: 8, .. })], .. }, 7)]
 }
 
 test "each outermost repeat is a leg, and so are the rows between them" {

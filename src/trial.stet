@@ -39,7 +39,7 @@ fn Trial.work_repeat(edit self, pass: Pass, times: Count) fails Failure {
 fn Trial.work_pass(edit self, pass: Pass) fails Failure {
   for stage in pass.stages {
     match stage {
-      :row(line, shape) => {
+      :row(plan.PlannedRow { line, shape, .. }) => {
         @rows += 1
         made = (@needle.work(shape) catch reason { fail Failure { row: @rows, line, reason } }).made
         if made.center != made.stitches { @is_symmetrical = false }

@@ -20,6 +20,17 @@ pub proof fn one_more_piece(pieces: [Piece], at: Int, lengths: [Count]) {
     == write_out(pieces[..at], lengths) + write_piece(pieces[at], lengths)
 }
 
+pub proof fn one_more_step(steps: [Step], at: Int, lengths: [Count]) {
+  require 0 <= at < steps.size
+  claim all_rows(steps[..at + 1], lengths)
+    == all_rows(steps[..at], lengths) + rows_of(steps[at], lengths)
+}
+
+pub proof fn repeated_size(rows: [Row], times: Int) {
+  require times >= 0
+  claim repeated(rows, times).size == times * rows.size
+}
+
 pub proof fn group_totals(inner: [Piece], times: Int, lengths: [Count]) {
   require times >= 0
 
