@@ -1,7 +1,7 @@
 // Knits one starting count through a plan, and keeps a record of each row. Every size that's
 // offered is knitted here, so the claims below hold for it.
 import ./needle { Needle, Reason, Worked }
-import ./plan { Shape, Stage }
+import ./plan { PlannedRow, Stage }
 import ./row { Count }
 
 // Rows are numbered from 1 as they're knitted, and `line` is in the pattern's file.
@@ -25,15 +25,18 @@ fn Knitting.work_stages(edit self, stages: [Stage]) fails Failure {
 
   for stage in stages {
     match stage {
-      :row(planned) => @work_row(planned.line, planned.shape)
+      :row(planned) => @work_row(planned)
       :repeat(pass, times) => for _ in 0..times { @work_stages(pass.stages) }
     }
   }
 }
 
-fn Knitting.work_row(edit self, line: Int, shape: Shape) {
+fn Knitting.work_row(edit self, planned: PlannedRow) {
   on_needle = if @rows.last() is some(last) { last.made.turned() } else { Needle.cast_on(@cast_on) }
-  worked = on_needle.work(shape) catch reason { fail Failure { row: @rows.size + 1, line, reason } }
+  worked = on_needle.work(planned) catch reason {
+    fail Failure { row: @rows.size + 1, line: planned.line, reason }
+  }
+
   @rows.push(worked)
 }
 

@@ -1,7 +1,10 @@
 // Works one row on one needle, and says why if it can't be done.
-import ./plan { Shape, Shaping, Stretch }
+part proofs/needle
+
+import ./model { Made }
+import ./plan { PlannedRow, Shape, Shaping, Stretch }
 import ./row { Count, Tally, max_count }
-import ./shaping { Run }
+import ./shaping { Position, Run, adds_at, runs_stretch, gain_of, gain_of_repeats, halves_passed }
 
 // `center` is in half stitches from where the next row starts.
 pub data Needle { stitches: Count, center: Int } where 0 <= center <= 2 * stitches
@@ -26,11 +29,11 @@ pub fn Needle.turned(self) -> Needle {
   Needle { stitches: @stitches, center: 2 * @stitches - @center }
 }
 
-spec fn uses(stretch: Stretch, repeats: Int) -> Int {
+pub spec fn uses(stretch: Stretch, repeats: Int) -> Int {
   stretch.fixed.uses + if stretch.repeat is some(once) { once.uses * repeats } else { 0 }
 }
 
-spec fn makes(stretch: Stretch, repeats: Int) -> Int {
+pub spec fn makes(stretch: Stretch, repeats: Int) -> Int {
   stretch.fixed.makes + if stretch.repeat is some(once) { once.makes * repeats } else { 0 }
 }
 
@@ -40,6 +43,17 @@ inline fn fit(stretch: Stretch, available: Int) -> Count? {
   claim if result is some(repeats) { uses(stretch, repeats) == available }
   claim if result is none {
     every repeats: Count { uses(stretch, repeats) != available }
+  }
+
+  claim every repeats: Count {
+    if uses(stretch, repeats) == available {
+      result is some(found) and makes(stretch, found) == makes(stretch, repeats)
+    }
+  }
+
+  claim if result is some(repeats) { repeats == repeats_in(stretch, 2 * available) }
+  claim if result is none {
+    uses(stretch, repeats_in(stretch, 2 * available)) != available
   }
 
   spare = available - stretch.fixed.uses
@@ -60,7 +74,40 @@ inline fn total(stretch: Stretch, repeats: Count) -> Total {
   }
 }
 
-pub inline fn Needle.work(self, shape: Shape) -> Worked {
+pub inline fn Needle.work(self, planned: PlannedRow) -> Worked {
+  spec shape = planned.shape
+  spec by_hand = model.work(planned.written.layout, @stitches, @center)
+
+  // It accepts the same rows as knitting the written stitches one at a time, and ends with the same
+  // stitches, center and loops.
+  claim succeeds == (by_hand is some(made) and made.stitches <= max_count)
+  claim if succeeds {
+    by_hand
+      == Made { stitches: result.made.stitches, center: result.made.center, loops: result.loops }
+  }
+
+  // A row that fits is accepted, however many repeats that takes.
+  claim every repeats: Count {
+    if @stitches > 0
+        and shape is :across(stretch, _)
+        and uses(stretch, repeats) == @stitches
+        and makes(stretch, repeats) <= max_count {
+      succeeds
+    }
+  }
+
+  claim every near: Count {
+    every far: Count {
+      if @stitches > 0
+          and shape is :centered(first, motif, second)
+          and 2 * uses(first, near) + motif.uses == @center
+          and uses(first, near) + motif.uses + uses(second, far) == @stitches
+          and makes(first, near) + motif.makes + makes(second, far) <= max_count {
+        succeeds
+      }
+    }
+  }
+
   // No stitch is left on the needle, and none is worked that isn't there.
   claim if succeeds { result.used == @stitches }
 
@@ -82,14 +129,17 @@ pub inline fn Needle.work(self, shape: Shape) -> Worked {
       and 2 * makes(first, result.repeats.0) + motif.makes == result.made.center
   }
 
+  proof work_in_numbers(planned.shape, planned.written.layout, @stitches, @center)
   if @stitches == 0 { fail Reason.empty_needle }
-  match shape {
+  match planned.shape {
     :across(stretch, shaping) => @work_across(stretch, shaping)
     :centered(first, motif, second) => @work_centered(first, motif, second)
   }
 }
 
 inline fn Needle.work_across(self, stretch: Stretch, shaping: Shaping) -> Worked {
+  proved require parts_at_lead(shaping)
+
   repeats = fit(stretch, @stitches) else fail misfit(:whole_row, stretch, @stitches)
   all = total(stretch, repeats)
   stitches = Count.of(all.makes) else fail Reason.too_many_stitches
@@ -102,6 +152,9 @@ inline fn Needle.work_across(self, stretch: Stretch, shaping: Shaping) -> Worked
 
 // Returns how many half stitches the row gains before its center.
 inline fn center_move(shaping: Shaping, center: Int, repeat_uses: Count, repeats: Count) -> Int {
+  proved require parts_at_lead(shaping)
+  claim result == moved_by(shaping, center, repeat_uses, repeats)
+
   in_repeats = shaping.repeat.sum(run => gain_before(Run { ..run, times: repeats }, center))
 
   // The center is nearly always inside the open repeats, with all of the head before it.
@@ -117,6 +170,10 @@ inline fn center_move(shaping: Shaping, center: Int, repeat_uses: Count, repeats
 
 // The gain is in half stitches. A stitch that's exactly on the center gives half to each side.
 fn gain_before(run: Run, center: Int) -> Int {
+  claim result == run.gain * halves_passed(run.first, run.spacing, run.times, center)
+
+  proof halves_by_division(run.first, run.spacing, run.times, center)
+
   distance = center - run.first
   if distance < 0 { return 0 }
 

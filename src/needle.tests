@@ -3,7 +3,7 @@ import ./pattern_file
 fn work(written: Str, needle: Needle) -> Worked {
   pattern = pattern_file.parse("cast on 1\nrow {written}")
   [:row(planned)] = plan.plan(pattern, []) else panic("it's one row")
-  needle.work(planned.shape)
+  needle.work(planned)
 }
 
 fn after(written: Str, stitches: Count) -> (Int, Int) {

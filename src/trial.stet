@@ -39,9 +39,12 @@ fn Trial.work_repeat(edit self, pass: Pass, times: Count) fails Failure {
 fn Trial.work_pass(edit self, pass: Pass) fails Failure {
   for stage in pass.stages {
     match stage {
-      :row(plan.PlannedRow { line, shape, .. }) => {
+      :row(planned) => {
         @rows += 1
-        made = (@needle.work(shape) catch reason { fail Failure { row: @rows, line, reason } }).made
+        made = (@needle.work(planned) catch reason {
+          fail Failure { row: @rows, line: planned.line, reason }
+        }).made
+
         if made.center != made.stitches { @is_symmetrical = false }
         @needle = if pass.needs_center { made.turned() } else { Needle.cast_on(made.stitches) }
       }
