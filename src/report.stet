@@ -2,7 +2,8 @@
 // code, and a disagreement stops the program before it's printed.
 import unicode
 import ./families { Families }
-import ./knitting { Knitting }
+import ./knitting
+import ./model
 import ./needle { Part, Reason }
 import ./outcomes { symmetrical, works }
 import ./pattern { Pattern, Range }
@@ -10,7 +11,7 @@ import ./plan { Leg }
 import ./row { Count, max_count }
 import ./shortlist { Offer, Survivor }
 import ./sizes { Request }
-import ./swatch { Swatch }
+import ./swatch { Centimeters, Swatch, is_nearest }
 import ./trial
 import ./verdicts { Verdict, Verdicts }
 
@@ -25,31 +26,54 @@ pub fn size_table(pattern: Pattern, gauge: Swatch, request: Request, offers: [Of
   var lines: List<List<Text>> = [header]
   for offer in offers {
     lengths = pattern.lengths_of(offer.choice)
-    lines.push(size_cells(confirm(pattern, lengths, offer.lane), lengths, gauge))
+    lines.push(size_cells(measure(pattern, lengths, offer.lane, gauge), lengths))
   }
 
   "Near {request} cm\n" + unicode.format_table(lines, List.filled(header.size, unicode.Align.right))
 }
 
-fn confirm(pattern: Pattern, lengths: [Count], lane: Survivor) -> Knitting {
-  knitted = knitting.knit(plan.plan(pattern, lengths), lane.cast_on) catch _ { panic(disagreement) }
-  if knitted.widest() != lane.widest or knitted.is_symmetrical() != lane.is_symmetrical {
-    panic(disagreement)
-  }
-
-  knitted
+// What's printed about a size. `yarn` is in meters.
+data Measures {
+  width: Centimeters,
+  length: Centimeters,
+  cast_on: Count,
+  rows: Count,
+  yarn: i128,
+  is_symmetrical: Bool,
 }
 
-fn size_cells(knitted: Knitting, lengths: [Count], gauge: Swatch) -> List<Text> {
-  var cells: List<Text> = [
-    "{gauge.width_of(knitted.widest())} cm",
-    "{gauge.length_of(knitted.rows.size)} cm",
-    "{knitted.cast_on}",
-  ]
+fn measure(pattern: Pattern, lengths: [Count], lane: Survivor, gauge: Swatch) -> Measures {
+  spec by_hand = model.knit(pattern.steps, lengths, result.cast_on)
 
+  // Knitted one stitch at a time, the size works, and is just as the table says.
+  claim by_hand.failing_line is none
+  claim result.is_symmetrical == by_hand.is_symmetrical and result.rows == by_hand.rows
+  claim is_nearest(result.width, gauge.width, by_hand.widest, gauge.stitches)
+  claim is_nearest(result.length, gauge.length, by_hand.rows, gauge.rows)
+
+  // The yarn doesn't run out, and less than a meter is left.
+  spec per_meter = 100 * gauge.stitches * gauge.rows
+  claim (result.yarn - 1) * per_meter < by_hand.loops * gauge.yarn.units <= result.yarn * per_meter
+
+  knitted = knitting.knit(plan.plan(pattern, lengths), lane.cast_on) catch _ { panic(disagreement) }
+  (widest, is_symmetrical) = (knitted.widest(), knitted.is_symmetrical())
+  if widest != lane.widest or is_symmetrical != lane.is_symmetrical { panic(disagreement) }
+
+  Measures {
+    width: gauge.width_of(widest),
+    length: gauge.length_of(knitted.rows.size),
+    cast_on: knitted.cast_on,
+    rows: knitted.rows.size,
+    yarn: gauge.yarn_for(knitted.loops()),
+    is_symmetrical,
+  }
+}
+
+fn size_cells(size: Measures, lengths: [Count]) -> List<Text> {
+  var cells: List<Text> = ["{size.width} cm", "{size.length} cm", "{size.cast_on}"]
   cells += lengths.map(length => "{length}")
-  cells += ["{knitted.rows.size}", "{gauge.yarn_for(knitted.loops())} m"]
-  if knitted.is_symmetrical() { cells.push("symmetrical") }
+  cells += ["{size.rows}", "{size.yarn} m"]
+  if size.is_symmetrical { cells.push("symmetrical") }
   cells
 }
 

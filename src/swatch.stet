@@ -17,9 +17,29 @@ pub fn read_extent(text: Str) -> Extent? { Extent.of(try Centimeters.read(text))
 
 pub fn read_yarn(text: Str) -> Yarn? { Yarn.of(try Meters.read(text)) }
 
-pub fn Swatch.width_of(self, stitches: Count) -> Centimeters { scale(@width, stitches, @stitches) }
+pub fn Swatch.width_of(self, stitches: Count) -> Centimeters {
+  claim is_nearest(result, @width, stitches, @stitches)
 
-pub fn Swatch.length_of(self, rows: Count) -> Centimeters { scale(@length, rows, @rows) }
+  scale(@width, stitches, @stitches)
+}
+
+pub fn Swatch.length_of(self, rows: Count) -> Centimeters {
+  claim is_nearest(result, @length, rows, @rows)
+
+  scale(@length, rows, @rows)
+}
+
+// It's within half a millimeter of the swatch's extent in proportion, and a half is rounded up.
+pub spec fn is_nearest(
+  measure: Centimeters,
+  extent: Extent,
+  count: Int,
+  swatch_count: Int,
+) -> Bool {
+  (2 * measure.units - 1) * swatch_count
+    <= 2 * extent.units * count
+    < (2 * measure.units + 1) * swatch_count
+}
 
 // Rounds to the nearest millimeter.
 fn scale(extent: Extent, count: Count, swatch_count: Count) -> Centimeters {

@@ -129,3 +129,29 @@ pub proof fn one_more_repeat(stitches: [Stitch], times: Int, center: Int) {
   repeated_totals(stitches, times)
   gains_join(repeated(stitches, times), stitches, center)
 }
+
+pub proof fn after_both(shawl: Shawl, first: [Row], second: [Row]) {
+  claim after(shawl, first + second) == after(after(shawl, first), second)
+
+  if second.size > 0 { after_both(shawl, first, second[..second.size - 1]) }
+}
+
+pub proof fn stays_failed(shawl: Shawl, rows: [Row]) {
+  claim if shawl.failing_line is not none { after(shawl, rows) == shawl }
+}
+
+// Says what one more pass does, and that if it fails, so does the whole repeat.
+pub proof fn after_pass(shawl: Shawl, rows: [Row], done: Int, times: Int) {
+  require 0 <= done < times
+
+  spec next = after(after(shawl, repeated(rows, done)), rows)
+  claim after(shawl, repeated(rows, done + 1)) == next
+  claim if next.failing_line is not none { after(shawl, repeated(rows, times)) == next }
+
+  after_both(shawl, repeated(rows, done), rows)
+  if times > done + 1 {
+    after_pass(shawl, rows, done, times - 1)
+    after_both(shawl, repeated(rows, times - 1), rows)
+    stays_failed(next, rows)
+  }
+}

@@ -25,3 +25,20 @@ proof fn span_facts(span: Span, lengths: [Count]) {
     if model.uses(once) == model.makes(once) { adds_lace([], once, 1, 2 * model.uses(part.head)) }
   }
 }
+
+// Says what one more stage does, and that if it fails, so do they all.
+pub proof fn after_stage(shawl: model.Shawl, stages: [Stage], at: Int) {
+  require 0 <= at < stages.size
+
+  spec before = model.after(shawl, rows_in(stages[..at]))
+  spec next = model.after(before, rows_of(stages[at]))
+  claim model.after(shawl, rows_in(stages[..at + 1])) == next
+  claim if next.failing_line is not none { model.after(shawl, rows_in(stages)) == next }
+  claim if stages[at] is :row(planned) { next == model.after_row(before, planned.written) }
+
+  prove rows_in(stages[..at + 1]) == rows_in(stages[..at]) + rows_of(stages[at])
+  prove rows_in(stages) == rows_in(stages[..at + 1]) + rows_in(stages[at + 1..])
+  model.after_both(shawl, rows_in(stages[..at]), rows_of(stages[at]))
+  model.after_both(shawl, rows_in(stages[..at + 1]), rows_in(stages[at + 1..]))
+  model.stays_failed(next, rows_in(stages[at + 1..]))
+}
