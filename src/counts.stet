@@ -3,7 +3,6 @@ import parallel
 import ./families { Families, Family }
 import ./outcomes { Follower, Outcome, batch_size }
 import ./pattern { Pattern, Range }
-import ./row { max_count }
 import ./trend
 import ./verdicts { Cycle, Verdict, Verdicts }
 
@@ -74,10 +73,10 @@ fn cycle_of(family: Family, counts: Range, walked: [Outcome]) -> Cycle {
 fn cycling_counts(family: Family, counts: Range) -> (Range, Size)? {
   whole = try family.trend()
   period = trend.both(whole.period, whole.side_period)
-  low = max(counts.low, try whole.least_side().to_int(0, max_count))
+  low = max(counts.low, whole.room)
 
   // Rounding lets families whose rows are nearly as wide share a cycle.
-  most = try min(whole.most_stitches(), F64(max_count)).to_int(0, max_count)
+  most = whole.growth.most_stitches()
   high = if most >= counts.high { counts.high } else { most - most % 1024 }
   if period > batch_size or low + period > high { return none }
   (Range { low, high }, period)

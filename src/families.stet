@@ -115,7 +115,7 @@ pub inline fn times_of(leg: Leg, dials: [Dial]) -> Range {
   }
 }
 
-// Returns a trend that holds for every choice, though its gain and peak are only upper bounds.
+// Returns a trend that holds for every choice.
 pub fn Family.trend(self) -> Trend? {
   var whole = Trend {}
   for leg in @legs {

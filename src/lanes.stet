@@ -9,7 +9,7 @@ import masks
 import ./plan { Pass, PlannedRow, Shaping, Stretch }
 import ./row { Count, Tally, max_count }
 import ./shaping { Run }
-import ./trend { Trend }
+import ./trend { Trend, endless }
 
 pub const width = 16
 
@@ -154,15 +154,11 @@ data Steady { least_side: F32, most_stitches: F32, period: F32, side_period: F32
 
 inline fn Steady.of(trend: Trend?) -> Steady {
   // No needle is roomy for rows that have no trend, or that multiply its stitches.
-  known = if trend is some(found) and found.keeps_scale() {
-    found
-  } else {
-    Trend { room: F64(no_repeat) }
-  }
+  known = if trend is some(found) and found.keeps_scale() { found } else { Trend { room: endless } }
 
   Steady {
-    least_side: F32(known.least_side()),
-    most_stitches: F32(known.most_stitches()),
+    least_side: F32(known.room),
+    most_stitches: F32(known.growth.most_stitches()),
     period: F32(known.period),
     side_period: F32(known.side_period),
   }

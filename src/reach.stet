@@ -1,8 +1,9 @@
 // Works out which counts could give a shawl of some width, before any of them is knitted.
 import ./families { Dial, times_of }
+import ./growth { Growth }
 import ./pattern { Range }
 import ./plan { Leg }
-import ./trend { Fit, Peak, max_term, rounding }
+import ./row { max_count }
 
 // Whole numbers from `low` to `high`, of which there may be none.
 pub data Window { low: Int, high: Int }
@@ -26,97 +27,33 @@ pub inline fn Window.spanning(self, other: Window) -> Window {
 // Returns those of the counts whose widest row may be within `widths`, with any of the dials'
 // lengths. It leaves out those that are sure to have too few stitches for a row, or too many.
 pub fn counts_for(legs: [Leg], dials: [Dial], widths: Window, counts: Range) -> Window {
-  (narrowest, widest) = (F64(widths.low) - rounding, F64(widths.high) + rounding)
+  // The cast-on counts as a row.
+  any_needle = Window { low: 0, high: widths.high.clamp(-1, max_count) }
+  least_widest = widths.low.clamp(0, max_count + 1)
 
-  // Some row has to be wide enough, and none too wide. The cast-on counts as one.
-  var (low, high) = (narrowest, widest)
-  var fewest_to_fit = 0.0
-
-  // A leg starts with `slope * count` stitches, and from `least` to `most` more.
-  var slope = 1.0, least = 0.0, most = 0.0
-  for leg in legs {
+  // These go back from the last leg. A needle can only get through the rest with no row too wide if
+  // it's within `through`, and can only come to a row that's wide enough if it has `enough`.
+  var through = copy any_needle, enough = least_widest
+  for leg in reverse legs {
     times = times_of(leg, dials)
     if times.high == 0 { continue }
 
     growth = growth_of(leg, times) else {
-      low = 0.0
-      break
+      (through, enough) = (copy any_needle, 0)
+      continue
     }
 
-    peak = growth.peak
-    (lower, upper) = (peak.slope * least + peak.least, peak.slope * most + peak.most)
-    if slope > 0.0 {
-      low = smaller(low, over(narrowest - upper, peak.slope * slope))
-      if times.low > 0 {
-        high = smaller(high, over(widest - lower, peak.slope * slope))
-      }
-
-      fewest_to_fit = larger(fewest_to_fit, over(growth.fit.fewest - rounding - most, slope))
-      high = smaller(high, over(growth.fit.most + rounding - least, slope))
-    } else {
-      if upper >= narrowest { low = 0.0 }
-      if lower > widest and times.low > 0 { high = -1.0 }
-    }
-
-    slope *= growth.slope
-    (least, most) = (growth.slope * least + growth.least, growth.slope * most + growth.most)
-
-    // Past a trend's own limit, the errors could outgrow `rounding`.
-    if slope > F64(max_term) or 0.0 < slope < 1.0 / F64(max_term) {
-      low = 0.0
-      break
-    }
+    through = growth.starts_for(through)
+    through.high = min(through.high, growth.peak.most_for(any_needle.high))
+    enough = min(growth.stitches.fewest_for(enough), growth.peak.fewest_for(least_widest))
   }
 
-  Window {
-    low: larger(low, fewest_to_fit).ceil().to_int_clamped(counts.low, counts.high + 1),
-    high: high.floor().to_int_clamped(counts.low - 1, counts.high),
-  }
+  Window { low: max(max(through.low, enough), counts.low), high: min(through.high, counts.high) }
 }
-
-// Most slopes are 1, and then there's no division to wait for.
-inline fn over(number: F64, slope: F64) -> F64 {
-  if slope == 1.0 { number } else { number / slope }
-}
-
-// A leg turns `stitches` into `slope * stitches`, and from `least` to `most` more. The peak's
-// `least` only holds if the leg is worked at all.
-data Growth { slope: F64, least: F64, most: F64, peak: Peak, fit: Fit }
 
 inline fn growth_of(leg: Leg, times: Range) -> Growth? {
   once = try leg.pass.trend
-  if not once.keeps_scale() {
-    all = if times == Range.single(1) { once } else { try once.repeated(times.low, times.high) }
-    return Growth {
-      slope: all.slope,
-      least: all.gain,
-      most: all.gain,
-      peak: all.peak,
-      fit: all.fit,
-    }
-  }
-
-  gain = once.gain.round_half_even()
-  (fewest, most) = (F64(times.low), F64(times.high))
-  climb = once.peak.slope * larger(gain, 0.0)
-  Growth {
-    slope: 1.0,
-    least: smaller(gain * fewest, gain * most),
-    most: larger(gain * fewest, gain * most),
-    peak: Peak {
-      slope: once.peak.slope,
-      least: once.peak.least + climb * (fewest - 1.0),
-      most: once.peak.most + climb * (most - 1.0),
-    },
-    fit: once.fit.repeated(gain, times.low),
-  }
-}
-
-// These are one instruction each, since they needn't handle a NaN.
-inline fn larger(a: F64, b: F64) -> F64 {
-  if a > b { a } else { b }
-}
-
-inline fn smaller(a: F64, b: F64) -> F64 {
-  if a < b { a } else { b }
+  if times == Range.single(1) { return once.growth }
+  if once.keeps_scale() { return once.growth.repeated(times.low, times.high) }
+  (try once.repeated(times.low, times.high)).growth
 }

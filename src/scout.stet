@@ -72,7 +72,9 @@ pub fn Scout.add_family(edit self, family: Family, brief: Brief) {
     rows.high += times.high * leg.pass.rows
     :section(index) = leg.times else continue
     @per_turn[index].rows += leg.pass.rows
-    if leg.pass.trend is some(trend) and trend.gain > 0.0 { @per_turn[index].widens = true }
+    if leg.pass.trend is some(trend) and trend.growth.stitches.most > 0 {
+      @per_turn[index].widens = true
+    }
   }
 
   scope = Scope { first_choice: family.first_choice, rows, cast_on }

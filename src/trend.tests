@@ -10,7 +10,8 @@ test "lace that changes its count and changes it back keeps its scale" {
   lace =
     trend_of("row k1, *k2, yo*, yo\nrow k1, *k2tog, k1*, k1\nrow *k5*") else panic("it has one")
   expect lace.keeps_scale()
-  expect (lace.gain, lace.peak.slope, lace.period, lace.side_period) == (1.0, 1.5, 10, 4)
+  expect (lace.steady_gain(), lace.period, lace.side_period) == (some(1), 10, 4)
+  expect lace.growth.peak.ratio == Ratio { makes: 3, uses: 2 }
 }
 
 test "sides that grow at different rates have no trend" {
@@ -29,17 +30,19 @@ test "a trend agrees with knitting" (seed: u32, is_shawl: Bool) {
   pattern = pattern_file.parse(text)
   for leg in plan.legs(pattern, pattern.lengths_of(seed % 6)) {
     trend = leg.pass.trend else continue
-    least = trend.least_side().to_int() else panic("it's a number")
+    (least, stitches, peak) = (trend.room, trend.growth.stitches, trend.growth.peak)
     period = both(trend.period, trend.side_period)
     for cast_on in least..least + 12 {
-      if F64(cast_on + period) > trend.most_stitches() { break }
+      if cast_on + period > trend.growth.most_stitches() { break }
       expect fate(leg.pass, cast_on) == fate(leg.pass, cast_on + period)
 
       knitted = knitting.knit(leg.pass.stages, cast_on) catch _ { continue }
-      made = F64(knitted.rows[leg.pass.rows - 1].made.stitches)
-      expect (made - trend.slope * F64(cast_on) - trend.gain).abs() < rounding
-      above_slope = F64(knitted.widest()) - trend.peak.slope * F64(cast_on)
-      expect trend.peak.least - rounding < above_slope < trend.peak.most + rounding
+      made = knitted.rows[leg.pass.rows - 1].made.stitches
+      gain = stitches.ratio.uses * made - stitches.ratio.makes * cast_on
+      expect stitches.least == gain and gain == stitches.most
+      expect peak.least
+        <= peak.ratio.uses * knitted.widest() - peak.ratio.makes * cast_on
+        <= peak.most
     }
   }
 }

@@ -64,13 +64,11 @@ fn passes_alike(pass: Pass, needle: Needle, gain: Int, shift: Int) -> Int {
   if gain % trend.period != 0 { return 0 }
   if shift % trend.side_period != 0 or far_shift % trend.side_period != 0 { return 0 }
 
-  least = trend.least_side().to_int(0, 2 * max_count) else return 0
-  most = trend.most_stitches().to_int(0, max_count) else return 0
   roomy = min(
-    steps_within(needle.center - least, -shift),
-    steps_within(needle.turned().center - least, -far_shift),
+    steps_within(needle.center - trend.room, -shift),
+    steps_within(needle.turned().center - trend.room, -far_shift),
   )
-  min(roomy, steps_within(most - needle.stitches, gain))
+  min(roomy, steps_within(trend.growth.most_stitches() - needle.stitches, gain))
 }
 
 fn steps_within(spare: Int, step: Int) -> Int {
