@@ -1,4 +1,7 @@
 // What some rows do to the stitch count of any needle that gets through them, in exact arithmetic.
+part proofs/growth
+
+import ./model { Row, Shawl, after, is_live, repeated }
 import ./plan
 import ./reach { Window }
 import ./row { Count, Tally, max_count }
@@ -19,6 +22,9 @@ pub inline fn Ratio.is_one(self) -> Bool { @makes == 1 and @uses == 1 }
 // Also returns the factor that was taken out.
 inline fn reduced(makes: Int, uses: Int) -> (Ratio, Int)? {
   require makes >= 0, uses > 0
+  claim if result is some((ratio, common)) {
+    common > 0 and ratio.makes * common == makes and ratio.uses * common == uses
+  }
 
   if makes == uses { return (Ratio {}, uses) }
   if makes == 0 { return (Ratio { makes: 0 }, uses) }
@@ -26,8 +32,15 @@ inline fn reduced(makes: Int, uses: Int) -> (Ratio, Int)? {
   (Ratio { makes: try Term.of(makes / common), uses: try Term.of(uses / common) }, common)
 }
 
+pub spec fn is_ratio_of(ratio: Ratio, repeat: plan.Repeat?) -> Bool {
+  once = repeat else return ratio.makes == 0
+  ratio.makes * once.uses == ratio.uses * once.makes
+}
+
 // With no open repeat, a row makes the same stitches from any needle that gets through.
 pub inline fn ratio_of(repeat: plan.Repeat?) -> Ratio? {
+  claim if result is some(ratio) { is_ratio_of(ratio, repeat) }
+
   once = repeat else return Ratio { makes: 0 }
   (try reduced(once.makes, once.uses)).0
 }
@@ -36,30 +49,46 @@ pub inline fn ratio_of(repeat: plan.Repeat?) -> Ratio? {
 // to `most` more.
 pub data Band { ratio: Ratio = Ratio {}, least: Offset = 0, most: Offset = 0 }
 
+pub spec fn Band.is_below(self, earlier: Int, later: Int) -> Bool {
+  @ratio.makes * earlier + @least <= @ratio.uses * later
+}
+
+pub spec fn Band.is_above(self, earlier: Int, later: Int) -> Bool {
+  @ratio.uses * later <= @ratio.makes * earlier + @most
+}
+
 // Most divisors here are 1, and then there's no division to wait for.
 inline fn over(number: Int, divisor: Int) -> Int {
   require divisor > 0
+  claim result * divisor <= number < (result + 1) * divisor
 
   if divisor == 1 { number } else { number.floor_div(divisor) }
 }
 
 // Returns the band from before this one to after the later one.
 pub inline fn Band.then(self, later: Band) -> Band? {
+  claim if result is some(whole) { follows(whole, self, later) }
+
   (ratio, common) = if later.ratio.is_one() {
     (@ratio, 1)
   } else {
     try reduced(@ratio.makes * later.ratio.makes, @ratio.uses * later.ratio.uses)
   }
 
-  Band {
+  whole = Band {
     ratio,
     least: try Offset.of(over(later.ratio.makes * @least + @ratio.uses * later.least, common)),
     most: try Offset.of(over(later.ratio.makes * @most + @ratio.uses * later.most, common)),
   }
+
+  proof bands_follow(whole, self, later, common)
+  whole
 }
 
 // Returns a band for the larger of two numbers.
 inline fn Band.or_else(self, other: Band) -> Band? {
+  claim if result is some(wider) { is_larger(wider, self, other) }
+
   if @ratio == other.ratio {
     return Band { ratio: @ratio, least: max(@least, other.least), most: max(@most, other.most) }
   }
@@ -75,6 +104,13 @@ pub type Bound = Int where -1 <= it <= max_count + 1
 
 // No count below this leads to as many stitches.
 pub inline fn Band.fewest_for(self, stitches: Bound) -> Bound {
+  claim result >= 0
+  claim every start: Count {
+    every end: Count {
+      if @is_above(start, end) and end >= stitches { start >= result }
+    }
+  }
+
   if @ratio.is_one() { return (stitches - @most).clamp(0, max_count + 1) }
 
   missing = @ratio.uses * stitches - @most
@@ -85,6 +121,13 @@ pub inline fn Band.fewest_for(self, stitches: Bound) -> Bound {
 
 // No count above this leads to as few stitches.
 pub inline fn Band.most_for(self, stitches: Bound) -> Bound {
+  claim result <= max_count
+  claim every start: Count {
+    every end: Count {
+      if @is_below(start, end) and end <= stitches { start <= result }
+    }
+  }
+
   if @ratio.is_one() { return (stitches - @least).clamp(-1, max_count) }
 
   spare = @ratio.uses * stitches - @least
@@ -101,8 +144,28 @@ pub data Growth {
   fit: Window = Window { low: 0, high: max_count },
 }
 
+// The growth is true of these rows, on every needle.
+pub spec fn Growth.describes(self, rows: [Row]) -> Bool {
+  opaque
+  every shawl: Shawl {
+    if is_live(shawl) { @allows(shawl, after(shawl, rows)) }
+  }
+}
+
+pub spec fn Growth.allows(self, start: Shawl, end: Shawl) -> Bool {
+  if end.widest != start.widest and not @peak.is_above(start.stitches, end.widest) { return false }
+  if end.failing_line is not none { return true }
+
+  @stitches.is_below(start.stitches, end.stitches)
+    and @stitches.is_above(start.stitches, end.stitches)
+    and @peak.is_below(start.stitches, end.widest)
+    and @fit.low <= start.stitches <= @fit.high
+}
+
 // `fixed` is all of the row but its open repeats.
 pub inline fn of_row(fixed: Tally, ratio: Ratio, has_repeat: Bool) -> Growth? {
+  claim if result is some(growth) { is_one_row(growth, fixed, ratio, has_repeat) }
+
   gain = ratio.uses * fixed.makes - ratio.makes * fixed.uses
   stitches = Band { ratio, least: gain, most: gain }
   Growth {
@@ -114,6 +177,8 @@ pub inline fn of_row(fixed: Tally, ratio: Ratio, has_repeat: Bool) -> Growth? {
 
 // Returns the counts that may get through these rows, and end within `ends`.
 pub inline fn Growth.starts_for(self, ends: Window) -> Window {
+  claim leads_to(result, self, ends)
+
   Window {
     low: max(@fit.low, @stitches.fewest_for(ends.low)),
     high: min(@fit.high, @stitches.most_for(ends.high)),
@@ -122,16 +187,25 @@ pub inline fn Growth.starts_for(self, ends: Window) -> Window {
 
 // Returns the growth of these rows followed by the later ones.
 pub inline fn Growth.then(self, later: Growth) -> Growth? {
-  Growth {
+  claim if result is some(whole) {
+    joins(whole, self, later) and follows(whole.stitches, @stitches, later.stitches)
+  }
+
+  later_peak = try @stitches.then(later.peak)
+  whole = Growth {
     stitches: try @stitches.then(later.stitches),
-    peak: try @peak.or_else(try @stitches.then(later.peak)),
+    peak: try @peak.or_else(later_peak),
     fit: @starts_for(later.fit),
   }
+
+  proof growths_join(whole, self, later, later_peak)
+  whole
 }
 
 // Returns the growth for any number of passes from `fewest` to `most`.
 pub inline fn Growth.repeated(self, fewest: Count, most: Count) -> Growth? {
   require @stitches.ratio.is_one(), most > 0
+  claim if result is some(whole) { is_repeat(whole, self, fewest, most) }
 
   (loss, gain) = (@stitches.least, @stitches.most)
   stitches = Band {
@@ -157,5 +231,11 @@ pub inline fn Growth.repeated(self, fewest: Count, most: Count) -> Growth? {
 
 // Returns a count that's sure not to lead to more than `max_count` stitches, nor is any below it.
 pub inline fn Growth.most_stitches(self) -> Int {
+  claim every start: Count {
+    every widest: Number {
+      if start <= result and @peak.is_above(start, widest.value) { widest.value <= max_count }
+    }
+  }
+
   Band { ..@peak, least: @peak.most }.most_for(max_count)
 }

@@ -176,6 +176,14 @@ pub spec fn knit(steps: [Step], lengths: [Count], stitches: Int) -> Shawl {
   after(cast_on(stitches), all_rows(steps, lengths))
 }
 
+// No row has failed, and the shawl's numbers are ones that knitting could come to.
+pub spec fn is_live(shawl: Shawl) -> Bool {
+  shawl.failing_line is none
+    and 0 <= shawl.center <= 2 * shawl.stitches
+    and shawl.stitches <= shawl.widest <= max_count
+    and (shawl.center == shawl.stitches or not shawl.is_symmetrical)
+}
+
 pub spec fn adds_up(total: Tally, stitches: [Stitch]) -> Bool {
   total.uses == uses(stitches) and total.makes == makes(stitches) and total.loops == loops(stitches)
 }

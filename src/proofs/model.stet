@@ -155,3 +155,22 @@ pub proof fn after_pass(shawl: Shawl, rows: [Row], done: Int, times: Int) {
     stays_failed(next, rows)
   }
 }
+
+pub proof fn work_stays_on_needle(layout: Layout, stitches: Int, center: Int) {
+  claim if work(layout, stitches, center) is some(made) { 0 <= made.center <= 2 * made.stitches }
+}
+
+pub proof fn stays_live(shawl: Shawl, rows: [Row]) {
+  require is_live(shawl)
+
+  spec end = after(shawl, rows)
+  claim end.widest >= shawl.widest
+  claim if end.failing_line is none { is_live(end) and end.rows == shawl.rows + rows.size }
+  claim if end.is_symmetrical { shawl.is_symmetrical }
+
+  if rows.last() is some(last) {
+    spec before = after(shawl, rows[..rows.size - 1])
+    stays_live(shawl, rows[..rows.size - 1])
+    work_stays_on_needle(last.layout, before.stitches, before.center)
+  }
+}
