@@ -58,6 +58,7 @@ pub spec fn is_shaping(shaping: Shaping, part: Part) -> Bool {
     and (every run in shaping.repeat {
       run.spacing == 2 * model.uses(part.repeat) and run.times == 1
     })
+    and (shaping.repeat.is_empty() or model.uses(part.repeat) != model.makes(part.repeat))
     and model.is_balanced(part.head)
     and model.is_balanced(part.repeat)
 }
@@ -138,7 +139,7 @@ fn pass_of(steps: [Step], lengths: [Count], needs_center: Bool) -> Pass {
     match step {
       :row(line, written) => {
         planned = plan_row(line, written, lengths)
-        whole = joined(whole, rows, trend.of_row(planned.shape, needs_center))
+        whole = joined(whole, rows, trend.of_row(planned, needs_center))
         rows += 1
         stages.push(:row(planned))
       }

@@ -3,9 +3,14 @@
 // A needle is *roomy* if it has `room` half stitches on each side of its center, which keeps the
 // center inside each row's open repeat. Add whole repeats to a roomy needle, and it fares just as
 // it did: it fails on the same row or none, and is as symmetrical. Only `max_count` can stop it.
+part proofs/trend_rows
+
+import ./model { Row, Shawl, after, is_live }
+import ./needle
 import ./growth { Band, Growth, Offset, Ratio, ratio_of }
-import ./plan { Shape, Stretch }
+import ./plan { PlannedRow, Shaping, Stretch }
 import ./row { Count, Tally, max_count }
+import ./shaping { adds_at, runs_stretch }
 
 // `side_gain` is the least that the narrower side of a roomy needle gains, as in a Band. Whole
 // repeats are a multiple of `period` stitches in all, and of `side_period` half stitches on each
@@ -24,15 +29,110 @@ pub type Room = Int where 0 <= it <= endless
 // This stands for any period or room that's too long to fit on a needle.
 pub const endless = 1 << 22
 
+// Where no motif is to come, the center is taken to be in the middle.
+pub spec fn near_side(shawl: Shawl, needs_center: Bool) -> Int {
+  if needs_center { shawl.center } else { shawl.stitches }
+}
+
+pub spec fn far_side(shawl: Shawl, needs_center: Bool) -> Int {
+  2 * shawl.stitches - near_side(shawl, needs_center)
+}
+
+pub spec fn narrower_side(shawl: Shawl, needs_center: Bool) -> Int {
+  min(near_side(shawl, needs_center), far_side(shawl, needs_center))
+}
+
+pub spec fn suits(rows: [Row], needs_center: Bool) -> Bool {
+  needs_center or every next in rows { next.layout is :across(_) }
+}
+
+pub spec data Pair { one: Shawl, other: Shawl }
+
+pub spec fn Pair.after(self, rows: [Row]) -> Pair {
+  Pair { one: after(@one, rows), other: after(@other, rows) }
+}
+
+// Returns how many more half stitches the other shawl has on each side.
+pub spec fn Pair.gaps(self, needs_center: Bool) -> (Int, Int) {
+  (
+    near_side(@other, needs_center) - near_side(@one, needs_center),
+    far_side(@other, needs_center) - far_side(@one, needs_center),
+  )
+}
+
+// The trend is true of these rows, on every needle and every two needles.
+pub spec fn Trend.describes(self, rows: [Row], needs_center: Bool) -> Bool {
+  opaque
+  @growth.describes(rows)
+    and suits(rows, needs_center)
+    and every start: Pair { @holds(start, start.after(rows), rows.size, needs_center) }
+}
+
+pub spec fn Trend.holds(self, start: Pair, end: Pair, rows: Int, needs_center: Bool) -> Bool {
+  if not @are_alike(start, needs_center) { return true }
+  if max(end.one.widest, end.other.widest) > max_count { return true }
+
+  fare_alike(start, end)
+    and (end.one.failing_line is not none or @carries(start, end, rows, needs_center))
+}
+
+// Both needles are roomy, and they're whole repeats apart.
+pub spec fn Trend.are_alike(self, pair: Pair, needs_center: Bool) -> Bool {
+  (near, far) = pair.gaps(needs_center)
+  is_live(pair.one)
+    and is_live(pair.other)
+    and narrower_side(pair.one, needs_center) >= @room
+    and narrower_side(pair.other, needs_center) >= @room
+    and (pair.other.stitches - pair.one.stitches) % @period == 0
+    and near % @side_period == 0
+    and far % @side_period == 0
+}
+
+// They fail on the same row or none, and stay as symmetrical as each other.
+pub spec fn fare_alike(start: Pair, end: Pair) -> Bool {
+  end.one.failing_line == end.other.failing_line
+    and end.one.rows - start.one.rows == end.other.rows - start.other.rows
+    and (start.one.is_symmetrical != start.other.is_symmetrical
+      or end.one.is_symmetrical == end.other.is_symmetrical)
+}
+
+// The gaps between the needles grow by the ratio, and change sides with each row.
+pub spec fn Trend.carries(self, start: Pair, end: Pair, rows: Int, needs_center: Bool) -> Bool {
+  Ratio { makes, uses } = @ratio()
+  (near, far) = start.gaps(needs_center)
+  (near_after, far_after) = end.gaps(needs_center)
+  uses * near_after == makes * (if rows % 2 == 0 { near } else { far })
+    and uses * far_after == makes * (if rows % 2 == 0 { far } else { near })
+    and @keeps_room(start.one, end.one, needs_center)
+    and @keeps_room(start.other, end.other, needs_center)
+}
+
+pub spec fn Trend.keeps_room(self, start: Shawl, end: Shawl, needs_center: Bool) -> Bool {
+  @ratio().makes == 0
+    or @sides().is_below(narrower_side(start, needs_center), narrower_side(end, needs_center))
+}
+
 // Returns none if the two sides of a motif grow at different rates.
-pub fn of_row(shape: Shape, needs_center: Bool) -> Trend? {
-  match shape {
+pub fn of_row(planned: PlannedRow, needs_center: Bool) -> Trend? {
+  claim if result is some(trend) and suits([planned.written], needs_center) {
+    trend.describes([planned.written], needs_center)
+  }
+
+  found = match planned.shape {
     :across(stretch, shaping) => across(stretch, shaping.lead, needs_center)
     :centered(first, motif, second) => centered(first, motif, second)
   }
+
+  proof if found is some(trend) and suits([planned.written], needs_center) {
+    describes_row(trend, planned, needs_center)
+  }
+
+  found
 }
 
 inline fn across(stretch: Stretch, lead: Tally, needs_center: Bool) -> Trend? {
+  claim if result is some(trend) { is_across(trend, stretch, lead, needs_center) }
+
   (fixed, ratio) = (stretch.fixed, try ratio_of(stretch.repeat))
   once: Tally = stretch.repeat else Tally { uses: 1 }
   var trend = Trend { growth: try growth.of_row(fixed, ratio, stretch.repeat is not none) }
@@ -54,6 +154,8 @@ inline fn across(stretch: Stretch, lead: Tally, needs_center: Bool) -> Trend? {
 }
 
 inline fn centered(first: Stretch, motif: Tally, second: Stretch) -> Trend? {
+  claim if result is some(trend) { is_centered(trend, first, motif, second) }
+
   repeat = first.repeat else second.repeat
   ratio = try ratio_of(repeat)
   if second.repeat is not none and ratio_of(second.repeat) != ratio { return none }
@@ -70,8 +172,12 @@ inline fn centered(first: Stretch, motif: Tally, second: Stretch) -> Trend? {
   }
 }
 
+pub spec fn is_multiple(long: Int, short: Period) -> Bool { long == endless or long % short == 0 }
+
 // Returns the shortest period that's a multiple of each.
 pub fn both(one: Period, other: Period) -> Period {
+  claim is_multiple(result, one) and is_multiple(result, other)
+
   if other == 1 or other == one { return one }
   if one == 1 { return other }
   min(one / one.gcd(other) * other, endless)
@@ -92,6 +198,7 @@ inline fn Trend.sides(self) -> Band {
 // Returns the half stitches that each side needs, to have `room` of them after these rows.
 inline fn Trend.room_for(self, room: Room) -> Room {
   require @ratio().makes > 0
+  claim leaves_room(self, result, room)
 
   missing = @ratio().uses * room - @side_gain
   (if @keeps_scale() { missing } else { missing.ceil_div(@ratio().makes) }).clamp(0, endless)
