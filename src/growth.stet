@@ -67,7 +67,9 @@ inline fn over(number: Int, divisor: Int) -> Int {
 
 // Returns the band from before this one to after the later one.
 pub inline fn Band.then(self, later: Band) -> Band? {
-  claim if result is some(whole) { follows(whole, self, later) }
+  claim if result is some(whole) {
+    follows(whole, self, later) and is_product(whole.ratio, @ratio, later.ratio)
+  }
 
   (ratio, common) = if later.ratio.is_one() {
     (@ratio, 1)
@@ -188,7 +190,8 @@ pub inline fn Growth.starts_for(self, ends: Window) -> Window {
 // Returns the growth of these rows followed by the later ones.
 pub inline fn Growth.then(self, later: Growth) -> Growth? {
   claim if result is some(whole) {
-    joins(whole, self, later) and follows(whole.stitches, @stitches, later.stitches)
+    joins(whole, self, later)
+      and is_product(whole.stitches.ratio, @stitches.ratio, later.stitches.ratio)
   }
 
   later_peak = try @stitches.then(later.peak)

@@ -3,11 +3,11 @@
 // A needle is *roomy* if it has `room` half stitches on each side of its center, which keeps the
 // center inside each row's open repeat. Add whole repeats to a roomy needle, and it fares just as
 // it did: it fails on the same row or none, and is as symmetrical. Only `max_count` can stop it.
-part proofs/trend_rows
+part proofs/trend_rows, proofs/trend_passes
 
-import ./model { Row, Shawl, after, is_live }
+import ./model { Row, Shawl, after, is_live, repeated }
 import ./needle
-import ./growth { Band, Growth, Offset, Ratio, ratio_of }
+import ./growth { Band, Growth, Offset, Ratio, is_product, ratio_of }
 import ./plan { PlannedRow, Shaping, Stretch }
 import ./row { Count, Tally, max_count }
 import ./shaping { adds_at, runs_stretch }
@@ -185,8 +185,27 @@ pub fn both(one: Period, other: Period) -> Period {
 
 // Returns the period before some rows that becomes a multiple of `period` after them.
 inline fn period_before(ratio: Ratio, period: Period) -> Period {
+  require ratio.makes > 0
+  claim leads_to_multiple(result, ratio, period)
+
   if ratio.is_one() or period == endless { return period }
-  min(ratio.uses * (period / period.gcd(ratio.makes)), endless)
+  common = period.gcd(ratio.makes)
+  proof product_divides(
+    ratio.uses * (period / common) * ratio.makes,
+    ratio.makes / common,
+    ratio.uses * period,
+  )
+  min(ratio.uses * (period / common), endless)
+}
+
+inline fn period_for_both(early: Period, ratio: Ratio, later: Period) -> Period {
+  require ratio.makes > 0
+  claim is_multiple(result, early) and leads_to_multiple(result, ratio, later)
+
+  before = period_before(ratio, later)
+  whole = both(early, before)
+  proof still_leads_to_multiple(whole, before, ratio, later)
+  whole
 }
 
 inline fn Trend.ratio(self) -> Ratio { @growth.stitches.ratio }
@@ -206,6 +225,8 @@ inline fn Trend.room_for(self, room: Room) -> Room {
 
 // Returns the trend of these rows followed by the later ones.
 pub fn Trend.then(self, later: Trend) -> Trend? {
+  claim if result is some(whole) { is_then(whole, self, later) }
+
   var trend = Trend { ..self, growth: try @growth.then(later.growth) }
 
   // Once only the fixed stitches are left, needles that differed by whole repeats are the same.
@@ -213,8 +234,8 @@ pub fn Trend.then(self, later: Trend) -> Trend? {
 
   trend.side_gain = (try @sides().then(later.sides())).least
   trend.room = max(@room, @room_for(later.room))
-  trend.period = both(@period, period_before(@ratio(), later.period))
-  trend.side_period = both(@side_period, period_before(@ratio(), later.side_period))
+  trend.period = period_for_both(@period, @ratio(), later.period)
+  trend.side_period = period_for_both(@side_period, @ratio(), later.side_period)
   trend
 }
 
@@ -229,24 +250,43 @@ pub fn Trend.steady_gain(self) -> Int? {
 
 // Returns a trend for any number of passes from `fewest` to `most`.
 pub inline fn Trend.repeated(self, fewest: Count, most: Count) -> Trend? {
+  claim if result is some(whole) { repeats(whole, self, fewest, most) }
+
+  proof few_passes(self, fewest)
+
   if most == 0 { return Trend {} }
   if fewest == 1 and most == 1 { return self }
   if not @keeps_scale() {
     return if fewest == most { @compounded(most) } else { none }
   }
 
-  Trend {
+  whole = Trend {
     ..self,
     growth: try @growth.repeated(fewest, most),
     room: min(@room + max(-@side_gain, 0) * (most - 1), endless),
     side_gain: try Offset.of(min(@side_gain * fewest, @side_gain * most)),
   }
+
+  proof steady_passes(whole, self, fewest, most)
+  whole
 }
 
 // Any ratio but 0 gets too steep within ten passes, and more than that are rarely written.
 fn Trend.compounded(self, times: Count) -> Trend? {
+  require times > 0
+  claim if result is some(whole) { repeats(whole, self, times, times) }
+
+  proof few_passes(self, 0)
+
   if times > 10 { return none }
   var trend = self
-  for _ in 1..times { trend = try trend.then(self) }
+  for done in 1..times {
+    invariant repeats(trend, self, done, done)
+
+    longer = try trend.then(self)
+    proof one_more_pass(longer, trend, self, done)
+    trend = longer
+  }
+
   trend
 }

@@ -6,11 +6,13 @@ pub spec data Number { value: Int }
 // A number, what some rows make of it, and what the later rows make of that.
 pub spec data Three { first: Int, middle: Int, last: Int }
 
+pub spec fn is_product(whole: Ratio, early: Ratio, later: Ratio) -> Bool {
+  whole.makes * (early.uses * later.uses) == whole.uses * (early.makes * later.makes)
+}
+
 pub spec fn follows(whole: Band, early: Band, later: Band) -> Bool {
   opaque
-  whole.ratio.makes * (early.ratio.uses * later.ratio.uses)
-      == whole.ratio.uses * (early.ratio.makes * later.ratio.makes)
-    and every n: Three { follows_at(whole, early, later, n.first, n.middle, n.last) }
+  every n: Three { follows_at(whole, early, later, n.first, n.middle, n.last) }
 }
 
 pub spec fn follows_at(
