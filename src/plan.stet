@@ -5,7 +5,7 @@ import ./model { Layout, Part, adds_up, all_rows, repeated }
 import ./pattern { Pattern, Step }
 import ./row { Amount, Count, Row, Span, Tally, total_of }
 import ./shaping { Run, add_repeated_runs, add_runs, adds, adds_lace }
-import ./trend { Trend }
+import ./trend { Trend, suits }
 
 // A span's fixed stitches, and one time through its open repeat.
 pub data Stretch { fixed: Tally, repeat: Repeat? }
@@ -86,6 +86,12 @@ pub type Pass {
   pub readonly written: ProofOnly<List<model.Row>>,
 }
   claim @written == rows_in(@stages) and @rows == @written.size
+  claim suits(@written, @needs_center)
+  claim every stage in @stages {
+    if stage is :repeat(inner, _) { inner.needs_center == @needs_center }
+  }
+  // The shortcuts rest on this.
+  claim if @trend is some(known) { known.describes(@written, @needs_center) }
 
 // An outermost repeat, or the rows between two of those. How often it's worked is still open.
 pub data Leg { pass: Pass, times: Amount }
@@ -96,30 +102,77 @@ pub fn plan(pattern: Pattern, lengths: [Count]) -> List<Stage> {
   pass_of(pattern.steps, lengths, true).stages
 }
 
+// Returns the written rows that the legs knit with these lengths.
+pub spec fn rows_for(legs: [Leg], lengths: [Count]) -> [model.Row] {
+  legs.flat_map(leg => repeated(leg.pass.written, model.number(leg.times, lengths)))
+}
+
+// A center that's been forgotten isn't needed again.
+pub spec fn are_in_order(legs: [Leg]) -> Bool {
+  every at in 1..legs.size {
+    legs[at - 1].pass.needs_center or not legs[at].pass.needs_center
+  }
+}
+
+// The two choices differ at most in how often they work the outermost repeats.
+pub spec fn share_rows(steps: [Step], one: [Count], other: [Count]) -> Bool {
+  every step in steps {
+    match step {
+      :row(_, written) => model.layout_of(written, one) == model.layout_of(written, other)
+      :repeat(body, _) => all_rows(body, one) == all_rows(body, other)
+    }
+  }
+}
+
+// The legs knit the pattern's rows with any choice that shares its rows with this one.
+pub spec fn are_legs_of(legs: [Leg], steps: [Step], lengths: [Count]) -> Bool {
+  are_in_order(legs) and every other: List<Count> {
+    if share_rows(steps, lengths, other) { rows_for(legs, other) == all_rows(steps, other) }
+  }
+}
+
 // The legs also suit any other lengths of the sections that only count outermost repeats.
 pub fn legs(pattern: Pattern, lengths: [Count]) -> List<Leg> {
+  claim are_legs_of(result, pattern.steps, lengths)
+
   steps = pattern.steps
   last_motif = steps.find_last_where(has_motif) else -1
   var legs = List<Leg>(), start: Size = 0
   legs.reserve_exact(min(steps.size, 8))
   while start < steps.size {
+    invariant start <= steps.size and are_legs_of(legs, steps[..start], lengths)
+    invariant start > last_motif or every leg in legs { leg.pass.needs_center }
+
+    spec (earlier, first) = (legs, start)
+
     needs_center = start <= last_motif
     if steps[start] is :repeat(body, times) {
       pass = pass_of(body, lengths, needs_center)
       if pass.rows > 0 { legs.push(Leg { pass, times }) }
       start += 1
+      proof adds_repeat(earlier, legs, steps, first, lengths)
     } else {
       end = start
         + (steps[start..].find_where(step => step is :repeat(_, _)) else steps.size - start)
       legs.push(Leg { pass: pass_of(steps[start..end], lengths, needs_center), times: :exactly(1) })
       start = end
+      proof adds_rows(earlier, legs, steps, first, end, lengths)
     }
   }
 
   legs
 }
 
+spec fn has_center(step: Step) -> Bool {
+  match step {
+    :row(_, written) => written is :centered(_, _, _)
+    :repeat(body, _) => any inner in body { has_center(inner) }
+  }
+}
+
 fn has_motif(step: Step) -> Bool {
+  claim result == has_center(step)
+
   match step {
     :row(_, written) => written is :centered(_, _, _)
     :repeat(body, _) => body.any(has_motif)
@@ -127,19 +180,35 @@ fn has_motif(step: Step) -> Bool {
 }
 
 fn pass_of(steps: [Step], lengths: [Count], needs_center: Bool) -> Pass {
-  claim result.written == all_rows(steps, lengths)
+  proved require needs_center or every step in steps { not has_center(step) }
+  claim result.written == all_rows(steps, lengths) and result.needs_center == needs_center
+
+  proof trend.no_rows(needs_center)
 
   var stages = List<Stage>(), rows: Count = 0, whole: Trend? = Trend {}
   stages.reserve_exact(steps.size)
   for at, step in steps {
     invariant rows_in(stages) == all_rows(steps[..at], lengths) and rows == rows_in(stages).size
+    invariant suits(rows_in(stages), needs_center)
+    invariant every stage in stages {
+      if stage is :repeat(inner, _) { inner.needs_center == needs_center }
+    }
+
+    invariant if whole is some(known) { known.describes(rows_in(stages), needs_center) }
 
     proof model.one_more_step(steps, at, lengths)
+    spec earlier = rows_in(stages)
 
     match step {
       :row(line, written) => {
         planned = plan_row(line, written, lengths)
-        whole = joined(whole, rows, trend.of_row(planned, needs_center))
+        added = trend.of_row(planned, needs_center)
+        whole = joined(
+          whole,
+          rows,
+          added,
+          proof_only(Blocks { earlier, added: [planned.written], needs_center }),
+        )
         rows += 1
         stages.push(:row(planned))
       }
@@ -149,7 +218,14 @@ fn pass_of(steps: [Step], lengths: [Count], needs_center: Bool) -> Pass {
         proof model.repeated_size(inner.written, times)
         if times == 0 or inner.rows == 0 { continue }
 
-        whole = joined(whole, rows, inner.trend?.repeated(times, times))
+        added = inner.trend_for(times, times)
+        proof trend.still_suits(inner.written, times, needs_center)
+        whole = joined(
+          whole,
+          rows,
+          added,
+          proof_only(Blocks { earlier, added: repeated(inner.written, times), needs_center }),
+        )
         rows += times * inner.rows
         stages.push(:repeat(inner, times))
       }
@@ -159,8 +235,43 @@ fn pass_of(steps: [Step], lengths: [Count], needs_center: Bool) -> Pass {
   Pass { stages, rows, needs_center, trend: whole, written: proof_only(all_rows(steps, lengths)) }
 }
 
-inline fn joined(earlier: Trend?, earlier_rows: Count, added: Trend?) -> Trend? {
-  if earlier_rows > 0 and added is some(later) { earlier?.then(later) } else { added }
+// Returns a trend for any number of passes from `fewest` to `most`.
+pub inline fn Pass.trend_for(self, fewest: Count, most: Count) -> Trend? {
+  claim if result is some(whole) {
+    every times in fewest..=most { whole.describes(repeated(@written, times), @needs_center) }
+  }
+
+  once = try @trend
+  whole = try once.repeated(fewest, most)
+  prove every times in fewest..=most {
+    whole.describes(repeated(@written, times), @needs_center)
+  } by {
+    trend.repeat(whole, once, fewest, most, @written, times, @needs_center)
+  }
+
+  whole
+}
+
+spec data Blocks { earlier: List<model.Row>, added: List<model.Row>, needs_center: Bool }
+
+inline fn joined(
+  earlier: Trend?,
+  earlier_rows: Count,
+  added: Trend?,
+  rows: ProofOnly<Blocks>,
+) -> Trend? {
+  proved require earlier_rows == rows.earlier.size
+  proved require if earlier is some(known) { known.describes(rows.earlier, rows.needs_center) }
+  proved require if added is some(known) { known.describes(rows.added, rows.needs_center) }
+  claim if result is some(whole) {
+    whole.describes(rows.earlier + rows.added, rows.needs_center)
+  }
+
+  if earlier_rows == 0 { return added }
+  (first, later) = (try earlier, try added)
+  whole = try first.then(later)
+  proof trend.join(whole, first, later, rows.earlier, rows.added, rows.needs_center)
+  whole
 }
 
 inline fn plan_row(line: Int, written: Row, lengths: [Count]) -> PlannedRow {

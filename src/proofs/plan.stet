@@ -42,3 +42,66 @@ pub proof fn after_stage(shawl: model.Shawl, stages: [Stage], at: Int) {
   model.after_both(shawl, rows_in(stages[..at + 1]), rows_in(stages[at + 1..]))
   model.stays_failed(next, rows_in(stages[at + 1..]))
 }
+
+proof fn adds_repeat(earlier: [Leg], legs: [Leg], steps: [Step], at: Int, lengths: [Count]) {
+  require 0 <= at < steps.size, are_legs_of(earlier, steps[..at], lengths), are_in_order(legs)
+  require steps[at] is :repeat(body, times)
+    and if all_rows(body, lengths).is_empty() {
+      identical(legs, earlier)
+    } else {
+      ends_with(legs, earlier, all_rows(body, lengths), times)
+    }
+
+  claim are_legs_of(legs, steps[..at + 1], lengths)
+
+  prove every other: List<Count> {
+    if share_rows(steps[..at + 1], lengths, other) {
+      rows_for(legs, other) == all_rows(steps[..at + 1], other)
+    }
+  } by {
+    prove share_rows(steps[..at], lengths, other)
+    model.one_more_step(steps, at, other)
+    if steps[at] is :repeat(body, times) {
+      model.repeated_size(all_rows(body, other), model.number(times, other))
+    }
+  }
+}
+
+spec fn ends_with(legs: [Leg], earlier: [Leg], rows: [model.Row], times: Amount) -> Bool {
+  legs.last() is some(last)
+    and identical(legs, earlier + [last])
+    and last.pass.written == rows
+    and last.times == times
+}
+
+proof fn adds_rows(
+  earlier: [Leg],
+  legs: [Leg],
+  steps: [Step],
+  start: Int,
+  end: Int,
+  lengths: [Count],
+) {
+  require 0 <= start <= end <= steps.size,
+    are_legs_of(earlier, steps[..start], lengths),
+    are_in_order(legs)
+  require every step in steps[start..end] { step is :row(_, _) }
+  require ends_with(legs, earlier, all_rows(steps[start..end], lengths), :exactly(1))
+  claim are_legs_of(legs, steps[..end], lengths)
+
+  prove every other: List<Count> {
+    if share_rows(steps[..end], lengths, other) {
+      rows_for(legs, other) == all_rows(steps[..end], other)
+    }
+  } by {
+    prove share_rows(steps[..start], lengths, other)
+    prove every step in steps[start..end] {
+      model.rows_of(step, lengths) == model.rows_of(step, other)
+    }
+
+    prove all_rows(steps[start..end], lengths) == all_rows(steps[start..end], other)
+    prove all_rows(steps[..end], other)
+      == all_rows(steps[..start], other) + all_rows(steps[start..end], other)
+    prove repeated(all_rows(steps[start..end], other), 1) == all_rows(steps[start..end], other)
+  }
+}
