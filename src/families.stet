@@ -1,8 +1,11 @@
 // Sorts the choices of lengths into families. Those in one family have the same rows, and differ
 // only in how often they work the outermost repeats, so they share one plan and much of the
 // knitting.
+part proofs/families
+
+import ./model { all_rows, write_out }
 import ./pattern { Pattern, Range, Step }
-import ./plan { Leg }
+import ./plan { Leg, share_rows }
 import ./row { Amount, Count, Piece, Span }
 import ./trend { Trend }
 
@@ -13,16 +16,35 @@ pub data Dial { lengths: Range, weight: Int }
 pub data Family { legs: List<Leg>, dials: List<Dial>, first_choice: Int }
 
 // A section `is_open` if it varies within a family.
-pub type Families { dials: List<Dial>, is_open: List<Bool>, pub readonly size: Int }
+pub type Families {
+  dials: List<Dial>,
+  is_open: List<Bool>,
+  pub readonly size: Int,
+  pub readonly steps: ProofOnly<List<Step>>,
+}
+  claim every index, is_open in @is_open {
+    not is_open or every step in @steps { not shapes(index, step) }
+  }
+
+// The section's length matters to the step's rows, and not just to how often they're all worked.
+spec fn shapes(section: Int, step: Step) -> Bool {
+  if step is :repeat(body, _) { in_steps(section, body) } else { in_step(section, step) }
+}
 
 // The choices in a family are numbered less than this far from its first.
 pub const max_spread = 1 << 40
 
 pub fn Families.of(pattern: Pattern) -> Families {
+  claim result.steps == pattern.steps
+
   var is_open = List.filled(pattern.sections.size, true)
-  for step in pattern.steps {
+  for at, step in pattern.steps {
+    invariant every index, open in is_open {
+      not open or every done in pattern.steps[..at] { not shapes(index, done) }
+    }
+
     match step {
-      :row(_, _) => close_steps(edit is_open, [step])
+      :row(_, _) => close_step(edit is_open, step)
       :repeat(body, _) => close_steps(edit is_open, body)
     }
   }
@@ -36,34 +58,56 @@ pub fn Families.of(pattern: Pattern) -> Families {
   }
 
   dials.reverse()
-  Families { dials, is_open, size }
+  Families { dials, is_open, size, steps: proof_only(pattern.steps) }
 }
 
 fn close_steps(edit is_open: [Bool], steps: [Step]) {
-  for step in steps {
-    match step {
-      :row(_, :across(span)) => close_span(edit is_open, span)
-      :row(_, :centered(first, motif, second)) => {
-        close_span(edit is_open, first)
-        close_pieces(edit is_open, motif)
-        close_span(edit is_open, second)
-      }
-      :repeat(body, amount) => {
-        close(edit is_open, amount)
-        close_steps(edit is_open, body)
-      }
+  claim every i in 0..is_open.size { is_open[i] == ((old is_open)[i] and not in_steps(i, steps)) }
+
+  for at, step in steps {
+    invariant every i in 0..is_open.size {
+      is_open[i] == ((old is_open)[i] and not in_steps(i, steps[..at]))
+    }
+
+    close_step(edit is_open, step)
+  }
+}
+
+fn close_step(edit is_open: [Bool], step: Step) {
+  claim every i in 0..is_open.size { is_open[i] == ((old is_open)[i] and not in_step(i, step)) }
+
+  match step {
+    :row(_, :across(span)) => close_span(edit is_open, span)
+    :row(_, :centered(first, motif, second)) => {
+      close_span(edit is_open, first)
+      close_pieces(edit is_open, motif)
+      close_span(edit is_open, second)
+    }
+    :repeat(body, amount) => {
+      close(edit is_open, amount)
+      close_steps(edit is_open, body)
     }
   }
 }
 
 fn close_span(edit is_open: [Bool], span: Span) {
+  claim every i in 0..is_open.size { is_open[i] == ((old is_open)[i] and not in_span(i, span)) }
+
   close_pieces(edit is_open, span.head)
   if span.repeat is some(repeat) { close_pieces(edit is_open, repeat) }
   close_pieces(edit is_open, span.tail)
 }
 
 fn close_pieces(edit is_open: [Bool], pieces: [Piece]) {
-  for piece in pieces {
+  claim every i in 0..is_open.size {
+    is_open[i] == ((old is_open)[i] and not in_pieces(i, pieces))
+  }
+
+  for at, piece in pieces {
+    invariant every i in 0..is_open.size {
+      is_open[i] == ((old is_open)[i] and not in_pieces(i, pieces[..at]))
+    }
+
     :group(inner, amount) = piece else continue
     close(edit is_open, amount)
     close_pieces(edit is_open, inner)
@@ -93,18 +137,28 @@ pub fn Families.get(self, pattern: Pattern, number: Int) -> Family {
   Family { legs: plan.legs(pattern, shortest), dials, first_choice }
 }
 
-// Sets `lengths` to those of the choice, and returns the first choice in its family.
-pub fn Families.locate(self, choice: Int, edit lengths: List<Count>) -> Int {
+// Sets `lengths` to those of the choice.
+pub fn Families.locate(self, choice: Int, edit lengths: List<Count>) {
   lengths.clear()
-  var rest = choice, first_choice = 0
-  for index, dial in @dials {
+  var rest = choice
+  for dial in @dials {
     turns = rest / dial.weight
     rest -= turns * dial.weight
     lengths.push(dial.lengths.low + turns)
-    if not @is_open[index] { first_choice += turns * dial.weight }
+  }
+}
+
+// Changes the lengths to those of the first choice in their family.
+pub fn Families.shorten(self, edit lengths: [Count]) {
+  claim share_rows(@steps, lengths, old lengths)
+
+  for index, is_open in @is_open {
+    invariant differ_where(@is_open, lengths, old lengths)
+
+    if is_open { lengths[index] = @dials[index].lengths.low }
   }
 
-  first_choice
+  proof open_sections_share_rows(self, lengths, old lengths)
 }
 
 // Returns how often a leg may be worked.

@@ -116,11 +116,13 @@ pub spec fn are_in_order(legs: [Leg]) -> Bool {
 
 // The two choices differ at most in how often they work the outermost repeats.
 pub spec fn share_rows(steps: [Step], one: [Count], other: [Count]) -> Bool {
-  every step in steps {
-    match step {
-      :row(_, written) => model.layout_of(written, one) == model.layout_of(written, other)
-      :repeat(body, _) => all_rows(body, one) == all_rows(body, other)
-    }
+  every step in steps { shares_rows(step, one, other) }
+}
+
+pub spec fn shares_rows(step: Step, one: [Count], other: [Count]) -> Bool {
+  match step {
+    :row(_, written) => model.layout_of(written, one) == model.layout_of(written, other)
+    :repeat(body, _) => all_rows(body, one) == all_rows(body, other)
   }
 }
 

@@ -1,21 +1,17 @@
 // Words the answers for the designer. Whatever the lanes found is knitted again here by the integer
 // code, and a disagreement stops the program before it's printed.
 import unicode
-import ./families { Families }
-import ./knitting
+import ./checker { Checker, disagreement }
+import ./knitting { Failure }
 import ./model
 import ./needle { Part, Reason }
-import ./outcomes { symmetrical, works }
 import ./pattern { Pattern, Range }
-import ./plan { Leg }
+import ./plan
 import ./row { Count, max_count }
 import ./shortlist { Offer, Survivor }
 import ./sizes { Request }
 import ./swatch { Centimeters, Swatch, is_nearest }
-import ./trial
 import ./verdicts { Verdict, Verdicts }
-
-const disagreement = "the lanes agree with plain knitting"
 
 // Returns a table of the sizes that are offered for one request.
 pub fn size_table(pattern: Pattern, gauge: Swatch, request: Request, offers: [Offer]) -> Text {
@@ -81,16 +77,12 @@ fn size_cells(size: Measures, lengths: [Count]) -> List<Text> {
 const pages_at_once = 4
 const page_size = 256
 
-// This bounds the memory for the plans that a page keeps.
-const max_plans = 256
-
-// `plans` has the legs for some families, by their first choice.
-type Page { text: Text = "", lengths: List<Count> = [], plans: Map<Int, List<Leg>> = Map() }
+type Page { checker: Checker, text: Text = "", lengths: List<Count> = [] }
 
 // Prints a line for each count, which says whether it works or where it first fails.
 pub fn print_counts<E>(pattern: Pattern, counts: Range, found: Verdicts, print: fn([u8]) fails E) {
-  all = Families.of(pattern)
-  var pages = List.filled(min(pages_at_once, counts.size().ceil_div(page_size)), Page {})
+  blank = Page { checker: Checker(pattern) }
+  var pages = List.filled(min(pages_at_once, counts.size().ceil_div(page_size)), blank)
   for first in counts.low..=counts.high by pages_at_once * page_size {
     pages.parallel_each((index, edit page) => {
       page.text.clear()
@@ -98,7 +90,7 @@ pub fn print_counts<E>(pattern: Pattern, counts: Range, found: Verdicts, print: 
       if low > counts.high { return }
 
       for at, verdict in found.list(Range { low, high: min(low + page_size - 1, counts.high) }) {
-        page.add_line(pattern, all, low + at, verdict)
+        page.add_line(low + at, verdict)
       }
     })
 
@@ -106,25 +98,23 @@ pub fn print_counts<E>(pattern: Pattern, counts: Range, found: Verdicts, print: 
   }
 }
 
-fn Page.add_line(edit self, pattern: Pattern, all: Families, cast_on: Count, verdict: Verdict) {
-  family = all.locate(verdict.choice, edit @lengths)
+fn Page.add_line(edit self, cast_on: Count, verdict: Verdict) {
+  @checker.families.locate(verdict.choice, edit @lengths)
   @text.add_int(cast_on)
-  for index, section in pattern.sections {
+  for index, section in @checker.pattern.sections {
     if index == 0 { @text.add(" with") }
     @text.add(" {section.name}={@lengths[index]}")
   }
 
-  if @plans.size == max_plans { @plans.clear() }
-  legs = @plans.get_or_insert_by(family, () => plan.legs(pattern, @lengths))
-  is_symmetrical = trial.knit(legs, @lengths, cast_on) catch failure {
-    if verdict.failing_row() != failure.row { panic(disagreement) }
-    @text.add(": fails at row {failure.row} (line {failure.line}), {reason_text(failure.reason)}\n")
-    return
+  match @checker.confirm(@lengths, cast_on, verdict.score) {
+    :fails_with(Failure { row, line, reason }) =>
+      @text.add(": fails at row {row} (line {line}), {reason_text(reason)}")
+    :works(is_symmetrical) => {
+      @text.add(if is_symmetrical { ": works, symmetrical" } else { ": works" })
+      if verdict.working > 1 { @text.add(" (one of {verdict.working} choices that work)") }
+    }
   }
 
-  if verdict.score != if is_symmetrical { symmetrical } else { works } { panic(disagreement) }
-  @text.add(if is_symmetrical { ": works, symmetrical" } else { ": works" })
-  if verdict.working > 1 { @text.add(" (one of {verdict.working} choices that work)") }
   @text.push('\n')
 }
 

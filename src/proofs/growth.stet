@@ -354,3 +354,12 @@ pub proof fn one_row_grows(
   stays_above(growth.peak, growth.stitches, start.stitches, end.widest)
   if end.failing_line is none { mul_monotonic(end.stitches, end.widest, ratio.uses) }
 }
+
+pub proof fn stays_narrow(growth: Growth, rows: [Row], start: Shawl) {
+  require growth.describes(rows), is_live(start), start.stitches <= growth.most_stitches()
+  claim after(start, rows).widest <= max_count
+
+  spec widest = Number { value: after(start, rows).widest }
+  apply(growth, rows, start)
+  prove if growth.peak.is_above(start.stitches, widest.value) { widest.value <= max_count }
+}

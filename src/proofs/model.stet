@@ -174,3 +174,15 @@ pub proof fn stays_live(shawl: Shawl, rows: [Row]) {
     work_stays_on_needle(last.layout, before.stitches, before.center)
   }
 }
+
+pub proof fn more_passes(shawl: Shawl, rows: [Row], done: Int, more: Int) {
+  require done >= 0, more >= 0
+  claim after(shawl, repeated(rows, done + more))
+    == after(after(shawl, repeated(rows, done)), repeated(rows, more))
+
+  if more > 0 {
+    more_passes(shawl, rows, done, more - 1)
+    after_pass(shawl, rows, done + more - 1, done + more)
+    after_pass(after(shawl, repeated(rows, done)), rows, more - 1, more)
+  }
+}

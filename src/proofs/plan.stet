@@ -105,3 +105,21 @@ proof fn adds_rows(
     prove repeated(all_rows(steps[start..end], other), 1) == all_rows(steps[start..end], other)
   }
 }
+
+// Says what one more leg does, and that if it fails, so do they all.
+pub proof fn after_leg(shawl: model.Shawl, legs: [Leg], at: Int, lengths: [Count]) {
+  require 0 <= at < legs.size
+
+  spec rows = repeated(legs[at].pass.written, model.number(legs[at].times, lengths))
+  spec next = model.after(model.after(shawl, rows_for(legs[..at], lengths)), rows)
+  claim rows_for(legs[..at + 1], lengths) == rows_for(legs[..at], lengths) + rows
+  claim model.after(shawl, rows_for(legs[..at + 1], lengths)) == next
+  claim if next.failing_line is not none { model.after(shawl, rows_for(legs, lengths)) == next }
+
+  prove rows_for(legs[..at + 1], lengths) == rows_for(legs[..at], lengths) + rows
+  prove rows_for(legs, lengths)
+    == rows_for(legs[..at + 1], lengths) + rows_for(legs[at + 1..], lengths)
+  model.after_both(shawl, rows_for(legs[..at], lengths), rows)
+  model.after_both(shawl, rows_for(legs[..at + 1], lengths), rows_for(legs[at + 1..], lengths))
+  model.stays_failed(next, rows_for(legs[at + 1..], lengths))
+}

@@ -60,7 +60,7 @@ proof fn divides(number: Int, long: Period, short: Period) {
   }
 }
 
-proof fn product_divides(number: Int, factor: Int, period: Int) {
+pub proof fn product_divides(number: Int, factor: Int, period: Int) {
   require period > 0, number == factor * period
   claim number % period == 0 and number / period == factor
 }
