@@ -161,6 +161,12 @@ pub fn Families.shorten(self, edit lengths: [Count]) {
   proof open_sections_share_rows(self, lengths, old lengths)
 }
 
+// Each of the lengths is one that its dial allows.
+pub spec fn are_within(lengths: [Count], dials: [Dial]) -> Bool {
+  lengths.size == dials.size
+    and every i, dial in dials { dial.lengths.low <= lengths[i] <= dial.lengths.high }
+}
+
 // Returns how often a leg may be worked.
 pub inline fn times_of(leg: Leg, dials: [Dial]) -> Range {
   match leg.times {

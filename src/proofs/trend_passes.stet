@@ -9,6 +9,13 @@ pub proof fn apply(trend: Trend, rows: [Row], needs_center: Bool, start: Pair) {
   unfold trend.describes(rows, needs_center)
 }
 
+pub proof fn grows(trend: Trend, rows: [Row], needs_center: Bool) {
+  require trend.describes(rows, needs_center)
+  claim trend.growth.describes(rows) and suits(rows, needs_center)
+
+  unfold trend.describes(rows, needs_center)
+}
+
 pub proof fn no_rows(needs_center: Bool) {
   claim Trend {}.describes([], needs_center)
 
@@ -340,9 +347,8 @@ pub proof fn join(
     later.describes(second, needs_center)
   claim whole.describes(first + second, needs_center)
 
-  spec anyone = Pair { one: model.cast_on(0), other: model.cast_on(0) }
-  apply(early, first, needs_center, anyone)
-  apply(later, second, needs_center, anyone)
+  grows(early, first, needs_center)
+  grows(later, second, needs_center)
   growth.join(whole.growth, early.growth, later.growth, first, second)
   unfold whole.describes(first + second, needs_center)
   prove every start: Pair {
@@ -465,7 +471,7 @@ proof fn steady_passes(whole: Trend, once: Trend, fewest: Count, most: Count) {
     spec (rows, times, needs_center) = (passes.rows, passes.times, passes.needs_center)
     if fewest <= times <= most and once.describes(rows, needs_center) {
       spec all = repeated(rows, times)
-      apply(once, rows, needs_center, Pair { one: model.cast_on(0), other: model.cast_on(0) })
+      grows(once, rows, needs_center)
       growth.repeat(whole.growth, once.growth, fewest, most, rows, times)
       still_suits(rows, times, needs_center)
       mul_monotonic(times - 1, most - 1, max(-once.side_gain, 0))
