@@ -41,18 +41,11 @@ pub spec fn Attempt.shawl(self, legs: [Leg]) -> Shawl {
   after(model.cast_on(@cast_on), rows_for(legs, @lengths))
 }
 
-// It's among these counts and lengths, it works, and its widest row is within `widths`.
-pub spec fn Attempt.is_wanted(
-  self,
-  legs: [Leg],
-  dials: [Dial],
-  widths: Window,
-  counts: Range,
-) -> Bool {
+// It's among these counts and lengths, and none of its rows fails.
+pub spec fn Attempt.works(self, legs: [Leg], dials: [Dial], counts: Range) -> Bool {
   counts.low <= @cast_on <= counts.high
     and are_within(@lengths, dials)
     and @shawl(legs).failing_line is none
-    and widths.has(@shawl(legs).widest)
 }
 
 // Returns those of the counts whose widest row may be within `widths`, with any of the dials'
@@ -60,7 +53,9 @@ pub spec fn Attempt.is_wanted(
 pub fn counts_for(legs: [Leg], dials: [Dial], widths: Window, counts: Range) -> Window {
   // No count that gives such a shawl is left out.
   claim every attempt: Attempt {
-    if attempt.is_wanted(legs, dials, widths, counts) { result.has(attempt.cast_on) }
+    if attempt.works(legs, dials, counts) and widths.has(attempt.shawl(legs).widest) {
+      result.has(attempt.cast_on)
+    }
   }
 
   claim counts.low <= result.low and result.high <= counts.high
@@ -104,7 +99,9 @@ pub fn counts_for(legs: [Leg], dials: [Dial], widths: Window, counts: Range) -> 
   }
 
   prove every attempt: Attempt {
-    if attempt.is_wanted(legs, dials, widths, counts) { found.has(attempt.cast_on) }
+    if attempt.works(legs, dials, counts) and widths.has(attempt.shawl(legs).widest) {
+      found.has(attempt.cast_on)
+    }
   } by {
     bound(legs, dials, widths, through, enough, model.cast_on(attempt.cast_on), attempt.lengths)
   }

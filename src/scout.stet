@@ -151,7 +151,8 @@ fn Scout.search(edit self, legs: [Leg], brief: Brief, goal: Goal, scope: Scope) 
   var length_gap = 0
   if wanted.length is some(length) {
     if section is some(index) and @per_turn[index].rows > 0 {
-      lengths = @lengths_for(index, scope.rows, brief.gauge.rows_near(length, budget))
+      near = brief.gauge.rows_near(length, budget)
+      lengths = lengths_for(@dials[index].lengths, @per_turn[index].rows, scope.rows, near)
       if lengths.is_empty() { return }
       if lengths.high - lengths.low + 1 < @dials[index].lengths.size() {
         @search_within(legs, brief, goal, scope, index, lengths)
@@ -159,9 +160,7 @@ fn Scout.search(edit self, legs: [Leg], brief: Brief, goal: Goal, scope: Scope) 
       }
     }
 
-    too_long = brief.gauge.length_of(scope.rows.low) - length
-    too_short = length - brief.gauge.length_of(scope.rows.high)
-    length_gap = max(max(too_long.units, too_short.units), 0)
+    length_gap = brief.gauge.least_length_gap(scope.rows, length)
     if length_gap > budget { return }
   }
 
@@ -231,8 +230,14 @@ inline fn Scout.widest_open_section(self) -> Size? {
 
 // Returns the lengths of a section that can bring the shawl's `rows` within those that are
 // `wanted`.
-inline fn Scout.lengths_for(self, section: Size, rows: Window, wanted: Window) -> Window {
-  (lengths, per_turn) = (@dials[section].lengths, @per_turn[section].rows)
+inline fn lengths_for(lengths: Range, per_turn: Int, rows: Window, wanted: Window) -> Window {
+  require per_turn > 0
+  claim every length in lengths.low..=lengths.high {
+    fewest = rows.low + (length - lengths.low) * per_turn
+    most = rows.high - (lengths.high - length) * per_turn
+    result.has(length) or most < wanted.low or fewest > wanted.high
+  }
+
   Window {
     low: max(lengths.low, lengths.high - (rows.high - wanted.low).floor_div(per_turn)),
     high: min(lengths.high, lengths.low + (wanted.high - rows.low).floor_div(per_turn)),
@@ -241,6 +246,15 @@ inline fn Scout.lengths_for(self, section: Size, rows: Window, wanted: Window) -
 
 // The choices in scope are at least `length_gap` from the request, which leaves less for the width.
 inline fn Scout.target(self, brief: Brief, goal: Goal, length_gap: Int) -> Target {
+  spec wanted = brief.search.requests[goal.request].width
+  claim every offer: Offer {
+    least = brief.gauge.width_gap(offer.lane.widest, wanted) + length_gap
+    if least <= offer.distance.units <= goal.distances.high {
+      result.admits(offer.lane.widest, offer.rank_in_a_tie())
+        or @lists[goal.request].shuts_out(offer)
+    }
+  }
+
   width = brief.search.requests[goal.request].width
   var budget = goal.distances.high, rival: Offer? = none, nearer = Window.empty()
   if @lists[goal.request].to_beat() is some(worst) and worst.distance.units <= budget {

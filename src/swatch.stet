@@ -48,18 +48,53 @@ fn scale(extent: Extent, count: Count, swatch_count: Count) -> Centimeters {
   Centimeters.units((2 * extent.units * count + swatch_count) / (2 * swatch_count))
 }
 
+// Returns how many millimeters the count's measure is above the one that's wanted.
+pub spec fn excess(extent: Extent, count: Int, swatch_count: Int, wanted: Extent) -> Int {
+  require swatch_count > 0
+
+  (2 * extent.units * count + swatch_count) / (2 * swatch_count) - wanted.units
+}
+
+pub spec fn Swatch.width_gap(self, stitches: Int, width: Extent) -> Int {
+  excess(@width, stitches, @stitches, width).abs()
+}
+
+pub spec fn Swatch.length_gap(self, rows: Int, length: Extent) -> Int {
+  excess(@length, rows, @rows, length).abs()
+}
+
 // Returns the counts of stitches whose width is within this many millimeters.
 pub fn Swatch.stitches_near(self, width: Extent, millimeters: Int) -> Window {
+  claim every stitches: Count {
+    if @width_gap(stitches, width) <= millimeters { result.has(stitches) }
+  }
+
   counts_near(@width, @stitches, width, millimeters)
 }
 
 pub fn Swatch.rows_near(self, length: Extent, millimeters: Int) -> Window {
+  claim every rows: Count {
+    if @length_gap(rows, length) <= millimeters { result.has(rows) }
+  }
+
   counts_near(@length, @rows, length, millimeters)
+}
+
+// Returns how near to the length a shawl can come, if it has some number of these rows.
+pub fn Swatch.least_length_gap(self, rows: Window, length: Extent) -> Int {
+  claim every count in rows.low..=rows.high { result <= @length_gap(count, length) }
+  claim if rows.low == rows.high { result == @length_gap(rows.low, length) }
+
+  (too_long, too_short) = (@length_of(rows.low) - length, length - @length_of(rows.high))
+  max(max(too_long.units, too_short.units), 0)
 }
 
 // This undoes `scale`.
 fn counts_near(extent: Extent, swatch_count: Count, wanted: Extent, millimeters: Int) -> Window {
   require swatch_count > 0
+  claim every count: Count {
+    if excess(extent, count, swatch_count, wanted).abs() <= millimeters { result.has(count) }
+  }
 
   (shortest, longest) = (max(wanted.units - millimeters, 0), wanted.units + millimeters)
   low = max((swatch_count * (2 * shortest - 1)).ceil_div(2 * extent.units), 0)

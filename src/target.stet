@@ -3,13 +3,20 @@ import ./families { Dial }
 import ./outcomes { Follower, batch_size }
 import ./pattern { Range }
 import ./plan { Leg }
-import ./reach { Window }
+import ./reach { Attempt, Window }
 import ./row { max_count }
 import ./shortlist { Offer }
 
 // The stitches that a size's widest row has to have. If there's a `rival`, those in `as_near` may
 // only tie with it, and those in `nearer` may beat it.
 pub data Target { as_near: Window, nearer: Window, rival: Offer?, only_symmetrical: Bool }
+
+// A size with this widest row could take the rival's place.
+pub spec fn Target.admits(self, widest: Int, rank_in_a_tie: (Bool, Int, Int)) -> Bool {
+  if not @as_near.has(widest) { return false }
+  rival = @rival else return true
+  @nearer.has(widest) or rank_in_a_tie <= rival.rank_in_a_tie()
+}
 
 // Returns the counts that are left by arithmetic alone. `first_choice` is the dials' first.
 pub inline fn Target.estimate(
@@ -19,6 +26,15 @@ pub inline fn Target.estimate(
   first_choice: Int,
   counts: Range,
 ) -> Window {
+  // A later choice loses every tie that the first loses.
+  claim every attempt: Attempt {
+    shawl = attempt.shawl(legs)
+    if attempt.works(legs, dials, counts)
+        and @admits(shawl.widest, (not shawl.is_symmetrical, attempt.cast_on, first_choice)) {
+      result.has(attempt.cast_on)
+    }
+  }
+
   var last_to_tie = max_count
   if @rival is some(rival) and rival.lane.is_symmetrical {
     last_to_tie = rival.lane.cast_on - Int(first_choice > rival.choice)
