@@ -1,9 +1,11 @@
 // Finds how each starting count fares, over every choice of section lengths.
 import parallel
-import ./families { Families, Family }
+import ./families { Families, Family, Twins, are_within }
+import ./growth
 import ./outcomes { Follower, Outcome, batch_size }
 import ./pattern { Pattern, Range }
-import ./trend
+import ./plan { Leg, rows_for }
+import ./trend { Trend }
 import ./verdicts { Cycle, Verdict, Verdicts }
 
 // Each part of the search has its own verdicts, so more parts take more memory.
@@ -69,8 +71,31 @@ fn cycle_of(family: Family, counts: Range, walked: [Outcome]) -> Cycle {
   Cycle { counts, verdicts }
 }
 
+// The two counts fail on the same row, or else both work and are as symmetrical as each other.
+spec fn share_verdict(twins: Twins, legs: [Leg]) -> Bool {
+  end = twins.cast_on().after(rows_for(legs, twins.lengths))
+  end.one.failing_line == end.other.failing_line
+    and end.one.rows == end.other.rows
+    and end.one.is_symmetrical == end.other.is_symmetrical
+}
+
+spec fn are_periods_apart(twins: Twins, counts: Range, period: Int) -> Bool {
+  counts.low <= twins.one <= counts.high
+    and counts.low <= twins.other <= counts.high
+    and period > 0
+    and (twins.other - twins.one) % period == 0
+}
+
 // Returns the counts whose verdicts come round more than once, and their period.
 fn cycling_counts(family: Family, counts: Range) -> (Range, Size)? {
+  claim if result is some((cycling, period)) {
+    every twins: Twins {
+      if are_periods_apart(twins, cycling, period) and are_within(twins.lengths, family.dials) {
+        share_verdict(twins, family.legs)
+      }
+    }
+  }
+
   whole = try family.trend()
   period = trend.both(whole.period, whole.side_period)
   low = max(counts.low, whole.room)
@@ -79,7 +104,24 @@ fn cycling_counts(family: Family, counts: Range) -> (Range, Size)? {
   most = whole.growth.most_stitches()
   high = if most >= counts.high { counts.high } else { most - most % 1024 }
   if period > batch_size or low + period > high { return none }
-  (Range { low, high }, period)
+
+  cycling = Range { low, high }
+  prove every twins: Twins {
+    if are_periods_apart(twins, cycling, period) and are_within(twins.lengths, family.dials) {
+      share_verdict(twins, family.legs)
+    }
+  } by {
+    if are_periods_apart(twins, cycling, period) and are_within(twins.lengths, family.dials) {
+      spec (start, rows) = (twins.cast_on(), rows_for(family.legs, twins.lengths))
+      families.apply(whole, family.legs, family.dials, twins)
+      growth.stays_narrow(whole.growth, rows, start.one)
+      growth.stays_narrow(whole.growth, rows, start.other)
+      trend.divides(twins.other - twins.one, period, whole.period)
+      trend.divides(twins.other - twins.one, period, whole.side_period)
+    }
+  }
+
+  (cycling, period)
 }
 
 fn add_singles(edit found: Verdicts, edit follower: Follower, family: Family, counts: Range) {

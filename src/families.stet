@@ -3,17 +3,23 @@
 // knitting.
 part proofs/families
 
-import ./model { all_rows, write_out }
+import ./growth
+import ./model { all_rows, repeated, write_out }
 import ./pattern { Pattern, Range, Step }
-import ./plan { Leg, share_rows }
+import ./plan { Leg, are_in_order, rows_for, share_rows }
 import ./row { Amount, Count, Piece, Span }
-import ./trend { Trend }
+import ./trend { Pair, Trend }
 
 // The lengths that a section may have. Each one more adds `weight` to the number of the choice.
 pub data Dial { lengths: Range, weight: Int }
 
 // `dials` has an item for each section, and `first_choice` has them all at their shortest.
-pub data Family { legs: List<Leg>, dials: List<Dial>, first_choice: Int }
+pub type Family {
+  pub readonly legs: List<Leg>,
+  pub readonly dials: List<Dial>,
+  pub readonly first_choice: Int,
+}
+  claim are_in_order(@legs)
 
 // A section `is_open` if it varies within a family.
 pub type Families {
@@ -121,9 +127,19 @@ fn close(edit is_open: [Bool], amount: Amount) {
 // Families are numbered from 0, in the order of their first choices.
 pub fn Families.get(self, pattern: Pattern, number: Int) -> Family {
   require number >= 0
+  proved require @steps == pattern.steps
+  claim every lengths: List<Count> {
+    if are_within(lengths, result.dials) {
+      rows_for(result.legs, lengths) == all_rows(pattern.steps, lengths)
+    }
+  }
 
   var dials = copy @dials, rest = number, first_choice = 0
   for index in reverse 0..dials.size {
+    invariant every at in index..dials.size {
+      @is_open.get(at) == true or dials[at].lengths.size() == 1
+    }
+
     if @is_open[index] { continue }
 
     edit dial = dials[index]
@@ -134,6 +150,12 @@ pub fn Families.get(self, pattern: Pattern, number: Int) -> Family {
   }
 
   shortest: List<Count> = dials.map(dial => dial.lengths.low)
+  prove every lengths: List<Count> {
+    if are_within(lengths, dials) { share_rows(pattern.steps, shortest, lengths) }
+  } by {
+    if are_within(lengths, dials) { open_sections_share_rows(self, shortest, lengths) }
+  }
+
   Family { legs: plan.legs(pattern, shortest), dials, first_choice }
 }
 
@@ -175,12 +197,27 @@ pub inline fn times_of(leg: Leg, dials: [Dial]) -> Range {
   }
 }
 
+// Two counts that are knitted with the same lengths.
+pub spec data Twins { one: Count, other: Count, lengths: List<Count> }
+
+pub spec fn Twins.cast_on(self) -> Pair {
+  Pair { one: model.cast_on(@one), other: model.cast_on(@other) }
+}
+
 // Returns a trend that holds for every choice.
 pub fn Family.trend(self) -> Trend? {
+  claim if result is some(whole) { holds_from_cast_on(whole, @legs, @dials) }
+
   var whole = Trend {}
-  for leg in @legs {
+  proof no_legs(@dials)
+  for at, leg in @legs {
+    invariant holds_from_cast_on(whole, @legs[..at], @dials)
+
     times = times_of(leg, @dials)
-    whole = try whole.then(try (try leg.pass.trend).repeated(times.low, times.high))
+    added = try leg.pass.trend_for(times.low, times.high)
+    longer = try whole.then(added)
+    proof one_more_leg(longer, whole, added, @legs, at, @dials, times)
+    whole = longer
   }
 
   whole

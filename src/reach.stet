@@ -1,7 +1,7 @@
 // Works out which counts could give a shawl of some width, before any of them is knitted.
 part proofs/reach
 
-import ./families { Dial, are_within, times_of }
+import ./families { Dial, are_within, is_worked, times_of }
 import ./model { Shawl, after, is_live, repeated }
 import ./growth as growth_rules { Growth }
 import ./pattern { Range }

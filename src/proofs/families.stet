@@ -1,4 +1,4 @@
-// Why the choices in a family have the same rows.
+// Why the choices in a family have the same rows, and why one trend holds for them all.
 part of families
 
 spec fn in_amount(section: Int, amount: Amount) -> Bool {
@@ -96,6 +96,89 @@ proof fn open_sections_share_rows(all: Families, one: [Count], other: [Count]) {
       same_rows(body, one, other)
     } else {
       same_layout(step, one, other)
+    }
+  }
+}
+
+spec fn needs_center_after(legs: [Leg]) -> Bool { legs.last()?.pass.needs_center else true }
+
+// The trend is true of any two counts, with any of the dials' lengths.
+pub spec fn holds_from_cast_on(whole: Trend, legs: [Leg], dials: [Dial]) -> Bool {
+  opaque
+  every twins: Twins {
+    if are_within(twins.lengths, dials) { holds_for(whole, legs, twins) }
+  }
+}
+
+pub spec fn holds_for(whole: Trend, legs: [Leg], twins: Twins) -> Bool {
+  (start, rows) = (twins.cast_on(), rows_for(legs, twins.lengths))
+  whole.growth.describes(rows)
+    and whole.holds(start, start.after(rows), rows.size, needs_center_after(legs))
+}
+
+pub proof fn apply(whole: Trend, legs: [Leg], dials: [Dial], twins: Twins) {
+  require holds_from_cast_on(whole, legs, dials), are_within(twins.lengths, dials)
+  claim holds_for(whole, legs, twins)
+
+  unfold holds_from_cast_on(whole, legs, dials)
+}
+
+proof fn no_legs(dials: [Dial]) {
+  claim holds_from_cast_on(Trend {}, [], dials)
+
+  growth.nothing_grows()
+  unfold holds_from_cast_on(Trend {}, [], dials)
+}
+
+// Both sides of a cast-on are the same, so their gaps stay the same, wherever the center goes.
+proof fn forgets_center(whole: Trend, twins: Twins, end: Pair, rows: Int) {
+  require whole.holds(twins.cast_on(), end, rows, true)
+  claim whole.holds(twins.cast_on(), end, rows, false)
+}
+
+pub spec fn is_worked(leg: Leg, dials: [Dial], times: Range) -> Bool {
+  match leg.times {
+    :exactly(count) => times.low == count and times.high == count
+    :section(index) => dials.get(index)?.lengths == times
+  }
+}
+
+proof fn one_more_leg(
+  longer: Trend,
+  whole: Trend,
+  added: Trend,
+  legs: [Leg],
+  at: Int,
+  dials: [Dial],
+  times: Range,
+) {
+  require 0 <= at < legs.size, are_in_order(legs), is_worked(legs[at], dials, times)
+  require holds_from_cast_on(whole, legs[..at], dials), trend.is_then(longer, whole, added)
+
+  spec pass = legs[at].pass
+
+  require every passes in times.low..=times.high {
+    added.describes(repeated(pass.written, passes), pass.needs_center)
+  }
+
+  claim holds_from_cast_on(longer, legs[..at + 1], dials)
+
+  unfold holds_from_cast_on(longer, legs[..at + 1], dials)
+  prove every twins: Twins {
+    if are_within(twins.lengths, dials) { holds_for(longer, legs[..at + 1], twins) }
+  } by {
+    if are_within(twins.lengths, dials) {
+      spec (start, first) = (twins.cast_on(), rows_for(legs[..at], twins.lengths))
+      spec second = repeated(pass.written, model.number(legs[at].times, twins.lengths))
+      apply(whole, legs[..at], dials, twins)
+      plan.after_leg(start.one, legs, at, twins.lengths)
+      if needs_center_after(legs[..at]) {
+        forgets_center(whole, twins, start.after(first), first.size)
+      }
+
+      trend.grows(added, second, pass.needs_center)
+      growth.join(longer.growth, whole.growth, added.growth, first, second)
+      trend.holds_for_both(longer, whole, added, first, second, pass.needs_center, start)
     }
   }
 }

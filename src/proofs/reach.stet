@@ -95,13 +95,6 @@ proof fn bounds_nothing(legs: [Leg], dials: [Dial], widths: Window, through: Win
   }
 }
 
-spec fn is_worked(leg: Leg, dials: [Dial], times: Range) -> Bool {
-  match leg.times {
-    :exactly(count) => times.low == count and times.high == count
-    :section(index) => dials.get(index)?.lengths == times
-  }
-}
-
 proof fn first_leg(legs: [Leg], at: Int, lengths: [Count]) {
   require 0 <= at < legs.size
 

@@ -51,7 +51,7 @@ spec fn is_beside(trend: Trend, side: Stretch, motif: Tally) -> Bool {
   growth.is_ratio_of(trend.ratio(), side.repeat) and is_multiple(trend.side_period, 2 * once.uses)
 }
 
-proof fn divides(number: Int, long: Period, short: Period) {
+pub proof fn divides(number: Int, long: Period, short: Period) {
   require is_multiple(long, short), number % long == 0, -endless < number < endless
   claim number % short == 0
 
