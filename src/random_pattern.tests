@@ -120,3 +120,37 @@ pub fn shawl(seed: u32) -> Text {
 
   lines + "border none\nrow {pick(edit rng, ["*bo1*", "*k3*", "*k1*, center [k1], *k1*", "k5"])}\n"
 }
+
+// Returns a number from 1 to `most`, which is as likely to have few digits as many.
+pub fn any_size(edit rng: Rng, most: Int) -> Int { 1 + rng.below(max(most >> rng.below(18), 1)) }
+
+// Writes a pattern of one row, whose stitches and repeats may be very wide.
+pub fn large_row(seed: u32) -> Text {
+  var rng = random.new(seed), lines = "cast on 1\n"
+  for name in ["one", "other"] {
+    lines += "stitch {name} uses {any_size(edit rng, 300)} makes {any_size(edit rng, 300)}\n"
+  }
+
+  lines += "row {large_span(edit rng)}"
+  if rng.below(3) > 0 { return lines }
+  "{lines}, center [{large_piece(edit rng)}], {large_span(edit rng)}"
+}
+
+fn large_span(edit rng: Rng) -> Text {
+  var parts = [large_piece(edit rng)].list()
+  if rng.below(8) > 0 {
+    more = if rng.below(2) == 0 { ", {large_piece(edit rng)}" } else { "" }
+    parts.push("*{pick(edit rng, ["k1", "one", "k2tog", "bo1"])}{more}*")
+  }
+
+  if rng.below(2) == 0 { parts.push(large_piece(edit rng)) }
+  parts.join(", ")
+}
+
+fn large_piece(edit rng: Rng) -> Text {
+  if rng.below(2) == 0 {
+    return "{pick(edit rng, ["k", "yo", "bo"])}{any_size(edit rng, 100_000)}"
+  }
+
+  "[{pick(edit rng, ["one", "other, yo", "yo, k2tog", "k3, cdd"])}] {any_size(edit rng, 300)} times"
+}
