@@ -69,6 +69,17 @@ test "counts that are whole repeats apart fare as they would alone" (
   }
 }
 
+test "steep rows and large gains are judged as they would be alone" (seed: u32) {
+  text = random_pattern.large_shawl(seed)
+  trace(text)
+  pattern = pattern_file.parse(text)
+  counts = pattern.cast_on
+  judged = Range { low: max(counts.low - 7000, 0), high: min(counts.high + 7000, 1_000_000) }
+  plain = plain_judge(pattern, counts)
+  expect judge(pattern, counts).list(counts) == plain
+  expect judge(pattern, judged).list(counts) == plain
+}
+
 test "long periods are spread out to make room for others" {
   pattern = pattern_file.parse("cast on 1\nsection a 1000..1200\nrow k3, *k a*\nrow *k3*")
   counts = Range { low: 5000, high: 5120 }

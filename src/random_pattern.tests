@@ -154,3 +154,44 @@ fn large_piece(edit rng: Rng) -> Text {
 
   "[{pick(edit rng, ["one", "other, yo", "yo, k2tog", "k3, cdd"])}] {any_size(edit rng, 300)} times"
 }
+
+// `#` stands for a long run of stitches, and `%` for the width of a repeat.
+const large_rows: List<Text> = [
+  "row co#, *k1*, co#\nrow *p1*",
+  "row co#, *k1*",
+  "row bo#, *k1*\nrow *p1*",
+  "row bo#, *k1*, bo#",
+  "row co%, *k%*, co%\nrow *p1*",
+  "row k#, yo%, *k1*, bo%\nrow *p1*",
+  "row *k1*, yo#, center [], yo#, *k1*",
+  "row *k1*, bo%, center [k1], bo%, *k1*\nrow *p1*",
+  "row *spread*",
+  "row *gather*",
+  "row *spread*\nrow *gather*",
+  "row yo#, *spread*\nrow *gather*, k#",
+  "row *spread*, center [], *spread*\nrow *gather*, center [], *gather*",
+  "row *k%, yo*\nrow *gather, kfb*",
+  "row *k1, yo#*\nrow *k1, bo#*",
+  "row co#, *bo1*",
+  "repeat 3 times\nrow *spread*\nend\nrow *k1*, center [], *k1*",
+]
+
+// Writes a shawl whose rows are steep, or gain many stitches. It's often too much for a trend.
+pub fn large_shawl(seed: u32) -> Text {
+  var rng = random.new(seed)
+  (run, repeat) = (any_size(edit rng, 300_000), 1 + any_size(edit rng, 3000))
+  low = [0, any_size(edit rng, 999_970), run, 2 * run, repeat * repeat][rng.below(5)].clamp(
+    10,
+    999_980,
+  )
+  var lines = "cast on {low - 10}..{low + 20}\nsection up {rng.below(2)}..3\nsection down 0..2\n"
+  lines += "stitch spread uses 1 makes %\nstitch gather uses % makes 1\n"
+  for _ in 0..1 + rng.below(4) {
+    rows = pick(edit rng, large_rows) + "\n"
+    amount = pick(edit rng, ["up", "up", "down", "2", "11", "", ""])
+    lines += if amount == "" { rows } else { "repeat {amount} times\n{rows}end\n" }
+  }
+
+  lines += "row {pick(edit rng, ["*bo1*", "*k2*", "*k1*, center [k1], *k1*"])}\n"
+  lines.replace("#", "{run}").replace("%", "{repeat}")
+}

@@ -1,3 +1,4 @@
+import random
 import ./by_hand
 import ./knitting
 import ./pattern_file
@@ -93,6 +94,21 @@ test "the choices that are ruled out aren't among the nearest" (
 
   search = Search { requests, limit: [1, 3, 10, 400][seed / 9 % 4], only_symmetrical }
   expect nearest(pattern, sample, search) == plain_nearest(pattern, sample, search)
+}
+
+test "no size is passed over among steep rows and large gains" (seed: u32, only_symmetrical: Bool) {
+  text = random_pattern.large_shawl(seed)
+  trace(text)
+  pattern = pattern_file.parse(text)
+  var rng = random.new(seed), requests = List<Request>()
+  lengths: List<Extent?> = [none, 0.1, 6.0]
+  for length in lengths {
+    width = Centimeters.units(random_pattern.any_size(edit rng, 6_000_000))
+    requests.push(Request { width, length })
+  }
+
+  search = Search { requests, limit: [1, 3, 40][seed % 3], only_symmetrical }
+  expect nearest(pattern, gauge, search) == plain_nearest(pattern, gauge, search)
 }
 
 test "many families are searched in parts" {

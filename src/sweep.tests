@@ -94,6 +94,12 @@ test "the lanes count exactly with the widest repeats" {
   expect_same_as_knitting(text, Range { low: 0, high: 3 })
 }
 
+test "the lanes count exactly through steep rows and large gains" (seed: u32) {
+  text = random_pattern.large_shawl(seed)
+  trace(text)
+  expect_same_as_knitting(text, pattern_file.parse(text).cast_on)
+}
+
 test "a range is swept in several batches" {
   text = "cast on 1\nrow k1, *k3*\nrow kfb, *k2*, kfb\nrow *k1*, center [k2], *k5*"
   expect_same_as_knitting(text, Range { low: 7, high: 7 + 2 * batch_size })
