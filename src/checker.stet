@@ -32,6 +32,11 @@ pub fn Checker.new(pattern: Pattern) -> Checker {
 
 pub type Finding = works(is_symmetrical: Bool) | fails_with(Failure)
 
+spec fn score_of(shawl: model.Shawl) -> Int {
+  if shawl.failing_line is not none { return shawl.rows }
+  if shawl.is_symmetrical { symmetrical } else { works }
+}
+
 // Returns how the count fares. It stops the program unless that's what the lanes scored it.
 pub fn Checker.confirm(edit self, lengths: [Count], cast_on: Count, score: Int) -> Finding {
   spec by_hand = model.knit(old @pattern.steps, lengths, cast_on)
@@ -41,6 +46,8 @@ pub fn Checker.confirm(edit self, lengths: [Count], cast_on: Count, score: Int) 
       by_hand.failing_line is none and is_symmetrical == by_hand.is_symmetrical
     :fails_with(failure) => fails_at(by_hand, failure)
   }
+
+  claim score == score_of(by_hand)
 
   @first.clear()
   @first.extend(lengths)

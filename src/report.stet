@@ -22,7 +22,9 @@ pub fn size_table(pattern: Pattern, gauge: Swatch, request: Request, offers: [Of
   var lines: List<List<Text>> = [header]
   for offer in offers {
     lengths = pattern.lengths_of(offer.choice)
-    lines.push(size_cells(measure(pattern, lengths, offer.lane, gauge), lengths))
+    size = measure(pattern, lengths, offer.lane, gauge)
+    if size.distance_from(request) != offer.distance { panic(disagreement) }
+    lines.push(size_cells(size, lengths))
   }
 
   "Near {request} cm\n" + unicode.format_table(lines, List.filled(header.size, unicode.Align.right))
@@ -36,6 +38,10 @@ data Measures {
   rows: Count,
   yarn: i128,
   is_symmetrical: Bool,
+}
+
+fn Measures.distance_from(self, request: Request) -> Centimeters {
+  (@width - request.width).abs() + (@length - (request.length else @length)).abs()
 }
 
 fn measure(pattern: Pattern, lengths: [Count], lane: Survivor, gauge: Swatch) -> Measures {

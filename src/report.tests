@@ -1,0 +1,47 @@
+import sim
+import tasks
+import ./outcomes { symmetrical, works }
+import ./pattern_file
+
+// 6 works and is symmetrical, 4 fails on row 2, and 5 fails on row 1.
+const mesh = "cast on 4..6\nrow *yo, k2tog*\nrow *k3*"
+
+const gauge = Swatch { stitches: 20, rows: 25, width: 10.0, length: 10.0, yarn: 5.0 }
+
+fn is_stopped(attempt: concurrent fn()) -> Bool {
+  tasks.isolated(attempt) catch _ { return true }
+  false
+}
+
+fn print_line(cast_on: Count, score: Int) {
+  var found = Verdicts(cast_on)
+  found.add_singles(Range.single(cast_on), _ => Verdict { score })
+  pattern = pattern_file.parse(mesh) catch _ { panic("the pattern is good") }
+  print_counts(pattern, Range.single(cast_on), found, _ => {})
+}
+
+test "a count's line isn't printed if the lanes got it wrong" {
+  sim.allow_panics(9)
+  for (cast_on, right) in [(4, 2), (5, 1), (6, symmetrical)] {
+    for score in [1, 2, works, symmetrical] {
+      expect is_stopped(() => print_line(cast_on, score)) == (score != right)
+    }
+  }
+}
+
+test "a size isn't offered if the lanes got it wrong" {
+  sim.allow_panics(1)
+  pattern = pattern_file.parse(mesh)
+  request = Request { width: 3.5, length: 1.0 }
+  lane = Survivor { cast_on: 6, widest: 6, is_symmetrical: true }
+  right = Offer { distance: 0.7, choice: 0, lane }
+  offer = each(
+    right,
+    Offer { ..right, distance: 0.5 },
+    Offer { ..right, lane: Survivor { ..lane, widest: 7 } },
+    Offer { ..right, lane: Survivor { ..lane, is_symmetrical: false } },
+    Offer { ..right, lane: Survivor { ..lane, cast_on: 4 } },
+  )
+
+  expect is_stopped(() => { _ = size_table(pattern, gauge, request, [offer]) }) == (offer != right)
+}
