@@ -40,6 +40,18 @@ test "groups and sections multiply a tally" {
   expect tally_of("k1000000, yo", []) is none
 }
 
+test "each standard stitch uses, makes and takes what a knitter expects" {
+  expect tally_of(each("k", "p"), []) == Tally { uses: 1, makes: 1, loops: 1 }
+  expect tally_of("sl", []) == Tally { uses: 1, makes: 1, loops: 0 }
+  expect tally_of("nupp", []) == Tally { uses: 1, makes: 1, loops: 7 }
+  expect tally_of("bo", []) == Tally { uses: 1, makes: 0, loops: 1 }
+  expect tally_of("kfb", []) == Tally { uses: 1, makes: 2, loops: 2 }
+  expect tally_of(each("yo", "co", "m1"), []) == Tally { uses: 0, makes: 1, loops: 1 }
+  expect tally_of(each("k2tog", "p2tog", "ssk", "skp"), []) == Tally { uses: 2, makes: 1, loops: 1 }
+  expect tally_of(each("k3tog", "p3tog", "sk2p", "cdd"), [])
+    == Tally { uses: 3, makes: 1, loops: 1 }
+}
+
 test "a border is mirrored at the far end" {
   var bordered = row_of("*k*")
   bordered.add_border([knit, :group([yarn_over, decrease], :exactly(2))])

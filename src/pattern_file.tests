@@ -1,4 +1,5 @@
 import tasks
+import ./row
 
 const sample = """
   # Every kind of statement.
@@ -40,6 +41,14 @@ test "a border is added to the rows that follow it" {
     == parse("cast on 9\n\nrow sl, k2, *p*, k2, sl").steps
 }
 
+test "a stitch of the designer's own takes a loop for each that it makes, unless it says" {
+  (written, loops) =
+    each(("makes 5", 5), ("makes 5 loops 12", 12), ("makes 1 loops 0", 0), ("makes 0", 1))
+  [:row(_, :across(span))] =
+    parse("cast on 3\nstitch own uses 3 {written}\nrow own").steps else panic("it's one row")
+  expect row.tally(span.head, [])?.loops == loops
+}
+
 test "every choice of lengths has a number" {
   parsed = parse(sample)
   expect choice_count(parsed.sections) == 6
@@ -51,6 +60,7 @@ test "a mistake is reported with its line" {
   expect fault_in("cast on 5\nrow k2 k3") == "2: expected the end of the line, but found 'k3'"
   expect fault_in("cast on 9..5") == "1: the range 9..5 runs backward"
   expect fault_in("cast on 5\ncast on 6") == "2: the pattern has already cast on"
+  expect fault_in(sample + "\nswatch") == "17: the pattern already has a swatch"
   expect fault_in("section k2 1..3") == "1: the name 'k2' is taken"
   expect fault_in("section 1..3") == "1: expected a name, but found '1..3'"
   expect fault_in("stitch air uses 0 makes 0") == "1: a stitch has to use or make something"
