@@ -3,7 +3,7 @@ part proofs/reach
 
 import ./families { Dial, are_within, is_worked, times_of }
 import ./model { Shawl, after, is_live, repeated }
-import ./growth as growth_rules { Growth }
+import ./growth as growth_rules { Band, Growth }
 import ./pattern { Range }
 import ./plan { Leg, rows_for }
 import ./row { Count, max_count }
@@ -120,6 +120,12 @@ inline fn growth_of(leg: Leg, times: Range) -> Growth? {
 
   if times == Range.single(1) { return once.growth }
   if once.keeps_scale() {
+    // Passes that keep their count are all alike.
+    if times.low > 0 and once.growth.stitches == Band {} {
+      proof steady_growth(leg, times, once.growth, once.growth)
+      return once.growth
+    }
+
     all = try once.growth.repeated(times.low, times.high)
     proof steady_growth(leg, times, once.growth, all)
     return all
