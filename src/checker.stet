@@ -16,18 +16,16 @@ const max_plans = 256
 // `plans` has the legs for some families, by the lengths of their first choice. `first` is only
 // there to be reused.
 pub type Checker {
-  pub readonly pattern: Pattern,
   pub readonly families: Families,
   plans: Map<List<Count>, List<Leg>> = Map(),
   first: List<Count> = [],
 }
-  claim @families.steps == @pattern.steps
-  claim every lengths, legs in @plans { are_legs_of(legs, @pattern.steps, lengths) }
+  claim every lengths, legs in @plans { are_legs_of(legs, @families.pattern.steps, lengths) }
 
 pub fn Checker.new(pattern: Pattern) -> Checker {
-  claim identical(result.pattern, pattern)
+  claim identical(result.families.pattern, pattern)
 
-  Checker { pattern, families: Families.of(pattern) }
+  Checker { families: Families.of(pattern) }
 }
 
 pub type Finding = works(is_symmetrical: Bool) | fails_with(Failure)
@@ -39,8 +37,8 @@ spec fn score_of(shawl: model.Shawl) -> Int {
 
 // Returns how the count fares. It stops the program unless that's what the lanes scored it.
 pub fn Checker.confirm(edit self, lengths: [Count], cast_on: Count, score: Int) -> Finding {
-  spec by_hand = model.knit(old @pattern.steps, lengths, cast_on)
-  claim identical(@pattern, old @pattern)
+  spec by_hand = model.knit(old @families.pattern.steps, lengths, cast_on)
+  claim identical(@families.pattern, old @families.pattern)
   claim match result {
     :works(is_symmetrical) =>
       by_hand.failing_line is none and is_symmetrical == by_hand.is_symmetrical
@@ -53,7 +51,7 @@ pub fn Checker.confirm(edit self, lengths: [Count], cast_on: Count, score: Int) 
   @first.extend(lengths)
   @families.shorten(edit @first)
   if @plans.size == max_plans { @plans.clear() }
-  legs = @plans.get_or_insert_by(@first, () => plan.legs(@pattern, @first))
+  legs = @plans.get_or_insert_by(@first, () => plan.legs(@families.pattern, @first))
 
   is_symmetrical = trial.knit(legs, lengths, cast_on) catch failure {
     if score != failure.row { panic(disagreement) }

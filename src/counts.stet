@@ -13,16 +13,18 @@ const parts = 8
 
 pub fn judge(pattern: Pattern, counts: Range) -> Verdicts {
   all = Families.of(pattern)
-  parallel.fold(
+  (found, _) = parallel.fold(
     all.size,
     parts,
-    Verdicts(counts.low),
-    (edit found, number) => {
+    (Verdicts(counts.low), copy all),
+    (edit part, number) => {
       var follower = Follower {}
-      add_family(edit found, edit follower, all.get(pattern, number), counts)
+      add_family(edit part.0, edit follower, part.1.get(number), counts)
     },
-    (edit found, take later) => found.add_all(later),
+    (edit part, take later) => part.0.add_all(later.0),
   )
+
+  found
 }
 
 // Returns a range with every count that has at least this score with some choice in the family, and

@@ -21,15 +21,16 @@ pub type Family {
 }
   claim are_in_order(@legs)
 
-// A section `is_open` if it varies within a family.
+// A section `is_open` if it varies within a family. Give each core its own copy of this. A pattern
+// that they all read lies beside memory that one of them writes, which slows a search by a fifth.
 pub type Families {
   dials: List<Dial>,
   is_open: List<Bool>,
   pub readonly size: Int,
-  pub readonly steps: ProofOnly<List<Step>>,
+  pub readonly pattern: Pattern,
 }
   claim every index, is_open in @is_open {
-    not is_open or every step in @steps { not shapes(index, step) }
+    not is_open or every step in @pattern.steps { not shapes(index, step) }
   }
 
 // The section's length matters to the step's rows, and not just to how often they're all worked.
@@ -41,7 +42,7 @@ spec fn shapes(section: Int, step: Step) -> Bool {
 pub const max_spread = 1 << 40
 
 pub fn Families.of(pattern: Pattern) -> Families {
-  claim result.steps == pattern.steps
+  claim identical(result.pattern, pattern)
 
   var is_open = List.filled(pattern.sections.size, true)
   for at, step in pattern.steps {
@@ -64,7 +65,7 @@ pub fn Families.of(pattern: Pattern) -> Families {
   }
 
   dials.reverse()
-  Families { dials, is_open, size, steps: proof_only(pattern.steps) }
+  Families { dials, is_open, size, pattern }
 }
 
 fn close_steps(edit is_open: [Bool], steps: [Step]) {
@@ -125,12 +126,11 @@ fn close(edit is_open: [Bool], amount: Amount) {
 }
 
 // Families are numbered from 0, in the order of their first choices.
-pub fn Families.get(self, pattern: Pattern, number: Int) -> Family {
+pub fn Families.get(self, number: Int) -> Family {
   require number >= 0
-  proved require @steps == pattern.steps
   claim every lengths: List<Count> {
     if are_within(lengths, result.dials) {
-      rows_for(result.legs, lengths) == all_rows(pattern.steps, lengths)
+      rows_for(result.legs, lengths) == all_rows(@pattern.steps, lengths)
     }
   }
 
@@ -151,12 +151,12 @@ pub fn Families.get(self, pattern: Pattern, number: Int) -> Family {
 
   shortest: List<Count> = dials.map(dial => dial.lengths.low)
   prove every lengths: List<Count> {
-    if are_within(lengths, dials) { share_rows(pattern.steps, shortest, lengths) }
+    if are_within(lengths, dials) { share_rows(@pattern.steps, shortest, lengths) }
   } by {
     if are_within(lengths, dials) { open_sections_share_rows(self, shortest, lengths) }
   }
 
-  Family { legs: plan.legs(pattern, shortest), dials, first_choice }
+  Family { legs: plan.legs(@pattern, shortest), dials, first_choice }
 }
 
 // Sets `lengths` to those of the choice.
@@ -172,7 +172,7 @@ pub fn Families.locate(self, choice: Int, edit lengths: List<Count>) {
 
 // Changes the lengths to those of the first choice in their family.
 pub fn Families.shorten(self, edit lengths: [Count]) {
-  claim share_rows(@steps, lengths, old lengths)
+  claim share_rows(@pattern.steps, lengths, old lengths)
 
   for index, is_open in @is_open {
     invariant differ_where(@is_open, lengths, old lengths)

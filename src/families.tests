@@ -16,9 +16,8 @@ test "only a section that counts outermost repeats is open" {
 
   found = Families.of(pattern)
   expect found.is_open == [true, false, false, true]
-  expect List.filled_by(found.size, number => found.get(pattern, number).first_choice)
-    == [0, 2, 4, 6, 8, 10]
-  expect found.get(pattern, 3).dials.map(dial => "{dial.lengths}") == ["1..2", "4", "2", "0..1"]
+  expect List.filled_by(found.size, number => found.get(number).first_choice) == [0, 2, 4, 6, 8, 10]
+  expect found.get(3).dials.map(dial => "{dial.lengths}") == ["1..2", "4", "2", "0..1"]
 }
 
 test "a family's choices stay close together" {

@@ -7,7 +7,7 @@ test "a shawl that grows has to start narrower" {
   pattern = pattern_file.parse(
     "cast on 1\nsection rise 5..20\nrepeat rise times\nrow yo, *k1*, yo\nend\nrow *k2, yo*"
   )
-  family = Families.of(pattern).get(pattern, 0)
+  family = Families.of(pattern).get(0)
   expect counts_for(
     family.legs,
     family.dials,

@@ -107,7 +107,7 @@ pub fn print_counts<E>(pattern: Pattern, counts: Range, found: Verdicts, print: 
 fn Page.add_line(edit self, cast_on: Count, verdict: Verdict) {
   @checker.families.locate(verdict.choice, edit @lengths)
   @text.add_int(cast_on)
-  for index, section in @checker.pattern.sections {
+  for index, section in @checker.families.pattern.sections {
     if index == 0 { @text.add(" with") }
     @text.add(" {section.name}={@lengths[index]}")
   }

@@ -48,13 +48,15 @@ pub fn nearest(pattern: Pattern, gauge: Swatch, search: Search) -> List<List<Off
   parts = min(least_jobs.ceil_div(max(groups.size, 1)), all.size)
   found = parallel.map(groups, requests => {
     brief = Brief { search: Search { ..search, requests }, gauge, cast_on: pattern.cast_on }
-    parallel.fold(
+    (best, _) = parallel.fold(
       all.size,
       parts,
-      Scout(brief.search),
-      (edit scout, turn) => scout.add_family(all.get(pattern, scattered(turn, all.size)), brief),
-      (edit scout, take later) => scout.add_all(later),
+      (Scout(brief.search), copy all),
+      (edit part, turn) => part.0.add_family(part.1.get(scattered(turn, all.size)), brief),
+      (edit part, take later) => part.0.add_all(later.0),
     )
+
+    best
   })
 
   found.flat_map(scout => scout.lists.map(list => list.nearest_first()))

@@ -26,7 +26,7 @@ test "a probe leaves just the counts that could beat the rival" (
   all = Families.of(pattern)
   var left = Window.empty(), estimated = Window.empty()
   for number in 0..all.size {
-    family = all.get(pattern, number)
+    family = all.get(number)
     (legs, dials, first_choice) = (family.legs, family.dials, family.first_choice)
     left = left.spanning(target.probe(legs, dials, first_choice, pattern.cast_on).0)
     estimated = estimated.spanning(target.estimate(legs, dials, first_choice, pattern.cast_on))

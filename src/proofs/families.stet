@@ -88,9 +88,9 @@ proof fn same_rows(steps: [Step], one: [Count], other: [Count]) {
 
 proof fn open_sections_share_rows(all: Families, one: [Count], other: [Count]) {
   require differ_where(all.is_open, one, other)
-  claim share_rows(all.steps, one, other)
+  claim share_rows(all.pattern.steps, one, other)
 
-  prove every step in all.steps { plan.shares_rows(step, one, other) } by {
+  prove every step in all.pattern.steps { plan.shares_rows(step, one, other) } by {
     prove every i in 0..one.size { one[i] == other[i] or not shapes(i, step) }
     if step is :repeat(body, _) {
       same_rows(body, one, other)
