@@ -138,3 +138,26 @@ test "the counts below a cycle may take several batches" {
     expect verdicts.list(counts) == plain_judge(pattern, counts)
   }
 }
+
+test "each count is judged once, where batches and cycles meet" {
+  (rows, low) = each(
+    // This has no trend.
+    ("row *kfb*, center [], *k1*, k a", 0),
+    ("row k17000, *k1*, k a", 0),
+    // More than a batch of these are too near the limit to be in the cycle.
+    ("row co20000, *k1*, k a\nrow bo20000, *k1*", 960_000),
+    ("row co a, *k1*\nrow *k2*", 960_000),
+    ("row co1000, *k1*, co a", 960_000),
+  )
+
+  text = "cast on 1\nsection a 0..1\n{rows}"
+  expect_same_as_plain(text, Range { low, high: low + 40_000 })
+}
+
+test "a failure on the last row that a shawl can have isn't taken for working" {
+  rows = each("row *k1*", "row yo, *k1*")
+  pattern =
+    pattern_file.parse("cast on 1\nsection a 999996..999999\nrepeat a times\n{rows}\nend\nrow k2")
+  verdict = judge(pattern, Range.single(1)).list(Range.single(1))[0]
+  expect (verdict.choice, verdict.failing_row(), verdict.working) == (3, 1_000_000, 0)
+}

@@ -122,3 +122,24 @@ test "many families are searched in parts" {
   search = Search { requests, limit: 4, only_symmetrical: false }
   expect nearest(pattern, gauge, search) == plain_nearest(pattern, gauge, search)
 }
+
+test "hundreds of counts may be as near as each other" {
+  pattern = pattern_file.parse("cast on 1..1500\nsection a 1..2\nrepeat a times\nrow *k1*\nend")
+  fine = Swatch { ..gauge, stitches: each(60_000, 20) }
+  search = Search {
+    requests: [Request { width: 0.1, length: 0.4 }],
+    limit: 2000,
+    only_symmetrical: false,
+  }
+
+  expect nearest(pattern, fine, search) == plain_nearest(pattern, fine, search)
+}
+
+test "the only size is found however far off it is" {
+  pattern = pattern_file.parse(
+    "cast on {each(1, 1_000_000)}\nrepeat {each(1, 1_000_000)} times\nrow *k1*\nend"
+  )
+  request = Request { width: each(0.1, 1_000_000.0), length: each(0.1, 1_000_000.0) }
+  found = nearest(pattern, gauge, Search { requests: [request], limit: 3, only_symmetrical: false })
+  expect found[0].map(offer => offer.lane.cast_on) == [pattern.cast_on.low]
+}

@@ -47,3 +47,35 @@ test "a probe leaves just the counts that could beat the rival" (
   expect left == winners
   expect estimated.spanning(winners) == estimated
 }
+
+test "a probe breaks a tie by the count, and then by the choice" {
+  // A count comes to 40 stitches with the choice that's 40 less the count.
+  pattern =
+    pattern_file.parse("cast on 1\nsection a 0..9\nrepeat a times\nrow co1, *k1*\nend\nrow *k1*")
+  family = Families.of(pattern).get(0)
+  (choice, high) = each((4, 34), (5, 35), (6, 35))
+  lane = Survivor { cast_on: 35, widest: 40, is_symmetrical: false }
+  target = Target {
+    as_near: Window { low: 40, high: 40 },
+    nearer: Window.empty(),
+    rival: Offer { distance: 0.0, choice, lane },
+    only_symmetrical: false,
+  }
+
+  (left, _) = target.probe(family.legs, family.dials, 0, Range { low: 0, high: 39 })
+  expect left == Window { low: 31, high }
+}
+
+test "a probe may take several batches" {
+  pattern = pattern_file.parse("cast on 1\nrow *k{each(16_385, 17_000)}*")
+  everything = Window { low: 1, high: 40_000 }
+  target = Target {
+    as_near: everything,
+    nearer: Window.empty(),
+    rival: none,
+    only_symmetrical: true,
+  }
+
+  (left, _) = target.probe(plan.legs(pattern, []), [], 0, Range { low: 0, high: 40_000 })
+  expect left.high == 2 * left.low and left.low > batch_size
+}

@@ -1,0 +1,59 @@
+import ./families { Families }
+import ./knitting
+import ./pattern { Pattern }
+import ./pattern_file
+import ./random_pattern
+
+// Returns how many choices give a widest row within `widths`, and the best one's score and number.
+fn plain_outcome(pattern: Pattern, cast_on: Count, widths: Window) -> (Int, (Int, Int)?) {
+  var working = 0, best: (Int, Int)? = none
+  for choice in 0..pattern.choices() {
+    knitted = knitting.knit(plan.plan(pattern, pattern.lengths_of(choice)), cast_on) catch _ {
+      continue
+    }
+
+    if knitted.widest() < widths.low or knitted.widest() > widths.high { continue }
+
+    working += 1
+    score = if knitted.is_symmetrical() { symmetrical } else { works }
+    if score > (best?.0 else 0) { best = (score, choice) }
+  }
+
+  (working, best)
+}
+
+fn expect_same_as_plain(text: Str, counts: Range, widths: Window) {
+  pattern = pattern_file.parse(text)
+  all = Families.of(pattern)
+  var follower = Follower { widths }, totals = List.filled(counts.size(), Outcome {})
+  for number in 0..all.size {
+    family = all.get(number)
+    for index, outcome in follower.of_counts(family.legs, family.dials, counts) {
+      totals[index].add(Outcome { ..outcome, rank: outcome.rank - family.first_choice })
+    }
+  }
+
+  for index, total in totals {
+    best = if total.score() >= works { (total.score(), total.choice()) } else { none }
+    expect (total.working, best) == plain_outcome(pattern, counts.low + index, widths)
+  }
+}
+
+test "a choice only counts if its widest row is among the widths" (seed: u32, narrowest: u8) {
+  text = random_pattern.shawl(seed)
+  trace(text)
+  low = 20 + narrowest % 30
+  expect_same_as_plain(text, Range { low: 10, high: 50 }, Window { low, high: low + seed % 7 })
+}
+
+test "a row may be the widest in the middle of a pass" {
+  rows = each(
+    "row *k1*, co3\nrow bo3, *k1*",
+    "row *k1*, co5\nrow bo3, *k1*",
+    "row *k1*, co3\nrow bo5, *k1*",
+  )
+  last = each("row *k1*", "row bo4, *k2*")
+  text = "cast on 1\nsection a 0..6\nrepeat a times\n{rows}\nend\n{last}"
+  counts = each(Range { low: 5, high: 35 }, Range.single(19), Range.single(22))
+  expect_same_as_plain(text, counts, Window { low: 21, high: each(21, 24) })
+}

@@ -1,0 +1,33 @@
+import ./families { Families }
+import ./pattern_file
+import ./random_pattern
+import ./sizes { Request }
+import ./swatch { Centimeters, Swatch }
+
+// Small searches are hardly ever probed or sifted, so this makes them look costly.
+test "probing and sifting don't change what's found" (
+  seed: u32,
+  width: u8,
+  only_symmetrical: Bool,
+) {
+  text = random_pattern.shawl(seed).replace("gap 1..2", "gap 1..4")
+  trace(text)
+  pattern = pattern_file.parse(text)
+  gauge = Swatch { stitches: 20, rows: 25, width: 10.0, length: 10.0, yarn: 5.0 }
+  across = Centimeters.units(1 + 2 * Int(width))
+  requests: List<Request> = [
+    Request { width: across, length: none },
+    Request { width: across, length: 6.0 },
+  ]
+  search = Search { requests, limit: [1, 3, 30][seed % 3], only_symmetrical }
+
+  all = Families.of(pattern)
+  var scout = Scout(search)
+  for number in 0..all.size {
+    (scout.probe_effort, scout.sift_effort) = (0, 0)
+    scout.last_efforts = List.filled(requests.size, 1 << 30)
+    scout.add_family(all.get(number), Brief { search, gauge, cast_on: pattern.cast_on })
+  }
+
+  expect scout.lists.map(list => list.nearest_first()) == sizes.nearest(pattern, gauge, search)
+}
