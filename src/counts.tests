@@ -146,6 +146,7 @@ test "each count is judged once, where batches and cycles meet" {
     ("row k17000, *k1*, k a", 0),
     // More than a batch of these are too near the limit to be in the cycle.
     ("row co20000, *k1*, k a\nrow bo20000, *k1*", 960_000),
+    ("repeat a times\nrow co20000, *k1*\nend\nrow *k1*", 960_000),
     ("row co a, *k1*\nrow *k2*", 960_000),
     ("row co1000, *k1*, co a", 960_000),
   )

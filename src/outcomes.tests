@@ -48,6 +48,7 @@ test "a choice only counts if its widest row is among the widths" (seed: u32, na
 
 test "a row may be the widest in the middle of a pass" {
   rows = each(
+    "row co2, *k1*, co2\nrow bo2, *k1*, bo2",
     "row *k1*, co3\nrow bo3, *k1*",
     "row *k1*, co5\nrow bo3, *k1*",
     "row *k1*, co3\nrow bo5, *k1*",

@@ -65,3 +65,12 @@ test "a cycle is spread over the one count that it improves on" {
 
   expect found.list(counts)[weak - lowest].score == 2
 }
+
+test "a cycle's working choices are counted, even if none is the best" {
+  counts = Range.single(lowest)
+  var found = Verdicts(lowest)
+  found.add_singles(counts, _ => Verdict { score: works + 1, working: 1 })
+  verdicts = List.filled(max_held_in_cycles + 1, Verdict { score: works, working: 2 })
+  found.add_cycle(Cycle { counts, verdicts })
+  expect found.list(counts) == [Verdict { score: works + 1, working: 3 }]
+}
