@@ -55,6 +55,6 @@ test "a row may be the widest in the middle of a pass" {
   )
   last = each("row *k1*", "row bo4, *k2*")
   text = "cast on 1\nsection a 0..6\nrepeat a times\n{rows}\nend\n{last}"
-  counts = each(Range { low: 5, high: 35 }, Range.single(19), Range.single(22))
+  counts = each(Range { low: 5, high: 35 }, Range.single(17), Range.single(19), Range.single(22))
   expect_same_as_plain(text, counts, Window { low: 21, high: each(21, 24) })
 }
