@@ -162,3 +162,8 @@ test "a failure on the last row that a shawl can have isn't taken for working" {
   verdict = judge(pattern, Range.single(1)).list(Range.single(1))[0]
   expect (verdict.choice, verdict.failing_row(), verdict.working) == (3, 1_000_000, 0)
 }
+
+test "repeats may have no common multiple that fits on a needle" {
+  text = "cast on 1\nsection a 0..1\nrow *k2003*\nrepeat a times\nrow *k2111*\nend\nrow *k1*"
+  expect_same_as_plain(text, Range { low: 0, high: 4100 })
+}
