@@ -42,6 +42,6 @@ SPEC.md is a short brief, so these were decided here. The guild may want them ot
 - If all of one side is decreased away, the center stays at that edge.
 - Yarn is counted in loops. A stitch that's made or cast on is one, a slipped stitch is none and a
   bound-off stitch is one. A stitch of the designer's own has a loop for each stitch that it makes,
-  unless `loops` says otherwise. Each stitch of the swatch is taken as one loop, so a swatch with
-  nupps gives a generous figure. Nothing is added for tails or sewing.
+  and at least one, unless `loops` says otherwise. Each stitch of the swatch is taken as one loop, so
+  a swatch with nupps gives a generous figure. Nothing is added for tails or sewing.
 - A section has to be declared before it's used, and `--with` can only narrow its range.

@@ -59,25 +59,53 @@ patterns/ has a rectangle and a crescent.
 
 ## What's proved, and what's tested
 
-Before a size is printed, it's knitted again, row by row, by integer code. A disagreement with the
-lanes stops the program, so that is checked on every run. Of that code, it's proved that:
+The proofs compare the program with src/model.stet, which writes every row out and knits it one
+stitch at a time. That's what "by hand" means below. They start from the pattern as it was read, with
+its borders added, and end at the numbers that are printed. They're about answers that are given, and
+don't rule out the program stopping with an error.
 
-- Each row uses exactly the stitches that the row before it made.
-- A motif's middle is on the center that its row starts with.
-- A size is marked symmetrical exactly when the counts on both sides of its center match after every
-  row.
-- Yarn is the swatch's rate times the loops knitted, rounded up to the next meter.
+### Proved
 
-A count's line is checked on every run too, and each row that's knitted for it goes through the same
-proved code. But that check skips the passes of a repeat that are alike, by the same rule as the
-lanes. The skipping, and the word "symmetrical" on such a line, are only tested.
+Each size and each count's line is knitted again by integer code, from the rows as you wrote them.
 
-These are only tested too: reading a pattern, adding up a row's written stitches and loops, carrying
-the center from row to row, measuring and choosing the nearest sizes, finding a count's best choice
-and how many work, and printing. So is the rule that the lanes, with all the shortcuts below, accept
-the same counts with the same first failing rows as the plain version. That is src/by_hand.tests,
-which knits one stitch at a time, and the two are compared on generated patterns. On longer shawls,
-the searches are compared with knitting every row of every count and choice.
+- An offered size works by hand. Each row uses exactly the stitches that the row before it made, and
+  each motif is on the center, which is carried through every row.
+- Its rows are those knitted by hand, and its width and length are right to the nearest millimeter.
+- Its yarn is the swatch's rate times the loops of all its stitches, rounded up to the next meter.
+- A size or a count is marked symmetrical exactly when both sides match after every row.
+- With the lengths on its line, a count works exactly when it does by hand, and otherwise fails on
+  the same row and line. That holds although this check skips the passes that are alike.
+- This code accepts every row that fits, within the limits in NOTES.md.
+
+These rules, by which the searches save work, are proved one by one:
+
+- The choices in a family all have the rows that are planned for it.
+- The counts that one lane stands for fail on the same row, or all work and are as symmetrical as
+  each other, with every choice in the family.
+- The arithmetic that narrows the widths, lengths and counts for a request never leaves out a size
+  that's near enough and could beat the worst on the list. It's all in exact integers.
+- A list only turns a size away, or drops one, when it's full of sizes that are no worse.
+
+### Checked on every run
+
+If the lanes disagree with the proved code about a line, the program stops before printing it. That
+covers a count's verdict and failing row, and a size's widest row, symmetry and distance from the
+request. It can't notice a better choice or a nearer size that the lanes missed.
+
+### Only tested
+
+- **That the lanes knit as the model does,** with their skipped passes and joined lanes. They count
+  in floats, which the prover can't follow exactly. Their divisions are tried at and beside every
+  multiple up to the limit on a row. Their answers are compared with the proved code, and with
+  src/by_hand.tests, on generated patterns that include very wide and very steep rows.
+- **That no nearer size is passed over,** as a whole. The rules above are proved, but the search that
+  applies them isn't, and it also rules sizes out by knitting them in lanes. It's compared with
+  knitting every row of every count and choice.
+- **A count's best choice, and how many work,** which are compared in the same way.
+- **That condensing the rows changes nothing.** The searches work on condensed rows, so the proofs of
+  their rules speak of those.
+- **Reading a pattern,** with its borders and what each stitch uses, makes and takes in yarn. So are
+  the reason that's given for a failing row, and printing.
 
 ## Speed
 

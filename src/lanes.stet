@@ -4,7 +4,7 @@
 // The lanes count in F32s, because vectors can divide those and can't divide integers. An F32 holds
 // every whole number up to 2^24 exactly, and a needle of at most `max_count` stitches keeps all
 // the numbers here well below that. The exception is a row that makes too many stitches, and a
-// rounded count is then still too many.
+// rounded count is then still too many. src/lanes.tests tries the divisions at every multiple.
 import masks
 import ./plan { Pass, PlannedRow, Shaping, Stretch }
 import ./row { Count, Tally, max_count }
