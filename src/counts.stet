@@ -118,7 +118,6 @@ fn cycling_counts(family: Family, counts: Range) -> (Range, Size)? {
       families.apply(whole, family.legs, family.dials, twins)
       growth.stays_narrow(whole.growth, rows, start.one)
       growth.stays_narrow(whole.growth, rows, start.other)
-      trend.divides(twins.other - twins.one, period, whole.period)
       trend.divides(twins.other - twins.one, period, whole.side_period)
     }
   }

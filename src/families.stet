@@ -45,11 +45,7 @@ pub fn Families.of(pattern: Pattern) -> Families {
   claim identical(result.pattern, pattern)
 
   var is_open = List.filled(pattern.sections.size, true)
-  for at, step in pattern.steps {
-    invariant every index, open in is_open {
-      not open or every done in pattern.steps[..at] { not shapes(index, done) }
-    }
-
+  for step in pattern.steps {
     match step {
       :row(_, _) => close_step(edit is_open, step)
       :repeat(body, _) => close_steps(edit is_open, body)
@@ -71,13 +67,7 @@ pub fn Families.of(pattern: Pattern) -> Families {
 fn close_steps(edit is_open: [Bool], steps: [Step]) {
   claim every i in 0..is_open.size { is_open[i] == ((old is_open)[i] and not in_steps(i, steps)) }
 
-  for at, step in steps {
-    invariant every i in 0..is_open.size {
-      is_open[i] == ((old is_open)[i] and not in_steps(i, steps[..at]))
-    }
-
-    close_step(edit is_open, step)
-  }
+  for step in steps { close_step(edit is_open, step) }
 }
 
 fn close_step(edit is_open: [Bool], step: Step) {
@@ -110,11 +100,7 @@ fn close_pieces(edit is_open: [Bool], pieces: [Piece]) {
     is_open[i] == ((old is_open)[i] and not in_pieces(i, pieces))
   }
 
-  for at, piece in pieces {
-    invariant every i in 0..is_open.size {
-      is_open[i] == ((old is_open)[i] and not in_pieces(i, pieces[..at]))
-    }
-
+  for piece in pieces {
     :group(inner, amount) = piece else continue
     close(edit is_open, amount)
     close_pieces(edit is_open, inner)
@@ -175,8 +161,6 @@ pub fn Families.shorten(self, edit lengths: [Count]) {
   claim share_rows(@pattern.steps, lengths, old lengths)
 
   for index, is_open in @is_open {
-    invariant differ_where(@is_open, lengths, old lengths)
-
     if is_open { lengths[index] = @dials[index].lengths.low }
   }
 
@@ -209,8 +193,8 @@ pub fn Family.trend(self) -> Trend? {
   claim if result is some(whole) { holds_from_cast_on(whole, @legs, @dials) }
 
   var whole = Trend {}
-  proof no_legs(@dials)
   for at, leg in @legs {
+    // The trend so far is true of the legs so far.
     invariant holds_from_cast_on(whole, @legs[..at], @dials)
 
     times = times_of(leg, @dials)

@@ -142,6 +142,7 @@ pub fn legs(pattern: Pattern, lengths: [Count]) -> List<Leg> {
   var legs = List<Leg>(), start: Size = 0
   legs.reserve_exact(min(steps.size, 8))
   while start < steps.size {
+    // The legs so far knit the steps so far.
     invariant start <= steps.size and are_legs_of(legs, steps[..start], lengths)
     invariant start > last_motif or every leg in legs { leg.pass.needs_center }
 
@@ -185,17 +186,13 @@ fn pass_of(steps: [Step], lengths: [Count], needs_center: Bool) -> Pass {
   proved require needs_center or every step in steps { not has_center(step) }
   claim result.written == all_rows(steps, lengths) and result.needs_center == needs_center
 
-  proof trend.no_rows(needs_center)
-
   var stages = List<Stage>(), rows: Count = 0, whole: Trend? = Trend {}
   stages.reserve_exact(steps.size)
   for at, step in steps {
     invariant rows_in(stages) == all_rows(steps[..at], lengths) and rows == rows_in(stages).size
     invariant suits(rows_in(stages), needs_center)
-    invariant every stage in stages {
-      if stage is :repeat(inner, _) { inner.needs_center == needs_center }
-    }
 
+    // The trend so far is true of the rows so far.
     invariant if whole is some(known) { known.describes(rows_in(stages), needs_center) }
 
     proof model.one_more_step(steps, at, lengths)
@@ -298,8 +295,6 @@ inline fn shape_of(written: Row, lengths: [Count]) -> Shape {
 
 inline fn stretch_of(span: Span, lengths: [Count]) -> Stretch {
   claim is_stretch(result, model.part_of(span, lengths))
-
-  proof span_facts(span, lengths)
 
   fixed = total_of(span.head, lengths).add(total_of(span.tail, lengths))
   repeat = span.repeat else return Stretch { fixed, repeat: none }

@@ -67,17 +67,14 @@ pub fn counts_for(legs: [Leg], dials: [Dial], widths: Window, counts: Range) -> 
   // These go back from the last leg. A needle can only get through the rest with no row too wide if
   // it's within `through`, and can only come to a row that's wide enough if it has `enough`.
   var through = copy any_needle, enough = least_widest
-  proof at_the_end(dials, widths, through, enough)
   for at, leg in reverse legs {
+    // This is the comment above, as the prover reads it.
     invariant bounds_rest(legs[at..], dials, widths, through, enough)
 
     spec (later_through, later_enough) = (through, enough)
 
     times = times_of(leg, dials)
-    if times.high == 0 {
-      proof passes_by(legs, at, dials, widths, through, enough)
-      continue
-    }
+    if times.high == 0 { continue }
 
     growth = growth_of(leg, times) else {
       (through, enough) = (copy any_needle, 0)
@@ -114,9 +111,6 @@ inline fn growth_of(leg: Leg, times: Range) -> Growth? {
   claim if result is some(growth) { grows_by(leg, times, growth) }
 
   once = try leg.pass.trend
-  proof if leg.pass.trend is some(known) {
-    trend.grows(known, leg.pass.written, leg.pass.needs_center)
-  }
 
   if times == Range.single(1) { return once.growth }
   if once.keeps_scale() {
@@ -127,11 +121,9 @@ inline fn growth_of(leg: Leg, times: Range) -> Growth? {
     }
 
     all = try once.growth.repeated(times.low, times.high)
-    proof steady_growth(leg, times, once.growth, all)
     return all
   }
 
   steep = try leg.pass.trend_for(times.low, times.high)
-  proof steep_growth(leg, times, steep)
   steep.growth
 }

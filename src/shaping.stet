@@ -128,10 +128,6 @@ pub fn add_repeated_runs(
     spec before = runs
 
     for i in 0..run.times {
-      invariant every j in old runs.size..runs.size {
-        runs[j].spacing == spacing and runs[j].times == times
-      }
-
       invariant every center: Position {
         gain_of(runs, center.at)
           == gain_of(before, center.at) + run.gain * grid(run, i, spacing, times, center.at)

@@ -190,11 +190,6 @@ inline fn period_before(ratio: Ratio, period: Period) -> Period {
 
   if ratio.is_one() or period == endless { return period }
   common = period.gcd(ratio.makes)
-  proof product_divides(
-    ratio.uses * (period / common) * ratio.makes,
-    ratio.makes / common,
-    ratio.uses * period,
-  )
   min(ratio.uses * (period / common), endless)
 }
 
@@ -252,8 +247,6 @@ pub fn Trend.steady_gain(self) -> Int? {
 pub inline fn Trend.repeated(self, fewest: Count, most: Count) -> Trend? {
   claim if result is some(whole) { repeats(whole, self, fewest, most) }
 
-  proof few_passes(self, fewest)
-
   if most == 0 { return Trend {} }
   if fewest == 1 and most == 1 { return self }
   if not @keeps_scale() {
@@ -276,13 +269,9 @@ fn Trend.compounded(self, times: Count) -> Trend? {
   require times > 0
   claim if result is some(whole) { repeats(whole, self, times, times) }
 
-  proof few_passes(self, 0)
-
   if times > 10 { return none }
   var trend = self
   for done in 1..times {
-    invariant repeats(trend, self, done, done)
-
     longer = try trend.then(self)
     proof one_more_pass(longer, trend, self, done)
     trend = longer

@@ -60,6 +60,7 @@ fn Trial.work_repeat(edit self, pass: Pass, times: Count) fails Failure {
 
   var left = times
   while left > 0 {
+    // After each skip, the needle is where knitting every pass would have left it.
     invariant 0 <= left <= times and @keeps_up(pass.needs_center)
     invariant @by_hand == after(start, repeated(pass.written, times - left))
 

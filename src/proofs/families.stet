@@ -80,7 +80,6 @@ proof fn same_rows(steps: [Step], one: [Count], other: [Count]) {
   claim all_rows(steps, one) == all_rows(steps, other)
 
   prove every step in steps { model.rows_of(step, one) == model.rows_of(step, other) } by {
-    prove every i in 0..one.size { one[i] == other[i] or not in_step(i, step) }
     same_layout(step, one, other)
     if step is :repeat(body, _) { same_rows(body, one, other) }
   }
@@ -91,7 +90,6 @@ proof fn open_sections_share_rows(all: Families, one: [Count], other: [Count]) {
   claim share_rows(all.pattern.steps, one, other)
 
   prove every step in all.pattern.steps { plan.shares_rows(step, one, other) } by {
-    prove every i in 0..one.size { one[i] == other[i] or not shapes(i, step) }
     if step is :repeat(body, _) {
       same_rows(body, one, other)
     } else {
@@ -119,15 +117,6 @@ pub spec fn holds_for(whole: Trend, legs: [Leg], twins: Twins) -> Bool {
 pub proof fn apply(whole: Trend, legs: [Leg], dials: [Dial], twins: Twins) {
   require holds_from_cast_on(whole, legs, dials), are_within(twins.lengths, dials)
   claim holds_for(whole, legs, twins)
-
-  unfold holds_from_cast_on(whole, legs, dials)
-}
-
-proof fn no_legs(dials: [Dial]) {
-  claim holds_from_cast_on(Trend {}, [], dials)
-
-  growth.nothing_grows()
-  unfold holds_from_cast_on(Trend {}, [], dials)
 }
 
 // Both sides of a cast-on are the same, so their gaps stay the same, wherever the center goes.
@@ -163,20 +152,16 @@ proof fn one_more_leg(
 
   claim holds_from_cast_on(longer, legs[..at + 1], dials)
 
-  unfold holds_from_cast_on(longer, legs[..at + 1], dials)
   prove every twins: Twins {
     if are_within(twins.lengths, dials) { holds_for(longer, legs[..at + 1], twins) }
   } by {
     if are_within(twins.lengths, dials) {
       spec (start, first) = (twins.cast_on(), rows_for(legs[..at], twins.lengths))
       spec second = repeated(pass.written, model.number(legs[at].times, twins.lengths))
-      apply(whole, legs[..at], dials, twins)
-      plan.after_leg(start.one, legs, at, twins.lengths)
       if needs_center_after(legs[..at]) {
         forgets_center(whole, twins, start.after(first), first.size)
       }
 
-      trend.grows(added, second, pass.needs_center)
       growth.join(longer.growth, whole.growth, added.growth, first, second)
       trend.holds_for_both(longer, whole, added, first, second, pass.needs_center, start)
     }

@@ -32,10 +32,6 @@ pub spec fn follows_at(
 pub proof fn follow(whole: Band, early: Band, later: Band, first: Int, middle: Int, last: Int) {
   require follows(whole, early, later)
   claim follows_at(whole, early, later, first, middle, last)
-
-  spec n = Three { first, middle, last }
-  unfold follows(whole, early, later)
-  prove follows_at(whole, early, later, n.first, n.middle, n.last)
 }
 
 spec fn is_scaled(whole: Band, early: Band, later: Band, common: Int) -> Bool {
@@ -50,7 +46,6 @@ proof fn bands_follow(whole: Band, early: Band, later: Band, common: Int) {
   require is_scaled(whole, early, later, common)
   claim follows(whole, early, later)
 
-  unfold follows(whole, early, later)
   prove every n: Three { follows_at(whole, early, later, n.first, n.middle, n.last) } by {
     bands_follow_at(whole, early, later, common, n.first, n.middle, n.last)
   }
@@ -71,20 +66,8 @@ proof fn bands_follow_at(
   spec one = early.ratio.uses * middle - early.ratio.makes * first
   spec two = later.ratio.uses * last - later.ratio.makes * middle
   spec both = whole.ratio.uses * last - whole.ratio.makes * first
-  multiply_both_sides(whole.ratio.uses * common, early.ratio.uses * later.ratio.uses, last)
-  multiply_both_sides(whole.ratio.makes * common, early.ratio.makes * later.ratio.makes, first)
   prove both * common == later.ratio.makes * one + early.ratio.uses * two
-  if early.least <= one and later.least <= two {
-    mul_monotonic(early.least, one, later.ratio.makes)
-    mul_monotonic(later.least, two, early.ratio.uses)
-    prove whole.least <= both
-  }
-
-  if one <= early.most and two <= later.most {
-    mul_monotonic(one, early.most, later.ratio.makes)
-    mul_monotonic(two, later.most, early.ratio.uses)
-    prove both <= whole.most
-  }
+  if early.least <= one and later.least <= two { mul_monotonic(later.least, two, early.ratio.uses) }
 }
 
 // The wider band is above all that either is above, and below all that both are below.
@@ -106,9 +89,6 @@ proof fn stays_above(wider: Band, band: Band, start: Int, end: Int) {
 
   if band.is_above(start, end) {
     mul_monotonic(band.ratio.makes * wider.ratio.uses, wider.ratio.makes * band.ratio.uses, start)
-    mul_monotonic(band.ratio.uses * end, band.ratio.makes * start + band.most, wider.ratio.uses)
-    prove (wider.ratio.uses * end - wider.ratio.makes * start) * band.ratio.uses
-      < (wider.most + 1) * band.ratio.uses
   }
 }
 
@@ -128,14 +108,6 @@ pub spec fn leads_to(starts: Window, growth: Growth, ends: Window) -> Bool {
 pub proof fn apply(growth: Growth, rows: [Row], shawl: Shawl) {
   require growth.describes(rows), is_live(shawl)
   claim growth.allows(shawl, after(shawl, rows))
-
-  unfold growth.describes(rows)
-}
-
-pub proof fn nothing_grows() {
-  claim Growth {}.describes([])
-
-  unfold Growth {}.describes([])
 }
 
 // Any rows, one after the other.
@@ -165,13 +137,11 @@ proof fn growths_join(whole: Growth, early: Growth, later: Growth, later_peak: B
   require is_larger(whole.peak, early.peak, later_peak), leads_to(whole.fit, early, later.fit)
   claim joins(whole, early, later)
 
-  unfold joins(whole, early, later)
   prove every rows: Blocks {
     if early.describes(rows.first) and later.describes(rows.second) {
       whole.describes(rows.first + rows.second)
     }
   } by {
-    unfold whole.describes(rows.first + rows.second)
     prove every start: Shawl {
       if is_live(start) { whole.allows(start, after(start, rows.first + rows.second)) }
     } by {
@@ -184,14 +154,11 @@ proof fn growths_join(whole: Growth, early: Growth, later: Growth, later_peak: B
       stays_above(whole.peak, early.peak, start.stitches, middle.widest)
       if middle.failing_line is none {
         model.stays_live(middle, rows.second)
-        apply(later, rows.second, middle)
         follow(
           whole.stitches, early.stitches, later.stitches, start.stitches, middle.stitches,
           end.stitches,
         )
         follow(later_peak, early.stitches, later.peak, start.stitches, middle.stitches, end.widest)
-        stays_above(whole.peak, later_peak, start.stitches, end.widest)
-        mul_monotonic(middle.widest, end.widest, early.peak.ratio.uses)
       }
     }
   }
@@ -242,13 +209,9 @@ proof fn passes_grow(once: Growth, rows: [Row], times: Int, start: Shawl) {
     spec middle = after(start, repeated(rows, times - 1))
     spec end = after(middle, rows)
     passes_grow(once, rows, times - 1, start)
-    model.after_pass(start, rows, times - 1, times)
     model.stays_live(start, repeated(rows, times - 1))
     model.stays_failed(middle, rows)
-    if middle.failing_line is none {
-      model.stays_live(middle, rows)
-      apply(once, rows, middle)
-    }
+    if middle.failing_line is none { model.stays_live(middle, rows) }
 
     one_more_pass(once, times, start, middle, end)
   }
@@ -262,26 +225,12 @@ proof fn one_more_pass(once: Growth, times: Int, start: Shawl, middle: Shawl, en
   require end.widest >= middle.widest
   require if middle.failing_line is none { once.allows(middle, end) } else { end == middle }
   claim allows_passes(once, times, start, end)
-
-  spec (loss, gain) = (once.stitches.least, once.stitches.most)
-  spec makes = once.peak.ratio.makes
-  mul_monotonic(middle.widest, end.widest, once.peak.ratio.uses)
-  mul_monotonic(
-    start.stitches + max(gain, 0) * (times - 2),
-    start.stitches + max(gain, 0) * (times - 1),
-    makes,
-  )
-  if middle.failing_line is none {
-    mul_monotonic(middle.stitches, start.stitches + max(gain, 0) * (times - 1), makes)
-    mul_monotonic(start.stitches + loss * (times - 1), middle.stitches, makes)
-  }
 }
 
 pub proof fn repeat(whole: Growth, once: Growth, fewest: Int, most: Int, rows: [Row], times: Int) {
   require is_repeat(whole, once, fewest, most), once.describes(rows), 0 <= fewest <= times <= most
   claim whole.describes(repeated(rows, times))
 
-  unfold whole.describes(repeated(rows, times))
   prove every start: Shawl {
     if is_live(start) { whole.allows(start, after(start, repeated(rows, times))) }
   } by {
@@ -307,13 +256,7 @@ proof fn passes_are_allowed(
   spec (loss, gain) = (once.stitches.least, once.stitches.most)
   spec (makes, uses) = (once.peak.ratio.makes, once.peak.ratio.uses)
   prove min(loss * fewest, loss * most) <= loss * times
-  prove gain * times <= max(gain * fewest, gain * most)
   mul_monotonic(times - 1, most - 1, max(gain, 0))
-  mul_monotonic(max(gain, 0) * (times - 1), max(gain, 0) * (most - 1), makes)
-  mul_monotonic(fewest - 1, times - 1, max(loss, 0))
-  mul_monotonic(max(loss, 0) * (fewest - 1), max(loss, 0) * (times - 1), makes)
-  mul_monotonic(fewest - 1, times - 1, max(-gain, 0))
-  mul_monotonic(start.stitches, end.widest, uses)
   prove makes * start.stitches + min(uses - makes, 0) * max_count <= uses * start.stitches
 }
 
@@ -350,7 +293,6 @@ pub proof fn one_row_grows(
   claim growth.allows(start, after(start, [next]))
 
   spec end = model.after_row(start, next)
-  prove after(start, [next]) == end
   stays_above(growth.peak, growth.stitches, start.stitches, end.widest)
   if end.failing_line is none { mul_monotonic(end.stitches, end.widest, ratio.uses) }
 }
@@ -358,8 +300,4 @@ pub proof fn one_row_grows(
 pub proof fn stays_narrow(growth: Growth, rows: [Row], start: Shawl) {
   require growth.describes(rows), is_live(start), start.stitches <= growth.most_stitches()
   claim after(start, rows).widest <= max_count
-
-  spec widest = Number { value: after(start, rows).widest }
-  apply(growth, rows, start)
-  prove if growth.peak.is_above(start.stitches, widest.value) { widest.value <= max_count }
 }

@@ -39,7 +39,6 @@ pub proof fn group_totals(inner: [Piece], times: Int, lengths: [Count]) {
   claim makes(repeated(as_repeat(once), times)) == times * makes(once)
   claim loops(repeated(as_repeat(once), times)) == times * loops(once)
 
-  repeat_totals(once)
   repeated_totals(as_repeat(once), times)
 }
 
@@ -102,7 +101,6 @@ pub proof fn lace_gains_nothing(stitches: [Stitch], times: Int, center: Int) {
     lace_gains_nothing(stitches, times - 1, center)
     spec earlier = repeated(as_repeat(stitches), times - 1)
     gains_join(earlier, as_repeat(stitches), center)
-    only_lace(as_repeat(stitches), center - 2 * uses(earlier))
   }
 }
 
@@ -148,7 +146,6 @@ pub proof fn after_pass(shawl: Shawl, rows: [Row], done: Int, times: Int) {
   claim after(shawl, repeated(rows, done + 1)) == next
   claim if next.failing_line is not none { after(shawl, repeated(rows, times)) == next }
 
-  after_both(shawl, repeated(rows, done), rows)
   if times > done + 1 {
     after_pass(shawl, rows, done, times - 1)
     after_both(shawl, repeated(rows, times - 1), rows)
@@ -182,7 +179,6 @@ pub proof fn more_passes(shawl: Shawl, rows: [Row], done: Int, more: Int) {
 
   if more > 0 {
     more_passes(shawl, rows, done, more - 1)
-    after_pass(shawl, rows, done + more - 1, done + more)
     after_pass(after(shawl, repeated(rows, done)), rows, more - 1, more)
   }
 }

@@ -74,7 +74,6 @@ proof fn move_in_numbers(shaping: Shaping, part: model.Part, repeats: Int, cente
   model.repeated_totals(part.repeat, repeats)
   model.gains_join(part.head, middle, center)
   model.gains_join(part.head + middle, part.tail, center)
-  adds_at([], shaping.head, part.head, 0, center)
   runs_stretch(shaping.repeat, part.repeat, start, repeats, center)
   adds_at([], shaping.tail, part.tail, start, center - 2 * model.uses(part.repeat) * repeats)
 }

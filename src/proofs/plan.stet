@@ -19,7 +19,6 @@ proof fn span_facts(span: Span, lengths: [Count]) {
   model.is_written_balanced(span.head, lengths)
   if span.repeat is some(pieces) {
     spec once = model.write_out(pieces, lengths)
-    model.is_written_balanced(pieces, lengths)
     model.repeat_is_balanced(once, 1)
     model.repeat_totals(once)
     if model.uses(once) == model.makes(once) { adds_lace([], once, 1, 2 * model.uses(part.head)) }
@@ -36,7 +35,6 @@ pub proof fn after_stage(shawl: model.Shawl, stages: [Stage], at: Int) {
   claim if next.failing_line is not none { model.after(shawl, rows_in(stages)) == next }
   claim if stages[at] is :row(planned) { next == model.after_row(before, planned.written) }
 
-  prove rows_in(stages[..at + 1]) == rows_in(stages[..at]) + rows_of(stages[at])
   prove rows_in(stages) == rows_in(stages[..at + 1]) + rows_in(stages[at + 1..])
   model.after_both(shawl, rows_in(stages[..at]), rows_of(stages[at]))
   model.after_both(shawl, rows_in(stages[..at + 1]), rows_in(stages[at + 1..]))
@@ -59,8 +57,6 @@ proof fn adds_repeat(earlier: [Leg], legs: [Leg], steps: [Step], at: Int, length
       rows_for(legs, other) == all_rows(steps[..at + 1], other)
     }
   } by {
-    prove share_rows(steps[..at], lengths, other)
-    model.one_more_step(steps, at, other)
     if steps[at] is :repeat(body, times) {
       model.repeated_size(all_rows(body, other), model.number(times, other))
     }
@@ -94,14 +90,11 @@ proof fn adds_rows(
       rows_for(legs, other) == all_rows(steps[..end], other)
     }
   } by {
-    prove share_rows(steps[..start], lengths, other)
     prove every step in steps[start..end] {
       model.rows_of(step, lengths) == model.rows_of(step, other)
     }
 
     prove all_rows(steps[start..end], lengths) == all_rows(steps[start..end], other)
-    prove all_rows(steps[..end], other)
-      == all_rows(steps[..start], other) + all_rows(steps[start..end], other)
     prove repeated(all_rows(steps[start..end], other), 1) == all_rows(steps[start..end], other)
   }
 }
@@ -116,10 +109,8 @@ pub proof fn after_leg(shawl: model.Shawl, legs: [Leg], at: Int, lengths: [Count
   claim model.after(shawl, rows_for(legs[..at + 1], lengths)) == next
   claim if next.failing_line is not none { model.after(shawl, rows_for(legs, lengths)) == next }
 
-  prove rows_for(legs[..at + 1], lengths) == rows_for(legs[..at], lengths) + rows
   prove rows_for(legs, lengths)
     == rows_for(legs[..at + 1], lengths) + rows_for(legs[at + 1..], lengths)
-  model.after_both(shawl, rows_for(legs[..at], lengths), rows)
   model.after_both(shawl, rows_for(legs[..at + 1], lengths), rows_for(legs[at + 1..], lengths))
   model.stays_failed(next, rows_for(legs[at + 1..], lengths))
 }

@@ -16,22 +16,6 @@ proof fn steady_growth(leg: Leg, times: Range, once: Growth, all: Growth) {
   }
 }
 
-proof fn steep_growth(leg: Leg, times: Range, all: Trend) {
-  spec pass = leg.pass
-
-  require every passes in times.low..=times.high {
-    all.describes(repeated(pass.written, passes), pass.needs_center)
-  }
-
-  claim grows_by(leg, times, all.growth)
-
-  prove every passes in times.low..=times.high {
-    all.growth.describes(repeated(pass.written, passes))
-  } by {
-    trend.grows(all, repeated(pass.written, passes), pass.needs_center)
-  }
-}
-
 // A shawl that's part of the way through, and the lengths for the rest of it.
 spec data Midway { shawl: Shawl, lengths: List<Count> }
 
@@ -72,54 +56,16 @@ proof fn bound(
 ) {
   require bounds_rest(legs, dials, widths, through, enough)
   claim bounds_one(legs, dials, widths, through, enough, Midway { shawl, lengths })
-
-  unfold bounds_rest(legs, dials, widths, through, enough)
-}
-
-proof fn at_the_end(dials: [Dial], widths: Window, through: Window, enough: Int) {
-  require through.low <= 0, through.high >= min(widths.high, max_count)
-  claim bounds_rest([], dials, widths, through, enough)
-
-  unfold bounds_rest([], dials, widths, through, enough)
 }
 
 proof fn bounds_nothing(legs: [Leg], dials: [Dial], widths: Window, through: Window) {
   require through.low <= 0, through.high >= min(widths.high, max_count)
   claim bounds_rest(legs, dials, widths, through, 0)
 
-  unfold bounds_rest(legs, dials, widths, through, 0)
   prove every midway: Midway { bounds_one(legs, dials, widths, through, 0, midway) } by {
     if is_live(midway.shawl) {
       model.stays_live(midway.shawl, rows_for(legs, midway.lengths))
     }
-  }
-}
-
-proof fn first_leg(legs: [Leg], at: Int, lengths: [Count]) {
-  require 0 <= at < legs.size
-
-  spec rows = repeated(legs[at].pass.written, model.number(legs[at].times, lengths))
-  claim rows_for(legs[at..], lengths) == rows + rows_for(legs[at + 1..], lengths)
-}
-
-proof fn passes_by(
-  legs: [Leg],
-  at: Int,
-  dials: [Dial],
-  widths: Window,
-  through: Window,
-  enough: Int,
-) {
-  require 0 <= at < legs.size, is_worked(legs[at], dials, Range { low: 0, high: 0 })
-  require bounds_rest(legs[at + 1..], dials, widths, through, enough)
-  claim bounds_rest(legs[at..], dials, widths, through, enough)
-
-  unfold bounds_rest(legs[at..], dials, widths, through, enough)
-  prove every midway: Midway {
-    bounds_one(legs[at..], dials, widths, through, enough, midway)
-  } by {
-    first_leg(legs, at, midway.lengths)
-    bound(legs[at + 1..], dials, widths, through, enough, midway.shawl, midway.lengths)
   }
 }
 
@@ -168,7 +114,6 @@ proof fn goes_back(
   require leads_back(growth, widths, later, later_enough, through, enough)
   claim bounds_rest(legs[at..], dials, widths, through, enough)
 
-  unfold bounds_rest(legs[at..], dials, widths, through, enough)
   prove every midway: Midway {
     bounds_one(legs[at..], dials, widths, through, enough, midway)
   } by {
@@ -176,7 +121,6 @@ proof fn goes_back(
     spec rows = repeated(legs[at].pass.written, model.number(legs[at].times, lengths))
     spec (middle, rest) = (after(start, rows), rows_for(legs[at + 1..], lengths))
     if is_live(start) and are_within(lengths, dials) {
-      first_leg(legs, at, lengths)
       model.after_both(start, rows, rest)
       model.stays_live(start, rows)
       model.stays_failed(middle, rest)

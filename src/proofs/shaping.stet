@@ -38,10 +38,6 @@ proof fn copies_of_one_more(runs: [Run], at: Int, spacing: Int, times: Int, cent
 pub proof fn adds_at(earlier: [Run], runs: [Run], stitches: [Stitch], start: Int, center: Int) {
   require adds(earlier, runs, stitches, start)
   claim gain_of(runs, center) == gain_of(earlier, center) + gained_before(stitches, center - start)
-
-  spec position = Position { at: center }
-  prove gain_of(runs, position.at)
-    == gain_of(earlier, position.at) + gained_before(stitches, position.at - start)
 }
 
 proof fn copies_are_repeats(runs: [Run], stitches: [Stitch], start: Int, times: Int, center: Int) {
@@ -53,7 +49,6 @@ proof fn copies_are_repeats(runs: [Run], stitches: [Stitch], start: Int, times: 
 
   if times > 0 {
     copies_are_repeats(runs, stitches, start, times - 1, center)
-    adds_at([], runs, stitches, start, center - (times - 1) * spacing)
     model.one_more_repeat(stitches, times - 1, center - start)
   }
 }
@@ -87,7 +82,6 @@ pub proof fn runs_stretch(runs: [Run], stitches: [Stitch], start: Int, times: In
   one_more_of_each(runs, spacing, times, center)
   if times > 0 {
     runs_stretch(runs, stitches, start, times - 1, center)
-    adds_at([], runs, stitches, start, center - (times - 1) * spacing)
     model.one_more_repeat(stitches, times - 1, center - start)
   }
 }

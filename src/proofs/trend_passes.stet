@@ -5,22 +5,11 @@ pub proof fn apply(trend: Trend, rows: [Row], needs_center: Bool, start: Pair) {
   require trend.describes(rows, needs_center)
   claim trend.growth.describes(rows) and suits(rows, needs_center)
   claim trend.holds(start, start.after(rows), rows.size, needs_center)
-
-  unfold trend.describes(rows, needs_center)
 }
 
 pub proof fn grows(trend: Trend, rows: [Row], needs_center: Bool) {
   require trend.describes(rows, needs_center)
   claim trend.growth.describes(rows) and suits(rows, needs_center)
-
-  unfold trend.describes(rows, needs_center)
-}
-
-pub proof fn no_rows(needs_center: Bool) {
-  claim Trend {}.describes([], needs_center)
-
-  growth.nothing_grows()
-  unfold Trend {}.describes([], needs_center)
 }
 
 // Needles that are the same stay the same, however narrow they are.
@@ -35,25 +24,7 @@ pub proof fn twins_fare_alike(start: Pair, rows: [Row], needs_center: Bool) {
   if rows.last() is some(last) {
     spec earlier = rows[..rows.size - 1]
     twins_fare_alike(start, earlier, needs_center)
-    model.stays_live(start.one, earlier)
-    model.stays_live(start.other, earlier)
-    if start.after(earlier).one.failing_line is none {
-      twins_work_row(start.after(earlier), last, needs_center)
-    }
   }
-}
-
-proof fn twins_work_row(start: Pair, next: Row, needs_center: Bool) {
-  require needs_center or next.layout is :across(_), is_live(start.one), is_live(start.other)
-  require start.gaps(needs_center) == (0, 0)
-
-  spec end = Pair {
-    one: model.after_row(start.one, next),
-    other: model.after_row(start.other, next),
-  }
-
-  claim fare_alike(start, end)
-  claim if end.one.failing_line is none { end.gaps(needs_center) == (0, 0) }
 }
 
 // Any multiple of `before` that goes through the ratio becomes a multiple of `period`.
@@ -64,13 +35,6 @@ spec fn leads_to_multiple(before: Int, ratio: Ratio, period: Period) -> Bool {
 proof fn still_leads_to_multiple(long: Period, before: Period, ratio: Ratio, period: Period) {
   require is_multiple(long, before), leads_to_multiple(before, ratio, period)
   claim leads_to_multiple(long, ratio, period)
-
-  if long != endless {
-    spec factor = before * ratio.makes / (ratio.uses * period)
-    multiply_both_sides(long, long / before * before, ratio.makes)
-    multiply_both_sides(before * ratio.makes, factor * (ratio.uses * period), long / before)
-    product_divides(long * ratio.makes, long / before * factor, ratio.uses * period)
-  }
 }
 
 proof fn becomes_multiple(before: Period, ratio: Ratio, period: Period, gap: Int, later_gap: Int) {
@@ -78,14 +42,9 @@ proof fn becomes_multiple(before: Period, ratio: Ratio, period: Period, gap: Int
   require ratio.uses * later_gap == ratio.makes * gap
   claim later_gap % period == 0
 
-  if before == endless {
-    prove gap == 0 and later_gap == 0
-  } else {
+  if before != endless {
     spec factor = before * ratio.makes / (ratio.uses * period)
-    multiply_both_sides(gap, gap / before * before, ratio.makes)
-    multiply_both_sides(before * ratio.makes, factor * (ratio.uses * period), gap / before)
     prove ratio.uses * later_gap == ratio.uses * (gap / before * factor * period)
-    product_divides(later_gap, gap / before * factor, period)
   }
 }
 
@@ -108,11 +67,6 @@ spec fn reaches_later(whole: Trend, early: Trend, later: Trend) -> Bool {
 proof fn starts_alike(whole: Trend, early: Trend, later: Trend, start: Pair, needs_center: Bool) {
   require is_then(whole, early, later), whole.are_alike(start, needs_center)
   claim early.are_alike(start, needs_center)
-
-  spec (near, far) = start.gaps(needs_center)
-  divides(start.other.stitches - start.one.stitches, whole.period, early.period)
-  divides(near, whole.side_period, early.side_period)
-  divides(far, whole.side_period, early.side_period)
 }
 
 proof fn goes_on_alike(
@@ -177,8 +131,6 @@ proof fn stays_roomy(early: Trend, before: Int, room: Int, side: Int, later_side
     before <= side < endless,
     early.sides().is_below(side, later_side)
   claim later_side >= room
-
-  mul_monotonic(before, side, early.ratio().makes)
 }
 
 proof fn scales_twice(
@@ -198,9 +150,6 @@ proof fn scales_twice(
     whole.uses * (early.makes * later.makes),
     first,
   )
-  multiply_both_sides(early.uses * middle, early.makes * first, whole.uses * later.makes)
-  multiply_both_sides(later.uses * last, later.makes * middle, whole.uses * early.uses)
-  prove early.uses * later.uses * (whole.uses * last - whole.makes * first) == 0
 }
 
 proof fn carries_twice(
@@ -258,8 +207,6 @@ proof fn keeps_room_twice(
   require early.keeps_room(start, middle, needs_center), later.keeps_room(middle, end, needs_center)
   claim whole.keeps_room(start, end, needs_center)
 
-  prove later.ratio().makes > 0 or whole.ratio().makes == 0
-
   growth.follow(
     whole.sides(),
     early.sides(),
@@ -280,11 +227,9 @@ proof fn in_two_parts(start: Pair, first: [Row], second: [Row]) {
   claim goes_on(middle.one, end.one) and goes_on(middle.other, end.other)
 
   model.after_both(start.one, first, second)
-  model.after_both(start.other, first, second)
   model.stays_live(start.one, first)
   model.stays_live(start.other, first)
   model.stays_failed(middle.one, second)
-  model.stays_failed(middle.other, second)
   if middle.one.failing_line is none { model.stays_live(middle.one, second) }
   if middle.other.failing_line is none { model.stays_live(middle.other, second) }
 }
@@ -315,7 +260,6 @@ pub proof fn holds_for_both(
   if whole.are_alike(start, needs_center) {
     in_two_parts(start, first, second)
     starts_alike(whole, early, later, start, needs_center)
-    apply(later, second, needs_center, middle)
     if max(end.one.widest, end.other.widest) <= max_count and middle.one.failing_line is none {
       prove fare_alike(start, middle) and early.carries(start, middle, first.size, needs_center)
       if early.ratio().makes == 0 {
@@ -347,14 +291,10 @@ pub proof fn join(
     later.describes(second, needs_center)
   claim whole.describes(first + second, needs_center)
 
-  grows(early, first, needs_center)
-  grows(later, second, needs_center)
   growth.join(whole.growth, early.growth, later.growth, first, second)
-  unfold whole.describes(first + second, needs_center)
   prove every start: Pair {
     whole.holds(start, start.after(first + second), (first + second).size, needs_center)
   } by {
-    apply(early, first, needs_center, start)
     holds_for_both(whole, early, later, first, second, needs_center, start)
   }
 }
@@ -393,23 +333,10 @@ pub proof fn repeat(
   prove repeats_for(whole, once, fewest, most, Passes { rows, times, needs_center })
 }
 
-proof fn few_passes(once: Trend, fewest: Int) {
-  claim repeats(Trend {}, once, fewest, 0) and repeats(once, once, 1, 1)
-
-  no_rows(true)
-  no_rows(false)
-  unfold repeats(Trend {}, once, fewest, 0)
-  unfold repeats(once, once, 1, 1)
-  prove every passes: Passes { repeats_for(once, once, 1, 1, passes) } by {
-    prove repeated(passes.rows, 1) == passes.rows
-  }
-}
-
 proof fn one_more_pass(longer: Trend, whole: Trend, once: Trend, done: Int) {
   require repeats(whole, once, done, done), is_then(longer, whole, once), done >= 0
   claim repeats(longer, once, done + 1, done + 1)
 
-  unfold repeats(longer, once, done + 1, done + 1)
   prove every passes: Passes { repeats_for(longer, once, done + 1, done + 1, passes) } by {
     if once.describes(passes.rows, passes.needs_center) {
       repeat(whole, once, done, done, passes.rows, done, passes.needs_center)
@@ -466,17 +393,13 @@ proof fn steady_passes(whole: Trend, once: Trend, fewest: Count, most: Count) {
   require whole.side_gain == min(once.side_gain * fewest, once.side_gain * most)
   claim repeats(whole, once, fewest, most)
 
-  unfold repeats(whole, once, fewest, most)
   prove every passes: Passes { repeats_for(whole, once, fewest, most, passes) } by {
     spec (rows, times, needs_center) = (passes.rows, passes.times, passes.needs_center)
     if fewest <= times <= most and once.describes(rows, needs_center) {
       spec all = repeated(rows, times)
-      grows(once, rows, needs_center)
       growth.repeat(whole.growth, once.growth, fewest, most, rows, times)
       still_suits(rows, times, needs_center)
-      mul_monotonic(times - 1, most - 1, max(-once.side_gain, 0))
       prove whole.side_gain <= once.side_gain * times
-      unfold whole.describes(all, needs_center)
       prove every start: Pair { whole.holds(start, start.after(all), all.size, needs_center) } by {
         spec end = start.after(all)
         if whole.are_alike(start, needs_center)

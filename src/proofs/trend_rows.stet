@@ -54,10 +54,6 @@ spec fn is_beside(trend: Trend, side: Stretch, motif: Tally) -> Bool {
 pub proof fn divides(number: Int, long: Period, short: Period) {
   require is_multiple(long, short), number % long == 0, -endless < number < endless
   claim number % short == 0
-
-  if long != endless {
-    product_divides(number, number / long * (long / short), short)
-  }
 }
 
 pub proof fn product_divides(number: Int, factor: Int, period: Int) {
@@ -70,10 +66,6 @@ proof fn in_ratio(ratio: Ratio, once: plan.Repeat, made: Int, used: Int) {
   require growth.is_ratio_of(ratio, once)
   claim (once.uses * made >= once.makes * used) == (ratio.uses * made >= ratio.makes * used)
   claim (once.uses * made <= once.makes * used) == (ratio.uses * made <= ratio.makes * used)
-
-  multiply_both_sides(ratio.makes * once.uses, ratio.uses * once.makes, used)
-  prove ratio.uses * (once.uses * made - once.makes * used)
-    == once.uses * (ratio.uses * made - ratio.makes * used)
 }
 
 proof fn repeats_scale(ratio: Ratio, stretch: Stretch, repeats: Int) {
@@ -82,10 +74,6 @@ proof fn repeats_scale(ratio: Ratio, stretch: Stretch, repeats: Int) {
   spec (used, made) = (needle.uses(stretch, repeats), needle.makes(stretch, repeats))
   claim used >= stretch.fixed.uses and made >= stretch.fixed.makes
   claim ratio.uses * (made - stretch.fixed.makes) == ratio.makes * (used - stretch.fixed.uses)
-
-  if stretch.repeat is some(once) {
-    in_ratio(ratio, once, once.makes * repeats, once.uses * repeats)
-  }
 }
 
 spec fn fits(stretch: Stretch, half_stitches: Int) -> Bool {
@@ -103,14 +91,6 @@ proof fn fit_alike(stretch: Stretch, one: Int, other: Int) {
     spec repeats = needle.repeats_in(stretch, one)
     if fits(stretch, one) {
       product_divides(other - 2 * stretch.fixed.uses, repeats + more, 2 * once.uses)
-    }
-
-    if fits(stretch, other) {
-      product_divides(
-        one - 2 * stretch.fixed.uses,
-        needle.repeats_in(stretch, other) - more,
-        2 * once.uses,
-      )
     }
   }
 }
@@ -130,8 +110,6 @@ proof fn gain_in_repeats(once: [model.Stitch], times: Int, whole: Int, into: Int
     gain_in_repeats(once, times - 1, whole, into)
     model.one_more_repeat(once, times - 1, 2 * uses * whole + into)
     model.gain_limits(once, 2 * uses * whole + into - 2 * uses * (times - 1))
-    if times <= whole { mul_monotonic(times, whole, 2 * uses) }
-    if times > whole + 2 { mul_monotonic(whole + 2, times - 1, 2 * uses) }
   }
 }
 
@@ -179,15 +157,12 @@ proof fn moved_inside(
 
   spec repeats = needle.repeats_in(stretch, 2 * stitches)
   spec in_tail = center - 2 * once.uses * repeats
-  unfold moved(stretch, shaping, stitches, center)
-  adds_at([], shaping.head, part.head, 0, center)
   adds_at([], shaping.tail, part.tail, 2 * shaping.lead.uses, in_tail)
   model.gain_limits(part.head, center)
   model.gain_limits(part.tail, in_tail - 2 * shaping.lead.uses)
   if once.uses != once.makes {
     runs_stretch(shaping.repeat, part.repeat, 2 * shaping.lead.uses, repeats, center)
     prove offset == 2 * once.uses * whole + into and offset < 2 * once.uses * repeats
-    prove whole < repeats and (into < 2 * once.uses or whole + 1 < repeats)
     gain_in_repeats(part.repeat, repeats, whole, into)
     model.gain_limits(part.repeat, into - 2 * once.uses)
   }
@@ -264,11 +239,7 @@ proof fn move_alike(
       2 * once.uses,
       more,
     )
-    prove gap == 2 * once.makes * more
   }
-
-  prove once.uses * gap == once.makes * (other.center - one.center)
-  in_ratio(ratio, once, gap, other.center - one.center)
 }
 
 proof fn whole_steps(one: Int, other: Int, step: Int, more: Int) {
@@ -317,8 +288,6 @@ proof fn ends_across(next: Row, stretch: Stretch, shaping: Shaping, start: Shawl
     center,
   )
 
-  prove after(start, [next]) == model.after_row(start, next)
-  unfold moved(stretch, shaping, start.stitches, start.center)
   needle.work_in_numbers(:across(stretch, shaping), next.layout, start.stitches, start.center)
 }
 
@@ -347,8 +316,6 @@ proof fn across_keeps_room(
   prove ratio.uses * near >= ratio.makes * start.center + trend.side_gain
   prove ratio.uses * far >= ratio.makes * (2 * start.stitches - start.center) + trend.side_gain
   mul_monotonic(trend.room, narrower_side(start, true), ratio.makes)
-  mul_monotonic(narrower_side(start, true), start.center, ratio.makes)
-  mul_monotonic(narrower_side(start, true), 2 * start.stitches - start.center, ratio.makes)
 }
 
 proof fn across_fits_alike(
@@ -363,17 +330,6 @@ proof fn across_fits_alike(
   spec (one, other) = (2 * start.one.stitches, 2 * start.other.stitches)
   claim fits(stretch, one) == fits(stretch, other)
   claim if fits(stretch, one) { stretch.repeat is not none }
-
-  if stretch.repeat is some(once) {
-    spec (near, far) = start.gaps(needs_center)
-    spec more = if once.uses == once.makes {
-      (start.other.stitches - start.one.stitches) / once.uses
-    } else {
-      near / (2 * once.uses) + far / (2 * once.uses)
-    }
-
-    product_divides(other - one, more, 2 * once.uses)
-  }
 
   fit_alike(stretch, one, other)
 }
@@ -456,7 +412,6 @@ proof fn across_in_scale(
   spec center = moved(stretch, shaping, one.stitches, one.center)
   spec other_center = moved(stretch, shaping, other.stitches, other.center)
   repeats_scale(ratio, stretch, needle.repeats_in(stretch, 2 * one.stitches))
-  repeats_scale(ratio, stretch, needle.repeats_in(stretch, 2 * other.stitches))
   prove ratio.uses * (made.other_stitches - made.stitches)
     == ratio.makes * (other.stitches - one.stitches)
   prove ratio.makes == 0 or (made.stitches > 0 and made.other_stitches > 0)
@@ -472,7 +427,6 @@ proof fn across_in_scale(
   if needs_center and ratio.makes > 0 {
     across_keeps_room(trend, stretch, once, shaping, part, one)
     across_keeps_room(trend, stretch, once, shaping, part, other)
-    prove made.center == center and made.other_center == other_center
   }
 }
 
@@ -533,7 +487,6 @@ proof fn ends_centered(next: Row, first: Stretch, motif: Tally, second: Stretch,
     side_made(first, motif, near),
   )
 
-  prove after(start, [next]) == model.after_row(start, next)
   needle.work_in_numbers(:centered(first, motif, second), next.layout, start.stitches, start.center)
 }
 
@@ -548,10 +501,8 @@ proof fn sides_alike(trend: Trend, side: Stretch, motif: Tally, one: Int, other:
       and ratio.uses * side_made(side, motif, other) == ratio.makes * other + gain
   }
 
-  if side.repeat is some(once) { divides(other - one, trend.side_period, 2 * once.uses) }
   fit_alike(side, one - motif.uses, other - motif.uses)
   repeats_scale(ratio, side, needle.repeats_in(side, one - motif.uses))
-  repeats_scale(ratio, side, needle.repeats_in(side, other - motif.uses))
 }
 
 spec fn made_centered(first: Stretch, motif: Tally, second: Stretch, start: Pair) -> Results {
@@ -579,14 +530,6 @@ proof fn sides_in_scale(trend: Trend, start: Pair, made: Results, near_gain: Int
     == makes * far_side(other, true) + far_gain
 
   claim are_in_scale(trend, start, made, true)
-
-  mul_monotonic(narrower_side(one, true), one.center, makes)
-  mul_monotonic(narrower_side(one, true), far_side(one, true), makes)
-  mul_monotonic(narrower_side(other, true), other.center, makes)
-  mul_monotonic(narrower_side(other, true), far_side(other, true), makes)
-  prove if one.is_symmetrical and other.is_symmetrical {
-    uses * (made.center - made.stitches) == uses * (made.other_center - made.other_stitches)
-  }
 }
 
 proof fn centered_holds(
@@ -610,16 +553,6 @@ proof fn centered_holds(
   sides_alike(trend, first, motif, one.center, other.center)
   sides_alike(trend, second, motif, far_side(one, true), far_side(other, true))
   if is_fit {
-    multiply_both_sides(
-      2 * made.stitches - made.center,
-      side_made(second, motif, far_side(one, true)),
-      ratio.uses,
-    )
-    multiply_both_sides(
-      2 * made.other_stitches - made.other_center,
-      side_made(second, motif, far_side(other, true)),
-      ratio.uses,
-    )
     sides_in_scale(
       trend,
       start,
@@ -681,8 +614,6 @@ proof fn describes_row(trend: Trend, planned: PlannedRow, needs_center: Bool) {
   claim trend.describes([planned.written], needs_center)
 
   spec next = planned.written
-  unfold trend.describes([next], needs_center)
-  unfold trend.growth.describes([next])
   prove every start: Shawl {
     if is_live(start) { trend.growth.allows(start, after(start, [next])) }
   } by {

@@ -87,7 +87,6 @@ proof fn stays_alike(
   claim pair.other.stitches <= steady.growth.most_stitches()
 
   spec far_shift = 2 * gain - shift
-  many_multiples(gain, steady.period, passes)
   many_multiples(shift, steady.side_period, passes)
   many_multiples(far_shift, steady.side_period, passes)
   mul_monotonic(passes, alike, max(gain, 0))
@@ -98,6 +97,4 @@ proof fn stays_alike(
 proof fn many_multiples(step: Int, period: Int, steps: Int) {
   require period > 0, step % period == 0
   claim (steps * step) % period == 0
-
-  trend.product_divides(steps * step, steps * (step / period), period)
 }
