@@ -143,3 +143,22 @@ test "the only size is found however far off it is" {
   found = nearest(pattern, gauge, Search { requests: [request], limit: 3, only_symmetrical: false })
   expect found[0].map(offer => offer.lane.cast_on) == [pattern.cast_on.low]
 }
+
+// Each band is four rows, so 449 is as near as it comes to the 450 that are asked for.
+test "a sampler with eight bands gets its sizes" {
+  var text = "cast on 41..401\n"
+  for band in 1..=8 {
+    text += "section band{band} 1..20\nrepeat band{band} times\n"
+    text += "row k1, *yo, k2tog*\nrow *p1*\nrow *k1*, center [nupp], *k1*\nrow *p1*\nend\n"
+  }
+
+  pattern = pattern_file.parse(text + "row *bo1*")
+  request = Request { width: 60.0, length: 180.0 }
+  found = nearest(pattern, gauge, Search { requests: [request], limit: 3, only_symmetrical: false })
+  expect found[0].all(offer => offer.distance == 0.9 and offer.lane.cast_on == 119)
+  expect found[0].map(offer => pattern.lengths_of(offer.choice)) == [
+    [1, 1, 10, 20, 20, 20, 20, 20],
+    [1, 1, 11, 19, 20, 20, 20, 20],
+    [1, 1, 11, 20, 19, 20, 20, 20],
+  ]
+}
