@@ -195,3 +195,33 @@ pub fn large_shawl(seed: u32) -> Text {
   lines += "row {pick(edit rng, ["*bo1*", "*k2*", "*k1*, center [k1], *k1*"])}\n"
   lines.replace("#", "{run}").replace("%", "{repeat}")
 }
+
+const lace_bands: List<Text> = [
+  "row k1, *yo, k2tog*\nrow *p1*",
+  "row k1, *yo, cdd, yo, k1*\nrow *p1*\nrow *k1*, center [nupp], *k1*\nrow *p1*",
+  "repeat 3 times\nrow *k1*\nrow *p1*\nend",
+]
+
+const shaped_bands: List<Text> = [
+  "row yo, *k1*, yo, center [k1], yo, *k1*, yo\nrow *p1*",
+  "row yo2, *k1*, yo2\nrow yo, *p1*, yo",
+  "row yo2, *k1*, k2tog\nrow *p1*\nrow *k1*\nrow *p1*",
+]
+
+// Writes a shawl with two kinds of rows, each in this many bands of open length. The number must
+// divide 48, and it doesn't change which shawls can be knitted. A lace hem may come at both ends.
+pub fn banded(seed: u32, bands: Int) -> Text {
+  var rng = random.new(seed), lines = "cast on 7..61\n", blocks = List<Text>()
+  has_hems = rng.below(3) == 0
+  outer = pick(edit rng, if has_hems { lace_bands } else { lace_bands + shaped_bands })
+  inner = pick(edit rng, lace_bands + shaped_bands)
+  for (name, rows) in [("outer", outer), ("inner", inner)] {
+    for band in 0..bands {
+      lines += "section {name}{band} 0..{48 / bands}\n"
+      blocks.push("repeat {name}{band} times\n{rows}\nend\n")
+    }
+  }
+
+  if has_hems { blocks += blocks[..bands].reversed() }
+  lines + blocks.join("") + "row {pick(edit rng, ["*bo1*", "k1, *k3*"])}\n"
+}

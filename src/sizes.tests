@@ -162,3 +162,29 @@ test "a sampler with eight bands gets its sizes" {
     [1, 1, 11, 20, 19, 20, 20, 20],
   ]
 }
+
+// There are 800 million choices, so a search that goes through them doesn't finish.
+test "cutting a repeat into bands doesn't change the nearest size, or put it out of reach" (
+  seed: u32,
+  only_symmetrical: Bool,
+) {
+  (whole, cut) = (random_pattern.banded(seed, 1), random_pattern.banded(seed, 4))
+  trace(cut)
+  var rng = random.new(seed), requests = List<Request>()
+  for _ in 0..3 {
+    (width, length) = (200 + rng.below(1000), 300 + rng.below(1000))
+    requests.push(Request { width: Centimeters.units(width), length: Centimeters.units(length) })
+  }
+
+  search = Search { requests, limit: 1, only_symmetrical }
+  expect nearest_ranks(cut, search) == nearest_ranks(whole, search)
+}
+
+// The choices' numbers are left out, since they depend on the sections.
+fn nearest_ranks(text: Str, search: Search) -> List<(Centimeters, Bool, Int)> {
+  nearest(pattern_file.parse(text), gauge, search).flat_map(
+    offers => offers.map(
+      offer => (offer.distance, offer.lane.is_symmetrical, Int(offer.lane.cast_on))
+    )
+  )
+}
