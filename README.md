@@ -127,6 +127,8 @@ The lanes get there by not knitting anything twice:
 - In the report, one lane stands for all the wide counts that are whole repeats apart
   (src/counts.stet).
 - For sizes, a count and a choice only get a lane if they could make the list (src/scout.stet).
+- If that search drags on, as it can with many bands of open length, the choices that come to the
+  same needle after as many rows share a lane (src/drafts.stet).
 
 Some patterns gain less. The time grows with the choices of the sections that are written in rows or
 count an inner repeat, and 96,000 of those take 0.14 s. Lanes aren't joined if their section counts

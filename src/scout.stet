@@ -1,8 +1,10 @@
 // Searches a family of choices for the sizes that could make a shortlist. It halves the ranges of
 // the open sections, and gives up on a half as soon as its length or its width is too far off. Each
-// count and choice that's left gets a lane of its own. Distances here are in millimeters.
+// count and choice that's left gets a lane of its own. If that goes on for long, src/drafts.stet
+// is given as long to finish the job. Distances here are in millimeters.
 import ./candidates { Candidates, Goal, Group }
 import ./counts
+import ./drafts { Wanted }
 import ./families { Dial, Family }
 import ./lanes
 import ./outcomes
@@ -28,11 +30,14 @@ pub type Scout {
   dials: List<Dial> = [],
   per_turn: List<PerTurn> = [],
   candidates: Candidates = Candidates(),
-  lanes_tried: Int = 0,     // in the last family that was searched
-  effort: Int = 0,          // what this request's search would have taken so far with no probes
-  last_efforts: List<Int>,  // what that came to in the last family, for each request
-  probe_effort: Int = 4,    // what the last few probes took for each count
-  sift_effort: Int = 0,     // what the last few siftings took
+  lanes_tried: Int = 0,      // in the last family that was searched
+  effort: Int = 0,           // what this request's search would have taken so far with no probes
+  last_efforts: List<Int>,   // what that came to in the last family, for each request
+  probe_effort: Int = 4,     // what the last few probes took for each count
+  sift_effort: Int = 0,      // what the last few siftings took
+  spent: Int = 0,            // what this request's search has really taken so far
+  next_try: Int = 0,         // what that has to come to before the drafts are tried
+  is_drafted: Bool = false,  // whether the drafts have finished this search
 }
 
 // The first search for a request goes this far.
@@ -44,6 +49,9 @@ const scope_effort = 6
 // A scope is probed if searching it is expected to take this many times as much effort. So probes
 // that rule nothing out add little to a search.
 const probe_margin = 4
+
+// The drafts aren't tried in a search that takes less effort than this.
+const first_try = 4096
 
 pub fn Scout.new(search: Search) -> Scout {
   requests = search.requests.size
@@ -81,9 +89,9 @@ pub fn Scout.add_family(edit self, family: Family, brief: Brief) {
   for request in 0..@lists.size {
     if @lists[request].to_beat() is some(worst) {
       goal = Goal { request, distances: Window { low: 0, high: worst.distance.units } }
-      @search_family(family.legs, brief, goal, scope)
+      @search_family(family, brief, goal, scope)
     } else {
-      @search_outward(family.legs, brief, request, scope)
+      @search_outward(family, brief, request, scope)
     }
   }
 
@@ -109,7 +117,7 @@ fn Scout.sift(edit self, family: Family, brief: Brief) -> Range? {
 
 // Until a shortlist is full, nothing is too far off for it. So it's filled from the request
 // outward: quickly once there are candidates, and before that in steps that don't overshoot much.
-fn Scout.search_outward(edit self, legs: [Leg], brief: Brief, request: Size, scope: Scope) {
+fn Scout.search_outward(edit self, family: Family, brief: Brief, request: Size, scope: Scope) {
   wanted = brief.search.requests[request]
   furthest = max(wanted.width, brief.gauge.width_of(max_count)).units
     + max(wanted.length else 0.0, brief.gauge.length_of(max_count)).units
@@ -120,8 +128,8 @@ fn Scout.search_outward(edit self, legs: [Leg], brief: Brief, request: Size, sco
   tried_at_first = @lanes_tried
   while distances.low <= furthest {
     tried_before = @lanes_tried
-    @search_family(legs, brief, Goal { request, distances }, scope)
-    @candidates.knit(legs, brief, edit @lists)
+    @search_family(family, brief, Goal { request, distances }, scope)
+    @candidates.knit(family.legs, brief, edit @lists)
     if @lists[request].to_beat() is some(worst) and worst.distance.units <= distances.high {
       return
     }
@@ -136,16 +144,46 @@ fn Scout.search_outward(edit self, legs: [Leg], brief: Brief, request: Size, sco
   }
 }
 
-inline fn Scout.search_family(edit self, legs: [Leg], brief: Brief, goal: Goal, scope: Scope) {
-  @effort = 0
-  @search(legs, brief, goal, Scope { ..scope, expected_effort: @last_efforts[goal.request] })
+inline fn Scout.search_family(edit self, family: Family, brief: Brief, goal: Goal, scope: Scope) {
+  (@effort, @spent, @next_try, @is_drafted) = (0, 0, first_try, false)
+  @search(family, brief, goal, Scope { ..scope, expected_effort: @last_efforts[goal.request] })
   @last_efforts[goal.request] = @effort
 }
 
-fn Scout.search(edit self, legs: [Leg], brief: Brief, goal: Goal, scope: Scope) {
-  wanted = brief.search.requests[goal.request]
-  budget =
-    min(goal.distances.high, @lists[goal.request].to_beat()?.distance.units else Int.max_value())
+// Returns how far off a size can be, and still be of use.
+inline fn Scout.budget(self, goal: Goal) -> Int {
+  min(goal.distances.high, @lists[goal.request].to_beat()?.distance.units else Int.max_value())
+}
+
+// Lets the drafts search the whole family, with as much effort as has been spent on it here. They
+// get twice as much each time, so a search takes a few times as long as the quicker way would.
+fn Scout.try_drafts(edit self, family: Family, brief: Brief, goal: Goal) {
+  @next_try = 2 * @spent
+
+  // With no length to meet, a probe already rules out all that can't make the list.
+  Search { requests, limit, only_symmetrical } = brief.search
+  length = requests[goal.request].length else return
+
+  @candidates.knit(family.legs, brief, edit @lists)
+  (width, budget) = (requests[goal.request].width, @budget(goal))
+  wanted = Wanted { gauge: brief.gauge, width, length, budget, limit, only_symmetrical }
+  offers = drafts.nearest(family, brief.cast_on, wanted, @spent) else return
+
+  // Some of them have been found already.
+  edit list = @lists[goal.request]
+  listed = Set.of(list.nearest_first())
+  for offer in offers {
+    if not listed.has(offer) { list.add(offer) }
+  }
+
+  @is_drafted = true
+}
+
+fn Scout.search(edit self, family: Family, brief: Brief, goal: Goal, scope: Scope) {
+  if @spent >= @next_try and not @is_drafted { @try_drafts(family, brief, goal) }
+  if @is_drafted { return }
+
+  (legs, wanted, budget) = (family.legs, brief.search.requests[goal.request], @budget(goal))
   section = @widest_open_section()
 
   var length_gap = 0
@@ -155,7 +193,7 @@ fn Scout.search(edit self, legs: [Leg], brief: Brief, goal: Goal, scope: Scope) 
       lengths = lengths_for(@dials[index].lengths, @per_turn[index].rows, scope.rows, near)
       if lengths.is_empty() { return }
       if lengths.high - lengths.low + 1 < @dials[index].lengths.size() {
-        @search_within(legs, brief, goal, scope, index, lengths)
+        @search_within(family, brief, goal, scope, index, lengths)
         return
       }
     }
@@ -165,6 +203,7 @@ fn Scout.search(edit self, legs: [Leg], brief: Brief, goal: Goal, scope: Scope) 
   }
 
   @effort += scope_effort
+  @spent += scope_effort
   target = @target(brief, goal, length_gap)
   var found = target.estimate(legs, @dials, scope.first_choice, scope.cast_on)
   if not found.is_empty() and section is not none { found = @probe(legs, target, scope, found) }
@@ -175,6 +214,7 @@ fn Scout.search(edit self, legs: [Leg], brief: Brief, goal: Goal, scope: Scope) 
     group = Group { goal, choice: scope.first_choice, length_gap }
     @candidates.add(group, cast_on, legs, @dials, brief, edit @lists)
     @effort += cast_on.size()
+    @spent += cast_on.size()
     @lanes_tried += cast_on.size()
     return
   }
@@ -185,15 +225,15 @@ fn Scout.search(edit self, legs: [Leg], brief: Brief, goal: Goal, scope: Scope) 
   (shorter, longer) = (Window { low, high: middle }, Window { low: middle + 1, high })
   (first, second) = if @per_turn[index].widens { (longer, shorter) } else { (shorter, longer) }
   effort_before = @effort
-  @search_within(legs, brief, goal, Scope { ..scope, cast_on, expected_effort: 0 }, index, first)
+  @search_within(family, brief, goal, Scope { ..scope, cast_on, expected_effort: 0 }, index, first)
   expected_effort = @effort - effort_before
-  @search_within(legs, brief, goal, Scope { ..scope, cast_on, expected_effort }, index, second)
+  @search_within(family, brief, goal, Scope { ..scope, cast_on, expected_effort }, index, second)
 }
 
 // Searches with a section held to some of its lengths.
 inline fn Scout.search_within(
   edit self,
-  legs: [Leg],
+  family: Family,
   brief: Brief,
   goal: Goal,
   scope: Scope,
@@ -211,7 +251,7 @@ inline fn Scout.search_within(
     },
   }
 
-  @search(legs, brief, goal, part)
+  @search(family, brief, goal, part)
   @dials[section].lengths = before
 }
 
@@ -280,6 +320,7 @@ inline fn Scout.probe(
   tried = Range { low: found.low, high: found.high }
   (left, effort) = target.probe(legs, @dials, scope.first_choice, tried)
   @probe_effort = (3 * @probe_effort + effort / size).ceil_div(4)
+  @spent += effort
   @lanes_tried += effort
   if left.is_empty() { @effort += scope.expected_effort }
   left

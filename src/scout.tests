@@ -31,3 +31,23 @@ test "probing and sifting don't change what's found" (
 
   expect scout.lists.map(list => list.nearest_first()) == sizes.nearest(pattern, gauge, search)
 }
+
+test "the drafts add what's missing from a list, and nothing twice" (seed: u32, width: u8) {
+  text = random_pattern.shawl(seed)
+  trace(text)
+  pattern = pattern_file.parse(text)
+  gauge = Swatch { stitches: 20, rows: 25, width: 10.0, length: 10.0, yarn: 5.0 }
+  request = Request { width: Centimeters.units(1 + 2 * Int(width)), length: 6.0 }
+  search = Search { requests: [request], limit: [1, 3, 30][seed % 3], only_symmetrical: false }
+  brief = Brief { search, gauge, cast_on: pattern.cast_on }
+
+  // The second try finds every offer again.
+  all = Families.of(pattern)
+  var scout = Scout { ..Scout(search), spent: 1 << 40 }
+  for number in 0..2 * all.size {
+    goal = Goal { request: 0, distances: Window { low: 0, high: 1 << 40 } }
+    scout.try_drafts(all.get(number / 2), brief, goal)
+  }
+
+  expect scout.lists.map(list => list.nearest_first()) == sizes.nearest(pattern, gauge, search)
+}
