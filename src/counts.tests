@@ -167,3 +167,19 @@ test "repeats may have no common multiple that fits on a needle" {
   text = "cast on 1\nsection a 0..1\nrow *k2003*\nrepeat a times\nrow *k2111*\nend\nrow *k1*"
   expect_same_as_plain(text, Range { low: 0, high: 4100 })
 }
+
+// 37 has 18 stitches on each side, and each pass adds two to one of them. So it works if the
+// lengths add up to a multiple of three, which the third choice is the first to do.
+test "seven bands that shape one side may come before a motif" {
+  var text = "cast on 37..38\n"
+  for band in 1..=7 {
+    text += "section band{band} 1..20\nrepeat band{band} times\nrow yo2, *k1*\nrow *p1*\nend\n"
+  }
+
+  pattern = pattern_file.parse(text + "row *k6*, center [k1], *k6*")
+  all = 20.pow(7)
+  expect judge(pattern, Range { low: 37, high: 140 }).list(pattern.cast_on) == [
+    Verdict { choice: 2, score: works, working: (all - 2) / 3 },
+    Verdict { choice: all - 1, score: 2 * 140 + 1, working: 0 },
+  ]
+}
