@@ -183,3 +183,17 @@ test "seven bands that shape one side may come before a motif" {
     Verdict { choice: all - 1, score: 2 * 140 + 1, working: 0 },
   ]
 }
+
+// There are 800 million choices, so a search that goes through them doesn't finish.
+test "cutting a repeat into bands doesn't change how a count fares, or put it out of reach" (
+  seed: u32,
+) {
+  (whole, cut) = (random_pattern.banded(seed, 1), random_pattern.banded(seed, 4))
+  trace(cut)
+  expect best_scores(cut) == best_scores(whole)
+}
+
+fn best_scores(text: Str) -> List<Int> {
+  pattern = pattern_file.parse(text)
+  judge(pattern, pattern.cast_on).list(pattern.cast_on).map(verdict => verdict.score)
+}
