@@ -5,6 +5,7 @@ import ./families { Dial, max_spread }
 import ./lanes { width }
 import ./pattern { Range }
 import ./plan { Leg, Pass }
+import ./pool { Pool }
 import ./reach { Window }
 import ./row { Count, max_count }
 import ./sweep { Lanes }
@@ -43,8 +44,16 @@ pub fn Turn.over_all(self, outcome: Outcome, lengths: Int) -> Outcome {
 }
 
 // A choice only counts as working if its widest row is within `widths`. `effort` is about how many
-// lanes have been taken through a leg.
-pub data Follower { widths: Window = Window { low: 0, high: max_count }, effort: Int = 0 }
+// lanes have been taken through a leg. `costly_legs` is the fewest legs at the end of the shawl
+// that have been found worth a pool.
+pub data Follower {
+  widths: Window = Window { low: 0, high: max_count },
+  effort: Int = 0,
+  costly_legs: Int = Int.max_value(),
+}
+
+// Lanes are pooled if the later legs take this much effort for each, which hides the pool's own.
+const pool_margin = 64
 
 // More counts than this shouldn't be followed together, to keep their lanes in the cache.
 pub const batch_size = 16_384
@@ -140,13 +149,13 @@ fn Follower.follow(
     }
 
     // Lanes that meet can only be joined if nothing else depends on how many passes they took.
-    is_only_use = branch.sections[section].idle_rows == 0
-      and legs[index + 1..].all(later => later.times != leg.times)
+    is_last_use = legs[index + 1..].all(later => later.times != leg.times)
+    is_only_use = is_last_use and branch.sections[section].idle_rows == 0
     if is_only_use and Chains.of(lanes, leg.pass, times.size(), @widths) is some(joined) {
       _ = take lanes
       @follow_joined(legs[index..], section, branch, joined, edit outcomes)
     } else {
-      @follow_each_length(legs[index..], section, branch, lanes, edit outcomes)
+      @follow_each_length(legs[index..], section, is_last_use, branch, lanes, edit outcomes)
     }
 
     return
@@ -182,21 +191,57 @@ fn Follower.follow_each_length(
   edit self,
   legs: [Leg],
   section: Size,
-  take branch: Branch,
+  may_pool: Bool,
+  start: Branch,
   take lanes: Lanes,
   edit outcomes: [Outcome],
 ) {
-  lengths = branch.sections[section].dial.lengths
+  (lengths, later) = (start.sections[section].dial.lengths, legs[1..])
+  var branch = copy start, pool = Pool(lanes.lane(0).rows, @widths.low)
   for length in lengths.low..=lengths.high {
     if length > lengths.low {
       branch.sections[section].turns += 1
       branch.sections[section].dial.lengths = Range { low: length, high: lengths.high }
       @work(legs[0].pass, 1, branch, edit lanes, edit outcomes)
-      if lanes.size == 0 { return }
+      if lanes.size == 0 { break }
+    }
+
+    if may_pool and later.size >= @costly_legs {
+      pool.add(lanes, length - lengths.low)
+      if pool.is_full() { @follow_pool(legs, section, start, edit pool, edit outcomes) }
+      continue
     }
 
     var chosen = copy branch
     chosen.sections[section].dial.lengths = Range.single(length)
-    @follow(legs[1..], chosen, copy lanes, edit outcomes)
+    effort_before = @effort
+    @follow(later, chosen, copy lanes, edit outcomes)
+    if @effort - effort_before > pool_margin * (lanes.size + width) {
+      @costly_legs = min(@costly_legs, later.size)
+    }
   }
+
+  if not pool.is_empty() { @follow_pool(legs, section, start, edit pool, edit outcomes) }
+}
+
+// Knits the later legs once from each needle in the pool, and empties it.
+fn Follower.follow_pool(
+  edit self,
+  legs: [Leg],
+  section: Size,
+  take branch: Branch,
+  edit pool: Pool,
+  edit outcomes: [Outcome],
+) {
+  Section { dial, idle_rows, .. } = copy branch.sections[section]
+  branch.sections[section].dial.lengths = Range.single(dial.lengths.low)
+
+  lanes = pool.lanes()
+  var after = List.filled(lanes.size, Outcome {})
+  @follow(legs[1..], branch, lanes, edit after)
+  pool.drain(
+    after,
+    Turn { weight: dial.weight, rows: idle_rows + legs[0].pass.rows },
+    edit outcomes,
+  )
 }

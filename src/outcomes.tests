@@ -25,7 +25,10 @@ fn plain_outcome(pattern: Pattern, cast_on: Count, widths: Window) -> (Int, (Int
 fn expect_same_as_plain(text: Str, counts: Range, widths: Window) {
   pattern = pattern_file.parse(text)
   all = Families.of(pattern)
-  var follower = Follower { widths }, totals = List.filled(counts.size(), Outcome {})
+
+  // With no costly legs, the lanes are pooled wherever they can be.
+  var follower = Follower { widths, costly_legs: each(Int.max_value(), 0) }
+  var totals = List.filled(counts.size(), Outcome {})
   for number in 0..all.size {
     family = all.get(number)
     for index, outcome in follower.of_counts(family.legs, family.dials, counts) {
@@ -57,4 +60,27 @@ test "a row may be the widest in the middle of a pass" {
   text = "cast on 1\nsection a 0..6\nrepeat a times\n{rows}\nend\n{last}"
   counts = each(Range { low: 5, high: 35 }, Range.single(17), Range.single(19), Range.single(22))
   expect_same_as_plain(text, counts, Window { low: 21, high: each(21, 24) })
+}
+
+fn expect_same_when_pooled(text: Str, counts: Range) {
+  family = Families.of(pattern_file.parse(text)).get(0)
+  var pooled = Follower { costly_legs: 0 }
+  found = pooled.of_counts(family.legs, family.dials, counts)
+
+  // These legs are too cheap for a plain follower to start a pool.
+  for index in 0..counts.size() by counts.size().ceil_div(40) {
+    var apart = Follower {}
+    expect [found[index]]
+      == apart.of_counts(family.legs, family.dials, Range.single(counts.low + index))
+    expect apart.costly_legs == Int.max_value()
+  }
+}
+
+test "pooled lanes fail on the same rows, even after an idle repeat or when the pool fills up" {
+  hem = each("", "repeat a times\nrow *k1*\nend\n")
+  expect_same_when_pooled(
+    "cast on 1\nsection a 1..14\n{hem}repeat a times\nrow yo, *k1*\nrow *p1*\nend\n"
+      + "row *k9*, center [k1], *k4*",
+    Range { low: 1, high: each(40, batch_size) },
+  )
 }
