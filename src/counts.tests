@@ -197,3 +197,22 @@ fn best_scores(text: Str) -> List<Int> {
   pattern = pattern_file.parse(text)
   judge(pattern, pattern.cast_on).list(pattern.cast_on).map(verdict => verdict.score)
 }
+
+// A count works with any length of the bands that it suits, and with none of the others.
+fn expect_optional_bands(repeats: [Int]) {
+  var text = "cast on 1..200\n", bands = List<Text>()
+  for band, repeat in repeats {
+    text += "section band{band} 0..30\n"
+    bands.push("repeat band{band} times\nrow *k{repeat}*\nrow *p1*\nend\n")
+  }
+
+  pattern = pattern_file.parse(text + bands.join("") + "row *k1*\n" + bands.reversed().join(""))
+  for index, verdict in judge(pattern, pattern.cast_on).list(pattern.cast_on) {
+    suited = repeats.count(repeat => (1 + index) % repeat == 0)
+    expect verdict == Verdict { choice: 0, score: outcomes.symmetrical, working: 31.pow(suited) }
+  }
+}
+
+test "six bands that may be left out can come at both ends" {
+  expect_optional_bands([2, 4, 8, 16, 3, 9])
+}
