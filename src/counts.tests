@@ -1,3 +1,4 @@
+import random
 import ./by_hand
 import ./knitting
 import ./outcomes { works }
@@ -215,4 +216,9 @@ fn expect_optional_bands(repeats: [Int]) {
 
 test "six bands that may be left out can come at both ends" {
   expect_optional_bands([2, 4, 8, 16, 3, 9])
+}
+
+test "any bands that may be left out can come at both ends" (seed: u32) {
+  var rng = random.new(seed)
+  expect_optional_bands(List.filled_by(8, _ => 1 + rng.below(12)))
 }
