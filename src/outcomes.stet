@@ -66,13 +66,21 @@ pub fn Follower.of_counts(edit self, legs: [Leg], dials: [Dial], counts: Range) 
   outcomes
 }
 
-// The lengths of a section that are still open, of which the shortest is `turns` above the
-// family's. A repeat that leaves every needle as it was doesn't narrow them. It only adds its rows
-// to `idle_rows`, which is how many rows each turn adds to those that the lanes have counted.
-data Section { dial: Dial, turns: Count = 0, idle_rows: Count = 0 }
+// The lengths of a section that are still open. A repeat that leaves every needle as it was doesn't
+// narrow them. It only adds its rows to `idle_rows`, which is how many rows each length after the
+// shortest adds to those that the lanes have counted.
+data Section { dial: Dial, idle_rows: Count = 0 }
 
-// The choices that some lanes stand for.
-data Branch { sections: List<Section> }
+// The choices that some lanes stand for. The first of them is `choice` past the family's first, and
+// has `idle_rows` that the lanes haven't counted.
+data Branch { sections: List<Section>, choice: Int = 0, idle_rows: Count = 0 }
+
+fn Branch.drop_shortest(edit self, section: Size) {
+  Section { dial, idle_rows } = copy @sections[section]
+  @choice += dial.weight
+  @idle_rows += idle_rows
+  @sections[section].dial.lengths = Range { ..dial.lengths, low: dial.lengths.low + 1 }
+}
 
 fn Branch.times_of(self, leg: Leg) -> Range {
   match leg.times {
@@ -84,10 +92,9 @@ fn Branch.times_of(self, leg: Leg) -> Range {
 // Returns the rank of a lane that fails before its first row. The choice that gets furthest has
 // the longest of each idle repeat, and the shortest of the others.
 fn Branch.failing_rank(self) -> Int {
-  @sections.sum(section => {
+  @idle_rows * max_spread - @choice + @sections.sum(section => {
     spare = if section.idle_rows > 0 { section.dial.lengths.size() - 1 } else { 0 }
-    (section.turns + spare) * section.idle_rows * max_spread
-      - (section.turns + spare) * section.dial.weight
+    spare * section.idle_rows * max_spread - spare * section.dial.weight
   })
 }
 
@@ -109,18 +116,15 @@ fn Follower.work(
 }
 
 fn Branch.finish(self, lanes: Lanes, least_widest: Int, edit outcomes: [Outcome]) {
-  var working = 1, choice = 0
-  for section in @sections {
-    working *= section.dial.lengths.size()
-    choice += section.turns * section.dial.weight
-  }
+  var working = 1
+  for section in @sections { working *= section.dial.lengths.size() }
 
   for index in 0..lanes.size {
     lane = lanes.lane(index)
     score = if lane.is_symmetrical { symmetrical } else { works }
     outcomes[lane.origin].add(
       if lane.widest >= least_widest {
-        Outcome { rank: score * max_spread - choice, working }
+        Outcome { rank: score * max_spread - @choice, working }
       } else {
         Outcome { rank: 0 }
       }
@@ -200,8 +204,7 @@ fn Follower.follow_each_length(
   var branch = copy start, pool = Pool(lanes.lane(0).rows, @widths.low)
   for length in lengths.low..=lengths.high {
     if length > lengths.low {
-      branch.sections[section].turns += 1
-      branch.sections[section].dial.lengths = Range { low: length, high: lengths.high }
+      branch.drop_shortest(section)
       @work(legs[0].pass, 1, branch, edit lanes, edit outcomes)
       if lanes.size == 0 { break }
     }
@@ -212,13 +215,22 @@ fn Follower.follow_each_length(
       continue
     }
 
+    // The lanes often settle once a pass has dropped those that it doesn't suit.
+    is_idle = lengths.low < length < lengths.high and lanes.are_settled(legs[0].pass, @widths)
     var chosen = copy branch
-    chosen.sections[section].dial.lengths = Range.single(length)
+    if is_idle {
+      chosen.sections[section].idle_rows += legs[0].pass.rows
+    } else {
+      chosen.sections[section].dial.lengths = Range.single(length)
+    }
+
     effort_before = @effort
     @follow(later, chosen, copy lanes, edit outcomes)
     if @effort - effort_before > pool_margin * (lanes.size + width) {
       @costly_legs = min(@costly_legs, later.size)
     }
+
+    if is_idle { break }
   }
 
   if not pool.is_empty() { @follow_pool(legs, section, start, edit pool, edit outcomes) }
@@ -233,7 +245,7 @@ fn Follower.follow_pool(
   edit pool: Pool,
   edit outcomes: [Outcome],
 ) {
-  Section { dial, idle_rows, .. } = copy branch.sections[section]
+  Section { dial, idle_rows } = copy branch.sections[section]
   branch.sections[section].dial.lengths = Range.single(dial.lengths.low)
 
   lanes = pool.lanes()
