@@ -16,7 +16,7 @@ import ./sweep { Lane, Lanes }
 pub data Wanted {
   gauge: Swatch,
   width: Extent,
-  length: Extent,
+  length: Extent?,
   budget: Int,
   limit: Limit,
   only_symmetrical: Bool,
@@ -38,8 +38,15 @@ const spent = Open { lengths: Range { low: 0, high: 0 } }
 // Only drafts that leave the same lengths open can be joined.
 type Branches = Map<List<Open>, Drafts>
 
-// `held` is about how many bytes have been taken for the drafts after this leg.
-type Drafter { wanted: Wanted, allowance: Int, held: Int = 0, after: Branches = Map() }
+// A wanted size has its widest row within `widths`. `held` is about how many bytes have been taken
+// for the drafts after this leg.
+type Drafter {
+  wanted: Wanted,
+  allowance: Int,
+  widths: Window = Window.empty(),
+  held: Int = 0,
+  after: Branches = Map(),
+}
 
 const max_held = 64 << 20
 
@@ -57,8 +64,8 @@ pub fn nearest(family: Family, counts: Range, wanted: Wanted, allowance: Int) ->
   var offers = List<Offer>()
   for _, drafts in drafter.after {
     for lane, ways in drafts {
-      distance = (wanted.gauge.width_of(lane.widest) - wanted.width).abs()
-        + (wanted.gauge.length_of(lane.rows) - wanted.length).abs()
+      (width, length) = (wanted.gauge.width_of(lane.widest), wanted.gauge.length_of(lane.rows))
+      distance = (width - wanted.width).abs() + (length - (wanted.length else length)).abs()
       if distance.units > wanted.budget { continue }
 
       for (cast_on, choice) in ways {
@@ -105,9 +112,8 @@ fn Drafter.cast_on(edit self, family: Family, counts: Range) {
 
   sections = family.dials.map(dial => Open { lengths: dial.lengths })
   rows = rows_to_come(family.legs, sections)
-  Wanted { gauge, width, length, budget, .. } = copy @wanted
-  widths = gauge.stitches_near(width, budget - gauge.least_length_gap(rows, length))
-  tried = reach.counts_for(family.legs, family.dials, widths, counts)
+  @widths = @wanted.gauge.stitches_near(@wanted.width, @wanted.budget - @wanted.length_gap(rows))
+  tried = reach.counts_for(family.legs, family.dials, @widths, counts)
   branch = @after.position_or_insert(sections, Map())
   for stitches in tried.low..=tried.high {
     lane = Lane {
@@ -178,7 +184,7 @@ fn Drafter.work_leg(edit self, family: Family, index: Size, sections: [Open], dr
     branch = @after.position_or_insert(rest, Map())
     for at in 0..lanes.size {
       lane = lanes.lane(at)
-      draft = Lane { ..lane, origin: 0, rows: lane.rows + turns * idle_rows }
+      draft = @draft_of(lane, turns * idle_rows)
       if @wanted.may_come_from(draft, to_come) {
         @keep(branch, draft, drafts.value_at(lane.origin), turns * weight)
       }
@@ -188,12 +194,23 @@ fn Drafter.work_leg(edit self, family: Family, index: Size, sections: [Open], dr
   }
 }
 
+// Forgets what can't matter, so that more lanes are joined: the rows if any length will do, and a
+// widest row that's too narrow.
+inline fn Drafter.draft_of(self, lane: Lane, idle_rows: Count) -> Lane {
+  rows = if @wanted.length is none { 0 } else { lane.rows + idle_rows }
+  Lane { ..lane, origin: 0, rows, widest: if lane.widest < @widths.low { 0 } else { lane.widest } }
+}
+
+inline fn Wanted.length_gap(self, rows: Window) -> Int {
+  if @length is some(length) { @gauge.least_length_gap(rows, length) } else { 0 }
+}
+
 inline fn Wanted.may_come_from(self, draft: Lane, to_come: Window) -> Bool {
   if @only_symmetrical and not draft.is_symmetrical { return false }
 
   rows = Window { low: draft.rows + to_come.low, high: draft.rows + to_come.high }
   too_wide = max((@gauge.width_of(draft.widest) - @width).units, 0)
-  too_wide + @gauge.least_length_gap(rows, @length) <= @budget
+  too_wide + @length_gap(rows) <= @budget
 }
 
 // Adds these ways to a draft, with `step` added to their choices, and keeps the best.

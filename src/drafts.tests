@@ -28,8 +28,9 @@ fn plain_offers(pattern: Pattern, wanted: Wanted) -> List<Offer> {
     for cast_on in pattern.cast_on.low..=pattern.cast_on.high {
       knitted = knitting.knit(stages, cast_on) catch _ { continue }
       (widest, is_symmetrical) = (knitted.widest(), knitted.is_symmetrical())
+      length = 4 * knitted.rows.size
       distance = (5 * widest - wanted.width.units).abs()
-        + (4 * knitted.rows.size - wanted.length.units).abs()
+        + (length - (wanted.length?.units else length)).abs()
       if distance <= wanted.budget and (is_symmetrical or not wanted.only_symmetrical) {
         lane = Survivor { cast_on, widest, is_symmetrical }
         offers.push(Offer { distance: Centimeters.units(distance), choice, lane })
@@ -54,7 +55,7 @@ fn expect_same_as_plain(text: Str, wanted: Wanted) {
 test "drafts come to the sizes that knitting every choice does" (
   seed: u32,
   width: u8,
-  length: u8,
+  length: u8?,
   only_symmetrical: Bool,
 ) {
   text = random_pattern.shawl(seed)
@@ -62,7 +63,7 @@ test "drafts come to the sizes that knitting every choice does" (
   expect_same_as_plain(text, Wanted {
     gauge,
     width: Centimeters.units(1 + 2 * Int(width)),
-    length: Centimeters.units(1 + Int(length)),
+    length: if length is some(units) { Centimeters.units(1 + Int(units)) } else { none },
     budget: [10, 60, 1000][seed % 3],
     limit: [1, 3, 10, 400][seed / 3 % 4],
     only_symmetrical,

@@ -13,7 +13,7 @@ import ./plan { Leg }
 import ./reach { Window }
 import ./row { max_count }
 import ./shortlist { Offer, Shortlist }
-import ./sizes { Brief, Search }
+import ./sizes { Brief, Request, Search }
 import ./target { Target }
 
 // The choices that the dials allow at the moment, by the first of them and the rows that they may
@@ -159,13 +159,11 @@ inline fn Scout.budget(self, goal: Goal) -> Int {
 // get twice as much each time, so a search takes a few times as long as the quicker way would.
 fn Scout.try_drafts(edit self, family: Family, brief: Brief, goal: Goal) {
   @next_try = 2 * @spent
-
-  // With no length to meet, a probe already rules out all that can't make the list.
-  Search { requests, limit, only_symmetrical } = brief.search
-  length = requests[goal.request].length else return
-
   @candidates.knit(family.legs, brief, edit @lists)
-  (width, budget) = (requests[goal.request].width, @budget(goal))
+
+  Search { requests, limit, only_symmetrical } = brief.search
+  Request { width, length } = requests[goal.request]
+  budget = @budget(goal)
   wanted = Wanted { gauge: brief.gauge, width, length, budget, limit, only_symmetrical }
   offers = drafts.nearest(family, brief.cast_on, wanted, @spent) else return
 

@@ -1,7 +1,6 @@
 import ./families { Families }
 import ./pattern_file
 import ./random_pattern
-import ./sizes { Request }
 import ./swatch { Centimeters, Swatch }
 
 // Small searches are hardly ever probed or sifted, so this makes them look costly.
