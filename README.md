@@ -130,7 +130,14 @@ The lanes get there by not knitting anything twice:
 - If that search drags on, as it can with many bands of open length, the choices that come to the
   same needle after as many rows share a lane (src/drafts.stet).
 
-Some patterns gain less. The time grows with the choices of the sections that are written in rows or
-count an inner repeat, and 96,000 of those take 0.14 s. Lanes aren't joined if their section counts
-two repeats that change the stitches, or if a repeat shapes one side and a motif comes later. Such
-shawls, with 100,000 to 240,000 choices, took up to 0.1 s.
+Some patterns gain less:
+
+- The time grows with the choices of the sections that are written in rows or count an inner repeat.
+  96,000 of those take 0.14 s.
+- It multiplies with each section that counts two repeats, if the first changes the stitches. A
+  diamond that grows and shrinks by the same five bands of 1..20 takes 2.5 s, and by six a minute.
+- It also multiplies once there are more than a trillion choices in all. The sizes of a sampler take
+  0.1 s with ten bands of 1..20, and 10 s with twelve.
+- With eight bands that shape the shawl in different ways, sizes have taken 8 s and 170 MB.
+
+Holding a section with `--with` cuts the time in each case.
