@@ -5,6 +5,17 @@ SPEC.md is a short brief, so these were decided here. The guild may want them ot
 - **Where is the center?** It starts in the middle of the cast-on and is carried up through the rows
   like a marker, so shaping on one side moves it away from the middle of the needle. A motif has
   drifted if its middle is even half a stitch from it.
+- **Should a repeat that keeps its count ever move the center?** It never does, so that a mesh such as
+  `*yo, k2tog*` is symmetrical. But then so is a bias panel such as `[yo, k20, k2tog] 1 times`,
+  which adds a stitch on one side of a real marker and takes one from the other. Without the
+  brackets it's lopsided. The alternative is to count each stitch, in repeats too.
+- **May a swatch have slipped stitches?** Its line doesn't say what was knitted, so each stitch is
+  taken as one loop, while a slipped stitch in the shawl takes none. If a quarter of the stitches in
+  both are slipped, the yarn comes out a quarter too low. The alternative is to count a slipped
+  stitch as a loop, or to let the swatch give its loops.
+- **Is a choice with no rows a shawl?** If every row is in a repeat that may be worked 0 times, every
+  count works with that choice, and it's offered as a size 0 cm long. The alternative is to refuse
+  the pattern.
 - **What is a section length?** A number that the designer leaves open within a range. It can count
   stitches, repeats within a row, or repeats of a block of rows.
 - **What is a shawl's width?** Its widest row, at the swatch's gauge. For a triangle that is the
@@ -44,4 +55,5 @@ SPEC.md is a short brief, so these were decided here. The guild may want them ot
   bound-off stitch is one. A stitch of the designer's own has a loop for each stitch that it makes,
   and at least one, unless `loops` says otherwise. Each stitch of the swatch is taken as one loop, so
   a swatch with nupps gives a generous figure. Nothing is added for tails or sewing.
-- A section has to be declared before it's used, and `--with` can only narrow its range.
+- A section has to be declared before it's used, and `--with` can only narrow its range. A second
+  `--with` for the same section has to be within the first, and doesn't add to it.

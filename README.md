@@ -54,6 +54,8 @@ pattern or option, and 3 if output was lost.
 - **The center** starts in the middle of the cast-on, and follows each motif. In a row with none, an
   increase or a decrease counts for the side that its middle is on, or half for each if that's on the
   center. A repeat that makes as many stitches as it uses doesn't move the center.
+- **The swatch** is taken to have one loop of yarn in each stitch. Knit it without slipped stitches,
+  or the yarn will come out too low.
 
 patterns/ has a rectangle and a crescent.
 
@@ -72,18 +74,20 @@ Each size and each count's line is knitted again by integer code, from the rows 
   each motif is on the center, which is carried through every row.
 - Its rows are those knitted by hand, and its width and length are right to the nearest millimeter.
 - Its yarn is the swatch's rate times the loops of all its stitches, rounded up to the next meter.
-- A size or a count is marked symmetrical exactly when both sides match after every row.
+- A size or a count is marked symmetrical exactly when both sides match after every row. The center
+  is the one described above, which a repeat that keeps its count never moves.
 - With the lengths on its line, a count works exactly when it does by hand, and otherwise fails on
-  the same row and line. That holds although this check skips the passes that are alike.
+  the same row and line. That no other lengths would make it work is only tested.
 - This code accepts every row that fits, within the limits in NOTES.md.
 
 These rules, by which the searches save work, are proved one by one:
 
-- The choices in a family all have the rows that are planned for it.
-- The counts that one lane stands for fail on the same row, or all work and are as symmetrical as
-  each other, with every choice in the family.
-- The arithmetic that narrows the widths, lengths and counts for a request never leaves out a size
-  that's near enough and could beat the worst on the list. It's all in exact integers.
+- Choices that differ only in how often they work the outermost repeats form a *family*, and all
+  have the rows that are planned for it.
+- Counts that share a lane because they're whole repeats apart fail on the same row, or all work and
+  are as symmetrical as each other, with every choice in the family.
+- The arithmetic that turns a distance from a request into ranges of widths, lengths and counts never
+  leaves out a size that's that near and could beat the worst on the list.
 - A list only turns a size away, or drops one, when it's full of sizes that are no worse.
 
 ### Checked on every run
@@ -98,9 +102,12 @@ request. It can't notice a better choice or a nearer size that the lanes missed.
   in floats, which the prover can't follow exactly. Their divisions are tried at and beside every
   multiple up to the limit on a row. Their answers are compared with the proved code, and with
   src/by_hand.tests, on generated patterns that include very wide and very steep rows.
-- **That no nearer size is passed over,** as a whole. The rules above are proved, but the search that
-  applies them isn't, and it also rules sizes out by knitting them in lanes. It's compared with
-  knitting every row of every count and choice.
+- **That no nearer size is passed over,** as a whole. That includes being told that no size
+  works. The rules above are proved, but the search that applies them isn't, and it also rules sizes
+  out by knitting and joining them in lanes. It's compared with knitting every row of every count
+  and choice.
+- **That a size is one you asked for:** within the ranges of `cast on`, the sections and `--with`,
+  and symmetrical if you gave `--symmetrical`. The order of ties is only tested too.
 - **A count's best choice, and how many work,** which are compared in the same way.
 - **That condensing the rows changes nothing.** The searches work on condensed rows, so the proofs of
   their rules speak of those.
