@@ -33,7 +33,7 @@ type Drafts = Map<Lane, List<Way>>
 data Open { lengths: Range, idle_rows: Count = 0 }
 
 // A section that no later leg uses is set to this, so that its length keeps no drafts apart.
-const spent = Open { lengths: Range { low: 0, high: 0 } }
+const finished = Open { lengths: Range { low: 0, high: 0 } }
 
 // Only drafts that leave the same lengths open can be joined.
 type Branches = Map<List<Open>, Drafts>
@@ -176,7 +176,7 @@ fn Drafter.work_leg(edit self, family: Family, index: Size, sections: [Open], dr
       } else if is_used_later {
         Open { lengths: Range.single(length) }
       } else {
-        spent
+        finished
       }
     }
 
