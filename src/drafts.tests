@@ -76,8 +76,9 @@ test "a section may count several repeats, or none" {
   sections =
     "cast on 8..20\nsection spare 1..2\nsection hem 0..3\nsection body 1..3\nsection x 4..5"
   hem = "repeat hem times\n{first}\nend"
+  again = if each(true, false) { hem } else { "" }
   expect_same_as_plain(
-    "{sections}\n{hem}\nrepeat body times\nrow *k1*\nend\n{hem}\nrepeat hem times\n{last}\nend",
+    "{sections}\n{hem}\nrepeat body times\nrow *k1*\nend\n{again}\nrepeat hem times\n{last}\nend",
     Wanted { ..sample, length: 4.0, budget: each(15, 1000), limit: each(3, 200) },
   )
 }

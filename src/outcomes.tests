@@ -55,6 +55,7 @@ test "a row may be the widest in the middle of a pass" {
     "row *k1*, co3\nrow bo3, *k1*",
     "row *k1*, co5\nrow bo3, *k1*",
     "row *k1*, co3\nrow bo5, *k1*",
+    "row *kfb*, k1",
   )
   last = each("row *k1*", "row bo4, *k2*")
   text = "cast on 1\nsection a 0..6\nrepeat a times\n{rows}\nend\n{last}"

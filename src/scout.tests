@@ -50,3 +50,23 @@ test "the drafts add what's missing from a list, and nothing twice" (seed: u32, 
 
   expect scout.lists.map(list => list.nearest_first()) == sizes.nearest(pattern, gauge, search)
 }
+
+test "a candidate that's waiting when the drafts finish isn't listed twice" {
+  pattern = pattern_file.parse("cast on 10..12\nrow *k1*")
+  gauge = Swatch { stitches: 20, rows: 25, width: 10.0, length: 10.0, yarn: 5.0 }
+  search = Search {
+    requests: [Request { width: 5.0, length: none }],
+    limit: 9,
+    only_symmetrical: false,
+  }
+
+  (family, brief) = (Families.of(pattern).get(0), Brief { search, gauge, cast_on: pattern.cast_on })
+  goal = Goal { request: 0, distances: Window { low: 0, high: 100 } }
+
+  var scout = Scout { ..Scout(search), spent: 1 << 40 }
+  group = Group { goal, choice: 0, length_gap: 0 }
+  scout.candidates.add(group, Range.single(11), family.legs, family.dials, brief, edit scout.lists)
+  scout.try_drafts(family, brief, goal)
+  scout.candidates.knit(family.legs, brief, edit scout.lists)
+  expect scout.lists[0].nearest_first().map(offer => offer.lane.cast_on) == [10, 11, 12]
+}
