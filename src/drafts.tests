@@ -71,7 +71,12 @@ test "drafts come to the sizes that knitting every choice does" (
 }
 
 test "a section may count several repeats, or none" {
-  first = each("row *k2*", "row co3, *k1*\nrow bo3, *k1*", "row yo, *k1*, yo")
+  first = each(
+    "row *k2*",
+    "row co3, *k1*\nrow bo3, *k1*",
+    "row co2, *k1*, co2\nrow bo2, *k1*, bo2",
+    "row yo, *k1*, yo",
+  )
   last = each("row *k1*\nrow *k3*", "row ssk, *k1*")
   sections =
     "cast on 8..20\nsection spare 1..2\nsection hem 0..3\nsection body 1..3\nsection x 4..5"
