@@ -120,6 +120,71 @@ test "the nearest sizes are listed with their yarn" with scenarios {
   )
 }
 
+test "a shawl that's just the swatch takes the swatch's yarn, and the cast-on's" with scenarios {
+  with_pattern(
+    """
+      swatch 40 stitches x 40 rows = 20 x 15 cm, 50 m
+      cast on 40
+      repeat 20 times
+        row *k1, sl*
+        row *p1*
+      end
+      """,
+    () => expect_output(
+      "shawl --size 20x15",
+      """
+        Near 20x15 cm
+          Width   Length  Cast on  Rows  Yarn
+        20.0 cm  15.0 cm       40    40  52 m  symmetrical
+        """,
+    ),
+  )
+}
+
+test "slipped stitches take yarn in a border and in a motif" with scenarios {
+  with_pattern(
+    """
+      swatch 20 stitches x 20 rows = 10 x 8 cm, 20 m
+      cast on 19..21
+      section edge 1..2
+      border sl edge
+      repeat 10 times
+        row *k1*, center [sl3], *k1*
+        row *p1*
+      end
+      """,
+    () => expect_output(
+      "shawl --size 10x8",
+      """
+        Near 10x8 cm
+          Width  Length  Cast on  edge  Rows  Yarn
+         9.5 cm  8.0 cm       19     1    20  20 m  symmetrical
+         9.5 cm  8.0 cm       19     2    20  20 m  symmetrical
+        10.5 cm  8.0 cm       21     1    20  23 m  symmetrical
+        """,
+    ),
+  )
+}
+
+test "a decrease that slips takes one loop, and a designer's stitch may take none" with scenarios {
+  with_pattern(
+    """
+      swatch 10 stitches x 10 rows = 5 x 4 cm, 100 m
+      cast on 10
+      stitch pass uses 1 makes 1 loops 0
+      row sl, pass, yo, skp, yo, sk2p, yo, nupp, pass, sl
+      """,
+    () => expect_output(
+      "shawl --size 5",
+      """
+        Near 5 cm
+         Width  Length  Cast on  Rows  Yarn
+        5.0 cm  0.4 cm       10     1  24 m
+        """,
+    ),
+  )
+}
+
 test "sizes that aren't symmetrical can be left out" with scenarios {
   with_pattern(
     scarf,
