@@ -33,6 +33,9 @@ table Standard | uses: Count | makes: Count | loops: Count | is_counted: Bool = 
 const digits = ascii_set("0123456789")
 
 pub fn Glossary.standard() -> Glossary {
+  // A swatch counts a loop for each of its stitches, so one with fewer would leave a shawl short.
+  claim every _, stitch in result.stitches { stitch.loops >= stitch.makes }
+
   var stitches = Map<Text, Tally>()
   for stitch in Standard.all {
     stitches[stitch.name] = Tally { uses: stitch.uses, makes: stitch.makes, loops: stitch.loops }

@@ -1,7 +1,9 @@
 import sim
 import tasks
+import ./by_hand
 import ./outcomes { symmetrical, works }
 import ./pattern_file
+import ./random_pattern
 
 // 6 works and is symmetrical, 4 fails on row 2, and 5 fails on row 1.
 const mesh = "cast on 4..6\nrow *yo, k2tog*\nrow *k3*"
@@ -44,4 +46,23 @@ test "a size isn't offered if the lanes got it wrong" {
   )
 
   expect is_stopped(() => { _ = size_table(pattern, gauge, request, [offer]) }) == (offer != right)
+}
+
+// This counts the stitches on the needle, and doesn't look at what each is said to take.
+test "the yarn covers every stitch that a shawl makes, at the swatch's rate" (seed: u32) {
+  text = each(random_pattern.text(seed), random_pattern.shawl(seed))
+  trace(text)
+  pattern = pattern_file.parse(text)
+  lengths = pattern.lengths_of(seed % pattern.choices())
+
+  // At a meter for each stitch, rounding up can't hide one that's left out.
+  bulky = Swatch { ..gauge, yarn: 500.0 }
+  for cast_on in 0..=40 {
+    shawl = by_hand.knit(pattern, lengths, cast_on)
+    if shawl.failing_row is not none { continue }
+
+    widest = max(cast_on, shawl.counts.max() else 0)
+    lane = Survivor { cast_on, widest, is_symmetrical: shawl.is_symmetrical }
+    expect measure(pattern, lengths, lane, bulky).yarn >= cast_on + shawl.counts.sum()
+  }
 }
