@@ -9,10 +9,6 @@ SPEC.md is a short brief, so these were decided here. The guild may want them ot
   `*yo, k2tog*` is symmetrical. But then so is a bias panel such as `[yo, k20, k2tog] 1 times`,
   which adds a stitch on one side of a real marker and takes one from the other. Without the
   brackets it's lopsided. The alternative is to count each stitch, in repeats too.
-- **May a swatch have slipped stitches?** Its line doesn't say what was knitted, so each stitch is
-  taken as one loop, while a slipped stitch in the shawl takes none. If a quarter of the stitches in
-  both are slipped, the yarn comes out a quarter too low. The alternative is to count a slipped
-  stitch as a loop, or to let the swatch give its loops.
 - **Is a choice with no rows a shawl?** If every row is in a repeat that may be worked 0 times, every
   count works with that choice, and it's offered as a size 0 cm long. The alternative is to refuse
   the pattern.
@@ -35,6 +31,8 @@ SPEC.md is a short brief, so these were decided here. The guild may want them ot
    find by knitting them one stitch at a time.
 5. No workable size that's nearer to my request is passed over.
 6. The yarn that I'm told to buy is never less than my swatch says the stitches take.
+7. With the standard stitches, I'm never told to buy less than my swatch's rate for every stitch that
+   the shawl makes, slipped or not.
 
 ## Other rules
 - A size's distance from a request is the difference in width plus the difference in length, each to
@@ -51,9 +49,9 @@ SPEC.md is a short brief, so these were decided here. The guild may want them ot
   refused if its written stitches, loops or rows can pass that number, or if it nests more than about
   100 deep.
 - If all of one side is decreased away, the center stays at that edge.
-- Yarn is counted in loops. A stitch that's made or cast on is one, a slipped stitch is none and a
-  bound-off stitch is one. A stitch of the designer's own has a loop for each stitch that it makes,
-  and at least one, unless `loops` says otherwise. Each stitch of the swatch is taken as one loop, so
-  a swatch with nupps gives a generous figure. Nothing is added for tails or sewing.
+- Yarn is counted in loops. A stitch that's made, cast on, slipped or bound off is one, and so are
+  `skp` and `sk2p`. A stitch of the designer's own has a loop for each stitch that it makes, and at
+  least one, unless `loops` says otherwise. Each stitch of the swatch is taken as one loop, so a
+  swatch with nupps gives a generous figure. Nothing is added for tails or sewing.
 - A section has to be declared before it's used, and `--with` can only narrow its range. A second
   `--with` for the same section has to be within the first, and doesn't add to it.

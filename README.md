@@ -8,9 +8,9 @@ first failing row of any other count.
     $ tmp/stitches patterns/haapsalu.lace --size 50x150 --count 100..101
     Near 50x150 cm
       Width    Length  Cast on  edge  gap  body  Rows   Yarn
-    50.0 cm  148.8 cm       95     3    4    37   387  549 m  symmetrical
-    50.0 cm  148.8 cm       95     6    3    37   387  549 m  symmetrical
-    48.9 cm  148.8 cm       93     5    3    37   387  539 m  symmetrical
+    50.0 cm  148.8 cm       95     3    4    37   387  559 m  symmetrical
+    50.0 cm  148.8 cm       95     6    3    37   387  559 m  symmetrical
+    48.9 cm  148.8 cm       93     5    3    37   387  549 m  symmetrical
 
     100 with edge=3 gap=1 body=20: fails at row 9 (line 16), the motif is half a stitch off center
     101 with edge=3 gap=5 body=20: works, symmetrical (one of 93 choices that work)
@@ -54,8 +54,8 @@ pattern or option, and 3 if output was lost.
 - **The center** starts in the middle of the cast-on, and follows each motif. In a row with none, an
   increase or a decrease counts for the side that its middle is on, or half for each if that's on the
   center. A repeat that makes as many stitches as it uses doesn't move the center.
-- **The swatch** is taken to have one loop of yarn in each stitch. Knit it without slipped stitches,
-  or the yarn will come out too low.
+- **The swatch** is taken to have one loop of yarn in each stitch. A slipped stitch takes one loop,
+  as a knit stitch does.
 
 patterns/ has a rectangle and a crescent.
 
@@ -79,6 +79,9 @@ Each size and each count's line is knitted again by integer code, from the rows 
 - With the lengths on its line, a count works exactly when it does by hand, and otherwise fails on
   the same row and line. That no other lengths would make it work is only tested.
 - This code accepts every row that fits, within the limits in NOTES.md.
+
+Each standard stitch, `sl` included, is also proved to take at least a loop for each stitch that it
+makes. That a pattern's words are read as those stitches is only tested.
 
 These rules, by which the searches save work, are proved one by one:
 

@@ -13,7 +13,7 @@ pub data Glossary { stitches: Map<Text, Tally>, sections: List<Text> = [] }
 table Standard | uses: Count | makes: Count | loops: Count | is_counted: Bool = false {
   k            | 1           | 1            | 1            | true
   p            | 1           | 1            | 1            | true
-  sl           | 1           | 1            | 0            | true
+  sl           | 1           | 1            | 1            | true
   yo           | 0           | 1            | 1            | true
   co           | 0           | 1            | 1            | true
   bo           | 1           | 0            | 1            | true

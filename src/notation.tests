@@ -41,8 +41,7 @@ test "groups and sections multiply a tally" {
 }
 
 test "each standard stitch uses, makes and takes what a knitter expects" {
-  expect tally_of(each("k", "p"), []) == Tally { uses: 1, makes: 1, loops: 1 }
-  expect tally_of("sl", []) == Tally { uses: 1, makes: 1, loops: 0 }
+  expect tally_of(each("k", "p", "sl"), []) == Tally { uses: 1, makes: 1, loops: 1 }
   expect tally_of("nupp", []) == Tally { uses: 1, makes: 1, loops: 7 }
   expect tally_of("bo", []) == Tally { uses: 1, makes: 0, loops: 1 }
   expect tally_of("kfb", []) == Tally { uses: 1, makes: 2, loops: 2 }

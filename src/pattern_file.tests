@@ -85,6 +85,8 @@ test "a pattern that's too large is refused" {
     == "1: expected a number from 0 to 1,000,000, but found '1000001'"
   expect fault_in("section a 1..1000\nrow [k a] a times, k1")
     == "2: the row can have more than 1,000,000 stitches"
+  expect fault_in("cast on 1\nrow {each("k", "sl")}999994, nupp")
+    == "2: the row can have more than 1,000,000 stitches"
   expect fault_in("cast on 1\nrow k\nrepeat 1000000 times\nrow k\nend")
     == "0: it can have more than 1,000,000 rows"
   expect fault_in(
