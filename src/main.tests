@@ -224,6 +224,64 @@ test "a bad pattern or option is refused" with scenarios {
   })
 }
 
+const can_have_no_rows = "shawl: it can have no rows. Some section has to start above 0, "
+  + "or a row has to go outside the repeats"
+
+test "a pattern that can have no rows is refused, whatever the options" with scenarios {
+  options = each("", "--count 20", "--size 12", "--size 12 --with body=1..30")
+  with_pattern(
+    """
+      swatch 19 stitches x 26 rows = 10 x 10 cm, 6.4 m
+      cast on 20..24
+      section body 0..30
+      repeat body times
+        row k2, *yo, k2tog, k4*, k2
+        row *p1*
+      end
+      """,
+    () => expect_refusal("shawl {options}", can_have_no_rows),
+  )
+}
+
+test "a pattern is refused if an inner repeat can leave it with no rows" with scenarios {
+  with_pattern(
+    """
+      cast on 20..24
+      section bands 1..3
+      section depth 0..4
+      repeat bands times
+        repeat depth times
+          row *yo, k2tog*
+        end
+      end
+      """,
+    () => expect_refusal("shawl", can_have_no_rows),
+  )
+}
+
+test "a repeat may be left out, if every choice knits some row" with scenarios {
+  with_pattern(
+    """
+      cast on 21..22
+      section hem 0..2
+      section body 1..3
+      repeat hem times
+        row *k4*
+      end
+      repeat body times
+        row k2, *yo, k2tog, k4*, k2
+      end
+      """,
+    () => expect_output(
+      "shawl",
+      """
+        21 with hem=0 body=1: fails at row 1 (line 8), it has 21 stitches, and repeats of 6 leave 5 over
+        22 with hem=0 body=1: works, symmetrical (one of 3 choices that work)
+        """,
+    ),
+  )
+}
+
 test "a reader that goes away ends the tool with 141" with scenarios {
   with_pattern(spine, () => {
     process = start_command("shawl")
