@@ -1,4 +1,5 @@
 // A whole pattern: its rows, and the counts and section lengths that the designer left open.
+import ./model { all_rows }
 import ./row { Amount, Count, Row }
 import ./swatch { Swatch }
 
@@ -32,6 +33,18 @@ pub Range is FromText {
 pub fn Range.single(count: Count) -> Range { Range { low: count, high: count } }
 
 pub fn Range.size(self) -> Int { @high - @low + 1 }
+
+// Each of the sections has a length that's within its range.
+pub spec fn is_choice(lengths: [Count], sections: [Section]) -> Bool {
+  lengths.size == sections.size
+    and every i, section in sections { section.lengths.low <= lengths[i] <= section.lengths.high }
+}
+
+pub spec fn Pattern.always_has_rows(self) -> Bool {
+  every lengths: List<Count> {
+    if is_choice(lengths, @sections) { all_rows(@steps, lengths).size > 0 }
+  }
+}
 
 // Returns how many rows are knitted, or none if that's more than `max_count`.
 pub fn row_count(steps: [Step], lengths: [Count]) -> Count? {

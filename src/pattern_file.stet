@@ -31,6 +31,8 @@ type Reader {
 }
 
 pub fn parse(text: Str) -> Pattern {
+  claim if succeeds { result.always_has_rows() }
+
   var reader = Reader {}
   for index, whole_line in text.trim_prefix("\u{feff}").lines() {
     (statement, _) = whole_line.cut('#')

@@ -1,4 +1,6 @@
 import tasks
+import ./by_hand
+import ./random_pattern
 import ./row
 
 const sample = """
@@ -70,6 +72,26 @@ test "a mistake is reported with its line" {
   expect fault_in("cast on 5\nrepeat 2 times\nrow k5") == "2: this 'repeat' has no 'end'"
   expect fault_in("row k5") == "0: it needs a line such as 'cast on 41..401'"
   expect fault_in("cast on 5") == "0: it has no rows"
+}
+
+test "a pattern is accepted just when every choice of lengths knits a row" (seed: u32) {
+  text = random_pattern.optional_rows(seed)
+  trace(text)
+
+  // With one more row, any of these patterns can be read and knitted.
+  longer = parse(text + "row *k1*")
+  rows = List.filled_by(
+    longer.choices(),
+    choice => by_hand.knit(longer, longer.lengths_of(choice), 1).counts.size - 1,
+  )
+
+  if rows.all(count => count == 0) {
+    expect fault_in(text) == "0: it has no rows"
+  } else if rows.has(0) {
+    expect fault_in(text).starts_with("0: it can have no rows.")
+  } else {
+    expect fault_in(text) == "none"
+  }
 }
 
 test "a swatch that measures nothing is refused" {

@@ -75,6 +75,30 @@ fn pieces(edit rng: Rng, depth: Int) -> Text {
   parts.join(", ")
 }
 
+// Writes a pattern whose rows may all be in repeats that aren't worked. Any count fits every row.
+pub fn optional_rows(seed: u32) -> Text {
+  var rng = random.new(seed), lines = "cast on 1\n"
+  for name in ["a", "b", "c"] {
+    lines += "section {name} {pick(edit rng, ["0", "0..1", "0..2", "1", "1..2"])}\n"
+  }
+
+  lines + optional_steps(edit rng, 0)
+}
+
+fn optional_steps(edit rng: Rng, depth: Int) -> Text {
+  var lines = ""
+  for _ in 0..rng.below(4) {
+    if rng.below(4) <= depth {
+      lines += "row *k1*\n"
+    } else {
+      amount = pick(edit rng, ["a", "b", "c", "a", "b", "0", "2"])
+      lines += "repeat {amount} times\n{optional_steps(edit rng, depth + 1)}end\n"
+    }
+  }
+
+  lines
+}
+
 // Pairs of rows that many counts get through many times, as in a real shawl.
 const shawl_rows: List<Text> = [
   "row *k1*\nrow *p1*",
