@@ -9,9 +9,6 @@ SPEC.md is a short brief, so these were decided here. The guild may want them ot
   `*yo, k2tog*` is symmetrical. But then so is a bias panel such as `[yo, k20, k2tog] 1 times`,
   which adds a stitch on one side of a real marker and takes one from the other. Without the
   brackets it's lopsided. The alternative is to count each stitch, in repeats too.
-- **Is a choice with no rows a shawl?** If every row is in a repeat that may be worked 0 times, every
-  count works with that choice, and it's offered as a size 0 cm long. The alternative is to refuse
-  the pattern.
 - **What is a section length?** A number that the designer leaves open within a range. It can count
   stitches, repeats within a row, or repeats of a block of rows.
 - **What is a shawl's width?** Its widest row, at the swatch's gauge. For a triangle that is the
@@ -33,6 +30,7 @@ SPEC.md is a short brief, so these were decided here. The guild may want them ot
 6. The yarn that I'm told to buy is never less than my swatch says the stitches take.
 7. With the standard stitches, I'm never told to buy less than my swatch's rate for every stitch that
    the shawl makes, slipped or not.
+8. Every size that I'm offered, and every count that's said to work, has at least one row.
 
 ## Other rules
 - A size's distance from a request is the difference in width plus the difference in length, each to

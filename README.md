@@ -44,6 +44,8 @@ pattern or option, and 3 if output was lost.
     row *bo1*
 
 - **Rows** are written as they're knitted, and the work is turned after each.
+- **A `repeat`** may be worked 0 times, so long as every choice of lengths knits some row. Otherwise
+  the pattern is refused, even with a `--with` that leaves out the 0.
 - **The stitches** are `k p sl yo co bo`, which can take a number as in `k3`, and
   `m1 kfb k2tog p2tog ssk skp k3tog p3tog sk2p cdd nupp`. Any can be followed by a section's name, as
   in `k edge`. `stitch` defines another. A nupp counts as one stitch, and takes 7 loops of yarn.
@@ -80,8 +82,13 @@ Each size and each count's line is knitted again by integer code, from the rows 
   the same row and line. That no other lengths would make it work is only tested.
 - This code accepts every row that fits, within the limits in NOTES.md.
 
-Each standard stitch, `sl` included, is also proved to take at least a loop for each stitch that it
-makes. That a pattern's words are read as those stitches is only tested.
+Two things are proved about reading a pattern:
+
+- Each standard stitch, `sl` included, takes at least a loop for each stitch that it makes. That a
+  pattern's words are read as those stitches is only tested.
+- A pattern that's accepted has a row with every choice of the lengths that it declares. That each
+  size and count is given one of those choices is only tested, and so is that no good pattern is
+  refused.
 
 These rules, by which the searches save work, are proved one by one:
 
@@ -114,8 +121,8 @@ request. It can't notice a better choice or a nearer size that the lanes missed.
 - **A count's best choice, and how many work,** which are compared in the same way.
 - **That condensing the rows changes nothing.** The searches work on condensed rows, so the proofs of
   their rules speak of those.
-- **Reading a pattern,** with its borders and what each stitch uses, makes and takes in yarn. So are
-  the reason that's given for a failing row, and printing.
+- **The rest of reading a pattern,** with its borders and just what each stitch uses, makes and takes
+  in yarn. So are the reason that's given for a failing row, and printing.
 
 ## Speed
 

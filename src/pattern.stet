@@ -48,8 +48,17 @@ pub spec fn Pattern.always_has_rows(self) -> Bool {
 
 // Returns how many rows are knitted, or none if that's more than `max_count`.
 pub fn row_count(steps: [Step], lengths: [Count]) -> Count? {
+  claim if result is some(rows) { rows == all_rows(steps, lengths).size }
+
   var total: Count = 0
-  for step in steps {
+  for at, step in steps {
+    invariant total == all_rows(steps[..at], lengths).size
+
+    proof model.one_more_step(steps, at, lengths)
+    proof if step is :repeat(body, amount) {
+      model.repeated_size(all_rows(body, lengths), model.number(amount, lengths))
+    }
+
     rows = match step {
       :row(_, _) => 1
       :repeat(body, amount) => (try row_count(body, lengths)) * amount.given(lengths)

@@ -1,13 +1,14 @@
 // Reads a pattern's file, which has one statement on each line.
 //
-// A pattern that's read here stays within `max_count` for every choice of section lengths, and each
-// of its open repeats uses a stitch. Totals only grow with the lengths, so it's enough to try the
-// longest and the shortest.
+// For every choice of section lengths, a pattern that's read here has a row and stays within
+// `max_count`, and each of its open repeats uses a stitch. Totals only grow with the lengths, so
+// it's enough to try the longest and the shortest.
 import scan { Scanner }
+import ./model
 import ./notation {
   Glossary, Mistake, eat_keyword, expect_keyword, expect_sign, expected, read_count,
 }
-import ./pattern { Pattern, Range, Section, Step, choice_count, row_count }
+import ./pattern { Pattern, Range, Section, Step, choice_count, is_choice, row_count }
 import ./row { Amount, Count, Piece, Row, Span, Tally, max_count, tally }
 import ./swatch { Extent, Swatch }
 
@@ -205,6 +206,8 @@ fn Reader.close_block(edit self) {
 fn whole_pattern(message: Str) -> BadPattern { BadPattern { line: none, message } }
 
 fn Reader.finish(take self) -> Pattern {
+  claim if succeeds { result.always_has_rows() }
+
   if @blocks.last() is some(block) {
     fail BadPattern { line: block.line, message: "this 'repeat' has no 'end'" }
   }
@@ -215,6 +218,20 @@ fn Reader.finish(take self) -> Pattern {
   if rows == 0 { fail whole_pattern("it has no rows") }
   if choice_count(@sections) is none {
     fail whole_pattern("its sections have too many choices to count")
+  }
+
+  fewest = row_count(@steps, @shortest()) else panic("the longest sections have the most rows")
+  if fewest == 0 {
+    fail whole_pattern(
+      "it can have no rows. Some section has to start above 0, "
+        + "or a row has to go outside the repeats"
+    )
+  }
+
+  prove every lengths: List<Count> {
+    if is_choice(lengths, @sections) { model.all_rows(@steps, lengths).size > 0 }
+  } by {
+    model.keeps_a_row(@steps, @shortest(), lengths)
   }
 
   Pattern { swatch: @swatch, cast_on, sections: @sections, steps: @steps }

@@ -39,9 +39,12 @@ test "a repeat that keeps its count isn't shaping" {
 }
 
 test "a block that knits nothing is left out" {
-  rows = "repeat 1000000 times\nrepeat gap times\nend\nend\nrepeat gap times\nrow k\nend"
-  expect plan_of(rows, 0).is_empty()
-  expect plan_of(rows, 7) is [:repeat(Pass { stages: [:row(PlannedRow { line: 8, .. })], .. }, 7)]
+  rows = "repeat 1000000 times\nrepeat gap times\nend\nend\nrepeat gap times\nrow k\nend\nrow k"
+  expect plan_of(rows, 0) is [:row(PlannedRow { line: 10, .. })]
+  expect plan_of(rows, 7) is [
+    :repeat(Pass { stages: [:row(PlannedRow { line: 8, .. })], .. }, 7),
+    :row(PlannedRow { line: 10, .. }),
+  ]
 }
 
 test "each outermost repeat is a leg, and so are the rows between them" {

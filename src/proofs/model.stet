@@ -31,6 +31,23 @@ pub proof fn repeated_size(rows: [Row], times: Int) {
   claim repeated(rows, times).size == times * rows.size
 }
 
+// Lengthening sections never takes away all of a shawl's rows.
+pub proof fn keeps_a_row(steps: [Step], shorter: [Count], longer: [Count]) {
+  require shorter.size == longer.size, every i, length in shorter { length <= longer[i] }
+  claim if all_rows(steps, shorter).size > 0 { all_rows(steps, longer).size > 0 }
+
+  if steps.last() is some(last) {
+    keeps_a_row(steps[..steps.size - 1], shorter, longer)
+    one_more_step(steps, steps.size - 1, shorter)
+    one_more_step(steps, steps.size - 1, longer)
+    if last is :repeat(body, amount) {
+      keeps_a_row(body, shorter, longer)
+      repeated_size(all_rows(body, shorter), number(amount, shorter))
+      repeated_size(all_rows(body, longer), number(amount, longer))
+    }
+  }
+}
+
 pub proof fn group_totals(inner: [Piece], times: Int, lengths: [Count]) {
   require times >= 0
 
