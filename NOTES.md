@@ -1,24 +1,7 @@
 # Notes
 
 ## Open questions
-SPEC.md is a short brief, so these were decided here. The guild may want them otherwise.
-- **Where is the center?** It starts in the middle of the cast-on and is carried up through the rows
-  like a marker, so shaping on one side moves it away from the middle of the needle. A motif has
-  drifted if its middle is even half a stitch from it.
-- **Should a repeat that keeps its count ever move the center?** It never does, so that a mesh such as
-  `*yo, k2tog*` is symmetrical. But then so is a bias panel such as `[yo, k20, k2tog] 1 times`,
-  which adds a stitch on one side of a real marker and takes one from the other. Without the
-  brackets it's lopsided. The alternative is to count each stitch, in repeats too.
-- **What is a section length?** A number that the designer leaves open within a range. It can count
-  stitches, repeats within a row, or repeats of a block of rows.
-- **What is a shawl's width?** Its widest row, at the swatch's gauge. For a triangle that is the
-  length of the live edge, and not the wingspan.
-- **How large can a shawl be?** SPEC.md gives no limit, but a lane's numbers have to end somewhere.
-  A row holds at most 1,000,000 stitches, and a shawl has at most 1,000,000 rows.
-- **Does every count and choice need a lane of its own?** SPEC.md has each lane follow one through
-  every row. All the knitting in a search is still done in lanes, but one lane stands for all the
-  counts and choices that are bound to fare alike, and it skips passes that are alike. A size that
-  can't be among the nearest isn't knitted at all. The answers are the same.
+None.
 
 ## Rules that must always hold
 1. In every size that I'm offered, each row uses exactly the stitches that the row before it made.
@@ -28,11 +11,23 @@ SPEC.md is a short brief, so these were decided here. The guild may want them ot
    find by knitting them one stitch at a time.
 5. No workable size that's nearer to my request is passed over.
 6. The yarn that I'm told to buy is never less than my swatch says the stitches take.
-7. With the standard stitches, I'm never told to buy less than my swatch's rate for every stitch that
-   the shawl makes, slipped or not.
+7. With the standard stitches, I'm never told to buy less than my swatch's rate for every stitch
+   that the shawl makes, slipped or not.
 8. Every size that I'm offered, and every count that's said to work, has at least one row.
 
 ## Other rules
+- The center starts in the middle of the cast-on and is carried up through the rows like a marker,
+  so shaping on one side moves it away from the middle of the needle. A motif has drifted if its
+  middle is even half a stitch from it.
+- A repeat that keeps its count never moves the center, even `[yo, k20, k2tog] 1 times`. The rows
+  can't say whether that's lace or a bias panel.
+- A shawl's width is its widest row, at the swatch's gauge.
+- A section length is a number that the designer leaves open within a range. It can count stitches,
+  repeats within a row, or repeats of a block of rows.
+- A row holds at most 1,000,000 stitches, and a shawl has at most 1,000,000 rows.
+- All the knitting in a search is done in lanes, but one lane stands for all the counts and choices
+  that are bound to fare alike, and it skips passes that are alike. A size that can't be among the
+  nearest isn't knitted at all. The answers are the same as with a lane for each.
 - A size's distance from a request is the difference in width plus the difference in length, each to
   the nearest millimeter. The nearest sizes are listed however far off they are. Ties go to the
   symmetrical size, then the smaller cast-on, then the shorter sections in the order declared.

@@ -55,7 +55,13 @@ pattern or option, and 3 if output was lost.
   two stitches.
 - **The center** starts in the middle of the cast-on, and follows each motif. In a row with none, an
   increase or a decrease counts for the side that its middle is on, or half for each if that's on the
-  center. A repeat that makes as many stitches as it uses doesn't move the center.
+  center.
+- **A repeat that makes as many stitches as it uses** never moves the center, since the rows can't
+  say whether it's lace or a bias panel. So `[yo, k20, k2tog] 1 times` leaves a shawl marked
+  symmetrical, even where it would move a real marker. Write a panel that should move the center
+  without the brackets, as `yo, k20, k2tog`.
+- **The width** is that of the widest row. For a top-down triangle that's its live edge, and not its
+  wingspan.
 - **The swatch** is taken to have one loop of yarn in each stitch. A slipped stitch takes one loop,
   as a knit stitch does.
 
@@ -64,7 +70,7 @@ patterns/ has a rectangle and a crescent.
 ## What's proved, and what's tested
 
 The proofs compare the program with src/model.stet, which writes every row out and knits it one
-stitch at a time. That's what "by hand" means below. They start from the pattern as it was read, with
+stitch at a time. That's what "by hand" means below. Most start from the pattern as it was read, with
 its borders added, and end at the numbers that are printed. They're about answers that are given, and
 don't rule out the program stopping with an error.
 

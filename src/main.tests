@@ -70,6 +70,7 @@ test "a section can be held to some of its lengths" with scenarios {
     )
     expect_refusal("shawl --with edge=2..3", "edge has to be within 1..2")
     expect_refusal("shawl --with edge=0", "edge has to be within 1..2")
+    expect_refusal("shawl --with edge=1 --with edge=2", "edge has to be within 1")
     expect_refusal("shawl --with hem=2", "the pattern has no section named 'hem'")
   })
 }
@@ -81,6 +82,8 @@ test "each result has its own words" with scenarios {
       "section a 1..3\nrow k a, *k1*",
       "6 with a=1: works, symmetrical (one of 3 choices that work)",
     ),
+    ("row [yo, k4, k2tog] 1 times", "6: works, symmetrical"),
+    ("row yo, k4, k2tog", "6: works"),
     ("row k5", "6: fails at row 1 (line 2), it has 6 stitches and needs 5"),
     ("row center [k1], *k1*", "6: fails at row 1 (line 2), the motif is 2.5 stitches off center"),
     ("row k1, center [k2], *k1*", "6: fails at row 1 (line 2), the motif is 1 stitch off center"),
