@@ -51,10 +51,7 @@ pub fn row_count(steps: [Step], lengths: [Count]) -> Count? {
   claim if result is some(rows) { rows == all_rows(steps, lengths).size }
 
   var total: Count = 0
-  for at, step in steps {
-    invariant total == all_rows(steps[..at], lengths).size
-
-    proof model.one_more_step(steps, at, lengths)
+  for step in steps {
     proof if step is :repeat(body, amount) {
       model.repeated_size(all_rows(body, lengths), model.number(amount, lengths))
     }

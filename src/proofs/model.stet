@@ -38,12 +38,10 @@ pub proof fn keeps_a_row(steps: [Step], shorter: [Count], longer: [Count]) {
 
   if steps.last() is some(last) {
     keeps_a_row(steps[..steps.size - 1], shorter, longer)
-    one_more_step(steps, steps.size - 1, shorter)
     one_more_step(steps, steps.size - 1, longer)
     if last is :repeat(body, amount) {
       keeps_a_row(body, shorter, longer)
       repeated_size(all_rows(body, shorter), number(amount, shorter))
-      repeated_size(all_rows(body, longer), number(amount, longer))
     }
   }
 }
