@@ -1,7 +1,11 @@
 # Notes
 
 ## Open questions
-None.
+1. Should a sheet keep the brackets of a bias panel that's worked once? The ticket drops them, and
+   takes the mark from the size table, where a repeat that keeps its count never moves the center. So
+   `[yo, k20, k2tog] 1 times` is printed as `yo, k20, k2tog` under the mark `symmetrical`, though a
+   pattern that was written that way wouldn't get the mark. The knitting is the same either way, so
+   for now the brackets are dropped and the mark is the table's.
 
 ## Rules that must always hold
 1. In every size that I'm offered, each row uses exactly the stitches that the row before it made.
@@ -14,6 +18,10 @@ None.
 7. With the standard stitches, I'm never told to buy less than my swatch's rate for every stitch
    that the shawl makes, slipped or not.
 8. Every size that I'm offered, and every count that's said to work, has at least one row.
+9. Followed just as it's printed, repeat lines and all, a sheet has me work the stitches of my pattern
+   in order, and gives the size, yarn and symmetry in its heading.
+10. Each row of a sheet uses exactly the stitches that the row before it made, and the count at its
+    end is what's on my needle.
 
 ## Other rules
 - The center starts in the middle of the cast-on and is carried up through the rows like a marker,
@@ -48,3 +56,21 @@ None.
   swatch with nupps gives a generous figure. Nothing is added for tails or sewing.
 - A section has to be declared before it's used, and `--with` can only narrow its range. A second
   `--with` for the same section has to be within the first, and doesn't add to it.
+- `--write` gives a sheet for the first size of each `--size`, and then for the choice on each
+  `--count`'s line, in the order given. `--symmetrical` doesn't turn a count away. If no size works or
+  any count fails, there are no sheets, and standard error has the message for sizes and then each
+  failing count's line. It's refused with no size or count, or with a range of several counts.
+- A sheet's heading has the size table's figures and mark. With no swatch, it has only the rows and
+  the mark. Numbers have no commas, and the singulars are `1 row`, `1 st` and `1 more time`.
+- A sheet's row has my stitches by my names, with its border, and with a number for each section and
+  each `*…*`. It's tidied from the innermost brackets out:
+  - Whatever is worked 0 times or is empty is left out, and whatever is worked once loses its brackets.
+  - Neighboring `k` stitches are added up, and so are `p`, `sl`, `yo`, `co` and `bo`. A bracket that
+    holds only one of them is multiplied out. They always show their number, except a single `yo`.
+  - No other stitches are joined, and nothing is joined across a bracket that remains.
+  - `center […]` always stays, even if it's empty.
+- At a row's far end the border is reversed, inside its brackets too. There `k2tog` and `ssk` swap,
+  so do `k3tog` and `sk2p`, `skp` becomes `k2tog`, and `sl` becomes `k`. Other stitches keep their names.
+- In a `repeat`, each run of passes that read just like the pass before is one line of the sheet, which
+  names the last pass that was written. Inner repeats are folded in the same way, and nothing else is.
+- A sheet of a million rows takes seconds at most, folded or not.
