@@ -62,7 +62,7 @@ fn write_out(pieces: [Piece], lengths: [Count]) -> List<Stitch> {
   var stitches = List<Stitch>()
   for piece in pieces {
     match piece {
-      :stitch(tally) => stitches.push(Stitch { tally, is_lace: false })
+      :stitch(tally, _) => stitches.push(Stitch { tally, is_lace: false })
       :group(inner, amount) => for _ in 0..number(amount, lengths) {
         stitches += one_repeat(inner, lengths)
       }

@@ -34,7 +34,7 @@ fn repeated(pieces: [Piece]) -> List<Piece> {
 
 fn keeps_count(piece: Piece) -> Bool {
   match piece {
-    :stitch(stitch) => stitch.uses == stitch.makes
+    :stitch(stitch, _) => stitch.uses == stitch.makes
     :group(inner, _) => inner.all(keeps_count)
   }
 }
@@ -51,7 +51,7 @@ fn totals(pieces: [Piece]) -> List<Piece> {
     }
   }
 
-  if fixed != Tally {} { groups.insert(0, :stitch(fixed)) }
+  if fixed != Tally {} { groups.insert(0, :stitch(fixed, :unnamed)) }
   groups
 }
 
@@ -70,12 +70,12 @@ fn in_place(pieces: [Piece]) -> List<Piece> {
       continue
     }
 
-    if joined.last() is some(:stitch(earlier)) and earlier.uses == earlier.makes {
+    if joined.last() is some(:stitch(earlier, _)) and earlier.uses == earlier.makes {
       plain = earlier.add(plain)
       joined.pop()
     }
 
-    joined.push(:stitch(plain))
+    joined.push(:stitch(plain, :unnamed))
   }
 
   joined
@@ -83,9 +83,9 @@ fn in_place(pieces: [Piece]) -> List<Piece> {
 
 fn as_one_stitch(piece: Piece) -> Tally? {
   match piece {
-    :stitch(stitch) => stitch
+    :stitch(stitch, _) => stitch
     :group([], _) => Tally {}
-    :group([:stitch(stitch)], :exactly(times)) => Tally {}.plus(stitch, times)
+    :group([:stitch(stitch, _)], :exactly(times)) => Tally {}.plus(stitch, times)
     :group(_, _) => none
   }
 }

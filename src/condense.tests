@@ -7,10 +7,13 @@ test "lace is added up, and shaping stays where it is" {
     pattern_file.parse("cast on 1\nsection gap 1..2\nrow k2, sl, yo, *k2tog, k gap, yo, k3*")
   expect steps(pattern.steps) == [
     :row(3, :across(Span {
-      head: [:stitch(Tally { uses: 3, makes: 3, loops: 3 }), :stitch(Tally { makes: 1, loops: 1 })],
+      head: [
+        :stitch(Tally { uses: 3, makes: 3, loops: 3 }, :unnamed),
+        :stitch(Tally { makes: 1, loops: 1 }, :standard(:yo)),
+      ],
       repeat: [
-        :stitch(Tally { uses: 5, makes: 5, loops: 5 }),
-        :group([:stitch(Tally { uses: 1, makes: 1, loops: 1 })], :section(0)),
+        :stitch(Tally { uses: 5, makes: 5, loops: 5 }, :unnamed),
+        :group([:stitch(Tally { uses: 1, makes: 1, loops: 1 }, :unnamed)], :section(0)),
       ],
     })),
   ]

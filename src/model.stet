@@ -41,7 +41,7 @@ pub spec fn write_out(pieces: [Piece], lengths: [Count]) -> [Stitch] {
 
 pub spec fn write_piece(piece: Piece, lengths: [Count]) -> [Stitch] {
   match piece {
-    :stitch(tally) => [Stitch { tally, is_lace: false }]
+    :stitch(tally, _) => [Stitch { tally, is_lace: false }]
     :group(inner, amount) => repeated(as_repeat(write_out(inner, lengths)), number(amount, lengths))
   }
 }

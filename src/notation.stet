@@ -2,33 +2,13 @@
 import scan { Scanner }
 import unicode
 import ./row { Amount, Count, Piece, Row, Span, Tally, max_count }
+import ./stitch { Name, Standard }
 
 // Something that's wrong on one line of a pattern.
 pub data Mistake { message: Text }
 
 // The words that a row may use.
 pub data Glossary { stitches: Map<Text, Tally>, sections: List<Text> = [] }
-
-// A stitch that's `is_counted` can have a number joined to its name, as in k3.
-table Standard | uses: Count | makes: Count | loops: Count | is_counted: Bool = false {
-  k            | 1           | 1            | 1            | true
-  p            | 1           | 1            | 1            | true
-  sl           | 1           | 1            | 1            | true
-  yo           | 0           | 1            | 1            | true
-  co           | 0           | 1            | 1            | true
-  bo           | 1           | 0            | 1            | true
-  m1           | 0           | 1            | 1
-  kfb          | 1           | 2            | 2
-  k2tog        | 2           | 1            | 1
-  p2tog        | 2           | 1            | 1
-  ssk          | 2           | 1            | 1
-  skp          | 2           | 1            | 1
-  k3tog        | 3           | 1            | 1
-  p3tog        | 3           | 1            | 1
-  sk2p         | 3           | 1            | 1
-  cdd          | 3           | 1            | 1
-  nupp         | 1           | 1            | 7
-}
 
 const digits = ascii_set("0123456789")
 
@@ -46,7 +26,7 @@ pub fn Glossary.standard() -> Glossary {
 
 // Returns the knitting that a word such as `ssk` or `k3` stands for.
 pub fn Glossary.piece(self, word: Str) -> Piece? {
-  if @stitches.get(word) is some(stitch) { return :stitch(stitch) }
+  if @stitches.get(word) is some(stitch) { return :stitch(stitch, Name.of(word)) }
 
   first_digit = try word.find_in(digits)
   name = word[..first_digit]
@@ -129,7 +109,7 @@ fn read_piece(edit line: Scanner, glossary: Glossary) -> Piece {
 
   start = line
   piece = glossary.piece(read_word(edit line)) else fail expected("a stitch", start)
-  if piece is :stitch(_) and eat_section(edit line, glossary) is some(section) {
+  if piece is :stitch(_, _) and eat_section(edit line, glossary) is some(section) {
     return :group([piece], section)
   }
 

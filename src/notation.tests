@@ -1,8 +1,8 @@
 import ./row { tally }
 
-const knit = Piece.stitch(Tally { uses: 1, makes: 1, loops: 1 })
-const yarn_over = Piece.stitch(Tally { makes: 1, loops: 1 })
-const decrease = Piece.stitch(Tally { uses: 2, makes: 1, loops: 1 })
+const knit = Piece.stitch(Tally { uses: 1, makes: 1, loops: 1 }, :standard(:k))
+const yarn_over = Piece.stitch(Tally { makes: 1, loops: 1 }, :standard(:yo))
+const decrease = Piece.stitch(Tally { uses: 2, makes: 1, loops: 1 }, :standard(:k2tog))
 
 fn row_of(text: Str) -> Row {
   var line = scan.new(text)
@@ -31,6 +31,15 @@ test "each side of the center can have an open repeat" {
   side = Span { repeat: [knit] }
   expect row_of("*k*, center [yo, k], *k*") == :centered(side, [yarn_over, knit], side)
   expect row_of("center []") == :centered(Span {}, [], Span {})
+}
+
+test "a stitch keeps its name, even if another has the same tally" {
+  once = Tally { uses: 1, makes: 1, loops: 1 }
+  var glossary = Glossary.standard()
+  glossary.stitches["tbl"] = once
+  expect glossary.piece("p") == :stitch(once, :standard(:p))
+  expect glossary.piece("sl2") == :group([:stitch(once, :standard(:sl))], :exactly(2))
+  expect glossary.piece("tbl") == :stitch(once, :own("tbl"))
 }
 
 test "groups and sections multiply a tally" {

@@ -34,7 +34,7 @@ test "a pattern is read" {
   expect parsed.sections.map(section => section.name) == ["edge", "kõrgus"]
   expect row_count(parsed.steps, [2, 5]) == 16
   expect parsed.steps.last()
-    == :row(15, :across(Span { repeat: [:stitch(Tally { uses: 1, loops: 1 })] }))
+    == :row(15, :across(Span { repeat: [:stitch(Tally { uses: 1, loops: 1 }, :standard(:bo))] }))
   expect parse("\u{feff}" + sample.replace("\n", "\r\n")) == parsed
 }
 

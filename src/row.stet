@@ -1,5 +1,6 @@
 // A row as the designer wrote it, with its section lengths still open.
 import ./model { adds_up, write_out }
+import ./stitch { Name }
 
 // The lanes in src/lanes.stet rely on this limit to count exactly in 32 bits.
 pub const max_count = 1_000_000
@@ -13,7 +14,7 @@ pub data Tally { uses: Count = 0, makes: Count = 0, loops: Count = 0 }
 // A section is named by its position in the pattern's list of sections.
 pub type Amount = exactly(Count) | section(Size)
 
-pub type Piece = stitch(Tally) | group(List<Piece>, Amount)
+pub type Piece = stitch(Tally, Name) | group(List<Piece>, Amount)
 
 // Stitches around at most one open repeat, which is worked as often as it fits.
 pub data Span { head: List<Piece> = [], repeat: List<Piece>? = none, tail: List<Piece> = [] }
@@ -51,7 +52,7 @@ pub fn tally(pieces: [Piece], lengths: [Count]) -> Tally? {
     }
 
     total = try match piece {
-      :stitch(stitch) => total.plus(stitch)
+      :stitch(stitch, _) => total.plus(stitch)
       :group(inner, amount) => total.plus(try tally(inner, lengths), amount.given(lengths))
     }
   }
@@ -78,7 +79,7 @@ pub inline fn total_of(pieces: [Piece], lengths: [Count]) -> Tally {
     }
 
     total = match piece {
-      :stitch(stitch) => total.add(stitch)
+      :stitch(stitch, _) => total.add(stitch)
       :group(inner, amount) => total.add(total_of_group(inner, lengths), amount.given(lengths))
     }
   }
@@ -89,7 +90,7 @@ pub inline fn total_of(pieces: [Piece], lengths: [Count]) -> Tally {
 pub inline fn total_of_group(pieces: [Piece], lengths: [Count]) -> Tally {
   claim adds_up(result, write_out(pieces, lengths))
 
-  if pieces is [:stitch(stitch)] { return stitch }
+  if pieces is [:stitch(stitch, _)] { return stitch }
   tally(pieces, lengths) else panic("a row's size is checked as it's read")
 }
 
@@ -109,7 +110,7 @@ pub fn Row.add_border(edit self, border: [Piece]) {
 
 fn mirrored(pieces: [Piece]) -> List<Piece> {
   pieces.reversed().map(piece => match piece {
-    :stitch(stitch) => Piece.stitch(stitch)
+    :stitch(stitch, name) => Piece.stitch(stitch, name)
     :group(inner, amount) => Piece.group(mirrored(inner), amount)
   })
 }

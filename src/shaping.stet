@@ -47,7 +47,7 @@ pub fn add_runs(edit runs: List<Run>, pieces: [Piece], start: Int, lengths: [Cou
 
     position = start + 2 * total.uses
     match piece {
-      :stitch(stitch) => {
+      :stitch(stitch, _) => {
         gain = stitch.makes - stitch.uses
         if gain != 0 {
           if runs.is_empty() { runs.reserve_exact(pieces.size) }
