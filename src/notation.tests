@@ -63,7 +63,22 @@ test "each standard stitch uses, makes and takes what a knitter expects" {
 test "a border is mirrored at the far end" {
   var bordered = row_of("*k*")
   bordered.add_border([knit, :group([yarn_over, decrease], :exactly(2))])
-  expect bordered == row_of("k, [yo, k2tog] 2 times, *k*, [k2tog, yo] 2 times, k")
+  expect bordered == row_of("k, [yo, k2tog] 2 times, *k*, [ssk, yo] 2 times, k")
+}
+
+test "at the far end, a border's decreases lean the other way and nothing is slipped" {
+  (near, far) = each(
+    ("k2tog, ssk, skp", "k2tog, k2tog, ssk"),
+    ("k3tog, yo, yo, sk2p, sk2p", "k3tog, k3tog, yo, yo, sk2p"),
+    ("sl, sl2, sl edge", "k edge, k2, k"),
+    ("p, co, bo, m1, kfb", "kfb, m1, bo, co, p"),
+    ("p2tog, p3tog, cdd, nupp", "nupp, cdd, p3tog, p2tog"),
+  )
+
+  :across(border) = row_of(near) else panic("the row has no center")
+  var bordered = row_of("*sl, ssk*, center [skp], *k2tog*")
+  bordered.add_border(border.head)
+  expect bordered == row_of("{near}, *sl, ssk*, center [skp], *k2tog*, {far}")
 }
 
 test "mistakes are named" {

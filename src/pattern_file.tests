@@ -40,7 +40,7 @@ test "a pattern is read" {
 
 test "a border is added to the rows that follow it" {
   expect parse("cast on 9\nborder sl, k2\nrow *p*").steps
-    == parse("cast on 9\n\nrow sl, k2, *p*, k2, sl").steps
+    == parse("cast on 9\n\nrow sl, k2, *p*, k2, k").steps
 }
 
 test "a stitch of the designer's own takes a loop for each that it makes, unless it says" {

@@ -110,7 +110,7 @@ pub fn Row.add_border(edit self, border: [Piece]) {
 
 fn mirrored(pieces: [Piece]) -> List<Piece> {
   pieces.reversed().map(piece => match piece {
-    :stitch(stitch, name) => Piece.stitch(stitch, name)
+    :stitch(stitch, name) => Piece.stitch(stitch, name.at_far_end())
     :group(inner, amount) => Piece.group(mirrored(inner), amount)
   })
 }
