@@ -7,7 +7,7 @@ import ./condense
 import ./counts
 import ./pattern { Pattern, Range }
 import ./pattern_file
-import ./report
+import ./report { Pick }
 import ./shortlist
 import ./sizes { Request, Search }
 
@@ -19,6 +19,7 @@ data Options {
   symmetrical: Bool,             // list only symmetrical sizes
   counts: List<Range>,           // say whether these counts work, or where they first fail
   lengths: List<(Text, Range)>,  // try only these lengths of a section
+  write: Bool,                   // write out each size and count, row by row
 }
 
 Options is cli.Cli {
@@ -83,9 +84,39 @@ fn complain(exit_code: u8, message: Str) -> u8 {
   io.report(exit_code, "stitches: {system.unquoted_line(message)}")
 }
 
+// Prints a sheet for each count, or none unless they all work.
+fn write_sheets(pattern: Pattern, options: Options) -> u8 {
+  if options.counts.is_empty() { fail Refusal { message: "--write needs a --count" } }
+  if options.counts.first_where(range => range.size() > 1) is some(range) {
+    fail Refusal { message: "--write needs a single count for each --count, not {range}" }
+  }
+
+  var picks = List<Pick>(), failures = List<Text>()
+  condensed = condense.for_search(pattern)
+  for range in options.counts {
+    match report.pick_count(pattern, range.low, counts.judge(condensed, range)) {
+      :works(pick) => picks.push(pick)
+      :fails_with(line) => failures.push(line)
+    }
+  }
+
+  for line in failures { io.print_error(line) }
+  if not failures.is_empty() { return 1 }
+
+  io.with_stdout(
+    print => for index, pick in picks {
+      if index > 0 { print("\n") }
+      report.print_sheet(pattern, pick, print)
+    }
+  )
+
+  0
+}
+
 fn run(options: Options) -> u8 {
   var pattern = load_pattern(options)
   for (name, wanted) in options.lengths { narrow_section(edit pattern, name, wanted) }
+  if options.write { return write_sheets(pattern, options) }
 
   tables = size_tables(pattern, options)
   io.with_stdout(print => {

@@ -2,12 +2,13 @@
 // code, and a disagreement stops the program before it's printed.
 import unicode
 import ./checker { Checker, disagreement }
-import ./knitting { Failure }
+import ./knitting { Failure, Knitting }
 import ./model
 import ./needle { Part, Reason }
-import ./pattern { Pattern, Range }
+import ./pattern { Pattern, Range, Section }
 import ./plan
 import ./row { Count, max_count }
+import ./sheet
 import ./shortlist { Offer, Survivor }
 import ./sizes { Request }
 import ./swatch { Centimeters, Swatch, is_nearest }
@@ -32,6 +33,7 @@ pub fn size_table(pattern: Pattern, gauge: Swatch, request: Request, offers: [Of
 
 // What's printed about a size. `yarn` is in meters.
 data Measures {
+  widest: Count,
   width: Centimeters,
   length: Centimeters,
   cast_on: Count,
@@ -58,16 +60,24 @@ fn measure(pattern: Pattern, lengths: [Count], lane: Survivor, gauge: Swatch) ->
   claim (result.yarn - 1) * per_meter < by_hand.loops * gauge.yarn.units <= result.yarn * per_meter
 
   knitted = knitting.knit(plan.plan(pattern, lengths), lane.cast_on) catch _ { panic(disagreement) }
-  (widest, is_symmetrical) = (knitted.widest(), knitted.is_symmetrical())
-  if widest != lane.widest or is_symmetrical != lane.is_symmetrical { panic(disagreement) }
+  size = measures_of(knitted, gauge)
+  if size.widest != lane.widest or size.is_symmetrical != lane.is_symmetrical {
+    panic(disagreement)
+  }
 
+  size
+}
+
+fn measures_of(knitted: Knitting, gauge: Swatch) -> Measures {
+  widest = knitted.widest()
   Measures {
+    widest,
     width: gauge.width_of(widest),
     length: gauge.length_of(knitted.rows.size),
     cast_on: knitted.cast_on,
     rows: knitted.rows.size,
     yarn: gauge.yarn_for(knitted.loops()),
-    is_symmetrical,
+    is_symmetrical: knitted.is_symmetrical(),
   }
 }
 
@@ -107,10 +117,7 @@ pub fn print_counts<E>(pattern: Pattern, counts: Range, found: Verdicts, print: 
 fn Page.add_line(edit self, cast_on: Count, verdict: Verdict) {
   @checker.families.locate(verdict.choice, edit @lengths)
   @text.add_int(cast_on)
-  for index, section in @checker.families.pattern.sections {
-    if index == 0 { @text.add(" with") }
-    @text.add(" {section.name}={@lengths[index]}")
-  }
+  add_lengths(edit @text, @checker.families.pattern.sections, @lengths)
 
   match @checker.confirm(@lengths, cast_on, verdict.score) {
     :fails_with(Failure { row, line, reason }) =>
@@ -122,6 +129,48 @@ fn Page.add_line(edit self, cast_on: Count, verdict: Verdict) {
   }
 
   @text.push('\n')
+}
+
+inline fn add_lengths(edit text: Text, sections: [Section], lengths: [Count]) {
+  for index, section in sections {
+    if index == 0 { text.add(" with") }
+    text.add(" {section.name}={lengths[index]}")
+  }
+}
+
+// A cast-on and a choice of lengths that work together.
+pub data Pick { cast_on: Count, lengths: List<Count> }
+
+pub type CountPick = works(Pick) | fails_with(line: Text)
+
+// Returns the choice on the count's line, or else the line that says where it fails.
+pub fn pick_count(pattern: Pattern, cast_on: Count, found: Verdicts) -> CountPick {
+  verdict = found.list(Range.single(cast_on))[0]
+  var page = Page { checker: Checker(pattern) }
+  page.add_line(cast_on, verdict)
+  if verdict.failing_row() is not none { return :fails_with(page.text.trim_end()) }
+  :works(Pick { cast_on, lengths: page.lengths })
+}
+
+pub fn print_sheet<E>(pattern: Pattern, pick: Pick, print: fn([u8]) fails E) {
+  stages = plan.plan(pattern, pick.lengths)
+  knitted = knitting.knit(stages, pick.cast_on) catch _ { panic(disagreement) }
+  print(heading(pattern, pick.lengths, knitted))
+  sheet.print_lines(sheet.lines_of(pattern.steps, pick.lengths, knitted.rows), print)
+}
+
+fn heading(pattern: Pattern, lengths: [Count], knitted: Knitting) -> Text {
+  var text = "Cast on {knitted.cast_on}"
+  add_lengths(edit text, pattern.sections, lengths)
+
+  var figures = sheet.counted(knitted.rows.size, "row")
+  if pattern.swatch is some(gauge) {
+    size = measures_of(knitted, gauge)
+    figures = "{size.width} x {size.length} cm, {figures}, {size.yarn} m"
+  }
+
+  mark = if knitted.is_symmetrical() { ", symmetrical" } else { "" }
+  "{text}\n{figures}{mark}\n"
 }
 
 fn reason_text(reason: Reason) -> Text {
