@@ -8,14 +8,15 @@ import ./counts
 import ./pattern { Pattern, Range }
 import ./pattern_file
 import ./report { Pick }
-import ./shortlist
+import ./shortlist { Limit, Offer }
 import ./sizes { Request, Search }
+import ./swatch { Swatch }
 
 // Finds the starting stitch counts for which every row of a lace pattern comes out even.
 data Options {
   pattern: cli.File,
   sizes: List<Request>,          // list the workable sizes near this one, in centimeters
-  nearest: shortlist.Limit = 3,  // how many to list for each size
+  nearest: Limit = 3,            // how many to list for each size
   symmetrical: Bool,             // list only symmetrical sizes
   counts: List<Range>,           // say whether these counts work, or where they first fail
   lengths: List<(Text, Range)>,  // try only these lengths of a section
@@ -52,23 +53,41 @@ fn narrow_section(edit pattern: Pattern, name: Str, wanted: Range) {
   section.lengths = wanted
 }
 
+fn swatch_of(pattern: Pattern) -> Swatch {
+  pattern.swatch else fail Refusal { message: "--size needs a pattern with a swatch" }
+}
+
+// Returns the offers for each requested size, or none if no size is workable.
+fn find_offers(
+  pattern: Pattern,
+  gauge: Swatch,
+  options: Options,
+  limit: Limit,
+) -> List<List<Offer>>? {
+  search = Search { requests: options.sizes, limit, only_symmetrical: options.symmetrical }
+  offers = sizes.nearest(condense.for_search(pattern), gauge, search)
+  if offers.all(list => list.is_empty()) { none } else { offers }
+}
+
 // Returns a table for each requested size, or none if no size is workable.
 fn size_tables(pattern: Pattern, options: Options) -> List<Text>? {
   if options.sizes.is_empty() { return [] }
 
-  gauge = pattern.swatch else fail Refusal { message: "--size needs a pattern with a swatch" }
-  search = Search {
-    requests: options.sizes,
-    limit: options.nearest,
-    only_symmetrical: options.symmetrical,
-  }
-
-  offers = sizes.nearest(condense.for_search(pattern), gauge, search)
-  if offers.all(list => list.is_empty()) { return none }
+  gauge = swatch_of(pattern)
+  offers = try find_offers(pattern, gauge, options, options.nearest)
   parallel.filled_by(
     offers.size,
     i => report.size_table(pattern, gauge, options.sizes[i], offers[i]),
   )
+}
+
+// Returns the nearest to each requested size, or none if no size is workable.
+fn size_picks(pattern: Pattern, options: Options) -> List<Pick>? {
+  if options.sizes.is_empty() { return [] }
+
+  gauge = swatch_of(pattern)
+  offers = try find_offers(pattern, gauge, options, 1)
+  List.filled_by(offers.size, i => report.pick_size(pattern, gauge, options.sizes[i], offers[i][0]))
 }
 
 fn print_counts(pattern: Pattern, options: Options, print: fn([u8]) fails io.Error) {
@@ -84,24 +103,39 @@ fn complain(exit_code: u8, message: Str) -> u8 {
   io.report(exit_code, "stitches: {system.unquoted_line(message)}")
 }
 
-// Prints a sheet for each count, or none unless they all work.
+fn complain_of_sizes(pattern: Pattern, options: Options) -> u8 {
+  kind = if options.symmetrical { "symmetrical size" } else { "size" }
+  complain(1, "no {kind} works. To see how each count fares, add --count {pattern.cast_on}")
+}
+
+// Prints a sheet for each size and count, or none unless they all work.
 fn write_sheets(pattern: Pattern, options: Options) -> u8 {
-  if options.counts.is_empty() { fail Refusal { message: "--write needs a --count" } }
+  if options.sizes.is_empty() and options.counts.is_empty() {
+    fail Refusal { message: "--write needs a --size or a --count" }
+  }
+
   if options.counts.first_where(range => range.size() > 1) is some(range) {
     fail Refusal { message: "--write needs a single count for each --count, not {range}" }
   }
 
-  var picks = List<Pick>(), failures = List<Text>()
+  var picks = List<Pick>(), exit_code: u8 = 0
+  match size_picks(pattern, options) {
+    some(found) => picks = found
+    none => exit_code = complain_of_sizes(pattern, options)
+  }
+
   condensed = condense.for_search(pattern)
   for range in options.counts {
     match report.pick_count(pattern, range.low, counts.judge(condensed, range)) {
       :works(pick) => picks.push(pick)
-      :fails_with(line) => failures.push(line)
+      :fails_with(line) => {
+        io.print_error(line)
+        exit_code = 1
+      }
     }
   }
 
-  for line in failures { io.print_error(line) }
-  if not failures.is_empty() { return 1 }
+  if exit_code != 0 { return exit_code }
 
   io.with_stdout(
     print => for index, pick in picks {
@@ -128,9 +162,7 @@ fn run(options: Options) -> u8 {
     print_counts(pattern, options, print)
   })
 
-  if tables is not none { return 0 }
-  kind = if options.symmetrical { "symmetrical size" } else { "size" }
-  complain(1, "no {kind} works. To see how each count fares, add --count {pattern.cast_on}")
+  if tables is none { complain_of_sizes(pattern, options) } else { 0 }
 }
 
 fn main() -> u8 {

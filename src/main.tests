@@ -213,7 +213,11 @@ test "it's an error if no size works" with scenarios {
 }
 
 test "sizes can't be found without a swatch" with scenarios {
-  with_pattern(spine, () => expect_refusal("shawl -s 20", "--size needs a pattern with a swatch"))
+  options = each("", "-c 8 --write")
+  with_pattern(
+    spine,
+    () => expect_refusal("shawl -s 20 {options}", "--size needs a pattern with a swatch"),
+  )
 }
 
 test "a bad pattern or option is refused" with scenarios {
@@ -450,9 +454,95 @@ test "each count has a sheet, in the order given" with scenarios {
   )
 }
 
+const haapsalu: [u8] = embed "../patterns/haapsalu.lace"
+
+test "a size's sheet has the figures of the first line of its table" with scenarios {
+  with_pattern(
+    haapsalu.utf8_lossy(),
+    () => expect_output(
+      "shawl --size 50x150 --write",
+      """
+        Cast on 95 with edge=3 gap=4 body=37
+        50.0 x 148.8 cm, 387 rows, 559 m, symmetrical
+        Row 1: k95 (95 sts)
+        Rows 2-8: repeat row 1, 7 more times
+        Row 9: sl1, k3, [k2, k2tog, yo, k1, yo, ssk, k6] 3 times, center [k2, k2tog, yo, k1, yo, ssk, k2], [k6, k2tog, yo, k1, yo, ssk, k2] 3 times, k4 (95 sts)
+        Row 10: sl1, k3, p87, k4 (95 sts)
+        Row 11: sl1, k3, [k1, k2tog, yo, k1, nupp, k1, yo, ssk, k5] 6 times, k1, k2tog, yo, k1, nupp, k1, yo, ssk, k5 (95 sts)
+        Row 12: sl1, k3, p87, k4 (95 sts)
+        Row 13: sl1, k3, [k2tog, yo, k1, nupp, k1, nupp, k1, yo, ssk, k4] 6 times, k2tog, yo, k1, nupp, k1, nupp, k1, yo, ssk, k4 (95 sts)
+        Row 14: sl1, k3, p87, k4 (95 sts)
+        Row 15: sl1, k3, [k2, yo, ssk, nupp, k2tog, yo, k6] 6 times, k2, yo, ssk, nupp, k2tog, yo, k6 (95 sts)
+        Row 16: sl1, k3, p87, k4 (95 sts)
+        Row 17: sl1, k3, [k3, yo, cdd, yo, k7] 6 times, k3, yo, cdd, yo, k7 (95 sts)
+        Row 18: sl1, k3, p87, k4 (95 sts)
+        Rows 19-378: repeat rows 9-18, 36 more times
+        Row 379: k95 (95 sts)
+        Rows 380-386: repeat row 379, 7 more times
+        Row 387: bo95 (0 sts)
+        """,
+    ),
+  )
+}
+
+test "the sizes' sheets come before the counts'" with scenarios {
+  with_pattern(
+    eyelets,
+    () => expect_output(
+      "shawl --count 7 --size 8x7 --size 5 --with body=3..9 --nearest 2 --write",
+      """
+        Cast on 16 with body=9
+        8.0 x 7.2 cm, 18 rows, 7 m, symmetrical
+        Row 1: k2, [yo, k2tog, k1] 4 times, k2 (16 sts)
+        Row 2: p16 (16 sts)
+        Rows 3-18: repeat rows 1-2, 8 more times
+
+        Cast on 10 with body=3
+        5.0 x 2.4 cm, 6 rows, 2 m, symmetrical
+        Row 1: k2, [yo, k2tog, k1] 2 times, k2 (10 sts)
+        Row 2: p10 (10 sts)
+        Rows 3-6: repeat rows 1-2, 2 more times
+
+        Cast on 7 with body=3
+        3.5 x 2.4 cm, 6 rows, 1 m, symmetrical
+        Row 1: k2, yo, k2tog, k3 (7 sts)
+        Row 2: p7 (7 sts)
+        Rows 3-6: repeat rows 1-2, 2 more times
+        """,
+    ),
+  )
+}
+
+const lopsided = "swatch 10 stitches x 10 rows = 5 x 4 cm, 2 m\ncast on 1..9\nrow kfb, *k1*"
+
+test "a sheet is of a symmetrical size, if that's asked for" with scenarios {
+  with_pattern(lopsided, () => {
+    expect_output(
+      "shawl -s 3 --write",
+      "Cast on 5\n3.0 x 0.4 cm, 1 row, 1 m\nRow 1: kfb, k4 (6 sts)",
+    )
+    expect_output(
+      "shawl -s 3 --symmetrical --write",
+      "Cast on 1\n1.0 x 0.4 cm, 1 row, 1 m, symmetrical\nRow 1: kfb (2 sts)",
+    )
+  })
+}
+
+test "there are no sheets if no size works" with scenarios {
+  no_size = "stitches: no size works. To see how each count fares, add --count 1..9\n"
+  with_pattern(lopsided + "\nrow k20", () => {
+    expect run_command("shawl -s 3 -c 19 --write")
+      == CommandResult { exit_code: 1, stderr: no_size }
+    expect run_command("shawl -c 18 -s 3 --write") == CommandResult {
+      exit_code: 1,
+      stderr: no_size + "18: fails at row 2 (line 4), it has 19 stitches and needs 20\n",
+    }
+  })
+}
+
 test "there are no sheets if any count fails" with scenarios {
   with_pattern(eyelets, () => {
-    expect run_command("shawl -c 11 -c 10 -c 0 --write") == CommandResult {
+    expect run_command("shawl -c 11 -c 10 -c 0 {each("", "--size 8x7")} --write") == CommandResult {
       exit_code: 1,
       stderr: "11 with body=2: fails at row 1 (line 5), it has 11 stitches, and repeats of 3 leave 1 over\n"
         + "0 with body=2: fails at row 1 (line 5), no stitches are left\n",
@@ -462,7 +552,7 @@ test "there are no sheets if any count fails" with scenarios {
 
 test "a sheet has to be of one size or count" with scenarios {
   with_pattern(eyelets, () => {
-    expect_refusal("shawl --write", "--write needs a --count")
+    expect_refusal("shawl --write", "--write needs a --size or a --count")
     expect_refusal(
       "shawl {each("", "--count 11")} --count 10..13 --write",
       "--write needs a single count for each --count, not 10..13",
@@ -472,7 +562,7 @@ test "a sheet has to be of one size or count" with scenarios {
 
 test "a reader that goes away ends the tool with 141" with scenarios {
   with_pattern(spine, () => {
-    process = start_command("shawl")
+    process = start_command(each("shawl", "shawl -c 15 --write"))
     process.close_output()
     expect process.wait_for_exit(1m) == 141
   })

@@ -23,9 +23,7 @@ pub fn size_table(pattern: Pattern, gauge: Swatch, request: Request, offers: [Of
   var lines: List<List<Text>> = [header]
   for offer in offers {
     lengths = pattern.lengths_of(offer.choice)
-    size = measure(pattern, lengths, offer.lane, gauge)
-    if size.distance_from(request) != offer.distance { panic(disagreement) }
-    lines.push(size_cells(size, lengths))
+    lines.push(size_cells(measure_offer(pattern, lengths, gauge, request, offer), lengths))
   }
 
   "Near {request} cm\n" + unicode.format_table(lines, List.filled(header.size, unicode.Align.right))
@@ -44,6 +42,18 @@ data Measures {
 
 fn Measures.distance_from(self, request: Request) -> Centimeters {
   (@width - request.width).abs() + (@length - (request.length else @length)).abs()
+}
+
+fn measure_offer(
+  pattern: Pattern,
+  lengths: [Count],
+  gauge: Swatch,
+  request: Request,
+  offer: Offer,
+) -> Measures {
+  size = measure(pattern, lengths, offer.lane, gauge)
+  if size.distance_from(request) != offer.distance { panic(disagreement) }
+  size
 }
 
 fn measure(pattern: Pattern, lengths: [Count], lane: Survivor, gauge: Swatch) -> Measures {
@@ -140,6 +150,11 @@ inline fn add_lengths(edit text: Text, sections: [Section], lengths: [Count]) {
 
 // A cast-on and a choice of lengths that work together.
 pub data Pick { cast_on: Count, lengths: List<Count> }
+
+pub fn pick_size(pattern: Pattern, gauge: Swatch, request: Request, offer: Offer) -> Pick {
+  lengths = pattern.lengths_of(offer.choice)
+  Pick { cast_on: measure_offer(pattern, lengths, gauge, request, offer).cast_on, lengths }
+}
 
 pub type CountPick = works(Pick) | fails_with(line: Text)
 

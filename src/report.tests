@@ -32,7 +32,7 @@ test "a count's line isn't printed if the lanes got it wrong" {
 }
 
 test "a size isn't offered if the lanes got it wrong" {
-  sim.allow_panics(1)
+  sim.allow_panics(2)
   pattern = pattern_file.parse(mesh)
   request = Request { width: 3.5, length: 1.0 }
   lane = Survivor { cast_on: 6, widest: 6, is_symmetrical: true }
@@ -46,6 +46,7 @@ test "a size isn't offered if the lanes got it wrong" {
   )
 
   expect is_stopped(() => { _ = size_table(pattern, gauge, request, [offer]) }) == (offer != right)
+  expect is_stopped(() => { _ = pick_size(pattern, gauge, request, offer) }) == (offer != right)
 }
 
 // This counts the stitches on the needle, and doesn't look at what each is said to take.
