@@ -85,8 +85,20 @@ fn Knitting.work_repeat(edit self, pass: plan.Pass, times: Count) fails Failure 
 
     proof model.after_pass(start, pass.written, done, times)
 
+    before = @next_needle()
     @work_stages(pass.stages)
+    if @next_needle() == before { return @copy_pass(pass, times - done - 1) }
   }
+}
+
+// The last pass left the needle as it found it, so the rest would all do the same. A row can have
+// thousands of increases to place, which makes it far quicker to copy than to work.
+fn Knitting.copy_pass(edit self, pass: plan.Pass, times: Count) {
+  for _ in 0..times * pass.rows { @rows.push(@rows[@rows.size - pass.rows]) }
+}
+
+fn Knitting.next_needle(self) -> Needle {
+  if @rows.last() is some(last) { last.made.turned() } else { Needle.cast_on(@cast_on) }
 }
 
 fn Knitting.work_row(edit self, planned: PlannedRow) {
@@ -94,8 +106,7 @@ fn Knitting.work_row(edit self, planned: PlannedRow) {
   claim if succeeds { @by_hand == after_row(old @by_hand, planned.written) }
   claim if fails failure { fails_at(after_row(old @by_hand, planned.written), failure) }
 
-  on_needle = if @rows.last() is some(last) { last.made.turned() } else { Needle.cast_on(@cast_on) }
-  worked = on_needle.work(planned) catch reason {
+  worked = @next_needle().work(planned) catch reason {
     fail Failure { row: @rows.size + 1, line: planned.line, reason }
   }
 

@@ -35,8 +35,13 @@ test "rows are numbered as they're knitted" {
   }
 }
 
+test "passes are only copied once the center has stopped moving" {
+  knitted = knit_text("repeat 6 times\nrow *p1*\nrow bo1, *k1*, co1\nend", 6)
+  expect knitted.rows.map(worked => worked.made.center) == [6, 4, 8, 2, 10, 0, 12, 0, 12, 0, 12, 0]
+}
+
 test "knitting agrees with the plain version" (seed: u32) {
-  text = random_pattern.text(seed)
+  text = each(random_pattern.text(seed), random_pattern.shawl(seed))
   trace(text)
   pattern = pattern_file.parse(text)
   lengths = pattern.lengths_of(seed % 6)
