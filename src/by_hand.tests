@@ -3,12 +3,14 @@
 import ./pattern { Pattern, Step }
 import ./row { Amount, Count, Piece, Row, Span, Tally }
 
-// `counts` has the stitches after each row that could be knitted.
+// `counts` has the stitches after each row that could be knitted, and `centers` has the center
+// before each.
 pub data Shawl {
   stitches: Int,
   center: Int,
   loops: Int,
   counts: List<Int> = [],
+  centers: List<Int> = [],
   is_symmetrical: Bool = true,
   failing_row: Int? = none,
 }
@@ -19,6 +21,7 @@ data Stitch { tally: Tally, is_lace: Bool }
 pub fn knit(pattern: Pattern, lengths: [Count], cast_on: Int) -> Shawl {
   var shawl = Shawl { stitches: cast_on, center: cast_on, loops: cast_on }
   for index, written in all_rows(pattern.steps, lengths) {
+    center = shawl.center
     if not knit_row(edit shawl, written, lengths) {
       shawl.failing_row = index + 1
       break
@@ -27,20 +30,21 @@ pub fn knit(pattern: Pattern, lengths: [Count], cast_on: Int) -> Shawl {
     after_center = 2 * shawl.stitches - shawl.center
     if shawl.center != after_center { shawl.is_symmetrical = false }
     shawl.counts.push(shawl.stitches)
+    shawl.centers.push(center)
     shawl.center = after_center  // The work is turned.
   }
 
   shawl
 }
 
-fn number(amount: Amount, lengths: [Count]) -> Int {
+pub fn number(amount: Amount, lengths: [Count]) -> Int {
   match amount {
     :exactly(count) => count
     :section(index) => lengths[index]
   }
 }
 
-fn all_rows(steps: [Step], lengths: [Count]) -> List<Row> {
+pub fn all_rows(steps: [Step], lengths: [Count]) -> List<Row> {
   var rows = List<Row>()
   for step in steps {
     match step {

@@ -3,6 +3,7 @@ import tasks
 import ./by_hand
 import ./outcomes { symmetrical, works }
 import ./pattern_file
+import ./plain_sheet
 import ./random_pattern
 
 // 6 works and is symmetrical, 4 fails on row 2, and 5 fails on row 1.
@@ -66,4 +67,30 @@ test "the yarn covers every stitch that a shawl makes, at the swatch's rate" (se
     lane = Survivor { cast_on, widest, is_symmetrical: shawl.is_symmetrical }
     expect measure(pattern, lengths, lane, bulky).yarn >= cast_on + shawl.counts.sum()
   }
+}
+
+// Calls `check` with some picks that work in a generated pattern, and the lines of their sheets.
+fn each_sheet(text: Str, seed: u32, check: fn(Pattern, Pick, [Str])) {
+  trace(text)
+
+  // A stitch is a centimeter square, and a loop takes a meter.
+  pattern = pattern_file.parse("swatch 1 stitches x 1 rows = 1 x 1 cm, 1 m\n{text}")
+  lengths = pattern.lengths_of(seed % pattern.choices())
+  for cast_on in 0..=24 {
+    if by_hand.knit(pattern, lengths, cast_on).failing_row is not none { continue }
+
+    pick = Pick { cast_on, lengths }
+    var printed = List<u8>()
+    print_sheet(pattern, pick, bytes => printed.extend(bytes))
+    sheet_text = printed.utf8_lossy()
+    check(pattern, pick, sheet_text.lines())
+  }
+}
+
+test "a sheet's rows are those of the plain version" (seed: u32) {
+  text = each(random_pattern.text(seed), random_pattern.shawl(seed))
+  each_sheet(text, seed, (pattern, pick, lines) => {
+    expect lines[2..].join("\n")
+      == plain_sheet.lines(pattern, pick.lengths, pick.cast_on).join("\n")
+  })
 }
