@@ -436,6 +436,19 @@ const eyelets = """
   end
   """
 
+// This is the open question in NOTES.md.
+test "a bias panel that's worked once loses its brackets, and keeps the table's mark"
+    with scenarios {
+  (panel, mark) = each(("[yo, k4, k2tog] 1 times", ", symmetrical"), ("yo, k4, k2tog", ""))
+  with_pattern(
+    "cast on 6\nrow {panel}",
+    () => expect_output(
+      "shawl -c 6 --write",
+      "Cast on 6\n1 row{mark}\nRow 1: yo, k4, k2tog (6 sts)",
+    ),
+  )
+}
+
 test "each count has a sheet, in the order given" with scenarios {
   with_pattern(
     "cast on 1\nrow kfb, *k1*",
