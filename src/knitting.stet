@@ -1,7 +1,7 @@
 // Knits one starting count through a plan, and keeps a record of each row. Every size that's
 // offered is knitted here, so the claims below hold for it.
 import ./model { Shawl, after, after_row, repeated }
-import ./needle { Needle, Reason, Worked }
+import ./needle { Needle, Reason, Worked, is_by_hand }
 import ./plan { PlannedRow, Stage, rows_in }
 import ./row { Count }
 
@@ -12,16 +12,34 @@ pub spec fn fails_at(shawl: Shawl, failure: Failure) -> Bool {
   shawl.failing_line == failure.line and shawl.rows == failure.row
 }
 
-// `by_hand` is the same shawl, as the model has knitted it.
+// `by_hand` is the same shawl, as the model has knitted it from the `written` rows.
 pub type Knitting {
   pub readonly cast_on: Count,
   pub readonly rows: List<Worked> = [],
   pub readonly by_hand: ProofOnly<Shawl>,
+  pub readonly written: ProofOnly<List<model.Row>> = proof_only([]),
 }
   // Each row uses exactly the stitches that the one before it made.
   claim if not @rows.is_empty() { @rows[0].used == @cast_on }
   claim every i in 1..@rows.size { @rows[i].used == @rows[i - 1].made.stitches }
   claim @by_hand == shawl_of(@cast_on, @rows)
+  claim is_record(@cast_on, @rows, @written)
+
+spec data Start { stitches: Int, center: Int }
+
+// This is `needle_at`, for the claims.
+spec fn start_of(cast_on: Int, rows: [Worked], at: Int) -> Start {
+  before = rows.get(at - 1) else return Start { stitches: cast_on, center: cast_on }
+  Start { stitches: before.made.stitches, center: 2 * before.made.stitches - before.made.center }
+}
+
+// Each row is what its written row does by hand, to the needle that the one before it left.
+spec fn is_record(cast_on: Int, rows: [Worked], written: [model.Row]) -> Bool {
+  rows.size == written.size and every i in 0..rows.size {
+    start = start_of(cast_on, rows, i)
+    is_by_hand(rows[i], written[i].layout, start.stitches, start.center)
+  }
+}
 
 // Returns what a record of rows adds up to.
 spec fn shawl_of(cast_on: Int, rows: [Worked]) -> Shawl {
@@ -43,7 +61,9 @@ spec fn shawl_of(cast_on: Int, rows: [Worked]) -> Shawl {
 
 pub fn knit(stages: [Stage], cast_on: Count) -> Knitting {
   spec by_hand = after(model.cast_on(cast_on), rows_in(stages))
-  claim if succeeds { result.cast_on == cast_on }
+  claim if succeeds {
+    result.cast_on == cast_on and result.written == rows_in(stages)
+  }
 
   // It works just when knitting by hand does, and otherwise fails on the same row.
   claim if succeeds { result.by_hand == by_hand and by_hand.failing_line is none }
@@ -58,10 +78,12 @@ fn Knitting.work_stages(edit self, stages: [Stage]) fails Failure {
   spec start = old @by_hand
   claim @cast_on == old @cast_on
   claim if succeeds { @by_hand == after(start, rows_in(stages)) }
+  claim if succeeds { @written == old @written + rows_in(stages) }
   claim if fails failure { fails_at(after(start, rows_in(stages)), failure) }
 
   for at, stage in stages {
     invariant @by_hand == after(start, rows_in(stages[..at]))
+    invariant @written == old @written + rows_in(stages[..at])
 
     proof plan.after_stage(start, stages, at)
 
@@ -76,41 +98,71 @@ fn Knitting.work_repeat(edit self, pass: plan.Pass, times: Count) fails Failure 
   spec start = old @by_hand
   claim @cast_on == old @cast_on
   claim if succeeds { @by_hand == after(start, repeated(pass.written, times)) }
+  claim if succeeds { @written == old @written + repeated(pass.written, times) }
   claim if fails failure {
     fails_at(after(start, repeated(pass.written, times)), failure)
   }
 
   for done in 0..times {
     invariant @by_hand == after(start, repeated(pass.written, done))
+    invariant @written == old @written + repeated(pass.written, done)
 
     proof model.after_pass(start, pass.written, done, times)
 
-    before = @next_needle()
-    @work_stages(pass.stages)
-    if @next_needle() == before { return @copy_pass(pass, times - done - 1) }
+    if done > 0 and @needle_at(@rows.size - pass.rows) == @needle_at(@rows.size) {
+      @copy_pass(pass)
+    } else {
+      @work_stages(pass.stages)
+    }
   }
 }
 
-// The last pass left the needle as it found it, so the rest would all do the same. A row can have
+// The last pass left the needle as it found it, so the next would do just the same. A row can have
 // thousands of increases to place, which makes it far quicker to copy than to work.
-fn Knitting.copy_pass(edit self, pass: plan.Pass, times: Count) {
-  for _ in 0..times * pass.rows { @rows.push(@rows[@rows.size - pass.rows]) }
+fn Knitting.copy_pass(edit self, pass: plan.Pass) {
+  proved require pass.rows <= @rows.size and @written[@rows.size - pass.rows..] == pass.written
+  proved require start_of(@cast_on, @rows, @rows.size - pass.rows)
+    == start_of(@cast_on, @rows, @rows.size)
+  claim @cast_on == old @cast_on
+  claim @by_hand == after(old @by_hand, pass.written)
+  claim @written == old @written + pass.written
+
+  for at in 0..pass.rows {
+    invariant @by_hand == after(old @by_hand, pass.written[..at])
+    invariant @written == old @written + pass.written[..at]
+    invariant start_of(@cast_on, @rows, @rows.size - pass.rows)
+      == start_of(@cast_on, @rows, @rows.size)
+
+    @add_row(@rows[@rows.size - pass.rows], proof_only(pass.written[at]))
+  }
 }
 
-fn Knitting.next_needle(self) -> Needle {
-  if @rows.last() is some(last) { last.made.turned() } else { Needle.cast_on(@cast_on) }
+// Returns the needle that the row at this position starts with.
+fn Knitting.needle_at(self, at: Int) -> Needle {
+  if at == 0 { Needle.cast_on(@cast_on) } else { @rows[at - 1].made.turned() }
 }
 
 fn Knitting.work_row(edit self, planned: PlannedRow) {
   claim @cast_on == old @cast_on
   claim if succeeds { @by_hand == after_row(old @by_hand, planned.written) }
+  claim if succeeds { @written == old @written + [planned.written] }
   claim if fails failure { fails_at(after_row(old @by_hand, planned.written), failure) }
 
-  worked = @next_needle().work(planned) catch reason {
+  worked = @needle_at(@rows.size).work(planned) catch reason {
     fail Failure { row: @rows.size + 1, line: planned.line, reason }
   }
 
-  @by_hand = proof_only(after_row(@by_hand, planned.written))
+  @add_row(worked, planned.written)
+}
+
+fn Knitting.add_row(edit self, worked: Worked, written: ProofOnly<model.Row>) {
+  spec start = start_of(old @cast_on, old @rows, old @rows.size)
+  proved require is_by_hand(worked, written.layout, start.stitches, start.center)
+  claim @cast_on == old @cast_on and @rows == old @rows + [worked]
+  claim @by_hand == after_row(old @by_hand, written) and @written == old @written + [written]
+
+  @by_hand = proof_only(after_row(@by_hand, written))
+  @written = proof_only(@written + [written])
   @rows.push(worked)
 }
 

@@ -133,6 +133,19 @@ pub spec fn work(layout: Layout, stitches: Int, center: Int) -> Made? {
   }
 }
 
+pub spec data Repeats { near: Int, far: Int }
+
+// Returns how often `work` does each open repeat. With no motif, there's only a near one.
+pub spec fn repeats_for(layout: Layout, stitches: Int, center: Int) -> Repeats {
+  match layout {
+    :across(part) => Repeats { near: repeats_in(part, 2 * stitches), far: 0 }
+    :centered(first, motif, second) => Repeats {
+      near: repeats_in(first, center - uses(motif)),
+      far: repeats_in(second, 2 * stitches - center - uses(motif)),
+    }
+  }
+}
+
 // `rows` counts a row that fails, and `widest` counts one that makes too many stitches.
 pub spec data Shawl {
   stitches: Int,

@@ -74,6 +74,15 @@ inline fn total(stretch: Stretch, repeats: Count) -> Total {
   }
 }
 
+// It's just what knitting the row by hand does on a needle with these stitches and this center.
+pub spec fn is_by_hand(worked: Worked, layout: model.Layout, stitches: Int, center: Int) -> Bool {
+  made = Made { stitches: worked.made.stitches, center: worked.made.center, loops: worked.loops }
+  repeats = model.Repeats { near: worked.repeats.0, far: worked.repeats.1 }
+  worked.used == stitches
+    and model.work(layout, stitches, center) == made
+    and model.repeats_for(layout, stitches, center) == repeats
+}
+
 pub inline fn Needle.work(self, planned: PlannedRow) -> Worked {
   spec shape = planned.shape
   spec by_hand = model.work(planned.written.layout, @stitches, @center)
@@ -84,6 +93,10 @@ pub inline fn Needle.work(self, planned: PlannedRow) -> Worked {
   claim if succeeds {
     by_hand
       == Made { stitches: result.made.stitches, center: result.made.center, loops: result.loops }
+  }
+
+  claim if succeeds {
+    is_by_hand(result, planned.written.layout, @stitches, @center)
   }
 
   // A row that fits is accepted, however many repeats that takes.

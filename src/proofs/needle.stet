@@ -82,6 +82,13 @@ pub proof fn work_in_numbers(shape: Shape, layout: model.Layout, stitches: Int, 
   require plan.stands_for(shape, layout)
   claim model.work(layout, stitches, center) == in_numbers(shape, stitches, center)
   claim if shape is :across(_, shaping) { parts_at_lead(shaping) }
+  claim model.repeats_for(layout, stitches, center) == match shape {
+    :across(stretch, _) => model.Repeats { near: repeats_in(stretch, 2 * stitches), far: 0 }
+    :centered(first, motif, second) => model.Repeats {
+      near: repeats_in(first, center - motif.uses),
+      far: repeats_in(second, 2 * stitches - center - motif.uses),
+    }
+  }
 
   if shape is :across(stretch, shaping) and layout is :across(part) {
     fill_in_numbers(stretch, part, 2 * stitches)
