@@ -7,9 +7,10 @@ part proofs/model
 
 import ./pattern { Step }
 import ./row { Amount, Count, Piece, Span, Tally, max_count }
+import ./stitch { Name }
 
 // A stitch `is_lace` if it's inside a repeat that keeps its count.
-pub data Stitch { tally: Tally, is_lace: Bool }
+pub data Stitch { name: Name, tally: Tally, is_lace: Bool }
 
 // `repeat` is worked as often as it fits, and is empty if there's no open repeat.
 pub spec data Part { head: List<Stitch>, repeat: List<Stitch>, tail: List<Stitch> }
@@ -28,6 +29,8 @@ pub spec fn makes(stitches: [Stitch]) -> Int { stitches.sum(stitch => stitch.tal
 
 pub spec fn loops(stitches: [Stitch]) -> Int { stitches.sum(stitch => stitch.tally.loops) }
 
+pub spec fn names(stitches: [Stitch]) -> [Name] { stitches.map(stitch => stitch.name) }
+
 pub spec fn number(amount: Amount, lengths: [Count]) -> Int {
   match amount {
     :exactly(count) => count
@@ -41,7 +44,7 @@ pub spec fn write_out(pieces: [Piece], lengths: [Count]) -> [Stitch] {
 
 pub spec fn write_piece(piece: Piece, lengths: [Count]) -> [Stitch] {
   match piece {
-    :stitch(tally, _) => [Stitch { tally, is_lace: false }]
+    :stitch(tally, name) => [Stitch { name, tally, is_lace: false }]
     :group(inner, amount) => repeated(as_repeat(write_out(inner, lengths)), number(amount, lengths))
   }
 }
@@ -143,6 +146,14 @@ pub spec fn repeats_for(layout: Layout, stitches: Int, center: Int) -> Repeats {
       near: repeats_in(first, center - uses(motif)),
       far: repeats_in(second, 2 * stitches - center - uses(motif)),
     }
+  }
+}
+
+pub spec fn stitches_in(layout: Layout, repeats: Repeats) -> [Stitch] {
+  match layout {
+    :across(part) => with_repeats(part, repeats.near)
+    :centered(first, motif, second) =>
+      with_repeats(first, repeats.near) + motif + with_repeats(second, repeats.far)
   }
 }
 

@@ -6,6 +6,7 @@ part proofs/shaping
 
 import ./model { Stitch, adds_up, as_repeat, gained_before, halves_before, repeated, write_out }
 import ./row { Count, Piece, Tally }
+import ./stitch { Name }
 
 // Evenly spaced increases or decreases. `first` is the position of the middle of the first one, and
 // `gain` is what each adds to the stitch count.
@@ -47,7 +48,7 @@ pub fn add_runs(edit runs: List<Run>, pieces: [Piece], start: Int, lengths: [Cou
 
     position = start + 2 * total.uses
     match piece {
-      :stitch(stitch, _) => {
+      :stitch(stitch, name) => {
         gain = stitch.makes - stitch.uses
         if gain != 0 {
           if runs.is_empty() { runs.reserve_exact(pieces.size) }
@@ -55,7 +56,7 @@ pub fn add_runs(edit runs: List<Run>, pieces: [Piece], start: Int, lengths: [Cou
         }
 
         total = total.add(stitch)
-        proof adds_stitch(before, runs, stitch, position)
+        proof adds_stitch(before, runs, name, stitch, position)
       }
       :group(inner, amount) => {
         once = row.total_of_group(inner, lengths)

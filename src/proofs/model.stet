@@ -8,6 +8,29 @@ pub proof fn repeated_totals(stitches: [Stitch], times: Int) {
   claim loops(repeated(stitches, times)) == times * loops(stitches)
 }
 
+pub proof fn repeats_add<T: Exact>(items: [T], times: Int, more: Int) {
+  require times >= 0, more >= 0
+  claim repeated(items, times + more) == repeated(items, times) + repeated(items, more)
+
+  if more > 0 { repeats_add(items, times, more - 1) }
+}
+
+pub proof fn repeats_multiply<T: Exact>(items: [T], count: Int, times: Int) {
+  require count >= 0, times >= 0
+  claim repeated(items, count * times) == repeated(repeated(items, count), times)
+
+  if times > 0 {
+    repeats_multiply(items, count, times - 1)
+    repeats_add(items, count * (times - 1), count)
+  }
+}
+
+pub proof fn repeats_nothing<T: Exact>(items: [T], times: Int) {
+  claim if items.is_empty() { repeated(items, times).is_empty() }
+
+  if times > 0 { repeats_nothing(items, times - 1) }
+}
+
 pub proof fn repeat_totals(stitches: [Stitch]) {
   claim uses(as_repeat(stitches)) == uses(stitches)
   claim makes(as_repeat(stitches)) == makes(stitches)

@@ -86,7 +86,7 @@ pub proof fn runs_stretch(runs: [Run], stitches: [Stitch], start: Int, times: In
   }
 }
 
-proof fn adds_stitch(earlier: [Run], runs: [Run], tally: Tally, start: Int) {
+proof fn adds_stitch(earlier: [Run], runs: [Run], name: Name, tally: Tally, start: Int) {
   spec gain = tally.makes - tally.uses
 
   require if gain == 0 {
@@ -97,7 +97,7 @@ proof fn adds_stitch(earlier: [Run], runs: [Run], tally: Tally, start: Int) {
       and is_single(runs[runs.size - 1], start + tally.uses, gain)
   }
 
-  claim adds(earlier, runs, [Stitch { tally, is_lace: false }], start)
+  claim adds(earlier, runs, [Stitch { name, tally, is_lace: false }], start)
 }
 
 spec fn is_single(run: Run, position: Int, gain: Int) -> Bool {
