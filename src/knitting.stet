@@ -41,6 +41,19 @@ spec fn is_record(cast_on: Int, rows: [Worked], written: [model.Row]) -> Bool {
   }
 }
 
+// Each row of a record starts with the needle that knitting the earlier rows by hand leaves.
+pub proof fn starts_by_hand(knitted: Knitting, at: Int) {
+  require 0 <= at < knitted.rows.size
+
+  spec before = after(model.cast_on(knitted.cast_on), knitted.written[..at])
+  claim before.failing_line is none
+  claim is_by_hand(knitted.rows[at], knitted.written[at].layout, before.stitches, before.center)
+  claim Start { stitches: before.stitches, center: before.center }
+    == start_of(knitted.cast_on, knitted.rows, at)
+
+  if at > 0 { starts_by_hand(knitted, at - 1) }
+}
+
 // Returns what a record of rows adds up to.
 spec fn shawl_of(cast_on: Int, rows: [Worked]) -> Shawl {
   claim result.rows == rows.size and result.failing_line is none

@@ -171,7 +171,7 @@ pub fn print_sheet<E>(pattern: Pattern, pick: Pick, print: fn([u8]) fails E) {
   stages = plan.plan(pattern, pick.lengths)
   knitted = knitting.knit(stages, pick.cast_on) catch _ { panic(disagreement) }
   print(heading(pattern, pick.lengths, knitted))
-  sheet.print_lines(sheet.lines_of(pattern.steps, pick.lengths, knitted.rows), print)
+  sheet.print_lines(sheet.lines_of(pattern.steps, pick.lengths, knitted), print)
 }
 
 fn heading(pattern: Pattern, lengths: [Count], knitted: Knitting) -> Text {

@@ -1,12 +1,19 @@
 // Writes out the rows of a shawl that has been knitted, for a knitter to follow.
+part proofs/sheet
+
+import ./knitting { Knitting }
+import ./model { Layout, all_rows, repeated }
 import ./needle { Worked }
 import ./pattern { Step, row_count }
 import ./row { Count }
 import ./wording { Wording }
 
-// A step with its lengths chosen. `rows` is how many one pass has. A repeat that would knit no rows
-// is left out, so that it takes no time.
-type Block = row(Frozen<Wording>) | repeat(List<Block>, rows: Count, times: Count)
+// A step with its lengths chosen. A repeat that would knit no rows is left out, so that it takes no
+// time.
+type Block = row(Frozen<Wording>) | repeat(Pass, times: Count)
+
+type Pass { blocks: List<Block>, rows: Count }
+  claim @rows == layouts_in(@blocks).size
 
 // What can differ between two times that the same row is knitted.
 data Numbers { repeats: (Count, Count), stitches: Count }
@@ -14,10 +21,50 @@ data Numbers { repeats: (Count, Count), stitches: Count }
 // A `repeat` says to work the last so many rows again.
 pub type Line = row(Frozen<Wording>, Numbers) | repeat(rows: Count, times: Count)
 
-// `record` has what each row did when these steps were knitted.
-pub fn lines_of(steps: [Step], lengths: [Count], record: [Worked]) -> List<Line> {
+// A row that a sheet asks for.
+spec data Asked { layout: Layout, numbers: Numbers }
+
+// These are the stitches that `Wording.with_repeats` is proved to spell.
+spec fn Asked.stitches(self) -> [model.Stitch] {
+  model.stitches_in(@layout, model.Repeats { near: @numbers.repeats.0, far: @numbers.repeats.1 })
+}
+
+// Returns each row that a knitter works by following the lines.
+spec fn followed(lines: [Line]) -> [Asked] {
+  last = lines.last() else return []
+  earlier = followed(lines[..lines.size - 1])
+  match last {
+    :row(worded, numbers) => earlier + [Asked { layout: worded.layout, numbers }]
+    :repeat(rows, times) => earlier + repeated(earlier[max(earlier.size - rows, 0)..], times)
+  }
+}
+
+pub fn lines_of(steps: [Step], lengths: [Count], knitted: Knitting) -> List<Line> {
+  spec written = all_rows(steps, lengths)
+  spec asked = followed(result)
+  proved require knitted.written == written
+
+  // The sheet has the pattern's rows in order, each with the stitches that it has by hand.
+  claim asked.size == written.size
+  claim every i, next in written {
+    before = model.after(model.cast_on(knitted.cast_on), written[..i])
+    repeats = model.repeats_for(next.layout, before.stitches, before.center)
+    asked[i].stitches() == model.stitches_in(next.layout, repeats)
+  }
+
+  // Each row uses just what's on the needle, and leaves the count at its end.
+  claim every i, next in asked {
+    on_needle = if i == 0 { knitted.cast_on } else { asked[i - 1].numbers.stitches }
+    model.uses(next.stitches()) == on_needle
+      and model.makes(next.stitches()) == next.numbers.stitches
+  }
+
   var lines = List<Line>()
-  add_blocks(edit lines, blocks_of(steps, lengths), record.map(numbers_of))
+  add_blocks(edit lines, blocks_of(steps, lengths), knitted.rows.map(numbers_of))
+  prove every i in 0..written.size { is_right(followed(lines), knitted, i) } by {
+    row_is_right(followed(lines), knitted, i)
+  }
+
   lines
 }
 
@@ -26,14 +73,24 @@ fn numbers_of(worked: Worked) -> Numbers {
 }
 
 fn blocks_of(steps: [Step], lengths: [Count]) -> List<Block> {
+  claim layouts_in(result) == all_rows(steps, lengths).map(each => each.layout)
+
   var blocks = List<Block>()
-  for step in steps {
+  for at, step in steps {
+    invariant layouts_in(blocks) == all_rows(steps[..at], lengths).map(each => each.layout)
+
+    proof model.one_more_step(steps, at, lengths)
+
     match step {
       :row(_, written) => blocks.push(:row(Frozen.of(Wording.of(written, lengths))))
       :repeat(body, amount) => {
         rows = row_count(body, lengths) else panic("the rows are counted as a pattern is read")
         times = amount.given(lengths)
-        if rows > 0 and times > 0 { blocks.push(:repeat(blocks_of(body, lengths), rows, times)) }
+        proof model.repeated_size(all_rows(body, lengths), times)
+        proof repeated_layouts(all_rows(body, lengths), times)
+        if rows == 0 or times == 0 { continue }
+
+        blocks.push(:repeat(Pass { blocks: blocks_of(body, lengths), rows }, times))
       }
     }
   }
@@ -42,45 +99,71 @@ fn blocks_of(steps: [Step], lengths: [Count]) -> List<Block> {
 }
 
 fn add_blocks(edit lines: List<Line>, blocks: [Block], numbers: [Numbers]) {
+  proved require numbers.size == layouts_in(blocks).size
+  claim adds(followed(old lines), followed(lines), layouts_in(blocks), numbers)
+
   var done = 0
-  for block in blocks {
+  for at, block in blocks {
+    invariant done == layouts_in(blocks[..at]).size and done <= numbers.size
+    invariant adds(followed(old lines), followed(lines), layouts_in(blocks[..at]), numbers[..done])
+
+    proof one_more_block(blocks, at)
+
     match block {
-      :row(wording) => {
-        lines.push(:row(wording, numbers[done]))
+      :row(worded) => {
+        lines.push(:row(worded, numbers[done]))
         done += 1
       }
-      :repeat(body, rows, times) => {
-        add_passes(edit lines, body, rows, times, numbers[done..done + rows * times])
-        done += rows * times
+      :repeat(pass, times) => {
+        add_passes(edit lines, pass, times, numbers[done..done + pass.rows * times])
+        done += pass.rows * times
       }
     }
   }
 }
 
 // Two passes have the same rows, so they read alike just when they have the same numbers.
-fn add_passes(
-  edit lines: List<Line>,
-  body: [Block],
-  rows: Count,
-  times: Count,
-  numbers: [Numbers],
-) {
+fn add_passes(edit lines: List<Line>, pass: Pass, times: Count, numbers: [Numbers]) {
+  spec once = layouts_in(pass.blocks)
+  proved require numbers.size == pass.rows * times
+  claim adds(followed(old lines), followed(lines), repeated(once, times), numbers)
+
   var done: Count = 0
   while done < times {
-    pass = numbers[done * rows..][..rows]
-    add_blocks(edit lines, body, pass)
+    invariant done <= times
+    invariant adds(
+      followed(old lines),
+      followed(lines),
+      repeated(once, done),
+      numbers[..done * pass.rows],
+    )
+
+    spec earlier = followed(lines)
+
+    written = numbers[done * pass.rows..][..pass.rows]
+    add_blocks(edit lines, pass.blocks, written)
     done += 1
 
-    more = passes_like(pass, numbers[done * rows..], times - done)
-    if more > 0 { lines.push(:repeat(rows, more)) }
+    more = passes_like(written, numbers[done * pass.rows..], times - done)
+    proof adds_again(earlier, followed(lines), once, written, more)
+    proof model.repeats_add(once, done, more)
+    if more > 0 { lines.push(:repeat(pass.rows, more)) }
     done += more
   }
 }
 
 // Returns how many of the passes that are left are like this one, up to the first that isn't.
 fn passes_like(pass: [Numbers], later: [Numbers], left: Count) -> Count {
+  proved require later.size == left * pass.size
+  claim result <= left and later[..result * pass.size] == repeated(pass, result)
+
   var alike: Count = 0
-  while alike < left and later[alike * pass.size..][..pass.size] == pass { alike += 1 }
+  while alike < left and later[alike * pass.size..][..pass.size] == pass {
+    invariant alike <= left and later[..alike * pass.size] == repeated(pass, alike)
+
+    alike += 1
+  }
+
   alike
 }
 

@@ -6,7 +6,7 @@ fn expect_rows(cast_on: Count, steps: Str, expected: Str) {
   pattern = pattern_file.parse("cast on 1\n" + steps)
   knitted = knitting.knit(plan.plan(pattern, []), cast_on)
   var printed = List<u8>()
-  print_lines(lines_of(pattern.steps, [], knitted.rows), text => printed.extend(text))
+  print_lines(lines_of(pattern.steps, [], knitted), text => printed.extend(text))
   expect printed.utf8_lossy() == expected + "\n"
 }
 

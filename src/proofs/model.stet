@@ -49,7 +49,7 @@ pub proof fn one_more_step(steps: [Step], at: Int, lengths: [Count]) {
     == all_rows(steps[..at], lengths) + rows_of(steps[at], lengths)
 }
 
-pub proof fn repeated_size(rows: [Row], times: Int) {
+pub proof fn repeated_size<T: Exact>(rows: [T], times: Int) {
   require times >= 0
   claim repeated(rows, times).size == times * rows.size
 }
@@ -188,6 +188,13 @@ pub proof fn after_pass(shawl: Shawl, rows: [Row], done: Int, times: Int) {
     after_pass(shawl, rows, done, times - 1)
     after_both(shawl, repeated(rows, times - 1), rows)
     stays_failed(next, rows)
+  }
+}
+
+pub proof fn work_totals(layout: Layout, stitches: Int, center: Int) {
+  spec all = stitches_in(layout, repeats_for(layout, stitches, center))
+  claim if work(layout, stitches, center) is some(made) {
+    uses(all) == stitches and makes(all) == made.stitches and loops(all) == made.loops
   }
 }
 
