@@ -118,7 +118,6 @@ fn Knitting.work_repeat(edit self, pass: plan.Pass, times: Count) fails Failure 
 
   for done in 0..times {
     invariant @by_hand == after(start, repeated(pass.written, done))
-    invariant @written == old @written + repeated(pass.written, done)
 
     proof model.after_pass(start, pass.written, done, times)
 
@@ -141,7 +140,6 @@ fn Knitting.copy_pass(edit self, pass: plan.Pass) {
   claim @written == old @written + pass.written
 
   for at in 0..pass.rows {
-    invariant @by_hand == after(old @by_hand, pass.written[..at])
     invariant @written == old @written + pass.written[..at]
     invariant start_of(@cast_on, @rows, @rows.size - pass.rows)
       == start_of(@cast_on, @rows, @rows.size)

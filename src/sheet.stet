@@ -130,7 +130,6 @@ fn add_passes(edit lines: List<Line>, pass: Pass, times: Count, numbers: [Number
 
   var done: Count = 0
   while done < times {
-    invariant done <= times
     invariant adds(
       followed(old lines),
       followed(lines),
@@ -158,11 +157,7 @@ fn passes_like(pass: [Numbers], later: [Numbers], left: Count) -> Count {
   claim result <= left and later[..result * pass.size] == repeated(pass, result)
 
   var alike: Count = 0
-  while alike < left and later[alike * pass.size..][..pass.size] == pass {
-    invariant alike <= left and later[..alike * pass.size] == repeated(pass, alike)
-
-    alike += 1
-  }
+  while alike < left and later[alike * pass.size..][..pass.size] == pass { alike += 1 }
 
   alike
 }

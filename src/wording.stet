@@ -66,8 +66,6 @@ pub fn Wording.of(written: Row, lengths: [Count]) -> Wording {
 fn side_of(span: Span, lengths: [Count]) -> Side {
   claim spells(result, model.part_of(span, lengths))
 
-  proof if span.repeat is some(pieces) { keeps_names(write_out(pieces, lengths), 0) }
-
   Side {
     head: tidy(span.head, lengths),
     repeat: if span.repeat is some(pieces) { tidy(pieces, lengths) } else { [] },
@@ -82,7 +80,6 @@ fn tidy(pieces: [Piece], lengths: [Count]) -> List<Item> {
   for at, piece in pieces {
     invariant spelled(items) == names(write_out(pieces[..at], lengths))
 
-    proof model.one_more_piece(pieces, at, lengths)
     proof if piece is :group(inner, amount) {
       keeps_names(write_out(inner, lengths), model.number(amount, lengths))
     }
@@ -116,18 +113,13 @@ fn add(edit items: List<Item>, item: Item) {
 fn add_all(edit items: List<Item>, more: [Item]) {
   claim spelled(items) == spelled(old items) + spelled(more)
 
-  for at, item in more {
-    invariant spelled(items) == spelled(old items) + spelled(more[..at])
-
-    add(edit items, item)
-  }
+  for item in more { add(edit items, item) }
 }
 
 // `inner` is tidy already.
 fn add_repeated(edit items: List<Item>, inner: [Item], times: Count) {
   claim spelled(items) == spelled(old items) + repeated(spelled(inner), times)
 
-  proof model.repeats_nothing(spelled(inner), times)
   if times == 0 or inner.is_empty() { return }
 
   if times == 1 {

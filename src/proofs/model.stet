@@ -191,13 +191,6 @@ pub proof fn after_pass(shawl: Shawl, rows: [Row], done: Int, times: Int) {
   }
 }
 
-pub proof fn work_totals(layout: Layout, stitches: Int, center: Int) {
-  spec all = stitches_in(layout, repeats_for(layout, stitches, center))
-  claim if work(layout, stitches, center) is some(made) {
-    uses(all) == stitches and makes(all) == made.stitches and loops(all) == made.loops
-  }
-}
-
 pub proof fn work_stays_on_needle(layout: Layout, stitches: Int, center: Int) {
   claim if work(layout, stitches, center) is some(made) { 0 <= made.center <= 2 * made.stitches }
 }

@@ -27,20 +27,11 @@ proof fn repeated_layouts(rows: [model.Row], times: Int) {
   if times > 0 { repeated_layouts(rows, times - 1) }
 }
 
-proof fn repeated_asked(asked: [Asked], times: Int) {
-  claim layouts_asked(repeated(asked, times)) == repeated(layouts_asked(asked), times)
-  claim numbers_asked(repeated(asked, times)) == repeated(numbers_asked(asked), times)
-
-  if times > 0 { repeated_asked(asked, times - 1) }
-}
-
 proof fn one_more_block(blocks: [Block], at: Int) {
   require 0 <= at < blocks.size
   claim layouts_in(blocks[..at + 1]) == layouts_in(blocks[..at]) + layouts_of(blocks[at])
   claim layouts_in(blocks[..at + 1]).size <= layouts_in(blocks).size
   claim if blocks[at] is :repeat(pass, times) { layouts_of(blocks[at]).size == pass.rows * times }
-
-  prove layouts_in(blocks) == layouts_in(blocks[..at + 1]) + layouts_in(blocks[at + 1..])
 
   if blocks[at] is :repeat(pass, times) { model.repeated_size(layouts_in(pass.blocks), times) }
 }
@@ -57,10 +48,6 @@ proof fn adds_again(
 
   spec again = asked + repeated(asked[max(asked.size - once.size, 0)..], times)
   claim adds(asked, again, repeated(once, times), repeated(numbers, times))
-
-  spec last = asked[max(asked.size - once.size, 0)..]
-  prove layouts_asked(last) == once and numbers_asked(last) == numbers
-  repeated_asked(last, times)
 }
 
 spec fn is_right(asked: [Asked], knitted: Knitting, at: Int) -> Bool {
@@ -83,8 +70,6 @@ proof fn row_is_right(asked: [Asked], knitted: Knitting, at: Int) {
   claim is_right(asked, knitted, at)
 
   knitting.starts_by_hand(knitted, at)
-  spec before = model.after(model.cast_on(knitted.cast_on), knitted.written[..at])
   prove asked[at].layout == knitted.written[at].layout
   prove asked[at].numbers == numbers_of(knitted.rows[at])
-  model.work_totals(asked[at].layout, before.stitches, before.center)
 }

@@ -10,8 +10,6 @@ proof fn repeated_names(stitches: [model.Stitch], times: Int) {
 proof fn keeps_names(stitches: [model.Stitch], times: Int) {
   claim names(model.as_repeat(stitches)) == names(stitches)
   claim names(repeated(model.as_repeat(stitches), times)) == repeated(names(stitches), times)
-
-  repeated_names(model.as_repeat(stitches), times)
 }
 
 spec fn side_names(part: Part, repeats: Int) -> [Name] {
@@ -26,8 +24,4 @@ proof fn row_names(layout: Layout, near: Int, far: Int) {
   }
 
   if layout is :across(part) { repeated_names(part.repeat, near) }
-  if layout is :centered(first, _, second) {
-    repeated_names(first.repeat, near)
-    repeated_names(second.repeat, far)
-  }
 }
