@@ -56,12 +56,9 @@
   swatch with nupps gives a generous figure. Nothing is added for tails or sewing.
 - A section has to be declared before it's used, and `--with` can only narrow its range. A second
   `--with` for the same section has to be within the first, and doesn't add to it.
-- `--write` gives a sheet for the first size of each `--size`, and then for the choice on each
-  `--count`'s line, in the order given. `--symmetrical` doesn't turn a count away. If no size works or
-  any count fails, there are no sheets, and standard error has the message for sizes and then each
-  failing count's line. It's refused with no size or count, or with a range of several counts.
-- A sheet's heading has the size table's figures and mark. With no swatch, it has only the rows and
-  the mark. Numbers have no commas, and the singulars are `1 row`, `1 st` and `1 more time`.
+- With `--write`, `--symmetrical` doesn't turn a count away. When there are no sheets, standard error
+  has the message for sizes first, and then each failing count's line.
+- A sheet's numbers have no commas, and its singulars are `1 row`, `1 st` and `1 more time`.
 - A sheet's row has my stitches by my names, with its border, and with a number for each section and
   each `*…*`. It's tidied from the innermost brackets out:
   - Whatever is worked 0 times or is empty is left out, and whatever is worked once loses its brackets.
@@ -69,8 +66,6 @@
     holds only one of them is multiplied out. They always show their number, except a single `yo`.
   - No other stitches are joined, and nothing is joined across a bracket that remains.
   - `center […]` always stays, even if it's empty.
-- At a row's far end the border is reversed, inside its brackets too. There `k2tog` and `ssk` swap,
-  so do `k3tog` and `sk2p`, `skp` becomes `k2tog`, and `sl` becomes `k`. Other stitches keep their names.
 - In a `repeat`, each run of passes that read just like the pass before is one line of the sheet, which
   names the last pass that was written. Inner repeats are folded in the same way, and nothing else is.
 - A sheet of a million rows takes seconds at most, folded or not.

@@ -2,7 +2,7 @@
 
 `stitches` walks a lace pattern's rows for thousands of starting counts together, one in each SIMD
 lane. It prints the workable sizes near those that you ask for, the yarn that they need, and the
-first failing row of any other count.
+first failing row of any other count. It can also write a size out, row by row.
 
     $ stet build -o tmp/stitches
     $ tmp/stitches patterns/haapsalu.lace --size 50x150 --count 100..101
@@ -22,10 +22,45 @@ first failing row of any other count.
 | `--symmetrical` | Lists only symmetrical sizes |
 | `--count 97`, `--count 90..110` | Says whether each count works, or where it first fails |
 | `--with gap=2`, `--with gap=2..4` | Tries only these lengths of a section |
+| `--write` | Prints a sheet for each size and count, in place of the tables and count lines |
 
 `--size`, `--count` and `--with` can be repeated. With no size or count, it reports on every count
 that the pattern may cast on. It exits with 1 if sizes were asked for and none works, 2 for a bad
 pattern or option, and 3 if output was lost.
+
+## A sheet for the knitter
+
+    $ tmp/stitches patterns/haapsalu.lace --size 50x150 --write
+    Cast on 95 with edge=3 gap=4 body=37
+    50.0 x 148.8 cm, 387 rows, 559 m, symmetrical
+    Row 1: k95 (95 sts)
+    Rows 2-8: repeat row 1, 7 more times
+    Row 9: sl1, k3, [k2, k2tog, yo, k1, yo, ssk, k6] 3 times, center [k2, k2tog, yo, k1, yo, ssk, k2], [k6, k2tog, yo, k1, yo, ssk, k2] 3 times, k4 (95 sts)
+    Row 10: sl1, k3, p87, k4 (95 sts)
+    Row 11: sl1, k3, [k1, k2tog, yo, k1, nupp, k1, yo, ssk, k5] 6 times, k1, k2tog, yo, k1, nupp, k1, yo, ssk, k5 (95 sts)
+    Row 12: sl1, k3, p87, k4 (95 sts)
+    Row 13: sl1, k3, [k2tog, yo, k1, nupp, k1, nupp, k1, yo, ssk, k4] 6 times, k2tog, yo, k1, nupp, k1, nupp, k1, yo, ssk, k4 (95 sts)
+    Row 14: sl1, k3, p87, k4 (95 sts)
+    Row 15: sl1, k3, [k2, yo, ssk, nupp, k2tog, yo, k6] 6 times, k2, yo, ssk, nupp, k2tog, yo, k6 (95 sts)
+    Row 16: sl1, k3, p87, k4 (95 sts)
+    Row 17: sl1, k3, [k3, yo, cdd, yo, k7] 6 times, k3, yo, cdd, yo, k7 (95 sts)
+    Row 18: sl1, k3, p87, k4 (95 sts)
+    Rows 19-378: repeat rows 9-18, 36 more times
+    Row 379: k95 (95 sts)
+    Rows 380-386: repeat row 379, 7 more times
+    Row 387: bo95 (0 sts)
+
+- **Each `--size`** gives the first size of its list, and each `--count` the choice on its line. Sizes
+  come first, and then counts. `--write` needs at least one, and refuses a range of several counts.
+- **If no size works, or any count fails,** there are no sheets. It says why on standard error, and
+  exits with 1.
+- **The heading** has the size table's figures and mark, or with no swatch just the rows and the mark.
+  The mark is that of the pattern as you wrote it, so a bias panel that's worked once keeps it, though
+  the sheet drops the panel's brackets.
+- **Each row** is tidied, and ends with the stitches that it leaves. NOTES.md has the rules for that,
+  and for folding repeated rows.
+- **At the far end of a row** the border is reversed, inside its brackets too. `k2tog` and `ssk` swap,
+  so do `k3tog` and `sk2p`, `skp` becomes `k2tog`, and `sl` becomes `k`.
 
 ## Writing a pattern
 
@@ -88,6 +123,15 @@ Each size and each count's line is knitted again by integer code, from the rows 
   the same row and line. That no other lengths would make it work is only tested.
 - This code accepts every row that fits, within the limits in NOTES.md.
 
+A sheet is knitted by the same code, which gives its heading the figures and the mark above.
+
+- Followed with its repeat lines, it has every row of the pattern in order, each with just the
+  stitches that it has by hand. Tidying a row never adds, drops, renames or reorders a stitch.
+- Each of its rows uses exactly the stitches that the row before it made, and makes the count at its
+  end.
+- A border's stitch at the far end uses, makes and takes in yarn what the near one does, and is never
+  `sl`. Which stitch it becomes is only tested.
+
 Two things are proved about reading a pattern:
 
 - Each standard stitch, `sl` included, takes at least a loop for each stitch that it makes. That a
@@ -127,6 +171,10 @@ request. It can't notice a better choice or a nearer size that the lanes missed.
 - **A count's best choice, and how many work,** which are compared in the same way.
 - **That condensing the rows changes nothing.** The searches work on condensed rows, so the proofs of
   their rules speak of those.
+- **A sheet's text,** with its row numbers and where `center […]` stands, and that it's tidied and
+  folded just as far as the rules say. On generated patterns, its rows are compared with those of
+  src/plain_sheet.tests, and the printed sheet is read back and followed. Which size or count gets
+  a sheet is only tested too.
 - **The rest of reading a pattern,** with its borders and just what each stitch uses, makes and takes
   in yarn. So are the reason that's given for a failing row, and printing.
 
@@ -164,3 +212,8 @@ Some patterns gain less:
 - With eight bands that shape the shawl in different ways, sizes have taken 8 s and 170 MB.
 
 Holding a section with `--with` cuts the time in each case.
+
+A sheet of a million short rows takes 0.1 s and 110 MB, and 1.3 s if they come to 530 MB of text.
+It's slower if one repeat has thousands of increases or decreases, in a row with no motif, and each
+pass changes the count or moves the center. With 1,000 a million rows take 1.6 s, and with 10,000 they
+take 14 s, as they do in the size table.
