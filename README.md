@@ -129,8 +129,8 @@ A sheet is knitted by the same code, which gives its heading the figures and the
   stitches that it has by hand. Tidying a row never adds, drops, renames or reorders a stitch.
 - Each of its rows uses exactly the stitches that the row before it made, and makes the count at its
   end.
-- A border's stitch at the far end uses, makes and takes in yarn what the near one does, and is never
-  `sl`. Which stitch it becomes is only tested.
+- What a standard stitch becomes at the far end of a row uses, makes and takes in yarn what it did,
+  and is never `sl`. Which stitch that is, and that a border is given it, are only tested.
 
 Two things are proved about reading a pattern:
 
@@ -171,10 +171,10 @@ request. It can't notice a better choice or a nearer size that the lanes missed.
 - **A count's best choice, and how many work,** which are compared in the same way.
 - **That condensing the rows changes nothing.** The searches work on condensed rows, so the proofs of
   their rules speak of those.
-- **A sheet's text,** with its row numbers and where `center […]` stands, and that it's tidied and
-  folded just as far as the rules say. On generated patterns, its rows are compared with those of
-  src/plain_sheet.tests, and the printed sheet is read back and followed. Which size or count gets
-  a sheet is only tested too.
+- **A sheet's text,** with its heading, its row numbers and where `center […]` stands, and that it's
+  tidied and folded just as far as the rules say. On generated patterns, its rows are compared with
+  those of src/plain_sheet.tests, and the printed sheet is read back and followed. Which size or count
+  gets a sheet is only tested too.
 - **The rest of reading a pattern,** with its borders and just what each stitch uses, makes and takes
   in yarn. So are the reason that's given for a failing row, and printing.
 
