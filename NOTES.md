@@ -1,11 +1,11 @@
 # Notes
 
 ## Open questions
-1. Should a sheet keep the brackets of a bias panel that's worked once? The ticket drops them, and
-   takes the mark from the size table, where a repeat that keeps its count never moves the center. So
-   `[yo, k20, k2tog] 1 times` is printed as `yo, k20, k2tog` under the mark `symmetrical`, though a
-   pattern that was written that way wouldn't get the mark. The knitting is the same either way, so
-   for now the brackets are dropped and the mark is the table's.
+1. Should a gauge that's tighter than the swatch's lower the yarn? The ticket for `--gauge` scales the
+   yarn by the width of a stitch, so 22 stitches against 19 would get 19/22 of what the swatch gives.
+   That's less than the swatch says the stitches take, which rules 6 and 7 forbid, and the ticket
+   doesn't name them. So for now the yarn is only scaled up, and a tighter gauge gets the swatch's own
+   figure. To scale it down too, those two rules would have to allow for the gauge.
 
 ## Rules that must always hold
 1. In every size that I'm offered, each row uses exactly the stitches that the row before it made.
@@ -22,14 +22,20 @@
    in order, and gives the size, yarn and symmetry in its heading.
 10. Each row of a sheet uses exactly the stitches that the row before it made, and the count at its
     end is what's on my needle.
+11. With `--gauge`, each width and length is what I'd knit at that gauge, to the nearest millimeter.
 
 ## Other rules
 - The center starts in the middle of the cast-on and is carried up through the rows like a marker,
   so shaping on one side moves it away from the middle of the needle. A motif has drifted if its
   middle is even half a stitch from it.
 - A repeat that keeps its count never moves the center, even `[yo, k20, k2tog] 1 times`. The rows
-  can't say whether that's lace or a bias panel.
-- A shawl's width is its widest row, at the swatch's gauge.
+  can't say whether that's lace or a bias panel. A sheet drops those brackets, and its heading keeps
+  the size table's mark.
+- A shawl's width is its widest row, at the gauge that `--gauge` gives, or else at the swatch's.
+- Each number of a `--gauge` is digits, and perhaps a point and one more digit. So `.5`, `16.`,
+  `16.50`, `+16` and `1e2` are refused, though `--size` takes them.
+- If a stitch is wider at the `--gauge` than in the swatch, the yarn grows in proportion. The gauge's
+  rows play no part, and the yarn is rounded up just once, at the end.
 - A section length is a number that the designer leaves open within a range. It can count stitches,
   repeats within a row, or repeats of a block of rows.
 - A row holds at most 1,000,000 stitches, and a shawl has at most 1,000,000 rows.

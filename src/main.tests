@@ -436,7 +436,6 @@ const eyelets = """
   end
   """
 
-// This is the open question in NOTES.md.
 test "a bias panel that's worked once loses its brackets, and keeps the table's mark"
     with scenarios {
   (panel, mark) = each(("[yo, k4, k2tog] 1 times", ", symmetrical"), ("yo, k4, k2tog", ""))
