@@ -9,12 +9,12 @@ import ./plan { Leg }
 import ./reach { Window }
 import ./row { Count }
 import ./shortlist { Limit, Offer, Survivor }
-import ./swatch { Extent, Swatch }
+import ./swatch { Extent, Gauge }
 import ./sweep { Lane, Lanes }
 
 // The sizes that are wanted are the `limit` nearest, of those within `budget`.
 pub data Wanted {
-  gauge: Swatch,
+  gauge: Gauge,
   width: Extent,
   length: Extent?,
   budget: Int,

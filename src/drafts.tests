@@ -5,7 +5,7 @@ import ./pattern_file
 import ./random_pattern
 import ./swatch { Centimeters }
 
-const gauge = Swatch { stitches: 20, rows: 25, width: 10.0, length: 10.0, yarn: 5.0 }
+const gauge = Gauge { stitches: 20, rows: 25, width: 10.0, length: 10.0 }
 
 const sample = Wanted {
   gauge,

@@ -10,7 +10,7 @@ import ./pattern_file
 import ./report { Pick }
 import ./shortlist { Limit, Offer }
 import ./sizes { Request, Search }
-import ./swatch { Swatch }
+import ./swatch { Gauge, Swatch }
 
 // Finds the starting stitch counts for which every row of a lace pattern comes out even.
 data Options {
@@ -60,7 +60,7 @@ fn swatch_of(pattern: Pattern) -> Swatch {
 // Returns the offers for each requested size, or none if no size is workable.
 fn find_offers(
   pattern: Pattern,
-  gauge: Swatch,
+  gauge: Gauge,
   options: Options,
   limit: Limit,
 ) -> List<List<Offer>>? {
@@ -73,11 +73,11 @@ fn find_offers(
 fn size_tables(pattern: Pattern, options: Options) -> List<Text>? {
   if options.sizes.is_empty() { return [] }
 
-  gauge = swatch_of(pattern)
-  offers = try find_offers(pattern, gauge, options, options.nearest)
+  swatch = swatch_of(pattern)
+  offers = try find_offers(pattern, swatch.gauge, options, options.nearest)
   parallel.filled_by(
     offers.size,
-    i => report.size_table(pattern, gauge, options.sizes[i], offers[i]),
+    i => report.size_table(pattern, swatch, options.sizes[i], offers[i]),
   )
 }
 
@@ -85,9 +85,12 @@ fn size_tables(pattern: Pattern, options: Options) -> List<Text>? {
 fn size_picks(pattern: Pattern, options: Options) -> List<Pick>? {
   if options.sizes.is_empty() { return [] }
 
-  gauge = swatch_of(pattern)
-  offers = try find_offers(pattern, gauge, options, 1)
-  List.filled_by(offers.size, i => report.pick_size(pattern, gauge, options.sizes[i], offers[i][0]))
+  swatch = swatch_of(pattern)
+  offers = try find_offers(pattern, swatch.gauge, options, 1)
+  List.filled_by(
+    offers.size,
+    i => report.pick_size(pattern, swatch, options.sizes[i], offers[i][0]),
+  )
 }
 
 fn print_counts(pattern: Pattern, options: Options, print: fn([u8]) fails io.Error) {

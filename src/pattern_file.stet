@@ -10,7 +10,7 @@ import ./notation {
 }
 import ./pattern { Pattern, Range, Section, Step, choice_count, is_choice, row_count }
 import ./row { Amount, Count, Piece, Row, Span, Tally, max_count, tally }
-import ./swatch { Extent, Swatch }
+import ./swatch { Extent, Gauge, Swatch }
 
 // `line` is none if the fault is in something that the pattern lacks or adds up to.
 pub data BadPattern { line: Int?, message: Text }
@@ -92,7 +92,7 @@ fn Reader.read_swatch(edit self, edit line: Scanner) {
   yarn = swatch.read_yarn(line.eat_word(decimal_bytes))
     else fail expected("meters from 0.01 to 1000000, with at most two decimals", start)
   expect_keyword(edit line, "m")
-  @swatch = Swatch { stitches, rows, width, length, yarn }
+  @swatch = Swatch { gauge: Gauge { stitches, rows, width, length }, yarn }
 }
 
 fn read_extent(edit line: Scanner) -> Extent {

@@ -29,7 +29,8 @@ fn fault_in(text: Str) -> Text {
 
 test "a pattern is read" {
   parsed = parse(sample)
-  expect parsed.swatch == Swatch { stitches: 20, rows: 28, width: 10.0, length: 10.5, yarn: 5.6 }
+  gauge = Gauge { stitches: 20, rows: 28, width: 10.0, length: 10.5 }
+  expect parsed.swatch == Swatch { gauge, yarn: 5.6 }
   expect parsed.cast_on == Range { low: 11, high: 41 }
   expect parsed.sections.map(section => section.name) == ["edge", "kõrgus"]
   expect row_count(parsed.steps, [2, 5]) == 16

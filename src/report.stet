@@ -15,7 +15,7 @@ import ./swatch { Centimeters, Swatch, is_nearest }
 import ./verdicts { Verdict, Verdicts }
 
 // Returns a table of the sizes that are offered for one request.
-pub fn size_table(pattern: Pattern, gauge: Swatch, request: Request, offers: [Offer]) -> Text {
+pub fn size_table(pattern: Pattern, swatch: Swatch, request: Request, offers: [Offer]) -> Text {
   var header: List<Text> = ["Width", "Length", "Cast on"]
   header += pattern.sections.map(section => section.name)
   header += ["Rows", "Yarn"]
@@ -23,7 +23,7 @@ pub fn size_table(pattern: Pattern, gauge: Swatch, request: Request, offers: [Of
   var lines: List<List<Text>> = [header]
   for offer in offers {
     lengths = pattern.lengths_of(offer.choice)
-    lines.push(size_cells(measure_offer(pattern, lengths, gauge, request, offer), lengths))
+    lines.push(size_cells(measure_offer(pattern, lengths, swatch, request, offer), lengths))
   }
 
   "Near {request} cm\n" + unicode.format_table(lines, List.filled(header.size, unicode.Align.right))
@@ -47,30 +47,30 @@ fn Measures.distance_from(self, request: Request) -> Centimeters {
 fn measure_offer(
   pattern: Pattern,
   lengths: [Count],
-  gauge: Swatch,
+  swatch: Swatch,
   request: Request,
   offer: Offer,
 ) -> Measures {
-  size = measure(pattern, lengths, offer.lane, gauge)
+  size = measure(pattern, lengths, offer.lane, swatch)
   if size.distance_from(request) != offer.distance { panic(disagreement) }
   size
 }
 
-fn measure(pattern: Pattern, lengths: [Count], lane: Survivor, gauge: Swatch) -> Measures {
+fn measure(pattern: Pattern, lengths: [Count], lane: Survivor, swatch: Swatch) -> Measures {
   spec by_hand = model.knit(pattern.steps, lengths, result.cast_on)
 
   // Knitted one stitch at a time, the size works, and is just as the table says.
   claim by_hand.failing_line is none
   claim result.is_symmetrical == by_hand.is_symmetrical and result.rows == by_hand.rows
-  claim is_nearest(result.width, gauge.width, by_hand.widest, gauge.stitches)
-  claim is_nearest(result.length, gauge.length, by_hand.rows, gauge.rows)
+  claim is_nearest(result.width, swatch.gauge.width, by_hand.widest, swatch.gauge.stitches)
+  claim is_nearest(result.length, swatch.gauge.length, by_hand.rows, swatch.gauge.rows)
 
   // The yarn doesn't run out, and less than a meter is left.
-  spec per_meter = 100 * gauge.stitches * gauge.rows
-  claim (result.yarn - 1) * per_meter < by_hand.loops * gauge.yarn.units <= result.yarn * per_meter
+  spec per_meter = 100 * swatch.gauge.stitches * swatch.gauge.rows
+  claim (result.yarn - 1) * per_meter < by_hand.loops * swatch.yarn.units <= result.yarn * per_meter
 
   knitted = knitting.knit(plan.plan(pattern, lengths), lane.cast_on) catch _ { panic(disagreement) }
-  size = measures_of(knitted, gauge)
+  size = measures_of(knitted, swatch)
   if size.widest != lane.widest or size.is_symmetrical != lane.is_symmetrical {
     panic(disagreement)
   }
@@ -78,15 +78,15 @@ fn measure(pattern: Pattern, lengths: [Count], lane: Survivor, gauge: Swatch) ->
   size
 }
 
-fn measures_of(knitted: Knitting, gauge: Swatch) -> Measures {
+fn measures_of(knitted: Knitting, swatch: Swatch) -> Measures {
   widest = knitted.widest()
   Measures {
     widest,
-    width: gauge.width_of(widest),
-    length: gauge.length_of(knitted.rows.size),
+    width: swatch.gauge.width_of(widest),
+    length: swatch.gauge.length_of(knitted.rows.size),
     cast_on: knitted.cast_on,
     rows: knitted.rows.size,
-    yarn: gauge.yarn_for(knitted.loops()),
+    yarn: swatch.yarn_for(knitted.loops()),
     is_symmetrical: knitted.is_symmetrical(),
   }
 }
@@ -151,9 +151,9 @@ inline fn add_lengths(edit text: Text, sections: [Section], lengths: [Count]) {
 // A cast-on and a choice of lengths that work together.
 pub data Pick { cast_on: Count, lengths: List<Count> }
 
-pub fn pick_size(pattern: Pattern, gauge: Swatch, request: Request, offer: Offer) -> Pick {
+pub fn pick_size(pattern: Pattern, swatch: Swatch, request: Request, offer: Offer) -> Pick {
   lengths = pattern.lengths_of(offer.choice)
-  Pick { cast_on: measure_offer(pattern, lengths, gauge, request, offer).cast_on, lengths }
+  Pick { cast_on: measure_offer(pattern, lengths, swatch, request, offer).cast_on, lengths }
 }
 
 pub type CountPick = works(Pick) | fails_with(line: Text)
@@ -179,8 +179,8 @@ fn heading(pattern: Pattern, lengths: [Count], knitted: Knitting) -> Text {
   add_lengths(edit text, pattern.sections, lengths)
 
   var figures = sheet.counted(knitted.rows.size, "row")
-  if pattern.swatch is some(gauge) {
-    size = measures_of(knitted, gauge)
+  if pattern.swatch is some(swatch) {
+    size = measures_of(knitted, swatch)
     figures = "{size.width} x {size.length} cm, {figures}, {size.yarn} m"
   }
 

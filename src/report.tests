@@ -5,11 +5,13 @@ import ./outcomes { symmetrical, works }
 import ./pattern_file
 import ./plain_sheet
 import ./random_pattern
+import ./swatch { Gauge }
 
 // 6 works and is symmetrical, 4 fails on row 2, and 5 fails on row 1.
 const mesh = "cast on 4..6\nrow *yo, k2tog*\nrow *k3*"
 
-const gauge = Swatch { stitches: 20, rows: 25, width: 10.0, length: 10.0, yarn: 5.0 }
+const gauge = Gauge { stitches: 20, rows: 25, width: 10.0, length: 10.0 }
+const sample = Swatch { gauge, yarn: 5.0 }
 
 fn is_stopped(attempt: concurrent fn()) -> Bool {
   tasks.isolated(attempt) catch _ { return true }
@@ -46,8 +48,8 @@ test "a size isn't offered if the lanes got it wrong" {
     Offer { ..right, lane: Survivor { ..lane, cast_on: 4 } },
   )
 
-  expect is_stopped(() => { _ = size_table(pattern, gauge, request, [offer]) }) == (offer != right)
-  expect is_stopped(() => { _ = pick_size(pattern, gauge, request, offer) }) == (offer != right)
+  expect is_stopped(() => { _ = size_table(pattern, sample, request, [offer]) }) == (offer != right)
+  expect is_stopped(() => { _ = pick_size(pattern, sample, request, offer) }) == (offer != right)
 }
 
 // This counts the stitches on the needle, and doesn't look at what each is said to take.
@@ -58,7 +60,7 @@ test "the yarn covers every stitch that a shawl makes, at the swatch's rate" (se
   lengths = pattern.lengths_of(seed % pattern.choices())
 
   // At a meter for each stitch, rounding up can't hide one that's left out.
-  bulky = Swatch { ..gauge, yarn: 500.0 }
+  bulky = Swatch { gauge, yarn: 500.0 }
   for cast_on in 0..=40 {
     shawl = by_hand.knit(pattern, lengths, cast_on)
     if shawl.failing_row is not none { continue }

@@ -4,7 +4,7 @@ import ./families { Families }
 import ./pattern { Pattern, Range }
 import ./scout { Scout }
 import ./shortlist { Limit, Offer }
-import ./swatch { Extent, Swatch }
+import ./swatch { Extent, Gauge }
 
 // With no length, any length will do.
 pub data Request { width: Extent, length: Extent? }
@@ -31,7 +31,7 @@ pub Request is FromText {
 pub data Search { requests: List<Request>, limit: Limit, only_symmetrical: Bool }
 
 // What stays the same for every family.
-pub data Brief { search: Search, gauge: Swatch, cast_on: Range }
+pub data Brief { search: Search, gauge: Gauge, cast_on: Range }
 
 // A search rules out more the more it has seen, so it's best split by request. But that plans each
 // family once for each request, so past this many families it's split by family.
@@ -41,7 +41,7 @@ const few_families = 256
 const least_jobs = 4
 
 // Returns the offers for each request, nearest first.
-pub fn nearest(pattern: Pattern, gauge: Swatch, search: Search) -> List<List<Offer>> {
+pub fn nearest(pattern: Pattern, gauge: Gauge, search: Search) -> List<List<Offer>> {
   all = Families.of(pattern)
   group_size = if all.size <= few_families { 1 } else { max(search.requests.size, 1) }
   groups = search.requests.chunks(group_size).list()

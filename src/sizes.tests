@@ -8,7 +8,7 @@ import ./shortlist { Survivor }
 import ./swatch { Centimeters }
 
 // A stitch is 5 mm wide and a row is 4 mm long, so that nothing is rounded.
-const gauge = Swatch { stitches: 20, rows: 25, width: 10.0, length: 10.0, yarn: 5.0 }
+const gauge = Gauge { stitches: 20, rows: 25, width: 10.0, length: 10.0 }
 
 test "a request is a width, and perhaps a length" {
   expect Request.read("60") == Request { width: 60.0, length: none }
@@ -48,7 +48,7 @@ test "no nearer size is passed over" (seed: u32, millimeters: u8, only_symmetric
 }
 
 // Knits each count with each choice in turn, and sorts all that work.
-fn plain_nearest(pattern: Pattern, sample: Swatch, search: Search) -> List<List<Offer>> {
+fn plain_nearest(pattern: Pattern, sample: Gauge, search: Search) -> List<List<Offer>> {
   var lists = List.filled(search.requests.size, List<Offer>())
   for choice in 0..pattern.choices() {
     stages = plan.plan(pattern, pattern.lengths_of(choice))
@@ -84,7 +84,7 @@ test "the choices that are ruled out aren't among the nearest" (
   pattern = pattern_file.parse(text)
 
   // Several stitches may round to the same width, or one may be many millimeters.
-  sample = Swatch { ..gauge, stitches: [19, 300, 3][seed % 3], rows: [26, 250, 7][seed / 3 % 3] }
+  sample = Gauge { ..gauge, stitches: [19, 300, 3][seed % 3], rows: [26, 250, 7][seed / 3 % 3] }
   (across, along) = (Centimeters.units(1 + 3 * Int(width)), Centimeters.units(1 + Int(length)))
   requests: List<Request> = [
     Request { width: across, length: none },
@@ -125,7 +125,7 @@ test "many families are searched in parts" {
 
 test "hundreds of counts may be as near as each other" {
   pattern = pattern_file.parse("cast on 1..1500\nsection a 1..2\nrepeat a times\nrow *k1*\nend")
-  fine = Swatch { ..gauge, stitches: each(60_000, 20) }
+  fine = Gauge { ..gauge, stitches: each(60_000, 20) }
   search = Search {
     requests: [Request { width: 0.1, length: 0.4 }],
     limit: 2000,

@@ -9,62 +9,60 @@ pub type Meters = Decimal(2)
 pub type Extent = Centimeters where 0 < it <= 1_000_000
 pub type Yarn = Meters where 0 < it <= 1_000_000
 
-// `yarn` is what the whole swatch took.
-pub data Swatch { stitches: Count, rows: Count, width: Extent, length: Extent, yarn: Yarn }
+// This many stitches come to `width`, and this many rows to `length`.
+pub data Gauge { stitches: Count, rows: Count, width: Extent, length: Extent }
   where stitches > 0 and rows > 0
+
+// `gauge` has the whole swatch's counts and extents, and `yarn` is what it took.
+pub data Swatch { gauge: Gauge, yarn: Yarn }
 
 pub fn read_extent(text: Str) -> Extent? { Extent.of(try Centimeters.read(text)) }
 
 pub fn read_yarn(text: Str) -> Yarn? { Yarn.of(try Meters.read(text)) }
 
-pub fn Swatch.width_of(self, stitches: Count) -> Centimeters {
+pub fn Gauge.width_of(self, stitches: Count) -> Centimeters {
   claim is_nearest(result, @width, stitches, @stitches)
 
   scale(@width, stitches, @stitches)
 }
 
-pub fn Swatch.length_of(self, rows: Count) -> Centimeters {
+pub fn Gauge.length_of(self, rows: Count) -> Centimeters {
   claim is_nearest(result, @length, rows, @rows)
 
   scale(@length, rows, @rows)
 }
 
-// It's within half a millimeter of the swatch's extent in proportion, and a half is rounded up.
-pub spec fn is_nearest(
-  measure: Centimeters,
-  extent: Extent,
-  count: Int,
-  swatch_count: Int,
-) -> Bool {
-  (2 * measure.units - 1) * swatch_count
+// It's within half a millimeter of the gauge's extent in proportion, and a half is rounded up.
+pub spec fn is_nearest(measure: Centimeters, extent: Extent, count: Int, gauge_count: Int) -> Bool {
+  (2 * measure.units - 1) * gauge_count
     <= 2 * extent.units * count
-    < (2 * measure.units + 1) * swatch_count
+    < (2 * measure.units + 1) * gauge_count
 }
 
 // Rounds to the nearest millimeter.
-fn scale(extent: Extent, count: Count, swatch_count: Count) -> Centimeters {
-  require swatch_count > 0
+fn scale(extent: Extent, count: Count, gauge_count: Count) -> Centimeters {
+  require gauge_count > 0
 
-  Centimeters.units((2 * extent.units * count + swatch_count) / (2 * swatch_count))
+  Centimeters.units((2 * extent.units * count + gauge_count) / (2 * gauge_count))
 }
 
 // Returns how many millimeters the count's measure is above the one that's wanted.
-pub spec fn excess(extent: Extent, count: Int, swatch_count: Int, wanted: Extent) -> Int {
-  require swatch_count > 0
+pub spec fn excess(extent: Extent, count: Int, gauge_count: Int, wanted: Extent) -> Int {
+  require gauge_count > 0
 
-  (2 * extent.units * count + swatch_count) / (2 * swatch_count) - wanted.units
+  (2 * extent.units * count + gauge_count) / (2 * gauge_count) - wanted.units
 }
 
-pub spec fn Swatch.width_gap(self, stitches: Int, width: Extent) -> Int {
+pub spec fn Gauge.width_gap(self, stitches: Int, width: Extent) -> Int {
   excess(@width, stitches, @stitches, width).abs()
 }
 
-pub spec fn Swatch.length_gap(self, rows: Int, length: Extent) -> Int {
+pub spec fn Gauge.length_gap(self, rows: Int, length: Extent) -> Int {
   excess(@length, rows, @rows, length).abs()
 }
 
 // Returns the counts of stitches whose width is within this many millimeters.
-pub fn Swatch.stitches_near(self, width: Extent, millimeters: Int) -> Window {
+pub fn Gauge.stitches_near(self, width: Extent, millimeters: Int) -> Window {
   claim every stitches: Count {
     if @width_gap(stitches, width) <= millimeters { result.has(stitches) }
   }
@@ -72,7 +70,7 @@ pub fn Swatch.stitches_near(self, width: Extent, millimeters: Int) -> Window {
   counts_near(@width, @stitches, width, millimeters)
 }
 
-pub fn Swatch.rows_near(self, length: Extent, millimeters: Int) -> Window {
+pub fn Gauge.rows_near(self, length: Extent, millimeters: Int) -> Window {
   claim every rows: Count {
     if @length_gap(rows, length) <= millimeters { result.has(rows) }
   }
@@ -81,7 +79,7 @@ pub fn Swatch.rows_near(self, length: Extent, millimeters: Int) -> Window {
 }
 
 // Returns how near to the length a shawl can come, if it has some number of these rows.
-pub fn Swatch.least_length_gap(self, rows: Window, length: Extent) -> Int {
+pub fn Gauge.least_length_gap(self, rows: Window, length: Extent) -> Int {
   claim every count in rows.low..=rows.high { result <= @length_gap(count, length) }
   claim if rows.low == rows.high { result == @length_gap(rows.low, length) }
 
@@ -90,15 +88,15 @@ pub fn Swatch.least_length_gap(self, rows: Window, length: Extent) -> Int {
 }
 
 // This undoes `scale`.
-fn counts_near(extent: Extent, swatch_count: Count, wanted: Extent, millimeters: Int) -> Window {
-  require swatch_count > 0
+fn counts_near(extent: Extent, gauge_count: Count, wanted: Extent, millimeters: Int) -> Window {
+  require gauge_count > 0
   claim every count: Count {
-    if excess(extent, count, swatch_count, wanted).abs() <= millimeters { result.has(count) }
+    if excess(extent, count, gauge_count, wanted).abs() <= millimeters { result.has(count) }
   }
 
   (shortest, longest) = (max(wanted.units - millimeters, 0), wanted.units + millimeters)
-  low = max((swatch_count * (2 * shortest - 1)).ceil_div(2 * extent.units), 0)
-  past_longest = swatch_count.checked_mul(2 * longest + 1)
+  low = max((gauge_count * (2 * shortest - 1)).ceil_div(2 * extent.units), 0)
+  past_longest = gauge_count.checked_mul(2 * longest + 1)
     else return Window { low, high: max_count }
   Window { low, high: min((past_longest - 1).floor_div(2 * extent.units), max_count) }
 }
@@ -108,25 +106,26 @@ pub fn Swatch.yarn_for(self, loops: Int) -> i128 {
   require loops >= 0
 
   // There's enough yarn, and less than a meter to spare. The swatch's yarn is in centimeters here.
-  claim 100 * result * @stitches * @rows >= loops * @yarn.units
-  claim 100 * (result - 1) * @stitches * @rows < loops * @yarn.units
+  claim 100 * result * @gauge.stitches * @gauge.rows >= loops * @yarn.units
+  claim 100 * (result - 1) * @gauge.stitches * @gauge.rows < loops * @yarn.units
 
-  divisor = i128(100 * @stitches * @rows)
+  divisor = i128(100 * @gauge.stitches * @gauge.rows)
   (i128(loops) * @yarn.units + divisor - 1) / divisor
 }
 
 test "a swatch gives sizes and yarn" {
-  swatch = Swatch { stitches: 21, rows: 28, width: 10.0, length: 10.5, yarn: 5.88 }
-  expect swatch.width_of(21) == 10.0
-  expect swatch.width_of(100) == 47.6
-  expect swatch.width_of(101) == 48.1
-  expect swatch.length_of(2) == 0.8
+  gauge = Gauge { stitches: 21, rows: 28, width: 10.0, length: 10.5 }
+  swatch = Swatch { gauge, yarn: 5.88 }
+  expect gauge.width_of(21) == 10.0
+  expect gauge.width_of(100) == 47.6
+  expect gauge.width_of(101) == 48.1
+  expect gauge.length_of(2) == 0.8
   expect swatch.yarn_for(10_000) == 100
   expect swatch.yarn_for(10_001) == 101
 }
 
 test "no count near a width is negative" {
-  fine = Swatch { stitches: 300, rows: 250, width: 10.0, length: 10.0, yarn: 5.0 }
+  fine = Gauge { stitches: 300, rows: 250, width: 10.0, length: 10.0 }
   expect fine.stitches_near(0.1, 5) == Window { low: 0, high: 19 }
   expect fine.stitches_near(0.1, 1 << 60) == Window { low: 0, high: max_count }
 }
@@ -137,18 +136,17 @@ test "the counts near a width are those that are rounded to near it" (
   wanted: u8,
   slack: u8,
 ) {
-  swatch = Swatch {
+  gauge = Gauge {
     stitches: 1 + Int(stitches),
     rows: 1,
     width: Centimeters.units(1 + Int(width)),
     length: 1.0,
-    yarn: 1.0,
   }
 
   (target, millimeters) = (Centimeters.units(1 + Int(wanted)), Int(slack % 9) - 1)
-  near = swatch.stitches_near(target, millimeters)
+  near = gauge.stitches_near(target, millimeters)
   for count in 0..600 {
-    is_near = (swatch.width_of(count) - target).abs().units <= millimeters
+    is_near = (gauge.width_of(count) - target).abs().units <= millimeters
     expect is_near == (near.low <= count <= near.high)
   }
 }
