@@ -10,7 +10,7 @@ import ./pattern_file
 import ./report { Pick }
 import ./shortlist { Limit, Offer }
 import ./sizes { Request, Search }
-import ./swatch { Gauge, Swatch }
+import ./swatch { Fabric, Gauge }
 
 // Finds the starting stitch counts for which every row of a lace pattern comes out even.
 data Options {
@@ -53,8 +53,14 @@ fn narrow_section(edit pattern: Pattern, name: Str, wanted: Range) {
   section.lengths = wanted
 }
 
-fn swatch_of(pattern: Pattern) -> Swatch {
-  pattern.swatch else fail Refusal { message: "--size needs a pattern with a swatch" }
+// Returns none if the pattern has no swatch.
+fn fabric_of(pattern: Pattern) -> Fabric? {
+  swatch = try pattern.swatch
+  Fabric { gauge: swatch.gauge, swatch }
+}
+
+fn fabric_for_sizes(pattern: Pattern) -> Fabric {
+  fabric_of(pattern) else fail Refusal { message: "--size needs a pattern with a swatch" }
 }
 
 // Returns the offers for each requested size, or none if no size is workable.
@@ -73,11 +79,11 @@ fn find_offers(
 fn size_tables(pattern: Pattern, options: Options) -> List<Text>? {
   if options.sizes.is_empty() { return [] }
 
-  swatch = swatch_of(pattern)
-  offers = try find_offers(pattern, swatch.gauge, options, options.nearest)
+  fabric = fabric_for_sizes(pattern)
+  offers = try find_offers(pattern, fabric.gauge, options, options.nearest)
   parallel.filled_by(
     offers.size,
-    i => report.size_table(pattern, swatch, options.sizes[i], offers[i]),
+    i => report.size_table(pattern, fabric, options.sizes[i], offers[i]),
   )
 }
 
@@ -85,11 +91,11 @@ fn size_tables(pattern: Pattern, options: Options) -> List<Text>? {
 fn size_picks(pattern: Pattern, options: Options) -> List<Pick>? {
   if options.sizes.is_empty() { return [] }
 
-  swatch = swatch_of(pattern)
-  offers = try find_offers(pattern, swatch.gauge, options, 1)
+  fabric = fabric_for_sizes(pattern)
+  offers = try find_offers(pattern, fabric.gauge, options, 1)
   List.filled_by(
     offers.size,
-    i => report.pick_size(pattern, swatch, options.sizes[i], offers[i][0]),
+    i => report.pick_size(pattern, fabric, options.sizes[i], offers[i][0]),
   )
 }
 
@@ -143,7 +149,7 @@ fn write_sheets(pattern: Pattern, options: Options) -> u8 {
   io.with_stdout(
     print => for index, pick in picks {
       if index > 0 { print("\n") }
-      report.print_sheet(pattern, pick, print)
+      report.print_sheet(pattern, fabric_of(pattern), pick, print)
     }
   )
 

@@ -11,11 +11,11 @@ import ./row { Count, max_count }
 import ./sheet
 import ./shortlist { Offer, Survivor }
 import ./sizes { Request }
-import ./swatch { Centimeters, Swatch, is_nearest }
+import ./swatch { Centimeters, Fabric, is_nearest }
 import ./verdicts { Verdict, Verdicts }
 
 // Returns a table of the sizes that are offered for one request.
-pub fn size_table(pattern: Pattern, swatch: Swatch, request: Request, offers: [Offer]) -> Text {
+pub fn size_table(pattern: Pattern, fabric: Fabric, request: Request, offers: [Offer]) -> Text {
   var header: List<Text> = ["Width", "Length", "Cast on"]
   header += pattern.sections.map(section => section.name)
   header += ["Rows", "Yarn"]
@@ -23,7 +23,7 @@ pub fn size_table(pattern: Pattern, swatch: Swatch, request: Request, offers: [O
   var lines: List<List<Text>> = [header]
   for offer in offers {
     lengths = pattern.lengths_of(offer.choice)
-    lines.push(size_cells(measure_offer(pattern, lengths, swatch, request, offer), lengths))
+    lines.push(size_cells(measure_offer(pattern, lengths, fabric, request, offer), lengths))
   }
 
   "Near {request} cm\n" + unicode.format_table(lines, List.filled(header.size, unicode.Align.right))
@@ -47,30 +47,30 @@ fn Measures.distance_from(self, request: Request) -> Centimeters {
 fn measure_offer(
   pattern: Pattern,
   lengths: [Count],
-  swatch: Swatch,
+  fabric: Fabric,
   request: Request,
   offer: Offer,
 ) -> Measures {
-  size = measure(pattern, lengths, offer.lane, swatch)
+  size = measure(pattern, lengths, offer.lane, fabric)
   if size.distance_from(request) != offer.distance { panic(disagreement) }
   size
 }
 
-fn measure(pattern: Pattern, lengths: [Count], lane: Survivor, swatch: Swatch) -> Measures {
+fn measure(pattern: Pattern, lengths: [Count], lane: Survivor, fabric: Fabric) -> Measures {
   spec by_hand = model.knit(pattern.steps, lengths, result.cast_on)
 
   // Knitted one stitch at a time, the size works, and is just as the table says.
   claim by_hand.failing_line is none
   claim result.is_symmetrical == by_hand.is_symmetrical and result.rows == by_hand.rows
-  claim is_nearest(result.width, swatch.gauge.width, by_hand.widest, swatch.gauge.stitches)
-  claim is_nearest(result.length, swatch.gauge.length, by_hand.rows, swatch.gauge.rows)
+  claim is_nearest(result.width, fabric.gauge.width, by_hand.widest, fabric.gauge.stitches)
+  claim is_nearest(result.length, fabric.gauge.length, by_hand.rows, fabric.gauge.rows)
 
   // The yarn doesn't run out, and less than a meter is left.
-  spec per_meter = 100 * swatch.gauge.stitches * swatch.gauge.rows
-  claim (result.yarn - 1) * per_meter < by_hand.loops * swatch.yarn.units <= result.yarn * per_meter
+  claim fabric.is_enough(result.yarn, by_hand.loops)
+  claim not fabric.is_enough(result.yarn - 1, by_hand.loops)
 
   knitted = knitting.knit(plan.plan(pattern, lengths), lane.cast_on) catch _ { panic(disagreement) }
-  size = measures_of(knitted, swatch)
+  size = measures_of(knitted, fabric)
   if size.widest != lane.widest or size.is_symmetrical != lane.is_symmetrical {
     panic(disagreement)
   }
@@ -78,15 +78,15 @@ fn measure(pattern: Pattern, lengths: [Count], lane: Survivor, swatch: Swatch) -
   size
 }
 
-fn measures_of(knitted: Knitting, swatch: Swatch) -> Measures {
+fn measures_of(knitted: Knitting, fabric: Fabric) -> Measures {
   widest = knitted.widest()
   Measures {
     widest,
-    width: swatch.gauge.width_of(widest),
-    length: swatch.gauge.length_of(knitted.rows.size),
+    width: fabric.gauge.width_of(widest),
+    length: fabric.gauge.length_of(knitted.rows.size),
     cast_on: knitted.cast_on,
     rows: knitted.rows.size,
-    yarn: swatch.yarn_for(knitted.loops()),
+    yarn: fabric.yarn_for(knitted.loops()),
     is_symmetrical: knitted.is_symmetrical(),
   }
 }
@@ -151,9 +151,9 @@ inline fn add_lengths(edit text: Text, sections: [Section], lengths: [Count]) {
 // A cast-on and a choice of lengths that work together.
 pub data Pick { cast_on: Count, lengths: List<Count> }
 
-pub fn pick_size(pattern: Pattern, swatch: Swatch, request: Request, offer: Offer) -> Pick {
+pub fn pick_size(pattern: Pattern, fabric: Fabric, request: Request, offer: Offer) -> Pick {
   lengths = pattern.lengths_of(offer.choice)
-  Pick { cast_on: measure_offer(pattern, lengths, swatch, request, offer).cast_on, lengths }
+  Pick { cast_on: measure_offer(pattern, lengths, fabric, request, offer).cast_on, lengths }
 }
 
 pub type CountPick = works(Pick) | fails_with(line: Text)
@@ -167,20 +167,21 @@ pub fn pick_count(pattern: Pattern, cast_on: Count, found: Verdicts) -> CountPic
   :works(Pick { cast_on, lengths: page.lengths })
 }
 
-pub fn print_sheet<E>(pattern: Pattern, pick: Pick, print: fn([u8]) fails E) {
+// With no fabric, the heading has no size or yarn.
+pub fn print_sheet<E>(pattern: Pattern, fabric: Fabric?, pick: Pick, print: fn([u8]) fails E) {
   stages = plan.plan(pattern, pick.lengths)
   knitted = knitting.knit(stages, pick.cast_on) catch _ { panic(disagreement) }
-  print(heading(pattern, pick.lengths, knitted))
+  print(heading(pattern, fabric, pick.lengths, knitted))
   sheet.print_lines(sheet.lines_of(pattern.steps, pick.lengths, knitted), print)
 }
 
-fn heading(pattern: Pattern, lengths: [Count], knitted: Knitting) -> Text {
+fn heading(pattern: Pattern, fabric: Fabric?, lengths: [Count], knitted: Knitting) -> Text {
   var text = "Cast on {knitted.cast_on}"
   add_lengths(edit text, pattern.sections, lengths)
 
   var figures = sheet.counted(knitted.rows.size, "row")
-  if pattern.swatch is some(swatch) {
-    size = measures_of(knitted, swatch)
+  if fabric is some(known) {
+    size = measures_of(knitted, known)
     figures = "{size.width} x {size.length} cm, {figures}, {size.yarn} m"
   }
 

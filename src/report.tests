@@ -5,13 +5,13 @@ import ./outcomes { symmetrical, works }
 import ./pattern_file
 import ./plain_sheet
 import ./random_pattern
-import ./swatch { Gauge }
+import ./swatch { Gauge, Swatch }
 
 // 6 works and is symmetrical, 4 fails on row 2, and 5 fails on row 1.
 const mesh = "cast on 4..6\nrow *yo, k2tog*\nrow *k3*"
 
 const gauge = Gauge { stitches: 20, rows: 25, width: 10.0, length: 10.0 }
-const sample = Swatch { gauge, yarn: 5.0 }
+const sample = Fabric { gauge, swatch: Swatch { gauge, yarn: 5.0 } }
 
 fn is_stopped(attempt: concurrent fn()) -> Bool {
   tasks.isolated(attempt) catch _ { return true }
@@ -60,7 +60,8 @@ test "the yarn covers every stitch that a shawl makes, at the swatch's rate" (se
   lengths = pattern.lengths_of(seed % pattern.choices())
 
   // At a meter for each stitch, rounding up can't hide one that's left out.
-  bulky = Swatch { gauge, yarn: 500.0 }
+  swatch = Swatch { gauge, yarn: 500.0 }
+  bulky = Fabric { gauge: Gauge { ..gauge, stitches: each(20, 19, 21, 1000) }, swatch }
   for cast_on in 0..=40 {
     shawl = by_hand.knit(pattern, lengths, cast_on)
     if shawl.failing_row is not none { continue }
@@ -76,14 +77,16 @@ fn each_sheet(text: Str, seed: u32, check: fn(Pattern, Pick, [Str])) {
   trace(text)
 
   // A stitch is a centimeter square, and a loop takes a meter.
-  pattern = pattern_file.parse("swatch 1 stitches x 1 rows = 1 x 1 cm, 1 m\n{text}")
+  square = Gauge { stitches: 1, rows: 1, width: 1.0, length: 1.0 }
+  fabric = Fabric { gauge: square, swatch: Swatch { gauge: square, yarn: 1.0 } }
+  pattern = pattern_file.parse(text)
   lengths = pattern.lengths_of(seed % pattern.choices())
   for cast_on in 0..=24 {
     if by_hand.knit(pattern, lengths, cast_on).failing_row is not none { continue }
 
     pick = Pick { cast_on, lengths }
     var printed = List<u8>()
-    print_sheet(pattern, pick, bytes => printed.extend(bytes))
+    print_sheet(pattern, fabric, pick, bytes => printed.extend(bytes))
     sheet_text = printed.utf8_lossy()
     check(pattern, pick, sheet_text.lines())
   }

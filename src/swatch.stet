@@ -1,4 +1,5 @@
-// Turns stitches, rows and loops into centimeters and meters, by the designer's swatch.
+// Turns stitches and rows into centimeters by a gauge, and loops into meters by the designer's
+// swatch.
 import ./reach { Window }
 import ./row { Count, max_count }
 
@@ -15,6 +16,9 @@ pub data Gauge { stitches: Count, rows: Count, width: Extent, length: Extent }
 
 // `gauge` has the whole swatch's counts and extents, and `yarn` is what it took.
 pub data Swatch { gauge: Gauge, yarn: Yarn }
+
+// The gauge that a shawl is knitted at, and the swatch that its yarn is worked out from.
+pub data Fabric { gauge: Gauge, swatch: Swatch }
 
 pub fn read_extent(text: Str) -> Extent? { Extent.of(try Centimeters.read(text)) }
 
@@ -111,6 +115,32 @@ pub fn Swatch.yarn_for(self, loops: Int) -> i128 {
 
   divisor = i128(100 * @gauge.stitches * @gauge.rows)
   (i128(loops) * @yarn.units + divisor - 1) / divisor
+}
+
+// Returns whole meters. A wider stitch takes more yarn in proportion. A narrower one is given as
+// much as the swatch's, since nobody may be told to buy less than that (NOTES.md, rules 6 and 7).
+pub fn Fabric.yarn_for(self, loops: Int) -> i128 {
+  require loops >= 0
+  claim @is_enough(result, loops) and not @is_enough(result - 1, loops)
+
+  // Whatever the gauge, there's never less than the swatch gives. At its own, there's no more.
+  claim result >= @swatch.yarn_for(loops)
+  claim if @gauge == @swatch.gauge { result == @swatch.yarn_for(loops) }
+
+  // The swatch's stitches cancel out, between its yarn for a stitch and its width of one.
+  divisor = i128(100 * @swatch.gauge.rows * @gauge.stitches) * @swatch.gauge.width.units
+  scaled = (i128(loops) * @swatch.yarn.units * @gauge.width.units + divisor - 1) / divisor
+  max(scaled, @swatch.yarn_for(loops))
+}
+
+// The meters cover the loops at the swatch's rate, and also at that rate times the width of a
+// stitch here over its width in the swatch. Both sides are multiplied out, so that nothing is
+// rounded.
+pub spec fn Fabric.is_enough(self, meters: i128, loops: Int) -> Bool {
+  sample = @swatch.gauge
+  (bought, needed) = (100 * meters * sample.stitches * sample.rows, loops * @swatch.yarn.units)
+  (here, in_swatch) = (@gauge.width.units * sample.stitches, sample.width.units * @gauge.stitches)
+  bought >= needed and bought * in_swatch >= needed * here
 }
 
 test "a swatch gives sizes and yarn" {
