@@ -5,6 +5,7 @@ import parallel
 import system
 import ./condense
 import ./counts
+import ./own_gauge { OwnGauge }
 import ./pattern { Pattern, Range }
 import ./pattern_file
 import ./report { Pick }
@@ -18,6 +19,7 @@ data Options {
   sizes: List<Request>,          // list the workable sizes near this one, in centimeters
   nearest: Limit = 3,            // how many to list for each size
   symmetrical: Bool,             // list only symmetrical sizes
+  gauge: OwnGauge?,              // work out sizes and yarn at this many stitches and rows to 10 cm
   counts: List<Range>,           // say whether these counts work, or where they first fail
   lengths: List<(Text, Range)>,  // try only these lengths of a section
   write: Bool,                   // write out each size and count, row by row
@@ -27,6 +29,7 @@ Options is cli.Cli {
   pattern as "PATTERN",
   sizes as "-s --size WIDTH[xLENGTH]",
   nearest as "-n --nearest N",
+  gauge as "--gauge STITCHESxROWS",
   counts as "-c --count N[..M]",
   lengths as "-w --with SECTION=N[..M]"
 }
@@ -54,13 +57,13 @@ fn narrow_section(edit pattern: Pattern, name: Str, wanted: Range) {
 }
 
 // Returns none if the pattern has no swatch.
-fn fabric_of(pattern: Pattern) -> Fabric? {
+fn fabric_of(pattern: Pattern, options: Options) -> Fabric? {
   swatch = try pattern.swatch
-  Fabric { gauge: swatch.gauge, swatch }
+  Fabric { gauge: options.gauge?.gauge() else swatch.gauge, swatch }
 }
 
-fn fabric_for_sizes(pattern: Pattern) -> Fabric {
-  fabric_of(pattern) else fail Refusal { message: "--size needs a pattern with a swatch" }
+fn fabric_for_sizes(pattern: Pattern, options: Options) -> Fabric {
+  fabric_of(pattern, options) else fail Refusal { message: "--size needs a pattern with a swatch" }
 }
 
 // Returns the offers for each requested size, or none if no size is workable.
@@ -79,7 +82,7 @@ fn find_offers(
 fn size_tables(pattern: Pattern, options: Options) -> List<Text>? {
   if options.sizes.is_empty() { return [] }
 
-  fabric = fabric_for_sizes(pattern)
+  fabric = fabric_for_sizes(pattern, options)
   offers = try find_offers(pattern, fabric.gauge, options, options.nearest)
   parallel.filled_by(
     offers.size,
@@ -91,7 +94,7 @@ fn size_tables(pattern: Pattern, options: Options) -> List<Text>? {
 fn size_picks(pattern: Pattern, options: Options) -> List<Pick>? {
   if options.sizes.is_empty() { return [] }
 
-  fabric = fabric_for_sizes(pattern)
+  fabric = fabric_for_sizes(pattern, options)
   offers = try find_offers(pattern, fabric.gauge, options, 1)
   List.filled_by(
     offers.size,
@@ -149,7 +152,7 @@ fn write_sheets(pattern: Pattern, options: Options) -> u8 {
   io.with_stdout(
     print => for index, pick in picks {
       if index > 0 { print("\n") }
-      report.print_sheet(pattern, fabric_of(pattern), pick, print)
+      report.print_sheet(pattern, fabric_of(pattern, options), pick, print)
     }
   )
 
@@ -158,6 +161,10 @@ fn write_sheets(pattern: Pattern, options: Options) -> u8 {
 
 fn run(options: Options) -> u8 {
   var pattern = load_pattern(options)
+  if options.gauge is not none and pattern.swatch is none {
+    fail Refusal { message: "--gauge needs a pattern with a swatch" }
+  }
+
   for (name, wanted) in options.lengths { narrow_section(edit pattern, name, wanted) }
   if options.write { return write_sheets(pattern, options) }
 

@@ -572,6 +572,132 @@ test "a sheet has to be of one size or count" with scenarios {
   })
 }
 
+test "sizes are chosen and measured at the knitter's own gauge" with scenarios {
+  with_pattern(
+    haapsalu.utf8_lossy(),
+    () => expect_output(
+      "shawl --size 50x150 --gauge 16x24",
+      """
+        Near 50x150 cm
+          Width    Length  Cast on  edge  gap  body  Rows   Yarn
+        49.4 cm  148.8 cm       79     4    1    34   357  523 m  symmetrical
+        49.4 cm  148.8 cm       79     6    5    34   357  498 m  symmetrical
+        50.6 cm  148.8 cm       81     5    1    34   357  534 m  symmetrical
+        """,
+    ),
+  )
+}
+
+test "the swatch's own gauge changes nothing" with scenarios {
+  with_pattern(
+    eyelets,
+    () => expect_output(
+      "shawl --size 8x7 {each("", "--gauge 20x25")}",
+      """
+        Near 8x7 cm
+         Width  Length  Cast on  body  Rows  Yarn
+        8.0 cm  7.2 cm       16     9    18   7 m  symmetrical
+        8.0 cm  6.4 cm       16     8    16   6 m  symmetrical
+        8.0 cm  5.6 cm       16     7    14   5 m  symmetrical
+        """,
+    ),
+  )
+}
+
+test "a gauge may have decimals, and leaves the count lines alone" with scenarios {
+  with_pattern(eyelets, () => {
+    expect_output(
+      "shawl --size 8x7 --nearest 2 --count 13 --gauge 17.5x30.5",
+      """
+        Near 8x7 cm
+         Width  Length  Cast on  body  Rows  Yarn
+        7.4 cm  5.9 cm       13     9    18   6 m  symmetrical
+        9.1 cm  5.9 cm       16     9    18   7 m  symmetrical
+
+        13 with body=2: works, symmetrical (one of 8 choices that work)
+        """,
+    )
+    expect run_command("shawl --gauge 17.5x30.5") == run_command("shawl")
+  })
+}
+
+test "a sheet's heading is at the knitter's gauge, for a size or a count" with scenarios {
+  with_pattern(
+    eyelets,
+    () => expect_output(
+      "shawl --size 8x7 --count 7 --gauge 12.5x20 --write",
+      """
+        Cast on 10 with body=7
+        8.0 x 7.0 cm, 14 rows, 5 m, symmetrical
+        Row 1: k2, [yo, k2tog, k1] 2 times, k2 (10 sts)
+        Row 2: p10 (10 sts)
+        Rows 3-14: repeat rows 1-2, 6 more times
+
+        Cast on 7 with body=2
+        5.6 x 2.0 cm, 4 rows, 2 m, symmetrical
+        Row 1: k2, yo, k2tog, k3 (7 sts)
+        Row 2: p7 (7 sts)
+        Rows 3-4: repeat rows 1-2, 1 more time
+        """,
+    ),
+  )
+}
+
+// The swatch has 20 stitches to 10 cm, and gives 5.25 m for this.
+const garter = """
+  swatch 20 stitches x 20 rows = 10 x 8 cm, 20 m
+  cast on 21
+  repeat 4 times
+    row *k1*
+  end
+  """
+
+test "stitches twice as wide take twice the yarn, before it's rounded" with scenarios {
+  with_pattern(
+    garter,
+    () => expect_output(
+      "shawl --size 21 --gauge 10x40",
+      """
+        Near 21 cm
+          Width  Length  Cast on  Rows  Yarn
+        21.0 cm  1.0 cm       21     4  11 m  symmetrical
+        """,
+    ),
+  )
+}
+
+// This is the open question in NOTES.md.
+test "a tighter gauge makes a smaller shawl, but never less yarn than the swatch gives"
+    with scenarios {
+  with_pattern(
+    garter,
+    () => expect_output(
+      "shawl --size 21 --gauge 40x10",
+      """
+        Near 21 cm
+         Width  Length  Cast on  Rows  Yarn
+        5.3 cm  4.0 cm       21     4   6 m  symmetrical
+        """,
+    ),
+  )
+}
+
+test "any other form of gauge is refused" with scenarios {
+  with_pattern(eyelets, () => {
+    result = run_command("shawl --size 8x7 --gauge {each("16", "0x24", "16x24.25", "-16x24")}")
+    expect result.exit_code == 2 and result.stdout == ""
+    expect result.stderr.contains("--gauge has to be stitches and rows to 10 cm")
+  })
+}
+
+test "a gauge is refused without a swatch, whatever else is asked for" with scenarios {
+  options = each("", "--count 10", "--size 5", "--write", "--count 10 --write", "--with hem=2")
+  with_pattern(
+    "cast on 10\nrow *k1*",
+    () => expect_refusal("shawl {options} --gauge 16x24", "--gauge needs a pattern with a swatch"),
+  )
+}
+
 test "a reader that goes away ends the tool with 141" with scenarios {
   with_pattern(spine, () => {
     process = start_command(each("shawl", "shawl -c 15 --write"))
