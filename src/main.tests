@@ -1,5 +1,7 @@
 // These tests run the real main on a simulated machine.
 import server/scenarios { CommandResult, run_command, start_command }
+import ./by_hand
+import ./random_pattern
 
 const spine = """
   cast on 7..9
@@ -680,6 +682,56 @@ test "a tighter gauge makes a smaller shawl, but never less yarn than the swatch
         """,
     ),
   )
+}
+
+// Returns the nearest sizes to 6 x 2.5 cm, each as the words on its line. It knits every count and
+// choice by hand. The gauge is in tenths, and the swatch is the one in the test below.
+fn plain_sizes(pattern: Pattern, stitch_tenths: Int, row_tenths: Int) -> List<Text> {
+  var found = List<((Int, Bool, Int, Int), Text)>()
+  for choice in 0..pattern.choices() {
+    lengths = pattern.lengths_of(choice)
+    for cast_on in pattern.cast_on.low..=pattern.cast_on.high {
+      shawl = by_hand.knit(pattern, lengths, cast_on)
+      if shawl.failing_row is not none { continue }
+
+      (widest, rows) = (max(cast_on, shawl.counts.max() else 0), shawl.counts.size)
+      width = widest.mul_div(1000, stitch_tenths, :half_up) else panic("it's small")
+      length = rows.mul_div(1000, row_tenths, :half_up) else panic("it's small")
+
+      // A loop of the swatch takes half a meter, and 19 of its stitches come to 10 cm.
+      yarn = max(shawl.loops.ceil_div(2), (shawl.loops * 190).ceil_div(2 * stitch_tenths))
+      sections = lengths.map(each => "{each}").join(" ")
+      line = "{tenths(width)} cm {tenths(length)} cm {cast_on} {sections} {rows} {yarn} m"
+      distance = (width - 60).abs() + (length - 25).abs()
+      mark = if shawl.is_symmetrical { " symmetrical" } else { "" }
+      found.push(((distance, not shawl.is_symmetrical, cast_on, choice), line + mark))
+    }
+  }
+
+  found.sorted().first_items(3).map(size => size.1)
+}
+
+fn tenths(number: Int) -> Text { "{number / 10}.{number % 10}" }
+
+test "at any gauge, the table has the sizes that knitting by hand gives" (
+  seed: u32,
+  across: u16,
+  along: u16,
+) with scenarios {
+  text = "swatch 38 stitches x 13 rows = 20 x 5 cm, 247 m\n" + random_pattern.text(seed)
+  trace(text)
+
+  // Half of the gauges are near the swatch's, and the rest may be any that's allowed.
+  most = if seed % 2 == 0 { 400 } else { 10_000 }
+  (stitches, rows) = (1 + across % most, 1 + along % most)
+  with_pattern(text, () => {
+    result = run_command("shawl --size 6x2.5 --gauge {tenths(stitches)}x{tenths(rows)}")
+    wanted = plain_sizes(pattern_file.parse(text), stitches, rows)
+    expect result.exit_code == if wanted.is_empty() { 1 } else { 0 }
+
+    lines = result.stdout.lines().map(line => line.words().list().join(" "))
+    expect lines[min(2, lines.size)..] == wanted
+  })
 }
 
 test "any other form of gauge is refused" with scenarios {
