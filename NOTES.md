@@ -33,9 +33,7 @@
   the size table's mark.
 - A shawl's width is its widest row, at the gauge that `--gauge` gives, or else at the swatch's.
 - Each number of a `--gauge` is digits, and perhaps a point and one more digit. So `.5`, `16.`,
-  `16.50`, `+16` and `1e2` are refused, though `--size` takes them.
-- If a stitch is wider at the `--gauge` than in the swatch, the yarn grows in proportion. The gauge's
-  rows play no part, and the yarn is rounded up just once, at the end.
+  `16.50`, `+16` and `1e2` are refused, though `--size` takes such numbers.
 - A section length is a number that the designer leaves open within a range. It can count stitches,
   repeats within a row, or repeats of a block of rows.
 - A row holds at most 1,000,000 stitches, and a shawl has at most 1,000,000 rows.

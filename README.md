@@ -20,6 +20,7 @@ first failing row of any other count. It can also write a size out, row by row.
 | `--size 60x180`, `--size 60` | Lists the sizes nearest to this width and length in cm, or to this width |
 | `--nearest 10` | Lists that many for each size, in place of 3 |
 | `--symmetrical` | Lists only symmetrical sizes |
+| `--gauge 16x24`, `--gauge 17.5x24` | Works out sizes and yarn at this many stitches and rows to 10 cm |
 | `--count 97`, `--count 90..110` | Says whether each count works, or where it first fails |
 | `--with gap=2`, `--with gap=2..4` | Tries only these lengths of a section |
 | `--write` | Prints a sheet for each size and count, in place of the tables and count lines |
@@ -27,6 +28,25 @@ first failing row of any other count. It can also write a size out, row by row.
 `--size`, `--count` and `--with` can be repeated. With no size or count, it reports on every count
 that the pattern may cast on. It exits with 1 if sizes were asked for and none works, 2 for a bad
 pattern or option, and 3 if output was lost.
+
+## At your own gauge
+
+This pattern's swatch has 19 stitches and 26 rows to 10 cm. If you get 16 and 24:
+
+    $ tmp/stitches patterns/haapsalu.lace --size 50x150 --gauge 16x24
+    Near 50x150 cm
+      Width    Length  Cast on  edge  gap  body  Rows   Yarn
+    49.4 cm  148.8 cm       79     4    1    34   357  523 m  symmetrical
+    49.4 cm  148.8 cm       79     6    5    34   357  498 m  symmetrical
+    50.6 cm  148.8 cm       81     5    1    34   357  534 m  symmetrical
+
+- **Each number** is from 0.1 to 1000, with at most one decimal. The pattern has to have a swatch.
+- **Widths and lengths** are at your gauge, in the tables and in a sheet's heading, and the nearest
+  sizes are chosen by them. The count lines, and the rows of a given cast-on and lengths, don't change.
+- **A wider stitch takes more yarn,** in proportion: here 19/16 of what the swatch gives. The rows of
+  your gauge play no part, and the yarn is rounded up just once, at the end.
+- **A tighter gauge doesn't lower the yarn.** You're never told to buy less than the swatch gives for
+  the same stitches, so you may have some left over.
 
 ## A sheet for the knitter
 
@@ -115,8 +135,10 @@ Each size and each count's line is knitted again by integer code, from the rows 
 
 - An offered size works by hand. Each row uses exactly the stitches that the row before it made, and
   each motif is on the center, which is carried through every row.
-- Its rows are those knitted by hand, and its width and length are right to the nearest millimeter.
-- Its yarn is the swatch's rate times the loops of all its stitches, rounded up to the next meter.
+- Its rows are those knitted by hand, and its width and length are right to the nearest millimeter,
+  at the swatch's gauge or at the two numbers of a `--gauge`.
+- Its yarn is the swatch's rate times the loops of all its stitches, scaled up if a stitch is wider at
+  your gauge, and then rounded up to the next meter. At no gauge is it less than the swatch gives.
 - A size or a count is marked symmetrical exactly when both sides match after every row. The center
   is the one described above, which a repeat that keeps its count never moves.
 - With the lengths on its line, a count works exactly when it does by hand, and otherwise fails on
@@ -168,6 +190,8 @@ request. It can't notice a better choice or a nearer size that the lanes missed.
   and choice.
 - **That a size is one you asked for:** within the ranges of `cast on`, the sections and `--with`,
   and symmetrical if you gave `--symmetrical`. The order of ties is only tested too.
+- **That `--gauge` is read as you wrote it,** and is the gauge that the tables and sheets are given.
+  On generated patterns and gauges, the printed table is compared with knitting every size by hand.
 - **A count's best choice, and how many work,** which are compared in the same way.
 - **That condensing the rows changes nothing.** The searches work on condensed rows, so the proofs of
   their rules speak of those.
