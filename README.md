@@ -133,26 +133,31 @@ don't rule out the program stopping with an error.
 
 Each size and each count's line is knitted again by integer code, from the rows as you wrote them.
 
+The center in these rules is the one under "Writing a pattern", which a repeat that keeps its count
+never moves. So after a bias panel in `[…]` or `*…*`, a real marker can be somewhere else. A motif
+that's said to be centered can then be off it, and a shawl that's marked symmetrical can be lopsided.
+
 - An offered size works by hand. Each row uses exactly the stitches that the row before it made, and
-  each motif is on the center, which is carried through every row.
+  each motif is on the center.
 - Its rows are those knitted by hand, and its width and length are right to the nearest millimeter,
-  at the swatch's gauge or at the two numbers of a `--gauge`.
+  at the swatch's gauge or at the one that you give with `--gauge`.
 - Its yarn is the swatch's rate times the loops of all its stitches, scaled up if a stitch is wider at
   your gauge, and then rounded up to the next meter. At no gauge is it less than the swatch gives.
-- A size or a count is marked symmetrical exactly when both sides match after every row. The center
-  is the one described above, which a repeat that keeps its count never moves.
+- A size or a count is marked symmetrical exactly when it has as many stitches on each side of the
+  center, after every row.
 - With the lengths on its line, a count works exactly when it does by hand, and otherwise fails on
   the same row and line. That no other lengths would make it work is only tested.
 - This code accepts every row that fits, within the limits in NOTES.md.
 
-A sheet is knitted by the same code, which gives its heading the figures and the mark above.
+A sheet is knitted by the same code. These rules are proved of its rows before they're put into
+words. The printed text, with the figures and the mark in its heading, is only tested.
 
 - Followed with its repeat lines, it has every row of the pattern in order, each with just the
   stitches that it has by hand. Tidying a row never adds, drops, renames or reorders a stitch.
 - Each of its rows uses exactly the stitches that the row before it made, and makes the count at its
   end.
-- What a standard stitch becomes at the far end of a row uses, makes and takes in yarn what it did,
-  and is never `sl`. Which stitch that is, and that a border is given it, are only tested.
+- Mirroring a standard stitch for the far end of a row doesn't change its stitch counts or its yarn,
+  and never gives `sl`. That a border gets the right mirrored stitches is only tested.
 
 Two things are proved about reading a pattern:
 
@@ -162,14 +167,15 @@ Two things are proved about reading a pattern:
   size and count is given one of those choices is only tested, and so is that no good pattern is
   refused.
 
-These rules, by which the searches save work, are proved one by one:
+These four shortcuts in the searches are proved, each by itself. Their other shortcuts, and the
+searches as a whole, are only tested.
 
 - Choices that differ only in how often they work the outermost repeats form a *family*, and all
   have the rows that are planned for it.
 - Counts that share a lane because they're whole repeats apart fail on the same row, or all work and
   are as symmetrical as each other, with every choice in the family.
-- The arithmetic that turns a distance from a request into ranges of widths, lengths and counts never
-  leaves out a size that's that near and could beat the worst on the list.
+- The main search for sizes only looks at the widths, lengths and counts that are near enough to your
+  request. Those ranges never leave out a size that could beat the worst on the list.
 - A list only turns a size away, or drops one, when it's full of sizes that are no worse.
 
 ### Checked on every run
@@ -185,9 +191,8 @@ request. It can't notice a better choice or a nearer size that the lanes missed.
   multiple up to the limit on a row. Their answers are compared with the proved code, and with
   src/by_hand.tests, on generated patterns that include very wide and very steep rows.
 - **That no nearer size is passed over,** as a whole. That includes being told that no size
-  works. The rules above are proved, but the search that applies them isn't, and it also rules sizes
-  out by knitting and joining them in lanes. It's compared with knitting every row of every count
-  and choice.
+  works. Besides the proved shortcuts, the search rules sizes out by knitting and joining them in
+  lanes. It's compared with knitting every row of every count and choice.
 - **That a size is one you asked for:** within the ranges of `cast on`, the sections and `--with`,
   and symmetrical if you gave `--symmetrical`. The order of ties is only tested too.
 - **That `--gauge` is read as you wrote it,** and is the gauge that the tables and sheets are given.
