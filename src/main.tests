@@ -645,6 +645,48 @@ test "a sheet's heading is at the knitter's gauge, for a size or a count" with s
   )
 }
 
+test "taller rows take more yarn, in a table and in a sheet's heading" with scenarios {
+  with_pattern(haapsalu.utf8_lossy(), () => {
+    expect_output(
+      "shawl --size 50x215 --gauge 19x18",
+      """
+        Near 50x215 cm
+          Width    Length  Cast on  edge  gap  body  Rows   Yarn
+        50.0 cm  215.0 cm       95     3    4    37   387  807 m  symmetrical
+        50.0 cm  215.0 cm       95     6    3    37   387  807 m  symmetrical
+        48.9 cm  215.0 cm       93     5    3    37   387  792 m  symmetrical
+        """,
+    )
+    expect run_command("shawl --size 50x215 --gauge 19x18 --write").stdout.lines()[1]
+      == "50.0 x 215.0 cm, 387 rows, 807 m, symmetrical"
+  })
+}
+
+test "a stitch that's taller takes more yarn, whether it's wider or narrower" with scenarios {
+  with_pattern(eyelets, () => {
+    expect_output(
+      "shawl --size 9x9 --gauge 16x12.5 --write",
+      """
+        Cast on 13 with body=6
+        8.1 x 9.6 cm, 12 rows, 7 m, symmetrical
+        Row 1: k2, [yo, k2tog, k1] 3 times, k2 (13 sts)
+        Row 2: p13 (13 sts)
+        Rows 3-12: repeat rows 1-2, 5 more times
+        """,
+    )
+    expect_output(
+      "shawl --size 6x7 --gauge 25x20",
+      """
+        Near 6x7 cm
+         Width  Length  Cast on  body  Rows  Yarn
+        6.4 cm  7.0 cm       16     7    14   6 m  symmetrical
+        5.2 cm  7.0 cm       13     7    14   5 m  symmetrical
+        6.4 cm  6.0 cm       16     6    12   6 m  symmetrical
+        """,
+    )
+  })
+}
+
 // The swatch has 20 stitches to 10 cm, and gives 5.25 m for this.
 const garter = """
   swatch 20 stitches x 20 rows = 10 x 8 cm, 20 m
