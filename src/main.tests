@@ -740,8 +740,10 @@ fn plain_sizes(pattern: Pattern, stitch_tenths: Int, row_tenths: Int) -> List<Te
       width = widest.mul_div(1000, stitch_tenths, :half_up) else panic("it's small")
       length = rows.mul_div(1000, row_tenths, :half_up) else panic("it's small")
 
-      // A loop of the swatch takes half a meter, and 19 of its stitches come to 10 cm.
-      yarn = max(shawl.loops.ceil_div(2), (shawl.loops * 190).ceil_div(2 * stitch_tenths))
+      // A loop of the swatch takes half a meter, and 19 of its stitches or 26 rows come to 10 cm.
+      wider = (shawl.loops * 190).ceil_div(2 * stitch_tenths)
+      taller = (shawl.loops * 260).ceil_div(2 * row_tenths)
+      yarn = max(shawl.loops.ceil_div(2), max(wider, taller))
       sections = lengths.map(each => "{each}").join(" ")
       line = "{tenths(width)} cm {tenths(length)} cm {cast_on} {sections} {rows} {yarn} m"
       distance = (width - 60).abs() + (length - 25).abs()
@@ -774,6 +776,33 @@ test "at any gauge, the table has the sizes that knitting by hand gives" (
     lines = result.stdout.lines().map(line => line.words().list().join(" "))
     expect lines[min(2, lines.size)..] == wanted
   })
+}
+
+// This goes by the figures that the knitter reads, and not by the rule for the yarn.
+test "the same stitches never make a larger shawl without as much more yarn" (
+  across: u16,
+  along: u16,
+) with scenarios {
+  gauge = "{tenths(1 + across % 400)}x{tenths(1 + along % 400)}"
+  with_pattern(haapsalu.utf8_lossy(), () => {
+    (usual, own) =
+      (heading_of("shawl -c 95 --write"), heading_of("shawl -c 95 --write --gauge {gauge}"))
+    expect own.yarn >= usual.yarn
+
+    // Each figure may have been rounded up by one.
+    expect own.yarn * (usual.width + 1) >= (usual.yarn - 1) * (own.width - 1)
+    expect own.yarn * (usual.length + 1) >= (usual.yarn - 1) * (own.length - 1)
+  })
+}
+
+// These are in millimeters and meters.
+data Heading { width: Int, length: Int, yarn: Int }
+
+fn heading_of(arguments: Str) -> Heading {
+  line = run_command(arguments).stdout.lines()[1].replace(".", "")
+  [width, length, _, yarn] =
+    line.words().filter_map(word => word.to_int()) else panic("a heading has four figures")
+  Heading { width, length, yarn }
 }
 
 test "any other form of gauge is refused" with scenarios {

@@ -133,14 +133,15 @@ pub fn Fabric.yarn_for(self, loops: Int) -> i128 {
   max(scaled, @swatch.yarn_for(loops))
 }
 
-// The meters cover the loops at the swatch's rate, and also at that rate times the width of a
-// stitch here over its width in the swatch. Both sides are multiplied out, so that nothing is
-// rounded.
+// The meters cover the loops at the swatch's rate, at that rate times the width of a stitch here
+// over its width in the swatch, and likewise for its height. Both sides are multiplied out, so that
+// nothing is rounded.
 pub spec fn Fabric.is_enough(self, meters: i128, loops: Int) -> Bool {
   sample = @swatch.gauge
   (bought, needed) = (100 * meters * sample.stitches * sample.rows, loops * @swatch.yarn.units)
-  (here, in_swatch) = (@gauge.width.units * sample.stitches, sample.width.units * @gauge.stitches)
-  bought >= needed and bought * in_swatch >= needed * here
+  (wide, as_wide) = (@gauge.width.units * sample.stitches, sample.width.units * @gauge.stitches)
+  (tall, as_tall) = (@gauge.length.units * sample.rows, sample.length.units * @gauge.rows)
+  bought >= needed and bought * as_wide >= needed * wide and bought * as_tall >= needed * tall
 }
 
 test "a swatch gives sizes and yarn" {
