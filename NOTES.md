@@ -1,11 +1,7 @@
 # Notes
 
 ## Open questions
-1. Should a gauge that's tighter than the swatch's lower the yarn? The ticket for `--gauge` scales the
-   yarn by the width of a stitch, so 22 stitches against 19 would get 19/22 of what the swatch gives.
-   That's less than the swatch says the stitches take, which rules 6 and 7 forbid, and the ticket
-   doesn't name them. So for now the yarn is only scaled up, and a tighter gauge gets the swatch's own
-   figure. To scale it down too, those two rules would have to allow for the gauge.
+None.
 
 ## Rules that must always hold
 1. In every size that I'm offered, each row uses exactly the stitches that the row before it made.
@@ -23,6 +19,8 @@
 10. Each row of a sheet uses exactly the stitches that the row before it made, and the count at its
     end is what's on my needle.
 11. With `--gauge`, each width and length is what I'd knit at that gauge, to the nearest millimeter.
+12. With `--gauge`, my yarn grows with a stitch's width or its height, whichever grew more, and is
+    never less than the swatch gives.
 
 ## Other rules
 - The center starts in the middle of the cast-on and is carried up through the rows like a marker,

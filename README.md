@@ -43,8 +43,9 @@ This pattern's swatch has 19 stitches and 26 rows to 10 cm. If you get 16 and 24
 - **Each number** is from 0.1 to 1000, with at most one decimal. The pattern has to have a swatch.
 - **Widths and lengths** are at your gauge, in the tables and in a sheet's heading, and the nearest
   sizes are chosen by them. The count lines, and the rows of a given cast-on and lengths, don't change.
-- **A wider stitch takes more yarn,** in proportion: here 19/16 of what the swatch gives. The rows of
-  your gauge play no part, and the yarn is rounded up just once, at the end.
+- **A larger stitch takes more yarn,** in proportion to its width or its height, whichever grew more.
+  Here that's 19/16 of what the swatch gives, and at `--gauge 19x18` it's 26/18. The yarn is rounded up
+  just once, at the end.
 - **A tighter gauge doesn't lower the yarn.** You're never told to buy less than the swatch gives for
   the same stitches, so you may have some left over.
 
@@ -141,8 +142,9 @@ that's said to be centered can then be off it, and a shawl that's marked symmetr
   each motif is on the center.
 - Its rows are those knitted by hand, and its width and length are right to the nearest millimeter,
   at the swatch's gauge or at the one that you give with `--gauge`.
-- Its yarn is the swatch's rate times the loops of all its stitches, scaled up if a stitch is wider at
-  your gauge, and then rounded up to the next meter. At no gauge is it less than the swatch gives.
+- Its yarn is the swatch's rate times the loops of all its stitches, scaled up by a stitch's width or
+  its height at your gauge, whichever grew more, and then rounded up to the next meter. At no gauge is
+  it less than the swatch gives.
 - A size or a count is marked symmetrical exactly when it has as many stitches on each side of the
   center, after every row.
 - With the lengths on its line, a count works exactly when it does by hand, and otherwise fails on

@@ -710,17 +710,16 @@ test "stitches twice as wide take twice the yarn, before it's rounded" with scen
   )
 }
 
-// This is the open question in NOTES.md.
 test "a tighter gauge makes a smaller shawl, but never less yarn than the swatch gives"
     with scenarios {
   with_pattern(
     garter,
     () => expect_output(
-      "shawl --size 21 --gauge 40x10",
+      "shawl --size 21 --gauge 40x40",
       """
         Near 21 cm
          Width  Length  Cast on  Rows  Yarn
-        5.3 cm  4.0 cm       21     4   6 m  symmetrical
+        5.3 cm  1.0 cm       21     4   6 m  symmetrical
         """,
     ),
   )

@@ -117,8 +117,8 @@ pub fn Swatch.yarn_for(self, loops: Int) -> i128 {
   (i128(loops) * @yarn.units + divisor - 1) / divisor
 }
 
-// Returns whole meters. A wider stitch takes more yarn in proportion. A narrower one is given as
-// much as the swatch's, since nobody may be told to buy less than that (NOTES.md, rules 6 and 7).
+// Returns whole meters. The yarn grows with a stitch's width or its height, whichever grew more. A
+// smaller stitch is given as much as the swatch's (NOTES.md, rules 6 and 12).
 pub fn Fabric.yarn_for(self, loops: Int) -> i128 {
   require loops >= 0
   claim @is_enough(result, loops) and not @is_enough(result - 1, loops)
@@ -127,10 +127,30 @@ pub fn Fabric.yarn_for(self, loops: Int) -> i128 {
   claim result >= @swatch.yarn_for(loops)
   claim if @gauge == @swatch.gauge { result == @swatch.yarn_for(loops) }
 
+  turned = Swatch { ..@swatch, gauge: @swatch.gauge.sideways() }
+  by_width = @swatch.yarn_by_width(@gauge, loops)
+  by_height = turned.yarn_by_width(@gauge.sideways(), loops)
+  max(max(by_width, by_height), @swatch.yarn_for(loops))
+}
+
+fn Gauge.sideways(self) -> Gauge {
+  Gauge { stitches: @rows, rows: @stitches, width: @length, length: @width }
+}
+
+// Returns whole meters, scaled by the width of a stitch at the knitter's gauge.
+fn Swatch.yarn_by_width(self, own: Gauge, loops: Int) -> i128 {
+  require loops >= 0
+  spec needed = loops * @yarn.units * (own.width.units * @gauge.stitches)
+  spec narrow = @gauge.width.units * own.stitches
+  claim 100 * result * @gauge.stitches * @gauge.rows * narrow >= needed
+  claim 100 * (result - 1) * @gauge.stitches * @gauge.rows * narrow < needed
+  claim if own == @gauge {
+    100 * (result - 1) * @gauge.stitches * @gauge.rows < loops * @yarn.units
+  }
+
   // The swatch's stitches cancel out, between its yarn for a stitch and its width of one.
-  divisor = i128(100 * @swatch.gauge.rows * @gauge.stitches) * @swatch.gauge.width.units
-  scaled = (i128(loops) * @swatch.yarn.units * @gauge.width.units + divisor - 1) / divisor
-  max(scaled, @swatch.yarn_for(loops))
+  divisor = i128(100 * @gauge.rows * own.stitches) * @gauge.width.units
+  (i128(loops) * @yarn.units * own.width.units + divisor - 1) / divisor
 }
 
 // The meters cover the loops at the swatch's rate, at that rate times the width of a stitch here

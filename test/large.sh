@@ -44,12 +44,13 @@ Near 1 cm
 250000.5 cm  400000.0 cm        1  1000000  2500015001 m
 END
 
-# At the loosest gauge a stitch is 200 times as wide as the swatch's, so a loop takes 2 m.
+# At the loosest gauge a stitch is 200 times as wide as the swatch's, and 250 times as tall. So a
+# loop takes 2.5 m.
 "$PROGRAM" long.lace --size 1 --nearest 1 --gauge 0.1x0.1 > out
 diff - out <<END
 Near 1 cm
         Width          Length  Cast on     Rows            Yarn
-50000100.0 cm  100000000.0 cm        1  1000000  500003000002 m
+50000100.0 cm  100000000.0 cm        1  1000000  625003750003 m
 END
 
 # At the tightest, counts 1 to 4 all round to the same width.
