@@ -233,6 +233,13 @@ test "a bad pattern or option is refused" with scenarios {
   })
 }
 
+test "a row with too many loops isn't said to have too many stitches" with scenarios {
+  with_pattern(
+    "cast on 999995\nrow k999994, nupp\n",
+    () => expect_refusal("shawl", "shawl:2: the row can take more than 1,000,000 loops of yarn"),
+  )
+}
+
 const can_have_no_rows = "shawl: it can have no rows. Some section has to start above 0, "
   + "or a row has to go outside the repeats"
 

@@ -109,7 +109,7 @@ test "a pattern that's too large is refused" {
   expect fault_in("section a 1..1000\nrow [k a] a times, k1")
     == "2: the row can have more than 1,000,000 stitches"
   expect fault_in("cast on 1\nrow {each("k", "sl")}999994, nupp")
-    == "2: the row can have more than 1,000,000 stitches"
+    == "2: the row can take more than 1,000,000 loops of yarn"
   expect fault_in("cast on 1\nrow k\nrepeat 1000000 times\nrow k\nend")
     == "0: it can have more than 1,000,000 rows"
   expect fault_in(
