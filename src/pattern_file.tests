@@ -1,3 +1,4 @@
+import random
 import tasks
 import ./by_hand
 import ./random_pattern
@@ -117,6 +118,31 @@ test "a pattern that's too large is refused" {
   ) == "0: its sections have too many choices to count"
   expect fault_in("row " + "[".repeat(101)) == "1: the brackets are nested too deeply"
   expect fault_in("repeat 1 times\n".repeat(101)) == "101: the repeats are nested too deeply"
+}
+
+test "a large row is refused just when a total is too large, and for that total" (seed: u32) {
+  var rng = random.new(seed), parts = List<Text>(), uses = 0, makes = 0, loops = 0
+  stitches = [("k", 1, 1, 1), ("yo", 0, 1, 1), ("bo", 1, 0, 1), ("cdd", 3, 1, 1), ("nupp", 1, 1, 7)]
+  for _ in 0..3 {
+    (name, used, made, looped) = stitches[rng.below(stitches.size)]
+    times = 1 + rng.below(600)
+    parts.push("[[{name}] a times] {times} times")
+    uses += 1000 * times * used
+    makes += 1000 * times * made
+    loops += 1000 * times * looped
+  }
+
+  middle = each(parts[1], "center [{parts[1]}]", "*k, {parts[1]}*")
+  if middle.starts_with("*") { (uses, makes, loops) = (uses + 1, makes + 1, loops + 1) }
+  text = "cast on 1\nsection a 1..1000\nrow {parts[0]}, {middle}, {parts[2]}"
+  trace(text)
+  if max(uses, makes) > 1_000_000 {
+    expect fault_in(text) == "3: the row can have more than 1,000,000 stitches"
+  } else if loops > 1_000_000 {
+    expect fault_in(text) == "3: the row can take more than 1,000,000 loops of yarn"
+  } else {
+    expect fault_in(text) == "none"
+  }
 }
 
 test "a damaged pattern is read or refused, without a panic or a hang" (
