@@ -50,7 +50,7 @@ None.
   It does count toward the width, and a row of binding off counts toward the length.
 - A row fails if the needle is empty, or if it would make more than 1,000,000 stitches. A pattern is
   refused if its written stitches, loops or rows can pass that number, or if it nests more than about
-  100 deep.
+  100 deep. The refusal only names a row's loops if its stitches aren't too many.
 - If all of one side is decreased away, the center stays at that edge.
 - Yarn is counted in loops. A stitch that's made, cast on, slipped or bound off is one, and so are
   `skp` and `sk2p`. A stitch of the designer's own has a loop for each stitch that it makes, and at

@@ -168,11 +168,25 @@ fn Reader.read_row(edit self, edit line: Scanner, number: Int) {
     :centered(first, motif, second) => @checked_pieces(first) + motif + @checked_pieces(second)
   }
 
-  if tally(pieces, @longest()) is none {
-    fail Mistake { message: "the row can have more than {max_count.with_commas()} stitches" }
-  }
+  if tally(pieces, @longest()) is none { fail too_large(pieces, @longest()) }
 
   @steps.push(:row(number, written))
+}
+
+// The loops are only blamed if the stitches aren't too many.
+fn too_large(pieces: [Piece], lengths: [Count]) -> Mistake {
+  if tally(without_yarn(pieces), lengths) is none {
+    Mistake { message: "the row can have more than {max_count.with_commas()} stitches" }
+  } else {
+    Mistake { message: "the row can take more than {max_count.with_commas()} loops of yarn" }
+  }
+}
+
+fn without_yarn(pieces: [Piece]) -> List<Piece> {
+  pieces.map(piece => match piece {
+    :stitch(stitch, name) => Piece.stitch(Tally { ..stitch, loops: 0 }, name)
+    :group(inner, amount) => Piece.group(without_yarn(inner), amount)
+  })
 }
 
 // Returns the span with its open repeat worked once, and fails if that repeat would never end.
