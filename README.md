@@ -105,6 +105,17 @@ This pattern's swatch has 19 stitches and 26 rows to 10 cm. If you get 16 and 24
 - **The stitches** are `k p sl yo co bo`, which can take a number as in `k3`, and
   `m1 kfb k2tog p2tog ssk skp k3tog p3tog sk2p cdd nupp`. Any can be followed by a section's name, as
   in `k edge`. `stitch` defines another. A nupp counts as one stitch, and takes 7 loops of yarn.
+- **Write a nupp or a bobble as one stitch,** and not as it's knitted. The rows can't say whether new
+  stitches will lie flat, so every stitch that a row makes counts toward the width. If one row opens
+  each nupp into 7 stitches and the next purls them together, a shawl that's said to be 46.8 cm wide
+  can knit up to 24.7 cm. For any size, define a stitch that uses 1 and makes 1, and give all its yarn
+  as `loops`. The next row then works it as one stitch:
+
+      stitch nupp9 uses 1 makes 1 loops 9
+      stitch bobble uses 1 makes 1 loops 16   # three short rows of 5, and the stitch that closes it
+      row *k5, nupp9*, k5
+      row *p1*
+
 - **`[…] 3 times`** is worked that often, and **`*…*`** as often as it fits, which may be not at all.
   A row can have one `*…*`, or one on each side of its motif.
 - **`center […]`** is a motif whose middle has to be on the center. `center []` is the gap between

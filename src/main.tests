@@ -190,6 +190,40 @@ test "a decrease that slips takes one loop, and a designer's stitch may take non
   )
 }
 
+const nupp_swatch = "swatch 19 stitches x 26 rows = 10 x 10 cm, 6.4 m\ncast on 21..201\n"
+
+test "a nupp of any size is one stitch wide, if it's written as one" with scenarios {
+  with_pattern(
+    nupp_swatch + "stitch nupp9 uses 1 makes 1 loops 9\nrow *k5, nupp9*, k5\nrow *p1*",
+    () => expect_output(
+      "shawl --size 50",
+      """
+        Near 50 cm
+          Width  Length  Cast on  Rows  Yarn
+        50.0 cm  0.8 cm       95     2   6 m  symmetrical
+        46.8 cm  0.8 cm       89     2   5 m  symmetrical
+        53.2 cm  0.8 cm      101     2   6 m  symmetrical
+        """,
+    ),
+  )
+}
+
+// README.md warns of this.
+test "a nupp that's written as it's knitted counts toward the width" with scenarios {
+  stitches = "stitch open uses 1 makes 7\nstitch p7tog uses 7 makes 1\n"
+  with_pattern(
+    nupp_swatch + stitches + "row *k5, open*, k5\nrow *p5, p7tog*, p5",
+    () => expect_output(
+      "shawl --size 50 --nearest 1",
+      """
+        Near 50 cm
+          Width  Length  Cast on  Rows  Yarn
+        46.8 cm  0.8 cm       47     2   3 m  symmetrical
+        """,
+    ),
+  )
+}
+
 test "sizes that aren't symmetrical can be left out" with scenarios {
   with_pattern(
     scarf,
