@@ -236,7 +236,7 @@ The lanes get there by not knitting anything twice:
 - A lane skips the passes of a repeat that would each do what the last one did (src/trend.stet).
 - Choices that differ only in how often they work the outermost repeats share their lanes up to the
   repeat where they part ways (src/outcomes.stet).
-- Lanes that come to the same needle there are joined (src/chains.stet, src/pool.stet).
+- Lanes that come to the same needle there are joined (src/chains.stet).
 - In the report, one lane stands for all the wide counts that are whole repeats apart
   (src/counts.stet).
 - For sizes, a count and a choice only get a lane if they could make the list (src/scout.stet).

@@ -13,7 +13,7 @@ type Link = i32
 const nowhere: Link = -1
 
 // It `is_wide_enough` once a row has come within the `widths` that are wanted. `failing_row` is 0
-// if a pass gets through. `sibling` is the first of the `siblings` that have as many stitches.
+// if a pass gets through. `sibling` is the next needle in the same bucket.
 data Needle {
   stitches: i32,
   center: i32,
@@ -22,69 +22,62 @@ data Needle {
   failing_row: i32 = 0,
   next: Link = nowhere,
   sibling: Link = nowhere,
-  siblings: u8 = 0,
 }
 
-// `by_stitches` is indexed from `fewest`. The repeat starts with the first `starts` needles, and
-// `entries` has the origin and the needle of each lane that came in. Needles whose centers are
-// all different hardly ever meet, and soon make it `is_crowded`, which ends the attempt.
+// The repeat starts with the first `starts` needles, and `entries` has the origin and the needle of
+// each lane that came in. The links are complete for fewer than `lengths` passes from those, and no
+// needle that's outside `reach` is needed for that.
 pub type Chains {
   needles: List<Needle> = [],
-  by_stitches: List<Link>,
-  fewest: Count,
-  gain: Int,
+  buckets: List<Link> = [],
+  reach: Window,
   rows: Count,
   widths: Window,
-  most_needles: Int,
-  is_crowded: Bool = false,
   starts: Size = 0,
   entries: List<(i32, Link)> = [],
+  pub readonly lengths: Int = 1,
 }
 
-// This bounds the memory that's used. Wider chains are followed one length at a time.
-const max_span = 1 << 17
+// This bounds the memory that a repeat adds.
+pub const max_new_needles = 1 << 20
 
-// This bounds the time that it takes to find a needle.
-const max_siblings = 8
+// A round with fewer needles than this spends most of its time on getting started.
+const short_round = 64
 
-// Returns the needles that the lanes come to in fewer than `lengths` passes, among others. It's
-// none if too few of them would meet.
-pub fn Chains.of(lanes: Lanes, pass: Pass, lengths: Int, widths: Window) -> Chains? {
-  gain = try (try pass.trend).steady_gain()
+// Returns the stitches that the lanes may have after fewer than `lengths` passes, if each pass adds
+// the same number.
+pub fn steady_reach(lanes: Lanes, pass: Pass, lengths: Int, widths: Window) -> Window? {
+  change = (try pass.trend?.steady_gain()) * (lengths - 1)
   (low, high) = lanes.stitch_range()
-  fewest = max(low + min(gain, 0) * (lengths - 1), 0)
-  span = min(high + max(gain, 0) * (lengths - 1), widths.high) - fewest + 1
-  unjoined = lengths * (lanes.size + 32)
-  if span > min(max_span, unjoined) { return none }
+  Window { low: max(low + min(change, 0), 0), high: min(high + max(change, 0), widths.high) }
+}
 
-  var chains = Chains {
-    by_stitches: List.filled(span, nowhere),
-    fewest,
-    gain,
-    rows: lanes.lane(0).rows,
-    widths,
-    most_needles: min(4 * span, unjoined),
-  }
-
+// Returns the needles that the lanes come to in fewer than `lengths` passes, among others. It stops
+// at fewer lengths once the passes have made more than `most_new` needles.
+pub fn Chains.of(lanes: Lanes, pass: Pass, lengths: Int, widths: Window, most_new: Int) -> Chains {
+  reach = steady_reach(lanes, pass, lengths, widths) else Window { low: 0, high: widths.high }
+  var chains = Chains { reach, rows: lanes.lane(0).rows, widths }
+  chains.make_room(lanes.size + min(lengths, 256))
   chains.entries.reserve(lanes.size)
-  chains.needles.reserve(lanes.size + 64)
   for index in 0..lanes.size {
     lane = lanes.lane(index)
     needle = chains.needle_of(lane)
     chains.entries.push((i32(lane.origin), chains.find(needle) else chains.add(needle)))
-    if chains.is_crowded { return none }
   }
 
   chains.starts = chains.needles.size
   var linked: Size = 0
-  while linked < chains.needles.size {
+  while chains.lengths < lengths and chains.needles.size <= chains.starts + most_new {
     first = replace(edit linked, chains.needles.size)
-    chains.link_from(first, pass)
-    if chains.is_crowded { return none }
+    chains.link_from(first, pass, chains.starts + most_new / 2)
+    chains.lengths = if linked == chains.needles.size { lengths } else { chains.lengths + 1 }
   }
 
+  chains.buckets = []
   chains
 }
+
+pub fn Chains.size(self) -> Size { @needles.size }
 
 inline fn Chains.needle_of(self, lane: Lane) -> Needle {
   Needle {
@@ -95,15 +88,21 @@ inline fn Chains.needle_of(self, lane: Lane) -> Needle {
   }
 }
 
-inline fn Chains.reaches(self, stitches: Int) -> Bool {
-  0 <= stitches - @fewest < @by_stitches.size
+inline fn Chains.reaches(self, stitches: Int) -> Bool { @reach.low <= stitches <= @reach.high }
+
+// Neighboring lanes mostly differ by a stitch and lean alike, so those get neighboring buckets.
+inline fn Chains.bucket_of(self, needle: Needle) -> Size {
+  lean = u32.wrap(needle.center - needle.stitches)
+  start = (Int(lean *% 2_654_435_769) * @buckets.size) >> 32
+  (start + needle.stitches) & (@buckets.size - 1)
 }
 
 inline fn Chains.find(self, wanted: Needle) -> Link? {
-  var link = @by_stitches[wanted.stitches - @fewest]
+  var link = @buckets[@bucket_of(wanted)]
   while link != nowhere {
     needle = @needles[link]
-    if needle.center == wanted.center
+    if needle.stitches == wanted.stitches
+        and needle.center == wanted.center
         and needle.is_symmetrical == wanted.is_symmetrical
         and needle.is_wide_enough == wanted.is_wide_enough {
       return link
@@ -116,20 +115,30 @@ inline fn Chains.find(self, wanted: Needle) -> Link? {
 }
 
 inline fn Chains.add(edit self, needle: Needle) -> Link {
+  if @needles.size == @buckets.size { @make_room(@needles.size) }
   link = Link(@needles.size)
-  sibling = replace(edit @by_stitches[needle.stitches - @fewest], link)
-  siblings = if sibling == nowhere { 0 } else { @needles[sibling].siblings + 1 }
-  @needles.push(Needle { ..needle, sibling, siblings })
-  if siblings >= max_siblings or link >= @most_needles { @is_crowded = true }
+  sibling = replace(edit @buckets[@bucket_of(needle)], link)
+  @needles.push(Needle { ..needle, sibling })
   link
 }
 
-// Works a pass on the needles from `first` on, and adds the new ones that it makes.
-fn Chains.link_from(edit self, first: Size, pass: Pass) {
+// Makes more than this many buckets. Their number is a power of two.
+fn Chains.make_room(edit self, needles: Int) {
+  @buckets = List.filled(1 << needles.bit_width(), nowhere)
+  @needles.reserve_exact(@buckets.size - @needles.size)
+  for link in 0..@needles.size {
+    @needles[link].sibling = replace(edit @buckets[@bucket_of(@needles[link])], Link(link))
+  }
+}
+
+// Works a pass on the needles from `first` on, and adds the new ones that it makes. It may guess at
+// more, until there are `most_needles`.
+fn Chains.link_from(edit self, first: Size, pass: Pass, most_needles: Int) {
   var lanes = @lanes(first)
   lanes.work(pass, 1)
   lanes.fail_if_wider(@widths.high)
   lanes.drop_failed((origin, failing_row) => { @needles[origin].failing_row = i32(failing_row) })
+  gain = if lanes.size < short_round { pass.trend?.steady_gain() } else { none }
   for index in 0..lanes.size {
     lane = lanes.lane(index)
     if not @reaches(lane.stitches) { continue }
@@ -141,21 +150,21 @@ fn Chains.link_from(edit self, first: Size, pass: Pass) {
     }
 
     @needles[lane.origin].next = @add(made)
-    if Int(made.center) - @needles[lane.origin].center == @gain { @add_likely(made) }
-    if @is_crowded { return }
+    shift = Int(made.center) - @needles[lane.origin].center
+    if gain == shift { @add_likely(made, shift, most_needles) }
   }
 }
 
 // Adds the needles that would follow if each pass changed both sides evenly. That lets the next
 // round fill its vectors, and a needle that's guessed wrong is merely never linked to.
-fn Chains.add_likely(edit self, start: Needle) {
+fn Chains.add_likely(edit self, start: Needle, gain: Int, most_needles: Int) {
   var needle = start
-  while not @is_crowded
-      and @reaches(needle.stitches + @gain)
-      and needle.center + @gain >= 0
-      and needle.center <= 2 * needle.stitches + @gain {
-    needle.stitches += i32(@gain)
-    needle.center += i32(@gain)
+  while @needles.size < most_needles
+      and @reaches(needle.stitches + gain)
+      and needle.center + gain >= 0
+      and needle.center <= 2 * needle.stitches + gain {
+    needle.stitches += i32(gain)
+    needle.center += i32(gain)
     if @find(needle) is not none { return }
     _ = @add(needle)
   }
@@ -179,41 +188,52 @@ pub fn Chains.lanes(self, first: Size = 0) -> Lanes {
 pub fn Chains.add_outcomes(
   self,
   after: [Outcome],
-  lengths: Int,
   turn: Turn,
   failing_rank: Int,
   edit outcomes: [Outcome],
 ) {
-  var slider = Slider { lengths, turn, totals: List.filled(@starts, Outcome {}) }
+  var slider = Slider {
+    lengths: @lengths,
+    turn,
+    totals: List.filled(@starts, Outcome {}),
+    is_walked: List.filled(@needles.size, false),
+  }
+
+  var is_top = List.filled(@needles.size, true)
+  for needle in @needles {
+    if needle.next != nowhere { is_top[needle.next] = false }
+  }
 
   // A chain is walked from its top, so that it's walked only once.
-  for step in 0..@by_stitches.size {
-    var link = @by_stitches[if @gain > 0 { step } else { @by_stitches.size - 1 - step }]
-    while link != nowhere {
-      if slider.wants(link) {
-        if @needles[link].next == link {
-          slider.totals[link] = turn.over_all(after[link], lengths)
-        } else {
-          @trace_chain(link, after, failing_rank, edit slider)
-          slider.slide()
-        }
-      }
+  for link in 0..@needles.size {
+    if is_top[link] { @walk_chain(Link(link), after, failing_rank, edit slider) }
+  }
 
-      link = @needles[link].sibling
+  // The rest go round in circles. Most are settled, or swap sides with each pass.
+  for link in 0..@starts {
+    if slider.is_walked[link] { continue }
+
+    next = @needles[link].next
+    if @needles[next].next == link {
+      slider.totals[link] = turn.over_both(after[link], after[next], @lengths)
+    } else {
+      @walk_chain(Link(link), after, failing_rank, edit slider)
     }
   }
 
   for (origin, link) in @entries { outcomes[origin].add(slider.totals[link]) }
 }
 
-// Follows the links until the last start on the way has run out of lengths.
-fn Chains.trace_chain(self, top: Link, after: [Outcome], failing_rank: Int, edit slider: Slider) {
+// Follows the links past the needles that are new, until the last start on the way has run out of
+// lengths. Then it adds up the outcomes of those starts.
+fn Chains.walk_chain(self, top: Link, after: [Outcome], failing_rank: Int, edit slider: Slider) {
   slider.path.clear()
   slider.starts.clear()
-  var link = top, end = 1
-  while link != nowhere and slider.path.size < end {
-    if slider.wants(link) {
-      slider.totals[link] = after[link]
+  var link = top, end = 0
+  while link != nowhere {
+    is_new = not replace(edit slider.is_walked[link], true)
+    if not is_new and slider.path.size >= end { break }
+    if is_new and link < @starts {
       slider.starts.push((i32(slider.path.size), link))
       end = slider.path.size + slider.lengths
     }
@@ -229,6 +249,8 @@ fn Chains.trace_chain(self, top: Link, after: [Outcome], failing_rank: Int, edit
       slider.path.push(Outcome { rank: failing_rank + rows_before * max_spread })
     }
   }
+
+  slider.slide()
 }
 
 // Adds up a window of `lengths` outcomes at each of the `starts` along a `path`, into `totals`.
@@ -236,13 +258,10 @@ type Slider {
   lengths: Int,
   turn: Turn,
   totals: List<Outcome>,
+  is_walked: List<Bool>,
   path: List<Outcome> = [],
   starts: List<(i32, Link)> = [],
   heads: List<Outcome> = [],
-}
-
-inline fn Slider.wants(self, link: Link) -> Bool {
-  link < @totals.size and @totals[link] == Outcome {}
 }
 
 // The path is cut into pieces as long as a window, so that each window is the tail of one piece and

@@ -5,7 +5,6 @@ import ./families { Dial, max_spread }
 import ./lanes { width }
 import ./pattern { Range }
 import ./plan { Leg, Pass }
-import ./pool { Pool }
 import ./reach { Window }
 import ./row { Count, max_count }
 import ./sweep { Lanes }
@@ -37,23 +36,31 @@ pub inline fn Turn.after(self, outcome: Outcome, turns: Int) -> Outcome {
   Outcome { ..outcome, rank: outcome.rank + turns * step }
 }
 
-// Returns the total for a needle that has this outcome after each of `lengths` numbers of passes.
-pub fn Turn.over_all(self, outcome: Outcome, lengths: Int) -> Outcome {
-  rank = max(outcome.rank, @after(outcome, lengths - 1).rank)
-  Outcome { rank, working: outcome.working * lengths }
+// Returns the total over `lengths` numbers of passes, for a needle that has one outcome after an
+// even number and another after an odd one.
+pub fn Turn.over_both(self, even: Outcome, odd: Outcome, lengths: Int) -> Outcome {
+  var total = Outcome { working: (lengths + 1) / 2 * even.working + lengths / 2 * odd.working }
+  for turns in [0, 1, lengths - 2, lengths - 1] {
+    if not 0 <= turns < lengths { continue }
+    total.rank = max(total.rank, @after(if turns % 2 == 0 { even } else { odd }, turns).rank)
+  }
+
+  total
 }
 
 // A choice only counts as working if its widest row is within `widths`. `effort` is about how many
 // lanes have been taken through a leg. `costly_legs` is the fewest legs at the end of the shawl
-// that have been found worth a pool.
+// that have been found worth joining any lanes for, and `most_new` is how many needles may be made
+// for that at a time.
 pub data Follower {
   widths: Window = Window { low: 0, high: max_count },
   effort: Int = 0,
   costly_legs: Int = Int.max_value(),
+  most_new: Int = chains.max_new_needles,
 }
 
-// Lanes are pooled if the later legs take this much effort for each, which hides the pool's own.
-const pool_margin = 64
+// A needle in a chain takes about as long as knitting this many lanes.
+const join_margin = 16
 
 // More counts than this shouldn't be followed together, to keep their lanes in the cache.
 pub const batch_size = 16_384
@@ -75,11 +82,11 @@ data Section { dial: Dial, idle_rows: Count = 0 }
 // has `idle_rows` that the lanes haven't counted.
 data Branch { sections: List<Section>, choice: Int = 0, idle_rows: Count = 0 }
 
-fn Branch.drop_shortest(edit self, section: Size) {
+fn Branch.drop_shortest(edit self, section: Size, lengths: Count) {
   Section { dial, idle_rows } = copy @sections[section]
-  @choice += dial.weight
-  @idle_rows += idle_rows
-  @sections[section].dial.lengths = Range { ..dial.lengths, low: dial.lengths.low + 1 }
+  @choice += lengths * dial.weight
+  @idle_rows += lengths * idle_rows
+  @sections[section].dial.lengths = Range { ..dial.lengths, low: dial.lengths.low + lengths }
 }
 
 fn Branch.times_of(self, leg: Leg) -> Range {
@@ -152,20 +159,95 @@ fn Follower.follow(
       continue
     }
 
-    // Lanes that meet can only be joined if nothing else depends on how many passes they took.
-    is_last_use = legs[index + 1..].all(later => later.times != leg.times)
-    is_only_use = is_last_use and branch.sections[section].idle_rows == 0
-    if is_only_use and Chains.of(lanes, leg.pass, times.size(), @widths) is some(joined) {
-      _ = take lanes
-      @follow_joined(legs[index..], section, branch, joined, edit outcomes)
-    } else {
-      @follow_each_length(legs[index..], section, is_last_use, branch, lanes, edit outcomes)
-    }
-
+    @follow_each_length(legs[index..], section, branch, lanes, edit outcomes)
     return
   }
 
   branch.finish(lanes, @widths.low, edit outcomes)
+}
+
+// The lanes have worked the first leg as few times as its section allows.
+fn Follower.follow_each_length(
+  edit self,
+  legs: [Leg],
+  section: Size,
+  take branch: Branch,
+  take lanes: Lanes,
+  edit outcomes: [Outcome],
+) {
+  (pass, later) = (legs[0].pass, legs[1..])
+
+  // Lanes that meet can only be joined if no later leg depends on how many passes they took.
+  may_join = later.all(leg => leg.times != legs[0].times)
+  var is_first = true, may_meet = true
+  while lanes.size > 0 {
+    Section { dial: Dial { lengths, .. }, idle_rows } = copy branch.sections[section]
+    var followed = 1
+    if may_join and @needles_to_allow(lanes, legs, lengths.size(), may_meet) is some(most_new) {
+      joined = Chains.of(lanes, pass, lengths.size(), @widths, most_new)
+      followed = joined.lengths
+      may_meet = join_margin * joined.size() <= 2 * followed * lanes.size
+
+      // After an idle repeat, a lane that fails here gets furthest with the longest length. The
+      // chains would give it the shortest.
+      if idle_rows > 0 {
+        var longest = copy lanes
+        @work(pass, followed - 1, branch, edit longest, edit outcomes)
+      }
+
+      if followed == lengths.size() { lanes = Lanes() }
+      @follow_joined(legs, section, branch, joined, edit outcomes)
+    } else {
+      may_meet = false
+
+      // The lanes often settle once a pass has dropped those that it doesn't suit.
+      var chosen = copy branch
+      if not is_first and lengths.size() > 1 and lanes.are_settled(pass, @widths) {
+        chosen.sections[section].idle_rows += pass.rows
+        followed = lengths.size()
+      } else {
+        chosen.sections[section].dial.lengths = Range.single(lengths.low)
+      }
+
+      @follow_later(later, chosen, copy lanes, edit outcomes)
+    }
+
+    if followed == lengths.size() { return }
+    is_first = false
+    branch.drop_shortest(section, followed)
+    @work(pass, followed, branch, edit lanes, edit outcomes)
+  }
+}
+
+// Returns how many new needles it's worth making to join the lanes in the first leg, if any.
+fn Follower.needles_to_allow(
+  self,
+  lanes: Lanes,
+  legs: [Leg],
+  lengths: Int,
+  may_meet: Bool,
+) -> Int? {
+  if legs.size - 1 >= @costly_legs { return @most_new }
+  if not may_meet { return none }
+
+  // Lanes whose centers are alike soon meet, and a few needles for each count of stitches will do.
+  unjoined = lengths * (lanes.size + 2 * width)
+  span = (try chains.steady_reach(lanes, legs[0].pass, lengths, @widths)).size()
+  if span > unjoined { return none }
+  min(max(4 * span, unjoined / join_margin), @most_new)
+}
+
+// Follows the legs after a repeat, and notes whether they're costly.
+fn Follower.follow_later(
+  edit self,
+  legs: [Leg],
+  take branch: Branch,
+  take lanes: Lanes,
+  edit outcomes: [Outcome],
+) {
+  most_effort = @effort + join_margin * (lanes.size + width)
+  @follow(legs, branch, lanes, edit outcomes)
+  if @effort > most_effort { @costly_legs = min(@costly_legs, legs.size) }
 }
 
 // Knits the later legs once from each needle that the first can end with.
@@ -177,83 +259,15 @@ fn Follower.follow_joined(
   joined: Chains,
   edit outcomes: [Outcome],
 ) {
-  Dial { lengths, weight } = copy branch.sections[section].dial
-  branch.sections[section].dial.lengths = Range.single(lengths.low)
+  Section { dial, idle_rows } = copy branch.sections[section]
+  branch.sections[section].dial.lengths = Range.single(dial.lengths.low)
   failing_rank = branch.failing_rank()
 
   lanes = joined.lanes()
   var after = List.filled(lanes.size, Outcome {})
   @effort += 2 * lanes.size
-  @follow(legs[1..], branch, lanes, edit after)
+  @follow_later(legs[1..], branch, lanes, edit after)
 
-  turn = Turn { weight, rows: legs[0].pass.rows }
-  joined.add_outcomes(after, lengths.size(), turn, failing_rank, edit outcomes)
-}
-
-// The lanes have worked the first leg as few times as its section allows.
-fn Follower.follow_each_length(
-  edit self,
-  legs: [Leg],
-  section: Size,
-  may_pool: Bool,
-  start: Branch,
-  take lanes: Lanes,
-  edit outcomes: [Outcome],
-) {
-  (lengths, later) = (start.sections[section].dial.lengths, legs[1..])
-  var branch = copy start, pool = Pool(lanes.lane(0).rows, @widths.low)
-  for length in lengths.low..=lengths.high {
-    if length > lengths.low {
-      branch.drop_shortest(section)
-      @work(legs[0].pass, 1, branch, edit lanes, edit outcomes)
-      if lanes.size == 0 { break }
-    }
-
-    if may_pool and later.size >= @costly_legs {
-      pool.add(lanes, length - lengths.low)
-      if pool.is_full() { @follow_pool(legs, section, start, edit pool, edit outcomes) }
-      continue
-    }
-
-    // The lanes often settle once a pass has dropped those that it doesn't suit.
-    is_idle = lengths.low < length < lengths.high and lanes.are_settled(legs[0].pass, @widths)
-    var chosen = copy branch
-    if is_idle {
-      chosen.sections[section].idle_rows += legs[0].pass.rows
-    } else {
-      chosen.sections[section].dial.lengths = Range.single(length)
-    }
-
-    effort_before = @effort
-    @follow(later, chosen, copy lanes, edit outcomes)
-    if @effort - effort_before > pool_margin * (lanes.size + width) {
-      @costly_legs = min(@costly_legs, later.size)
-    }
-
-    if is_idle { break }
-  }
-
-  if not pool.is_empty() { @follow_pool(legs, section, start, edit pool, edit outcomes) }
-}
-
-// Knits the later legs once from each needle in the pool, and empties it.
-fn Follower.follow_pool(
-  edit self,
-  legs: [Leg],
-  section: Size,
-  take branch: Branch,
-  edit pool: Pool,
-  edit outcomes: [Outcome],
-) {
-  Section { dial, idle_rows } = copy branch.sections[section]
-  branch.sections[section].dial.lengths = Range.single(dial.lengths.low)
-
-  lanes = pool.lanes()
-  var after = List.filled(lanes.size, Outcome {})
-  @follow(legs[1..], branch, lanes, edit after)
-  pool.drain(
-    after,
-    Turn { weight: dial.weight, rows: idle_rows + legs[0].pass.rows },
-    edit outcomes,
-  )
+  turn = Turn { weight: dial.weight, rows: idle_rows + legs[0].pass.rows }
+  joined.add_outcomes(after, turn, failing_rank, edit outcomes)
 }

@@ -22,12 +22,9 @@ fn plain_outcome(pattern: Pattern, cast_on: Count, widths: Window) -> (Int, (Int
   (working, best)
 }
 
-fn expect_same_as_plain(text: Str, counts: Range, widths: Window) {
-  pattern = pattern_file.parse(text)
+// Returns each count's outcome over all the families.
+fn follow_all(take follower: Follower, pattern: Pattern, counts: Range) -> List<Outcome> {
   all = Families.of(pattern)
-
-  // With no costly legs, the lanes are pooled wherever they can be.
-  var follower = Follower { widths, costly_legs: each(Int.max_value(), 0) }
   var totals = List.filled(counts.size(), Outcome {})
   for number in 0..all.size {
     family = all.get(number)
@@ -36,7 +33,20 @@ fn expect_same_as_plain(text: Str, counts: Range, widths: Window) {
     }
   }
 
-  for index, total in totals {
+  totals
+}
+
+fn expect_same_as_plain(text: Str, counts: Range, widths: Window) {
+  pattern = pattern_file.parse(text)
+
+  // With no costly legs, the lanes are joined wherever they can be.
+  follower = each(
+    Follower { widths },
+    Follower { widths, costly_legs: 0 },
+    Follower { widths, costly_legs: 0, most_new: 5 },
+  )
+
+  for index, total in follow_all(follower, pattern, counts) {
     best = if total.score() >= works { (total.score(), total.choice()) } else { none }
     expect (total.working, best) == plain_outcome(pattern, counts.low + index, widths)
   }
@@ -63,25 +73,46 @@ test "a row may be the widest in the middle of a pass" {
   expect_same_as_plain(text, counts, Window { low: 21, high: each(21, 24) })
 }
 
-fn expect_same_when_pooled(text: Str, counts: Range) {
-  family = Families.of(pattern_file.parse(text)).get(0)
-  var pooled = Follower { costly_legs: 0 }
-  found = pooled.of_counts(family.legs, family.dials, counts)
-
-  // These legs are too cheap for a plain follower to start a pool.
+fn expect_same_when_joined(text: Str, counts: Range) {
+  pattern = pattern_file.parse(text)
+  most_new = each(chains.max_new_needles, 3 * counts.size())
+  found = follow_all(Follower { costly_legs: 0, most_new }, pattern, counts)
   for index in 0..counts.size() by counts.size().ceil_div(40) {
-    var apart = Follower {}
-    expect [found[index]]
-      == apart.of_counts(family.legs, family.dials, Range.single(counts.low + index))
-    expect apart.costly_legs == Int.max_value()
+    var apart = Outcome {}
+    for choice in 0..pattern.choices() {
+      apart.add(outcome_alone(pattern, choice, counts.low + index))
+    }
+
+    expect found[index] == apart
   }
 }
 
-test "pooled lanes fail on the same rows, even after an idle repeat or when the pool fills up" {
+fn outcome_alone(pattern: Pattern, choice: Int, cast_on: Count) -> Outcome {
+  knitted = knitting.knit(plan.plan(pattern, pattern.lengths_of(choice)), cast_on) catch failure {
+    return Outcome { rank: failure.row * max_spread - choice }
+  }
+
+  score = if knitted.is_symmetrical() { symmetrical } else { works }
+  Outcome { rank: score * max_spread - choice, working: 1 }
+}
+
+test "joined lanes fail on the same rows, even after an idle repeat or when the chains fill up" {
   hem = each("", "repeat a times\nrow *k1*\nend\n")
-  expect_same_when_pooled(
+  expect_same_when_joined(
     "cast on 1\nsection a 1..14\n{hem}repeat a times\nrow yo, *k1*\nrow *p1*\nend\n"
       + "row *k9*, center [k1], *k4*",
     Range { low: 1, high: each(40, batch_size) },
   )
+}
+
+test "any lanes may be joined, a few lengths at a time" (seed: u32) {
+  text = random_pattern.shawl(seed).replace("gap 1..2", "gap 2")
+  trace(text)
+  expect_same_when_joined(text, Range { low: seed % 20, high: seed % 20 + seed / 20 % 12 })
+}
+
+test "lanes that shape one side are joined, even once that side is gone" (seed: u32) {
+  text = random_pattern.lopsided(seed)
+  trace(text)
+  expect_same_when_joined(text, Range { low: 1, high: 14 })
 }

@@ -249,3 +249,32 @@ pub fn banded(seed: u32, bands: Int) -> Text {
   if has_hems { blocks += blocks[..bands].reversed() }
   lines + blocks.join("") + "row {pick(edit rng, ["*bo1*", "k1, *k3*"])}\n"
 }
+
+const lopsided_bands: List<Text> = [
+  "row co3, *k1*\nrow *p1*",
+  "row *k1*, co2\nrow *p1*",
+  "row yo, *k1*, k2tog\nrow *p1*",
+  "row ssk, *k1*, yo\nrow *p1*\nrow *k1*\nrow *p1*",
+  "row bo2, *k1*\nrow *p1*",
+  "row *k1*, k2tog\nrow *p2*",
+  "row yo, *k1*, yo\nrow *p1*",
+  "row co4, *k1*\nrow bo5, *k1*",
+  "row yo, *k1*",
+  "row *k1*",
+]
+
+// Writes a shawl with three bands before a motif. Most shape one side, and may use up the other.
+// The sections aren't declared in the order that they're knitted.
+pub fn lopsided(seed: u32) -> Text {
+  var rng = random.new(seed), lines = "cast on 1..14\n", names = ["a", "b", "c"]
+  for name in names {
+    lines += "section {name} {rng.below(2)}..{3 + rng.below(5)}\n"
+  }
+
+  rng.shuffle(edit names)
+  for name in names {
+    lines += "repeat {name} times\n{pick(edit rng, lopsided_bands)}\nend\n"
+  }
+
+  lines + "row *k1*, center [{pick(edit rng, ["", "yo, cdd, yo"])}], *k{1 + rng.below(2)}*\n"
+}
