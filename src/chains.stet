@@ -9,8 +9,8 @@ import ./row { Count }
 import ./sweep { Lane, Lanes }
 
 // A position in `Chains.needles`, or `nowhere`.
-type Link = i32
-const nowhere: Link = -1
+pub type Link = i32
+pub const nowhere: Link = -1
 
 // It `is_wide_enough` once a row has come within the `widths` that are wanted. `failing_row` is 0
 // if a pass gets through. `sibling` is the next needle in the same bucket.
