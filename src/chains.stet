@@ -34,7 +34,7 @@ pub type Chains {
   rows: Count,
   widths: Window,
   starts: Size = 0,
-  entries: List<(i32, Link)> = [],
+  pub readonly entries: List<(i32, Link)> = [],
   pub readonly lengths: Int = 1,
 }
 
@@ -78,6 +78,9 @@ pub fn Chains.of(lanes: Lanes, pass: Pass, lengths: Int, widths: Window, most_ne
 }
 
 pub fn Chains.size(self) -> Size { @needles.size }
+
+// Returns the needle that a pass makes of each.
+pub fn Chains.links(self) -> List<Link> { @needles.map(needle => needle.next) }
 
 inline fn Chains.needle_of(self, lane: Lane) -> Needle {
   Needle {

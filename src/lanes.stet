@@ -45,10 +45,11 @@ pub inline fn Block.keep_first(edit self, lanes: Size) {
   @stitches = stitches
 }
 
-pub inline fn Block.fail_if_wider(edit self, most_stitches: F32) {
+// `test` is given a lane's stitches, its widest row and whether it's symmetrical.
+pub inline fn Block.fail_where(edit self, test: fn(F32, F32, Bool) -> Bool) {
   var stitches = @stitches
   for k in 0..width {
-    stitches[k] = if @widest[k] > most_stitches { failed } else { stitches[k] }
+    stitches[k] = if test(stitches[k], @widest[k], @lean[k] == 0.0) { failed } else { stitches[k] }
   }
 
   @stitches = stitches

@@ -3,13 +3,15 @@
 import ./chains { Link, nowhere }
 
 // Each set takes `words` of the `bits`. None has a number above `highest`.
-pub type RowSets { words: Size, bits: List<u64>, highest: Size }
+pub type RowSets { words: Size, bits: List<u64>, pub readonly highest: Size }
 
 // Returns this many empty sets, with room for numbers up to `highest`.
 pub fn RowSets.new(sets: Size, highest: Size = 0) -> RowSets {
-  words = highest / 64 + 1
+  words = RowSets.words_for(highest)
   RowSets { words, bits: List.filled(sets * words, u64(0)), highest }
 }
+
+pub fn RowSets.words_for(highest: Size) -> Size { highest / 64 + 1 }
 
 pub fn RowSets.add_zero(edit self, set: Size) { @bits[set * @words] |= 1 }
 

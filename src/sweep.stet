@@ -82,7 +82,12 @@ pub simd fn Lanes.work_each(edit self, pass: Pass, times_for: fn(Size) -> Count)
 
 pub simd fn Lanes.fail_if_wider(edit self, most_stitches: Int) {
   if most_stitches >= row.max_count { return }
-  for edit block in @blocks { block.fail_if_wider(F32(most_stitches)) }
+  for edit block in @blocks { block.fail_where((_, widest, _) => widest > F32(most_stitches)) }
+}
+
+// `test` is given a lane's stitches, its widest row and whether it's symmetrical.
+pub simd fn Lanes.fail_where(edit self, test: fn(F32, F32, Bool) -> Bool) {
+  for edit block in @blocks { block.fail_where(test) }
 }
 
 // Returns whether the pass would leave every lane as it is, and so would any number of them. A
