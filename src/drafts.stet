@@ -1,18 +1,19 @@
-// Finds a family's nearest sizes one leg at a time. A shawl with several bands has millions of
-// choices with the same rows in all, and src/scout.stet would have to rule out each by itself.
-// Here those that come to the same needle after as many rows go on as one lane, which is a *draft*.
-// Distances are in millimeters.
-import ./families { Family }
-import ./lanes as vector
+// Finds a family's nearest sizes by surveys. A shawl with several bands has millions of choices
+// that are nearly as good as the best, and src/scout.stet would have to rule out each by itself.
+// Here a *draft* holds many shawls, and the most promising one is surveyed and split, until it's a
+// single size. A survey is exact, so few drafts lead nowhere. Distances are in millimeters.
+import ./families { Dial, Family }
 import ./pattern { Range }
 import ./plan { Leg }
 import ./reach { Window }
-import ./row { Count }
-import ./shortlist { Limit, Offer, Survivor }
-import ./swatch { Extent, Gauge }
-import ./sweep { Lane, Lanes }
+import ./row { Count, max_count }
+import ./scout
+import ./shortlist { Limit, Offer, Shortlist, Survivor }
+import ./survey { Nearest, Shawls, Surveyor }
+import ./swatch { Centimeters, Extent, Gauge }
 
-// The sizes that are wanted are the `limit` nearest, of those within `budget`.
+// The sizes that are wanted are the `limit` nearest, of those within `budget` that beat the
+// `rival`.
 pub data Wanted {
   gauge: Gauge,
   width: Extent,
@@ -20,209 +21,195 @@ pub data Wanted {
   budget: Int,
   limit: Limit,
   only_symmetrical: Bool,
+  rival: Offer? = none,
 }
 
-// A count, and the number of its choice so far. Smaller ones win ties, whatever comes after.
-type Way = (Count, Int)
+// Each of some shawls is further from the length than `gap`, or as far on at least this count.
+data Lead { gap: Int, cast_on: Count }
 
-// The best ways to come to each lane, in order. The lanes' origins are 0.
-type Drafts = Map<Lane, List<Way>>
+// None of the shawls ranks before `best`.
+data Draft { shawls: Shawls, lead: Lead, best: Offer }
 
-// The lengths that a section may still have. The drafts are knitted with the shortest, and each one
-// more adds `idle_rows` to them.
-data Open { lengths: Range, idle_rows: Count = 0 }
+fn is_better(one: Draft, other: Draft) -> Bool { one.best.rank() < other.best.rank() }
 
-// A section that no later leg uses is set to this, so that its length keeps no drafts apart.
-const finished = Open { lengths: Range { low: 0, high: 0 } }
-
-// Only drafts that leave the same lengths open can be joined.
-type Branches = Map<List<Open>, Drafts>
-
-// A wanted size has its widest row within `widths`. `held` is about how many bytes have been taken
-// for the drafts after this leg.
-type Drafter {
+// `dials` and `first_choice` are the family's.
+pub type Drafter {
+  dials: List<Dial>,
+  first_choice: Int,
   wanted: Wanted,
-  allowance: Int,
-  widths: Window = Window.empty(),
-  held: Int = 0,
-  after: Branches = Map(),
+  found: Shortlist,
+  surveyor: Surveyor = Surveyor { allowance: 0 },
+  drafts: Heap<Draft> = Heap(),
 }
 
-const max_held = 64 << 20
+// This bounds the memory that's used.
+const max_drafts = 1 << 18
 
-// Looking a draft up takes about as much effort as knitting this many lanes.
-const draft_effort = 4
+// A draft takes about as much effort as knitting this many lanes, apart from its survey.
+const draft_effort = 32
 
-data GaveUp {}
+pub fn Drafter.new(family: Family, counts: Range, wanted: Wanted) -> Drafter {
+  var drafter = Drafter {
+    dials: family.dials,
+    first_choice: family.first_choice,
+    wanted,
+    found: Shortlist(wanted.limit),
+  }
 
-// Returns offers that include all those that are wanted. It's none if finding them would take more
-// effort than is allowed, or too much memory.
-pub fn nearest(family: Family, counts: Range, wanted: Wanted, allowance: Int) -> List<Offer>? {
-  var drafter = Drafter { wanted, allowance }
-  drafter.knit(family, counts) catch _ { return none }
+  widths = wanted.gauge.stitches_near(wanted.width, wanted.budget)
+  for is_symmetrical in [true, false] {
+    if widths.is_empty() or (wanted.only_symmetrical and not is_symmetrical) { continue }
+    drafter.add(
+      Shawls { dials: family.dials, counts, widths, is_symmetrical },
+      Lead { gap: 0, cast_on: counts.low },
+    )
+  }
 
-  var offers = List<Offer>()
-  for _, drafts in drafter.after {
-    for lane, ways in drafts {
-      (width, length) = (wanted.gauge.width_of(lane.widest), wanted.gauge.length_of(lane.rows))
-      distance = (width - wanted.width).abs() + (length - (wanted.length else length)).abs()
-      if distance.units > wanted.budget { continue }
+  drafter
+}
 
-      for (cast_on, choice) in ways {
-        survivor = Survivor { cast_on, widest: lane.widest, is_symmetrical: lane.is_symmetrical }
-        offers.push(Offer { distance, choice, lane: survivor })
-      }
+// Returns the offers that are wanted, from the family with these legs. It's none if finding them
+// takes too much memory, or more effort than is allowed. Another call goes on from there.
+pub fn Drafter.search(edit self, legs: [Leg], allowance: Int) -> List<Offer>? {
+  @surveyor = Surveyor { allowance }
+  while @drafts.size <= max_drafts {
+    draft = @drafts.pop(is_better) else return @found.nearest_first()
+    if not @has_use_for(draft.best) { return @found.nearest_first() }
+
+    @refine(legs, draft) catch _ {
+      @drafts.push(draft, is_better)
+      return none
     }
   }
 
-  offers
+  none
 }
 
-fn Drafter.knit(edit self, family: Family, counts: Range) {
-  @cast_on(family, counts)
-  for index in 0..family.legs.size {
-    @held = 0
-    for sections, drafts in replace(edit @after, Map()) {
-      @work_leg(family, index, sections, drafts)
+fn Drafter.has_use_for(self, offer: Offer) -> Bool {
+  rival = @found.to_beat() else @wanted.rival
+  offer.distance.units <= @wanted.budget
+    and not (rival is some(worst) and worst.rank() <= offer.rank())
+}
+
+fn Drafter.best_of(self, shawls: Shawls, lead: Lead) -> Offer {
+  var choice = @first_choice
+  for index, dial in shawls.dials {
+    choice += (dial.lengths.low - @dials[index].lengths.low) * dial.weight
+  }
+
+  Offer {
+    distance: Centimeters.units(@wanted.width_gap(shawls) + lead.gap),
+    choice,
+    lane: Survivor {
+      cast_on: lead.cast_on,
+      widest: shawls.widths.low,
+      is_symmetrical: shawls.is_symmetrical,
+    },
+  }
+}
+
+fn Drafter.add(edit self, take shawls: Shawls, lead: Lead) {
+  best = @best_of(shawls, lead)
+  if @has_use_for(best) { @drafts.push(Draft { shawls, lead, best }, is_better) }
+}
+
+fn Wanted.width_gap(self, shawls: Shawls) -> Int { @gauge.least_width_gap(shawls.widths, @width) }
+
+fn Wanted.lead_of(self, count: Nearest) -> Lead {
+  length = @length else return Lead { gap: 0, cast_on: count.cast_on }
+  var gap = Int.max_value()
+  for rows in [count.shorter, count.longer] {
+    if rows is some(known) {
+      gap = min(gap, (@gauge.length_of(known) - length).abs().units)
     }
   }
+
+  Lead { gap, cast_on: count.cast_on }
 }
 
-fn Drafter.spend(edit self, effort: Int) {
-  @allowance -= effort
-  if @allowance < 0 or @held > max_held { fail GaveUp {} }
-}
+// Surveys the draft, and splits it by whatever matters most to a size's rank.
+fn Drafter.refine(edit self, legs: [Leg], draft: Draft) {
+  @surveyor.spend(draft_effort)
+  worst = @found.to_beat()?.distance.units else @wanted.budget
+  spare = worst - @wanted.width_gap(draft.shawls)
+  var rows = Window { low: 0, high: max_count }, wanted_rows: Int? = none
+  if @wanted.length is some(length) {
+    (rows, wanted_rows) =
+      (@wanted.gauge.rows_near(length, spare), @wanted.gauge.rows_near(length, 0).low)
+  }
 
-fn Drafter.cast_on(edit self, family: Family, counts: Range) {
-  // No leg will choose the length of a section that counts no rows.
-  var choices: List<Int> = [family.first_choice]
-  for index, dial in family.dials {
-    if family.legs.any(leg => leg.times == :section(index)) { continue }
+  var shawls = narrowed(legs, draft.shawls, rows) else return
+  found = @surveyor.survey(legs, shawls, wanted_rows, rows.high) catch :out_of_memory {
+    return @split_largest(shawls, draft.lead)
+  }
 
-    // Any choice in the earlier sections outweighs all of this one's.
-    var longer = List<Int>()
-    for choice in choices {
-      for turns in 0..min(dial.lengths.size(), @wanted.limit - longer.size) {
-        longer.push(choice + turns * dial.weight)
-      }
+  leads = found.counts.map(count => @wanted.lead_of(count)).filter(lead => lead.gap <= spare)
+  lead = leads.min_by(each => each.gap) else return
+  shawls.counts = Range { low: leads[0].cast_on, high: leads[leads.size - 1].cast_on }
+  if shawls.widths.size() > 1 {
+    @split_widths(shawls, lead)
+  } else if found.loose is some(section) {
+    // A repeat is often idle once it's been worked at all.
+    Range { low, high } = shawls.dials[section].lengths
+    @split_section(shawls, lead, section, if low == 0 { 0 } else { (low + high) / 2 })
+  } else if leads.size > 1 {
+    for each in leads.sorted_by(each => each.gap).first_items(@wanted.limit) {
+      @add(Shawls { ..shawls, counts: Range.single(each.cast_on) }, each)
     }
-
-    choices = longer
-  }
-
-  sections = family.dials.map(dial => Open { lengths: dial.lengths })
-  rows = rows_to_come(family.legs, sections)
-  @widths = @wanted.gauge.stitches_near(@wanted.width, @wanted.budget - @wanted.length_gap(rows))
-  tried = reach.counts_for(family.legs, family.dials, @widths, counts)
-  branch = @after.position_or_insert(sections, Map())
-  for stitches in tried.low..=tried.high {
-    lane = Lane {
-      origin: 0,
-      stitches,
-      center: stitches,
-      widest: stitches,
-      is_symmetrical: true,
-      rows: 0,
-    }
-
-    @keep(branch, lane, choices.map(choice => (stitches, choice)), 0)
+  } else if shawls.dials.find_where(dial => dial.lengths.size() > 1) is some(section) {
+    Range { low, high } = shawls.dials[section].lengths
+    @split_section(shawls, lead, section, (low + high) / 2)
+  } else {
+    offer = @best_of(shawls, lead)
+    if @has_use_for(offer) { @found.add(offer) }
   }
 }
 
-// Returns the rows that a draft may still gain.
-fn rows_to_come(legs: [Leg], sections: [Open]) -> Window {
-  var rows = Window {
-    low: 0,
-    high: sections.sum(open => open.idle_rows * (open.lengths.size() - 1)),
+// Leaves out the lengths that can't give these rows, and the counts that can't give the widths.
+fn narrowed(legs: [Leg], take shawls: Shawls, wanted: Window) -> Shawls? {
+  if wanted.is_empty() { return none }
+
+  for index, per_turn in survey.rows_per_turn(legs, shawls.dials.size) {
+    if per_turn == 0 { continue }
+
+    lengths = scout.lengths_for(
+      shawls.dials[index].lengths,
+      per_turn,
+      families.rows_of(legs, shawls.dials),
+      wanted,
+    )
+    if lengths.is_empty() { return none }
+    shawls.dials[index].lengths = Range { low: lengths.low, high: lengths.high }
   }
 
-  for leg in legs {
-    times = open_for(leg, sections).lengths
-    rows.low += times.low * leg.pass.rows
-    rows.high += times.high * leg.pass.rows
-  }
-
-  rows
+  counts = reach.counts_for(legs, shawls.dials, shawls.widths, shawls.counts)
+  if counts.is_empty() { return none }
+  Shawls { ..shawls, counts: Range { low: counts.low, high: counts.high } }
 }
 
-fn open_for(leg: Leg, sections: [Open]) -> Open {
-  match leg.times {
-    :exactly(count) => Open { lengths: Range.single(count) }
-    :section(index) => sections[index]
-  }
+fn Drafter.split_widths(edit self, shawls: Shawls, lead: Lead) {
+  Window { low, high } = shawls.widths
+  @add(Shawls { ..shawls, widths: Window { low, high: (low + high) / 2 } }, lead)
+  @add(Shawls { ..shawls, widths: Window { low: (low + high) / 2 + 1, high } }, lead)
 }
 
-// Takes the drafts through one leg, with each length that's open to it.
-fn Drafter.work_leg(edit self, family: Family, index: Size, sections: [Open], drafts: Drafts) {
-  (leg, later) = (family.legs[index], family.legs[index + 1..])
-  Open { lengths, idle_rows } = open_for(leg, sections)
-  is_used_later = later.any(each => each.times == leg.times)
-
-  var lanes = Lanes(), rest = copy sections
-  for origin in 0..drafts.size { lanes.push(Lane { ..drafts.key_at(origin), origin }) }
-  for length in lengths.low..=lengths.high {
-    @spend(lanes.size + vector.width + later.size)
-    lanes.work(leg.pass, if length == lengths.low { length } else { 1 })
-    lanes.drop_failed((_, _) => {})
-    if lanes.size == 0 { return }
-
-    // If more passes change nothing but the rows, the section's last leg can choose among them.
-    is_put_off = is_used_later and length < lengths.high and lanes.are_unchanged_by(leg.pass)
-    var weight = 0
-    if leg.times is :section(section) {
-      weight = family.dials[section].weight
-      rest[section] = if is_put_off {
-        Open { lengths: Range { ..lengths, low: length }, idle_rows: idle_rows + leg.pass.rows }
-      } else if is_used_later {
-        Open { lengths: Range.single(length) }
-      } else {
-        finished
-      }
-    }
-
-    (turns, to_come) = (length - lengths.low, rows_to_come(later, rest))
-    branch = @after.position_or_insert(rest, Map())
-    for at in 0..lanes.size {
-      lane = lanes.lane(at)
-      draft = @draft_of(lane, turns * idle_rows)
-      if @wanted.may_come_from(draft, to_come) {
-        @keep(branch, draft, drafts.value_at(lane.origin), turns * weight)
-      }
-    }
-
-    if is_put_off { return }
+// The first part has the section's lengths up to `last`.
+fn Drafter.split_section(edit self, shawls: Shawls, lead: Lead, section: Size, last: Count) {
+  Range { low, high } = shawls.dials[section].lengths
+  for lengths in [Range { low, high: last }, Range { low: last + 1, high }] {
+    var part = copy shawls
+    part.dials[section].lengths = lengths
+    @add(part, lead)
   }
 }
 
-// Forgets what can't matter, so that more lanes are joined: the rows if any length will do, and a
-// widest row that's too narrow.
-inline fn Drafter.draft_of(self, lane: Lane, idle_rows: Count) -> Lane {
-  rows = if @wanted.length is none { 0 } else { lane.rows + idle_rows }
-  Lane { ..lane, origin: 0, rows, widest: if lane.widest < @widths.low { 0 } else { lane.widest } }
-}
-
-inline fn Wanted.length_gap(self, rows: Window) -> Int {
-  if @length is some(length) { @gauge.least_length_gap(rows, length) } else { 0 }
-}
-
-inline fn Wanted.may_come_from(self, draft: Lane, to_come: Window) -> Bool {
-  if @only_symmetrical and not draft.is_symmetrical { return false }
-
-  rows = Window { low: draft.rows + to_come.low, high: draft.rows + to_come.high }
-  too_wide = max((@gauge.width_of(draft.widest) - @width).units, 0)
-  too_wide + @length_gap(rows) <= @budget
-}
-
-// Adds these ways to a draft, with `step` added to their choices, and keeps the best.
-fn Drafter.keep(edit self, branch: Size, draft: Lane, ways: [Way], step: Int) {
-  edit best = @after.value_at(branch).get_or_insert(draft, [])
-  earlier = best.size
-  if earlier < @wanted.limit or (ways[0].0, ways[0].1 + step) < best[earlier - 1] {
-    for (cast_on, choice) in ways { best.push((cast_on, choice + step)) }
-    best.sort()
-    best.truncate(@wanted.limit)
+// Halves shawls that are too many to survey. It's only their repeats that take memory.
+fn Drafter.split_largest(edit self, shawls: Shawls, lead: Lead) {
+  section = shawls.dials.find_max_by(dial => dial.lengths.size()) else panic("a repeat is open")
+  Range { low, high } = shawls.dials[section].lengths
+  if shawls.widths.size() > high - low {
+    @split_widths(shawls, lead)
+  } else {
+    @split_section(shawls, lead, section, (low + high) / 2)
   }
-
-  @held += 32 * (best.size - earlier) + if earlier == 0 { 128 } else { 0 }
-  @spend(draft_effort + earlier + ways.size)
 }

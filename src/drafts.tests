@@ -4,6 +4,7 @@ import ./pattern { Pattern }
 import ./pattern_file
 import ./random_pattern
 import ./swatch { Centimeters }
+import ./plan
 
 const gauge = Gauge { stitches: 20, rows: 25, width: 10.0, length: 10.0 }
 
@@ -41,12 +42,21 @@ fn plain_offers(pattern: Pattern, wanted: Wanted) -> List<Offer> {
   offers
 }
 
+// Stops the search now and then, as the scout does.
+fn in_stages(family: Family, counts: Range, wanted: Wanted) -> List<Offer> {
+  var drafter = Drafter(family, counts, wanted), allowance = 50
+  loop {
+    if drafter.search(family.legs, allowance) is some(offers) { return offers }
+    allowance *= 2
+  }
+}
+
 fn expect_same_as_plain(text: Str, wanted: Wanted) {
   pattern = pattern_file.parse(text)
   all = Families.of(pattern)
   var offers = List<Offer>()
   for number in 0..all.size {
-    offers += nearest(all.get(number), pattern.cast_on, wanted, 1 << 40) else panic("it's small")
+    offers += in_stages(all.get(number), pattern.cast_on, wanted)
   }
 
   expect best_of(offers, wanted) == best_of(plain_offers(pattern, wanted), wanted)
@@ -58,7 +68,7 @@ test "drafts come to the sizes that knitting every choice does" (
   length: u8?,
   only_symmetrical: Bool,
 ) {
-  text = random_pattern.shawl(seed)
+  text = each(random_pattern.shawl(seed), random_pattern.lopsided(seed))
   trace(text)
   expect_same_as_plain(text, Wanted {
     gauge,
@@ -88,10 +98,34 @@ test "a section may count several repeats, or none" {
   )
 }
 
+test "drafts leave out the sizes that don't beat the rival" (seed: u32, place: u8) {
+  pattern = pattern_file.parse(random_pattern.lopsided(seed))
+  all = plain_offers(pattern, sample).sorted_by(offer => offer.rank())
+  rival = all.get(place % 6) else return
+  expect in_stages(Families.of(pattern).get(0), pattern.cast_on, Wanted { ..sample, rival })
+    == all.first_items(min(place % 6, sample.limit))
+}
+
 test "drafts give up when they run out of effort or memory" {
   pattern = pattern_file.parse("cast on 1..1000000\nrow *k1*")
   family = Families.of(pattern).get(0)
-  expect nearest(family, pattern.cast_on, sample, 100) is none
-  expect nearest(family, pattern.cast_on, sample, 100_000) is not none
-  expect nearest(family, pattern.cast_on, Wanted { ..sample, budget: 1 << 30 }, 1 << 40) is none
+  var drafter = Drafter(family, pattern.cast_on, sample)
+  expect drafter.search(family.legs, 100) is none
+  expect drafter.search(family.legs, 100_000) is not none
+
+  drafter = Drafter(family, pattern.cast_on, sample)
+  draft = copy drafter.drafts.peek() else panic("it has a draft")
+  for _ in 0..max_drafts { drafter.drafts.push(draft, is_better) }
+  expect drafter.search(family.legs, 1 << 40) is none
+}
+
+// 40 rows come to the length. Each adds two stitches, so a cast-on of 20 comes to the width.
+test "a draft that's too large to survey is split" {
+  pattern =
+    pattern_file.parse("cast on 1..30\nsection a 1..40000\nrepeat a times\nrow yo, *k1*, yo\nend")
+  wanted = Wanted { ..sample, width: 50.0, length: 16.0, budget: 1 << 30, limit: 1 }
+  family = Families.of(pattern).get(0)
+  var drafter = Drafter(family, pattern.cast_on, wanted)
+  lane = Survivor { cast_on: 20, widest: 100, is_symmetrical: true }
+  expect drafter.search(family.legs, 1 << 40) == [Offer { distance: 0.0, choice: 39, lane }]
 }

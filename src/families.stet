@@ -7,6 +7,7 @@ import ./growth
 import ./model { all_rows, repeated, write_out }
 import ./pattern { Pattern, Range, Step }
 import ./plan { Leg, are_in_order, rows_for, share_rows }
+import ./reach { Window }
 import ./row { Amount, Count, Piece, Span }
 import ./trend { Pair, Trend }
 
@@ -179,6 +180,18 @@ pub inline fn times_of(leg: Leg, dials: [Dial]) -> Range {
     :exactly(count) => Range.single(count)
     :section(index) => dials[index].lengths
   }
+}
+
+// Returns the fewest and the most rows that the legs may have.
+pub inline fn rows_of(legs: [Leg], dials: [Dial]) -> Window {
+  var rows = Window { low: 0, high: 0 }
+  for leg in legs {
+    times = times_of(leg, dials)
+    rows.low += times.low * leg.pass.rows
+    rows.high += times.high * leg.pass.rows
+  }
+
+  rows
 }
 
 // Two counts that are knitted with the same lengths.

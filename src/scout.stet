@@ -4,7 +4,7 @@
 // is given as long to finish the job. Distances here are in millimeters.
 import ./candidates { Candidates, Goal, Group }
 import ./counts
-import ./drafts { Wanted }
+import ./drafts { Drafter, Wanted }
 import ./families { Dial, Family }
 import ./lanes
 import ./outcomes
@@ -37,6 +37,7 @@ pub type Scout {
   sift_effort: Int = 0,      // what the last few siftings took
   spent: Int = 0,            // what this request's search has really taken so far
   next_try: Int = 0,         // what that has to come to before the drafts are tried
+  drafter: Drafter? = none,  // the drafts, if they've been tried and haven't finished
   is_drafted: Bool = false,  // whether the drafts have finished this search
 }
 
@@ -73,11 +74,7 @@ pub fn Scout.add_family(edit self, family: Family, brief: Brief) {
   @dials.extend(family.dials)
   @per_turn.clear()
   @per_turn.grow_to(@dials.size, PerTurn {})
-  var rows = Window { low: 0, high: 0 }
   for leg in family.legs {
-    times = families.times_of(leg, @dials)
-    rows.low += times.low * leg.pass.rows
-    rows.high += times.high * leg.pass.rows
     :section(index) = leg.times else continue
     @per_turn[index].rows += leg.pass.rows
     if leg.pass.trend is some(trend) and trend.growth.stitches.most > 0 {
@@ -85,6 +82,7 @@ pub fn Scout.add_family(edit self, family: Family, brief: Brief) {
     }
   }
 
+  rows = families.rows_of(family.legs, @dials)
   scope = Scope { first_choice: family.first_choice, rows, cast_on }
   for request in 0..@lists.size {
     if @lists[request].to_beat() is some(worst) {
@@ -146,6 +144,7 @@ fn Scout.search_outward(edit self, family: Family, brief: Brief, request: Size, 
 
 inline fn Scout.search_family(edit self, family: Family, brief: Brief, goal: Goal, scope: Scope) {
   (@effort, @spent, @next_try, @is_drafted) = (0, 0, first_try, false)
+  @drafter = none
   @search(family, brief, goal, Scope { ..scope, expected_effort: @last_efforts[goal.request] })
   @last_efforts[goal.request] = @effort
 }
@@ -155,17 +154,21 @@ inline fn Scout.budget(self, goal: Goal) -> Int {
   min(goal.distances.high, @lists[goal.request].to_beat()?.distance.units else Int.max_value())
 }
 
-// Lets the drafts search the whole family, with as much effort as has been spent on it here. They
-// get twice as much each time, so a search takes a few times as long as the quicker way would.
+// Lets the drafts go on with the whole family, with as much effort as has been spent on it here.
+// That doubles each time, so a search takes a few times as long as the quicker way would.
 fn Scout.try_drafts(edit self, family: Family, brief: Brief, goal: Goal) {
   @next_try = 2 * @spent
   @candidates.knit(family.legs, brief, edit @lists)
 
   Search { requests, limit, only_symmetrical } = brief.search
   Request { width, length } = requests[goal.request]
-  budget = @budget(goal)
-  wanted = Wanted { gauge: brief.gauge, width, length, budget, limit, only_symmetrical }
-  offers = drafts.nearest(family, brief.cast_on, wanted, @spent) else return
+  (budget, rival) = (@budget(goal), @lists[goal.request].to_beat())
+  wanted = Wanted { gauge: brief.gauge, width, length, budget, limit, only_symmetrical, rival }
+  var drafter = @drafter.take() else Drafter(family, brief.cast_on, wanted)
+  offers = drafter.search(family.legs, @spent) else {
+    @drafter = drafter
+    return
+  }
 
   // Some of them have been found already.
   edit list = @lists[goal.request]
@@ -268,7 +271,7 @@ inline fn Scout.widest_open_section(self) -> Size? {
 
 // Returns the lengths of a section that can bring the shawl's `rows` within those that are
 // `wanted`.
-inline fn lengths_for(lengths: Range, per_turn: Int, rows: Window, wanted: Window) -> Window {
+pub inline fn lengths_for(lengths: Range, per_turn: Int, rows: Window, wanted: Window) -> Window {
   require per_turn > 0
   claim every length in lengths.low..=lengths.high {
     fewest = rows.low + (length - lengths.low) * per_turn

@@ -53,10 +53,10 @@ pub fn Surveyor.survey(
   edit self,
   legs: [Leg],
   shawls: Shawls,
-  wanted: Count?,
+  wanted: Int?,
   most_rows: Count,
 ) -> Survey {
-  fewest = legs.sum(leg => times_of(leg, shawls.dials).low * leg.pass.rows)
+  fewest = families.rows_of(legs, shawls.dials).low
   if fewest > most_rows { return Survey {} }
 
   var layers = List<Layer>()

@@ -34,7 +34,6 @@ fn both_ways(
   is_symmetrical: Bool,
   wanted: Count,
 ) -> (Survey, List<Nearest>) {
-  trace(text)
   pattern = pattern_file.parse(text)
   family = Families.of(pattern).get(0)
   shawls = Shawls { dials: family.dials, counts: pattern.cast_on, widths, is_symmetrical }
@@ -44,7 +43,9 @@ fn both_ways(
 
 test "a survey finds the rows that knitting every choice does" (seed: u32, width: u8, wanted: u8) {
   widths = Window { low: width % 30, high: width % 30 + seed % 4 }
-  (found, plain) = both_ways(random_pattern.lopsided(seed), widths, seed / 4 % 4 == 0, wanted % 50)
+  text = random_pattern.lopsided(seed)
+  trace(text)
+  (found, plain) = both_ways(text, widths, seed / 4 % 4 == 0, wanted % 50)
   expect found == Survey { counts: plain }
 }
 

@@ -91,6 +91,10 @@ pub fn Gauge.least_length_gap(self, rows: Window, length: Extent) -> Int {
   max(max(too_long.units, too_short.units), 0)
 }
 
+pub fn Gauge.least_width_gap(self, stitches: Window, width: Extent) -> Int {
+  @sideways().least_length_gap(stitches, width)
+}
+
 // This undoes `scale`.
 fn counts_near(extent: Extent, gauge_count: Count, wanted: Extent, millimeters: Int) -> Window {
   require gauge_count > 0

@@ -82,7 +82,9 @@ pub simd fn Lanes.work_each(edit self, pass: Pass, times_for: fn(Size) -> Count)
 
 pub simd fn Lanes.fail_if_wider(edit self, most_stitches: Int) {
   if most_stitches >= row.max_count { return }
-  for edit block in @blocks { block.fail_where((_, widest, _) => widest > F32(most_stitches)) }
+  for edit block in @blocks {
+    block.fail_where((_, widest, _) => widest > F32(most_stitches))
+  }
 }
 
 // `test` is given a lane's stitches, its widest row and whether it's symmetrical.
@@ -94,19 +96,6 @@ pub simd fn Lanes.fail_where(edit self, test: fn(F32, F32, Bool) -> Bool) {
 // lane's widest row may grow, unless that takes it into `widths` or past them.
 pub simd fn Lanes.are_settled(self, pass: Pass, widths: Window) -> Bool {
   (narrowest, widest) = (F32(widths.low), F32(widths.high))
-  @keep_their_needles(
-    pass,
-    (before, after) => ((after >= narrowest) & (before < narrowest)) | (after > widest),
-  )
-}
-
-// Here no lane's widest row may grow at all.
-pub simd fn Lanes.are_unchanged_by(self, pass: Pass) -> Bool {
-  @keep_their_needles(pass, (before, after) => after > before)
-}
-
-// `is_widened` is given a lane's widest row before the pass and after it.
-inline fn Lanes.keep_their_needles(self, pass: Pass, is_widened: fn(F32, F32) -> Bool) -> Bool {
   for block in @blocks {
     var after = copy block
     after.work_pass(pass)
@@ -114,7 +103,8 @@ inline fn Lanes.keep_their_needles(self, pass: Pass, is_widened: fn(F32, F32) ->
       k => (after.stitches[k] != block.stitches[k])
         | (after.center[k] != block.center[k])
         | ((after.lean[k] > 0.0) & (block.lean[k] == 0.0))
-        | is_widened(block.widest[k], after.widest[k])
+        | ((after.widest[k] >= narrowest) & (block.widest[k] < narrowest))
+        | (after.widest[k] > widest)
     )
     if changed & block.live() != 0 { return false }
   }
