@@ -17,8 +17,14 @@ pub data Goal { request: Size, distances: Window }
 pub data Group { goal: Goal, choice: Int, length_gap: Int }
 
 // `times` has how often each group works each leg. A lane's origin is its group's position times
-// `groups_apart`, plus its count.
-pub type Candidates { lanes: Lanes = Lanes(), groups: List<Group> = [], times: List<Count> = [] }
+// `groups_apart`, plus its count. `rows_worked` counts those that a vector of lanes has been taken
+// through.
+pub type Candidates {
+  lanes: Lanes = Lanes(),
+  groups: List<Group> = [],
+  times: List<Count> = [],
+  pub rows_worked: Int = 0,
+}
 
 const groups_apart = 1 << 20
 
@@ -52,8 +58,11 @@ pub fn Candidates.knit(edit self, legs: [Leg], brief: Brief, edit lists: [Shortl
     if @lanes.size == 0 { break }
     match leg.times {
       :exactly(times) => @lanes.work(leg.pass, times)
-      :section(_) =>
-        @lanes.work_each(leg.pass, origin => @times[origin / groups_apart * legs.size + index])
+      :section(_) => {
+        passes =
+          @lanes.work_each(leg.pass, origin => @times[origin / groups_apart * legs.size + index])
+        @rows_worked += passes * leg.pass.rows
+      }
     }
 
     @lanes.drop_failed((_, _) => {})

@@ -55,31 +55,35 @@ pub inline fn Block.fail_where(edit self, test: fn(F32, F32, Bool) -> Bool) {
   @stitches = stitches
 }
 
-// Works each lane through the pass as many times as `times` has for that lane.
-pub simd fn Block.work_repeat(edit self, pass: Pass, times: Vector) {
+// Works each lane through the pass as many times as `times` has for that lane. Returns how many
+// passes couldn't be skipped.
+pub simd fn Block.work_repeat(edit self, pass: Pass, times: Vector) -> ignorable Int {
   // Forgetting the center mustn't be taken for a shift that each pass makes.
   if not pass.needs_center { @center = @stitches }
 
   // An odd number of rows swaps the sides, so it takes two passes to see how the center moves.
   stride: Count = if pass.needs_center and pass.rows % 2 == 1 { 2 } else { 1 }
-  var left = times
+  var left = times, worked = 0
   while @has_passes(left) {
     before = copy self
     for _ in 0..stride {
       unworked = copy self
       @work_pass(pass)
+      worked += 1
       @restore_finished(unworked, left)
       for k in 0..width { left[k] = larger(left[k] - 1.0, 0.0) }
-      if not @has_passes(left) { return }
+      if not @has_passes(left) { return worked }
     }
 
     if stride == 1 and @has_settled(before) {
       @count_rows(pass, left)
-      return
+      return worked
     }
 
     @skip_strides(before, pass, stride, edit left)
   }
+
+  worked
 }
 
 inline fn Block.has_passes(self, left: Vector) -> Bool {

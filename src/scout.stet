@@ -1,7 +1,7 @@
 // Searches a family of choices for the sizes that could make a shortlist. It halves the ranges of
 // the open sections, and gives up on a half as soon as its length or its width is too far off. Each
 // count and choice that's left gets a lane of its own. If that goes on for long, src/drafts.stet
-// is given as long to finish the job. Distances here are in millimeters.
+// is given time to finish the job. Distances here are in millimeters.
 import ./candidates { Candidates, Goal, Group }
 import ./counts
 import ./drafts { Drafter, Wanted }
@@ -53,6 +53,11 @@ const probe_margin = 4
 
 // The drafts aren't tried in a search that takes less effort than this.
 const first_try = 4096
+
+// A search that's dragging on is likely to go on for far longer. So the drafts get one more share
+// of the effort for each time that it has taken this much, up to a limit.
+const long_search = 16_384
+const most_share = 8
 
 pub fn Scout.new(search: Search) -> Scout {
   requests = search.requests.size
@@ -154,8 +159,8 @@ inline fn Scout.budget(self, goal: Goal) -> Int {
   min(goal.distances.high, @lists[goal.request].to_beat()?.distance.units else Int.max_value())
 }
 
-// Lets the drafts go on with the whole family, with as much effort as has been spent on it here.
-// That doubles each time, so a search takes a few times as long as the quicker way would.
+// Lets the drafts go on with the whole family, with effort in proportion to what has been spent on
+// it here. That doubles each time, so neither way can hold the other up for long.
 fn Scout.try_drafts(edit self, family: Family, brief: Brief, goal: Goal) {
   @next_try = 2 * @spent
   @candidates.knit(family.legs, brief, edit @lists)
@@ -165,7 +170,8 @@ fn Scout.try_drafts(edit self, family: Family, brief: Brief, goal: Goal) {
   (budget, rival) = (@budget(goal), @lists[goal.request].to_beat())
   wanted = Wanted { gauge: brief.gauge, width, length, budget, limit, only_symmetrical, rival }
   var drafter = @drafter.take() else Drafter(family, brief.cast_on, wanted)
-  offers = drafter.search(family.legs, @spent) else {
+  share = min(1 + @spent / long_search, most_share)
+  offers = drafter.search(family.legs, share * @spent) else {
     @drafter = drafter
     return
   }
@@ -215,7 +221,7 @@ fn Scout.search(edit self, family: Family, brief: Brief, goal: Goal, scope: Scop
     group = Group { goal, choice: scope.first_choice, length_gap }
     @candidates.add(group, cast_on, legs, @dials, brief, edit @lists)
     @effort += cast_on.size()
-    @spent += cast_on.size()
+    @spent += cast_on.size() + replace(edit @candidates.rows_worked, 0)
     @lanes_tried += cast_on.size()
     return
   }

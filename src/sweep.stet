@@ -71,13 +71,17 @@ pub simd fn Lanes.work(edit self, pass: Pass, times: Count) {
   }
 }
 
-// Works each lane as many times as `times_for` returns for its origin.
-pub simd fn Lanes.work_each(edit self, pass: Pass, times_for: fn(Size) -> Count) {
+// Works each lane as many times as `times_for` returns for its origin. Returns how many passes
+// the vectors were really taken through.
+pub simd fn Lanes.work_each(edit self, pass: Pass, times_for: fn(Size) -> Count) -> Int {
+  var worked = 0
   for index, edit block in @blocks {
     var times = [F32(0); width]
     for k in 0..min(width, @size - index * width) { times[k] = F32(times_for(block.origin[k])) }
-    block.work_repeat(pass, times)
+    worked += block.work_repeat(pass, times)
   }
+
+  worked
 }
 
 pub simd fn Lanes.fail_if_wider(edit self, most_stitches: Int) {
