@@ -33,7 +33,7 @@ pub type Chains {
   reach: Window,
   rows: Count,
   widths: Window,
-  starts: Size = 0,
+  pub readonly starts: Size = 0,
   pub readonly entries: List<(i32, Link)> = [],
   pub readonly lengths: Int = 1,
 }

@@ -37,9 +37,40 @@ pub fn RowSets.gather(self, size: Size, entries: [(i32, Link)]) -> RowSets {
   gathered
 }
 
-// Gives each set the numbers of those that are up to `turns` links further on, with `step` added
-// for each link. Numbers above `most` may be left out.
-pub fn RowSets.spread(edit self, links: [Link], turns: Size, step: Size, most: Size) {
+// A repeat starts with one of the first `starts` needles, and follows up to `turns` of the `links`.
+pub data Repeat { starts: Size, links: List<Link>, turns: Size }
+
+// Returns about how many sets have to be read to spread them over the repeat, the quicker way.
+pub fn Repeat.steps(self) -> Int { min(@starts * @turns, @links.size * @turns.bit_width()) }
+
+// Gives each of a repeat's starts the numbers of the sets that are up to `turns` links further on,
+// with `step` added for each link. The other sets may be dropped, and so may numbers above `most`.
+pub fn RowSets.spread(edit self, repeat: Repeat, step: Size, most: Size) {
+  if repeat.steps() == repeat.starts * repeat.turns {
+    @spread_by_walking(repeat, step, most)
+  } else {
+    @spread_by_doubling(repeat, step, most)
+  }
+}
+
+fn RowSets.spread_by_walking(edit self, repeat: Repeat, step: Size, most: Size) {
+  Repeat { starts, links, turns } = repeat
+  var wider = RowSets(starts, min(@highest + turns * step, most))
+  var places = List.filled_by(starts, set => Link(set))
+  for turn in 0..=turns {
+    for set, edit place in places {
+      if place == nowhere { continue }
+      wider.add_all(set, @at(place), turn * step)
+      place = links[place]
+    }
+  }
+
+  self = wider
+}
+
+fn RowSets.spread_by_doubling(edit self, repeat: Repeat, step: Size, most: Size) {
+  Repeat { links, turns, .. } = repeat
+
   // The sets have been spread over `done` links, and `jumps` goes over that many. Each round
   // doubles that, or nearly, so a long repeat takes little longer than a short one.
   var done = 0, jumps = List.filled_by(links.size, set => Link(set))

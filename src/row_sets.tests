@@ -12,6 +12,7 @@ fn numbers_in(sets: RowSets, set: Size, most: Size) -> List<Int> {
 // The links may merge, end or go round in circles.
 test "spreading gives each set what following its links one at a time does" (seed: u32) {
   var rng = random.new(seed)
+  is_walked = each(true, false)
   (size, most) = (1 + rng.below(12), rng.below(900))
   var sets = RowSets(size), plain = List.filled(size, List<Int>())
   for set in 0..size {
@@ -23,7 +24,13 @@ test "spreading gives each set what following its links one at a time does" (see
   for _ in 0..3 {
     links = List.filled_by(size, _ => Link(rng.below(size + 1) - 1))
     (turns, step) = (rng.below(14), [0, 1, 2, 7, 32, 64, 100][rng.below(7)])
-    sets.spread(links, turns, step, most)
+    repeat = Repeat { starts: size, links, turns }
+    if is_walked {
+      sets.spread_by_walking(repeat, step, most)
+    } else {
+      sets.spread_by_doubling(repeat, step, most)
+    }
+
     plain = List.filled_by(size, set => {
       var numbers = Set<Int>(), link = Link(set)
       for turn in 0..=turns {
@@ -48,7 +55,7 @@ test "spreading gives each set what following its links one at a time does" (see
 test "a set that no entry names is empty" {
   var sets = RowSets(2)
   sets.add_zero(1)
-  sets.spread([1, 1], 2, 70, 1000)
+  sets.spread(Repeat { starts: 2, links: [1, 1], turns: 2 }, 70, 1000)
   gathered = sets.gather(3, [(0, 1), (2, 0)])
   expect List.filled_by(3, set => numbers_in(gathered, set, 1000)) == [[0, 70, 140], [], [70, 140]]
   expect gathered.last_below(0, 5000) == 140

@@ -8,7 +8,7 @@ import ./pattern { Range }
 import ./plan { Leg }
 import ./reach { Window }
 import ./row { Count, max_count }
-import ./row_sets { RowSets }
+import ./row_sets { Repeat, RowSets }
 import ./sweep { Lanes }
 
 // The shawls with these lengths and counts, this mark, and their widest row within `widths`.
@@ -38,7 +38,7 @@ data Layer {
   section: Size,
   lanes_before: Size,
   entries: List<(i32, Link)>,
-  links: List<Link>,
+  repeat: Repeat,
   is_idle: Bool,
 }
 
@@ -63,7 +63,7 @@ pub fn Surveyor.survey(
   lanes = @knit(legs, shawls, edit layers)
   if lanes.size == 0 { return Survey {} }
 
-  var sets = RowSets(layers.last()?.links.size else shawls.counts.size())
+  var sets = RowSets(layers.last()?.repeat.links.size else shawls.counts.size())
   for index in 0..lanes.size { sets.add_zero(lanes.lane(index).origin) }
 
   // The sets count rows past the fewest, in the largest unit that every repeat is a multiple of.
@@ -86,12 +86,11 @@ pub fn Surveyor.survey(
     if at != counted_at and not layer.is_idle { loose = layer.section }
 
     step = if at == counted_at { per_turn[layer.section] / unit } else { 0 }
-    turns = shawls.dials[layer.section].lengths.size() - 1
-    words = layer.links.size * RowSets.words_for(min(sets.highest + turns * step, most))
-    if words > max_words { fail Unfinished.out_of_memory }
+    words = RowSets.words_for(min(sets.highest + layer.repeat.turns * step, most))
+    if words * layer.repeat.links.size > max_words { fail Unfinished.out_of_memory }
 
-    @spend(words * turns.bit_width() / words_for_a_lane)
-    sets.spread(layer.links, turns, step, most)
+    @spend(words * layer.repeat.steps() / words_for_a_lane)
+    sets.spread(layer.repeat, step, most)
     sets = sets.gather(layer.lanes_before, layer.entries)
   }
 
@@ -142,7 +141,8 @@ fn Surveyor.knit(edit self, legs: [Leg], shawls: Shawls, edit layers: List<Layer
 
     links = joined.links()
     is_idle = links == List.filled_by(links.size, link => Link(link))
-    layers.push(Layer { section, lanes_before, entries: joined.entries, links, is_idle })
+    repeat = Repeat { starts: joined.starts, links, turns: times.size() - 1 }
+    layers.push(Layer { section, lanes_before, entries: joined.entries, repeat, is_idle })
     (lanes, lanes_before) = (joined.lanes(), joined.size())
   }
 
