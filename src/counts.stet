@@ -30,7 +30,8 @@ pub fn judge(pattern: Pattern, counts: Range) -> Verdicts {
 // Returns a range with every count that has at least this score with some choice in the family, and
 // the effort that it took to find.
 pub fn that_score(family: Family, counts: Range, score: Int) -> (Range?, Int) {
-  var found = Verdicts(counts.low), follower = Follower {}
+  var found = Verdicts(counts.low)
+  var follower = Follower { only_symmetrical: score == outcomes.symmetrical }
   add_family(edit found, edit follower, family, counts)
   (found.span_where(verdict => verdict.score >= score), follower.effort)
 }

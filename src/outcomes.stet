@@ -48,12 +48,14 @@ pub fn Turn.over_both(self, even: Outcome, odd: Outcome, lengths: Int) -> Outcom
   total
 }
 
-// A choice only counts as working if its widest row is within `widths`. `effort` is about how many
+// A choice only counts as working if its widest row is within `widths`, and with `only_symmetrical`
+// only if it's symmetrical. `effort` is about how many
 // lanes have been taken through a leg. `costly_legs` is the fewest legs at the end of the shawl
 // that have been found worth joining any lanes for, and `most_new` is how many needles may be made
 // for that at a time.
 pub data Follower {
   widths: Window = Window { low: 0, high: max_count },
+  only_symmetrical: Bool = false,
   effort: Int = 0,
   costly_legs: Int = Int.max_value(),
   most_new: Int = chains.max_new_needles,
@@ -116,6 +118,10 @@ fn Follower.work(
   @effort += lanes.size + width
   lanes.work(pass, times)
   lanes.fail_if_wider(@widths.high)
+  if @only_symmetrical {
+    lanes.fail_where((_, _, is_symmetrical) => not is_symmetrical)
+  }
+
   base = branch.failing_rank()
   lanes.drop_failed((origin, failing_row) => {
     outcomes[origin].rank = max(outcomes[origin].rank, base + failing_row * max_spread)

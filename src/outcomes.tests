@@ -116,3 +116,17 @@ test "lanes that shape one side are joined, even once that side is gone" (seed: 
   trace(text)
   expect_same_when_joined(text, Range { low: 1, high: 14 })
 }
+
+test "a follower may be told to drop the lopsided lanes" (seed: u32) {
+  text = random_pattern.shawl(seed)
+  trace(text)
+  (pattern, counts) = (pattern_file.parse(text), Range { low: 10, high: 50 })
+  all = follow_all(Follower {}, pattern, counts)
+  for index, outcome in follow_all(Follower { only_symmetrical: true }, pattern, counts) {
+    if all[index].score() == symmetrical {
+      expect outcome.rank == all[index].rank
+    } else {
+      expect outcome.score() < works
+    }
+  }
+}

@@ -69,7 +69,7 @@ pub fn Target.probe(
     widths = if is_tie { @as_near } else { @nearer }
     if widths.is_empty() { continue }
 
-    var follower = Follower { widths }
+    var follower = Follower { widths, only_symmetrical: @only_symmetrical }
     tried = reach.counts_for(legs, dials, widths, counts)
     for low in tried.low..=tried.high by batch_size {
       batch = Range { low, high: min(low + batch_size - 1, tried.high) }
