@@ -33,13 +33,13 @@ pub type Chains {
   reach: Window,
   rows: Count,
   widths: Window,
+  lengths: Int,
   pub readonly starts: Size = 0,
   pub readonly entries: List<(i32, Link)> = [],
-  pub readonly lengths: Int = 1,
 }
 
 // This bounds the memory that a repeat adds.
-pub const max_new_needles = 1 << 20
+pub const max_new_needles = 1 << 21
 
 // A round with fewer needles than this spends most of its time on getting started.
 const short_round = 64
@@ -52,11 +52,11 @@ pub fn steady_reach(lanes: Lanes, pass: Pass, lengths: Int, widths: Window) -> W
   Window { low: max(low + min(change, 0), 0), high: min(high + max(change, 0), widths.high) }
 }
 
-// Returns the needles that the lanes come to in fewer than `lengths` passes, among others. It stops
-// at fewer lengths once the passes have made more than `most_new` needles.
-pub fn Chains.of(lanes: Lanes, pass: Pass, lengths: Int, widths: Window, most_new: Int) -> Chains {
+// Returns the needles that the lanes come to in fewer than `lengths` passes, among others. It's
+// none if the passes would make more than `most_new` of them.
+pub fn Chains.of(lanes: Lanes, pass: Pass, lengths: Int, widths: Window, most_new: Int) -> Chains? {
   reach = steady_reach(lanes, pass, lengths, widths) else Window { low: 0, high: widths.high }
-  var chains = Chains { reach, rows: lanes.lane(0).rows, widths }
+  var chains = Chains { reach, rows: lanes.lane(0).rows, widths, lengths }
   chains.make_room(lanes.size + min(lengths, 256))
   chains.entries.reserve(lanes.size)
   for index in 0..lanes.size {
@@ -67,14 +67,48 @@ pub fn Chains.of(lanes: Lanes, pass: Pass, lengths: Int, widths: Window, most_ne
 
   chains.starts = chains.needles.size
   var linked: Size = 0
-  while chains.lengths < lengths and chains.needles.size <= chains.starts + most_new {
+  for _ in 1..lengths {
     first = replace(edit linked, chains.needles.size)
     chains.link_from(first, pass, chains.starts + most_new / 2)
-    chains.lengths = if linked == chains.needles.size { lengths } else { chains.lengths + 1 }
+    if chains.needles.size > chains.starts + most_new { return none }
+    if chains.needles.size == linked { break }
   }
 
   chains.buckets = []
   chains
+}
+
+// Splits lanes that are too many to join, so that few of one half would meet the other's. Two
+// passes move most needles the same way, and the split runs in that direction.
+pub fn halves(lanes: Lanes, pass: Pass) -> [Lanes; 2] {
+  var sample = Lanes(), gain = 0, shift = 0
+  for origin in 0..lanes.size by lanes.size.ceil_div(256) {
+    sample.push(Lane { ..lanes.lane(origin), origin })
+  }
+
+  sample.work(pass, 2)
+  sample.drop_failed((_, _) => {})
+  for index in 0..sample.size {
+    moved = sample.lane(index)
+    start = lanes.lane(moved.origin)
+    gain += moved.stitches - start.stitches
+    shift += moved.center - start.center
+  }
+
+  places = List.filled_by(lanes.size, index => {
+    Lane { stitches, center, .. } = lanes.lane(index)
+    shift * stitches - gain * center
+  })
+
+  // If they're all in line, any split will do.
+  (low, high) = (places.min() else 0, places.max() else 0)
+  var parts = [Lanes(), Lanes()]
+  for index, place in places {
+    is_second = if low == high { 2 * index >= lanes.size } else { 2 * place > low + high }
+    parts[Int(is_second)].push(lanes.lane(index))
+  }
+
+  parts
 }
 
 pub fn Chains.size(self) -> Size { @needles.size }

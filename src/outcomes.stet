@@ -48,11 +48,10 @@ pub fn Turn.over_both(self, even: Outcome, odd: Outcome, lengths: Int) -> Outcom
   total
 }
 
-// A choice only counts as working if its widest row is within `widths`, and with `only_symmetrical`
-// only if it's symmetrical. `effort` is about how many
-// lanes have been taken through a leg. `costly_legs` is the fewest legs at the end of the shawl
-// that have been found worth joining any lanes for, and `most_new` is how many needles may be made
-// for that at a time.
+// A choice only counts as working if its widest row is within `widths`, and it's symmetrical if it
+// has to be. `effort` is about how many lanes have been taken through a leg. `costly_legs` is the
+// fewest legs at the end of the shawl that have been found worth joining any lanes for. `most_new`
+// is how many needles a repeat may add at a time.
 pub data Follower {
   widths: Window = Window { low: 0, high: max_count },
   only_symmetrical: Bool = false,
@@ -84,11 +83,11 @@ data Section { dial: Dial, idle_rows: Count = 0 }
 // has `idle_rows` that the lanes haven't counted.
 data Branch { sections: List<Section>, choice: Int = 0, idle_rows: Count = 0 }
 
-fn Branch.drop_shortest(edit self, section: Size, lengths: Count) {
+fn Branch.drop_shortest(edit self, section: Size) {
   Section { dial, idle_rows } = copy @sections[section]
-  @choice += lengths * dial.weight
-  @idle_rows += lengths * idle_rows
-  @sections[section].dial.lengths = Range { ..dial.lengths, low: dial.lengths.low + lengths }
+  @choice += dial.weight
+  @idle_rows += idle_rows
+  @sections[section].dial.lengths = Range { ..dial.lengths, low: dial.lengths.low + 1 }
 }
 
 fn Branch.times_of(self, leg: Leg) -> Range {
@@ -181,47 +180,44 @@ fn Follower.follow_each_length(
   take lanes: Lanes,
   edit outcomes: [Outcome],
 ) {
-  (pass, later) = (legs[0].pass, legs[1..])
+  (lengths, pass, later) = (branch.sections[section].dial.lengths, legs[0].pass, legs[1..])
 
   // Lanes that meet can only be joined if no later leg depends on how many passes they took.
   may_join = later.all(leg => leg.times != legs[0].times)
-  var is_first = true, may_meet = true
-  while lanes.size > 0 {
-    Section { dial: Dial { lengths, .. }, idle_rows } = copy branch.sections[section]
-    var followed = 1
-    if may_join and @needles_to_allow(lanes, legs, lengths.size(), may_meet) is some(most_new) {
-      joined = Chains.of(lanes, pass, lengths.size(), @widths, most_new)
-      followed = joined.lengths
-      may_meet = join_margin * joined.size() <= 2 * followed * lanes.size
-
-      // After an idle repeat, a lane that fails here gets furthest with the longest length. The
-      // chains would give it the shortest.
-      if idle_rows > 0 {
-        var longest = copy lanes
-        @work(pass, followed - 1, branch, edit longest, edit outcomes)
-      }
-
-      if followed == lengths.size() { lanes = Lanes() }
-      @follow_joined(legs, section, branch, joined, edit outcomes)
-    } else {
-      may_meet = false
-
-      // The lanes often settle once a pass has dropped those that it doesn't suit.
-      var chosen = copy branch
-      if not is_first and lengths.size() > 1 and lanes.are_settled(pass, @widths) {
-        chosen.sections[section].idle_rows += pass.rows
-        followed = lengths.size()
-      } else {
-        chosen.sections[section].dial.lengths = Range.single(lengths.low)
-      }
-
-      @follow_later(later, chosen, copy lanes, edit outcomes)
+  for length in lengths.low..=lengths.high {
+    if length > lengths.low {
+      branch.drop_shortest(section)
+      @work(pass, 1, branch, edit lanes, edit outcomes)
+      if lanes.size == 0 { return }
     }
 
-    if followed == lengths.size() { return }
-    is_first = false
-    branch.drop_shortest(section, followed)
-    @work(pass, followed, branch, edit lanes, edit outcomes)
+    left = lengths.high - length + 1
+    if may_join and @needles_to_allow(lanes, legs, left, length == lengths.low) is some(most_new) {
+      if Chains.of(lanes, pass, left, @widths, most_new) is some(joined) {
+        return @follow_joined(legs, section, branch, lanes, joined, edit outcomes)
+      }
+
+      // They were worth joining, but there wasn't room.
+      if most_new == @most_new and lanes.size > 1 {
+        for half in take chains.halves(replace(edit lanes, Lanes()), pass) {
+          @follow_each_length(legs, section, copy branch, half, edit outcomes)
+        }
+
+        return
+      }
+    }
+
+    // The lanes often settle once a pass has dropped those that it doesn't suit.
+    is_idle = lengths.low < length < lengths.high and lanes.are_settled(pass, @widths)
+    var chosen = copy branch
+    if is_idle {
+      chosen.sections[section].idle_rows += pass.rows
+    } else {
+      chosen.sections[section].dial.lengths = Range.single(length)
+    }
+
+    @follow_later(later, chosen, copy lanes, edit outcomes)
+    if is_idle { return }
   }
 }
 
@@ -231,10 +227,10 @@ fn Follower.needles_to_allow(
   lanes: Lanes,
   legs: [Leg],
   lengths: Int,
-  may_meet: Bool,
+  is_first: Bool,
 ) -> Int? {
   if legs.size - 1 >= @costly_legs { return @most_new }
-  if not may_meet { return none }
+  if not is_first { return none }
 
   // Lanes whose centers are alike soon meet, and a few needles for each count of stitches will do.
   unjoined = lengths * (lanes.size + 2 * width)
@@ -262,10 +258,20 @@ fn Follower.follow_joined(
   legs: [Leg],
   section: Size,
   take branch: Branch,
+  take entering: Lanes,
   joined: Chains,
   edit outcomes: [Outcome],
 ) {
   Section { dial, idle_rows } = copy branch.sections[section]
+
+  // After an idle repeat, a lane that fails here gets furthest with the longest length. The chains
+  // would give it the shortest.
+  if idle_rows > 0 {
+    @work(legs[0].pass, dial.lengths.size() - 1, branch, edit entering, edit outcomes)
+  }
+
+  _ = take entering
+
   branch.sections[section].dial.lengths = Range.single(dial.lengths.low)
   failing_rank = branch.failing_rank()
 

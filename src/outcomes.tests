@@ -75,7 +75,7 @@ test "a row may be the widest in the middle of a pass" {
 
 fn expect_same_when_joined(text: Str, counts: Range) {
   pattern = pattern_file.parse(text)
-  most_new = each(chains.max_new_needles, 3 * counts.size())
+  most_new = each(chains.max_new_needles, counts.size())
   found = follow_all(Follower { costly_legs: 0, most_new }, pattern, counts)
   for index in 0..counts.size() by counts.size().ceil_div(40) {
     var apart = Outcome {}
@@ -105,7 +105,7 @@ test "joined lanes fail on the same rows, even after an idle repeat or when the 
   )
 }
 
-test "any lanes may be joined, a few lengths at a time" (seed: u32) {
+test "any lanes may be joined, a few at a time" (seed: u32) {
   text = random_pattern.shawl(seed).replace("gap 1..2", "gap 2")
   trace(text)
   expect_same_when_joined(text, Range { low: seed % 20, high: seed % 20 + seed / 20 % 12 })

@@ -135,10 +135,12 @@ fn Surveyor.knit(edit self, legs: [Leg], shawls: Shawls, edit layers: List<Layer
     if times.size() == 1 { continue }
 
     most_new = min(@allowance, max_new_needles)
-    joined = Chains.of(lanes, leg.pass, times.size(), shawls.widths, most_new)
-    @spend(joined.size() + times.size())
-    if joined.lengths < times.size() { fail Unfinished.out_of_memory }
+    joined = Chains.of(lanes, leg.pass, times.size(), shawls.widths, most_new) else {
+      @spend(lanes.size + most_new)
+      fail Unfinished.out_of_memory
+    }
 
+    @spend(joined.size() + times.size())
     links = joined.links()
     is_idle = links == List.filled_by(links.size, link => Link(link))
     repeat = Repeat { starts: joined.starts, links, turns: times.size() - 1 }
