@@ -27,13 +27,22 @@ pub fn judge(pattern: Pattern, counts: Range) -> Verdicts {
   found
 }
 
-// Returns a range with every count that has at least this score with some choice in the family, and
-// the effort that it took to find.
-pub fn that_score(family: Family, counts: Range, score: Int) -> (Range?, Int) {
+// `counts` has every count that has some score with some choice. It may have far more than those,
+// unless the sifting `is_finished`.
+pub data Sifting { counts: Range?, effort: Int, is_finished: Bool }
+
+// Finds the counts that have at least this score in the family, if the allowance is enough for
+// that.
+pub fn that_score(family: Family, counts: Range, score: Int, allowance: Int) -> Sifting {
   var found = Verdicts(counts.low)
-  var follower = Follower { only_symmetrical: score == outcomes.symmetrical }
+  var follower = Follower { only_symmetrical: score == outcomes.symmetrical, allowance }
   add_family(edit found, edit follower, family, counts)
-  (found.span_where(verdict => verdict.score >= score), follower.effort)
+  if follower.has_given_up() {
+    return Sifting { counts, effort: follower.effort, is_finished: false }
+  }
+
+  span = found.span_where(verdict => verdict.score >= score)
+  Sifting { counts: span, effort: follower.effort, is_finished: true }
 }
 
 // Counts that are roomy and whole repeats apart fare alike, so one lane stands for them all.

@@ -81,6 +81,22 @@ test "steep rows and large gains are judged as they would be alone" (seed: u32) 
   expect judge(pattern, judged).list(counts) == plain
 }
 
+test "a sifting keeps every count that works, however soon it's stopped" (
+  seed: u32,
+  allowance: u16,
+) {
+  pattern = pattern_file.parse(random_pattern.lopsided(seed))
+  (family, counts) = (Families.of(pattern).get(0), pattern.cast_on)
+  sifting = that_score(family, counts, works, allowance % 2000)
+  expect sifting.is_finished == (sifting.effort <= allowance % 2000)
+  expect sifting.counts
+    == if sifting.is_finished { that_score(family, counts, works, 1 << 40).counts } else { counts }
+  for index, verdict in plain_judge(pattern, counts) {
+    if verdict.working == 0 { continue }
+    expect sifting.counts is some(kept) and kept.low <= counts.low + index <= kept.high
+  }
+}
+
 test "long periods are spread out to make room for others" {
   pattern = pattern_file.parse("cast on 1\nsection a 1000..1200\nrow k3, *k a*\nrow *k3*")
   counts = Range { low: 5000, high: 5120 }

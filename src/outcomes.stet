@@ -49,16 +49,20 @@ pub fn Turn.over_both(self, even: Outcome, odd: Outcome, lengths: Int) -> Outcom
 }
 
 // A choice only counts as working if its widest row is within `widths`, and it's symmetrical if it
-// has to be. `effort` is about how many lanes have been taken through a leg. `costly_legs` is the
+// has to be. `effort` is about how many lanes have been taken through a leg, and once that's past
+// the `allowance` the outcomes are left unfinished. `costly_legs` is the
 // fewest legs at the end of the shawl that have been found worth joining any lanes for. `most_new`
 // is how many needles a repeat may add at a time.
 pub data Follower {
   widths: Window = Window { low: 0, high: max_count },
   only_symmetrical: Bool = false,
   effort: Int = 0,
+  allowance: Int = Int.max_value(),
   costly_legs: Int = Int.max_value(),
   most_new: Int = chains.max_new_needles,
 }
+
+pub fn Follower.has_given_up(self) -> Bool { @effort > @allowance }
 
 // A needle in a chain takes about as long as knitting this many lanes.
 const join_margin = 16
@@ -185,6 +189,7 @@ fn Follower.follow_each_length(
   // Lanes that meet can only be joined if no later leg depends on how many passes they took.
   may_join = later.all(leg => leg.times != legs[0].times)
   for length in lengths.low..=lengths.high {
+    if @has_given_up() { return }
     if length > lengths.low {
       branch.drop_shortest(section)
       @work(pass, 1, branch, edit lanes, edit outcomes)
@@ -193,9 +198,12 @@ fn Follower.follow_each_length(
 
     left = lengths.high - length + 1
     if may_join and @needles_to_allow(lanes, legs, left, length == lengths.low) is some(most_new) {
-      if Chains.of(lanes, pass, left, @widths, most_new) is some(joined) {
+      spare = @allowance - @effort
+      if Chains.of(lanes, pass, left, @widths, min(most_new, spare)) is some(joined) {
         return @follow_joined(legs, section, branch, lanes, joined, edit outcomes)
       }
+
+      @effort += most_new
 
       // They were worth joining, but there wasn't room.
       if most_new == @most_new and lanes.size > 1 {
@@ -279,6 +287,7 @@ fn Follower.follow_joined(
   var after = List.filled(lanes.size, Outcome {})
   @effort += 2 * lanes.size
   @follow_later(legs[1..], branch, lanes, edit after)
+  if @has_given_up() { return }
 
   turn = Turn { weight: dial.weight, rows: idle_rows + legs[0].pass.rows }
   joined.add_outcomes(after, turn, failing_rank, edit outcomes)

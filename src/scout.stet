@@ -35,6 +35,7 @@ pub type Scout {
   last_efforts: List<Int>,   // what that came to in the last family, for each request
   probe_effort: Int = 4,     // what the last few probes took for each count
   sift_effort: Int = 0,      // what the last few siftings took
+  is_sifted: Bool = false,   // whether the last one was finished
   spent: Int = 0,            // what this request's search has really taken so far
   next_try: Int = 0,         // what that has to come to before the drafts are tried
   drafter: Drafter? = none,  // the drafts, if they've been tried and haven't finished
@@ -50,6 +51,9 @@ const scope_effort = 6
 // A scope is probed if searching it is expected to take this many times as much effort. So probes
 // that rule nothing out add little to a search.
 const probe_margin = 4
+
+// Any sifting may take this much effort, beyond a little for each count in each leg.
+const quick_sift = 1 << 18
 
 // The drafts aren't tried in a search that takes less effort than this.
 const first_try = 4096
@@ -88,13 +92,13 @@ pub fn Scout.add_family(edit self, family: Family, brief: Brief) {
   }
 
   rows = families.rows_of(family.legs, @dials)
-  scope = Scope { first_choice: family.first_choice, rows, cast_on }
+  var scope = Scope { first_choice: family.first_choice, rows, cast_on }
   for request in 0..@lists.size {
     if @lists[request].to_beat() is some(worst) {
       goal = Goal { request, distances: Window { low: 0, high: worst.distance.units } }
       @search_family(family, brief, goal, scope)
-    } else {
-      @search_outward(family, brief, request, scope)
+    } else if not @search_outward(family, brief, request, edit scope) {
+      break
     }
   }
 
@@ -102,7 +106,8 @@ pub fn Scout.add_family(edit self, family: Family, brief: Brief) {
 }
 
 // Returns the counts that may work in the family, or none if none does. Finding out takes about as
-// long as the report on every count, so it's only done if the search is likely to take longer.
+// long as the report on every count, so it's only done if the search is likely to take longer. If
+// it's slow, it's put off, and all the counts are returned.
 fn Scout.sift(edit self, family: Family, brief: Brief) -> Range? {
   // One costly try mustn't put an end to trying.
   @probe_effort -= @probe_effort / 8
@@ -112,15 +117,28 @@ fn Scout.sift(edit self, family: Family, brief: Brief) -> Range? {
   is_slow = @lanes_tried >= @sift_effort
   if not has_room and not is_slow { return brief.cast_on }
 
+  allowance = max(@lanes_tried, quick_sift + 4 * family.legs.size * brief.cast_on.size())
+  @sift_within(family, brief, allowance)
+}
+
+fn Scout.sift_within(edit self, family: Family, brief: Brief, allowance: Int) -> Range? {
   score = if brief.search.only_symmetrical { outcomes.symmetrical } else { outcomes.works }
-  (found, effort) = counts.that_score(family, brief.cast_on, score)
-  @sift_effort = (3 * @sift_effort + effort) / 4
-  found
+  sifting = counts.that_score(family, brief.cast_on, score, allowance)
+  @sift_effort = (3 * @sift_effort + sifting.effort) / 4
+  @is_sifted = sifting.is_finished
+  sifting.counts
 }
 
 // Until a shortlist is full, nothing is too far off for it. So it's filled from the request
 // outward: quickly once there are candidates, and before that in steps that don't overshoot much.
-fn Scout.search_outward(edit self, family: Family, brief: Brief, request: Size, scope: Scope) {
+// Returns false if it turns out that no count works in the family.
+fn Scout.search_outward(
+  edit self,
+  family: Family,
+  brief: Brief,
+  request: Size,
+  edit scope: Scope,
+) -> Bool {
   wanted = brief.search.requests[request]
   furthest = max(wanted.width, brief.gauge.width_of(max_count)).units
     + max(wanted.length else 0.0, brief.gauge.length_of(max_count)).units
@@ -130,12 +148,15 @@ fn Scout.search_outward(edit self, family: Family, brief: Brief, request: Size, 
   var distances = Window { low: 0, high: first_step }, step = first_step
   tried_at_first = @lanes_tried
   while distances.low <= furthest {
+    // Once a size would be off by as much as the whole request, it may well be that none works.
+    if not @is_sifted and distances.low > (wanted.width + (wanted.length else 0.0)).units {
+      scope.cast_on = @sift_within(family, brief, Int.max_value()) else return false
+    }
+
     tried_before = @lanes_tried
     @search_family(family, brief, Goal { request, distances }, scope)
     @candidates.knit(family.legs, brief, edit @lists)
-    if @lists[request].to_beat() is some(worst) and worst.distance.units <= distances.high {
-      return
-    }
+    if @lists[request].to_beat() is some(worst) and worst.distance.units <= distances.high { break }
 
     // Each step knits the last one's lanes again, so once they add up, the next is the last.
     if @lanes_tried > tried_before { step *= 2 }
@@ -145,6 +166,8 @@ fn Scout.search_outward(edit self, family: Family, brief: Brief, request: Size, 
       high: distances.high + max(step, distances.high / 8),
     }
   }
+
+  true
 }
 
 inline fn Scout.search_family(edit self, family: Family, brief: Brief, goal: Goal, scope: Scope) {

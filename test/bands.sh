@@ -59,6 +59,17 @@ Near 70x200 cm
 139.5 cm  198.5 cm      259     2  2  126  129   516  1337 m
 END
 
+# Longer bands give no nearer sizes, and the report on them would take minutes.
+sed 's/1\.\.150/1..1000/' bias.lace > long.lace
+timeout 10 "$PROGRAM" long.lace --size 50x150 --size 60x180 --size 70x200 | cmp - out
+
+# No count gets through both of these rows, which a quick look at the counts can't tell.
+{ grep -v bo1 bias.lace; printf 'row *k2*\nrow k1, *k2*\n'; } > misfit.lace
+code=0
+timeout 10 "$PROGRAM" misfit.lace --size 60x180 > out 2> err || code=$?
+test "$code" = 1
+grep -q 'no size works' err
+
 cat > bands.lace <<END
 swatch 19 stitches x 26 rows = 10 x 10 cm, 6.4 m
 cast on 41..401
