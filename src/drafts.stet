@@ -27,8 +27,9 @@ pub data Wanted {
 // Each of some shawls is further from the length than `gap`, or as far on at least this count.
 data Lead { gap: Int, cast_on: Count }
 
-// None of the shawls ranks before `best`.
-data Draft { shawls: Shawls, lead: Lead, best: Offer }
+// None of the shawls ranks before `best`. A draft `is_outer` if it has the widths furthest from the
+// request, of some that were surveyed together.
+data Draft { shawls: Shawls, lead: Lead, best: Offer, is_outer: Bool }
 
 fn is_better(one: Draft, other: Draft) -> Bool { one.best.rank() < other.best.rank() }
 
@@ -108,9 +109,11 @@ fn Drafter.best_of(self, shawls: Shawls, lead: Lead) -> Offer {
   }
 }
 
-fn Drafter.add(edit self, take shawls: Shawls, lead: Lead) {
+fn Drafter.add(edit self, take shawls: Shawls, lead: Lead, is_outer: Bool = false) {
   best = @best_of(shawls, lead)
-  if @has_use_for(best) { @drafts.push(Draft { shawls, lead, best }, is_better) }
+  if @has_use_for(best) {
+    @drafts.push(Draft { shawls, lead, best, is_outer }, is_better)
+  }
 }
 
 fn Wanted.width_gap(self, shawls: Shawls) -> Int { @gauge.least_width_gap(shawls.widths, @width) }
@@ -130,6 +133,12 @@ fn Wanted.lead_of(self, count: Nearest) -> Lead {
 // Surveys the draft, and splits it by whatever matters most to a size's rank.
 fn Drafter.refine(edit self, legs: [Leg], draft: Draft) {
   @surveyor.spend(draft_effort)
+
+  // It's mostly the outer widths that come nearest to the length, so a survey would say the same.
+  if draft.is_outer and draft.shawls.widths.size() > 1 {
+    return @split_widths(draft.shawls, draft.lead)
+  }
+
   worst = @found.to_beat()?.distance.units else @wanted.budget
   spare = worst - @wanted.width_gap(draft.shawls)
   var rows = Window { low: 0, high: max_count }, wanted_rows: Int? = none
@@ -189,8 +198,11 @@ fn narrowed(legs: [Leg], take shawls: Shawls, wanted: Window) -> Shawls? {
 
 fn Drafter.split_widths(edit self, shawls: Shawls, lead: Lead) {
   Window { low, high } = shawls.widths
-  @add(Shawls { ..shawls, widths: Window { low, high: (low + high) / 2 } }, lead)
-  @add(Shawls { ..shawls, widths: Window { low: (low + high) / 2 + 1, high } }, lead)
+  narrow = Shawls { ..shawls, widths: Window { low, high: (low + high) / 2 } }
+  wide = Shawls { ..shawls, widths: Window { low: (low + high) / 2 + 1, high } }
+  (narrow_gap, wide_gap) = (@wanted.width_gap(narrow), @wanted.width_gap(wide))
+  @add(narrow, lead, narrow_gap > wide_gap > 0)
+  @add(wide, lead, wide_gap > narrow_gap > 0)
 }
 
 // The first part has the section's lengths up to `last`.

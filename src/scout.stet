@@ -145,7 +145,7 @@ fn Scout.search_outward(
   var all_lanes = scope.cast_on.size()
   for dial in @dials { all_lanes *= dial.lengths.size() }
 
-  var distances = Window { low: 0, high: first_step }, step = first_step
+  var distances = Window { low: 0, high: first_step }, step = first_step, head_start = 0
   tried_at_first = @lanes_tried
   while distances.low <= furthest {
     // Once a size would be off by as much as the whole request, it may well be that none works.
@@ -154,12 +154,15 @@ fn Scout.search_outward(
     }
 
     tried_before = @lanes_tried
-    @search_family(family, brief, Goal { request, distances }, scope)
+    @search_family(family, brief, Goal { request, distances }, scope, head_start)
     @candidates.knit(family.legs, brief, edit @lists)
     if @lists[request].to_beat() is some(worst) and worst.distance.units <= distances.high { break }
 
+    // If the drafts were needed for this step, they will be for the next.
+    head_start = if @is_drafted { @spent } else { 0 }
+
     // Each step knits the last one's lanes again, so once they add up, the next is the last.
-    if @lanes_tried > tried_before { step *= 2 }
+    if @lanes_tried > tried_before or @is_drafted { step *= 2 }
     if @lanes_tried - tried_at_first > all_lanes / 16 { step = furthest }
     distances = Window {
       low: distances.high + 1,
@@ -170,8 +173,16 @@ fn Scout.search_outward(
   true
 }
 
-inline fn Scout.search_family(edit self, family: Family, brief: Brief, goal: Goal, scope: Scope) {
-  (@effort, @spent, @next_try, @is_drafted) = (0, 0, first_try, false)
+// The search is taken to have spent `head_start` already.
+inline fn Scout.search_family(
+  edit self,
+  family: Family,
+  brief: Brief,
+  goal: Goal,
+  scope: Scope,
+  head_start: Int = 0,
+) {
+  (@effort, @spent, @next_try, @is_drafted) = (0, head_start, first_try, false)
   @drafter = none
   @search(family, brief, goal, Scope { ..scope, expected_effort: @last_efforts[goal.request] })
   @last_efforts[goal.request] = @effort
