@@ -33,7 +33,8 @@ data Draft { shawls: Shawls, lead: Lead, best: Offer, is_outer: Bool }
 
 fn is_better(one: Draft, other: Draft) -> Bool { one.best.rank() < other.best.rank() }
 
-// `dials` and `first_choice` are the family's.
+// `dials` and `first_choice` are the family's. It `is_exact` until a survey finds a loose section,
+// and then many drafts may lead nowhere.
 pub type Drafter {
   dials: List<Dial>,
   first_choice: Int,
@@ -41,13 +42,14 @@ pub type Drafter {
   found: Shortlist,
   surveyor: Surveyor = Surveyor { allowance: 0 },
   drafts: Heap<Draft> = Heap(),
+  pub readonly is_exact: Bool = true,
 }
 
 // This bounds the memory that's used.
 const max_drafts = 1 << 18
 
 // A draft takes about as much effort as knitting this many lanes, apart from its survey.
-const draft_effort = 32
+const draft_effort = 128
 
 pub fn Drafter.new(family: Family, counts: Range, wanted: Wanted) -> Drafter {
   var drafter = Drafter {
@@ -151,6 +153,8 @@ fn Drafter.refine(edit self, legs: [Leg], draft: Draft) {
   found = @surveyor.survey(legs, shawls, wanted_rows, rows.high) catch :out_of_memory {
     return @split_largest(shawls, draft.lead)
   }
+
+  if found.loose is not none { @is_exact = false }
 
   leads = found.counts.map(count => @wanted.lead_of(count)).filter(lead => lead.gap <= spare)
   lead = leads.min_by(each => each.gap) else return

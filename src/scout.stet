@@ -53,15 +53,16 @@ const scope_effort = 6
 const probe_margin = 4
 
 // Any sifting may take this much effort, beyond a little for each count in each leg.
-const quick_sift = 1 << 18
+const quick_sift = 1 << 21
 
-// The drafts aren't tried in a search that takes less effort than this.
-const first_try = 4096
-
-// A search that's dragging on is likely to go on for far longer. So the drafts get one more share
-// of the effort for each time that it has taken this much, up to a limit.
-const long_search = 16_384
+// A search that's dragging on is likely to go on for far longer. So drafts that are exact get one
+// more share of the effort each time that it has taken this many times their least, up to a limit.
+const long_search = 4
 const most_share = 8
+
+// The drafts aren't tried in a search that takes less effort than this. They have to split off each
+// size that they list.
+fn least_for_drafts(search: Search) -> Int { 4096 + 256 * search.limit }
 
 pub fn Scout.new(search: Search) -> Scout {
   requests = search.requests.size
@@ -182,7 +183,7 @@ inline fn Scout.search_family(
   scope: Scope,
   head_start: Int = 0,
 ) {
-  (@effort, @spent, @next_try, @is_drafted) = (0, head_start, first_try, false)
+  (@effort, @spent, @next_try, @is_drafted) = (0, head_start, least_for_drafts(brief.search), false)
   @drafter = none
   @search(family, brief, goal, Scope { ..scope, expected_effort: @last_efforts[goal.request] })
   @last_efforts[goal.request] = @effort
@@ -204,8 +205,8 @@ fn Scout.try_drafts(edit self, family: Family, brief: Brief, goal: Goal) {
   (budget, rival) = (@budget(goal), @lists[goal.request].to_beat())
   wanted = Wanted { gauge: brief.gauge, width, length, budget, limit, only_symmetrical, rival }
   var drafter = @drafter.take() else Drafter(family, brief.cast_on, wanted)
-  share = min(1 + @spent / long_search, most_share)
-  offers = drafter.search(family.legs, share * @spent) else {
+  extra = if drafter.is_exact { @spent / (long_search * least_for_drafts(brief.search)) } else { 0 }
+  offers = drafter.search(family.legs, min(1 + extra, most_share) * @spent) else {
     @drafter = drafter
     return
   }

@@ -140,7 +140,7 @@ fn Surveyor.knit(edit self, legs: [Leg], shawls: Shawls, edit layers: List<Layer
       fail Unfinished.out_of_memory
     }
 
-    @spend(joined.size() + times.size())
+    @spend(joined.size() + 4 * times.size())
     links = joined.links()
     is_idle = links == List.filled_by(links.size, link => Link(link))
     repeat = Repeat { starts: joined.starts, links, turns: times.size() - 1 }
