@@ -50,9 +50,9 @@ pub fn Turn.over_both(self, even: Outcome, odd: Outcome, lengths: Int) -> Outcom
 
 // A choice only counts as working if its widest row is within `widths`, and it's symmetrical if it
 // has to be. `effort` is about how many lanes have been taken through a leg, and once that's past
-// the `allowance` the outcomes are left unfinished. `costly_legs` is the
-// fewest legs at the end of the shawl that have been found worth joining any lanes for. `most_new`
-// is how many needles a repeat may add at a time.
+// the `allowance` the outcomes are left unfinished. `costly_legs` is the fewest legs at the end of
+// the shawl that have been found worth joining any lanes for. `most_new` is how many needles a
+// repeat may add at a time.
 pub data Follower {
   widths: Window = Window { low: 0, high: max_count },
   only_symmetrical: Bool = false,

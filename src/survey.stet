@@ -48,7 +48,7 @@ pub fn Surveyor.spend(edit self, effort: Int) {
 }
 
 // The shawls should have `wanted` rows, and any with more than `most_rows` may be left out. If any
-// length will do, it's enough to be told of the shortest lengths' rows.
+// length will do, each count that has a shawl is just given the rows of the shortest lengths.
 pub fn Surveyor.survey(
   edit self,
   legs: [Leg],
@@ -67,31 +67,18 @@ pub fn Surveyor.survey(
   for index in 0..lanes.size { sets.add_zero(lanes.lane(index).origin) }
 
   // The sets count rows past the fewest, in the largest unit that every repeat is a multiple of.
-  per_turn = if wanted is none {
-    List.filled(shawls.dials.size, 0)
-  } else {
-    rows_per_turn(legs, shawls.dials.size)
-  }
-
+  per_turn =
+    rows_per_turn(legs, shawls.dials.size).map(rows => if wanted is none { 0 } else { rows })
   var unit = 0, loose: Size? = none
   for layer in layers { unit = unit.gcd(per_turn[layer.section]) }
   unit = max(unit, 1)
 
-  most = (most_rows - fewest) / unit
   for at, layer in reverse layers {
-    // All of a section's rows are counted in one of its repeats, which is exact if the rest are
-    // idle.
-    uses = List.filled_by(layers.size, i => i).filter(i => layers[i].section == layer.section)
-    counted_at = uses.first_where(i => not layers[i].is_idle) else uses[0]
-    if at != counted_at and not layer.is_idle { loose = layer.section }
+    is_counted = at == counting_layer(layers, layer.section)
+    if not is_counted and not layer.is_idle { loose = layer.section }
 
-    step = if at == counted_at { per_turn[layer.section] / unit } else { 0 }
-    words = RowSets.words_for(min(sets.highest + layer.repeat.turns * step, most))
-    if words * layer.repeat.links.size > max_words { fail Unfinished.out_of_memory }
-
-    @spend(words * layer.repeat.steps() / words_for_a_lane)
-    sets.spread(layer.repeat, step, most)
-    sets = sets.gather(layer.lanes_before, layer.entries)
+    step = if is_counted { per_turn[layer.section] / unit } else { 0 }
+    @go_back(layer, step, (most_rows - fewest) / unit, edit sets)
   }
 
   first_long = max((wanted else 0) - fewest, 0).ceil_div(unit)
@@ -104,6 +91,22 @@ pub fn Surveyor.survey(
   }
 
   Survey { counts, loose }
+}
+
+// All of a section's rows are counted in one of its repeats, which is exact if the rest are idle.
+fn counting_layer(layers: [Layer], section: Size) -> Size? {
+  layers.find_where(layer => layer.section == section and not layer.is_idle)
+    else layers.find_where(layer => layer.section == section)
+}
+
+// Changes the sets from those of the layer's needles to those of the lanes before it.
+fn Surveyor.go_back(edit self, layer: Layer, step: Size, most: Size, edit sets: RowSets) {
+  words = RowSets.words_for(min(sets.highest + layer.repeat.turns * step, most))
+  if words * layer.repeat.links.size > max_words { fail Unfinished.out_of_memory }
+
+  @spend(words * layer.repeat.steps() / words_for_a_lane)
+  sets.spread(layer.repeat, step, most)
+  sets = sets.gather(layer.lanes_before, layer.entries)
 }
 
 // Returns the rows that each section adds when it's one longer.
