@@ -48,6 +48,9 @@ pub type Drafter {
 // This bounds the memory that's used.
 const max_drafts = 1 << 18
 
+// A survey of fewer widths than this takes little longer than a survey of one.
+const many_widths = 256
+
 // A draft takes about as much effort as knitting this many lanes, apart from its survey.
 const draft_effort = 128
 
@@ -59,12 +62,14 @@ pub fn Drafter.new(family: Family, counts: Range, wanted: Wanted) -> Drafter {
     found: Shortlist(wanted.limit),
   }
 
-  widths = wanted.gauge.stitches_near(wanted.width, wanted.budget)
+  rows = families.rows_of(family.legs, family.dials)
+  gap = wanted.length.map(length => wanted.gauge.least_length_gap(rows, length)) else 0
+  widths = wanted.gauge.stitches_near(wanted.width, wanted.budget - gap)
   for is_symmetrical in [true, false] {
     if widths.is_empty() or (wanted.only_symmetrical and not is_symmetrical) { continue }
     drafter.add(
       Shawls { dials: family.dials, counts, widths, is_symmetrical },
-      Lead { gap: 0, cast_on: counts.low },
+      Lead { gap, cast_on: counts.low },
     )
   }
 
@@ -132,14 +137,19 @@ fn Wanted.lead_of(self, count: Nearest) -> Lead {
   Lead { gap, cast_on: count.cast_on }
 }
 
+fn Wanted.may_skip_survey(self, draft: Draft) -> Bool {
+  // It's mostly the outer widths that come nearest to the length, so a survey would say the same.
+  widths = draft.shawls.widths.size()
+  if draft.is_outer { return widths > 1 }
+
+  // Widths that are far past the nearest take the most needles, and are seldom wanted.
+  widths > many_widths and @gauge.width_of(widths - 1).units > @width_gap(draft.shawls)
+}
+
 // Surveys the draft, and splits it by whatever matters most to a size's rank.
 fn Drafter.refine(edit self, legs: [Leg], draft: Draft) {
   @surveyor.spend(draft_effort)
-
-  // It's mostly the outer widths that come nearest to the length, so a survey would say the same.
-  if draft.is_outer and draft.shawls.widths.size() > 1 {
-    return @split_widths(draft.shawls, draft.lead)
-  }
+  if @wanted.may_skip_survey(draft) { return @split_widths(draft.shawls, draft.lead) }
 
   worst = @found.to_beat()?.distance.units else @wanted.budget
   spare = worst - @wanted.width_gap(draft.shawls)

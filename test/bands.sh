@@ -1,6 +1,6 @@
 #!/bin/sh
-# Runs the built program, $PROGRAM, on two shawls with long bands. Each answer takes well under a
-# second, and is stopped after 10. The checksum is of what a search that took a minute printed.
+# Runs the built program, $PROGRAM, on two shawls with long bands. Each answer takes a second or
+# so, and is stopped after 10. The checksum is of what a search that took a minute printed.
 set -eu
 
 cat > bias.lace <<END
@@ -62,6 +62,10 @@ END
 # Longer bands give no nearer sizes, and the report on them would take minutes.
 sed 's/1\.\.150/1..1000/' bias.lace > long.lace
 timeout 10 "$PROGRAM" long.lace --size 50x150 --size 60x180 --size 70x200 | cmp - out
+
+# No shawl is nearly this long, so the nearest has the most length for its width.
+timeout 10 "$PROGRAM" bias.lace --size 0.1x1000000 --write > out
+head -n 1 out | grep -qx 'Cast on 305 with edge=2 a=1 b=149 c=150'
 
 # No count gets through both of these rows, which a quick look at the counts can't tell.
 { grep -v bo1 bias.lace; printf 'row *k2*\nrow k1, *k2*\n'; } > misfit.lace

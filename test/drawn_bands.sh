@@ -1,7 +1,7 @@
 #!/bin/sh
 # Draws shawls with long bands, and sizes and gauges for them. The built program, $PROGRAM, has to
 # answer within 10 s, and just as it does when the search is narrowed to what it found. Each answer
-# takes a second at most.
+# takes a second or so at most.
 set -eu
 
 # Writes shawl.lace, and prints options for it. An odd seed has three bands that shape one side
