@@ -205,7 +205,9 @@ request. It can't notice a better choice or a nearer size that the lanes missed.
   src/by_hand.tests, on generated patterns that include very wide and very steep rows.
 - **That no nearer size is passed over,** as a whole. That includes being told that no size
   works. Besides the proved shortcuts, the search rules sizes out by knitting and joining them in
-  lanes. It's compared with knitting every row of every count and choice.
+  lanes, and by surveying the lengths that they can come to. It's compared with knitting every row of
+  every count and choice. Bands that are too long for that are only compared with narrower searches,
+  and with some answers that are known.
 - **That a size is one you asked for:** within the ranges of `cast on`, the sections and `--with`,
   and symmetrical if you gave `--symmetrical`. The order of ties is only tested too.
 - **That `--gauge` is read as you wrote it,** and is the gauge that the tables and sheets are given.
@@ -240,18 +242,29 @@ The lanes get there by not knitting anything twice:
 - In the report, one lane stands for all the wide counts that are whole repeats apart
   (src/counts.stet).
 - For sizes, a count and a choice only get a lane if they could make the list (src/scout.stet).
-- If that search drags on, as it can with many bands of open length, the choices that come to the
-  same needle after as many rows share a lane (src/drafts.stet).
+- If that search drags on, as it can with long bands, the needles are surveyed for just the lengths
+  that they can still come to (src/survey.stet), and the best are followed first (src/drafts.stet).
 
-Some patterns gain less:
+Some patterns gain less. These times are from four cores of a slower Intel Xeon. They're examples and
+not limits, so a pattern of the same kind can take far longer.
 
 - The time grows with the choices of the sections that are written in rows or count an inner repeat.
-  96,000 of those take 0.14 s.
-- It multiplies with each section that counts two repeats, if the first changes the stitches. A
-  diamond that grows and shrinks by the same five bands of 1..20 takes 2.5 s, and by six a minute.
-- It also multiplies once there are more than a trillion choices in all. The sizes of a sampler take
-  0.1 s with ten bands of 1..20, and 10 s with twelve.
-- With eight bands that shape the shawl in different ways, sizes have taken 8 s and 170 MB.
+  With 96,000 of those, a size took 0.1 s and the report 3 s. If the pattern is also of a kind below,
+  its time is multiplied by those choices.
+- It multiplies with each section that counts two repeats, if the first changes the stitches. The
+  report on a diamond that grows and shrinks by the same five bands of 1..20 took 17 s. With six, one
+  size took half a minute, and the report was stopped after seven minutes.
+- It also multiplies once there are more than a trillion choices in all. One size of a sampler took
+  0.5 s with twelve bands of 1..20, and 10 s with thirteen.
+- Bands that shape one side before a motif take time and memory by the square of their lengths. The
+  report on three bands of 1..150 took under a second and 400 MB. With 1..300 it took 3 s and 1.4 GB,
+  with 1..400 7 s, and with 1..600 25 s.
+- Their sizes go by the square of the shawl's width in stitches. They mostly take under a second, and
+  have taken 5 s with four or five long bands. It can take as long as the report to find that no size
+  works, or one that's off by more than its own width and length. Rows near the limit of a million
+  stitches can take minutes.
+- With many long bands, the time also grows with `--nearest`. Five bands of 1..120 took 0.3 s to list
+  1,000 sizes, and 17 s to list 100,000.
 
 Holding a section with `--with` cuts the time in each case.
 
