@@ -1,65 +1,54 @@
 # Notes
 
-## Open questions
-None.
-
 ## Rules that must always hold
-1. In every size that I'm offered, each row uses exactly the stitches that the row before it made.
+1. In every size that I'm offered, and on every sheet, each row uses exactly the stitches that the row
+   before it made. The count at the end of a sheet's row is what's on my needle.
 2. A size that's marked symmetrical has the same count on both sides of its center, after every row.
 3. In every size that I'm offered, each center motif sits on the center.
 4. The counts that are accepted, and the first failing row of each other count, are exactly what I'd
    find by knitting them one stitch at a time.
 5. No workable size that's nearer to my request is passed over.
-6. The yarn that I'm told to buy is never less than my swatch says the stitches take.
-7. With the standard stitches, I'm never told to buy less than my swatch's rate for every stitch
-   that the shawl makes, slipped or not.
-8. Every size that I'm offered, and every count that's said to work, has at least one row.
-9. Followed just as it's printed, repeat lines and all, a sheet has me work the stitches of my pattern
+6. The yarn that I'm told to buy is never less than my swatch says the stitches take. With the
+   standard stitches, that's at least the swatch's rate for every stitch that the shawl makes, slipped
+   or not. With `--gauge`, it grows with a stitch's width or its height, whichever grew more.
+7. Every size that I'm offered, and every count that's said to work, has at least one row.
+8. Followed just as it's printed, repeat lines and all, a sheet has me work the stitches of my pattern
    in order, and gives the size, yarn and symmetry in its heading.
-10. Each row of a sheet uses exactly the stitches that the row before it made, and the count at its
-    end is what's on my needle.
-11. With `--gauge`, each width and length is what I'd knit at that gauge, to the nearest millimeter.
-12. With `--gauge`, my yarn grows with a stitch's width or its height, whichever grew more, and is
-    never less than the swatch gives.
+9. With `--gauge`, each width and length is what I'd knit at that gauge, to the nearest millimeter.
 
 ## Other rules
-- The center starts in the middle of the cast-on and is carried up through the rows like a marker,
-  so shaping on one side moves it away from the middle of the needle. A motif has drifted if its
-  middle is even half a stitch from it.
-- A repeat that keeps its count never moves the center, even `[yo, k20, k2tog] 1 times`. The rows
-  can't say whether that's lace or a bias panel. A sheet drops those brackets, and its heading keeps
-  the size table's mark.
-- A shawl's width is its widest row, at the gauge that `--gauge` gives, or else at the swatch's.
-- Each number of a `--gauge` is digits, and perhaps a point and one more digit. So `.5`, `16.`,
-  `16.50`, `+16` and `1e2` are refused, though `--size` takes such numbers.
-- A section length is a number that the designer leaves open within a range. It can count stitches,
-  repeats within a row, or repeats of a block of rows.
-- A row holds at most 1,000,000 stitches, and a shawl has at most 1,000,000 rows.
-- All the knitting in a search is done in lanes, but one lane stands for all the counts and choices
-  that are bound to fare alike, and it skips passes that are alike. A size that can't be among the
-  nearest isn't knitted at all. The answers are the same as with a lane for each.
+
+### Patterns
+- A section has to be declared before it's used.
+- A row holds at most 1,000,000 stitches, and a shawl has at most 1,000,000 rows. A pattern is refused
+  if its written stitches, loops or rows can pass that number, or if it nests more than about 100
+  deep. The refusal only names a row's loops if its stitches aren't too many.
+- A row fails if the needle is empty, or if it would make more than 1,000,000 stitches.
+- A motif has drifted if its middle is even half a stitch from the center.
+- If all of one side is decreased away, the center stays at that edge.
+- Rows are numbered from 1 as they're knitted, with every repeat counted. The cast-on isn't a row.
+  It does count toward the width, and a row of binding off counts toward the length.
+- Yarn is counted in loops. A stitch that's made, cast on, slipped or bound off is one, and so are
+  `skp` and `sk2p`. A stitch of the designer's own has a loop for each stitch that it makes, and at
+  least one, unless `loops` says otherwise.
+
+### Options
 - A size's distance from a request is the difference in width plus the difference in length, each to
-  the nearest millimeter. The nearest sizes are listed however far off they are. Ties go to the
-  symmetrical size, then the smaller cast-on, then the shorter sections in the order declared.
+  the nearest millimeter. Ties go to the symmetrical size, then the smaller cast-on, then the shorter
+  sections in the order declared.
 - One lopsided row is enough for a size to lose the symmetrical mark, even if a later row evens it
   out. It's still offered, as long as its motifs are on center.
 - `--count` shows a count's best choice of lengths: a symmetrical one, or else one that works, or else
   the one that gets furthest. Of equals, it shows the first. The count needn't be in the `cast on`
   range.
-- Rows are numbered from 1 as they're knitted, with every repeat counted. The cast-on isn't a row.
-  It does count toward the width, and a row of binding off counts toward the length.
-- A row fails if the needle is empty, or if it would make more than 1,000,000 stitches. A pattern is
-  refused if its written stitches, loops or rows can pass that number, or if it nests more than about
-  100 deep. The refusal only names a row's loops if its stitches aren't too many.
-- If all of one side is decreased away, the center stays at that edge.
-- Yarn is counted in loops. A stitch that's made, cast on, slipped or bound off is one, and so are
-  `skp` and `sk2p`. A stitch of the designer's own has a loop for each stitch that it makes, and at
-  least one, unless `loops` says otherwise. Each stitch of the swatch is taken as one loop, so a
-  swatch with nupps gives a generous figure. Nothing is added for tails or sewing.
-- A section has to be declared before it's used, and `--with` can only narrow its range. A second
-  `--with` for the same section has to be within the first, and doesn't add to it.
+- `--with` can only narrow a section's range. A second `--with` for the same section has to be within
+  the first, and doesn't add to it.
+- Each number of a `--gauge` is digits, and perhaps a point and one more digit. So `.5`, `16.`,
+  `16.50`, `+16` and `1e2` are refused, though `--size` takes such numbers.
 - With `--write`, `--symmetrical` doesn't turn a count away. When there are no sheets, standard error
   has the message for sizes first, and then each failing count's line.
+
+### Sheets
 - A sheet's numbers have no commas, and its singulars are `1 row`, `1 st` and `1 more time`.
 - A sheet's row has my stitches by my names, with its border, and with a number for each section and
   each `*…*`. It's tidied from the innermost brackets out:

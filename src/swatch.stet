@@ -122,7 +122,7 @@ pub fn Swatch.yarn_for(self, loops: Int) -> i128 {
 }
 
 // Returns whole meters. The yarn grows with a stitch's width or its height, whichever grew more. A
-// smaller stitch is given as much as the swatch's (NOTES.md, rules 6 and 12).
+// smaller stitch is given as much as the swatch's.
 pub fn Fabric.yarn_for(self, loops: Int) -> i128 {
   require loops >= 0
   claim @is_enough(result, loops) and not @is_enough(result - 1, loops)
