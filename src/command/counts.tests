@@ -1,0 +1,94 @@
+// The line that's printed for each count.
+import server/scenarios
+import ../main { expect_output, expect_refusal, with_pattern }
+import ./shawls { spine }
+
+test "with no options, every count in the pattern's range is judged" with scenarios {
+  with_pattern(
+    spine,
+    () => expect_output(
+      "shawl",
+      """
+        7 with edge=1: fails at row 2 (line 5), it has 9 stitches, and repeats of 3 leave 1 over
+        8 with edge=1: fails at row 1 (line 4), the motif is half a stitch off center
+        9 with edge=2: fails at row 2 (line 5), it has 11 stitches, and repeats of 3 leave 1 over
+        """,
+    ),
+  )
+}
+
+test "any other count can be asked about" with scenarios {
+  with_pattern(
+    spine,
+    () => expect_output(
+      "shawl --count 15 -c 0..1",
+      """
+        15 with edge=1: works, symmetrical
+        0 with edge=1: fails at row 1 (line 4), no stitches are left
+        1 with edge=1: fails at row 1 (line 4), it has 0 stitches before the motif and needs at least 1
+        """,
+    ),
+  )
+}
+
+test "a section can be held to some of its lengths" with scenarios {
+  with_pattern(spine, () => {
+    expect_output(
+      "shawl -c 15 --with edge=2",
+      "15 with edge=2: fails at row 1 (line 4), it has 7 stitches before the motif, and repeats of 2 leave 1 over",
+    )
+    expect_refusal("shawl --with edge=2..3", "edge has to be within 1..2")
+    expect_refusal("shawl --with edge=0", "edge has to be within 1..2")
+    expect_refusal("shawl --with edge=1 --with edge=2", "edge has to be within 1")
+    expect_refusal("shawl --with hem=2", "the pattern has no section named 'hem'")
+  })
+}
+
+test "each result has its own words" with scenarios {
+  (rows, result) = each(
+    ("row kfb, *k1*", "6: works"),
+    (
+      "section a 1..3\nrow k a, *k1*",
+      "6 with a=1: works, symmetrical (one of 3 choices that work)",
+    ),
+    ("row [yo, k4, k2tog] 1 times", "6: works, symmetrical"),
+    ("row yo, k4, k2tog", "6: works"),
+    ("row k5", "6: fails at row 1 (line 2), it has 6 stitches and needs 5"),
+    ("row center [k1], *k1*", "6: fails at row 1 (line 2), the motif is 2.5 stitches off center"),
+    ("row k1, center [k2], *k1*", "6: fails at row 1 (line 2), the motif is 1 stitch off center"),
+    (
+      "row *k1*, center [k8], *k1*",
+      "6: fails at row 1 (line 2), the motif would reach past the edge",
+    ),
+    ("row *k1, yo999999*", "6: fails at row 1 (line 2), it makes more than 1,000,000 stitches"),
+    (
+      "row *k1*, center [], *k2*",
+      "6: fails at row 1 (line 2), it has 3 stitches after the motif, and repeats of 2 leave 1 over",
+    ),
+  )
+
+  with_pattern("cast on 6\n{rows}", () => expect_output("shawl", result))
+}
+
+test "a repeat may be left out, if every choice knits some row" with scenarios {
+  with_pattern(
+    """
+      cast on 21..22
+      section hem 0..2
+      section body 1..3
+      repeat hem times
+        row *k4*
+      end
+      repeat body times
+        row k2, *yo, k2tog, k4*, k2
+      end
+      """,
+    () => expect_output(
+      "shawl",
+      """
+        21 with hem=0 body=1: fails at row 1 (line 8), it has 21 stitches, and repeats of 6 leave 5 over
+        22 with hem=0 body=1: works, symmetrical (one of 3 choices that work)
+        """,
+    ),
+  )
+}
