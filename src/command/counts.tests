@@ -92,3 +92,67 @@ test "a repeat may be left out, if every choice knits some row" with scenarios {
     ),
   )
 }
+
+test "counts come in the order given, each with its own reason" with scenarios {
+  with_pattern(
+    """
+      cast on 9..13
+      row *k2*, yo, center [k5], yo, *k2*
+      row *p1*
+      """,
+    () => expect_output(
+      "shawl --count 9..11 --count 3 --count 0",
+      """
+        9: works, symmetrical
+        10: fails at row 1 (line 2), the motif is half a stitch off center
+        11: fails at row 1 (line 2), it has 3 stitches before the motif, and repeats of 2 leave 1 over
+        3: fails at row 1 (line 2), the motif would reach past the edge
+        0: fails at row 1 (line 2), no stitches are left
+        """,
+    ),
+  )
+}
+
+// README.md warns of this.
+test "a bias panel in an open repeat doesn't move a later motif off center" with scenarios {
+  with_pattern(
+    """
+      cast on 25
+      row *yo, k20, k2tog*, k3
+      row *p1*
+      row k12, center [k1], k12
+      """,
+    () => expect_output("shawl", "25: works, symmetrical"),
+  )
+}
+
+test "a count that fails after bands on one side shows the choice that gets furthest"
+    with scenarios {
+  with_pattern(
+    """
+      cast on 3..8
+      section a 1..6
+      section b 2..5
+      repeat a times
+        row co3, *k1*
+        row *p1*
+      end
+      repeat b times
+        row bo2, *k1*
+        row *p1*
+      end
+      row *k2*, center [yo, cdd, yo], *k2*
+      """,
+    () => expect_output(
+      "shawl",
+      """
+        3 with a=2 b=2: works (one of 10 choices that work)
+        4 with a=6 b=5: fails at row 23 (line 12), the motif is half a stitch off center
+        5 with a=6 b=5: fails at row 23 (line 12), it has 9 stitches before the motif, and repeats of 2 leave 1 over
+        6 with a=6 b=5: fails at row 23 (line 12), the motif is half a stitch off center
+        7 with a=2 b=2: works (one of 11 choices that work)
+        8 with a=6 b=5: fails at row 23 (line 12), the motif is half a stitch off center
+        """,
+    ),
+  )
+}

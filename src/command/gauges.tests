@@ -236,3 +236,41 @@ test "the same stitches never make a larger shawl without as much more yarn" (
     expect own.yarn * (usual.length + 1) >= (usual.yarn - 1) * (own.length - 1)
   })
 }
+
+test "a diamond grows and shrinks by the same sections, at the knitter's gauge" with scenarios {
+  with_pattern(
+    """
+      swatch 20 stitches x 25 rows = 10 x 10 cm, 5 m
+      cast on 5..25
+      section a 1..14
+      section b 1..14
+      repeat a times
+        row yo, *k1*, yo
+        row *p1*
+      end
+      repeat b times
+        row co2, *k1*, co2
+        row *p1*
+      end
+      repeat b times
+        row bo2, *k1*, bo2
+        row *p1*
+      end
+      repeat a times
+        row ssk, *k1*, k2tog
+        row *p1*
+      end
+      row *k5*
+      """,
+    () => expect_output(
+      "shawl --size 25x20 --gauge 25x30",
+      """
+        Near 25x20 cm
+          Width   Length  Cast on  a   b  Rows  Yarn
+        25.2 cm  20.3 cm        5  1  14    61  21 m  symmetrical
+        24.8 cm  20.3 cm       10  4  11    61  21 m  symmetrical
+        25.2 cm  20.3 cm       15  6   9    61  22 m  symmetrical
+        """,
+    ),
+  )
+}

@@ -56,6 +56,13 @@ test "a pattern is refused if an inner repeat can leave it with no rows" with sc
   )
 }
 
+test "a second --with for a section has to be within the first" with scenarios {
+  with_pattern(
+    "cast on 20..24\nsection edge 2..5\nborder k edge\nrow *yo, k2tog*",
+    () => expect_refusal("shawl --with edge=2..3 --with edge=4", "edge has to be within 2..3"),
+  )
+}
+
 test "sizes can't be found without a swatch" with scenarios {
   options = each("", "-c 8 --write")
   with_pattern(

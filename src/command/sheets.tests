@@ -263,3 +263,28 @@ test "there are no sheets if any count fails" with scenarios {
     }
   })
 }
+
+// README.md warns of both.
+test "a designer's stitch isn't mirrored, and a sheet is the nearest however far off"
+    with scenarios {
+  with_pattern(
+    """
+      swatch 20 stitches x 25 rows = 10 x 10 cm, 5 m
+      cast on 9..11
+      stitch m1l uses 0 makes 1
+      border k2, m1l
+      row *k1*
+      border none
+      row *bo1*
+      """,
+    () => expect_output(
+      "shawl --size 60x180 --write",
+      """
+        Cast on 11
+        6.5 x 0.8 cm, 2 rows, 1 m, symmetrical
+        Row 1: k2, m1l, k7, m1l, k2 (13 sts)
+        Row 2: bo13 (0 sts)
+        """,
+    ),
+  )
+}

@@ -158,3 +158,48 @@ test "a nupp that's written as it's knitted counts toward the width" with scenar
     ),
   )
 }
+
+test "of two sizes that are equally near, the shorter section comes first" with scenarios {
+  with_pattern(
+    """
+      swatch 20 stitches x 25 rows = 10 x 10 cm, 5 m
+      cast on 10..60
+      section left 2..3
+      section body 10..20
+      row co left, *k1*, co2
+      repeat body times
+        row k2, *yo, k2tog, nupp*, k2
+        row *p1*
+      end
+      """,
+    () => expect_output(
+      "shawl --size 20x12.4 --nearest 4 --symmetrical",
+      """
+        Near 20x12.4 cm
+          Width   Length  Cast on  left  body  Rows  Yarn
+        20.0 cm  12.4 cm       36     2    15    31  24 m  symmetrical
+        20.0 cm  11.6 cm       36     2    14    29  23 m  symmetrical
+        20.0 cm  13.2 cm       36     2    16    33  26 m  symmetrical
+        18.5 cm  12.4 cm       33     2    15    31  22 m  symmetrical
+        """,
+    ),
+  )
+}
+
+test "the counts are still judged if no size works" with scenarios {
+  with_pattern(
+    """
+      swatch 20 stitches x 25 rows = 10 x 10 cm, 5 m
+      cast on 10..12
+      row k3, *yo, k2tog, k5*, k3
+      """,
+    () => {
+      expect run_command("shawl --size 20 --count 12..13") == CommandResult {
+        exit_code: 1,
+        stdout: "12: fails at row 1 (line 3), it has 12 stitches, and repeats of 7 leave 6 over\n"
+          + "13: works, symmetrical\n",
+        stderr: "stitches: no size works. To see how each count fares, add --count 10..12\n",
+      }
+    },
+  )
+}
