@@ -1,9 +1,8 @@
 import random
 import ./by_hand
-import ./knitting
+import ./one_by_one { Fate }
 import ./outcomes { works }
 import ./pattern_file
-import ./plan
 import ./random_pattern
 import ./row { Count }
 
@@ -24,24 +23,24 @@ test "each count gets the choice that does best by hand" (seed: u32) {
   }
 }
 
-// Knits each count with each choice in turn. Knitting by hand would take too long.
 fn plain_judge(pattern: Pattern, counts: Range) -> List<Verdict> {
-  var verdicts = List.filled(counts.size(), Verdict {})
-  for choice in 0..pattern.choices() {
-    stages = plan.plan(pattern, pattern.lengths_of(choice))
-    for index, edit verdict in verdicts {
-      score = score_of(stages, counts.low + index)
+  one_by_one.fates(pattern, counts).map(fates => {
+    var verdict = Verdict {}
+    for choice, fate in fates {
+      score = score_of(fate)
       if score >= works { verdict.working += 1 }
       if score > verdict.score { (verdict.choice, verdict.score) = (choice, score) }
     }
-  }
 
-  verdicts
+    verdict
+  })
 }
 
-fn score_of(stages: [plan.Stage], cast_on: Int) -> Int {
-  knitted = knitting.knit(stages, cast_on) catch failure { return failure.row }
-  if knitted.is_symmetrical() { outcomes.symmetrical } else { works }
+fn score_of(fate: Fate) -> Int {
+  match fate {
+    :works(shawl) => if shawl.is_symmetrical { outcomes.symmetrical } else { works }
+    :fails_on(row) => row
+  }
 }
 
 fn expect_same_as_plain(text: Str, counts: Range) {

@@ -1,10 +1,9 @@
 import ./families { Families }
-import ./knitting
+import ./one_by_one
 import ./pattern { Pattern }
 import ./pattern_file
 import ./random_pattern
 import ./swatch { Centimeters }
-import ./plan
 
 const gauge = Gauge { stitches: 20, rows: 25, width: 10.0, length: 10.0 }
 
@@ -21,21 +20,17 @@ fn best_of(offers: [Offer], wanted: Wanted) -> List<Offer> {
   copy offers.sorted_by(offer => offer.rank()).first_items(wanted.limit)
 }
 
-// Knits each count with each choice in turn.
+// Returns an offer for every shawl that's within the budget.
 fn plain_offers(pattern: Pattern, wanted: Wanted) -> List<Offer> {
   var offers = List<Offer>()
-  for choice in 0..pattern.choices() {
-    stages = plan.plan(pattern, pattern.lengths_of(choice))
-    for cast_on in pattern.cast_on.low..=pattern.cast_on.high {
-      knitted = knitting.knit(stages, cast_on) catch _ { continue }
-      (widest, is_symmetrical) = (knitted.widest(), knitted.is_symmetrical())
-      length = 4 * knitted.rows.size
-      distance = (5 * widest - wanted.width.units).abs()
-        + (length - (wanted.length?.units else length)).abs()
-      if distance <= wanted.budget and (is_symmetrical or not wanted.only_symmetrical) {
-        lane = Survivor { cast_on, widest, is_symmetrical }
-        offers.push(Offer { distance: Centimeters.units(distance), choice, lane })
-      }
+  for shawl in one_by_one.shawls(pattern, pattern.cast_on) {
+    one_by_one.Shawl { cast_on, choice, widest, rows, is_symmetrical } = shawl
+    length = 4 * rows
+    distance =
+      (5 * widest - wanted.width.units).abs() + (length - (wanted.length?.units else length)).abs()
+    if distance <= wanted.budget and (is_symmetrical or not wanted.only_symmetrical) {
+      lane = Survivor { cast_on, widest, is_symmetrical }
+      offers.push(Offer { distance: Centimeters.units(distance), choice, lane })
     }
   }
 

@@ -1,22 +1,22 @@
 import ./families { Families }
-import ./knitting
+import ./one_by_one { Fate, Shawl }
 import ./pattern { Pattern }
 import ./pattern_file
 import ./random_pattern
 
-// Returns how many choices give a widest row within `widths`, and the best one's score and number.
-fn plain_outcome(pattern: Pattern, cast_on: Count, widths: Window) -> (Int, (Int, Int)?) {
-  var working = 0, best: (Int, Int)? = none
-  for choice in 0..pattern.choices() {
-    knitted = knitting.knit(plan.plan(pattern, pattern.lengths_of(choice)), cast_on) catch _ {
-      continue
-    }
+fn score_of(shawl: Shawl) -> Int {
+  if shawl.is_symmetrical { symmetrical } else { works }
+}
 
-    if knitted.widest() < widths.low or knitted.widest() > widths.high { continue }
+// Returns how many choices give a widest row within `widths`, and the best one's score and number.
+fn plain_outcome(fates: [Fate], widths: Window) -> (Int, (Int, Int)?) {
+  var working = 0, best: (Int, Int)? = none
+  for choice, fate in fates {
+    :works(shawl) = fate else continue
+    if shawl.widest < widths.low or shawl.widest > widths.high { continue }
 
     working += 1
-    score = if knitted.is_symmetrical() { symmetrical } else { works }
-    if score > (best?.0 else 0) { best = (score, choice) }
+    if score_of(shawl) > (best?.0 else 0) { best = (score_of(shawl), choice) }
   }
 
   (working, best)
@@ -46,9 +46,10 @@ fn expect_same_as_plain(text: Str, counts: Range, widths: Window) {
     Follower { widths, costly_legs: 0, most_new: 5 },
   )
 
+  fates = one_by_one.fates(pattern, counts)
   for index, total in follow_all(follower, pattern, counts) {
     best = if total.score() >= works { (total.score(), total.choice()) } else { none }
-    expect (total.working, best) == plain_outcome(pattern, counts.low + index, widths)
+    expect (total.working, best) == plain_outcome(fates[index], widths)
   }
 }
 
@@ -79,21 +80,19 @@ fn expect_same_when_joined(text: Str, counts: Range) {
   found = follow_all(Follower { costly_legs: 0, most_new }, pattern, counts)
   for index in 0..counts.size() by counts.size().ceil_div(40) {
     var apart = Outcome {}
-    for choice in 0..pattern.choices() {
-      apart.add(outcome_alone(pattern, choice, counts.low + index))
+    for choice, fate in one_by_one.fates(pattern, Range.single(counts.low + index))[0] {
+      apart.add(outcome_alone(fate, choice))
     }
 
     expect found[index] == apart
   }
 }
 
-fn outcome_alone(pattern: Pattern, choice: Int, cast_on: Count) -> Outcome {
-  knitted = knitting.knit(plan.plan(pattern, pattern.lengths_of(choice)), cast_on) catch failure {
-    return Outcome { rank: failure.row * max_spread - choice }
+fn outcome_alone(fate: Fate, choice: Int) -> Outcome {
+  match fate {
+    :works(shawl) => Outcome { rank: score_of(shawl) * max_spread - choice, working: 1 }
+    :fails_on(row) => Outcome { rank: row * max_spread - choice }
   }
-
-  score = if knitted.is_symmetrical() { symmetrical } else { works }
-  Outcome { rank: score * max_spread - choice, working: 1 }
 }
 
 test "joined lanes fail on the same rows, even after an idle repeat or when the chains fill up" {

@@ -1,8 +1,7 @@
 import random
 import ./by_hand
-import ./knitting
+import ./one_by_one
 import ./pattern_file
-import ./plan
 import ./random_pattern
 import ./shortlist { Survivor }
 import ./swatch { Centimeters }
@@ -47,30 +46,20 @@ test "no nearer size is passed over" (seed: u32, millimeters: u8, only_symmetric
   expect found[1].map(offer => offer.rank()) == by_both.sorted().first_items(limit)
 }
 
-// Knits each count with each choice in turn, and sorts all that work.
+// Sorts all the shawls that work, for each request.
 fn plain_nearest(pattern: Pattern, sample: Gauge, search: Search) -> List<List<Offer>> {
-  var lists = List.filled(search.requests.size, List<Offer>())
-  for choice in 0..pattern.choices() {
-    stages = plan.plan(pattern, pattern.lengths_of(choice))
-    for cast_on in pattern.cast_on.low..=pattern.cast_on.high {
-      knitted = knitting.knit(stages, cast_on) catch _ { continue }
-      lane = Survivor {
-        cast_on,
-        widest: knitted.widest(),
-        is_symmetrical: knitted.is_symmetrical(),
-      }
+  shawls = one_by_one.shawls(pattern, pattern.cast_on)
+    .filter(shawl => shawl.is_symmetrical or not search.only_symmetrical)
+  search.requests.map(request => {
+    offers = shawls.map(shawl => {
+      one_by_one.Shawl { cast_on, choice, widest, rows, is_symmetrical } = shawl
+      (width, length) = (sample.width_of(widest), sample.length_of(rows))
+      distance = (width - request.width).abs() + (length - (request.length else length)).abs()
+      Offer { distance, choice, lane: Survivor { cast_on, widest, is_symmetrical } }
+    })
 
-      if search.only_symmetrical and not lane.is_symmetrical { continue }
-
-      (width, length) = (sample.width_of(lane.widest), sample.length_of(knitted.rows.size))
-      for index, request in search.requests {
-        distance = (width - request.width).abs() + (length - (request.length else length)).abs()
-        lists[index].push(Offer { distance, choice, lane })
-      }
-    }
-  }
-
-  lists.map(list => copy list.sorted_by(offer => offer.rank()).first_items(search.limit))
+    copy offers.sorted_by(offer => offer.rank()).first_items(search.limit)
+  })
 }
 
 test "the choices that are ruled out aren't among the nearest" (

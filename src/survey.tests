@@ -1,20 +1,15 @@
 import ./families { Families }
-import ./knitting
+import ./one_by_one
 import ./pattern { Pattern }
 import ./pattern_file
 import ./random_pattern
 
-// Knits each count with each choice in turn.
 fn plain_survey(pattern: Pattern, shawls: Shawls, wanted: Count) -> List<Nearest> {
   var rows = List.filled(shawls.counts.size(), List<Int>())
-  for choice in 0..pattern.choices() {
-    stages = plan.plan(pattern, pattern.lengths_of(choice))
-    for index, edit found in rows {
-      knitted = knitting.knit(stages, shawls.counts.low + index) catch _ { continue }
-      is_wanted = shawls.widths.low <= knitted.widest() <= shawls.widths.high
-      if is_wanted and knitted.is_symmetrical() == shawls.is_symmetrical {
-        found.push(knitted.rows.size)
-      }
+  for shawl in one_by_one.shawls(pattern, shawls.counts) {
+    is_wanted = shawls.widths.low <= shawl.widest <= shawls.widths.high
+    if is_wanted and shawl.is_symmetrical == shawls.is_symmetrical {
+      rows[shawl.cast_on - shawls.counts.low].push(shawl.rows)
     }
   }
 

@@ -1,5 +1,5 @@
 import ./families { Families }
-import ./knitting
+import ./one_by_one
 import ./pattern_file
 import ./random_pattern
 import ./shortlist { Survivor }
@@ -33,14 +33,10 @@ test "a probe leaves just the counts that could beat the rival" (
   }
 
   var winners = Window.empty()
-  for choice in 0..pattern.choices() {
-    stages = plan.plan(pattern, pattern.lengths_of(choice))
-    for cast_on in 0..=90 {
-      knitted = knitting.knit(stages, cast_on) catch _ { continue }
-      wins_tie = (not knitted.is_symmetrical(), cast_on, choice) <= rival.rank_in_a_tie()
-      if low < knitted.widest() < high or (wins_tie and low <= knitted.widest() <= high) {
-        winners = winners.spanning(Window { low: cast_on, high: cast_on })
-      }
+  for shawl in one_by_one.shawls(pattern, pattern.cast_on) {
+    wins_tie = (not shawl.is_symmetrical, shawl.cast_on, shawl.choice) <= rival.rank_in_a_tie()
+    if low < shawl.widest < high or (wins_tie and low <= shawl.widest <= high) {
+      winners = winners.spanning(Window { low: shawl.cast_on, high: shawl.cast_on })
     }
   }
 
