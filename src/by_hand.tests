@@ -4,10 +4,11 @@ import ./pattern { Pattern, Step }
 import ./row { Amount, Count, Piece, Row, Span, Tally }
 
 // `counts` has the stitches after each row that could be knitted, and `centers` has the center
-// before each.
+// before each. The cast-on counts as a row for `widest`.
 pub data Shawl {
   stitches: Int,
   center: Int,
+  widest: Int,
   loops: Int,
   counts: List<Int> = [],
   centers: List<Int> = [],
@@ -19,7 +20,7 @@ pub data Shawl {
 data Stitch { tally: Tally, is_lace: Bool }
 
 pub fn knit(pattern: Pattern, lengths: [Count], cast_on: Int) -> Shawl {
-  var shawl = Shawl { stitches: cast_on, center: cast_on, loops: cast_on }
+  var shawl = Shawl { stitches: cast_on, center: cast_on, widest: cast_on, loops: cast_on }
   for index, written in all_rows(pattern.steps, lengths) {
     center = shawl.center
     if not knit_row(edit shawl, written, lengths) {
@@ -29,6 +30,7 @@ pub fn knit(pattern: Pattern, lengths: [Count], cast_on: Int) -> Shawl {
 
     after_center = 2 * shawl.stitches - shawl.center
     if shawl.center != after_center { shawl.is_symmetrical = false }
+    shawl.widest = max(shawl.widest, shawl.stitches)
     shawl.counts.push(shawl.stitches)
     shawl.centers.push(center)
     shawl.center = after_center  // The work is turned.

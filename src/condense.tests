@@ -40,7 +40,7 @@ test "a condensed pattern has the same plan" (seed: u32) {
   trace(text)
   written = pattern_file.parse(text)
   condensed = for_search(written)
-  for choice in 0..6 {
+  for choice in 0..written.choices() {
     lengths = written.lengths_of(choice)
     expect_same(plan.plan(condensed, lengths), plan.plan(written, lengths))
   }

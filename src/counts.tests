@@ -12,8 +12,10 @@ test "each count gets the choice that does best by hand" (seed: u32) {
   pattern = pattern_file.parse(text)
   counts = Range { low: 9, high: 16 }
   for index, verdict in judge(pattern, counts).list(counts) {
-    shawls =
-      List.filled_by(6, choice => by_hand.knit(pattern, pattern.lengths_of(choice), 9 + index))
+    shawls = List.filled_by(
+      pattern.choices(),
+      choice => by_hand.knit(pattern, pattern.lengths_of(choice), 9 + index),
+    )
     best = shawls.find_where(shawl => shawl.failing_row is none and shawl.is_symmetrical)
       else shawls.find_where(shawl => shawl.failing_row is none)
       else shawls.find_max_by(shawl => shawl.failing_row else 0)

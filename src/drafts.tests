@@ -3,9 +3,8 @@ import ./one_by_one
 import ./pattern { Pattern }
 import ./pattern_file
 import ./random_pattern
+import ./round_gauge { gauge }
 import ./swatch { Centimeters }
-
-const gauge = Gauge { stitches: 20, rows: 25, width: 10.0, length: 10.0 }
 
 const sample = Wanted {
   gauge,

@@ -44,7 +44,7 @@ test "knitting agrees with the plain version" (seed: u32) {
   text = each(random_pattern.text(seed), random_pattern.shawl(seed))
   trace(text)
   pattern = pattern_file.parse(text)
-  lengths = pattern.lengths_of(seed % 6)
+  lengths = pattern.lengths_of(seed % pattern.choices())
   stages = plan.plan(pattern, lengths)
   for cast_on in 0..=40 {
     shawl = by_hand.knit(pattern, lengths, cast_on)

@@ -5,12 +5,12 @@ import ./outcomes { symmetrical, works }
 import ./pattern_file
 import ./plain_sheet
 import ./random_pattern
+import ./round_gauge { gauge }
 import ./swatch { Gauge, Swatch }
 
 // 6 works and is symmetrical, 4 fails on row 2, and 5 fails on row 1.
 const mesh = "cast on 4..6\nrow *yo, k2tog*\nrow *k3*"
 
-const gauge = Gauge { stitches: 20, rows: 25, width: 10.0, length: 10.0 }
 const sample = Fabric { gauge, swatch: Swatch { gauge, yarn: 5.0 } }
 
 fn is_stopped(attempt: concurrent fn()) -> Bool {
@@ -66,8 +66,7 @@ test "the yarn covers every stitch that a shawl makes, at the swatch's rate" (se
     shawl = by_hand.knit(pattern, lengths, cast_on)
     if shawl.failing_row is not none { continue }
 
-    widest = max(cast_on, shawl.counts.max() else 0)
-    lane = Survivor { cast_on, widest, is_symmetrical: shawl.is_symmetrical }
+    lane = Survivor { cast_on, widest: shawl.widest, is_symmetrical: shawl.is_symmetrical }
     expect measure(pattern, lengths, lane, bulky).yarn >= cast_on + shawl.counts.sum()
   }
 }

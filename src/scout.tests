@@ -1,7 +1,8 @@
 import ./families { Families }
 import ./pattern_file
 import ./random_pattern
-import ./swatch { Centimeters, Gauge }
+import ./round_gauge { gauge }
+import ./swatch { Centimeters }
 
 // Small searches are hardly ever probed or sifted, so this makes them look costly.
 test "probing and sifting don't change what's found" (
@@ -12,7 +13,6 @@ test "probing and sifting don't change what's found" (
   text = random_pattern.shawl(seed).replace("gap 1..2", "gap 1..4")
   trace(text)
   pattern = pattern_file.parse(text)
-  gauge = Gauge { stitches: 20, rows: 25, width: 10.0, length: 10.0 }
   across = Centimeters.units(1 + 2 * Int(width))
   requests: List<Request> = [
     Request { width: across, length: none },
@@ -35,7 +35,6 @@ test "the drafts add what's missing from a list, and nothing twice" (seed: u32, 
   text = random_pattern.shawl(seed)
   trace(text)
   pattern = pattern_file.parse(text)
-  gauge = Gauge { stitches: 20, rows: 25, width: 10.0, length: 10.0 }
   request = Request { width: Centimeters.units(1 + 2 * Int(width)), length: 6.0 }
   search = Search { requests: [request], limit: [1, 3, 30][seed % 3], only_symmetrical: false }
   brief = Brief { search, gauge, cast_on: pattern.cast_on }
@@ -53,7 +52,6 @@ test "the drafts add what's missing from a list, and nothing twice" (seed: u32, 
 
 test "a candidate that's waiting when the drafts finish isn't listed twice" {
   pattern = pattern_file.parse("cast on 10..12\nrow *k1*")
-  gauge = Gauge { stitches: 20, rows: 25, width: 10.0, length: 10.0 }
   search = Search {
     requests: [Request { width: 5.0, length: none }],
     limit: 9,

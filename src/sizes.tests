@@ -3,11 +3,9 @@ import ./by_hand
 import ./one_by_one
 import ./pattern_file
 import ./random_pattern
+import ./round_gauge { gauge }
 import ./shortlist { Survivor }
 import ./swatch { Centimeters }
-
-// A stitch is 5 mm wide and a row is 4 mm long, so that nothing is rounded.
-const gauge = Gauge { stitches: 20, rows: 25, width: 10.0, length: 10.0 }
 
 test "a request is a width, and perhaps a length" {
   expect Request.read("60") == Request { width: 60.0, length: none }
@@ -27,14 +25,14 @@ test "no nearer size is passed over" (seed: u32, millimeters: u8, only_symmetric
   ]
 
   var by_width = List<(Int, Bool, Int, Int)>(), by_both = List<(Int, Bool, Int, Int)>()
-  for choice in 0..6 {
+  for choice in 0..pattern.choices() {
     for cast_on in 5..=20 {
       shawl = by_hand.knit(pattern, pattern.lengths_of(choice), cast_on)
       if shawl.failing_row is not none or (only_symmetrical and not shawl.is_symmetrical) {
         continue
       }
 
-      across = (5 * max(cast_on, shawl.counts.max() else 0) - width).abs()
+      across = (5 * shawl.widest - width).abs()
       along = (4 * shawl.counts.size - 25).abs()
       by_width.push((across, not shawl.is_symmetrical, cast_on, choice))
       by_both.push((across + along, not shawl.is_symmetrical, cast_on, choice))

@@ -14,8 +14,7 @@ fn expect_same_as_by_hand(pattern: Pattern, lengths: [Count], counts: Range) {
     failing_rows.push(u32(shawl.failing_row else 0))
     if shawl.failing_row is not none { continue }
 
-    widest = max(cast_on, shawl.counts.max() else 0)
-    survivors.push(Survivor { cast_on, widest, is_symmetrical: shawl.is_symmetrical })
+    survivors.push(Survivor { cast_on, widest: shawl.widest, is_symmetrical: shawl.is_symmetrical })
     expect swept.rows == shawl.counts.size
   }
 
@@ -64,10 +63,8 @@ test "the lanes agree with the plain version" (seed: u32) {
   text = random_pattern.text(seed)
   trace(text)
   pattern = pattern_file.parse(text)
-  expect_same_as_by_hand(pattern, pattern.lengths_of(seed % 6), Range {
-    low: 0,
-    high: 20 + seed % 23,
-  })
+  lengths = pattern.lengths_of(seed % pattern.choices())
+  expect_same_as_by_hand(pattern, lengths, Range { low: 0, high: 20 + seed % 23 })
 }
 
 test "the lanes count exactly on the widest needles" (seed: u32, high: Count) {
@@ -122,7 +119,8 @@ test "the lanes agree with the plain version after skipping passes" (seed: u32) 
   text = random_pattern.shawl(seed)
   trace(text)
   pattern = pattern_file.parse(text)
-  expect_same_as_by_hand(pattern, pattern.lengths_of(seed % 40), Range { low: 14, high: 32 })
+  lengths = pattern.lengths_of(seed % pattern.choices())
+  expect_same_as_by_hand(pattern, lengths, Range { low: 14, high: 32 })
   expect_same_as_knitting(text, Range { low: 0, high: 120 })
   expect_same_as_knitting(text, Range { low: 999_940, high: 1_000_000 })
 }

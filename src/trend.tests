@@ -28,7 +28,7 @@ test "a trend agrees with knitting" (seed: u32, is_shawl: Bool) {
   text = if is_shawl { random_pattern.shawl(seed) } else { random_pattern.text(seed) }
   trace(text)
   pattern = pattern_file.parse(text)
-  for leg in plan.legs(pattern, pattern.lengths_of(seed % 6)) {
+  for leg in plan.legs(pattern, pattern.lengths_of(seed % pattern.choices())) {
     trend = leg.pass.trend else continue
     (least, stitches, peak) = (trend.room, trend.growth.stitches, trend.growth.peak)
     period = both(trend.period, trend.side_period)

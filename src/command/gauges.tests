@@ -170,8 +170,8 @@ fn plain_sizes(pattern: Pattern, stitch_tenths: Int, row_tenths: Int) -> List<Te
       shawl = by_hand.knit(pattern, lengths, cast_on)
       if shawl.failing_row is not none { continue }
 
-      (widest, rows) = (max(cast_on, shawl.counts.max() else 0), shawl.counts.size)
-      width = widest.mul_div(1000, stitch_tenths, :half_up) else panic("it's small")
+      rows = shawl.counts.size
+      width = shawl.widest.mul_div(1000, stitch_tenths, :half_up) else panic("it's small")
       length = rows.mul_div(1000, row_tenths, :half_up) else panic("it's small")
 
       // A loop of the swatch takes half a meter, and 19 of its stitches or 26 rows come to 10 cm.
