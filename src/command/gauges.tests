@@ -160,9 +160,20 @@ test "a tighter gauge makes a smaller shawl, but never less yarn than the swatch
 
 fn tenths(number: Int) -> Text { "{number / 10}.{number % 10}" }
 
-// Returns the nearest sizes to 6 x 2.5 cm, each as the words on its line. It knits every count and
-// choice by hand. The gauge is in tenths, and the swatch is the one in the test below.
-fn plain_sizes(pattern: Pattern, stitch_tenths: Int, row_tenths: Int) -> List<Text> {
+// Stitches and rows to 10 cm, both in tenths.
+data PlainGauge { stitches: Int, rows: Int }
+
+// A pattern's swatch line, and what it comes to when that's worked out by hand.
+data PlainSwatch { line: Text, gauge: PlainGauge, loops_to_a_meter: Int }
+
+// Returns the three nearest sizes, each as the words on its line. It knits every count and choice
+// by hand. The size that's `wanted` is a width and a length in millimeters.
+fn plain_sizes(
+  pattern: Pattern,
+  swatch: PlainSwatch,
+  own: PlainGauge,
+  wanted: (Int, Int),
+) -> List<Text> {
   var found = List<((Int, Bool, Int, Int), Text)>()
   for choice in 0..pattern.choices() {
     lengths = pattern.lengths_of(choice)
@@ -171,16 +182,16 @@ fn plain_sizes(pattern: Pattern, stitch_tenths: Int, row_tenths: Int) -> List<Te
       if shawl.failing_row is not none { continue }
 
       rows = shawl.counts.size
-      width = shawl.widest.mul_div(1000, stitch_tenths, :half_up) else panic("it's small")
-      length = rows.mul_div(1000, row_tenths, :half_up) else panic("it's small")
+      width = shawl.widest.mul_div(1000, own.stitches, :half_up) else panic("it's small")
+      length = rows.mul_div(1000, own.rows, :half_up) else panic("it's small")
 
-      // A loop of the swatch takes half a meter, and 19 of its stitches or 26 rows come to 10 cm.
-      wider = (shawl.loops * 190).ceil_div(2 * stitch_tenths)
-      taller = (shawl.loops * 260).ceil_div(2 * row_tenths)
-      yarn = max(shawl.loops.ceil_div(2), max(wider, taller))
+      (loops, to_a_meter) = (shawl.loops, swatch.loops_to_a_meter)
+      wider = (loops * swatch.gauge.stitches).ceil_div(to_a_meter * own.stitches)
+      taller = (loops * swatch.gauge.rows).ceil_div(to_a_meter * own.rows)
+      yarn = max(loops.ceil_div(to_a_meter), max(wider, taller))
       sections = lengths.map(each => "{each}").join(" ")
       line = "{tenths(width)} cm {tenths(length)} cm {cast_on} {sections} {rows} {yarn} m"
-      distance = (width - 60).abs() + (length - 25).abs()
+      distance = (width - wanted.0).abs() + (length - wanted.1).abs()
       mark = if shawl.is_symmetrical { " symmetrical" } else { "" }
       found.push(((distance, not shawl.is_symmetrical, cast_on, choice), line + mark))
     }
@@ -194,15 +205,21 @@ test "at any gauge, the table has the sizes that knitting by hand gives" (
   across: u16,
   along: u16,
 ) with scenarios {
-  text = "swatch 38 stitches x 13 rows = 20 x 5 cm, 247 m\n" + random_pattern.text(seed)
+  swatch = PlainSwatch {
+    line: "swatch 38 stitches x 13 rows = 20 x 5 cm, 247 m\n",
+    gauge: PlainGauge { stitches: 190, rows: 260 },
+    loops_to_a_meter: 2,
+  }
+
+  text = swatch.line + random_pattern.text(seed)
   trace(text)
 
   // Half of the gauges are near the swatch's, and the rest may be any that's allowed.
   most = if seed % 2 == 0 { 400 } else { 10_000 }
-  (stitches, rows) = (1 + across % most, 1 + along % most)
+  own = PlainGauge { stitches: 1 + across % most, rows: 1 + along % most }
   with_pattern(text, () => {
-    result = run_command("shawl --size 6x2.5 --gauge {tenths(stitches)}x{tenths(rows)}")
-    wanted = plain_sizes(pattern_file.parse(text), stitches, rows)
+    result = run_command("shawl --size 6x2.5 --gauge {tenths(own.stitches)}x{tenths(own.rows)}")
+    wanted = plain_sizes(pattern_file.parse(text), swatch, own, (60, 25))
     expect result.exit_code == if wanted.is_empty() { 1 } else { 0 }
 
     lines = result.stdout.lines().map(line => line.words().list().join(" "))
