@@ -114,7 +114,7 @@ test "drafts give up when they run out of effort or memory" {
 }
 
 // 40 rows come to the length. Each adds two stitches, so a cast-on of 20 comes to the width.
-test "a draft that's too large to survey is split" {
+test "a narrow size is found in a very long band" {
   pattern =
     pattern_file.parse("cast on 1..30\nsection a 1..40000\nrepeat a times\nrow yo, *k1*, yo\nend")
   wanted = Wanted { ..sample, width: 50.0, length: 16.0, budget: 1 << 30, limit: 1 }
@@ -122,4 +122,43 @@ test "a draft that's too large to survey is split" {
   var drafter = Drafter(family, pattern.cast_on, wanted)
   lane = Survivor { cast_on: 20, widest: 100, is_symmetrical: true }
   expect drafter.search(family.legs, 1 << 40) == [Offer { distance: 0.0, choice: 39, lane }]
+}
+
+// Refines a draft whose survey would need a bit for each of 40,000 lengths, on each of 20,000
+// needles or more. Returns the drafts that come of it, and then the size that they lead to.
+fn refine_too_large(width: Extent, widths: Window) -> (List<Shawls>, List<Offer>?) {
+  pattern =
+    pattern_file.parse("cast on 20\nsection a 1..40000\nrepeat a times\nrow yo, *k1*, yo\nend")
+  family = Families.of(pattern).get(0)
+  wanted = Wanted { ..sample, width, length: 8000.0, budget: 1 << 30, limit: 1 }
+  var drafter = Drafter(family, pattern.cast_on, wanted)
+  (drafter.drafts, drafter.surveyor) = (Heap(), Surveyor { allowance: 1 << 40 })
+
+  shawls = Shawls { dials: family.dials, counts: pattern.cast_on, widths, is_symmetrical: true }
+  expect drafter.surveyor.survey(family.legs, shawls, 20_000, max_count) fails :out_of_memory
+
+  drafter.add(shawls, Lead { gap: 0, cast_on: 20 })
+  draft = drafter.drafts.pop(is_better) else panic("it was just added")
+  drafter.refine(family.legs, draft)
+  parts = drafter.drafts.unordered().map(part => part.shawls)
+  (parts, drafter.search(family.legs, 1 << 40))
+}
+
+// 20,000 rows come to both the width and the length.
+test "a draft that's too large to survey is split by its longest section" {
+  (parts, offers) = refine_too_large(20_010.0, Window { low: 40_020, high: 40_020 })
+  expect parts.map(part => "{part.dials[0].lengths}").sorted() == ["1..20000", "20001..40000"]
+
+  lane = Survivor { cast_on: 20, widest: 40_020, is_symmetrical: true }
+  expect offers == [Offer { distance: 0.0, choice: 19_999, lane }]
+}
+
+// The width is out of reach, and each row gains more of it than it adds to the length.
+test "a draft that's too large to survey is split by its widths, if it has more of those" {
+  (parts, offers) = refine_too_large(1_000_000.0, Window { low: 0, high: 99_999 })
+  expect parts.map(part => (part.widths.low, part.widths.high)).sorted()
+    == [(0, 49_999), (50_000, 99_999)]
+
+  lane = Survivor { cast_on: 20, widest: 80_020, is_symmetrical: true }
+  expect offers == [Offer { distance: 967_990.0, choice: 39_999, lane }]
 }
