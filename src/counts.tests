@@ -137,7 +137,7 @@ test "lanes that meet are joined" {
   expect_same_as_plain(text, Range { low: 0, high: 45 })
 }
 
-test "lanes whose centers are all different are followed apart" {
+test "lanes whose centers are all different fare as they would alone" {
   first = each("row *kfb*, center [], *k1*", "row k4, yo, *k1*, k2tog\nrow *p1*")
   second = each("row yo, *k1*, yo\nrow *p1*", "row yo, *k1*, k2tog\nrow *p1*")
   sections = "cast on 1\nsection a 0..2\nsection b 0..11"

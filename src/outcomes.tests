@@ -39,7 +39,8 @@ fn follow_all(take follower: Follower, pattern: Pattern, counts: Range) -> List<
 fn expect_same_as_plain(text: Str, counts: Range, widths: Window) {
   pattern = pattern_file.parse(text)
 
-  // With no costly legs, the lanes are joined wherever they can be.
+  // With `costly_legs` at 0, any later legs count as costly, so the lanes are joined wherever they
+  // can be. With room for just 5 new needles, they often have to be halved first.
   follower = each(
     Follower { widths },
     Follower { widths, costly_legs: 0 },

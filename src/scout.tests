@@ -4,7 +4,7 @@ import ./random_pattern
 import ./round_gauge { gauge }
 import ./swatch { Centimeters }
 
-// Small searches are hardly ever probed or sifted, so this makes them look costly.
+// Small searches are seldom probed or sifted, so this makes both look free, and searching costly.
 test "probing and sifting don't change what's found" (
   seed: u32,
   width: u8,

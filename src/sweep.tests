@@ -97,7 +97,7 @@ test "the lanes count exactly through steep rows and large gains" (seed: u32) {
   expect_same_as_knitting(text, pattern_file.parse(text).cast_on)
 }
 
-test "a range is swept in several batches" {
+test "thousands of lanes each keep their own count" {
   text = "cast on 1\nrow k1, *k3*\nrow kfb, *k2*, kfb\nrow *k1*, center [k2], *k5*"
   expect_same_as_knitting(text, Range { low: 7, high: 7 + 2 * batch_size })
 }
