@@ -201,13 +201,11 @@ fn narrowed(legs: [Leg], take shawls: Shawls, wanted: Window) -> Shawls? {
       families.rows_of(legs, shawls.dials),
       wanted,
     )
-    if lengths.is_empty() { return none }
-    shawls.dials[index].lengths = Range { low: lengths.low, high: lengths.high }
+    shawls.dials[index].lengths = try lengths.range()
   }
 
-  counts = reach.counts_for(legs, shawls.dials, shawls.widths, shawls.counts)
-  if counts.is_empty() { return none }
-  Shawls { ..shawls, counts: Range { low: counts.low, high: counts.high } }
+  counts = try reach.counts_for(legs, shawls.dials, shawls.widths, shawls.counts).range()
+  Shawls { ..shawls, counts }
 }
 
 fn Drafter.split_widths(edit self, shawls: Shawls, lead: Lead) {

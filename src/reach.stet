@@ -20,6 +20,11 @@ pub inline fn Window.size(self) -> Int { max(@high - @low + 1, 0) }
 
 pub spec fn Window.has(self, number: Int) -> Bool { @low <= number <= @high }
 
+// Returns none if it's empty. Otherwise it has to hold only counts.
+pub inline fn Window.range(self) -> Range? {
+  if @is_empty() { none } else { Range { low: @low, high: @high } }
+}
+
 // Returns the smallest window that holds both.
 pub inline fn Window.spanning(self, other: Window) -> Window {
   claim every number: Int {

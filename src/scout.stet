@@ -232,9 +232,9 @@ fn Scout.search(edit self, family: Family, brief: Brief, goal: Goal, scope: Scop
   if wanted.length is some(length) {
     if section is some(index) and @per_turn[index].rows > 0 {
       near = brief.gauge.rows_near(length, budget)
-      lengths = lengths_for(@dials[index].lengths, @per_turn[index].rows, scope.rows, near)
-      if lengths.is_empty() { return }
-      if lengths.high - lengths.low + 1 < @dials[index].lengths.size() {
+      lengths = lengths_for(@dials[index].lengths, @per_turn[index].rows, scope.rows, near).range()
+        else return
+      if lengths.size() < @dials[index].lengths.size() {
         @search_within(family, brief, goal, scope, index, lengths)
         return
       }
@@ -247,11 +247,9 @@ fn Scout.search(edit self, family: Family, brief: Brief, goal: Goal, scope: Scop
   @effort += scope_effort
   @spent += scope_effort
   target = @target(brief, goal, length_gap)
-  var found = target.estimate(legs, @dials, scope.first_choice, scope.cast_on)
-  if not found.is_empty() and section is not none { found = @probe(legs, target, scope, found) }
-  if found.is_empty() { return }
+  var cast_on = target.estimate(legs, @dials, scope.first_choice, scope.cast_on).range() else return
+  if section is not none { cast_on = @probe(legs, target, scope, cast_on) else return }
 
-  cast_on = Range { low: found.low, high: found.high }
   index = section else {
     group = Group { goal, choice: scope.first_choice, length_gap }
     @candidates.add(group, cast_on, legs, @dials, brief, edit @lists)
@@ -264,7 +262,7 @@ fn Scout.search(edit self, family: Family, brief: Brief, goal: Goal, scope: Scop
   // Ties go to the smallest count, so finding that first leaves fewer to be tried.
   Range { low, high } = copy @dials[index].lengths
   middle = (low + high) / 2
-  (shorter, longer) = (Window { low, high: middle }, Window { low: middle + 1, high })
+  (shorter, longer) = (Range { low, high: middle }, Range { low: middle + 1, high })
   (first, second) = if @per_turn[index].widens { (longer, shorter) } else { (shorter, longer) }
   effort_before = @effort
   @search_within(family, brief, goal, Scope { ..scope, cast_on, expected_effort: 0 }, index, first)
@@ -280,9 +278,9 @@ inline fn Scout.search_within(
   goal: Goal,
   scope: Scope,
   section: Size,
-  lengths: Window,
+  lengths: Range,
 ) {
-  before = replace(edit @dials[section].lengths, Range { low: lengths.low, high: lengths.high })
+  before = replace(edit @dials[section].lengths, lengths)
   (raised, lowered) = (lengths.low - before.low, before.high - lengths.high)
   part = Scope {
     ..scope,
@@ -354,16 +352,15 @@ inline fn Scout.probe(
   legs: [Leg],
   target: Target,
   scope: Scope,
-  found: Window,
-) -> Window {
+  found: Range,
+) -> Range? {
   size = found.size() + 2 * lanes.width
   if scope.expected_effort < probe_margin * @probe_effort * size { return found }
 
-  tried = Range { low: found.low, high: found.high }
-  (left, effort) = target.probe(legs, @dials, scope.first_choice, tried)
+  (left, effort) = target.probe(legs, @dials, scope.first_choice, found)
   @probe_effort = (3 * @probe_effort + effort / size).ceil_div(4)
   @spent += effort
   @lanes_tried += effort
   if left.is_empty() { @effort += scope.expected_effort }
-  left
+  left.range()
 }

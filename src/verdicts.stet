@@ -138,7 +138,7 @@ pub fn Verdicts.span_where(self, passes: fn(Verdict) -> Bool) -> Range? {
     span = span.spanning(Window { low: cycle.counts.low, high: cycle.counts.high })
   }
 
-  if span.is_empty() { none } else { Range { low: span.low, high: span.high } }
+  span.range()
 }
 
 // Returns a verdict for each count, in order.
