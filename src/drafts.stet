@@ -7,7 +7,6 @@ import ./pattern { Range }
 import ./plan { Leg }
 import ./reach { Window }
 import ./row { Count, max_count }
-import ./scout
 import ./shortlist { Limit, Offer, Shortlist, Survivor }
 import ./survey { Nearest, Shawls, Surveyor }
 import ./swatch { Centimeters, Extent, Gauge }
@@ -192,16 +191,11 @@ fn Drafter.refine(edit self, legs: [Leg], draft: Draft) {
 fn narrowed(legs: [Leg], take shawls: Shawls, wanted: Window) -> Shawls? {
   if wanted.is_empty() { return none }
 
-  for index, per_turn in survey.rows_per_turn(legs, shawls.dials.size) {
-    if per_turn == 0 { continue }
+  for index in 0..shawls.dials.size {
+    if shawls.dials[index].rows == 0 { continue }
 
-    lengths = scout.lengths_for(
-      shawls.dials[index].lengths,
-      per_turn,
-      families.rows_of(legs, shawls.dials),
-      wanted,
-    )
-    shawls.dials[index].lengths = try lengths.range()
+    rows = families.rows_of(legs, shawls.dials)
+    shawls.dials[index].lengths = try shawls.dials[index].lengths_for(rows, wanted).range()
   }
 
   counts = try reach.counts_for(legs, shawls.dials, shawls.widths, shawls.counts).range()

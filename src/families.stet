@@ -11,8 +11,24 @@ import ./reach { Window }
 import ./row { Amount, Count, Piece, Span }
 import ./trend { Pair, Trend }
 
-// The lengths that a section may have. Each one more adds `weight` to the number of the choice.
-pub data Dial { lengths: Range, weight: Int }
+// The lengths that a section may have. Each one more adds `weight` to the number of the choice, and
+// `rows` to the legs that the dial is for.
+pub data Dial { lengths: Range, weight: Int, rows: Int = 0 }
+
+// Returns the lengths that can bring the rows that a shawl may have within those that are `wanted`.
+pub inline fn Dial.lengths_for(self, shawl_rows: Window, wanted: Window) -> Window {
+  require @rows > 0
+  claim every length in @lengths.low..=@lengths.high {
+    fewest = shawl_rows.low + (length - @lengths.low) * @rows
+    most = shawl_rows.high - (@lengths.high - length) * @rows
+    result.has(length) or most < wanted.low or fewest > wanted.high
+  }
+
+  Window {
+    low: max(@lengths.low, @lengths.high - (shawl_rows.high - wanted.low).floor_div(@rows)),
+    high: min(@lengths.high, @lengths.low + (wanted.high - shawl_rows.low).floor_div(@rows)),
+  }
+}
 
 // `dials` has an item for each section, and `first_choice` has them all at their shortest.
 pub type Family {
@@ -143,7 +159,18 @@ pub fn Families.get(self, number: Int) -> Family {
     if are_within(lengths, dials) { open_sections_share_rows(self, shortest, lengths) }
   }
 
-  Family { legs: plan.legs(@pattern, shortest), dials, first_choice }
+  legs = plan.legs(@pattern, shortest)
+  count_rows(edit dials, legs)
+  Family { legs, dials, first_choice }
+}
+
+// Adds to each dial the rows of the repeats that its section counts.
+fn count_rows(edit dials: [Dial], legs: [Leg]) {
+  claim every i, dial in dials { dial.lengths == (old dials)[i].lengths }
+
+  for leg in legs {
+    if leg.times is :section(index) { dials[index].rows += leg.pass.rows }
+  }
 }
 
 // Sets `lengths` to those of the choice.

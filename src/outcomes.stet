@@ -1,7 +1,7 @@
 // Finds how each count fares over a whole family of choices. The lanes knit the rows that the
 // choices have in common once, and only part ways at a repeat whose length is open.
 import ./chains { Chains }
-import ./families { Dial, max_spread }
+import ./families { Dial, max_spread, times_of }
 import ./lanes { width }
 import ./pattern { Range }
 import ./plan { Leg, Pass }
@@ -74,39 +74,35 @@ pub const batch_size = 16_384
 pub fn Follower.of_counts(edit self, legs: [Leg], dials: [Dial], counts: Range) -> List<Outcome> {
   var lanes = Lanes(), outcomes = List.filled(counts.size(), Outcome {})
   lanes.cast_on(counts, 0)
-  @follow(legs, Branch { sections: dials.map(dial => Section { dial }) }, lanes, edit outcomes)
+  @follow(legs, Branch.before_any_leg(dials), lanes, edit outcomes)
   outcomes
 }
 
-// The lengths of a section that are still open. A repeat that leaves every needle as it was doesn't
-// narrow them. It only adds its rows to `idle_rows`, which is how many rows each length after the
-// shortest adds to those that the lanes have counted.
-data Section { dial: Dial, idle_rows: Count = 0 }
-
 // The choices that some lanes stand for. The first of them is `choice` past the family's first, and
 // has `idle_rows` that the lanes haven't counted.
-data Branch { sections: List<Section>, choice: Int = 0, idle_rows: Count = 0 }
+//
+// The `dials` have the lengths that are still open, and are for the legs that have been passed. A
+// repeat is idle if it leaves every needle as it was. It doesn't narrow its dial, and the lanes
+// only work its shortest length, so it adds the rows of a pass to the dial's.
+data Branch { dials: List<Dial>, choice: Int = 0, idle_rows: Count = 0 }
 
-fn Branch.drop_shortest(edit self, section: Size) {
-  Section { dial, idle_rows } = copy @sections[section]
-  @choice += dial.weight
-  @idle_rows += idle_rows
-  @sections[section].dial.lengths = Range { ..dial.lengths, low: dial.lengths.low + 1 }
+fn Branch.before_any_leg(dials: [Dial]) -> Branch {
+  Branch { dials: dials.map(dial => Dial { ..dial, rows: 0 }) }
 }
 
-fn Branch.times_of(self, leg: Leg) -> Range {
-  match leg.times {
-    :exactly(count) => Range.single(count)
-    :section(index) => @sections[index].dial.lengths
-  }
+fn Branch.drop_shortest(edit self, section: Size) {
+  Dial { lengths, weight, rows } = copy @dials[section]
+  @choice += weight
+  @idle_rows += rows
+  @dials[section].lengths = Range { ..lengths, low: lengths.low + 1 }
 }
 
 // Returns the rank of a lane that fails before its first row. The choice that gets furthest has
 // the longest of each idle repeat, and the shortest of the others.
 fn Branch.failing_rank(self) -> Int {
-  @idle_rows * max_spread - @choice + @sections.sum(section => {
-    spare = if section.idle_rows > 0 { section.dial.lengths.size() - 1 } else { 0 }
-    spare * section.idle_rows * max_spread - spare * section.dial.weight
+  @idle_rows * max_spread - @choice + @dials.sum(dial => {
+    spare = if dial.rows > 0 { dial.lengths.size() - 1 } else { 0 }
+    spare * dial.rows * max_spread - spare * dial.weight
   })
 }
 
@@ -133,7 +129,7 @@ fn Follower.work(
 
 fn Branch.finish(self, lanes: Lanes, least_widest: Int, edit outcomes: [Outcome]) {
   var working = 1
-  for section in @sections { working *= section.dial.lengths.size() }
+  for dial in @dials { working *= dial.lengths.size() }
 
   for index in 0..lanes.size {
     lane = lanes.lane(index)
@@ -157,14 +153,14 @@ fn Follower.follow(
   edit outcomes: [Outcome],
 ) {
   for index, leg in legs {
-    times = branch.times_of(leg)
+    times = times_of(leg, branch.dials)
     @work(leg.pass, times.low, branch, edit lanes, edit outcomes)
     if lanes.size == 0 { return }
 
     :section(section) = leg.times else continue
     if times.size() == 1 { continue }
     if lanes.are_settled(leg.pass, @widths) {
-      branch.sections[section].idle_rows += leg.pass.rows
+      branch.dials[section].rows += leg.pass.rows
       continue
     }
 
@@ -184,7 +180,7 @@ fn Follower.follow_each_length(
   take lanes: Lanes,
   edit outcomes: [Outcome],
 ) {
-  (lengths, pass, later) = (branch.sections[section].dial.lengths, legs[0].pass, legs[1..])
+  (lengths, pass, later) = (branch.dials[section].lengths, legs[0].pass, legs[1..])
 
   // Lanes that meet can only be joined if no later leg depends on how many passes they took.
   may_join = later.all(leg => leg.times != legs[0].times)
@@ -219,9 +215,9 @@ fn Follower.follow_each_length(
     is_idle = lengths.low < length < lengths.high and lanes.are_settled(pass, @widths)
     var chosen = copy branch
     if is_idle {
-      chosen.sections[section].idle_rows += pass.rows
+      chosen.dials[section].rows += pass.rows
     } else {
-      chosen.sections[section].dial.lengths = Range.single(length)
+      chosen.dials[section].lengths = Range.single(length)
     }
 
     @follow_later(later, chosen, copy lanes, edit outcomes)
@@ -270,17 +266,17 @@ fn Follower.follow_joined(
   joined: Chains,
   edit outcomes: [Outcome],
 ) {
-  Section { dial, idle_rows } = copy branch.sections[section]
+  dial = copy branch.dials[section]
 
   // After an idle repeat, a lane that fails here gets furthest with the longest length. The chains
   // would give it the shortest.
-  if idle_rows > 0 {
+  if dial.rows > 0 {
     @work(legs[0].pass, dial.lengths.size() - 1, branch, edit entering, edit outcomes)
   }
 
   _ = take entering
 
-  branch.sections[section].dial.lengths = Range.single(dial.lengths.low)
+  branch.dials[section].lengths = Range.single(dial.lengths.low)
   failing_rank = branch.failing_rank()
 
   lanes = joined.lanes()
@@ -289,6 +285,6 @@ fn Follower.follow_joined(
   @follow_later(legs[1..], branch, lanes, edit after)
   if @has_given_up() { return }
 
-  turn = Turn { weight: dial.weight, rows: idle_rows + legs[0].pass.rows }
+  turn = Turn { weight: dial.weight, rows: dial.rows + legs[0].pass.rows }
   joined.add_outcomes(after, turn, failing_rank, edit outcomes)
 }

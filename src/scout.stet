@@ -21,14 +21,11 @@ import ./target { Target }
 // just taken to search, or 0.
 data Scope { first_choice: Int, rows: Window, cast_on: Range, expected_effort: Int = 0 }
 
-// What a section that's one longer does to the shawl.
-data PerTurn { rows: Int = 0, widens: Bool = false }
-
 // Effort is counted in lanes. It only decides which way is tried, and never what's found.
 pub type Scout {
   pub readonly lists: List<Shortlist>,
   dials: List<Dial> = [],
-  per_turn: List<PerTurn> = [],
+  widens: List<Bool> = [],
   candidates: Candidates = Candidates(),
   lanes_tried: Int = 0,      // in the last family that was searched
   effort: Int = 0,           // what this request's search would have taken so far with no probes
@@ -82,14 +79,11 @@ pub fn Scout.add_family(edit self, family: Family, brief: Brief) {
 
   @dials.clear()
   @dials.extend(family.dials)
-  @per_turn.clear()
-  @per_turn.grow_to(@dials.size, PerTurn {})
+  @widens.clear()
+  @widens.grow_to(@dials.size, false)
   for leg in family.legs {
     :section(index) = leg.times else continue
-    @per_turn[index].rows += leg.pass.rows
-    if leg.pass.trend is some(trend) and trend.growth.stitches.most > 0 {
-      @per_turn[index].widens = true
-    }
+    if leg.pass.trend is some(trend) and trend.growth.stitches.most > 0 { @widens[index] = true }
   }
 
   rows = families.rows_of(family.legs, @dials)
@@ -230,10 +224,9 @@ fn Scout.search(edit self, family: Family, brief: Brief, goal: Goal, scope: Scop
 
   var length_gap = 0
   if wanted.length is some(length) {
-    if section is some(index) and @per_turn[index].rows > 0 {
+    if section is some(index) and @dials[index].rows > 0 {
       near = brief.gauge.rows_near(length, budget)
-      lengths = lengths_for(@dials[index].lengths, @per_turn[index].rows, scope.rows, near).range()
-        else return
+      lengths = @dials[index].lengths_for(scope.rows, near).range() else return
       if lengths.size() < @dials[index].lengths.size() {
         @search_within(family, brief, goal, scope, index, lengths)
         return
@@ -263,7 +256,7 @@ fn Scout.search(edit self, family: Family, brief: Brief, goal: Goal, scope: Scop
   Range { low, high } = copy @dials[index].lengths
   middle = (low + high) / 2
   (shorter, longer) = (Range { low, high: middle }, Range { low: middle + 1, high })
-  (first, second) = if @per_turn[index].widens { (longer, shorter) } else { (shorter, longer) }
+  (first, second) = if @widens[index] { (longer, shorter) } else { (shorter, longer) }
   effort_before = @effort
   @search_within(family, brief, goal, Scope { ..scope, cast_on, expected_effort: 0 }, index, first)
   expected_effort = @effort - effort_before
@@ -286,8 +279,8 @@ inline fn Scout.search_within(
     ..scope,
     first_choice: scope.first_choice + raised * @dials[section].weight,
     rows: Window {
-      low: scope.rows.low + raised * @per_turn[section].rows,
-      high: scope.rows.high - lowered * @per_turn[section].rows,
+      low: scope.rows.low + raised * @dials[section].rows,
+      high: scope.rows.high - lowered * @dials[section].rows,
     },
   }
 
@@ -300,28 +293,12 @@ inline fn Scout.widest_open_section(self) -> Size? {
   var widest: Size? = none, most_rows = -1
   for index, dial in @dials {
     turns = dial.lengths.size() - 1
-    if turns > 0 and turns * @per_turn[index].rows > most_rows {
-      (widest, most_rows) = (index, turns * @per_turn[index].rows)
+    if turns > 0 and turns * dial.rows > most_rows {
+      (widest, most_rows) = (index, turns * dial.rows)
     }
   }
 
   widest
-}
-
-// Returns the lengths of a section that can bring the shawl's `rows` within those that are
-// `wanted`.
-pub inline fn lengths_for(lengths: Range, per_turn: Int, rows: Window, wanted: Window) -> Window {
-  require per_turn > 0
-  claim every length in lengths.low..=lengths.high {
-    fewest = rows.low + (length - lengths.low) * per_turn
-    most = rows.high - (lengths.high - length) * per_turn
-    result.has(length) or most < wanted.low or fewest > wanted.high
-  }
-
-  Window {
-    low: max(lengths.low, lengths.high - (rows.high - wanted.low).floor_div(per_turn)),
-    high: min(lengths.high, lengths.low + (wanted.high - rows.low).floor_div(per_turn)),
-  }
 }
 
 // The choices in scope are at least `length_gap` from the request, which leaves less for the width.

@@ -67,8 +67,7 @@ pub fn Surveyor.survey(
   for index in 0..lanes.size { sets.add_zero(lanes.lane(index).origin) }
 
   // The sets count rows past the fewest, in the largest unit that every repeat is a multiple of.
-  per_turn =
-    rows_per_turn(legs, shawls.dials.size).map(rows => if wanted is none { 0 } else { rows })
+  per_turn = shawls.dials.map(dial => if wanted is none { 0 } else { dial.rows })
   var unit = 0, loose: Size? = none
   for layer in layers { unit = unit.gcd(per_turn[layer.section]) }
   unit = max(unit, 1)
@@ -107,16 +106,6 @@ fn Surveyor.go_back(edit self, layer: Layer, step: Size, most: Size, edit sets: 
   @spend(words * layer.repeat.steps() / words_for_a_lane)
   sets.spread(layer.repeat, step, most)
   sets = sets.gather(layer.lanes_before, layer.entries)
-}
-
-// Returns the rows that each section adds when it's one longer.
-pub fn rows_per_turn(legs: [Leg], sections: Size) -> List<Int> {
-  var rows = List.filled(sections, 0)
-  for leg in legs {
-    if leg.times is :section(index) { rows[index] += leg.pass.rows }
-  }
-
-  rows
 }
 
 // Returns the lanes that end as one of the shawls. Their origins are the needles of the last layer,
