@@ -18,12 +18,12 @@ pub data Group { goal: Goal, choice: Int, length_gap: Int }
 
 // `times` has how often each group works each leg. A lane's origin is its group's position times
 // `groups_apart`, plus its count. `rows_worked` counts those that a vector of lanes has been taken
-// through.
+// through, since `add` last reported them.
 pub type Candidates {
   lanes: Lanes = Lanes(),
   groups: List<Group> = [],
   times: List<Count> = [],
-  pub rows_worked: Int = 0,
+  rows_worked: Int = 0,
 }
 
 const groups_apart = 1 << 20
@@ -33,7 +33,8 @@ const batch_size = 256
 
 pub fn Candidates.new() -> Candidates { Candidates {} }
 
-// Each of the dials has to be at one length. This may knit some of the candidates.
+// Each of the dials has to be at one length. This may knit some of the candidates. Returns the rows
+// that have been worked since the last call, as a measure of effort.
 pub fn Candidates.add(
   edit self,
   group: Group,
@@ -42,7 +43,7 @@ pub fn Candidates.add(
   dials: [Dial],
   brief: Brief,
   edit lists: [Shortlist],
-) {
+) -> Int {
   for low in counts.low..=counts.high by batch_size {
     batch = Range { low, high: min(low + batch_size - 1, counts.high) }
     @lanes.cast_on(batch, i32(@groups.size * groups_apart + low))
@@ -50,6 +51,8 @@ pub fn Candidates.add(
     for leg in legs { @times.push(families.times_of(leg, dials).low) }
     if @lanes.size >= batch_size { @knit(legs, brief, edit lists) }
   }
+
+  replace(edit @rows_worked, 0)
 }
 
 // Offers each candidate that works to its request's shortlist, and leaves none waiting.

@@ -2,12 +2,15 @@
 // the open sections, and gives up on a half as soon as its length or its width is too far off. Each
 // count and choice that's left gets a lane of its own. If that goes on for long, src/drafts.stet
 // is given time to finish the job. Distances here are in millimeters.
+//
+// Sifting, probing and the drafts all leave the same sizes, so src/pacer.stet is free to say when
+// each is used.
 import ./candidates { Candidates, Goal, Group }
 import ./counts
 import ./drafts { Drafter, Wanted }
 import ./families { Dial, Family }
-import ./lanes
 import ./outcomes
+import ./pacer { Pacer, Stride, first_step }
 import ./pattern { Range }
 import ./plan { Leg }
 import ./reach { Window }
@@ -21,52 +24,29 @@ import ./target { Target }
 // just taken to search, or 0.
 data Scope { first_choice: Int, rows: Window, cast_on: Range, expected_effort: Int = 0 }
 
-// Effort is counted in lanes. It only decides which way is tried, and never what's found.
 pub type Scout {
   pub readonly lists: List<Shortlist>,
   dials: List<Dial> = [],
   widens: List<Bool> = [],
   candidates: Candidates = Candidates(),
-  lanes_tried: Int = 0,      // in the last family that was searched
-  effort: Int = 0,           // what this request's search would have taken so far with no probes
-  last_efforts: List<Int>,   // what that came to in the last family, for each request
-  probe_effort: Int = 4,     // what the last few probes took for each count
-  sift_effort: Int = 0,      // what the last few siftings took
-  is_sifted: Bool = false,   // whether the last one was finished
-  spent: Int = 0,            // what this request's search has really taken so far
-  next_try: Int = 0,         // what that has to come to before the drafts are tried
-  drafter: Drafter? = none,  // the drafts, if they've been tried and haven't finished
-  is_drafted: Bool = false,  // whether the drafts have finished this search
+  pacer: Pacer,
 }
 
-// The first search for a request goes this far.
-const first_step = 16
+// The counts that may work in a family. Unless the sifting `is_finished`, it may be that none does.
+data Sifted { counts: Range, is_finished: Bool }
 
-// Looking at a scope takes about as much effort as knitting this many lanes.
-const scope_effort = 6
-
-// A scope is probed if searching it is expected to take this many times as much effort. So probes
-// that rule nothing out add little to a search.
-const probe_margin = 4
-
-// Any sifting may take this much effort, beyond a little for each count in each leg.
-const quick_sift = 1 << 21
-
-// A search that's dragging on is likely to go on for far longer. So drafts that are exact get one
-// more share of the effort each time that it has taken this many times their least, up to a limit.
-const long_search = 4
-const most_share = 8
-
-// The drafts aren't tried in a search that takes less effort than this. They have to split off each
-// size that they list.
-fn least_for_drafts(search: Search) -> Int { 4096 + 256 * search.limit }
+// One search of a family, for one goal. It has a `drafter` between the drafts' turns, and
+// `is_drafted` once they've finished it.
+type Hunt {
+  family: read Family,
+  brief: read Brief,
+  goal: Goal,
+  drafter: Drafter? = none,
+  is_drafted: Bool = false,
+}
 
 pub fn Scout.new(search: Search) -> Scout {
-  requests = search.requests.size
-  Scout {
-    lists: List.filled(requests, Shortlist(search.limit)),
-    last_efforts: List.filled(requests, 0),
-  }
+  Scout { lists: List.filled(search.requests.size, Shortlist(search.limit)), pacer: Pacer(search) }
 }
 
 pub fn Scout.add_all(edit self, other: Scout) {
@@ -74,8 +54,13 @@ pub fn Scout.add_all(edit self, other: Scout) {
 }
 
 pub fn Scout.add_family(edit self, family: Family, brief: Brief) {
-  cast_on = @sift(family, brief) else return
-  @lanes_tried = 0
+  var sifted = Sifted { counts: brief.cast_on, is_finished: false }
+  has_room = @lists.any(list => list.to_beat() is none)
+  if @pacer.allow_sifting(family, brief.cast_on, has_room) is some(allowance) {
+    sifted = @sift(family, brief, allowance) else return
+  }
+
+  @pacer.start_family()
 
   @dials.clear()
   @dials.extend(family.dials)
@@ -87,100 +72,66 @@ pub fn Scout.add_family(edit self, family: Family, brief: Brief) {
   }
 
   rows = families.rows_of(family.legs, @dials)
-  var scope = Scope { first_choice: family.first_choice, rows, cast_on }
   for request in 0..@lists.size {
+    scope = Scope { first_choice: family.first_choice, rows, cast_on: sifted.counts }
     if @lists[request].to_beat() is some(worst) {
       goal = Goal { request, distances: Window { low: 0, high: worst.distance.units } }
-      @search_family(family, brief, goal, scope)
-    } else if not @search_outward(family, brief, request, edit scope) {
-      break
+      var hunt = Hunt { family, brief, goal }
+      @search_family(edit hunt, scope)
+    } else {
+      sifted = @search_outward(family, brief, request, scope, sifted) else break
     }
   }
 
   @candidates.knit(family.legs, brief, edit @lists)
 }
 
-// Returns the counts that may work in the family, or none if none does. Finding out takes about as
-// long as the report on every count, so it's only done if the search is likely to take longer. If
-// it's slow, it's put off, and all the counts are returned.
-fn Scout.sift(edit self, family: Family, brief: Brief) -> Range? {
-  // One costly try mustn't put an end to trying.
-  @probe_effort -= @probe_effort / 8
-  @sift_effort -= @sift_effort / 64
-
-  has_room = @lists.any(list => list.to_beat() is none)
-  is_slow = @lanes_tried >= @sift_effort
-  if not has_room and not is_slow { return brief.cast_on }
-
-  allowance = max(@lanes_tried, quick_sift + 4 * family.legs.size * brief.cast_on.size())
-  @sift_within(family, brief, allowance)
-}
-
-fn Scout.sift_within(edit self, family: Family, brief: Brief, allowance: Int) -> Range? {
+// Returns none if it finds that no count works in the family.
+fn Scout.sift(edit self, family: Family, brief: Brief, allowance: Int) -> Sifted? {
   score = if brief.search.only_symmetrical { outcomes.symmetrical } else { outcomes.works }
   sifting = counts.that_score(family, brief.cast_on, score, allowance)
-  @sift_effort = (3 * @sift_effort + sifting.effort) / 4
-  @is_sifted = sifting.is_finished
-  sifting.counts
+  @pacer.note_sifting(sifting.effort)
+  Sifted { counts: try sifting.counts, is_finished: sifting.is_finished }
 }
 
 // Until a shortlist is full, nothing is too far off for it. So it's filled from the request
-// outward: quickly once there are candidates, and before that in steps that don't overshoot much.
-// Returns false if it turns out that no count works in the family.
+// outward, a step at a time. The sifting may be finished on the way, and this returns what's left
+// of the counts, or none if it turns out that no count works in the family.
 fn Scout.search_outward(
   edit self,
   family: Family,
   brief: Brief,
   request: Size,
-  edit scope: Scope,
-) -> Bool {
+  scope: Scope,
+  take sifted: Sifted,
+) -> Sifted? {
   wanted = brief.search.requests[request]
   furthest = max(wanted.width, brief.gauge.width_of(max_count)).units
     + max(wanted.length else 0.0, brief.gauge.length_of(max_count)).units
-  var all_lanes = scope.cast_on.size()
-  for dial in @dials { all_lanes *= dial.lengths.size() }
 
-  var distances = Window { low: 0, high: first_step }, step = first_step, head_start = 0
-  tried_at_first = @lanes_tried
+  var stride = Stride(@pacer, family, sifted.counts, furthest)
+  var distances = Window { low: 0, high: first_step }
   while distances.low <= furthest {
-    // Once a size would be off by as much as the whole request, it may well be that none works.
-    if not @is_sifted and distances.low > (wanted.width + (wanted.length else 0.0)).units {
-      scope.cast_on = @sift_within(family, brief, Int.max_value()) else return false
+    if not sifted.is_finished and pacer.is_far_off(distances.low, wanted) {
+      sifted = try @sift(family, brief, Int.max_value())
     }
 
-    tried_before = @lanes_tried
-    @search_family(family, brief, Goal { request, distances }, scope, head_start)
+    var hunt = Hunt { family, brief, goal: Goal { request, distances } }
+    @search_family(edit hunt, Scope { ..scope, cast_on: sifted.counts }, stride.head_start)
     @candidates.knit(family.legs, brief, edit @lists)
     if @lists[request].to_beat() is some(worst) and worst.distance.units <= distances.high { break }
 
-    // If the drafts were needed for this step, they will be for the next.
-    head_start = if @is_drafted { @spent } else { 0 }
-
-    // Each step knits the last one's lanes again, so once they add up, the next is the last.
-    if @lanes_tried > tried_before or @is_drafted { step *= 2 }
-    if @lanes_tried - tried_at_first > all_lanes / 16 { step = furthest }
-    distances = Window {
-      low: distances.high + 1,
-      high: distances.high + max(step, distances.high / 8),
-    }
+    step = stride.next(@pacer, distances.high, hunt.is_drafted)
+    distances = Window { low: distances.high + 1, high: distances.high + step }
   }
 
-  true
+  sifted
 }
 
-// The search is taken to have spent `head_start` already.
-inline fn Scout.search_family(
-  edit self,
-  family: Family,
-  brief: Brief,
-  goal: Goal,
-  scope: Scope,
-  head_start: Int = 0,
-) {
-  (@effort, @spent, @next_try, @is_drafted) = (0, head_start, least_for_drafts(brief.search), false)
-  @drafter = none
-  @search(family, brief, goal, Scope { ..scope, expected_effort: @last_efforts[goal.request] })
-  @last_efforts[goal.request] = @effort
+inline fn Scout.search_family(edit self, edit hunt: Hunt, scope: Scope, head_start: Int = 0) {
+  expected_effort = @pacer.start_search(hunt.goal.request, head_start)
+  @search(edit hunt, Scope { ..scope, expected_effort })
+  @pacer.finish_search(hunt.goal.request)
 }
 
 // Returns how far off a size can be, and still be of use.
@@ -188,20 +139,18 @@ inline fn Scout.budget(self, goal: Goal) -> Int {
   min(goal.distances.high, @lists[goal.request].to_beat()?.distance.units else Int.max_value())
 }
 
-// Lets the drafts go on with the whole family, with effort in proportion to what has been spent on
-// it here. That doubles each time, so neither way can hold the other up for long.
-fn Scout.try_drafts(edit self, family: Family, brief: Brief, goal: Goal) {
-  @next_try = 2 * @spent
+// Gives the drafts a turn at the whole family. If they finish, their sizes are listed.
+fn Scout.try_drafts(edit self, edit hunt: Hunt) {
+  (family, brief, goal) = (hunt.family, hunt.brief, hunt.goal)
   @candidates.knit(family.legs, brief, edit @lists)
 
   Search { requests, limit, only_symmetrical } = brief.search
   Request { width, length } = requests[goal.request]
   (budget, rival) = (@budget(goal), @lists[goal.request].to_beat())
   wanted = Wanted { gauge: brief.gauge, width, length, budget, limit, only_symmetrical, rival }
-  var drafter = @drafter.take() else Drafter(family, brief.cast_on, wanted)
-  extra = if drafter.is_exact { @spent / (long_search * least_for_drafts(brief.search)) } else { 0 }
-  offers = drafter.search(family.legs, min(1 + extra, most_share) * @spent) else {
-    @drafter = drafter
+  var drafter = hunt.drafter.take() else Drafter(family, brief.cast_on, wanted)
+  offers = drafter.search(family.legs, @pacer.allow_drafts(drafter.is_exact)) else {
+    hunt.drafter = drafter
     return
   }
 
@@ -212,13 +161,14 @@ fn Scout.try_drafts(edit self, family: Family, brief: Brief, goal: Goal) {
     if not listed.has(offer) { list.add(offer) }
   }
 
-  @is_drafted = true
+  hunt.is_drafted = true
 }
 
-fn Scout.search(edit self, family: Family, brief: Brief, goal: Goal, scope: Scope) {
-  if @spent >= @next_try and not @is_drafted { @try_drafts(family, brief, goal) }
-  if @is_drafted { return }
+fn Scout.search(edit self, edit hunt: Hunt, scope: Scope) {
+  if @pacer.are_drafts_due() and not hunt.is_drafted { @try_drafts(edit hunt) }
+  if hunt.is_drafted { return }
 
+  (family, brief, goal) = (hunt.family, hunt.brief, hunt.goal)
   (legs, wanted, budget) = (family.legs, brief.search.requests[goal.request], @budget(goal))
   section = @widest_open_section()
 
@@ -228,7 +178,7 @@ fn Scout.search(edit self, family: Family, brief: Brief, goal: Goal, scope: Scop
       near = brief.gauge.rows_near(length, budget)
       lengths = @dials[index].lengths_for(scope.rows, near).range() else return
       if lengths.size() < @dials[index].lengths.size() {
-        @search_within(family, brief, goal, scope, index, lengths)
+        @search_within(edit hunt, scope, index, lengths)
         return
       }
     }
@@ -237,18 +187,15 @@ fn Scout.search(edit self, family: Family, brief: Brief, goal: Goal, scope: Scop
     if length_gap > budget { return }
   }
 
-  @effort += scope_effort
-  @spent += scope_effort
+  @pacer.note_scope()
   target = @target(brief, goal, length_gap)
   var cast_on = target.estimate(legs, @dials, scope.first_choice, scope.cast_on).range() else return
   if section is not none { cast_on = @probe(legs, target, scope, cast_on) else return }
 
   index = section else {
     group = Group { goal, choice: scope.first_choice, length_gap }
-    @candidates.add(group, cast_on, legs, @dials, brief, edit @lists)
-    @effort += cast_on.size()
-    @spent += cast_on.size() + replace(edit @candidates.rows_worked, 0)
-    @lanes_tried += cast_on.size()
+    rows_worked = @candidates.add(group, cast_on, legs, @dials, brief, edit @lists)
+    @pacer.note_candidates(cast_on, rows_worked)
     return
   }
 
@@ -257,18 +204,16 @@ fn Scout.search(edit self, family: Family, brief: Brief, goal: Goal, scope: Scop
   middle = (low + high) / 2
   (shorter, longer) = (Range { low, high: middle }, Range { low: middle + 1, high })
   (first, second) = if @widens[index] { (longer, shorter) } else { (shorter, longer) }
-  effort_before = @effort
-  @search_within(family, brief, goal, Scope { ..scope, cast_on, expected_effort: 0 }, index, first)
-  expected_effort = @effort - effort_before
-  @search_within(family, brief, goal, Scope { ..scope, cast_on, expected_effort }, index, second)
+  effort_before = @pacer.effort_without_probes()
+  @search_within(edit hunt, Scope { ..scope, cast_on, expected_effort: 0 }, index, first)
+  expected_effort = @pacer.effort_without_probes() - effort_before
+  @search_within(edit hunt, Scope { ..scope, cast_on, expected_effort }, index, second)
 }
 
 // Searches with a section held to some of its lengths.
 inline fn Scout.search_within(
   edit self,
-  family: Family,
-  brief: Brief,
-  goal: Goal,
+  edit hunt: Hunt,
   scope: Scope,
   section: Size,
   lengths: Range,
@@ -284,7 +229,7 @@ inline fn Scout.search_within(
     },
   }
 
-  @search(family, brief, goal, part)
+  @search(edit hunt, part)
   @dials[section].lengths = before
 }
 
@@ -331,13 +276,9 @@ inline fn Scout.probe(
   scope: Scope,
   found: Range,
 ) -> Range? {
-  size = found.size() + 2 * lanes.width
-  if scope.expected_effort < probe_margin * @probe_effort * size { return found }
+  if not @pacer.is_worth_probing(found, scope.expected_effort) { return found }
 
   (left, effort) = target.probe(legs, @dials, scope.first_choice, found)
-  @probe_effort = (3 * @probe_effort + effort / size).ceil_div(4)
-  @spent += effort
-  @lanes_tried += effort
-  if left.is_empty() { @effort += scope.expected_effort }
+  @pacer.note_probe(found, effort, saved: if left.is_empty() { scope.expected_effort } else { 0 })
   left.range()
 }

@@ -4,7 +4,7 @@ import ./random_pattern
 import ./round_gauge { gauge }
 import ./swatch { Centimeters }
 
-// Small searches are seldom probed or sifted, so this makes both look free, and searching costly.
+// Small searches are seldom probed or sifted, so this one has a pacer that always asks for both.
 test "probing and sifting don't change what's found" (
   seed: u32,
   width: u8,
@@ -23,8 +23,7 @@ test "probing and sifting don't change what's found" (
   all = Families.of(pattern)
   var scout = Scout(search)
   for number in 0..all.size {
-    (scout.probe_effort, scout.sift_effort) = (0, 0)
-    scout.last_efforts = List.filled(requests.size, 1 << 30)
+    scout.pacer = pacer.eager(search)
     scout.add_family(all.get(number), Brief { search, gauge, cast_on: pattern.cast_on })
   }
 
@@ -41,10 +40,12 @@ test "the drafts add what's missing from a list, and nothing twice" (seed: u32, 
 
   // The second try finds every offer again.
   all = Families.of(pattern)
-  var scout = Scout { ..Scout(search), spent: 1 << 40 }
+  var scout = Scout { ..Scout(search), pacer: pacer.generous(search) }
   for number in 0..2 * all.size {
     goal = Goal { request: 0, distances: Window { low: 0, high: 1 << 40 } }
-    scout.try_drafts(all.get(number / 2), brief, goal)
+    family = all.get(number / 2)
+    var hunt = Hunt { family, brief, goal }
+    scout.try_drafts(edit hunt)
   }
 
   expect scout.lists.map(list => list.nearest_first()) == sizes.nearest(pattern, gauge, search)
@@ -61,10 +62,18 @@ test "a candidate that's waiting when the drafts finish isn't listed twice" {
   (family, brief) = (Families.of(pattern).get(0), Brief { search, gauge, cast_on: pattern.cast_on })
   goal = Goal { request: 0, distances: Window { low: 0, high: 100 } }
 
-  var scout = Scout { ..Scout(search), spent: 1 << 40 }
+  var scout = Scout { ..Scout(search), pacer: pacer.generous(search) }
   group = Group { goal, choice: 0, length_gap: 0 }
-  scout.candidates.add(group, Range.single(11), family.legs, family.dials, brief, edit scout.lists)
-  scout.try_drafts(family, brief, goal)
+  _ = scout.candidates.add(
+    group,
+    Range.single(11),
+    family.legs,
+    family.dials,
+    brief,
+    edit scout.lists,
+  )
+  var hunt = Hunt { family, brief, goal }
+  scout.try_drafts(edit hunt)
   scout.candidates.knit(family.legs, brief, edit scout.lists)
   expect scout.lists[0].nearest_first().map(offer => offer.lane.cast_on) == [10, 11, 12]
 }
