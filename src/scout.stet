@@ -8,26 +8,23 @@
 import ./candidates { Candidates, Goal, Group }
 import ./counts
 import ./drafts { Drafter, Wanted }
-import ./families { Dial, Family }
+import ./families { Family }
 import ./outcomes
 import ./pacer { Pacer, Stride, first_step }
 import ./pattern { Range }
-import ./plan { Leg }
 import ./reach { Window }
 import ./row { max_count }
+import ./scope { Scope }
 import ./shortlist { Offer, Shortlist }
 import ./sizes { Brief, Request, Search }
+import ./swatch { Extent }
 import ./target { Target }
 
-// The choices that the dials allow at the moment, by the first of them and the rows that they may
-// have, and the counts that are left for them. `expected_effort` is what a scope like this one has
-// just taken to search, or 0.
-data Scope { first_choice: Int, rows: Window, cast_on: Range, expected_effort: Int = 0 }
-
+// The `lists`, one for each request, last from family to family. The `scope` and the `candidates`
+// are those of the family that's being searched.
 pub type Scout {
   pub readonly lists: List<Shortlist>,
-  dials: List<Dial> = [],
-  widens: List<Bool> = [],
+  scope: Scope = Scope(),
   candidates: Candidates = Candidates(),
   pacer: Pacer,
 }
@@ -61,25 +58,14 @@ pub fn Scout.add_family(edit self, family: Family, brief: Brief) {
   }
 
   @pacer.start_family()
-
-  @dials.clear()
-  @dials.extend(family.dials)
-  @widens.clear()
-  @widens.grow_to(@dials.size, false)
-  for leg in family.legs {
-    :section(index) = leg.times else continue
-    if leg.pass.trend is some(trend) and trend.growth.stitches.most > 0 { @widens[index] = true }
-  }
-
-  rows = families.rows_of(family.legs, @dials)
+  @scope.cover(family)
   for request in 0..@lists.size {
-    scope = Scope { first_choice: family.first_choice, rows, cast_on: sifted.counts }
     if @lists[request].to_beat() is some(worst) {
       goal = Goal { request, distances: Window { low: 0, high: worst.distance.units } }
       var hunt = Hunt { family, brief, goal }
-      @search_family(edit hunt, scope)
+      @search_family(edit hunt, sifted.counts)
     } else {
-      sifted = @search_outward(family, brief, request, scope, sifted) else break
+      sifted = @search_outward(family, brief, request, sifted) else break
     }
   }
 
@@ -102,7 +88,6 @@ fn Scout.search_outward(
   family: Family,
   brief: Brief,
   request: Size,
-  scope: Scope,
   take sifted: Sifted,
 ) -> Sifted? {
   wanted = brief.search.requests[request]
@@ -117,7 +102,7 @@ fn Scout.search_outward(
     }
 
     var hunt = Hunt { family, brief, goal: Goal { request, distances } }
-    @search_family(edit hunt, Scope { ..scope, cast_on: sifted.counts }, stride.head_start)
+    @search_family(edit hunt, sifted.counts, stride.head_start)
     @candidates.knit(family.legs, brief, edit @lists)
     if @lists[request].to_beat() is some(worst) and worst.distance.units <= distances.high { break }
 
@@ -128,15 +113,125 @@ fn Scout.search_outward(
   sifted
 }
 
-inline fn Scout.search_family(edit self, edit hunt: Hunt, scope: Scope, head_start: Int = 0) {
+inline fn Scout.search_family(edit self, edit hunt: Hunt, counts: Range, head_start: Int = 0) {
   expected_effort = @pacer.start_search(hunt.goal.request, head_start)
-  @search(edit hunt, Scope { ..scope, expected_effort })
+  @search(edit hunt, counts, expected_effort)
   @pacer.finish_search(hunt.goal.request)
+}
+
+// Searches these counts, with the choices in scope. `expected_effort` is only for the pacer: it's
+// what a scope like this one has just taken, or 0.
+fn Scout.search(edit self, edit hunt: Hunt, counts: Range, expected_effort: Int) {
+  if @pacer.are_drafts_due() and not hunt.is_drafted { @try_drafts(edit hunt) }
+  if hunt.is_drafted { return }
+
+  (section, budget) = (@scope.widest_open_section(), @budget(hunt.goal))
+  if section is some(index) {
+    lengths = hunt.lengths_within(budget, @scope, index) else return
+    if lengths != @scope.dials[index].lengths {
+      return @search_part(edit hunt, index, lengths, counts, expected_effort)
+    }
+  }
+
+  length_gap = hunt.length_gap(@scope)
+  if length_gap > budget { return }
+
+  @pacer.note_scope()
+  target = @target(hunt.brief, hunt.goal, length_gap)
+  estimate = target.estimate(hunt.family.legs, @scope.dials, @scope.first_choice, counts)
+  near = estimate.range() else return
+  index = section else return @add_candidates(hunt, near, length_gap)
+
+  left = @probe(hunt, target, near, expected_effort) else return
+  @search_halves(edit hunt, index, left)
+}
+
+inline fn Scout.search_halves(edit self, edit hunt: Hunt, section: Size, counts: Range) {
+  (first, second) = @scope.halves(section)
+  effort_before = @pacer.effort_without_probes()
+  @search_part(edit hunt, section, first, counts, expected_effort: 0)
+  expected_effort = @pacer.effort_without_probes() - effort_before
+  @search_part(edit hunt, section, second, counts, expected_effort)
+}
+
+// Searches with a section held to some of its lengths.
+inline fn Scout.search_part(
+  edit self,
+  edit hunt: Hunt,
+  section: Size,
+  lengths: Range,
+  counts: Range,
+  expected_effort: Int,
+) {
+  before = @scope.hold(section, lengths)
+  @search(edit hunt, counts, expected_effort)
+  _ = @scope.hold(section, before)
 }
 
 // Returns how far off a size can be, and still be of use.
 inline fn Scout.budget(self, goal: Goal) -> Int {
   min(goal.distances.high, @lists[goal.request].to_beat()?.distance.units else Int.max_value())
+}
+
+inline fn Hunt.length(self) -> Extent? { @brief.search.requests[@goal.request].length }
+
+// Returns the section's lengths that could leave a shawl's length no more than `budget` off.
+inline fn Hunt.lengths_within(self, budget: Int, scope: Scope, section: Size) -> Range? {
+  dial = scope.dials[section]
+  length = @length() else return dial.lengths
+  if dial.rows == 0 { return dial.lengths }
+  dial.lengths_for(scope.rows, @brief.gauge.rows_near(length, budget)).range()
+}
+
+// Returns how near the choices in scope can come to the length that's wanted.
+inline fn Hunt.length_gap(self, scope: Scope) -> Int {
+  length = @length() else return 0
+  @brief.gauge.least_length_gap(scope.rows, length)
+}
+
+// The choices in scope are at least `length_gap` from the request, which leaves less for the width.
+inline fn Scout.target(self, brief: Brief, goal: Goal, length_gap: Int) -> Target {
+  spec wanted = brief.search.requests[goal.request].width
+  claim every offer: Offer {
+    least = brief.gauge.width_gap(offer.lane.widest, wanted) + length_gap
+    if least <= offer.distance.units <= goal.distances.high {
+      result.admits(offer.lane.widest, offer.rank_in_a_tie())
+        or @lists[goal.request].shuts_out(offer)
+    }
+  }
+
+  width = brief.search.requests[goal.request].width
+  var budget = goal.distances.high, rival: Offer? = none, nearer = Window.empty()
+  if @lists[goal.request].to_beat() is some(worst) and worst.distance.units <= budget {
+    (budget, rival) = (worst.distance.units, worst)
+    nearer = brief.gauge.stitches_near(width, budget - length_gap - 1)
+  }
+
+  as_near = brief.gauge.stitches_near(width, budget - length_gap)
+  Target { as_near, nearer, rival, only_symmetrical: brief.search.only_symmetrical }
+}
+
+// Returns the counts that a probe leaves, or all of them if it isn't worth trying.
+inline fn Scout.probe(
+  edit self,
+  hunt: Hunt,
+  target: Target,
+  counts: Range,
+  expected_effort: Int,
+) -> Range? {
+  if not @pacer.is_worth_probing(counts, expected_effort) { return counts }
+
+  (left, effort) = target.probe(hunt.family.legs, @scope.dials, @scope.first_choice, counts)
+  @pacer.note_probe(counts, effort, saved: if left.is_empty() { expected_effort } else { 0 })
+  left.range()
+}
+
+// The scope has a single choice, and each of the counts gets a lane with it.
+inline fn Scout.add_candidates(edit self, hunt: Hunt, counts: Range, length_gap: Int) {
+  group = Group { goal: hunt.goal, choice: @scope.first_choice, length_gap }
+  rows_worked =
+    @candidates.add(group, counts, hunt.family.legs, @scope.dials, hunt.brief, edit @lists)
+  @pacer.note_candidates(counts, rows_worked)
 }
 
 // Gives the drafts a turn at the whole family. If they finish, their sizes are listed.
@@ -162,123 +257,4 @@ fn Scout.try_drafts(edit self, edit hunt: Hunt) {
   }
 
   hunt.is_drafted = true
-}
-
-fn Scout.search(edit self, edit hunt: Hunt, scope: Scope) {
-  if @pacer.are_drafts_due() and not hunt.is_drafted { @try_drafts(edit hunt) }
-  if hunt.is_drafted { return }
-
-  (family, brief, goal) = (hunt.family, hunt.brief, hunt.goal)
-  (legs, wanted, budget) = (family.legs, brief.search.requests[goal.request], @budget(goal))
-  section = @widest_open_section()
-
-  var length_gap = 0
-  if wanted.length is some(length) {
-    if section is some(index) and @dials[index].rows > 0 {
-      near = brief.gauge.rows_near(length, budget)
-      lengths = @dials[index].lengths_for(scope.rows, near).range() else return
-      if lengths.size() < @dials[index].lengths.size() {
-        @search_within(edit hunt, scope, index, lengths)
-        return
-      }
-    }
-
-    length_gap = brief.gauge.least_length_gap(scope.rows, length)
-    if length_gap > budget { return }
-  }
-
-  @pacer.note_scope()
-  target = @target(brief, goal, length_gap)
-  var cast_on = target.estimate(legs, @dials, scope.first_choice, scope.cast_on).range() else return
-  if section is not none { cast_on = @probe(legs, target, scope, cast_on) else return }
-
-  index = section else {
-    group = Group { goal, choice: scope.first_choice, length_gap }
-    rows_worked = @candidates.add(group, cast_on, legs, @dials, brief, edit @lists)
-    @pacer.note_candidates(cast_on, rows_worked)
-    return
-  }
-
-  // Ties go to the smallest count, so finding that first leaves fewer to be tried.
-  Range { low, high } = copy @dials[index].lengths
-  middle = (low + high) / 2
-  (shorter, longer) = (Range { low, high: middle }, Range { low: middle + 1, high })
-  (first, second) = if @widens[index] { (longer, shorter) } else { (shorter, longer) }
-  effort_before = @pacer.effort_without_probes()
-  @search_within(edit hunt, Scope { ..scope, cast_on, expected_effort: 0 }, index, first)
-  expected_effort = @pacer.effort_without_probes() - effort_before
-  @search_within(edit hunt, Scope { ..scope, cast_on, expected_effort }, index, second)
-}
-
-// Searches with a section held to some of its lengths.
-inline fn Scout.search_within(
-  edit self,
-  edit hunt: Hunt,
-  scope: Scope,
-  section: Size,
-  lengths: Range,
-) {
-  before = replace(edit @dials[section].lengths, lengths)
-  (raised, lowered) = (lengths.low - before.low, before.high - lengths.high)
-  part = Scope {
-    ..scope,
-    first_choice: scope.first_choice + raised * @dials[section].weight,
-    rows: Window {
-      low: scope.rows.low + raised * @dials[section].rows,
-      high: scope.rows.high - lowered * @dials[section].rows,
-    },
-  }
-
-  @search(edit hunt, part)
-  @dials[section].lengths = before
-}
-
-// Returns the open section whose lengths differ by the most rows, or none if all are chosen.
-inline fn Scout.widest_open_section(self) -> Size? {
-  var widest: Size? = none, most_rows = -1
-  for index, dial in @dials {
-    turns = dial.lengths.size() - 1
-    if turns > 0 and turns * dial.rows > most_rows {
-      (widest, most_rows) = (index, turns * dial.rows)
-    }
-  }
-
-  widest
-}
-
-// The choices in scope are at least `length_gap` from the request, which leaves less for the width.
-inline fn Scout.target(self, brief: Brief, goal: Goal, length_gap: Int) -> Target {
-  spec wanted = brief.search.requests[goal.request].width
-  claim every offer: Offer {
-    least = brief.gauge.width_gap(offer.lane.widest, wanted) + length_gap
-    if least <= offer.distance.units <= goal.distances.high {
-      result.admits(offer.lane.widest, offer.rank_in_a_tie())
-        or @lists[goal.request].shuts_out(offer)
-    }
-  }
-
-  width = brief.search.requests[goal.request].width
-  var budget = goal.distances.high, rival: Offer? = none, nearer = Window.empty()
-  if @lists[goal.request].to_beat() is some(worst) and worst.distance.units <= budget {
-    (budget, rival) = (worst.distance.units, worst)
-    nearer = brief.gauge.stitches_near(width, budget - length_gap - 1)
-  }
-
-  as_near = brief.gauge.stitches_near(width, budget - length_gap)
-  Target { as_near, nearer, rival, only_symmetrical: brief.search.only_symmetrical }
-}
-
-// Returns the counts that a probe leaves, if one is worth trying.
-inline fn Scout.probe(
-  edit self,
-  legs: [Leg],
-  target: Target,
-  scope: Scope,
-  found: Range,
-) -> Range? {
-  if not @pacer.is_worth_probing(found, scope.expected_effort) { return found }
-
-  (left, effort) = target.probe(legs, @dials, scope.first_choice, found)
-  @pacer.note_probe(found, effort, saved: if left.is_empty() { scope.expected_effort } else { 0 })
-  left.range()
 }

@@ -24,7 +24,7 @@ pub data Survey { counts: List<Nearest> = [], loose: Size? = none }
 
 pub type Unfinished = out_of_effort | out_of_memory
 
-// Effort is counted in lanes, as in src/scout.stet.
+// Effort is counted in lanes, as in src/pacer.stet.
 pub data Surveyor { allowance: Int }
 
 // A needle takes about as much effort as a lane, and so do this many words of its rows.
