@@ -137,7 +137,7 @@ fn refine_too_large(width: Extent, widths: Window) -> (List<Shawls>, List<Offer>
   shawls = Shawls { dials: family.dials, counts: pattern.cast_on, widths, is_symmetrical: true }
   expect drafter.surveyor.survey(family.legs, shawls, 20_000, max_count) fails :out_of_memory
 
-  drafter.add(shawls, Lead { gap: 0, cast_on: 20 })
+  drafter.add(shawls, Bound { length_gap: 0, cast_on: 20 })
   draft = drafter.drafts.pop(is_better) else panic("it was just added")
   drafter.refine(family.legs, draft)
   parts = drafter.drafts.unordered().map(part => part.shawls)

@@ -34,6 +34,9 @@ pub fn Range.single(count: Count) -> Range { Range { low: count, high: count } }
 
 pub fn Range.size(self) -> Int { @high - @low + 1 }
 
+// Returns the last of the lower half.
+pub inline fn Range.middle(self) -> Count { (@low + @high) / 2 }
+
 // Each of the sections has a length that's within its range.
 pub spec fn is_choice(lengths: [Count], sections: [Section]) -> Bool {
   lengths.size == sections.size

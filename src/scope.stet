@@ -56,8 +56,8 @@ pub inline fn Scope.widest_open_section(self) -> Size? {
 // Returns the halves of an open section's lengths, in the order to search them. Ties go to the
 // smallest count, so finding that first leaves fewer to be tried.
 pub inline fn Scope.halves(self, section: Size) -> (Range, Range) {
-  Range { low, high } = @dials[section].lengths
-  middle = (low + high) / 2
-  (shorter, longer) = (Range { low, high: middle }, Range { low: middle + 1, high })
+  lengths = @dials[section].lengths
+  shorter = Range { ..lengths, high: lengths.middle() }
+  longer = Range { ..lengths, low: lengths.middle() + 1 }
   if @widens[section] { (longer, shorter) } else { (shorter, longer) }
 }
