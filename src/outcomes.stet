@@ -193,21 +193,18 @@ fn Follower.follow_each_length(
     }
 
     left = lengths.high - length + 1
-    if may_join and @needles_to_allow(lanes, legs, left, length == lengths.low) is some(most_new) {
-      spare = @allowance - @effort
-      if Chains.of(lanes, pass, left, @widths, min(most_new, spare)) is some(joined) {
-        return @follow_joined(legs, section, branch, lanes, joined, edit outcomes)
-      }
+    if may_join {
+      match @join(lanes, legs, left, is_first: length == lengths.low) {
+        :joined(joined) =>
+          return @follow_joined(legs, section, branch, lanes, joined, edit outcomes)
+        :out_of_room if lanes.size > 1 => {
+          for half in take chains.halves(replace(edit lanes, Lanes()), pass) {
+            @follow_each_length(legs, section, copy branch, half, edit outcomes)
+          }
 
-      @effort += most_new
-
-      // They were worth joining, but there wasn't room.
-      if most_new == @most_new and lanes.size > 1 {
-        for half in take chains.halves(replace(edit lanes, Lanes()), pass) {
-          @follow_each_length(legs, section, copy branch, half, edit outcomes)
+          return
         }
-
-        return
+        :out_of_room | :not_worth_it => {}
       }
     }
 
@@ -225,22 +222,43 @@ fn Follower.follow_each_length(
   }
 }
 
+// Lanes are `out_of_room` if they're worth more new needles than a repeat may add, and need more.
+type Joining = joined(Chains) | out_of_room | not_worth_it
+
+// Tries to join the lanes in the first leg, which has this many lengths left.
+inline fn Follower.join(
+  edit self,
+  lanes: Lanes,
+  legs: [Leg],
+  lengths: Int,
+  is_first: Bool,
+) -> Joining {
+  worth = @needles_worth_making(lanes, legs, lengths, is_first) else return :not_worth_it
+  (most_new, spare) = (min(worth, @most_new), @allowance - @effort)
+  if Chains.of(lanes, legs[0].pass, lengths, @widths, min(most_new, spare)) is some(joined) {
+    return :joined(joined)
+  }
+
+  @effort += most_new
+  if worth >= @most_new { :out_of_room } else { :not_worth_it }
+}
+
 // Returns how many new needles it's worth making to join the lanes in the first leg, if any.
-fn Follower.needles_to_allow(
+fn Follower.needles_worth_making(
   self,
   lanes: Lanes,
   legs: [Leg],
   lengths: Int,
   is_first: Bool,
 ) -> Int? {
-  if legs.size - 1 >= @costly_legs { return @most_new }
+  if legs.size - 1 >= @costly_legs { return Int.max_value() }
   if not is_first { return none }
 
   // Lanes whose centers are alike soon meet, and a few needles for each count of stitches will do.
   unjoined = lengths * (lanes.size + 2 * width)
   span = (try chains.steady_reach(lanes, legs[0].pass, lengths, @widths)).size()
   if span > unjoined { return none }
-  min(max(4 * span, unjoined / join_margin), @most_new)
+  max(4 * span, unjoined / join_margin)
 }
 
 // Follows the legs after a repeat, and notes whether they're costly.
@@ -274,6 +292,8 @@ fn Follower.follow_joined(
     @work(legs[0].pass, dial.lengths.size() - 1, branch, edit entering, edit outcomes)
   }
 
+  // The chains stand for these lanes from here on. There can be millions of them, so their memory
+  // is freed now, and not held while every later leg makes lanes of its own.
   _ = take entering
 
   branch.dials[section].lengths = Range.single(dial.lengths.low)
