@@ -1,13 +1,13 @@
 // Collects counts that might make a shortlist, each with its own choice of lengths from one family,
 // and knits them together.
 import ./families { Dial }
+import ./gauges { Centimeters }
 import ./pattern { Range }
 import ./plan { Leg }
 import ./reach { Window }
 import ./row { Count }
 import ./shortlist { Offer, Shortlist, Survivor }
 import ./sizes { Brief }
-import ./swatch { Centimeters }
 import ./sweep { Lane, Lanes }
 
 // One request, and the distances from it that are being looked at, in millimeters.

@@ -3,13 +3,13 @@
 // Here a *draft* holds many shawls, and the most promising one is surveyed and split, until it's a
 // single size. A survey is exact, so few drafts lead nowhere. Distances are in millimeters.
 import ./families { Dial, Family }
+import ./gauges { Centimeters, Extent, Gauge }
 import ./pattern { Range }
 import ./plan { Leg }
 import ./reach { Window }
 import ./row { Count, max_count }
 import ./shortlist { Limit, Offer, Shortlist, Survivor }
 import ./survey { Nearest, Shawls, Surveyor }
-import ./swatch { Centimeters, Extent, Gauge }
 
 // The sizes that are wanted are the `limit` nearest, of those within `budget` that beat the
 // `rival`.

@@ -1,10 +1,10 @@
 import ./families { Families }
+import ./gauges { Centimeters }
 import ./one_by_one
 import ./pattern { Pattern }
 import ./pattern_file
 import ./random_pattern
 import ./round_gauge { gauge }
-import ./swatch { Centimeters }
 
 const sample = Wanted {
   gauge,

@@ -5,13 +5,14 @@ import parallel
 import system
 import ./condense
 import ./counts
+import ./gauges { Gauge }
 import ./own_gauge { OwnGauge }
 import ./pattern { Pattern, Range }
 import ./pattern_file
 import ./report { Pick }
 import ./shortlist { Limit, Offer }
 import ./sizes { Request, Search }
-import ./swatch { Fabric, Gauge }
+import ./swatch { Fabric }
 
 // Finds the starting stitch counts for which every row of a lace pattern comes out even.
 data Options {

@@ -1,6 +1,6 @@
 // The gauge that a knitter counts in their own work, and gives with `--gauge`.
+import ./gauges { Centimeters, Gauge }
 import ./row { Count }
-import ./swatch { Centimeters, Gauge }
 
 type Tenths = Decimal(1)
 

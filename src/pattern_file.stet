@@ -4,13 +4,14 @@
 // `max_count`, and each of its open repeats uses a stitch. Totals only grow with the lengths, so
 // it's enough to try the longest and the shortest.
 import scan { Scanner }
+import ./gauges { Extent, Gauge }
 import ./model
 import ./notation {
   Glossary, Mistake, eat_keyword, expect_keyword, expect_sign, expected, read_count,
 }
 import ./pattern { Pattern, Range, Section, Step, choice_count, is_choice, row_count }
 import ./row { Amount, Count, Piece, Row, Span, Tally, max_count, tally }
-import ./swatch { Extent, Gauge, Swatch }
+import ./swatch { Swatch }
 
 // `line` is none if the fault is in something that the pattern lacks or adds up to.
 pub data BadPattern { line: Int?, message: Text }
@@ -97,7 +98,7 @@ fn Reader.read_swatch(edit self, edit line: Scanner) {
 
 fn read_extent(edit line: Scanner) -> Extent {
   start = line
-  swatch.read_extent(line.eat_word(decimal_bytes))
+  gauges.read_extent(line.eat_word(decimal_bytes))
     else fail expected("centimeters from 0.1 to 1000000, with at most one decimal", start)
 }
 

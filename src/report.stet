@@ -2,6 +2,7 @@
 // code, and a disagreement stops the program before it's printed.
 import unicode
 import ./checker { Checker, disagreement }
+import ./gauges { Centimeters, is_nearest }
 import ./knitting { Failure, Knitting }
 import ./model
 import ./needle { Part, Reason }
@@ -11,7 +12,7 @@ import ./row { Count, max_count }
 import ./sheet
 import ./shortlist { Offer, Survivor }
 import ./sizes { Request }
-import ./swatch { Centimeters, Fabric, is_nearest }
+import ./swatch { Fabric }
 import ./verdicts { Verdict, Verdicts }
 
 // Returns a table of the sizes that are offered for one request.

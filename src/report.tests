@@ -1,12 +1,13 @@
 import sim
 import tasks
 import ./by_hand
+import ./gauges { Gauge }
 import ./outcomes { symmetrical, works }
 import ./pattern_file
 import ./plain_sheet
 import ./random_pattern
 import ./round_gauge { gauge }
-import ./swatch { Gauge, Swatch }
+import ./swatch { Swatch }
 
 // 6 works and is symmetrical, 4 fails on row 2, and 5 fails on row 1.
 const mesh = "cast on 4..6\nrow *yo, k2tog*\nrow *k3*"

@@ -9,6 +9,7 @@ import ./candidates { Candidates, Goal, Group }
 import ./counts
 import ./drafts { Drafter, Wanted }
 import ./families { Family }
+import ./gauges { Extent }
 import ./outcomes
 import ./pacer { Pacer, Stride, first_step }
 import ./pattern { Range }
@@ -17,7 +18,6 @@ import ./row { max_count }
 import ./scope { Scope }
 import ./shortlist { Offer, Shortlist }
 import ./sizes { Brief, Request, Search }
-import ./swatch { Extent }
 import ./target { Target }
 
 // The `lists`, one for each request, last from family to family. The `scope` and the `candidates`

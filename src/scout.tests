@@ -1,8 +1,8 @@
 import ./families { Families }
+import ./gauges { Centimeters }
 import ./pattern_file
 import ./random_pattern
 import ./round_gauge { gauge }
-import ./swatch { Centimeters }
 
 // Small searches are seldom probed or sifted, so this one has a pacer that always asks for both.
 test "probing and sifting don't change what's found" (

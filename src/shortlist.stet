@@ -1,6 +1,6 @@
 // Keeps the sizes that are nearest to one request.
+import ./gauges { Centimeters }
 import ./row { Count, max_count }
-import ./swatch { Centimeters }
 
 pub data Survivor { cast_on: Count, widest: Count, is_symmetrical: Bool }
 

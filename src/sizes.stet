@@ -1,10 +1,10 @@
 // Finds the workable sizes that are nearest to the ones that were asked for.
 import parallel
 import ./families { Families }
+import ./gauges { Extent, Gauge }
 import ./pattern { Pattern, Range }
 import ./scout { Scout }
 import ./shortlist { Limit, Offer }
-import ./swatch { Extent, Gauge }
 
 // With no length, any length will do.
 pub data Request { width: Extent, length: Extent? }
@@ -22,9 +22,9 @@ pub Request is FromText {
 
   fn read(text: Str) -> Request? {
     (first, rest) = text.cut('x')
-    width = try swatch.read_extent(first)
+    width = try gauges.read_extent(first)
     second = rest else return Request { width, length: none }
-    Request { width, length: try swatch.read_extent(second) }
+    Request { width, length: try gauges.read_extent(second) }
   }
 }
 

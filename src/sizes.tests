@@ -1,11 +1,11 @@
 import random
 import ./by_hand
+import ./gauges { Centimeters }
 import ./one_by_one
 import ./pattern_file
 import ./random_pattern
 import ./round_gauge { gauge }
 import ./shortlist { Survivor }
-import ./swatch { Centimeters }
 
 test "a request is a width, and perhaps a length" {
   expect Request.read("60") == Request { width: 60.0, length: none }

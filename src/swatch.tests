@@ -1,7 +1,18 @@
+import ./gauges { Extent }
+import ./row { Count, max_count }
+
 // A loop takes a centimeter in this swatch, which has 19 stitches and 26 rows to 10 cm.
 fn fabric_at(stitches: Count, rows: Count) -> Fabric {
   swatch = Swatch { gauge: Gauge { stitches: 38, rows: 26, width: 20.0, length: 10.0 }, yarn: 9.88 }
+
   Fabric { gauge: Gauge { stitches, rows, width: 10.0, length: 10.0 }, swatch }
+}
+
+test "a swatch gives whole meters" {
+  gauge = Gauge { stitches: 21, rows: 28, width: 10.0, length: 10.5 }
+  swatch = Swatch { gauge, yarn: 5.88 }
+  expect swatch.yarn_for(10_000) == 100
+  expect swatch.yarn_for(10_001) == 101
 }
 
 test "a wider stitch takes more yarn, if its height grew less" {
@@ -31,7 +42,9 @@ test "the yarn doesn't overflow, with any swatch and gauge" {
   (counts, extents) = ([1, max_count], [Extent.units(1), Extent.units(10_000_000)])
   (extent, own_count, own_extent) = (each(extents), each(counts), each(extents))
   sample = Gauge { stitches: each(counts), rows: each(counts), width: extent, length: extent }
+
   swatch = Swatch { gauge: sample, yarn: 1_000_000.0 }
   gauge = Gauge { stitches: own_count, rows: own_count, width: own_extent, length: own_extent }
+
   expect Fabric { gauge, swatch }.yarn_for(Int.max_value()) >= swatch.yarn_for(Int.max_value())
 }
