@@ -11,18 +11,25 @@ pub type Extent = Centimeters where 0 < it <= 1_000_000
 pub data Gauge { stitches: Count, rows: Count, width: Extent, length: Extent }
   where stitches > 0 and rows > 0
 
+// One direction of a gauge: this many stitches across, or rows along, come to `extent`.
+pub data Ruler { count: Count, extent: Extent } where count > 0
+
+pub inline fn Gauge.across(self) -> Ruler { Ruler { count: @stitches, extent: @width } }
+
+pub inline fn Gauge.along(self) -> Ruler { Ruler { count: @rows, extent: @length } }
+
 pub fn read_extent(text: Str) -> Extent? { Extent.of(try Centimeters.read(text)) }
 
 pub fn Gauge.width_of(self, stitches: Count) -> Centimeters {
   claim is_nearest(result, @width, stitches, @stitches)
 
-  scale(@width, stitches, @stitches)
+  @across().measure(stitches)
 }
 
 pub fn Gauge.length_of(self, rows: Count) -> Centimeters {
   claim is_nearest(result, @length, rows, @rows)
 
-  scale(@length, rows, @rows)
+  @along().measure(rows)
 }
 
 // It's within half a millimeter of the gauge's extent in proportion, and a half is rounded up.
@@ -30,13 +37,6 @@ pub spec fn is_nearest(measure: Centimeters, extent: Extent, count: Int, gauge_c
   (2 * measure.units - 1) * gauge_count
     <= 2 * extent.units * count
     < (2 * measure.units + 1) * gauge_count
-}
-
-// Rounds to the nearest millimeter.
-fn scale(extent: Extent, count: Count, gauge_count: Count) -> Centimeters {
-  require gauge_count > 0
-
-  Centimeters.units((2 * extent.units * count + gauge_count) / (2 * gauge_count))
 }
 
 // Returns how many millimeters the count's measure is above the one that's wanted.
@@ -60,7 +60,7 @@ pub fn Gauge.stitches_near(self, width: Extent, millimeters: Int) -> Window {
     if @width_gap(stitches, width) <= millimeters { result.has(stitches) }
   }
 
-  counts_near(@width, @stitches, width, millimeters)
+  @across().counts_near(width, millimeters)
 }
 
 pub fn Gauge.rows_near(self, length: Extent, millimeters: Int) -> Window {
@@ -68,7 +68,7 @@ pub fn Gauge.rows_near(self, length: Extent, millimeters: Int) -> Window {
     if @length_gap(rows, length) <= millimeters { result.has(rows) }
   }
 
-  counts_near(@length, @rows, length, millimeters)
+  @along().counts_near(length, millimeters)
 }
 
 // Returns how near to the length a shawl can come, if it has some number of these rows.
@@ -76,28 +76,36 @@ pub fn Gauge.least_length_gap(self, rows: Window, length: Extent) -> Int {
   claim every count in rows.low..=rows.high { result <= @length_gap(count, length) }
   claim if rows.low == rows.high { result == @length_gap(rows.low, length) }
 
-  (too_long, too_short) = (@length_of(rows.low) - length, length - @length_of(rows.high))
-  max(max(too_long.units, too_short.units), 0)
+  @along().least_gap(rows, length)
 }
 
+// Returns how near to the width a shawl can come, if its widest row has some number of these
+// stitches.
 pub fn Gauge.least_width_gap(self, stitches: Window, width: Extent) -> Int {
-  @sideways().least_length_gap(stitches, width)
+  claim every count in stitches.low..=stitches.high { result <= @width_gap(count, width) }
+  claim if stitches.low == stitches.high { result == @width_gap(stitches.low, width) }
+
+  @across().least_gap(stitches, width)
 }
 
-// This undoes `scale`.
-fn counts_near(extent: Extent, gauge_count: Count, wanted: Extent, millimeters: Int) -> Window {
-  require gauge_count > 0
+// Rounds to the nearest millimeter.
+inline fn Ruler.measure(self, count: Count) -> Centimeters {
+  Centimeters.units((2 * @extent.units * count + @count) / (2 * @count))
+}
+
+// This undoes `measure`.
+inline fn Ruler.counts_near(self, wanted: Extent, millimeters: Int) -> Window {
   claim every count: Count {
-    if excess(extent, count, gauge_count, wanted).abs() <= millimeters { result.has(count) }
+    if excess(@extent, count, @count, wanted).abs() <= millimeters { result.has(count) }
   }
 
   (shortest, longest) = (max(wanted.units - millimeters, 0), wanted.units + millimeters)
-  low = max((gauge_count * (2 * shortest - 1)).ceil_div(2 * extent.units), 0)
-  past_longest = gauge_count.checked_mul(2 * longest + 1)
-    else return Window { low, high: max_count }
-  Window { low, high: min((past_longest - 1).floor_div(2 * extent.units), max_count) }
+  low = max((@count * (2 * shortest - 1)).ceil_div(2 * @extent.units), 0)
+  past_longest = @count.checked_mul(2 * longest + 1) else return Window { low, high: max_count }
+  Window { low, high: min((past_longest - 1).floor_div(2 * @extent.units), max_count) }
 }
 
-pub fn Gauge.sideways(self) -> Gauge {
-  Gauge { stitches: @rows, rows: @stitches, width: @length, length: @width }
+inline fn Ruler.least_gap(self, counts: Window, wanted: Extent) -> Int {
+  (over, under) = (@measure(counts.low) - wanted, wanted - @measure(counts.high))
+  max(max(over.units, under.units), 0)
 }

@@ -1,5 +1,6 @@
 // Turns loops into meters of yarn, by the designer's swatch.
-import ./gauges { Gauge }
+import ./gauges { Gauge, Ruler }
+import ./row { Count }
 
 pub type Meters = Decimal(2)
 
@@ -36,26 +37,29 @@ pub fn Fabric.yarn_for(self, loops: Int) -> i128 {
   claim result >= @swatch.yarn_for(loops)
   claim if @gauge == @swatch.gauge { result == @swatch.yarn_for(loops) }
 
-  turned = Swatch { ..@swatch, gauge: @swatch.gauge.sideways() }
-  by_width = @swatch.yarn_by_width(@gauge, loops)
-  by_height = turned.yarn_by_width(@gauge.sideways(), loops)
+  sample = @swatch.gauge
+  by_width = scaled_yarn(@swatch.yarn, sample.rows, sample.across(), @gauge.across(), loops)
+  by_height = scaled_yarn(@swatch.yarn, sample.stitches, sample.along(), @gauge.along(), loops)
   max(max(by_width, by_height), @swatch.yarn_for(loops))
 }
 
-// Returns whole meters, scaled by the width of a stitch at the knitter's gauge.
-fn Swatch.yarn_by_width(self, own: Gauge, loops: Int) -> i128 {
-  require loops >= 0
-  spec needed = loops * @yarn.units * (own.width.units * @gauge.stitches)
-  spec narrow = @gauge.width.units * own.stitches
-  claim 100 * result * @gauge.stitches * @gauge.rows * narrow >= needed
-  claim 100 * (result - 1) * @gauge.stitches * @gauge.rows * narrow < needed
-  claim if own == @gauge {
-    100 * (result - 1) * @gauge.stitches * @gauge.rows < loops * @yarn.units
+// Returns whole meters, scaled by a stitch's size in one direction: its size by the knitter's `own`
+// ruler, over its size by the swatch's. The swatch took `yarn`, and has this many `lines` of
+// stitches in that direction, which are its rows for a width and its columns for a height.
+fn scaled_yarn(yarn: Yarn, lines: Count, sample: Ruler, own: Ruler, loops: Int) -> i128 {
+  require lines > 0 and loops >= 0
+  spec needed = loops * yarn.units * (own.extent.units * sample.count)
+  spec as_large = sample.extent.units * own.count
+  claim 100 * result * sample.count * lines * as_large >= needed
+  claim 100 * (result - 1) * sample.count * lines * as_large < needed
+  claim if own == sample {
+    100 * (result - 1) * sample.count * lines < loops * yarn.units
   }
 
-  // The swatch's stitches cancel out, between its yarn for a stitch and its width of one.
-  divisor = i128(100 * @gauge.rows * own.stitches) * @gauge.width.units
-  (i128(loops) * @yarn.units * own.width.units + divisor - 1) / divisor
+  // The stitches in a line cancel out, between the swatch's yarn for a stitch and its size of one.
+  // Leaving them out keeps the product from overflowing.
+  divisor = i128(100 * lines * own.count) * sample.extent.units
+  (i128(loops) * yarn.units * own.extent.units + divisor - 1) / divisor
 }
 
 // The meters cover the loops at the swatch's rate, at that rate times the width of a stitch here
