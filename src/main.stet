@@ -4,6 +4,7 @@ import io
 import parallel
 import system
 import ./condense
+import ./count_lines
 import ./counts
 import ./gauges { Gauge }
 import ./own_gauge { OwnGauge }
@@ -108,7 +109,7 @@ fn print_counts(pattern: Pattern, options: Options, print: fn([u8]) fails io.Err
   ranges = if asks_nothing { [pattern.cast_on] } else { options.counts }
   condensed = condense.for_search(pattern)
   for range in ranges {
-    report.print_counts(pattern, range, counts.judge(condensed, range), print)
+    count_lines.print_all(pattern, range, counts.judge(condensed, range), print)
   }
 }
 

@@ -94,3 +94,12 @@ pub fn Pattern.lengths_of(self, choice: Int) -> List<Count> {
   lengths.reverse()
   lengths
 }
+
+// Writes a cast-on with its choice of lengths, as in `95 with edge=3 gap=4`.
+pub inline fn add_choice(edit text: Text, cast_on: Count, sections: [Section], lengths: [Count]) {
+  text.add_int(cast_on)
+  for index, section in sections {
+    if index == 0 { text.add(" with") }
+    text.add(" {section.name}={lengths[index]}")
+  }
+}

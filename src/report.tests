@@ -1,39 +1,14 @@
 import sim
-import tasks
 import ./by_hand
+import ./disagreements { is_stopped, mesh }
 import ./gauges { Gauge }
-import ./outcomes { symmetrical, works }
 import ./pattern_file
 import ./plain_sheet
 import ./random_pattern
 import ./round_gauge { gauge }
 import ./swatch { Swatch }
 
-// 6 works and is symmetrical, 4 fails on row 2, and 5 fails on row 1.
-const mesh = "cast on 4..6\nrow *yo, k2tog*\nrow *k3*"
-
 const sample = Fabric { gauge, swatch: Swatch { gauge, yarn: 5.0 } }
-
-fn is_stopped(attempt: concurrent fn()) -> Bool {
-  tasks.isolated(attempt) catch _ { return true }
-  false
-}
-
-fn print_line(cast_on: Count, score: Int) {
-  var found = Verdicts(cast_on)
-  found.add_singles(Range.single(cast_on), _ => Verdict { score })
-  pattern = pattern_file.parse(mesh) catch _ { panic("the pattern is good") }
-  print_counts(pattern, Range.single(cast_on), found, _ => {})
-}
-
-test "a count's line isn't printed if the lanes got it wrong" {
-  sim.allow_panics(9)
-  for (cast_on, right) in [(4, 2), (5, 1), (6, symmetrical)] {
-    for score in [1, 2, works, symmetrical] {
-      expect is_stopped(() => print_line(cast_on, score)) == (score != right)
-    }
-  }
-}
 
 test "a size isn't offered if the lanes got it wrong" {
   sim.allow_panics(2)
