@@ -10,8 +10,10 @@ import ./gauges { Gauge }
 import ./own_gauge { OwnGauge }
 import ./pattern { Pattern, Range }
 import ./pattern_file
-import ./report { Pick }
+import ./picks { Pick, pick_count, pick_size }
+import ./sheet
 import ./shortlist { Limit, Offer }
+import ./size_table
 import ./sizes { Request, Search }
 import ./swatch { Fabric }
 
@@ -88,7 +90,7 @@ fn size_tables(pattern: Pattern, options: Options) -> List<Text>? {
   offers = try find_offers(pattern, fabric.gauge, options, options.nearest)
   parallel.filled_by(
     offers.size,
-    i => report.size_table(pattern, fabric, options.sizes[i], offers[i]),
+    i => size_table.text(pattern, fabric, options.sizes[i], offers[i]),
   )
 }
 
@@ -98,10 +100,7 @@ fn size_picks(pattern: Pattern, options: Options) -> List<Pick>? {
 
   fabric = fabric_for_sizes(pattern, options)
   offers = try find_offers(pattern, fabric.gauge, options, 1)
-  List.filled_by(
-    offers.size,
-    i => report.pick_size(pattern, fabric, options.sizes[i], offers[i][0]),
-  )
+  List.filled_by(offers.size, i => pick_size(pattern, fabric, options.sizes[i], offers[i][0]))
 }
 
 fn print_counts(pattern: Pattern, options: Options, print: fn([u8]) fails io.Error) {
@@ -140,7 +139,7 @@ fn write_sheets(pattern: Pattern, options: Options) -> u8 {
 
   condensed = condense.for_search(pattern)
   for range in options.counts {
-    match report.pick_count(pattern, range.low, counts.judge(condensed, range)) {
+    match pick_count(pattern, range.low, counts.judge(condensed, range)) {
       :works(pick) => picks.push(pick)
       :fails_with(line) => {
         io.print_error(line)
@@ -154,7 +153,7 @@ fn write_sheets(pattern: Pattern, options: Options) -> u8 {
   io.with_stdout(
     print => for index, pick in picks {
       if index > 0 { print("\n") }
-      report.print_sheet(pattern, fabric_of(pattern, options), pick, print)
+      sheet.print_sheet(pattern, fabric_of(pattern, options), pick, print)
     }
   )
 

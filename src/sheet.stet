@@ -1,12 +1,39 @@
-// Writes out the rows of a shawl that has been knitted, for a knitter to follow.
+// Writes out a shawl for a knitter to follow: a heading, and then its rows.
 part proofs/sheet
 
+import ./checker { disagreement }
 import ./knitting { Knitting }
+import ./measures { measures_of }
 import ./model { Layout, all_rows, repeated }
 import ./needle { Worked }
-import ./pattern { Step, row_count }
+import ./pattern { Pattern, Step, add_choice, row_count }
+import ./picks { Pick }
+import ./plan
 import ./row { Count }
+import ./swatch { Fabric }
 import ./wording { Wording }
+
+// With no fabric, the heading has no size or yarn.
+pub fn print_sheet<E>(pattern: Pattern, fabric: Fabric?, pick: Pick, print: fn([u8]) fails E) {
+  stages = plan.plan(pattern, pick.lengths)
+  knitted = knitting.knit(stages, pick.cast_on) catch _ { panic(disagreement) }
+  print(heading(pattern, fabric, pick.lengths, knitted))
+  print_lines(lines_of(pattern.steps, pick.lengths, knitted), print)
+}
+
+fn heading(pattern: Pattern, fabric: Fabric?, lengths: [Count], knitted: Knitting) -> Text {
+  var text = "Cast on "
+  add_choice(edit text, knitted.cast_on, pattern.sections, lengths)
+
+  var figures = counted(knitted.rows.size, "row")
+  if fabric is some(known) {
+    size = measures_of(knitted, known)
+    figures = "{size.width} x {size.length} cm, {figures}, {size.yarn} m"
+  }
+
+  mark = if knitted.is_symmetrical() { ", symmetrical" } else { "" }
+  "{text}\n{figures}{mark}\n"
+}
 
 // A step with its lengths chosen. A repeat that would knit no rows is left out, so that it takes no
 // time.
@@ -19,7 +46,7 @@ type Pass { blocks: List<Block>, rows: Count }
 data Numbers { repeats: (Count, Count), stitches: Count }
 
 // A `repeat` says to work the last so many rows again.
-pub type Line = row(Frozen<Wording>, Numbers) | repeat(rows: Count, times: Count)
+type Line = row(Frozen<Wording>, Numbers) | repeat(rows: Count, times: Count)
 
 // A row that a sheet asks for.
 spec data Asked { layout: Layout, numbers: Numbers }
@@ -39,7 +66,7 @@ spec fn followed(lines: [Line]) -> [Asked] {
   }
 }
 
-pub fn lines_of(steps: [Step], lengths: [Count], knitted: Knitting) -> List<Line> {
+fn lines_of(steps: [Step], lengths: [Count], knitted: Knitting) -> List<Line> {
   spec written = all_rows(steps, lengths)
   spec asked = followed(result)
   proved require knitted.written == written
@@ -162,7 +189,7 @@ fn passes_like(pass: [Numbers], later: [Numbers], left: Count) -> Count {
   alike
 }
 
-pub fn print_lines<E>(lines: [Line], print: fn([u8]) fails E) {
+fn print_lines<E>(lines: [Line], print: fn([u8]) fails E) {
   var text = "", next = 1
   for line in lines {
     text.clear()
@@ -185,7 +212,7 @@ pub fn print_lines<E>(lines: [Line], print: fn([u8]) fails E) {
 }
 
 // Unlike `with_noun`, this puts no commas in the number.
-pub fn counted(count: Int, noun: Str) -> Text {
+fn counted(count: Int, noun: Str) -> Text {
   if count == 1 { "1 {noun}" } else { "{count} {noun}s" }
 }
 

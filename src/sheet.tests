@@ -1,6 +1,10 @@
-import ./knitting
+import ./by_hand
+import ./gauges { Gauge }
+import ./pattern { Range }
 import ./pattern_file
-import ./plan
+import ./plain_sheet
+import ./random_pattern
+import ./swatch { Swatch }
 
 fn expect_rows(cast_on: Count, steps: Str, expected: Str) {
   pattern = pattern_file.parse("cast on 1\n" + steps)
@@ -78,4 +82,110 @@ test "a repeat with no rows has no line, and takes no time" {
     "repeat 1000000 times\n".repeat(3) + "repeat 0 times\nrow k1\n" + "end\n".repeat(4) + "row k3",
     "Row 1: k3 (3 sts)",
   )
+}
+
+// Calls `check` with some picks that work in a generated pattern, and the lines of their sheets.
+fn each_sheet(text: Str, seed: u32, check: fn(Pattern, Pick, [Str])) {
+  trace(text)
+
+  // A stitch is a centimeter square, and a loop takes a meter.
+  square = Gauge { stitches: 1, rows: 1, width: 1.0, length: 1.0 }
+  fabric = Fabric { gauge: square, swatch: Swatch { gauge: square, yarn: 1.0 } }
+  pattern = pattern_file.parse(text)
+  lengths = pattern.lengths_of(seed % pattern.choices())
+  for cast_on in 0..=24 {
+    if by_hand.knit(pattern, lengths, cast_on).failing_row is not none { continue }
+
+    pick = Pick { cast_on, lengths }
+    var printed = List<u8>()
+    print_sheet(pattern, fabric, pick, bytes => printed.extend(bytes))
+    sheet_text = printed.utf8_lossy()
+    check(pattern, pick, sheet_text.lines())
+  }
+}
+
+test "a sheet's rows are those of the plain version" (seed: u32) {
+  text = each(random_pattern.text(seed), random_pattern.shawl(seed))
+  each_sheet(text, seed, (pattern, pick, lines) => {
+    expect lines[2..].join("\n")
+      == plain_sheet.lines(pattern, pick.lengths, pick.cast_on).join("\n")
+  })
+}
+
+// Reads `Row 2`, `rows 9-18` and the like.
+fn rows_named(text: Str) -> Range {
+  numbers = text.words().get(1) else panic("it has a number")
+  Range.read(numbers.replace("-", "..")) else panic("it's a row or a span of rows")
+}
+
+// Returns each row that the lines have a knitter work.
+fn follow(lines: [Str]) -> List<Text> {
+  var rows = List<Text>()
+  for line in lines {
+    (label, some(rest)) = line.cut_text(": ") else panic("every line has a label")
+    expect rows_named(label).low == rows.size + 1
+
+    if rest.strip_prefix("repeat ") is some(repeat) {
+      (named, some(more)) = repeat.cut_text(", ") else panic("it says how often")
+      (span, times) = (rows_named(named), more.cut(' ').0.to_int() else panic("it's a number"))
+      pass = copy rows[span.low - 1..span.high]
+      for _ in 0..times { rows.extend(pass) }
+    } else {
+      rows.push(rest)
+    }
+
+    expect rows_named(label).high == rows.size
+  }
+
+  rows
+}
+
+// A sheet's row is also a pattern's, so it's read as one.
+fn read_back(stitches: Str) -> plain_sheet.Filled {
+  pattern = pattern_file.parse("cast on 1\nstitch five uses 5 makes 1\nrow {stitches}")
+  match pattern.steps {
+    [:row(_, :across(span))] if span.repeat is none => plain_sheet.Filled { before: span.head }
+    [:row(_, :centered(first, motif, second))]
+      if first.repeat is none and second.repeat is none => plain_sheet.Filled {
+        before: first.head,
+        motif,
+        after: second.head,
+      }
+    else => panic("it's one row, with no open repeat")
+  }
+}
+
+fn spelled(row: plain_sheet.Filled, lengths: [Count]) -> List<List<plain_sheet.Stitch>> {
+  [row.before, row.motif else [], row.after].map(pieces => plain_sheet.spell(pieces, lengths))
+}
+
+test "followed as it's printed, a sheet knits the pattern and gives what its heading says" (
+  seed: u32,
+) {
+  text = each(random_pattern.text(seed), random_pattern.shawl(seed))
+  each_sheet(text, seed, (pattern, pick, lines) => {
+    rows = follow(lines[2..])
+    wanted = plain_sheet.filled_rows(pattern, pick.lengths, pick.cast_on)
+    expect rows.size == wanted.size
+    expect lines[0].starts_with("Cast on {pick.cast_on} with ")
+
+    var on_needle: Int = pick.cast_on, widest = on_needle, loops = on_needle
+    for index, row in rows {
+      (stitches, some(count)) = row.cut_text(" (") else panic("a row ends with its count")
+      parts = spelled(read_back(stitches), [])
+      expect parts == spelled(wanted[index], pick.lengths)
+
+      worked = parts.flat_map(part => part)
+      expect worked.sum(stitch => stitch.uses) == on_needle
+      on_needle = worked.sum(stitch => stitch.makes)
+      expect count.cut(' ').0.to_int() == on_needle
+      widest = max(widest, on_needle)
+      loops += worked.sum(stitch => stitch.loops)
+    }
+
+    is_symmetrical = by_hand.knit(pattern, pick.lengths, pick.cast_on).is_symmetrical
+    expect lines[1]
+      == "{widest}.0 x {rows.size}.0 cm, {rows.size.with_noun("row")}, {loops} m"
+        + if is_symmetrical { ", symmetrical" } else { "" }
+  })
 }
