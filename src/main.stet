@@ -6,7 +6,6 @@ import system
 import ./condense
 import ./count_lines
 import ./counts
-import ./gauges { Gauge }
 import ./own_gauge { OwnGauge }
 import ./pattern { Pattern, Range }
 import ./pattern_file
@@ -66,41 +65,22 @@ fn fabric_of(pattern: Pattern, options: Options) -> Fabric? {
   Fabric { gauge: options.gauge?.gauge() else swatch.gauge, swatch }
 }
 
-fn fabric_for_sizes(pattern: Pattern, options: Options) -> Fabric {
-  fabric_of(pattern, options) else fail Refusal { message: "--size needs a pattern with a swatch" }
-}
+// The sizes that are offered for one request, nearest first.
+data Listing { request: Request, fabric: Fabric, offers: List<Offer> }
 
-// Returns the offers for each requested size, or none if no size is workable.
-fn find_offers(
-  pattern: Pattern,
-  gauge: Gauge,
-  options: Options,
-  limit: Limit,
-) -> List<List<Offer>>? {
+// Returns a listing for each requested size, or none if no size is workable.
+fn find_sizes(pattern: Pattern, options: Options, limit: Limit) -> List<Listing>? {
+  if options.sizes.is_empty() { return [] }
+
+  fabric = fabric_of(pattern, options)
+    else fail Refusal { message: "--size needs a pattern with a swatch" }
   search = Search { requests: options.sizes, limit, only_symmetrical: options.symmetrical }
-  offers = sizes.nearest(condense.for_search(pattern), gauge, search)
-  if offers.all(list => list.is_empty()) { none } else { offers }
-}
+  var listings = List<Listing>()
+  for index, offers in take sizes.nearest(condense.for_search(pattern), fabric.gauge, search) {
+    listings.push(Listing { request: options.sizes[index], fabric, offers })
+  }
 
-// Returns a table for each requested size, or none if no size is workable.
-fn size_tables(pattern: Pattern, options: Options) -> List<Text>? {
-  if options.sizes.is_empty() { return [] }
-
-  fabric = fabric_for_sizes(pattern, options)
-  offers = try find_offers(pattern, fabric.gauge, options, options.nearest)
-  parallel.filled_by(
-    offers.size,
-    i => size_table.text(pattern, fabric, options.sizes[i], offers[i]),
-  )
-}
-
-// Returns the nearest to each requested size, or none if no size is workable.
-fn size_picks(pattern: Pattern, options: Options) -> List<Pick>? {
-  if options.sizes.is_empty() { return [] }
-
-  fabric = fabric_for_sizes(pattern, options)
-  offers = try find_offers(pattern, fabric.gauge, options, 1)
-  List.filled_by(offers.size, i => pick_size(pattern, fabric, options.sizes[i], offers[i][0]))
+  if listings.all(listing => listing.offers.is_empty()) { none } else { listings }
 }
 
 fn print_counts(pattern: Pattern, options: Options, print: fn([u8]) fails io.Error) {
@@ -132,8 +112,10 @@ fn write_sheets(pattern: Pattern, options: Options) -> u8 {
   }
 
   var picks = List<Pick>(), exit_code: u8 = 0
-  match size_picks(pattern, options) {
-    some(found) => picks = found
+  match find_sizes(pattern, options, limit: 1) {
+    some(listings) => for Listing { request, fabric, offers } in listings {
+      picks.push(pick_size(pattern, fabric, request, offers[0]))
+    }
     none => exit_code = complain_of_sizes(pattern, options)
   }
 
@@ -169,17 +151,21 @@ fn run(options: Options) -> u8 {
   for (name, wanted) in options.lengths { narrow_section(edit pattern, name, wanted) }
   if options.write { return write_sheets(pattern, options) }
 
-  tables = size_tables(pattern, options)
+  listings = find_sizes(pattern, options, options.nearest)
+  tables = parallel.map(
+    listings else [],
+    each => size_table.text(pattern, each.fabric, each.request, each.offers),
+  )
   io.with_stdout(print => {
-    if tables is some(found) and not found.is_empty() {
-      print(found.join("\n"))
+    if not tables.is_empty() {
+      print(tables.join("\n"))
       if not options.counts.is_empty() { print("\n") }
     }
 
     print_counts(pattern, options, print)
   })
 
-  if tables is none { complain_of_sizes(pattern, options) } else { 0 }
+  if listings is none { complain_of_sizes(pattern, options) } else { 0 }
 }
 
 fn main() -> u8 {
