@@ -6,6 +6,11 @@ import ./pattern_file
 import ./random_pattern
 import ./row { Count }
 
+// Returns the row on which even the best choice fails, or none if a choice works.
+fn Verdict.failing_row(self) -> Int? {
+  if @score < works { @score } else { none }
+}
+
 test "each count gets the choice that does best by hand" (seed: u32) {
   text = random_pattern.text(seed)
   trace(text)

@@ -17,11 +17,6 @@ inline fn Verdict.add(edit self, other: Verdict) {
   if other.has_better_choice(self) { (@choice, @score) = (other.choice, other.score) }
 }
 
-// Returns the row on which even the best choice fails, or none if a choice works.
-pub fn Verdict.failing_row(self) -> Int? {
-  if @score < works { @score } else { none }
-}
-
 // Verdicts that come round again and again over some counts. A count's is at its remainder.
 pub data Cycle { counts: Range, verdicts: List<Verdict> }
 
