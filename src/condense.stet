@@ -3,8 +3,8 @@
 import ./pattern { Pattern, Step }
 import ./row { Piece, Span, Tally }
 
-// What's printed is checked against the rows as they were written, so don't give this to the
-// report.
+// What's printed is checked against the rows as they were written, so give this only to a
+// search.
 pub fn for_search(written: Pattern) -> Pattern {
   Pattern { ..written, steps: steps(written.steps) }
 }
