@@ -20,6 +20,8 @@
 
 ### Patterns
 - A section has to be declared before it's used.
+- A pattern that can have no rows is refused, even with a `--with` that leaves out the 0.
+- At the far end of a row, a border is reversed inside its brackets too.
 - A row holds at most 1,000,000 stitches, and a shawl has at most 1,000,000 rows. A pattern is refused
   if its written stitches, loops or rows can pass that number, or if it nests more than about 100
   deep. The refusal only names a row's loops if its stitches aren't too many.
@@ -43,12 +45,18 @@
   range.
 - `--with` can only narrow a section's range. A second `--with` for the same section has to be within
   the first, and doesn't add to it.
-- Each number of a `--gauge` is digits, and perhaps a point and one more digit. So `.5`, `16.`,
-  `16.50`, `+16` and `1e2` are refused, though `--size` takes such numbers.
+- Each number of a `--gauge` is from 0.1 to 1000. It's digits, and perhaps a point and one more digit.
+  So `.5`, `16.`, `16.50`, `+16` and `1e2` are refused, though `--size` takes such numbers.
+- The nearest sizes are chosen at the `--gauge`, and a sheet's heading is given at it. The count lines,
+  and the rows of a given cast-on and lengths, don't depend on it. The yarn is rounded up just once,
+  after it's scaled.
+- `--write` needs a size or a count, and refuses a range of several counts. The sizes' sheets come
+  first, and then the counts', each with the choice on its line.
 - With `--write`, `--symmetrical` doesn't turn a count away. When there are no sheets, standard error
   has the message for sizes first, and then each failing count's line.
 
 ### Sheets
+- A sheet's heading has the size table's figures and mark, or with no swatch just the rows and the mark.
 - A sheet's numbers have no commas, and its singulars are `1 row`, `1 st` and `1 more time`.
 - A sheet's row has my stitches by my names, with its border, and with a number for each section and
   each `*…*`. It's tidied from the innermost brackets out:
